@@ -9,6 +9,10 @@ pub const last_year = 2149
 // counted from such a date far from the ends of the calendar.
 pub type EnteredDate = Date where first_year <= it.year <= last_year
 
+pub type Weekday = monday | tuesday | wednesday | thursday | friday | saturday | sunday
+
+pub fn weekday_of(day: Date) -> Weekday { Weekday.all[day.weekday() - 1] }
+
 pub fn add_days(day: Date, count: Int) -> Date {
   claim result.day_number() == day.day_number() + count
 
