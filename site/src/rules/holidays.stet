@@ -2,7 +2,7 @@
 // known here, and are entered as closures.
 import json { Json }
 import time { Date }
-import ./dates { Weekday, add_days, weekday_of }
+import ./dates { Weekday, weekday_of }
 
 pub table Region | label: Str {
   united_states  | "United States (federal)"
@@ -46,8 +46,8 @@ fn federal_holiday(day: Date) -> Text? {
   if floating_federal_holiday(day.month, day.day, weekday_of(day)) is some(name) { return name }
 
   neighbor = match weekday_of(day) {
-    :friday => add_days(day, 1)
-    :monday => add_days(day, -1)
+    :friday => try day.plus_days(1)
+    :monday => try day.plus_days(-1)
     else => return none
   }
 
@@ -87,5 +87,9 @@ fn easter(year: time.Year) -> Date {
   full_moon = 21 + moon - (moon + lunar_year / 11) / 29
   first_sunday = 7 - (year + year / 4 + 2 - leap_days_dropped) % 7
   sunday = full_moon + 7 - (full_moon - first_sunday) % 7
-  add_days(Date { year, month: 3, day: 1 }, sunday - 1)
+  if sunday <= 31 {
+    Date { year, month: 3, day: sunday }
+  } else {
+    Date { year, month: 4, day: sunday - 31 }
+  }
 }
