@@ -1,4 +1,53 @@
 // Short ways to write the values that tests need.
 import time { Date }
+import ./clauses { Clauses, Delivery, Fee, Months, Notice, NoticeLength, Price }
+import ./contracts { Contract, Document }
+import ./papers { Papers }
 
 pub fn date(text: Str) -> Date { Date.parse(text) else panic("that isn't a date") }
+
+pub fn days(length: NoticeLength) -> Notice { Notice { length, unit: :days } }
+
+pub fn monthly(amount: Price) -> Fee { Fee { amount, per: :month } }
+
+pub const usual = Clauses {
+  renewal: :renews(12),
+  notice: days(30),
+  delivery: Delivery { method: :email, business_days: 0 },
+  address: "notices@acme.example",
+  fee: monthly(100),
+  dependence: :ends_with_it,
+}
+
+pub fn document(title: Str, effective: Str, clauses: Clauses) -> Document {
+  Document { id: date(effective).day_number(), title, effective: date(effective), clauses }
+}
+
+pub fn contract(
+  name: Str,
+  start: Str,
+  clauses: Clauses,
+  months: Months = 12,
+  amendments: List<Document> = [],
+  id: Int = 1,
+) -> Contract {
+  Contract {
+    id,
+    name,
+    original: document(name, start, clauses),
+    first_term_months: months,
+    amendments,
+  }
+}
+
+pub fn agreement(
+  start: Str,
+  clauses: Clauses,
+  months: Months = 12,
+  amendments: List<Document> = [],
+) -> Papers {
+  Papers {
+    supplier: "Acme",
+    master: contract("Master", start, clauses, months: months, amendments: amendments),
+  }
+}

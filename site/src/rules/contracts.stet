@@ -1,0 +1,40 @@
+// What's recorded about agreements and orders. Everything else is derived from this.
+import json { Json }
+import time { Date }
+import ./clauses { Clauses, Months }
+import ./dates { Anchor, EnteredDate }
+
+// A contract as it was signed, or an amendment to one. An amendment can also move the renewal date.
+pub data Document is Json {
+  key id: Int,
+  title: Text,
+  effective: EnteredDate,
+  clauses: Clauses,
+  moved_renewal: Anchor? = none,
+}
+
+// The last day is derived from when the notice was sent, unless the supplier has confirmed one.
+pub data Cancellation is Json { sent: EnteredDate, confirmed_last_day: EnteredDate? = none }
+
+// An agreement or an order. Its amendments are in the order that they were recorded.
+pub data Contract is Json {
+  key id: Int,
+  name: Text,
+  original: Document,
+  first_term_months: Months,
+  keeps_month_end: Bool = true,
+  amendments: List<Document> = [],
+  cancellation: Cancellation? = none,
+}
+
+pub fn Contract.start(self) -> Date { @original.effective }
+
+pub fn Contract.anchor(self) -> Anchor {
+  Anchor { date: @original.effective, keeps_month_end: @keeps_month_end }
+}
+
+// An agreement states every term. An order states its own fee, and may leave out the rest.
+pub type Master = Contract where it.original.clauses.is_complete()
+pub type Order = Contract where it.original.clauses.states(:fee)
+
+pub data Agreement is Json { supplier: Text, master: Master, orders: List<Order> = [] }

@@ -1,0 +1,107 @@
+// Which document governs each term. A term is only ever read out of the document that governs it,
+// so what it says and where it came from can't disagree.
+import time { Date }
+import ./clauses { Delivery, Dependence, Fee, Notice, Renewal, Topic }
+import ./contracts { Agreement, Contract, Document, Master, Order }
+
+// All that bears on one contract: an agreement by itself, or an order along with its agreement.
+pub data Papers { supplier: Text, master: Master, order: Order? = none }
+
+pub fn Papers.of(agreement: Agreement, order: Order? = none) -> Papers {
+  Papers { supplier: agreement.supplier, master: agreement.master, order }
+}
+
+pub fn Papers.contract(self) -> read Contract {
+  if @order is some(order) { order } else { @master }
+}
+
+pub fn Papers.of_agreement(self) -> Papers { Papers { supplier: @supplier, master: @master } }
+
+spec fn has_replaced(amendment: Document, topic: Topic, day: Date) -> Bool {
+  amendment.clauses.states(topic) and amendment.effective <= day
+}
+
+// Returns the position of the amendment that has the last word on a topic.
+fn latest_amendment(amendments: [Document], topic: Topic, day: Date) -> Size? {
+  claim (result is none)
+    == every amendment in amendments { not has_replaced(amendment, topic, day) }
+  claim if result is some(latest) {
+    latest < amendments.size and has_replaced(amendments[latest], topic, day)
+  }
+
+  // The later date wins, and on the same date, the one that was recorded later.
+  claim if result is some(latest) {
+    every at, other in amendments {
+      if has_replaced(other, topic, day) {
+        if at <= latest {
+          other.effective <= amendments[latest].effective
+        } else {
+          other.effective < amendments[latest].effective
+        }
+      }
+    }
+  }
+
+  var found: Size? = none
+  for at, amendment in amendments {
+    if amendment.effective > day or not amendment.clauses.states(topic) { continue }
+    if found is some(latest) and amendments[latest].effective > amendment.effective { continue }
+    found = at
+  }
+
+  found
+}
+
+fn last_word(contract: Contract, topic: Topic, day: Date) -> read Document {
+  latest = latest_amendment(contract.amendments, topic, day) else return contract.original
+  contract.amendments[latest]
+}
+
+// Whether a document of this contract states the topic, and nothing later has replaced it.
+spec fn is_current(contract: Contract, document: Document, topic: Topic, day: Date) -> Bool {
+  if every amendment in contract.amendments { not has_replaced(amendment, topic, day) } {
+    return identical(document, contract.original) and document.clauses.states(topic)
+  }
+
+  contract.amendments.has(document)
+    and has_replaced(document, topic, day)
+    and every other in contract.amendments {
+      if has_replaced(other, topic, day) { other.effective <= document.effective }
+    }
+}
+
+spec fn is_silent(contract: Contract, topic: Topic, day: Date) -> Bool {
+  not contract.original.clauses.states(topic)
+    and every amendment in contract.amendments { not has_replaced(amendment, topic, day) }
+}
+
+// Returns the document that governs a topic on this day. An order's own documents come first, and
+// its agreement's fill in wherever they're silent.
+pub fn Papers.source(self, topic: Topic, day: Date) -> read Document {
+  claim result.clauses.states(topic)
+  claim if is_silent(@contract(), topic, day) {
+    is_current(@master, result, topic, day)
+  } else {
+    is_current(@contract(), result, topic, day)
+  }
+
+  own = last_word(@contract(), topic, day)
+  if own.clauses.states(topic) { own } else { last_word(@master, topic, day) }
+}
+
+pub fn Papers.renewal(self, day: Date) -> Renewal {
+  @source(:renewal, day).clauses.renewal else never
+}
+
+pub fn Papers.notice(self, day: Date) -> Notice { @source(:notice, day).clauses.notice else never }
+
+pub fn Papers.delivery(self, day: Date) -> Delivery {
+  @source(:delivery, day).clauses.delivery else never
+}
+
+pub fn Papers.address(self, day: Date) -> Text { @source(:address, day).clauses.address else never }
+pub fn Papers.fee(self, day: Date) -> Fee { @source(:fee, day).clauses.fee else never }
+
+pub fn Papers.dependence(self, day: Date) -> Dependence {
+  @source(:dependence, day).clauses.dependence else never
+}
