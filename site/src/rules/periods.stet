@@ -1,0 +1,126 @@
+// A contract's first term and its renewals. They're called periods here, since "term" also means a
+// clause.
+import time { Date }
+import ./contracts { Contract }
+import ./dates { Anchor, add_days, is_month_end }
+import ./papers { Papers }
+
+// `renewal` is the day on which the next period begins, if there is one. It's `months` after the
+// anchor, and `source` is the title of the document that says so.
+pub type Period {
+  pub readonly first_day: Date,
+  pub readonly last_day: Date,
+  pub readonly renewal: Date,
+  pub readonly anchor: Anchor,
+  pub readonly months: Int,
+  pub readonly source: Text,
+}
+  claim @renewal.day_number() == @last_day.day_number() + 1
+  claim @renewal.year * 12 + @renewal.month == @anchor.date.year * 12 + @anchor.date.month + @months
+  // However many Februaries it has been through, a renewal keeps its place in the month.
+  claim if @anchor.is_at_month_end() {
+    is_month_end(@renewal)
+  } else {
+    @renewal.day == min(@anchor.date.day, time.month_length(@renewal.year, @renewal.month))
+  }
+
+fn Period.new(first_day: Date, anchor: Anchor, months: Int, source: Str) -> Period {
+  renewal = anchor.after(months)
+  Period { first_day, last_day: add_days(renewal, -1), renewal, anchor, months, source }
+}
+
+pub fn renews_after(papers: Papers, period: Period) -> Bool {
+  papers.renewal(period.last_day) is :renews(_)
+}
+
+spec fn is_never_moved(contract: Contract) -> Bool {
+  every amendment in contract.amendments { amendment.moved_renewal is none }
+}
+
+// Whether someone wrote this anchor in a document, so that it didn't come from counting.
+spec fn is_written(contract: Contract, anchor: Anchor) -> Bool {
+  anchor == contract.anchor()
+    or any amendment in contract.amendments { amendment.moved_renewal == anchor }
+}
+
+pub fn first_period(papers: Papers) -> Period {
+  claim result.first_day == papers.contract().start()
+    and is_written(papers.contract(), result.anchor)
+  claim if is_never_moved(papers.contract()) {
+    result.months == papers.contract().first_term_months
+  }
+
+  contract = papers.contract()
+  with_moves(
+    papers,
+    Period(
+      contract.start(),
+      contract.anchor(),
+      contract.first_term_months,
+      contract.original.title,
+    ),
+  )
+}
+
+// The renewal clause that counts is the one in force on the period's last day.
+pub fn period_after(papers: Papers, period: Period) -> Period? {
+  claim (result is not none) == renews_after(papers, period)
+  claim if result is some(next) { next.first_day == period.renewal }
+  claim if result is some(next) and is_written(papers.contract(), period.anchor) {
+    is_written(papers.contract(), next.anchor)
+  }
+
+  claim if result is some(next) and is_never_moved(papers.contract()) {
+    next.anchor == period.anchor
+      and papers.renewal(period.last_day) is :renews(months)
+      and next.months == period.months + months
+  }
+
+  :renews(months) = papers.renewal(period.last_day) else return none
+  source = papers.source(:renewal, period.last_day).title
+  with_moves(papers, Period(period.renewal, period.anchor, period.months + months, source))
+}
+
+// An amendment that moves the renewal date changes the end of the period that it takes effect in,
+// or of the one that has only just ended. If the contract had expired, it runs on with no gap.
+fn with_moves(papers: Papers, take planned: Period) -> Period {
+  claim result.first_day == planned.first_day
+  claim result == planned
+    or any amendment in papers.contract().amendments { amendment.moved_renewal == result.anchor }
+
+  contract = papers.contract()
+  is_first = planned.first_day == contract.start()
+  var moves = contract.amendments.filter(amendment => amendment.moved_renewal is not none)
+  moves.sort_by(amendment => amendment.effective)
+
+  var period = planned
+  for amendment in moves {
+    anchor = amendment.moved_renewal else continue
+    is_spent =
+      anchor.date <= period.first_day or (amendment.effective <= period.first_day and not is_first)
+    is_for_later = amendment.effective > period.renewal and renews_after(papers, period)
+    if is_spent or is_for_later { continue }
+    period = Period(period.first_day, anchor, 0, amendment.title)
+  }
+
+  period
+}
+
+// Returns the period that this day is in, as if nobody had canceled. Before the contract starts
+// that's its first, and after it expires, its last.
+pub fn period_on(papers: Papers, day: Date) -> Period {
+  claim day <= result.last_day or not renews_after(papers, result)
+  claim result.first_day <= day or result.first_day == papers.contract().start()
+  claim is_written(papers.contract(), result.anchor)
+
+  var period = first_period(papers)
+  while period.last_day < day {
+    invariant period.first_day <= day or period.first_day == papers.contract().start()
+
+    proof time.epoch_day_is_monotonic(period.last_day, day)
+    proof time.epoch_day_is_monotonic(day, period.renewal)
+    period = period_after(papers, period) else break
+  }
+
+  period
+}
