@@ -3,6 +3,7 @@ import json { Json }
 
 pub const max_term_months = 240
 pub const max_notice_length = 730
+pub const max_notice_months = 36
 pub const max_delivery_days = 60
 
 pub type Money = Decimal(2)
@@ -25,6 +26,8 @@ pub table Billing | months: Months {
 pub type Dependence = ends_with_it | finishes_term | carries_on
 
 pub data Notice is Json { length: NoticeLength, unit: NoticeUnit }
+  where unit != :months or length <= max_notice_months
+
 pub data Delivery is Json { method: Method, business_days: DeliveryDays }
 pub data Fee is Json { amount: Price, per: Billing }
 

@@ -20,6 +20,16 @@ pub fn add_days(day: Date, count: Int) -> Date {
   day.plus_days(count) else panic("a date is off the calendar")
 }
 
+pub proof fn nothing_between(day: Date, next: Date) {
+  require next.day_number() == day.day_number() + 1
+  claim every other: Date { (other <= day) == (other < next) }
+
+  prove every other: Date { (other <= day) == (other < next) } by {
+    time.epoch_day_is_monotonic(day, other)
+    time.epoch_day_is_monotonic(other, next)
+  }
+}
+
 pub fn add_months(day: Date, count: Int) -> Date {
   day.plus_months(count) else panic("a date is off the calendar")
 }

@@ -117,8 +117,7 @@ pub fn period_on(papers: Papers, day: Date) -> Period {
   while period.last_day < day {
     invariant period.first_day <= day or period.first_day == papers.contract().start()
 
-    proof time.epoch_day_is_monotonic(period.last_day, day)
-    proof time.epoch_day_is_monotonic(day, period.renewal)
+    proof dates.nothing_between(period.last_day, period.renewal)
     period = period_after(papers, period) else break
   }
 

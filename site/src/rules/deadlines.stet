@@ -1,0 +1,113 @@
+// Counting back from a renewal to the last day on which notice can be sent.
+import time { Date }
+import ./calendar { Calendar }
+import ./clauses { Delivery, Notice }
+import ./dates { add_days, add_months }
+import ./papers { Papers }
+import ./periods { Period, period_after, period_on }
+
+// Notice is due by `due`, which may be a day off, so it has to arrive by `arrive_by`.
+pub data Count { due: Date, arrive_by: Date, send_by: Date }
+
+// The whole notice period has to fit between the day that notice arrives and the renewal, with
+// neither of those days counted.
+fn due_date(calendar: Calendar, renewal: Date, notice: Notice) -> Date {
+  spec begins = result.day_number() + 1
+  claim match notice.unit {
+    :days => renewal.day_number() - begins == notice.length
+    :business_days => calendar.business_days(begins, renewal.day_number()) == notice.length
+    :months => renewal.plus_months(-notice.length)?.day_number() == begins
+  }
+
+  first_day = match notice.unit {
+    :days => add_days(renewal, -notice.length)
+    :business_days => calendar.count_back(renewal, notice.length)
+    :months => add_months(renewal, -notice.length)
+  }
+
+  add_days(first_day, -1)
+}
+
+pub fn count_back(calendar: Calendar, renewal: Date, notice: Notice, delivery: Delivery) -> Count {
+  claim result.due == due_date(calendar, renewal, notice)
+  claim calendar.business_days(result.send_by.day_number(), result.arrive_by.day_number())
+    == delivery.business_days
+
+  // Nobody is told to send, or expected to receive, on a day off. Such a day only moves earlier.
+  claim calendar.is_business_day(result.send_by) and calendar.is_business_day(result.arrive_by)
+  claim result.send_by <= result.arrive_by <= result.due < renewal
+
+  // Nor is a day thrown away on which notice could still have arrived.
+  claim calendar.business_days(result.arrive_by.day_number() + 1, result.due.day_number() + 1) == 0
+
+  due = due_date(calendar, renewal, notice)
+  arrive_by = calendar.on_or_before(due)
+  Count { due, arrive_by, send_by: calendar.count_back(arrive_by, delivery.business_days) }
+}
+
+// The count was made under the terms that are in force on `terms_day`.
+pub data Deadline { period: Period, terms_day: Date, count: Count }
+
+pub fn Deadline.send_by(self) -> Date { @count.send_by }
+
+// An amendment may change the terms while a notice is running, and the supplier could then hold it
+// to either wording. So this goes by whichever gives the earlier date.
+pub fn deadline_for(papers: Papers, calendar: Calendar, period: Period) -> Deadline {
+  spec renewal = period.renewal
+  claim result.period == period
+  claim result.count == count_back(
+    calendar,
+    renewal,
+    papers.notice(result.terms_day),
+    papers.delivery(result.terms_day),
+  )
+  claim calendar.is_business_day(result.send_by()) and result.send_by() < renewal
+  claim every day: Date {
+    if result.send_by() <= day <= period.last_day {
+      result.send_by()
+        <= count_back(calendar, renewal, papers.notice(day), papers.delivery(day)).send_by
+    }
+  }
+
+  var checked = period.last_day, terms_day = period.last_day
+  var count = count_back(calendar, period.renewal, papers.notice(checked), papers.delivery(checked))
+  while checked > count.send_by {
+    invariant count
+      == count_back(calendar, renewal, papers.notice(terms_day), papers.delivery(terms_day))
+    invariant every day: Date {
+      if checked <= day <= period.last_day {
+        count.send_by
+          <= count_back(calendar, renewal, papers.notice(day), papers.delivery(day)).send_by
+      }
+    }
+
+    spec later = checked
+    checked = add_days(checked, -1)
+    proof dates.nothing_between(checked, later)
+    prove every day: Date {
+      if checked <= day < later { identical(day, checked) }
+    }
+
+    (notice, delivery) = (papers.notice(checked), papers.delivery(checked))
+    if notice == papers.notice(terms_day) and delivery == papers.delivery(terms_day) { continue }
+    other = count_back(calendar, period.renewal, notice, delivery)
+    if other.send_by < count.send_by { (count, terms_day) = (other, checked) }
+  }
+
+  Deadline { period, terms_day, count }
+}
+
+// Returns the period that a notice sent on this day would make the last. That's the first one whose
+// deadline it meets, unless the contract expires sooner.
+pub fn last_period(papers: Papers, calendar: Calendar, sent: Date) -> Period {
+  claim if periods.renews_after(papers, result) {
+    sent <= deadline_for(papers, calendar, result).send_by()
+  }
+
+  var period = period_on(papers, sent)
+  while deadline_for(papers, calendar, period).send_by() < sent {
+    period = period_after(papers, period) else break
+  }
+
+  period
+}
