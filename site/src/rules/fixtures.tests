@@ -1,7 +1,7 @@
 // Short ways to write the values that tests need.
 import time { Date }
 import ./clauses { Clauses, Delivery, Fee, Months, Notice, NoticeLength, Price }
-import ./contracts { Contract, Document }
+import ./contracts { Cancellation, Contract, Document }
 import ./papers { Papers }
 
 pub fn date(text: Str) -> Date { Date.parse(text) else panic("that isn't a date") }
@@ -50,4 +50,8 @@ pub fn agreement(
     supplier: "Acme",
     master: contract("Master", start, clauses, months: months, amendments: amendments),
   }
+}
+
+pub fn canceled(contract: Contract, sent: Str) -> Contract {
+  Contract { ..contract, cancellation: Cancellation { sent: date(sent) } }
 }

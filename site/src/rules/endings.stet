@@ -1,0 +1,82 @@
+// When a contract ends, and which orders end along with an agreement.
+import time { Date }
+import ./calendar { Calendar }
+import ./deadlines { last_period }
+import ./papers { Papers }
+import ./periods { period_on, renews_after }
+
+// An order ends `after_agreement` if it runs out its own period first.
+pub type Cause = expiry | cancellation | with_agreement | after_agreement
+pub data Ending { last_day: Date, cause: Cause }
+
+// How a contract ends by its own documents.
+fn own_ending(papers: Papers, calendar: Calendar) -> Ending? {
+  spec cancellation = papers.contract().cancellation
+  claim if cancellation is some(it) {
+    result?.last_day == (it.confirmed_last_day else last_period(papers, calendar, it.sent).last_day)
+  }
+
+  // Nothing that would renew itself is said to end unless someone has canceled it.
+  claim if cancellation is none and result is some(ending) {
+    papers.renewal(ending.last_day) is :expires
+  }
+
+  notice = papers.contract().cancellation else return expiry(papers)
+  last_day = notice.confirmed_last_day else last_period(papers, calendar, notice.sent).last_day
+  Ending { last_day, cause: :cancellation }
+}
+
+// No term changes after the last amendment, so a contract that still renews then does so for good.
+fn expiry(papers: Papers) -> Ending? {
+  changes = (papers.master.amendments + papers.contract().amendments).map(it => it.effective)
+  period = period_on(papers, changes.max() else papers.contract().start())
+  if renews_after(papers, period) { return none }
+  Ending { last_day: period.last_day, cause: :expiry }
+}
+
+// How an order is ended by its agreement. The clause that counts is the one in force on the
+// agreement's last day.
+fn inherited_ending(papers: Papers, calendar: Calendar) -> Ending? {
+  if papers.order is none { return none }
+  last_day = (try own_ending(papers.of_agreement(), calendar)).last_day
+  match papers.dependence(last_day) {
+    :ends_with_it => Ending { last_day, cause: :with_agreement }
+    :finishes_term => Ending {
+      last_day: period_on(papers, last_day).last_day,
+      cause: :after_agreement,
+    }
+    :carries_on => none
+  }
+}
+
+// Returns none if the contract will go on renewing.
+pub fn ending_of(papers: Papers, calendar: Calendar) -> Ending? {
+  spec by_itself = own_ending(papers, calendar)
+  claim if papers.order is none or own_ending(papers.of_agreement(), calendar) is none {
+    result == by_itself
+  }
+
+  claim if papers.order is not none
+      and own_ending(papers.of_agreement(), calendar) is some(parent) {
+    match papers.dependence(parent.last_day) {
+      :ends_with_it => is_cut_off(result, by_itself, parent.last_day)
+      :finishes_term => is_cut_off(result, by_itself, period_on(papers, parent.last_day).last_day)
+      :carries_on => result == by_itself
+    }
+  }
+
+  // Ending an agreement never makes one of its orders last longer.
+  claim if by_itself is some(alone) { result is some(ending) and ending.last_day <= alone.last_day }
+
+  own = own_ending(papers, calendar)
+  inherited = inherited_ending(papers, calendar) else return own
+  if own is some(ending) and ending.last_day <= inherited.last_day { own } else { inherited }
+}
+
+spec fn is_cut_off(ending: Ending?, by_itself: Ending?, limit: Date) -> Bool {
+  if by_itself is some(own) and own.last_day <= limit {
+    ending == by_itself
+  } else {
+    ending?.last_day == limit
+  }
+}
