@@ -1,0 +1,41 @@
+import ./clauses { Clauses, Fee }
+import ./fixtures { agreement, date, document, monthly, usual }
+
+fn listed(papers: Papers, from: Str, last_day: Str) -> List<Text> {
+  bills_between(papers, date(from), date(last_day)).map(bill => "{bill.due} {bill.amount}")
+}
+
+test "today's bill is still to come, and yesterday's isn't" {
+  papers = agreement("2025-01-01", usual)
+  expect listed(papers, "2027-11-01", "2027-12-31") == ["2027-11-01 100.00", "2027-12-01 100.00"]
+  expect listed(papers, "2027-11-02", "2027-12-31") == ["2027-12-01 100.00"]
+}
+
+test "bills keep to the end of the month" {
+  expect listed(agreement("2025-01-31", usual), "2027-02-01", "2027-04-29")
+    == ["2027-02-28 100.00", "2027-03-31 100.00"]
+}
+
+test "a cycle that's cut short is charged by the day" {
+  papers = agreement("2025-01-01", usual)
+  expect listed(papers, "2027-06-02", "2027-07-15") == ["2027-07-01 48.39"]
+  expect listed(papers, "2027-06-02", "2027-07-01") == ["2027-07-01 3.23"]
+}
+
+test "a new fee and its cycle begin with the next bill" {
+  quarterly =
+    document("Quarterly", "2027-02-10", Clauses { fee: Fee { amount: 270, per: :quarter } })
+  papers = agreement("2025-01-01", usual, amendments: [quarterly])
+  expect listed(papers, "2027-01-08", "2027-08-31")
+    == ["2027-02-01 100.00", "2027-03-01 270.00", "2027-06-01 270.00"]
+  expect total(bills_between(papers, date("2027-01-08"), date("2027-08-31"))) == 640
+}
+
+test "there are no bills without a fee, or for a contract that ends before it starts" {
+  expect listed(
+    agreement("2025-01-01", Clauses { ..usual, fee: monthly(0) }),
+    "2027-01-08",
+    "2027-12-31",
+  ).is_empty()
+  expect listed(agreement("2028-01-01", usual), "2027-01-08", "2027-12-31").is_empty()
+}
