@@ -25,6 +25,7 @@ pub data Contract is Json {
   keeps_month_end: Bool = true,
   amendments: List<Document> = [],
   cancellation: Cancellation? = none,
+  kept_renewal: Date? = none,  // Someone has decided to let the renewal on this day go ahead.
 }
 
 pub fn Contract.start(self) -> Date { @original.effective }

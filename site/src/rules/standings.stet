@@ -1,0 +1,119 @@
+// Where a contract stands today. This is all that the page shows about its dates and its cost.
+import time { Date }
+import ./bills { Bill, bills_between, total }
+import ./calendar { Calendar }
+import ./clauses { Money }
+import ./contracts { Contract }
+import ./deadlines { Deadline, deadline_for, last_period }
+import ./endings { Ending, ending_of }
+import ./papers { Papers }
+import ./periods { Period, period_after, period_on, renews_after }
+
+pub const warning_days = 30
+
+// A contract that's `rolling` renews every month, so none of its deadlines is urgent.
+pub type Status = due_soon | missed | open | keeping | rolling | ending | ended
+
+// `deadline` is the next one that can still be met, and `missed` is this period's, if that has gone
+// by. `committed_through` is the last day if notice is sent today, or has been already.
+pub data Standing {
+  key id: Int,
+  papers: Papers,
+  period: Period,
+  ending: Ending?,
+  deadline: Deadline?,
+  missed: Deadline?,
+  committed_through: Date,
+  bills: List<Bill>,
+  status: Status = :open,
+}
+
+pub fn Standing.contract(self) -> read Contract { @papers.contract() }
+
+pub fn Standing.committed(self) -> Money { total(@bills) }
+
+pub fn standing_of(papers: Papers, calendar: Calendar, today: Date) -> Standing {
+  claim result.ending == ending_of(papers, calendar)
+
+  // A send-by date that's offered is never a day off, in the past, or on or after the renewal.
+  claim if result.deadline is some(next) {
+    calendar.is_business_day(next.send_by()) and today <= next.send_by() < next.period.renewal
+  }
+
+  // Nothing is committed after the contract's last day.
+  claim if result.ending is some(ending) {
+    every bill in result.bills { bill.due <= ending.last_day }
+  }
+
+  period = period_on(papers, today)
+  last = last_period(papers, calendar, today)
+  ending = ending_of(papers, calendar)
+  is_canceled = papers.contract().cancellation is not none
+
+  var committed_through = last.last_day, deadline: Deadline? = none
+  if ending is some(fixed) and (is_canceled or fixed.last_day <= last.last_day) {
+    committed_through = fixed.last_day
+  } else if renews_after(papers, last) {
+    deadline = deadline_for(papers, calendar, last)
+  }
+
+  has_missed = not is_canceled and committed_through > period.last_day
+  standing = Standing {
+    id: papers.contract().id,
+    papers,
+    period,
+    ending,
+    deadline,
+    missed: if has_missed { deadline_for(papers, calendar, period) } else { none },
+    committed_through,
+    bills: bills_between(papers, today, committed_through),
+  }
+
+  Standing { ..standing, status: standing.status_on(today) }
+}
+
+fn Standing.status_on(self, today: Date) -> Status {
+  if @ending is some(ending) and ending.last_day < today { return :ended }
+  deadline = @deadline else return :ending
+  if @is_kept(deadline) { return :keeping }
+
+  is_rolling = is_a_month(deadline.period) and is_a_month(@renewed_period(deadline))
+  if not is_rolling and time.days_between(today, deadline.send_by()) <= warning_days {
+    return :due_soon
+  }
+
+  if @ending is not none { return :ending }
+  if is_rolling { return :rolling }
+
+  missed = @missed else return :open
+  if @is_kept(missed) { :keeping } else { :missed }
+}
+
+fn is_a_month(period: Period) -> Bool { time.days_between(period.first_day, period.renewal) <= 31 }
+
+pub fn Standing.is_kept(self, deadline: Deadline) -> Bool {
+  @contract().kept_renewal == deadline.period.renewal
+}
+
+fn Standing.renewed_period(self, deadline: Deadline) -> Period {
+  period_after(@papers, deadline.period) else panic("only a renewal has a deadline")
+}
+
+// What it adds to the commitment to let this deadline go by.
+pub fn Standing.cost_of_missing(self, deadline: Deadline) -> Money {
+  renewed = @renewed_period(deadline)
+  last_day = if @ending is some(ending) and ending.last_day < renewed.last_day {
+    ending.last_day
+  } else {
+    renewed.last_day
+  }
+
+  // A billing cycle may straddle the renewal, so this isn't just the new period's bills.
+  start = @contract().start()
+  total(bills_between(@papers, start, last_day))
+    - total(bills_between(@papers, start, deadline.period.last_day))
+}
+
+pub fn total_committed(standings: [Standing]) -> Money {
+  standings.sum(standing => standing.committed())
+}
