@@ -38,4 +38,9 @@ pub fn Contract.anchor(self) -> Anchor {
 pub type Master = Contract where it.original.clauses.is_complete()
 pub type Order = Contract where it.original.clauses.states(:fee)
 
-pub data Agreement is Json { supplier: Text, master: Master, orders: List<Order> = [] }
+pub data Agreement is Json {
+  supplier: Text,
+  master: Master,
+  orders: List<Order> = [],
+  is_example: Bool = false,
+}

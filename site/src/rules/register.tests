@@ -1,0 +1,39 @@
+import ./clauses { Clauses }
+import ./fixtures { contract, date, days, document, usual }
+
+fn named(name: Str, id: Int) -> Contract { contract(name, "2025-01-01", usual, id: id) }
+
+fn two_suppliers() -> Register {
+  var register = Register { agreements: [] }
+  register.apply(:add_agreement("Acme", named("IT", 1)))
+  register.apply(:add_agreement("Bolt", named("Power", 2)))
+  register.apply(:add_order(1, named("Laptops", 3)))
+  register.apply(:add_order(1, named("Phones", 4)))
+  register
+}
+
+fn names_after(change: Change) -> List<Text> {
+  var register = two_suppliers()
+  register.apply(change)
+  register.all_papers().map(papers => papers.contract().name)
+}
+
+test "removing an agreement takes its orders, and removing an order takes nothing else" {
+  expect names_after(:remove(1)) == ["Power"]
+  expect names_after(:remove(3)) == ["IT", "Phones", "Power"]
+  expect names_after(:remove(9)) fails Missing {}
+}
+
+test "a correction keeps the amendments and the cancellation" {
+  var register = two_suppliers()
+  amendment = document("Longer notice", "2026-01-01", Clauses { notice: days(60) })
+  register.apply(:update(4, :amend(amendment)))
+  register.apply(:update(4, :amend(Document { ..amendment, title: "Renamed" })))
+  register.apply(:update(4, :cancel(Cancellation { sent: date("2026-02-02") })))
+  register.apply(:correct_order(named("Desk phones", 4)))
+
+  order = register.agreements[0].orders[1]
+  expect order.name == "Desk phones" and order.cancellation is not none
+  expect order.amendments.map(it => it.title) == ["Renamed"]
+  expect json.try_decode<Register>(json.encode(register)) == register
+}
