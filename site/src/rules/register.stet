@@ -26,7 +26,7 @@ pub data Missing {}
 
 // Returns the agreement, and then each of its orders.
 pub fn family_of(agreement: Agreement) -> List<Papers> {
-  [Papers.of(agreement)] + agreement.orders.map(order => Papers.of(agreement, order: order))
+  [Papers.of(agreement)] + agreement.orders.map(order => Papers.of(agreement, order: copy order))
 }
 
 pub fn Register.all_papers(self) -> List<Papers> { @agreements.flat_map(family_of) }
@@ -63,7 +63,7 @@ pub fn updated(take contract: Contract, update: Update) -> Contract {
 fn corrected(saved: Contract, entered: Contract) -> Contract {
   Contract {
     ..entered,
-    amendments: saved.amendments,
+    amendments: copy saved.amendments,
     cancellation: saved.cancellation,
     kept_renewal: saved.kept_renewal,
   }
@@ -102,9 +102,9 @@ pub fn Register.apply(edit self, change: Change) {
       @agreements[at].orders[order_at] = corrected(@agreements[at].orders[order_at], order)
     }
     :update(id, update) => match @locate(id) {
-      (at, none) => @agreements[at].master = updated(@agreements[at].master, update)
+      (at, none) => @agreements[at].master = updated(copy @agreements[at].master, update)
       (at, some(order_at)) =>
-        @agreements[at].orders[order_at] = updated(@agreements[at].orders[order_at], update)
+        @agreements[at].orders[order_at] = updated(copy @agreements[at].orders[order_at], update)
     }
     :remove(id) => match @locate(id) {
       (at, none) => _ = @agreements.remove(at)
