@@ -1,0 +1,43 @@
+// The first screen.
+import locale
+import ../rules/standings { total_committed }
+import ../store
+import ./register_table { RegisterTable }
+
+pub view Overview() {
+  <title>"Contract Renewal Register"</title>
+  <header>
+    <hgroup><h1>"Your contracts"</h1><p>{locale.date(store.today, :full)}</p></hgroup>
+  </header>
+  <Totals/>
+  <div class="panel"><RegisterTable/></div>
+}
+
+view Totals() {
+  live due = store.standings.filter(it => it.status == :due_soon)
+  live at_stake = @due.sum(it => it.deadline.map(deadline => it.cost_of_missing(deadline)) else 0)
+  live running = store.standings.filter(it => it.status != :ended)
+  live orders = @running.count(it => it.papers.order is not none)
+
+  <dl class="stats">
+    <div>
+      <dt>"Still committed"</dt>
+      <dd>{store.money(total_committed(store.standings))}</dd>
+      <dd>"Up to each contract's own earliest exit"</dd>
+    </div>
+    <div>
+      <dt>"About to renew"</dt>
+      <dd>{store.money(@at_stake)}</dd>
+      <dd>
+        "{@due.size.with_noun("renewal", "renewals")} to decide within {standings.warning_days} days"
+      </dd>
+    </div>
+    <div>
+      <dt>"Contracts"</dt>
+      <dd>"{@running.size}"</dd>
+      <dd>
+        "{(@running.size - @orders).with_noun("agreement", "agreements")} and {@orders.with_noun("order", "orders")}"
+      </dd>
+    </div>
+  </dl>
+}
