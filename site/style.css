@@ -28,3 +28,11 @@ h2 { font-size: 1.4rem }
 }
 
 .panel > header { display: flex; flex-wrap: wrap; align-items: center; justify-content: space-between; gap: 0.5rem }
+
+/* A main column, and a narrower one beside it if there's room. */
+.sides { --gap: 1.25rem; display: grid; grid-template-columns: minmax(0, 1fr); align-items: start; gap: 1.25rem }
+.sides .panel { --gap: initial }
+
+@media (min-width: 66rem) {
+  .sides { grid-template-columns: minmax(0, 1fr) 23rem }
+}

@@ -1,16 +1,19 @@
 // The page's frame. Its screens are chosen by the query string, so that any file host can serve it.
 import icons { Icon }
 import site
+import ./views/contract_screen { ContractScreen }
 import ./views/overview { Overview }
 
 const config = site.Config { base: "./" }
 
-view Page() at "/" {
+view Page(contract: Int? = none) at "/" {
   <div class="shell">
     <header>
       <a class="brand" href="?"><Icon name={icons.calendar_clock}/>"Renewal Register"</a>
       <nav><a href="?" aria-current="page"><Icon name={icons.files}/>"Contracts"</a></nav>
     </header>
-    <main class="flow"><Overview/></main>
+    <main class="flow">
+      if contract is some(id) { <ContractScreen key={id} id={id}/> } else { <Overview/> }
+    </main>
   </div>
 }

@@ -2,9 +2,10 @@
 import locale
 import storage
 import time { Date }
-import ./rules/clauses { Money }
+import ./rules/clauses { Clauses, Money, Topic }
 import ./rules/examples { example_register }
-import ./rules/standings { standing_of }
+import ./rules/standings { Standing, standing_of }
+import ./words
 
 fn local_today() -> Date { locale.local_date(Clock.now()) else time.date(Clock.now()) }
 
@@ -28,3 +29,9 @@ pub live standings =
   @register.all_papers().map(papers => standing_of(papers, @register.calendar, @today))
 
 pub fn money(amount: Money) -> Text { locale.money(amount, @register.currency.code) }
+
+pub fn clause(stated: Clauses, topic: Topic) -> Text {
+  words.clause(stated, topic, @register.currency) else ""
+}
+
+pub fn standing(id: Int) -> Standing? { @standings.first_where(it => it.id == id) }

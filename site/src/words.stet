@@ -1,6 +1,8 @@
 // How the page words dates, terms and outcomes.
 import locale
 import time { Date }
+import ./rules/clauses { Clauses, Delivery, Dependence, Fee, Method, Notice, Renewal, Topic }
+import ./rules/register { Currency }
 import ./rules/standings { Status }
 
 pub fn date(day: Date) -> Text { locale.date(day) }
@@ -23,4 +25,67 @@ pub table status(status: Status) -> Str {
   :rolling  => "Month to month"
   :ending   => "Ending"
   :ended    => "Ended"
+}
+
+pub table topic(topic: Topic) -> Str {
+  :renewal    => "Renewal"
+  :notice     => "Notice period"
+  :delivery   => "Delivery"
+  :address    => "Notice goes to"
+  :fee        => "Fee"
+  :dependence => "If the agreement ends"
+}
+
+pub table method(method: Method) -> Str {
+  :email   => "Email"
+  :portal  => "Supplier's portal"
+  :hand    => "By hand"
+  :courier => "Courier"
+  :mail    => "Registered mail"
+}
+
+pub table dependence(dependence: Dependence) -> Str {
+  :ends_with_it  => "An order ends with it"
+  :finishes_term => "An order finishes its own term, then ends"
+  :carries_on    => "An order carries on, and needs its own notice"
+}
+
+pub fn months(count: Int) -> Text { count.with_noun("month", "months") }
+
+pub fn business_days(count: Int) -> Text { count.with_noun("business day", "business days") }
+
+pub fn notice(period: Notice) -> Text {
+  match period.unit {
+    :days => period.length.with_noun("day", "days")
+    :business_days => business_days(period.length)
+    :months => months(period.length)
+  }
+}
+
+pub fn delivery(how: Delivery) -> Text {
+  "{method(how.method)}, {if how.business_days == 0 { "same day" } else { business_days(how.business_days) }}"
+}
+
+fn renewal(rule: Renewal) -> Text {
+  match rule {
+    :renews(count) => "Renews itself for {months(count)}"
+    :expires => "Doesn't renew"
+  }
+}
+
+fn fee(charge: Fee, currency: Currency) -> Text {
+  if charge.amount == 0 { return "No fee" }
+  "{locale.money(charge.amount, currency.code)} a {charge.per.name}"
+}
+
+// Returns what a document says on a topic, or none if it's silent.
+pub fn clause(stated: Clauses, subject: Topic, currency: Currency) -> Text? {
+  match subject {
+    :renewal => renewal(try stated.renewal)
+    :notice => notice(try stated.notice)
+    :delivery => delivery(try stated.delivery)
+    :address => if stated.address == "" { "Not given" } else { stated.address }
+    :fee => fee(try stated.fee, currency)
+    :dependence => dependence(try stated.dependence)
+  }
 }

@@ -105,3 +105,30 @@ pub fn Papers.fee(self, day: Date) -> Fee { @source(:fee, day).clauses.fee else 
 pub fn Papers.dependence(self, day: Date) -> Dependence {
   @source(:dependence, day).clauses.dependence else never
 }
+
+// Returns every document that bears on the contract, oldest first. An order doesn't take its fee or
+// its dates from its agreement, so an amendment to only those is left out.
+pub fn Papers.documents(self) -> List<Document> {
+  var found = List<Document>()
+  if @order is not none {
+    found.push(@master.original)
+    found.extend(
+      @master.amendments.filter(
+        it => Topic.all.any(topic => topic != :fee and it.clauses.states(topic))
+      )
+    )
+  }
+
+  found.push(@contract().original)
+  found.extend(@contract().amendments)
+  found.sorted_by(document => document.effective)
+}
+
+pub type Force = in_force | not_yet | replaced
+
+// Says what has become of a term that this document states.
+pub fn Papers.force_of(self, document: Document, topic: Topic, day: Date) -> Force {
+  if @source(topic, day).id == document.id { return :in_force }
+  is_coming = document.effective > day and @source(topic, document.effective).id == document.id
+  if is_coming { :not_yet } else { :replaced }
+}

@@ -1,4 +1,5 @@
 // Small labels that several screens use.
+import icons { Icon }
 import ../rules/standings { Status }
 import ../words
 
@@ -12,4 +13,9 @@ pub view StatusBadge(status: Status) {
   >
     {words.status(status)}
   </span>
+}
+
+// Names the document that a term came from.
+pub view Source(title: Str) {
+  <cite><Icon name={icons.file_text}/>{title}</cite>
 }

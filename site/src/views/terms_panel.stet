@@ -1,0 +1,52 @@
+// The terms in force on a day, each with the document that it came from.
+import time { Date }
+import ../rules/clauses { Topic }
+import ../rules/dates { EnteredDate }
+import ../rules/endings { Ending }
+import ../rules/papers { Papers }
+import ../rules/periods { period_on }
+import ../store
+import ../words
+import ./badges { Source }
+
+pub view TermsPanel(papers: Papers, ending: Ending?) {
+  var chosen: Date? = none
+  live day: Date = if @chosen is some(date) {
+    EnteredDate.of(date) else store.today
+  } else {
+    store.today
+  }
+
+  live is_over = ending is some(end) and end.last_day < @day
+  live shown_day = if @is_over and ending is some(end) { end.last_day } else { @day }
+  live period = period_on(papers, @shown_day)
+
+  <div class="panel">
+    <header>
+      <h2>
+        if @shown_day == store.today {
+          "Terms now in force"
+        } else {
+          "Terms on {words.date(@shown_day)}"
+        }
+      </h2>
+      <label class="other-day">"See another day" <input type="date" value={edit @chosen}/></label>
+    </header>
+    if @is_over { <p class="muted">"That's the contract's last day."</p> }
+    <dl class="terms">
+      <div>
+        <dt>"Term"</dt>
+        <dd>"{words.date(@period.first_day)} to {words.date(@period.last_day)}"</dd>
+        <dd><Source title={@period.source}/></dd>
+      </div>
+      for topic in Topic.all {
+        source = papers.source(topic, @shown_day)
+        <div>
+          <dt>{words.topic(topic)}</dt>
+          <dd>{store.clause(source.clauses, topic)}</dd>
+          <dd><Source title={source.title}/></dd>
+        </div>
+      }
+    </dl>
+  </div>
+}
