@@ -36,3 +36,7 @@ h2 { font-size: 1.4rem }
 @media (min-width: 66rem) {
   .sides { grid-template-columns: minmax(0, 1fr) 23rem }
 }
+
+.legend { display: flex; flex-wrap: wrap; gap: 0.3rem 1.1rem; color: var(--muted-foreground); font-size: 0.8125rem }
+.legend > span { display: inline-flex; align-items: center; gap: 0.4rem }
+.legend i { width: 0.8rem; height: 0.8rem; border-radius: 3px }

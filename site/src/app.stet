@@ -1,6 +1,7 @@
 // The page's frame. Its screens are chosen by the query string, so that any file host can serve it.
 import icons { Icon }
 import site
+import widgets/tooltips { Tooltips }
 import ./views/contract_screen { ContractScreen }
 import ./views/overview { Overview }
 
@@ -15,5 +16,6 @@ view Page(contract: Int? = none) at "/" {
     <main class="flow">
       if contract is some(id) { <ContractScreen key={id} id={id}/> } else { <Overview/> }
     </main>
+    <Tooltips/>
   </div>
 }

@@ -2,6 +2,7 @@
 import locale
 import time { Date }
 import ./rules/clauses { Clauses, Delivery, Dependence, Fee, Method, Notice, Renewal, Topic }
+import ./rules/endings { Ending }
 import ./rules/register { Currency }
 import ./rules/standings { Status }
 
@@ -88,4 +89,16 @@ pub fn clause(stated: Clauses, subject: Topic, currency: Currency) -> Text? {
     :fee => fee(try stated.fee, currency)
     :dependence => dependence(try stated.dependence)
   }
+}
+
+pub fn ending(end: Ending, today: Date) -> Text {
+  verb = if end.last_day < today { "Ended" } else { "Ends" }
+  how = match end.cause {
+    :expiry => "by itself"
+    :cancellation => "by notice"
+    :with_agreement => "with its agreement"
+    :after_agreement => "after its own term"
+  }
+
+  "{verb} {how} on {date(end.last_day)}"
 }

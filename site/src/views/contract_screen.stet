@@ -2,15 +2,21 @@
 import ../rules/standings { Standing }
 import ../store
 import ./badges { StatusBadge }
+import ./count_panel { CountPanel }
 import ./documents_panel { DocumentsPanel }
 import ./terms_panel { TermsPanel }
+import ./verdict { Verdict }
 
 pub view ContractScreen(id: Int) {
   if store.standing(id) is some(standing) {
     <title>"{standing.contract().name} · Contract Renewal Register"</title>
     <Heading standing={standing}/>
+    <Verdict standing={standing}/>
     <div class="sides">
       <div class="stack">
+        if standing.deadline is some(deadline) {
+          <CountPanel papers={standing.papers} deadline={deadline}/>
+        }
         <TermsPanel papers={standing.papers} ending={standing.ending}/>
       </div>
       <div class="stack">

@@ -1,0 +1,62 @@
+// Small calendars of the months from a send-by date to its renewal.
+import locale
+import time { Date }
+import ../rules/deadlines { Deadline }
+import ../store
+
+const max_months = 4
+
+table Part | label: Str {
+  send     | "Send by"
+  transit  | "Time to arrive"
+  notice   | "Notice period"
+  renewal  | "Renews"
+}
+
+fn part_of(day: Date, deadline: Deadline) -> Part? {
+  if day < deadline.send_by() or day > deadline.period.renewal { return none }
+  if day == deadline.send_by() { return :send }
+  if day == deadline.period.renewal { return :renewal }
+  if day <= deadline.count.due { :transit } else { :notice }
+}
+
+// A long notice period is drawn without the months in its middle.
+fn first_days(deadline: Deadline) -> List<Date> {
+  landmarks =
+    [deadline.send_by(), deadline.count.due, deadline.period.renewal].map(day => day.year_month())
+  months = landmarks[0].through(landmarks[2])
+  months
+    .filter(month => months.size <= max_months or landmarks.has(month))
+    .map(month => month.first_day())
+}
+
+// The steps above it say the same in words, so screen readers are spared the grid.
+pub view MonthGrids(deadline: Deadline) {
+  <div class="months" aria-hidden="true">
+    for first in first_days(deadline) key first { <Month first={first} deadline={deadline}/> }
+  </div>
+  <div class="legend" aria-hidden="true">
+    for part in Part.all { <span><i data-part={part}></i>{part.label}</span> }
+    <span><i class="holiday"></i>"Holiday"</span>
+  </div>
+}
+
+view Month(first: Date, deadline: Deadline) {
+  calendar = store.register.calendar
+
+  <div class="month">
+    <b>{locale.date(first, :month_and_year)}</b>
+    for at, letter in ["M", "T", "W", "T", "F", "S", "S"] key at { <small>{letter}</small> }
+    for blank in 1..first.weekday() key blank { <span></span> }
+    for day in first.through(first.with_day(31)) key day.day {
+      <span
+        data-part={part_of(day, deadline)}
+        class.off={not calendar.is_business_day(day)}
+        class.holiday={calendar.holiday_on(day) is not none}
+        data-tip={calendar.holiday_on(day)}
+      >
+        "{day.day}"
+      </span>
+    }
+  </div>
+}
