@@ -8,7 +8,7 @@
 
 body { background: var(--sidebar) }
 
-h1, h2 { font-family: var(--font-heading); letter-spacing: -0.01em }
+h1, h2 { margin: 0; font-family: var(--font-heading); letter-spacing: -0.01em }
 h1 { font-size: 2.25rem; overflow-wrap: anywhere }
 h2 { font-size: 1.4rem }
 
@@ -40,3 +40,14 @@ h2 { font-size: 1.4rem }
 .legend { display: flex; flex-wrap: wrap; gap: 0.3rem 1.1rem; color: var(--muted-foreground); font-size: 0.8125rem }
 .legend > span { display: inline-flex; align-items: center; gap: 0.4rem }
 .legend i { width: 0.8rem; height: 0.8rem; border-radius: 3px }
+
+/* Fields that sit side by side if there's room. */
+.fields { display: grid; grid-template-columns: repeat(auto-fit, minmax(min(11rem, 100%), 1fr)); align-items: start; gap: 0.75rem }
+
+/* One term in a form: its name, and then its fields. */
+.clause { display: grid; align-items: start; gap: 0.5rem 1rem; padding-top: 0.9rem; border-top: 1px solid var(--border) }
+.clause .unchanged { display: flex; flex-wrap: wrap; justify-content: space-between; gap: 0 1rem; color: var(--muted-foreground) }
+
+@media (min-width: 44rem) {
+  .clause { grid-template-columns: 11rem minmax(0, 1fr) }
+}

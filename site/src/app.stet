@@ -1,7 +1,10 @@
 // The page's frame. Its screens are chosen by the query string, so that any file host can serve it.
 import icons { Icon }
 import site
+import widgets/dialog { ConfirmDialog }
+import widgets/toasts { ToastList }
 import widgets/tooltips { Tooltips }
+import ./store
 import ./views/contract_screen { ContractScreen }
 import ./views/overview { Overview }
 
@@ -12,10 +15,17 @@ view Page(contract: Int? = none) at "/" {
     <header>
       <a class="brand" href="?"><Icon name={icons.calendar_clock}/>"Renewal Register"</a>
       <nav><a href="?" aria-current="page"><Icon name={icons.files}/>"Contracts"</a></nav>
+      <div class="row">
+        <button class="ghost" disabled={not store.can_undo} on.click={store.undo_last()}>
+          <Icon name={icons.undo_2}/>"Undo"
+        </button>
+      </div>
     </header>
     <main class="flow">
       if contract is some(id) { <ContractScreen key={id} id={id}/> } else { <Overview/> }
     </main>
     <Tooltips/>
+    <ConfirmDialog/>
+    <ToastList/>
   </div>
 }

@@ -2,8 +2,11 @@
 import locale
 import storage
 import time { Date }
+import extra/undo
+import widgets/toasts
 import ./rules/clauses { Clauses, Money, Topic }
 import ./rules/examples { example_register }
+import ./rules/register { Change, Register }
 import ./rules/standings { Standing, standing_of }
 import ./words
 
@@ -21,8 +24,12 @@ task follow_the_date {
 }
 
 var examples = example_register(local_today())
-live saved = storage.slot("register", @examples, area: :unsent)
+var history = undo.History<Register>.new(max_steps: 50)
 
+// Undo brings back a whole register, so it mustn't reach past another tab's change.
+live saved = storage.slot("register", @examples, area: :unsent, on.outside_change: @history.clear())
+
+pub live can_undo = @history.can_undo()
 pub live register = @saved.value
 
 pub live standings =
@@ -35,3 +42,30 @@ pub fn clause(stated: Clauses, topic: Topic) -> Text {
 }
 
 pub fn standing(id: Int) -> Standing? { @standings.first_where(it => it.id == id) }
+
+// Ids are random, so that two tabs, or a backup and the register, don't give out the same one.
+pub fn new_id() -> Int { Random.below(1 << 50) }
+
+// Returns false if the contract is no longer there.
+pub fn apply(change: Change, message: Str) -> ignorable Bool {
+  before = copy @register
+  @saved.change(it => it.apply(change)) catch _ {
+    toasts.show("That contract has been deleted, so nothing was changed.", kind: :error)
+    return false
+  }
+
+  record(before, message)
+  true
+}
+
+fn record(take before: Register, message: Str) {
+  if before != @register { @history.record(before) }
+  if not @saved.has_failed { toasts.show(message, kind: :success) }
+}
+
+pub fn undo_last() {
+  var earlier = copy @register
+  if not @history.undo(edit earlier) { return }
+  @saved.set(earlier)
+  toasts.show("Undone.")
+}

@@ -1,14 +1,24 @@
 // The first screen.
+import icons { Icon }
 import locale
 import ../rules/standings { total_committed }
 import ../store
+import ./contract_forms { AgreementForm }
 import ./register_table { RegisterTable }
 
 pub view Overview() {
+  var is_adding = false
+
   <title>"Contract Renewal Register"</title>
   <header>
     <hgroup><h1>"Your contracts"</h1><p>{locale.date(store.today, :full)}</p></hgroup>
+    <div class="row">
+      <button class="primary" on.click={@is_adding = true}>
+        <Icon name={icons.plus}/>"Add agreement"
+      </button>
+    </div>
   </header>
+  if @is_adding { <AgreementForm on.close={@is_adding = false}/> }
   <Totals/>
   <div class="panel"><RegisterTable/></div>
 }

@@ -6,3 +6,21 @@ pub fn column(tab: BrowserTab, number: Int) -> List<Text> {
 }
 
 pub fn figures(tab: BrowserTab) -> List<Text> { tab.texts(css(".stats dt + dd")) }
+
+pub fn fill(tab: BrowserTab, entries: [(Str, Str)]) {
+  for (label, text) in entries { tab.type(label, text) }
+}
+
+pub fn headline(tab: BrowserTab) -> Text { tab.texts(css(".verdict h2")).join("") }
+
+// Returns what the contract's screen gives for a term, and the document that it names.
+pub fn term(tab: BrowserTab, name: Str) -> Text {
+  at = tab.texts(css(".terms dt")).find_where(it => it == name) else panic("no term has that name")
+  tab.texts(css(".terms dd"))[2 * at..2 * at + 2].join(", from ")
+}
+
+pub fn begin_agreement(tab: BrowserTab) {
+  tab.click("Add agreement")
+  fill(tab, [("Supplier", "Verdant"), ("What it's for", "Plants"), ("Start date", "2026-08-05")])
+  fill(tab, [("Length of notice", "29"), ("Amount in USD", "80.25")])
+}

@@ -1,0 +1,76 @@
+import test_tabs { css, open_tab }
+import ./steps { begin_agreement, figures, fill, headline, term }
+
+with test_tabs
+
+test "a new agreement gets a send-by date before the holiday, and outlasts a reload" {
+  tab = open_tab("/")
+  begin_agreement(tab)
+  tab.double_click("Save")
+  tab.reload()
+
+  // Notice is due on Tuesday, July 6, and Independence Day is observed on the Monday.
+  expect headline(tab) == "To cancel, send notice by Fri, Jul 2, 2027"
+  expect term(tab, "Fee") == "$80.25 a month, from Plants agreement"
+  tab.visit("/")
+  expect figures(tab) == ["$18,461.25", "$16,980.00", "10"]
+}
+
+test "a contract from the last day of a short month renews as the person says" {
+  at_month_end = each(true, false)
+  tab = open_tab("/")
+  begin_agreement(tab)
+  fill(tab, [
+    ("Start date", "2026-11-30"),
+    ("First term in months", "1"),
+    ("Months each time", "1"),
+  ])
+  if not at_month_end { tab.click("Renews at the end of the month, not on day 30") }
+  tab.click("Save")
+  expect term(tab, "Term")
+    == "Feb 28, 2027 to Mar {if at_month_end { 30 } else { 29 }}, 2027, from Plants agreement"
+}
+
+test "a mistake is explained, and the rest of the form is kept" {
+  (label, text, message) = each(
+    ("Supplier", "  ", "Enter the supplier."),
+    ("Length of notice", "", "Enter the notice period."),
+    (
+      "Start date",
+      "2926-08-05",
+      "Check the year of the start date. It has to be from 1950 to 2149.",
+    ),
+  )
+  tab = open_tab("/")
+  begin_agreement(tab)
+  tab.type(label, text)
+  tab.click("Save")
+  expect tab.is_visible(message) and tab.value("What it's for") == "Plants"
+}
+
+test "a half-filled form asks before it's thrown away" {
+  tab = open_tab("/")
+  begin_agreement(tab)
+  tab.press("escape")
+  tab.click("Keep editing")
+  expect tab.value("Supplier") == "Verdant"
+
+  tab.click("Close")
+  tab.click("Discard")
+  tab.click("Add agreement")
+  expect tab.value("Supplier") == ""
+  tab.press("escape")
+  expect tab.count(css("dialog")) == 0
+}
+
+test "two tabs keep each other's agreements, and Undo takes back only its own" {
+  (first, second) = (open_tab("/"), open_tab("/"))
+  begin_agreement(first)
+  begin_agreement(second)
+  first.click("Save")
+  second.click("Save")
+  first.click("Renewal Register")
+  expect figures(first)[2] == "11" and first.is_disabled("Undo")
+  second.click("Undo")
+  expect figures(first)[2] == "10"
+}
