@@ -69,3 +69,7 @@ pub fn undo_last() {
   @saved.set(earlier)
   toasts.show("Undone.")
 }
+
+pub fn orders_under(agreement_id: Int) -> List<Standing> {
+  @standings.filter(it => it.papers.master.id == agreement_id and it.papers.order is not none)
+}

@@ -4,7 +4,7 @@ import time { Date }
 import ./rules/clauses { Clauses, Delivery, Dependence, Fee, Method, Notice, Renewal, Topic }
 import ./rules/endings { Ending }
 import ./rules/register { Currency }
-import ./rules/standings { Status }
+import ./rules/standings { Standing, Status }
 
 pub fn date(day: Date) -> Text { locale.date(day) }
 
@@ -101,4 +101,11 @@ pub fn ending(end: Ending, today: Date) -> Text {
   }
 
   "{verb} {how} on {date(end.last_day)}"
+}
+
+// What comes next for a contract, in a few words.
+pub fn outlook(standing: Standing, today: Date) -> Text {
+  if standing.ending is some(end) and standing.status != :due_soon { return ending(end, today) }
+  deadline = standing.deadline else panic("a contract has a deadline unless it's ending")
+  "Send notice by {date(deadline.send_by())}"
 }

@@ -4,7 +4,7 @@ import ../rules/clauses { Topic }
 import ../rules/drafts { ClausesDraft, ContractDraft, entered_text }
 import ../rules/papers { Papers }
 import ../store
-import ./clause_fields { Clause, MonthEndChoice }
+import ./clause_fields { Clause, MonthEndChoice, OptionalClause }
 import ./form_dialog { FormDialog }
 
 fn agreement_draft(saved: Papers?) -> ContractDraft {
@@ -41,6 +41,50 @@ pub view AgreementForm(saved: Papers? = none, on.close) {
     <label>"Supplier" <input value={edit @supplier}/></label>
     <Basics draft={edit @draft}/>
     for topic in Topic.all { <Clause topic={topic} draft={edit @draft.clauses}/> }
+  </FormDialog>
+}
+
+fn order_draft(papers: Papers) -> ContractDraft {
+  order = papers.order else return ContractDraft { clauses: ClausesDraft { stated: [:fee] } }
+  ContractDraft.of(order)
+}
+
+// It corrects the order in `papers`, or adds one to their agreement if they have none.
+pub view OrderForm(papers: Papers, on.close) {
+  var draft = order_draft(papers)
+  var problem: Text? = none
+
+  fn save() {
+    order = @draft.read(papers.order?.id else store.new_id(), "order")
+    if papers.order is none {
+      store.apply(:add_order(papers.master.id, order), "Order added.")
+    } else {
+      store.apply(:correct_order(order), "Order corrected.")
+    }
+
+    on.close()
+  }
+
+  <FormDialog
+    title={if papers.order is none { "Add an order" } else { "Correct the order as signed" }}
+    is_dirty={@draft != order_draft(papers)}
+    problem={@problem}
+    on.save={save() catch e { @problem = e.message }}
+    on.close={on.close()}
+  >
+    <Basics draft={edit @draft}/>
+    <Clause topic={:fee} draft={edit @draft.clauses}/>
+    <p class="alert">
+      "The other terms follow the agreement. Tick any that this order sets for itself."
+    </p>
+    for topic in Topic.all if topic != :fee {
+      <OptionalClause
+        topic={topic}
+        draft={edit @draft.clauses}
+        papers={papers.of_agreement()}
+        day={store.today}
+      />
+    }
   </FormDialog>
 }
 

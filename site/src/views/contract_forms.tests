@@ -74,3 +74,40 @@ test "two tabs keep each other's agreements, and Undo takes back only its own" {
   second.click("Undo")
   expect figures(first)[2] == "10"
 }
+
+test "an order sets some terms, and can hand one back to its agreement" {
+  tab = open_tab("/?contract=1")
+  tab.click("Add order")
+  fill(tab, [("What it's for", "Firewall"), ("Start date", "2026-10-01"), ("Amount in USD", "50")])
+  tab.click("Notice period")
+  tab.type("Length of notice", "10")
+  tab.click("Save")
+  expect tab.texts(css(".orders small")).last() == "Send notice by Sep 15, 2027"
+
+  tab.click("Firewall")
+  expect term(tab, "Notice period") == "10 days, from Firewall order"
+  tab.click("Correct")
+  tab.click("Notice period")
+  tab.click("Save")
+  expect term(tab, "Notice period") == "60 days, from Amendment 1"
+}
+
+test "correcting an agreement keeps its amendments and orders" {
+  tab = open_tab("/?contract=1")
+  tab.click("Correct")
+  expect tab.value("Length of notice") == "30"
+  tab.type("First term in months", "25")
+  tab.click("Save")
+  expect headline(tab) == "To cancel, send notice by Thu, Apr 15, 2027"
+  expect tab.count(css(".orders li")) == 3
+}
+
+test "deleting an agreement warns of its orders, and can be undone" {
+  tab = open_tab("/?contract=1")
+  tab.click("Delete")
+  expect tab.has_text(css("dialog"), "Its amendments and 3 orders will go too.")
+  tab.click("Delete it")
+  expect figures(tab) == ["$5,595.00", "$780.00", "5"]
+  tab.click("Undo")
+  expect figures(tab) == ["$18,060.00", "$16,980.00", "9"]
+}

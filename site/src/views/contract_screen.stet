@@ -1,9 +1,14 @@
 // One agreement or order.
+import icons { Icon }
+import router
+import widgets/dialog
 import ../rules/standings { Standing }
 import ../store
 import ./badges { StatusBadge }
+import ./contract_forms { AgreementForm, OrderForm }
 import ./count_panel { CountPanel }
 import ./documents_panel { DocumentsPanel }
+import ./orders_panel { OrdersPanel }
 import ./terms_panel { TermsPanel }
 import ./verdict { Verdict }
 
@@ -20,6 +25,7 @@ pub view ContractScreen(id: Int) {
         <TermsPanel papers={standing.papers} ending={standing.ending}/>
       </div>
       <div class="stack">
+        if standing.papers.order is none { <OrdersPanel papers={standing.papers}/> }
         <DocumentsPanel papers={standing.papers}/>
       </div>
     </div>
@@ -32,6 +38,26 @@ pub view ContractScreen(id: Int) {
 }
 
 view Heading(standing: Standing) {
+  var is_correcting = false
+
+  action delete() {
+    skip if running
+
+    (id, orders) = (standing.id, store.orders_under(standing.id).size)
+    parts = if orders == 0 {
+      "amendments"
+    } else {
+      "amendments and {orders.with_noun("order", "orders")}"
+    }
+
+    detail = "Its {parts} will go too. This doesn't cancel anything with the supplier."
+    question = "Delete {standing.contract().name} from the register?"
+    if await dialog.confirm(question, detail: detail, accept: "Delete it", is_destructive: true) {
+      store.apply(:remove(id), "Deleted.")
+      router.replace("?")
+    }
+  }
+
   papers = standing.papers
 
   <header>
@@ -47,5 +73,16 @@ view Heading(standing: Standing) {
         }
       </p>
     </hgroup>
+    <div class="row">
+      <button class="ghost" on.click={@is_correcting = true}>
+        <Icon name={icons.pencil}/>"Correct"
+      </button>
+      <button class="ghost" on.click={delete()}><Icon name={icons.trash_2}/>"Delete"</button>
+    </div>
   </header>
+  if @is_correcting and papers.order is none {
+    <AgreementForm saved={papers} on.close={@is_correcting = false}/>
+  } else if @is_correcting {
+    <OrderForm papers={papers} on.close={@is_correcting = false}/>
+  }
 }
