@@ -6,7 +6,7 @@ import ./clauses {
   NoticeUnit, Price, Topic,
 }
 import ./contracts { Contract, Document }
-import ./dates { EnteredDate }
+import ./dates { Anchor, EnteredDate }
 
 pub data Invalid { message: Text }
 
@@ -40,22 +40,24 @@ pub data ClausesDraft {
   dependence: Dependence = :ends_with_it,
 }
 
-pub fn ClausesDraft.of(saved: Clauses) -> ClausesDraft {
+// The fields of a term that isn't stated hold what's `suggested`, in case it's switched on.
+pub fn ClausesDraft.of(saved: Clauses, suggested: Clauses = Clauses {}) -> ClausesDraft {
   var draft = ClausesDraft { stated: Topic.all.filter(topic => saved.states(topic)) }
-  draft.renews = saved.renewal != :expires
-  if saved.renewal is some(:renews(months)) { draft.renewal_months = months }
-  if saved.notice is some(it) {
-    (draft.notice_length, draft.notice_unit) = (it.length, it.unit)
-  }
-
-  if saved.delivery is some(it) {
-    (draft.method, draft.delivery_days) = (it.method, it.business_days)
-  }
-
-  if saved.address is some(it) { draft.address = it }
-  if saved.fee is some(it) { (draft.amount, draft.per) = (it.amount, it.per) }
-  if saved.dependence is some(it) { draft.dependence = it }
+  draft.fill(suggested)
+  draft.fill(saved)
   draft
+}
+
+fn ClausesDraft.fill(edit self, saved: Clauses) {
+  if saved.renewal is some(it) { @renews = it != :expires }
+  if saved.renewal is some(:renews(months)) { @renewal_months = months }
+  if saved.notice is some(it) { (@notice_length, @notice_unit) = (it.length, it.unit) }
+
+  if saved.delivery is some(it) { (@method, @delivery_days) = (it.method, it.business_days) }
+
+  if saved.address is some(it) { @address = it }
+  if saved.fee is some(it) { (@amount, @per) = (it.amount, it.per) }
+  if saved.dependence is some(it) { @dependence = it }
 }
 
 pub fn ClausesDraft.set_stated(edit self, topic: Topic, is_stated: Bool) {
@@ -124,4 +126,45 @@ pub fn ContractDraft.read(self, id: Int, kind: Str) -> Contract {
     original: Document { id, title, effective, clauses: @clauses.read() },
     keeps_month_end: @keeps_month_end,
   }
+}
+
+pub data AmendmentDraft {
+  title: Text,
+  effective: Date? = none,
+  clauses: ClausesDraft,
+  moves_renewal: Bool = false,
+  renewal_date: Date? = none,
+  keeps_month_end: Bool = true,
+}
+
+pub fn AmendmentDraft.of(saved: Document, suggested: Clauses) -> AmendmentDraft {
+  AmendmentDraft {
+    title: saved.title,
+    effective: saved.effective,
+    clauses: ClausesDraft.of(saved.clauses, suggested: suggested),
+    moves_renewal: saved.moved_renewal is not none,
+    renewal_date: saved.moved_renewal?.date,
+    keeps_month_end: saved.moved_renewal?.keeps_month_end else true,
+  }
+}
+
+pub fn AmendmentDraft.read(self, id: Int, contract_start: Date) -> Document {
+  title = entered_text(@title, "the document's title")
+  effective = entered_date(@effective, "the day that it takes effect")
+  if effective < contract_start { refuse("It can't take effect before the contract starts.") }
+  if @clauses.stated.is_empty() and not @moves_renewal {
+    refuse("Tick at least one term to replace.")
+  }
+
+  var amendment = Document { id, title, effective, clauses: @clauses.read() }
+  if @moves_renewal {
+    date = entered_date(@renewal_date, "the new renewal date")
+    if date <= effective {
+      refuse("The new renewal date has to come after the amendment takes effect.")
+    }
+
+    amendment.moved_renewal = Anchor { date, keeps_month_end: @keeps_month_end }
+  }
+
+  amendment
 }

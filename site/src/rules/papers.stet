@@ -1,7 +1,7 @@
 // Which document governs each term. A term is only ever read out of the document that governs it,
 // so what it says and where it came from can't disagree.
 import time { Date }
-import ./clauses { Delivery, Dependence, Fee, Notice, Renewal, Topic }
+import ./clauses { Clauses, Delivery, Dependence, Fee, Notice, Renewal, Topic }
 import ./contracts { Agreement, Contract, Document, Master, Order }
 
 // All that bears on one contract: an agreement by itself, or an order along with its agreement.
@@ -16,6 +16,15 @@ pub fn Papers.contract(self) -> read Contract {
 }
 
 pub fn Papers.of_agreement(self) -> Papers { Papers { supplier: @supplier, master: @master } }
+
+// Returns the papers as they'd be without one of the contract's own amendments.
+pub fn Papers.without(self, amendment: Document) -> Papers {
+  amendments = @contract().amendments.filter(it => it.id != amendment.id)
+  match @order {
+    some(order) => Papers { ..self, order: Contract { ..order, amendments } }
+    none => Papers { ..self, master: Contract { ..@master, amendments } }
+  }
+}
 
 spec fn has_replaced(amendment: Document, topic: Topic, day: Date) -> Bool {
   amendment.clauses.states(topic) and amendment.effective <= day
@@ -104,6 +113,17 @@ pub fn Papers.fee(self, day: Date) -> Fee { @source(:fee, day).clauses.fee else 
 
 pub fn Papers.dependence(self, day: Date) -> Dependence {
   @source(:dependence, day).clauses.dependence else never
+}
+
+pub fn Papers.clauses_on(self, day: Date) -> Clauses {
+  Clauses {
+    renewal: @renewal(day),
+    notice: @notice(day),
+    delivery: @delivery(day),
+    address: @address(day),
+    fee: @fee(day),
+    dependence: @dependence(day),
+  }
 }
 
 // Returns every document that bears on the contract, oldest first. An order doesn't take its fee or

@@ -23,6 +23,7 @@ ol, ul { margin: 0; padding: 0; list-style: none }
 }
 
 .title { display: flex; align-items: start; justify-content: space-between; gap: 0.5rem }
+.title button { margin-block: -0.3rem }
 
 ul { margin-top: 0.3rem; font-size: 0.8125rem }
 del { color: var(--muted-foreground); text-decoration-color: var(--destructive) }

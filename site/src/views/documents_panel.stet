@@ -1,25 +1,39 @@
 // A contract's paper trail, with the terms that have been replaced struck out.
+import icons { Icon }
+import widgets/menus { Menu, MenuItem }
 import ../rules/clauses { Topic }
 import ../rules/contracts { Document }
 import ../rules/papers { Papers }
 import ../store
 import ../words
+import ./amendment_form { AmendmentForm }
 
 pub view DocumentsPanel(papers: Papers) {
+  var is_adding = false
+
   <div class="panel">
     <header>
       <h2>"Documents"</h2>
+      <button class="small" on.click={@is_adding = true}>
+        <Icon name={icons.plus}/>"Add amendment"
+      </button>
     </header>
     <ol class="documents">
       for document in papers.documents() { <Entry papers={papers} document={document}/> }
     </ol>
   </div>
+  if @is_adding {
+    <AmendmentForm papers={papers} on.close={@is_adding = false}/>
+  }
 }
 
 view Entry(papers: Papers, document: Document) {
   <li>
     <div class="title">
       <strong>{document.title}</strong>
+      if papers.contract().amendments.has(document) {
+        <Actions papers={papers} amendment={document}/>
+      }
     </div>
     <small class="muted">
       if document.effective > store.today { "Takes effect " } else { "Took effect " }
@@ -44,4 +58,24 @@ view Entry(papers: Papers, document: Document) {
       }
     </ul>
   </li>
+}
+
+view Actions(papers: Papers, amendment: Document) {
+  var is_correcting = false
+
+  fn remove() {
+    store.apply(
+      :update(papers.contract().id, :remove_amendment(amendment.id)),
+      "Amendment removed.",
+    )
+  }
+
+  <Menu class="ghost icon small" aria-label="Change {amendment.title}">
+    view label() { <Icon name={icons.ellipsis}/> }
+    <MenuItem on.click={@is_correcting = true}>"Correct amendment"</MenuItem>
+    <MenuItem on.click={remove()}>"Remove amendment"</MenuItem>
+  </Menu>
+  if @is_correcting {
+    <AmendmentForm papers={papers} saved={amendment} on.close={@is_correcting = false}/>
+  }
 }

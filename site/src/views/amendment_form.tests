@@ -1,0 +1,61 @@
+import test_tabs { BrowserTab, css, open_tab }
+import ./steps { headline, term }
+
+with test_tabs
+
+fn amending(contract: Int, effective: Str) -> BrowserTab {
+  tab = open_tab("/?contract={contract}")
+  tab.click("Add amendment")
+  tab.type("Takes effect on", effective)
+  tab
+}
+
+test "a shorter notice period moves the agreement's date, and those of the orders that follow it" {
+  tab = amending(1, "2027-02-01")
+  tab.click("Notice period")
+  expect tab.value("Length of notice") == "60"
+  tab.type("Length of notice", "20")
+  tab.click("Save")
+  expect headline(tab) == "To cancel, send notice by Mon, Apr 26, 2027"
+  expect term(tab, "Notice period") == "20 days, from Amendment 3"
+  expect term(tab, "Fee") == "$1,350.00 a month, from Amendment 2"
+  expect tab.texts(css(".orders small"))
+    == ["Oct 5", "Aug 20", "Oct 28"].map(day => "Send notice by {day}, 2027")
+}
+
+test "an extension reopens a window that was missed" {
+  tab = amending(6, "2027-03-01")
+  tab.click("Renewal date")
+  tab.type("Day after the term now ends", "2027-03-01")
+  tab.click("Save")
+  expect tab.is_visible("The new renewal date has to come after the amendment takes effect.")
+
+  tab.type("Day after the term now ends", "2027-10-01")
+  tab.click("Save")
+  expect headline(tab) == "To cancel, send notice by Mon, Jun 28, 2027"
+  expect term(tab, "Term") == "Apr 30, 2024 to Sep 30, 2027, from Amendment 1"
+}
+
+test "an amendment has to change something, once the contract has started" {
+  tab = amending(1, "2024-05-19")
+  tab.click("Save")
+  expect tab.is_visible("It can't take effect before the contract starts.")
+  tab.type("Takes effect on", "2024-05-20")
+  tab.click("Save")
+  expect tab.is_visible("Tick at least one term to replace.")
+}
+
+test "correcting or removing an amendment brings back what it replaced" {
+  tab = open_tab("/?contract=1")
+  tab.click("Change Amendment 1")
+  tab.click("Correct amendment")
+  tab.click("Notice period")
+  expect tab.texts(css(".unchanged > span")).has("30 days")
+  tab.click("Save")
+  expect term(tab, "Notice period") == "30 days, from Master services agreement"
+  expect term(tab, "Delivery") == "Registered mail, 3 business days, from Amendment 1"
+
+  tab.click("Change Amendment 2")
+  tab.click("Remove amendment")
+  expect term(tab, "Fee") == "$1,200.00 a month, from Master services agreement"
+}
