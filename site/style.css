@@ -51,3 +51,5 @@ h2 { font-size: 1.4rem }
 @media (min-width: 44rem) {
   .clause { grid-template-columns: 11rem minmax(0, 1fr) }
 }
+
+.amount { font: 700 1.4rem var(--font-heading) }

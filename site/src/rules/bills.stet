@@ -1,10 +1,12 @@
 // What a contract costs. Fees are billed in advance, in cycles that count from its start.
+import fields
 import time { Date }
 import ./clauses { Money, Price }
 import ./papers { Papers }
 
 // `source` is the title of the document that set the fee.
 pub data Bill { key due: Date, amount: Price, is_prorated: Bool, source: Text }
+pub Bill is fields.Fields
 
 // Returns the bills that fall due from one day on, if the contract ends on `last_day`.
 pub fn bills_between(papers: Papers, from: Date, last_day: Date) -> List<Bill> {

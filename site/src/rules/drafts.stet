@@ -5,7 +5,7 @@ import ./clauses {
   Billing, Clauses, Delivery, DeliveryDays, Dependence, Fee, Method, Months, Notice, NoticeLength,
   NoticeUnit, Price, Topic,
 }
-import ./contracts { Contract, Document }
+import ./contracts { Cancellation, Contract, Document }
 import ./dates { Anchor, EnteredDate }
 
 pub data Invalid { message: Text }
@@ -167,4 +167,25 @@ pub fn AmendmentDraft.read(self, id: Int, contract_start: Date) -> Document {
   }
 
   amendment
+}
+
+pub data CancellationDraft { sent: Date?, confirmed_last_day: Date? = none }
+
+pub fn CancellationDraft.read(self, contract_start: Date, today: Date) -> Cancellation {
+  // Recording a cancellation takes its send-by date away, so a mere plan to cancel mustn't count.
+  claim if succeeds { result.sent <= today }
+
+  sent = entered_date(@sent, "the day that notice was sent")
+  if sent > today {
+    refuse("Record it once the notice has been sent, and not before.")
+  }
+
+  if @confirmed_last_day is none { return Cancellation { sent } }
+
+  last_day = entered_date(@confirmed_last_day, "the last day")
+  if last_day < contract_start {
+    refuse("The last day can't come before the contract starts.")
+  }
+
+  Cancellation { sent, confirmed_last_day: last_day }
 }

@@ -3,11 +3,12 @@ import time { Date }
 import ./bills { Bill, bills_between, total }
 import ./calendar { Calendar }
 import ./clauses { Money }
-import ./contracts { Contract }
+import ./contracts { Cancellation, Contract }
 import ./deadlines { Deadline, deadline_for, last_period }
 import ./endings { Ending, ending_of }
 import ./papers { Papers }
 import ./periods { Period, period_after, period_on, renews_after }
+import ./register { Register }
 
 pub const warning_days = 30
 
@@ -116,4 +117,16 @@ pub fn Standing.cost_of_missing(self, deadline: Deadline) -> Money {
 
 pub fn total_committed(standings: [Standing]) -> Money {
   standings.sum(standing => standing.committed())
+}
+
+// Returns where a contract would stand after this cancellation, and then each order under it.
+pub fn if_canceled(
+  take register: Register,
+  id: Int,
+  cancellation: Cancellation,
+  today: Date,
+) -> List<Standing> {
+  register.apply(:update(id, :cancel(cancellation))) catch _ { return [] }
+  affected = register.all_papers().filter(it => it.contract().id == id or it.master.id == id)
+  affected.map(papers => standing_of(papers, register.calendar, today))
 }

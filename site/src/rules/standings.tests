@@ -1,5 +1,5 @@
 import ./clauses { Clauses, Months, Renewal }
-import ./contracts { Cancellation, Document }
+import ./contracts { Document }
 import ./dates { Anchor, add_days }
 import ./fixtures { agreement, canceled, contract, date, days, document, monthly, usual }
 

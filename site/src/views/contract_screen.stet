@@ -5,6 +5,7 @@ import widgets/dialog
 import ../rules/standings { Standing }
 import ../store
 import ./badges { StatusBadge }
+import ./bills_panel { BillsPanel }
 import ./contract_forms { AgreementForm, OrderForm }
 import ./count_panel { CountPanel }
 import ./documents_panel { DocumentsPanel }
@@ -23,6 +24,7 @@ pub view ContractScreen(id: Int) {
           <CountPanel papers={standing.papers} deadline={deadline}/>
         }
         <TermsPanel papers={standing.papers} ending={standing.ending}/>
+        if standing.status != :ended { <BillsPanel standing={standing}/> }
       </div>
       <div class="stack">
         if standing.papers.order is none { <OrdersPanel papers={standing.papers}/> }
@@ -81,7 +83,7 @@ view Heading(standing: Standing) {
     </div>
   </header>
   if @is_correcting and papers.order is none {
-    <AgreementForm saved={papers} on.close={@is_correcting = false}/>
+    <AgreementForm saved={copy papers} on.close={@is_correcting = false}/>
   } else if @is_correcting {
     <OrderForm papers={papers} on.close={@is_correcting = false}/>
   }

@@ -1,9 +1,12 @@
 // The one thing to know about a contract, at the top of its screen.
 import ../rules/deadlines { Deadline }
+import ../rules/register { Update }
 import ../rules/standings { Standing }
 import ../store
 import ../words
 import ./badges { Leaf }
+import ./cancellation_form { CancellationForm }
+import ./fallout { Fallout }
 
 pub view Verdict(standing: Standing) {
   <div class="panel">
@@ -15,7 +18,12 @@ pub view Verdict(standing: Standing) {
         <Leaf day={standing.committed_through}/>
         <Outcome standing={standing}/>
       }
+      <Decisions standing={standing}/>
     </div>
+    orders = store.orders_under(standing.id)
+    if standing.deadline is none and not orders.is_empty() {
+      <Fallout affected={[standing] + orders}/>
+    }
     if standing.missed is some(missed) and not standing.is_kept(missed) {
       <p class="alert warning">
         "It's too late to stop the renewal on {words.date(missed.period.renewal)}. "
@@ -60,4 +68,39 @@ view Outcome(standing: Standing) {
       <p>"There's no notice to send."</p>
     }
   </div>
+}
+
+view Decisions(standing: Standing) {
+  var is_canceling = false
+
+  fn update(change: Update, message: Str) { store.apply(:update(standing.id, change), message) }
+
+  <div class="row">
+    if standing.deadline is some(deadline) and standing.status != :rolling {
+      <label>
+        <input
+          type="checkbox"
+          role="switch"
+          checked={standing.is_kept(deadline)}
+          on.change={update(
+            :keep(if checked { deadline.period.renewal } else { none }),
+            "Decision saved.",
+          )}
+        />
+        "Let it renew"
+      </label>
+    }
+    if standing.contract().cancellation is not none {
+      <button on.click={update(:cancel(none), "Cancellation removed.")}>
+        "Remove cancellation"
+      </button>
+    } else if standing.status != :ended {
+      <button class.primary={standing.deadline is not none} on.click={@is_canceling = true}>
+        "Record cancellation"
+      </button>
+    }
+  </div>
+  if @is_canceling {
+    <CancellationForm standing={standing} on.close={@is_canceling = false}/>
+  }
 }

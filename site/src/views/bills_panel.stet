@@ -1,0 +1,41 @@
+// The bills that make up what's still committed.
+import extra/data_table { column }
+import ../rules/standings { Standing }
+import ../store
+import ../words
+import ./badges { Source }
+
+pub view BillsPanel(standing: Standing) {
+  live columns = [column("due", "Due"), column("source", "Fee set by"), column("amount", "Amount")]
+  live table = data_table.table(standing.bills, bill => "{bill.due}", @columns)
+
+  <div class="panel bills">
+    <header>
+      <h2>"Still committed"</h2>
+      <strong class="amount">{store.money(standing.committed())}</strong>
+    </header>
+    <p class="muted">
+      if standing.bills.is_empty() { "No bills fall due" } else { "These bills fall due" }
+      " from today to {words.date(standing.committed_through)}, "
+      if standing.deadline is none {
+        "its last day."
+      } else {
+        "its last day if you send notice today."
+      }
+    </p>
+    if not standing.bills.is_empty() {
+      <data_table.Table table={@table} label="Bills">
+        view cell(bill, field) {
+          match field {
+            "due" => "{words.date(bill.due)}{if bill.is_prorated { " (part of a cycle)" } else { "" }}"
+            "source" => <Source title={bill.source}/>
+            else => "{store.money(bill.amount)}"
+          }
+        }
+      </data_table.Table>
+      if @table.records.size > (data_table.Query {}).page_size {
+        <data_table.Footer table={@table}/>
+      }
+    }
+  </div>
+}

@@ -1,0 +1,59 @@
+// The form that records a cancellation, and shows what it would do before it's saved.
+import ../rules/contracts { Cancellation }
+import ../rules/drafts { CancellationDraft }
+import ../rules/standings { Standing, if_canceled, standing_of }
+import ../store
+import ../words
+import ./fallout { Fallout }
+import ./form_dialog { FormDialog }
+
+pub view CancellationForm(standing: Standing, on.close) {
+  var draft = CancellationDraft { sent: store.today }
+  var problem: Text? = none
+
+  fn entered() -> Cancellation { @draft.read(standing.contract().start(), store.today) }
+
+  live valid: Cancellation? = some(entered()) catch _ { none }
+
+  fn save() {
+    store.apply(:update(standing.id, :cancel(entered())), "Cancellation recorded.")
+    on.close()
+  }
+
+  <FormDialog
+    title="Cancel {standing.contract().name}"
+    save_label="Record it"
+    is_dirty={@draft != CancellationDraft { sent: store.today }}
+    problem={if @valid is none { @problem } else { none }}
+    on.save={save() catch e { @problem = e.message }}
+    on.close={on.close()}
+  >
+    <div class="fields">
+      <label>
+        "Notice sent on"
+        <input type="date" value={edit @draft.sent}/>
+      </label>
+      <label>
+        "Last day, if the supplier confirmed one"
+        <input type="date" value={edit @draft.confirmed_last_day}/>
+      </label>
+    </div>
+    if @valid is some(cancellation) {
+      <Preview standing={standing} cancellation={cancellation}/>
+    }
+    <p class="muted">"This only updates your register. You have to send the notice yourself."</p>
+  </FormDialog>
+}
+
+view Preview(standing: Standing, cancellation: Cancellation) {
+  calendar = store.register.calendar
+  missed = standing_of(standing.papers, calendar, cancellation.sent).missed
+
+  if missed is some(deadline) and cancellation.confirmed_last_day is none {
+    <p class="alert warning">
+      "That misses the send-by date of {words.date(deadline.send_by())}, "
+      "so it still renews on {words.date(deadline.period.renewal)}."
+    </p>
+  }
+  <Fallout affected={if_canceled(store.register, standing.id, cancellation, store.today)}/>
+}
