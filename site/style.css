@@ -3,6 +3,7 @@
 @palette { color: #17594a; gray: warm }
 
 :root {
+  --background: var(--card);
   --font-heading: "Iowan Old Style", Charter, Georgia, "Liberation Serif", serif;
 }
 
@@ -12,11 +13,12 @@ h1, h2 { margin: 0; font-family: var(--font-heading); letter-spacing: -0.01em }
 h1 { font-size: 2.25rem; overflow-wrap: anywhere }
 h2 { font-size: 1.4rem }
 
+.alert { max-width: none }
+
 /* A second, quieter line under a name. */
 .under { display: block; color: var(--muted-foreground); font-weight: normal }
 
 .panel {
-  --background: var(--card);
   display: grid;
   grid-template-columns: minmax(0, 1fr);
   align-content: start;
@@ -27,6 +29,7 @@ h2 { font-size: 1.4rem }
   background: var(--card);
 }
 
+.panel > * { margin-block: 0 }
 .panel > header { display: flex; flex-wrap: wrap; align-items: center; justify-content: space-between; gap: 0.5rem }
 
 /* A main column, and a narrower one beside it if there's room. */

@@ -6,6 +6,7 @@ cite {
   font-size: 0.8125rem;
   font-style: normal;
   overflow-wrap: anywhere;
+  vertical-align: middle;
 }
 
 .leaf {

@@ -1,14 +1,21 @@
 // The form that records a cancellation, and shows what it would do before it's saved.
 import ../rules/contracts { Cancellation }
+import ../rules/deadlines { deadline_for }
 import ../rules/drafts { CancellationDraft }
-import ../rules/standings { Standing, if_canceled, standing_of }
+import ../rules/periods { period_on }
+import ../rules/standings { Standing, if_canceled }
 import ../store
 import ../words
 import ./fallout { Fallout }
 import ./form_dialog { FormDialog }
 
+fn first_draft(standing: Standing) -> CancellationDraft {
+  saved = standing.contract().cancellation else return CancellationDraft { sent: store.today }
+  CancellationDraft { sent: saved.sent, confirmed_last_day: saved.confirmed_last_day }
+}
+
 pub view CancellationForm(standing: Standing, on.close) {
-  var draft = CancellationDraft { sent: store.today }
+  var draft = first_draft(standing)
   var problem: Text? = none
 
   fn entered() -> Cancellation { @draft.read(standing.contract().start(), store.today) }
@@ -23,7 +30,7 @@ pub view CancellationForm(standing: Standing, on.close) {
   <FormDialog
     title="Cancel {standing.contract().name}"
     save_label="Record it"
-    is_dirty={@draft != CancellationDraft { sent: store.today }}
+    is_dirty={@draft != first_draft(standing)}
     problem={if @valid is none { @problem } else { none }}
     on.save={save() catch e { @problem = e.message }}
     on.close={on.close()}
@@ -46,14 +53,17 @@ pub view CancellationForm(standing: Standing, on.close) {
 }
 
 view Preview(standing: Standing, cancellation: Cancellation) {
-  calendar = store.register.calendar
-  missed = standing_of(standing.papers, calendar, cancellation.sent).missed
+  live affected = if_canceled(store.register, standing.id, cancellation, store.today)
 
-  if missed is some(deadline) and cancellation.confirmed_last_day is none {
+  period = period_on(standing.papers, cancellation.sent)
+  canceled = @affected.first() else return
+
+  if canceled.committed_through > period.last_day and cancellation.confirmed_last_day is none {
+    missed = deadline_for(standing.papers, store.register.calendar, period)
     <p class="alert warning">
-      "That misses the send-by date of {words.date(deadline.send_by())}, "
-      "so it still renews on {words.date(deadline.period.renewal)}."
+      "That misses the send-by date of {words.date(missed.send_by())}, "
+      "so it still renews on {words.date(period.renewal)}."
     </p>
   }
-  <Fallout affected={if_canceled(store.register, standing.id, cancellation, store.today)}/>
+  <Fallout affected={@affected}/>
 }

@@ -74,3 +74,14 @@ test "a contract that's being kept no longer needs a decision" {
   tab.click("Renewal Register")
   expect figures(tab) == ["$18,060.00", "$780.00", "9"]
 }
+
+test "the supplier's confirmation can be added later" {
+  tab = open_tab("/?contract=9")
+  tab.click("Update cancellation")
+  expect tab.value("Notice sent on") == "2027-02-17"
+  tab.type("Last day, if the supplier confirmed one", "2027-04-23")
+  tab.click("Record it")
+  expect tab.texts(css(".bills td:nth-child(1)"))
+    == ["Mar 9, 2027", "Apr 9, 2027 (part of a cycle)"]
+  expect tab.texts(css(".bills .amount")) == ["$96.75"]
+}

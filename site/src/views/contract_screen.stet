@@ -17,7 +17,7 @@ pub view ContractScreen(id: Int) {
   if store.standing(id) is some(standing) {
     <title>"{standing.contract().name} · Contract Renewal Register"</title>
     <Heading standing={standing}/>
-    <Verdict standing={standing}/>
+    <Verdict key={standing.id} standing={standing}/>
     <div class="sides">
       <div class="stack">
         if standing.deadline is some(deadline) {

@@ -1,1 +1,1 @@
-.total { display: flex; align-items: baseline; justify-content: space-between; gap: 1rem; margin-top: 0.75rem }
+.total { display: flex; align-items: baseline; justify-content: space-between; gap: 1rem; max-width: none; margin-top: 0.75rem }

@@ -91,6 +91,7 @@ view Decisions(standing: Standing) {
       </label>
     }
     if standing.contract().cancellation is not none {
+      <button on.click={@is_canceling = true}>"Update cancellation"</button>
       <button on.click={update(:cancel(none), "Cancellation removed.")}>
         "Remove cancellation"
       </button>
