@@ -78,7 +78,7 @@ fn Standing.status_on(self, today: Date) -> Status {
   deadline = @deadline else return :ending
   if @is_kept(deadline) { return :keeping }
 
-  is_rolling = is_a_month(deadline.period) and is_a_month(@renewed_period(deadline))
+  is_rolling = @is_rolling(deadline)
   if not is_rolling and time.days_between(today, deadline.send_by()) <= warning_days {
     return :due_soon
   }
@@ -91,6 +91,10 @@ fn Standing.status_on(self, today: Date) -> Status {
 }
 
 fn is_a_month(period: Period) -> Bool { time.days_between(period.first_day, period.renewal) <= 31 }
+
+pub fn Standing.is_rolling(self, deadline: Deadline) -> Bool {
+  is_a_month(deadline.period) and is_a_month(@renewed_period(deadline))
+}
 
 pub fn Standing.is_kept(self, deadline: Deadline) -> Bool {
   @contract().kept_renewal == deadline.period.renewal
@@ -113,6 +117,21 @@ pub fn Standing.cost_of_missing(self, deadline: Deadline) -> Money {
   start = @contract().start()
   total(bills_between(@papers, start, last_day))
     - total(bills_between(@papers, start, deadline.period.last_day))
+}
+
+// Returns a deadline for each renewal that's still to come, while its send-by date is before
+// `limit`.
+pub fn Standing.deadlines_before(self, limit: Date, calendar: Calendar) -> List<Deadline> {
+  var found = List<Deadline>(), period = @period
+  while period_after(@papers, period) is some(next) {
+    if @ending is some(ending) and ending.last_day <= period.last_day { break }
+    deadline = deadline_for(@papers, calendar, period)
+    if deadline.send_by() >= limit { break }
+    found.push(deadline)
+    period = next
+  }
+
+  found
 }
 
 pub fn total_committed(standings: [Standing]) -> Money {

@@ -1,10 +1,19 @@
 // The first screen.
 import icons { Icon }
 import locale
+import widgets/tabs
 import ../rules/standings { total_committed }
 import ../store
 import ./contract_forms { AgreementForm }
 import ./register_table { RegisterTable }
+import ./timeline { Timeline }
+
+table Layout | label: Str {
+  year       | "The year ahead"
+  list       | "List"
+}
+
+var layout = Layout.year
 
 pub view Overview() {
   var is_adding = false
@@ -20,7 +29,23 @@ pub view Overview() {
   </header>
   if @is_adding { <AgreementForm on.close={@is_adding = false}/> }
   <Totals/>
-  <div class="panel"><RegisterTable/></div>
+  <div class="panel">
+    <tabs.Tabs
+      id="layout"
+      aria-label="Layout"
+      items={Layout.all}
+      selected={@layout}
+      on.select={@layout = value}
+    >
+      view label(choice) { {choice.label} }
+    </tabs.Tabs>
+    <tabs.Panel id="layout">
+      match @layout {
+        :year => <Timeline/>
+        :list => <RegisterTable/>
+      }
+    </tabs.Panel>
+  </div>
 }
 
 view Totals() {

@@ -5,6 +5,7 @@ with test_tabs
 
 test "the table lists every contract by its send-by date" {
   tab = open_tab("/")
+  tab.click("List")
   expect tab.texts(css(".row-link")) == [
     "Alarm monitoring",
     "Office cleaning",

@@ -1,0 +1,28 @@
+import test_tabs { BrowserTab, css, open_tab }
+
+with test_tabs
+
+// Returns how far a part of a lane is from one side, as a whole percentage.
+fn inset(tab: BrowserTab, lane: Int, part: Str, side: Str) -> Int? {
+  style = try tab.attribute(css(".timeline li:nth-child({lane}) .{part}"), "style")
+  number = (try style.cut_text("{side}:").1).cut('%').0
+  (try number.trim().to_float()).round().to_int()
+}
+
+test "each mark stands at its date in the 366 days from March 1" {
+  tab = open_tab("/")
+
+  // The IT agreement's dates are 15 and 80 days away, and the water coolers end in 129.
+  expect tab.attribute(css(".timeline li:nth-child(1) .send"), "data-tip") == "Send by Mar 16, 2027"
+  expect inset(tab, 1, "send", "left") == 4 and inset(tab, 1, "renewal", "left") == 22
+  expect inset(tab, 1, "late", "left") == 4 and inset(tab, 1, "late", "right") == 78
+  expect inset(tab, 9, "last", "left") == 35 and inset(tab, 9, "runs", "left") == 0
+}
+
+test "a lane has a mark for each renewal, and none once it has been canceled" {
+  tab = open_tab("/")
+  lanes = [1, 6, 8, 9].map(lane => ".timeline li:nth-child({lane})")
+  expect lanes.map(lane => tab.count(css("{lane} .renewal"))) == [1, 1, 12, 0]
+  expect lanes.map(lane => tab.count(css("{lane} .send"))) == [1, 1, 1, 0]
+  expect lanes.map(lane => tab.count(css("{lane} .late"))) == [1, 2, 1, 0]
+}
