@@ -56,3 +56,6 @@ h2 { font-size: 1.4rem }
 }
 
 .amount { font: 700 1.4rem var(--font-heading) }
+
+.stats { margin-block: 1.25rem; padding-inline: clamp(0rem, 2vw, 1.5rem) }
+.stats > div { padding-top: 0; border-top: 0 }

@@ -35,6 +35,10 @@ pub live register = @saved.value
 pub live standings =
   @register.all_papers().map(papers => standing_of(papers, @register.calendar, @today))
 
+pub live due_soon = @standings
+  .filter(it => it.status == :due_soon)
+  .sorted_by(it => it.deadline?.send_by() else @today)
+
 pub fn money(amount: Money) -> Text { locale.money(amount, @register.currency.code) }
 
 pub fn clause(stated: Clauses, topic: Topic) -> Text {

@@ -41,6 +41,7 @@ pub type Change =
   | correct_order(Order)
   | update(id: Int, update: Update)
   | remove(id: Int)
+  | remove_examples
 
 pub fn updated(take contract: Contract, update: Update) -> Contract {
   // An amendment never rewrites what was signed.
@@ -106,6 +107,7 @@ pub fn Register.apply(edit self, change: Change) {
       (at, some(order_at)) =>
         @agreements[at].orders[order_at] = updated(copy @agreements[at].orders[order_at], update)
     }
+    :remove_examples => @agreements.retain(agreement => not agreement.is_example)
     :remove(id) => match @locate(id) {
       (at, none) => _ = @agreements.remove(at)
       (at, some(order_at)) => _ = @agreements[at].orders.remove(order_at)

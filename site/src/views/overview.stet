@@ -5,6 +5,7 @@ import widgets/tabs
 import ../rules/standings { total_committed }
 import ../store
 import ./contract_forms { AgreementForm }
+import ./due_cards { DueCards }
 import ./register_table { RegisterTable }
 import ./timeline { Timeline }
 
@@ -28,7 +29,34 @@ pub view Overview() {
     </div>
   </header>
   if @is_adding { <AgreementForm on.close={@is_adding = false}/> }
-  <Totals/>
+  if store.register.agreements.any(agreement => agreement.is_example) { <ExamplesNote/> }
+  if store.standings.is_empty() {
+    <div class="panel">
+      <div class="empty">
+        <Icon name={icons.calendar_clock}/>
+        <h2>"No contracts yet"</h2>
+        <p>
+          "Add an agreement with its start date and notice period, and you'll see the last day to cancel it."
+        </p>
+      </div>
+    </div>
+  } else {
+    <DueCards/>
+    <Totals/>
+    <Contracts/>
+  }
+}
+
+view ExamplesNote() {
+  <p class="muted">
+    "The register starts with examples to try. "
+    <button class="link" on.click={store.apply(:remove_examples, "Examples removed.")}>
+      "Remove the examples"
+    </button>
+  </p>
+}
+
+view Contracts() {
   <div class="panel">
     <tabs.Tabs
       id="layout"
@@ -49,7 +77,7 @@ pub view Overview() {
 }
 
 view Totals() {
-  live due = store.standings.filter(it => it.status == :due_soon)
+  live due = store.due_soon
   live at_stake = @due.sum(it => it.deadline.map(deadline => it.cost_of_missing(deadline)) else 0)
   live running = store.standings.filter(it => it.status != :ended)
   live orders = @running.count(it => it.papers.order is not none)

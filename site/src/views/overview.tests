@@ -1,5 +1,5 @@
 import test_tabs { css, open_tab, wait }
-import ./steps { column, figures }
+import ./steps { begin_agreement, column, figures }
 
 with test_tabs
 
@@ -39,4 +39,39 @@ test "a page that's left open overnight drops the bills that fell due" {
   wait(16h)
   expect tab.is_visible("Tuesday, March 2, 2027")
   expect figures(tab)[0] == "$17,205.00"
+}
+
+test "what's due comes first, up to its send-by date and not a day longer" {
+  tab = open_tab("/")
+  expect tab.texts(css(".due strong"))
+    == ["Send by Mar 9, 2027, in 8 days", "Send by Mar 16, 2027, in 15 days"]
+  expect tab.texts(css(".due p"))[0] == "Or Sentry Security renews it on Apr 15, 2027, for $780.00."
+  wait(24h * 8)
+  expect tab.texts(css(".due strong"))[0] == "Send by Mar 9, 2027, today"
+  wait(24h)
+  expect tab.texts(css(".due h2")) == ["Managed IT services"]
+}
+
+test "today is the person's own day" {
+  tab = test_tabs.open_blank_tab()
+  tab.set_time_zone("Pacific/Honolulu")
+  tab.visit("/")
+  expect tab.is_visible("Sunday, February 28, 2027")
+}
+
+test "removing the examples keeps a person's own agreements" {
+  tab = open_tab("/")
+  begin_agreement(tab)
+  tab.click("Save")
+  tab.click("Renewal Register")
+  tab.click("Remove the examples")
+  expect figures(tab) == ["$401.25", "$0.00", "1"]
+  expect tab.is_visible("Nothing needs a decision in the next 30 days.")
+}
+
+test "an emptied register stays empty" {
+  tab = open_tab("/")
+  tab.click("Remove the examples")
+  tab.reload()
+  expect tab.is_visible("No contracts yet")
 }
