@@ -7,14 +7,24 @@ import widgets/tooltips { Tooltips }
 import ./store
 import ./views/contract_screen { ContractScreen }
 import ./views/overview { Overview }
+import ./views/settings_screen { SettingsScreen }
 
 const config = site.Config { base: "./" }
 
-view Page(contract: Int? = none) at "/" {
+type Screen = contracts | settings
+
+view Page(screen: Screen = :contracts, contract: Int? = none) at "/" {
   <div class="shell">
     <header>
       <a class="brand" href="?"><Icon name={icons.calendar_clock}/>"Renewal Register"</a>
-      <nav><a href="?" aria-current="page"><Icon name={icons.files}/>"Contracts"</a></nav>
+      <nav>
+        <a href="?" aria-current={if screen == :contracts { "page" }}>
+          <Icon name={icons.files}/>"Contracts"
+        </a>
+        <a href="?screen=settings" aria-current={if screen == :settings { "page" }}>
+          <Icon name={icons.calendar_cog}/>"Holidays and settings"
+        </a>
+      </nav>
       <div class="row">
         <button class="ghost" disabled={not store.can_undo} on.click={store.undo_last()}>
           <Icon name={icons.undo_2}/>"Undo"
@@ -22,7 +32,13 @@ view Page(contract: Int? = none) at "/" {
       </div>
     </header>
     <main class="flow">
-      if contract is some(id) { <ContractScreen key={id} id={id}/> } else { <Overview/> }
+      if screen == :settings {
+        <SettingsScreen/>
+      } else if contract is some(id) {
+        <ContractScreen key={id} id={id}/>
+      } else {
+        <Overview/>
+      }
     </main>
     <Tooltips/>
     <ConfirmDialog/>

@@ -1,6 +1,7 @@
 // What a form holds while it's being filled in, and how that becomes a record.
 import time { Date }
 import unicode
+import ./calendar { Calendar, Closure, max_closure_days, max_yearly_closures }
 import ./clauses {
   Billing, Clauses, Delivery, DeliveryDays, Dependence, Fee, Method, Months, Notice, NoticeLength,
   NoticeUnit, Price, Topic,
@@ -188,4 +189,30 @@ pub fn CancellationDraft.read(self, contract_start: Date, today: Date) -> Cancel
   }
 
   Cancellation { sent, confirmed_last_day: last_day }
+}
+
+pub data ClosureDraft {
+  name: Text = "",
+  first: Date? = none,
+  last: Date? = none,
+  is_yearly: Bool = false,
+}
+
+pub fn ClosureDraft.read(self, existing: Calendar) -> Closure {
+  name = entered_text(@name, "a name")
+  first = entered_date(@first, "the day")
+  last = entered_date(@last else first, "the last day")
+  if last < first { refuse("The last day can't come before the first.") }
+  if time.days_between(first, last) >= max_closure_days {
+    refuse("A closure can be up to {max_closure_days} days long.")
+  }
+
+  if @is_yearly and last != first { refuse("Only a single day can repeat every year.") }
+  if @is_yearly and existing.closures.count(it => it.is_yearly) >= max_yearly_closures {
+    refuse("Up to {max_yearly_closures} days can repeat every year.")
+  }
+
+  closure = Closure { name, first, last, is_yearly: @is_yearly }
+  if existing.closures.has(closure) { refuse("That's already on the list.") }
+  closure
 }

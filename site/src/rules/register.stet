@@ -1,8 +1,9 @@
 // The whole register, which is what's saved, and the changes that can be made to it.
 import json { Json }
 import time { Date }
-import ./calendar { Calendar }
+import ./calendar { Calendar, Closure }
 import ./contracts { Agreement, Cancellation, Contract, Document, Master, Order }
+import ./holidays { Region }
 import ./papers { Papers }
 
 pub table Currency | code: Str | label: Str {
@@ -42,6 +43,10 @@ pub type Change =
   | update(id: Int, update: Update)
   | remove(id: Int)
   | remove_examples
+  | add_closure(Closure)
+  | remove_closure(Closure)
+  | set_region(Region)
+  | set_currency(Currency)
 
 pub fn updated(take contract: Contract, update: Update) -> Contract {
   // An amendment never rewrites what was signed.
@@ -107,6 +112,10 @@ pub fn Register.apply(edit self, change: Change) {
       (at, some(order_at)) =>
         @agreements[at].orders[order_at] = updated(copy @agreements[at].orders[order_at], update)
     }
+    :add_closure(closure) => @calendar.closures.push(closure)
+    :remove_closure(closure) => @calendar.closures.retain(other => other != closure)
+    :set_region(region) => @calendar.region = region
+    :set_currency(currency) => @currency = currency
     :remove_examples => @agreements.retain(agreement => not agreement.is_example)
     :remove(id) => match @locate(id) {
       (at, none) => _ = @agreements.remove(at)
