@@ -5,6 +5,7 @@ import widgets/dialog { ConfirmDialog }
 import widgets/toasts { ToastList }
 import widgets/tooltips { Tooltips }
 import ./store
+import ./views/backup { StorageWarning }
 import ./views/contract_screen { ContractScreen }
 import ./views/overview { Overview }
 import ./views/settings_screen { SettingsScreen }
@@ -32,6 +33,7 @@ view Page(screen: Screen = :contracts, contract: Int? = none) at "/" {
       </div>
     </header>
     <main class="flow">
+      <StorageWarning/>
       if screen == :settings {
         <SettingsScreen/>
       } else if contract is some(id) {

@@ -10,6 +10,8 @@ import ./rules/register { Change, Register }
 import ./rules/standings { Standing, standing_of }
 import ./words
 
+const storage_key = "register"
+
 fn local_today() -> Date { locale.local_date(Clock.now()) else time.date(Clock.now()) }
 
 pub var today = local_today()
@@ -27,8 +29,11 @@ var examples = example_register(local_today())
 var history = undo.History<Register>.new(max_steps: 50)
 
 // Undo brings back a whole register, so it mustn't reach past another tab's change.
-live saved = storage.slot("register", @examples, area: :unsent, on.outside_change: @history.clear())
+live saved =
+  storage.slot(storage_key, @examples, area: :unsent, on.outside_change: @history.clear())
 
+pub live has_save_failed = @saved.has_failed
+pub live is_unreadable = @saved.is_unreadable
 pub live can_undo = @history.can_undo()
 pub live register = @saved.value
 
@@ -46,6 +51,8 @@ pub fn clause(stated: Clauses, topic: Topic) -> Text {
 }
 
 pub fn standing(id: Int) -> Standing? { @standings.first_where(it => it.id == id) }
+
+pub fn saved_text() -> Text { Storage.get(:unsent, storage_key) else "" }
 
 // Ids are random, so that two tabs, or a backup and the register, don't give out the same one.
 pub fn new_id() -> Int { Random.below(1 << 50) }

@@ -32,6 +32,20 @@ pub fn family_of(agreement: Agreement) -> List<Papers> {
 
 pub fn Register.all_papers(self) -> List<Papers> { @agreements.flat_map(family_of) }
 
+// Returns none unless the text is a register in which an id means just one thing.
+pub fn read_backup(text: Str) -> Register? {
+  register = try json.try_decode<Register>(text)
+  contracts = register.all_papers().map(papers => copy papers.contract())
+  documents = contracts.flat_map(contract => [contract.original] + contract.amendments)
+  if are_distinct(contracts.map(it => it.id)) and are_distinct(documents.map(it => it.id)) {
+    register
+  } else {
+    none
+  }
+}
+
+fn are_distinct(ids: [Int]) -> Bool { Set.of(ids).size == ids.size }
+
 // What can happen to a contract after it's signed.
 pub type Update = amend(Document) | remove_amendment(Int) | cancel(Cancellation?) | keep(Date?)
 
@@ -47,6 +61,7 @@ pub type Change =
   | remove_closure(Closure)
   | set_region(Region)
   | set_currency(Currency)
+  | restore(Register)
 
 pub fn updated(take contract: Contract, update: Update) -> Contract {
   // An amendment never rewrites what was signed.
@@ -116,6 +131,7 @@ pub fn Register.apply(edit self, change: Change) {
     :remove_closure(closure) => @calendar.closures.retain(other => other != closure)
     :set_region(region) => @calendar.region = region
     :set_currency(currency) => @currency = currency
+    :restore(backup) => self = backup
     :remove_examples => @agreements.retain(agreement => not agreement.is_example)
     :remove(id) => match @locate(id) {
       (at, none) => _ = @agreements.remove(at)

@@ -8,6 +8,7 @@ import ../rules/holidays { Region }
 import ../rules/register { Currency }
 import ../store
 import ../words
+import ./backup { BackupPanel }
 
 pub view SettingsScreen() {
   <title>"Holidays and settings · Contract Renewal Register"</title>
@@ -21,6 +22,7 @@ pub view SettingsScreen() {
     <div class="stack">
       <Place/>
       <Closures/>
+      <BackupPanel/>
     </div>
     <ComingHolidays/>
   </div>

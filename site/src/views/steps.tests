@@ -24,3 +24,5 @@ pub fn begin_agreement(tab: BrowserTab) {
   fill(tab, [("Supplier", "Verdant"), ("What it's for", "Plants"), ("Start date", "2026-08-05")])
   fill(tab, [("Length of notice", "29"), ("Amount in USD", "80.25")])
 }
+
+pub fn downloaded(tab: BrowserTab) -> Text { tab.downloads()[0].text() }

@@ -1,0 +1,60 @@
+import test_tabs { BrowserTab, open_tab }
+import ./steps { begin_agreement, figures, headline }
+
+with test_tabs
+
+fn choose_backup(tab: BrowserTab, text: Str) {
+  tab.click("Holidays and settings")
+  tab.add_file("backup.json", "application/json", text.bytes)
+  tab.type(test_tabs.css("input[type=file]"), "backup.json")
+}
+
+fn backup_with_plants() -> Text {
+  tab = open_tab("/")
+  begin_agreement(tab)
+  tab.click("Save")
+  tab.click("Holidays and settings")
+  tab.click("Download a backup")
+  steps.downloaded(tab)
+}
+
+test "a backup carries the register to another browser" {
+  laptop = open_tab("/", browser: "laptop")
+  choose_backup(laptop, backup_with_plants())
+  laptop.click("Restore it")
+  laptop.click("Contracts")
+  expect figures(laptop) == ["$18,461.25", "$16,980.00", "10"]
+}
+
+test "a file that's damaged, or isn't a backup, changes nothing" {
+  good = backup_with_plants()
+  tab = open_tab("/")
+  choose_backup(
+    tab,
+    each(
+      "\{}",
+      good.first_bytes(300),
+      good.replace(`"id":2,`, `"id":1,`),
+      good.replace("2026-08-05", "9999-08-05"),
+    ),
+  )
+  expect tab.is_visible("That file isn't a backup of a register, so nothing was changed.")
+}
+
+test "a saved register that can't be read is offered back" {
+  tab = open_tab("/")
+  tab.store(:unsent, "register", "\{ torn")
+  tab.reload()
+  tab.click("Download what was saved")
+  expect steps.downloaded(tab) == "\{ torn"
+}
+
+test "what the browser couldn't save can still be downloaded" {
+  tab = open_tab("/")
+  tab.set_storage_full(true)
+  begin_agreement(tab)
+  tab.click("Save")
+  expect headline(tab) == "To cancel, send notice by Fri, Jul 2, 2027"
+  tab.click("Download them before you leave")
+  expect steps.downloaded(tab).contains("Verdant")
+}
