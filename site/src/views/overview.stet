@@ -1,7 +1,10 @@
 // The first screen.
+import browser
 import icons { Icon }
 import locale
 import widgets/tabs
+import widgets/toasts
+import ../rules/reminders { calendar_file, reminders_for }
 import ../rules/standings { total_committed }
 import ../store
 import ./contract_forms { AgreementForm }
@@ -16,6 +19,16 @@ table Layout | label: Str {
 
 var layout = Layout.year
 
+fn download_reminders() {
+  events = store.standings.flat_map(it => reminders_for(it, store.register.calendar))
+  if events.is_empty() {
+    return toasts.show("There are no send-by dates to be reminded of.")
+  }
+
+  Files.download(File([calendar_file(events, Clock.now())], "send-by-dates.ics"))
+  toasts.show("Open the file to add {events.size.with_noun("date", "dates")} to your calendar.")
+}
+
 pub view Overview() {
   var is_adding = false
 
@@ -23,6 +36,7 @@ pub view Overview() {
   <header>
     <hgroup><h1>"Your contracts"</h1><p>{locale.date(store.today, :full)}</p></hgroup>
     <div class="row">
+      <button on.click={download_reminders()}><Icon name={icons.bell}/>"Download reminders"</button>
       <button class="primary" on.click={@is_adding = true}>
         <Icon name={icons.plus}/>"Add agreement"
       </button>

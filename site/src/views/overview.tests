@@ -75,3 +75,15 @@ test "an emptied register stays empty" {
   tab.reload()
   expect tab.is_visible("No contracts yet")
 }
+
+test "the reminders leave out what's missed, canceled or month to month" {
+  tab = open_tab("/")
+  tab.click("Download reminders")
+  file = steps.downloaded(tab)
+  expect file.starts_with("BEGIN:VCALENDAR\r\n") and file.ends_with("END:VCALENDAR\r\n")
+  expect file.contains("DTSTAMP:20270301T0900")
+  expect file.contains("DATE:20270316\r\nSUMMARY:Last day to cancel Managed IT services\r\n")
+  expect file.contains("DATE:20280315\r\nSUMMARY:Last day to cancel Managed IT services\r\n")
+  expect file.contains("DATE:20280126\r\nSUMMARY:Last day to cancel Copier lease\r\n")
+  expect not ["DATE:20270127", "Water coolers", "Office cleaning"].any(it => file.contains(it))
+}

@@ -1,0 +1,85 @@
+// Send-by dates as an iCalendar file (RFC 5545), since a page that's closed can't remind anyone.
+import time { Date }
+import ./calendar { Calendar }
+import ./dates { add_months }
+import ./deadlines { Deadline }
+import ./standings { Standing }
+
+const months_ahead = 24
+const days_of_warning = [14, 2]
+
+pub data Reminder { uid: Text, day: Date, summary: Text, description: Text }
+
+// There's one for the next send-by date, however far off, and for two years of those after it.
+pub fn reminders_for(standing: Standing, calendar: Calendar) -> List<Reminder> {
+  next = standing.deadline else return []
+  standing.deadlines_before(add_months(next.send_by(), months_ahead), calendar)
+    .filter(
+      it => it.send_by() >= next.send_by()
+        and not standing.is_kept(it)
+        and not standing.is_rolling(it)
+    )
+    .map(it => reminder(standing, it))
+}
+
+fn reminder(standing: Standing, deadline: Deadline) -> Reminder {
+  Reminder {
+    uid: "{standing.id}-{deadline.period.renewal}@renewal-register",
+    day: deadline.send_by(),
+    summary: "Last day to cancel {standing.contract().name}",
+    description: "Send notice to {standing.papers.supplier} by this day, or it renews on {deadline.period.renewal}.",
+  }
+}
+
+pub fn calendar_file(reminders: [Reminder], now: Moment) -> Text {
+  stamp = time.Timestamp.of(now).format_fixed(0).replace("-", "").replace(":", "")
+  var lines: List<Text> = ["BEGIN:VCALENDAR", "VERSION:2.0", "PRODID:-//Renewal Register//EN"]
+  for it in reminders { lines.append(event_lines(it, stamp)) }
+  lines.push("END:VCALENDAR")
+  lines.map(line => "{folded(line)}\r\n").join("")
+}
+
+fn event_lines(event: Reminder, stamp: Str) -> List<Text> {
+  var lines: List<Text> = [
+    "BEGIN:VEVENT",
+    "UID:{event.uid}",
+    "DTSTAMP:{stamp}",
+    "DTSTART;VALUE=DATE:{event.day.text().replace("-", "")}",
+    "SUMMARY:{escaped(event.summary)}",
+    "DESCRIPTION:{escaped(event.description)}",
+  ]
+
+  for days in days_of_warning {
+    lines.append([
+      "BEGIN:VALARM",
+      "ACTION:DISPLAY",
+      "TRIGGER:-P{days}D",
+      "DESCRIPTION:{escaped(event.summary)}",
+      "END:VALARM",
+    ])
+  }
+
+  lines.push("END:VEVENT")
+  lines
+}
+
+fn escaped(text: Str) -> Text {
+  text
+    .replace(`\`, `\\`)
+    .replace(";", `\;`)
+    .replace(",", `\,`)
+    .replace("\n", `\n`)
+    .replace("\r", "")
+}
+
+// A line may have 75 bytes, and goes on in the next after a space.
+fn folded(line: Str) -> Text {
+  var parts = List<Text>(), rest = line
+  while not rest.is_empty() {
+    part = rest.first_bytes(74)
+    parts.push(part)
+    rest = rest.strip_prefix(part) else panic("a text begins with its first bytes")
+  }
+
+  parts.join("\r\n ")
+}
