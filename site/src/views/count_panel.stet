@@ -1,4 +1,5 @@
 // The working behind a send-by date, as steps and on a calendar.
+import icons { Icon }
 import time { Date }
 import ../rules/calendar { is_weekend }
 import ../rules/deadlines { Deadline }
@@ -6,16 +7,24 @@ import ../rules/papers { Papers }
 import ../store
 import ../words
 import ./badges { Source }
+import ./letter { LetterForm }
 import ./month_grids { MonthGrids }
 
 pub view CountPanel(papers: Papers, deadline: Deadline) {
+  var is_drafting = false
+
   (count, terms_day) = (deadline.count, deadline.terms_day)
   notice = papers.notice(terms_day)
   last_counted = if notice.unit == :business_days { deadline.period.last_day } else { count.due }
   skipped = holidays_between(count.send_by, last_counted)
 
   <div class="panel">
-    <h2>"Counting back"</h2>
+    <header>
+      <h2>"Counting back"</h2>
+      <button class="small" on.click={@is_drafting = true}>
+        <Icon name={icons.mail}/>"Draft the notice"
+      </button>
+    </header>
     <ol class="steps">
       <Step label="Renews" day={deadline.period.renewal} source={deadline.period.source}>
         "A new term begins"
@@ -37,6 +46,14 @@ pub view CountPanel(papers: Papers, deadline: Deadline) {
       <p class="muted">"Holidays skipped: {skipped.join("; ")}."</p>
     }
   </div>
+  if @is_drafting {
+    <LetterForm
+      key={papers.contract().id}
+      papers={papers}
+      deadline={deadline}
+      on.close={@is_drafting = false}
+    />
+  }
 }
 
 view Step(label: Str, day: Date, source: Str? = none, children: view()) {

@@ -1,0 +1,60 @@
+// A notice of non-renewal that's ready to copy, drawn from the terms in force.
+import locale
+import widgets/toasts
+import ../rules/deadlines { Deadline }
+import ../rules/papers { Papers }
+import ../store
+import ../words
+import ./badges { Source }
+import ./form_dialog { FormDialog }
+
+fn letter_for(papers: Papers, deadline: Deadline) -> Text {
+  (contract, period) = (papers.contract(), deadline.period)
+  recipient = "{papers.supplier}\n{papers.address(store.today)}"
+  notice = words.notice(papers.notice(deadline.terms_day))
+  source = papers.source(:notice, deadline.terms_day).title
+
+  paragraphs: List<Text> = [
+    locale.date(store.today, :long),
+    recipient.trim(),
+    "Notice of non-renewal: {contract.name} ({contract.original.title}, effective {locale.date(contract.start(), :long)})",
+    "We give notice that this contract is to end on {locale.date(period.last_day, :long)}, and is not to renew. "
+      + "The notice period is {notice}, as set out in {source}.",
+    "Please confirm in writing that you have received this notice, and the contract's last day.",
+    "Sincerely,\n",
+  ]
+
+  paragraphs.join("\n\n")
+}
+
+pub view LetterForm(papers: Papers, deadline: Deadline, on.close) {
+  var text = letter_for(papers, deadline)
+  var problem: Text? = none
+
+  action copy_letter() {
+    skip if running
+
+    if await Clipboard.write(@text) {
+      toasts.show("Copied. Once you've sent it, record the cancellation.")
+      await on.close()
+    } else {
+      @problem = "This browser wouldn't copy it. Select the text, and copy it yourself."
+    }
+  }
+
+  <FormDialog
+    title="Draft the notice"
+    save_label="Copy"
+    is_dirty={@text != letter_for(papers, deadline)}
+    problem={@problem}
+    on.save={copy_letter()}
+    on.close={on.close()}
+  >
+    <p>
+      "Send it by {words.weekday_and_date(deadline.send_by())}. "
+      "Method: {words.method(papers.delivery(store.today).method)}. "
+      <Source title={papers.source(:delivery, store.today).title}/>
+    </p>
+    <textarea aria-label="Letter" rows="14" style.max-height="none" value={edit @text}></textarea>
+  </FormDialog>
+}
