@@ -85,3 +85,8 @@ test "the supplier's confirmation can be added later" {
     == ["Mar 9, 2027", "Apr 9, 2027 (part of a cycle)"]
   expect tab.texts(css(".bills .amount")) == ["$96.75"]
 }
+
+test "next year's warning can't be switched off in mistake for a renewal that was missed" {
+  expect open_tab("/?contract=7").is_visible("Let it renew")
+  expect not open_tab("/?contract=6").is_visible("Let it renew")
+}

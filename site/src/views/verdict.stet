@@ -70,13 +70,20 @@ view Outcome(standing: Standing) {
   </div>
 }
 
+// While a missed renewal is on its way, "Let it renew" would seem to be about that one, but would
+// silence the warning for the one after.
+fn can_choose(standing: Standing, deadline: Deadline) -> Bool {
+  if standing.status == :due_soon or standing.is_kept(deadline) { return true }
+  standing.missed is none and not standing.is_rolling(deadline)
+}
+
 view Decisions(standing: Standing) {
   var is_canceling = false
 
   fn update(change: Update, message: Str) { store.apply(:update(standing.id, change), message) }
 
   <div class="row">
-    if standing.deadline is some(deadline) and standing.status != :rolling {
+    if standing.deadline is some(deadline) and can_choose(standing, deadline) {
       <label>
         <input
           type="checkbox"
