@@ -1,6 +1,6 @@
 // The forms that add a contract, or correct one that was entered wrongly.
 import router
-import ../rules/clauses { Topic }
+import ../rules/clauses { Clauses, Topic }
 import ../rules/drafts { ClausesDraft, ContractDraft, entered_text }
 import ../rules/papers { Papers }
 import ../store
@@ -45,8 +45,11 @@ pub view AgreementForm(saved: Papers? = none, on.close) {
 }
 
 fn order_draft(papers: Papers) -> ContractDraft {
-  order = papers.order else return ContractDraft { clauses: ClausesDraft { stated: [:fee] } }
-  ContractDraft.of(order)
+  inherited = Clauses { ..papers.of_agreement().clauses_on(store.today), fee: none }
+  var terms = ClausesDraft.of(papers.order?.original.clauses else Clauses {}, suggested: inherited)
+  terms.set_stated(:fee, true)
+  order = papers.order else return ContractDraft { clauses: terms }
+  ContractDraft { ..ContractDraft.of(order), clauses: terms }
 }
 
 // It corrects the order in `papers`, or adds one to their agreement if they have none.

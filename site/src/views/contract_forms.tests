@@ -80,6 +80,7 @@ test "an order sets some terms, and can hand one back to its agreement" {
   tab.click("Add order")
   fill(tab, [("What it's for", "Firewall"), ("Start date", "2026-10-01"), ("Amount in USD", "50")])
   tab.click("Notice period")
+  expect tab.value("Length of notice") == "60"
   tab.type("Length of notice", "10")
   tab.click("Save")
   expect tab.texts(css(".orders small")).last() == "Send notice by Sep 15, 2027"

@@ -28,10 +28,16 @@ pub view DocumentsPanel(papers: Papers) {
 }
 
 view Entry(papers: Papers, document: Document) {
+  is_amendment = papers.contract().amendments.has(document)
+  is_original = document.id == papers.contract().original.id
+
+  // An agreement's fee is nothing to do with its orders.
+  topics = Topic.all.filter(topic => is_amendment or is_original or topic != :fee)
+
   <li>
     <div class="title">
       <strong>{document.title}</strong>
-      if papers.contract().amendments.has(document) {
+      if is_amendment {
         <Actions papers={papers} amendment={document}/>
       }
     </div>
@@ -40,13 +46,13 @@ view Entry(papers: Papers, document: Document) {
       {words.date(document.effective)}
     </small>
     <ul>
-      if document.id == papers.contract().original.id {
+      if is_original {
         <li>"First term: {words.months(papers.contract().first_term_months)}"</li>
       }
-      if document.moved_renewal is some(anchor) {
+      if is_amendment and document.moved_renewal is some(anchor) {
         <li>"Renewal date: {words.date(anchor.date)}"</li>
       }
-      for topic in Topic.all if document.clauses.states(topic) {
+      for topic in topics if document.clauses.states(topic) {
         text = "{words.topic(topic)}: {store.clause(document.clauses, topic)}"
         <li>
           match papers.force_of(document, topic, store.today) {

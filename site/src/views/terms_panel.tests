@@ -29,6 +29,8 @@ test "an order's terms come from its own form and from its agreement's documents
   (form, master) = ("Order form 103", "Master services agreement")
   expect tab.texts(css(".terms cite")) == [form, master, form, "Amendment 1", master, form, form]
   expect tab.texts(css(".documents strong")) == [master, "Amendment 1", form]
+  expect tab.texts(css(".documents ul li")).filter(it => it.starts_with("Fee"))
+    == ["Fee: $615.00 a month"]
 }
 
 test "the terms can be seen as they will be on another day" {
