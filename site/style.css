@@ -59,3 +59,6 @@ h2 { font-size: 1.4rem }
 
 .stats { margin-block: 1.25rem; padding-inline: clamp(0rem, 2vw, 1.5rem) }
 .stats > div { padding-top: 0; border-top: 0 }
+
+.closures:empty { display: none }
+hgroup .badge { margin-right: 0.3rem }

@@ -1,4 +1,5 @@
-import ./clauses { Clauses, Fee }
+import ./clauses { Billing, Clauses, Fee }
+import ./dates { add_days, is_month_end }
 import ./fixtures { agreement, date, document, monthly, usual }
 
 fn listed(papers: Papers, from: Str, last_day: Str) -> List<Text> {
@@ -38,4 +39,28 @@ test "there are no bills without a fee, or for a contract that ends before it st
     "2027-12-31",
   ).is_empty()
   expect listed(agreement("2028-01-01", usual), "2027-01-08", "2027-12-31").is_empty()
+}
+
+type Offset = Int where 0 <= it <= 1500
+
+// This model goes a day at a time, and knows nothing of anchors.
+test "no bill is left out or counted twice" (
+  start: Offset,
+  from: Offset,
+  last: Offset,
+  per: Billing,
+) {
+  origin = date("2023-12-28")
+  (first_day, today, last_day) =
+    (add_days(origin, start), add_days(origin, from), add_days(origin, last))
+  expected = first_day.through(last_day).filter(day => {
+    is_billing_month = (day.month - first_day.month).floor_mod(per.months) == 0
+    wanted = if is_month_end(first_day) { 31 } else { first_day.day }
+    day >= today
+      and is_billing_month
+      and (day.day == wanted or (is_month_end(day) and day.day < wanted))
+  })
+
+  papers = agreement("{first_day}", Clauses { ..usual, fee: Fee { amount: 10, per } })
+  expect bills_between(papers, today, last_day).map(bill => bill.due) == expected
 }

@@ -8,4 +8,5 @@ h2 { font-size: 1.4rem; overflow-wrap: anywhere }
 footer { justify-content: end }
 
 .body { display: grid; grid-template-columns: minmax(0, 1fr); grid-auto-rows: max-content; gap: 0.9rem; overflow-y: auto; border-top: 1px solid var(--border) }
-.alert { margin: 1rem clamp(1rem, 3vw, 1.5rem) 0 }
+.alert { margin: 1rem clamp(1rem, 3vw, 1.5rem) }
+.body > :global(*) { margin-block: 0 }
