@@ -1,6 +1,5 @@
 // The page's frame. Its screens are chosen by the query string, so that any file host can serve it.
 import icons { Icon }
-import site
 import widgets/dialog { ConfirmDialog }
 import widgets/toasts { ToastList }
 import widgets/tooltips { Tooltips }
@@ -9,8 +8,6 @@ import ./views/backup { StorageWarning }
 import ./views/contract_screen { ContractScreen }
 import ./views/overview { Overview }
 import ./views/settings_screen { SettingsScreen }
-
-const config = site.Config { base: "./" }
 
 type Screen = contracts | settings
 
