@@ -59,3 +59,35 @@ test "correcting or removing an amendment brings back what it replaced" {
   tab.click("Remove amendment")
   expect term(tab, "Fee") == "$1,200.00 a month, from Master services agreement"
 }
+
+test "the count uses a longer notice period that takes effect before the renewal" {
+  tab = amending(7, "2027-12-01")
+  tab.click("Notice period")
+  tab.type("Length of notice", "60")
+  tab.click("Save")
+  expect term(tab, "Notice period") == "30 days, from Subscription terms"
+  expect tab.is_visible("Leaves 60 days clear")
+    and tab.texts(css(".steps cite"))[1] == "Amendment 2"
+  expect headline(tab) == "To cancel, send notice by Mon, Oct 25, 2027"
+}
+
+test "a renewal that's moved to the last day of a short month goes on as the person says" {
+  (at_month_end, last_day) = each((true, 30), (false, 29))
+  tab = amending(8, "2027-03-01")
+  tab.click("Renewal date")
+  tab.type("Day after the term now ends", "2027-04-30")
+  if not at_month_end { tab.click("Renews at the end of the month, not on day 30") }
+  tab.click("Save")
+  tab.type("See another day", "2027-05-01")
+  expect term(tab, "Term") == "Apr 30, 2027 to May {last_day}, 2027, from Service agreement"
+}
+
+test "an amendment can free the orders from ending with their agreement" {
+  tab = amending(1, "2027-05-19")
+  tab.click("If the agreement ends")
+  tab.type("What becomes of an order", "carries_on")
+  tab.click("Save")
+  tab.click("Record cancellation")
+  expect tab.texts(css(".outcome"))[1] == "Carries on. Send notice by Aug 27, 2027"
+  expect tab.texts(css(".fallout cite"))[0] == "Amendment 3"
+}

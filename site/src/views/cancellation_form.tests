@@ -73,6 +73,10 @@ test "a contract that's being kept no longer needs a decision" {
   expect headline(tab) == "You're keeping it, but can still cancel by Tue, Mar 16, 2027"
   tab.click("Renewal Register")
   expect figures(tab) == ["$18,060.00", "$780.00", "9"]
+
+  tab.click("Download reminders")
+  reminders = steps.downloaded(tab)
+  expect not reminders.contains("DATE:20270316") and reminders.contains("DATE:20280315")
 }
 
 test "the supplier's confirmation can be added later" {
@@ -89,4 +93,15 @@ test "the supplier's confirmation can be added later" {
 test "next year's warning can't be switched off in mistake for a renewal that was missed" {
   expect open_tab("/?contract=7").is_visible("Let it renew")
   expect not open_tab("/?contract=6").is_visible("Let it renew")
+}
+
+test "a contract that has ended is only in the list" {
+  tab = canceling(6)
+  tab.type("Last day, if the supplier confirmed one", "2027-02-28")
+  tab.click("Record it")
+  expect headline(tab) == "Ended by notice on Feb 28, 2027"
+  tab.click("Renewal Register")
+  expect figures(tab) == ["$14,580.00", "$16,980.00", "8"] and not tab.is_visible("Copier lease")
+  tab.click("List")
+  expect tab.is_visible("Copier lease")
 }

@@ -17,6 +17,7 @@ test "each mark stands at its date in the 366 days from March 1" {
   expect inset(tab, 1, "send", "left") == 4 and inset(tab, 1, "renewal", "left") == 22
   expect inset(tab, 1, "late", "left") == 4 and inset(tab, 1, "late", "right") == 78
   expect inset(tab, 9, "last", "left") == 35 and inset(tab, 9, "runs", "left") == 0
+  expect tab.attribute(css(".timeline li:nth-child(9) .runs"), "style")?.contains("64.5%") == true
 }
 
 test "a lane has a mark for each renewal, and none once it has been canceled" {
