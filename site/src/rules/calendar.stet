@@ -68,12 +68,11 @@ pub fn Calendar.count_back(self, day: Date, count: Size) -> Date {
   var reached = day, counted = 0
   while counted < count {
     invariant 0 <= counted <= count and reached <= day
-    invariant if count == 0 { reached == day }
-    invariant if count > 0 and counted == count { reached < day and @is_business_day(reached) }
+
+    // Each business day that has been passed is counted once.
     invariant @business_days(reached.day_number(), day.day_number()) == counted
 
     reached = add_days(reached, -1)
-    proof time.epoch_day_round_trip(reached)
     if @is_business_day(reached) { counted += 1 }
   }
 

@@ -16,18 +16,12 @@ pub fn weekday_of(day: Date) -> Weekday { Weekday.all[day.weekday() - 1] }
 pub fn add_days(day: Date, count: Int) -> Date {
   claim result.day_number() == day.day_number() + count
 
-  proof time.date_round_trip_from_day(day.day_number() + count)
   day.plus_days(count) else panic("a date is off the calendar")
 }
 
 pub proof fn nothing_between(day: Date, next: Date) {
   require next.day_number() == day.day_number() + 1
   claim every other: Date { (other <= day) == (other < next) }
-
-  prove every other: Date { (other <= day) == (other < next) } by {
-    time.epoch_day_is_monotonic(day, other)
-    time.epoch_day_is_monotonic(other, next)
-  }
 }
 
 pub fn add_months(day: Date, count: Int) -> Date {

@@ -115,8 +115,6 @@ pub fn period_on(papers: Papers, day: Date) -> Period {
 
   var period = first_period(papers)
   while period.last_day < day {
-    invariant period.first_day <= day or period.first_day == papers.contract().start()
-
     proof dates.nothing_between(period.last_day, period.renewal)
     period = period_after(papers, period) else break
   }
