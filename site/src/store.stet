@@ -57,19 +57,13 @@ pub fn saved_text() -> Text { Storage.get(:unsent, storage_key) else "" }
 // Ids are random, so that two tabs, or a backup and the register, don't give out the same one.
 pub fn new_id() -> Int { Random.below(1 << 50) }
 
-// Returns false if the contract is no longer there.
-pub fn apply(change: Change, message: Str) -> ignorable Bool {
+pub fn apply(change: Change, message: Str) {
   before = copy @register
   @saved.change(it => it.apply(change)) catch _ {
     toasts.show("That contract has been deleted, so nothing was changed.", kind: :error)
-    return false
+    return
   }
 
-  record(before, message)
-  true
-}
-
-fn record(take before: Register, message: Str) {
   if before != @register { @history.record(before) }
   if not @saved.has_failed { toasts.show(message, kind: :success) }
 }
