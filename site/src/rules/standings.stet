@@ -35,6 +35,10 @@ pub fn Standing.committed(self) -> Money { total(@bills) }
 
 pub fn standing_of(papers: Papers, calendar: Calendar, today: Date) -> Standing {
   claim result.ending == ending_of(papers, calendar)
+  claim result.bills == bills_between(papers, today, result.committed_through)
+  claim if result.deadline is some(next) {
+    next == deadline_for(papers, calendar, last_period(papers, calendar, today))
+  }
 
   // A send-by date that's offered is never a day off, in the past, or on or after the renewal.
   claim if result.deadline is some(next) {
