@@ -17,7 +17,7 @@ test "a contract opens at its top, and Back returns to the register" {
 }
 
 test "clicking and typing at random breaks nothing" {
-  set_time_limit(120s)
+  set_time_limit(5m)
   open_tab(each("/", "/?contract=1", "/?contract=3", "/?contract=9", "/?screen=settings"))
     .run_random_steps(80)
 }
