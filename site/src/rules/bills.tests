@@ -17,6 +17,13 @@ test "bills keep to the end of the month" {
     == ["2027-02-28 100.00", "2027-03-31 100.00"]
 }
 
+test "bills keep to the 30th if that's what April 30 means" {
+  var papers = agreement("2026-04-30", usual)
+  papers.master.keeps_month_end = false
+  expect listed(papers, "2027-01-01", "2027-04-29")
+    == ["2027-01-30 100.00", "2027-02-28 100.00", "2027-03-30 100.00"]
+}
+
 test "a cycle that's cut short is charged by the day" {
   papers = agreement("2025-01-01", usual)
   expect listed(papers, "2027-06-02", "2027-07-15") == ["2027-07-01 48.39"]

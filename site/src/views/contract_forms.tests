@@ -29,6 +29,10 @@ test "a contract from the last day of a short month renews as the person says" {
   tab.click("Save")
   expect term(tab, "Term")
     == "Feb 28, 2027 to Mar {if at_month_end { 30 } else { 29 }}, 2027, from Plants agreement"
+  tab.click("Correct")
+  tab.type("Length of notice", "40")
+  tab.click("Save")
+  expect steps.column(tab, 1) == ["Mar {if at_month_end { 31 } else { 30 }}, 2027"]
 }
 
 test "a mistake is explained, and the rest of the form is kept" {
@@ -101,6 +105,15 @@ test "correcting an agreement keeps its amendments and orders" {
   tab.click("Save")
   expect headline(tab) == "To cancel, send notice by Thu, Apr 15, 2027"
   expect tab.count(css(".orders li")) == 3
+}
+
+test "correcting an agreement or an order keeps the decision to let it renew" {
+  tab = open_tab("/?contract={each(1, 2)}")
+  tab.click("Let it renew")
+  tab.click("Correct")
+  tab.type("What it's for", "Renamed")
+  tab.click("Save")
+  expect tab.texts(css("h1")) == ["Renamed"] and tab.is_checked("Let it renew")
 }
 
 test "deleting an agreement warns of its orders, and can be undone" {

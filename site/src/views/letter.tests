@@ -1,7 +1,12 @@
-import test_tabs { open_tab }
-import ./steps { headline }
+import test_tabs { css, open_tab }
+import ../rules/clauses { Clauses, Delivery }
+import ../rules/contracts { Contract }
+import ../rules/fixtures { contract, days, document, monthly, usual }
+import ./steps { headline, open_agreement }
 
-test "the letter cites the amended notice period, and copying it cancels nothing" with test_tabs {
+with test_tabs
+
+test "the letter cites the amended notice period, and copying it cancels nothing" {
   tab = open_tab("/?contract=1")
   tab.click("Draft the notice")
   tab.click("Copy")
@@ -10,4 +15,34 @@ test "the letter cites the amended notice period, and copying it cancels nothing
   expect letter.contains("is to end on May 19, 2027,")
   expect letter.contains("The notice period is 60 days, as set out in Amendment 1.")
   expect headline(tab) == "To cancel, send notice by Tue, Mar 16, 2027"
+}
+
+// The first two amendments are in force, and the last will be before the send-by date.
+fn much_amended() -> Contract {
+  by_courier = Clauses { delivery: Delivery { method: :courier, business_days: 2 } }
+  contract("Lease", "2026-01-01", usual, amendments: [
+    document("Courier only", "2026-09-01", by_courier),
+    document("New office", "2027-03-01", Clauses { address: "2 New Street" }),
+    document("Takeover", "2027-03-02", Clauses { address: "3 Later Lane", notice: days(60) }),
+  ])
+}
+
+test "the letter goes to the address in force today, and cites the notice that was counted" {
+  tab = open_agreement(much_amended())
+  tab.click("Draft the notice")
+  expect tab.has_text(css("dialog"), "Send it by Thu, Oct 28, 2027. Method: Courier.")
+  expect tab.texts(css("dialog cite")) == ["Courier only"]
+  expect tab.value("Letter").starts_with("March 1, 2027\n\nAcme\n2 New Street\n\n")
+  expect tab.value("Letter").contains("The notice period is 60 days, as set out in Takeover.")
+}
+
+test "an order's letter names the order, and goes to its agreement's address unless it has one" {
+  address: Text? = each(none, some("4 Order Road"))
+  order = contract("Toner", "2026-07-01", Clauses { fee: monthly(5), address }, id: 2)
+  tab = open_agreement(much_amended(), orders: [order])
+  tab.click("Toner")
+  tab.click("Draft the notice")
+  expect tab.value("Letter").contains("Acme\n{address else "2 New Street"}\n\n")
+  expect tab.value("Letter").contains("non-renewal: Toner (Toner, effective July 1, 2026)")
+  expect tab.value("Letter").contains("is to end on June 30, 2027,")
 }

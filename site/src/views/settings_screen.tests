@@ -1,5 +1,8 @@
 import test_tabs { BrowserTab, css, open_tab }
-import ./steps { figures, fill, headline }
+import ../rules/calendar { Calendar }
+import ../rules/clauses { Clauses, Delivery }
+import ../rules/fixtures { date, usual }
+import ./steps { figures, fill, headline, open_agreement }
 
 with test_tabs
 
@@ -40,4 +43,61 @@ test "England has pounds and no Thanksgiving" {
   expect figures(tab)[0] == "£18,060.00"
   tab.click("Payroll software")
   expect headline(tab) == "To cancel, send notice by Wed, Nov 24, 2027"
+}
+
+// Notice was due on Monday, February 15, which is a business day in England, and takes a day to
+// arrive. So it had to go on the 10th, before the two days off. Without those that would be the
+// 12th, with the federal holidays the 9th, and with both mistakes the 11th. In 2028 it's due on
+// Wednesday the 16th, and the 15th is a day off.
+fn open_with_own_calendar() -> BrowserTab {
+  closures: List<Closure> = [
+    Closure { name: "Retreat", first: date("2027-02-11"), last: date("2027-02-12") },
+    Closure { name: "Stocktaking", first: date("2028-02-15"), last: date("2028-02-15") },
+  ]
+  terms = Clauses { ..usual, delivery: Delivery { method: :courier, business_days: 1 } }
+  open_agreement(fixtures.contract("Lease", "2026-03-18", terms), calendar: Calendar {
+    region: :england,
+    closures,
+  })
+}
+
+test "a contract's screen counts around the person's own holidays" {
+  tab = open_with_own_calendar()
+  expect headline(tab) == "To cancel, send notice by Mon, Feb 14, 2028"
+  expect tab.has_text(css(".alert.warning"), "Notice had to be sent by Feb 10, 2027.")
+  expect tab.is_visible("Holidays skipped: Stocktaking, Feb 15, 2028.")
+  expect tab.texts(css(".month .holiday")) == ["15"]
+}
+
+test "the timeline and the reminders count around the person's own holidays" {
+  tab = open_with_own_calendar()
+  tab.click("Contracts")
+  expect tab.attribute(css(".track .send"), "data-tip") == "Send by Feb 14, 2028"
+  tab.click("Download reminders")
+  expect steps.reminded_days(tab) == ["20280214", "20290214"]
+}
+
+test "the reminders follow a change of public holidays" {
+  tab = open_settings()
+  tab.type("Public holidays", "england")
+  tab.click("Contracts")
+  tab.click("Download reminders")
+  expect steps.downloaded(tab).contains("20271124\r\nSUMMARY:Last day to cancel Payroll software")
+}
+
+test "a cancellation counts around the person's own holidays, before and after it's saved" {
+  (sent, last_day, committed, is_late) = each(
+    ("2027-02-10", "Mar 17, 2027", "$0.00", false),
+    ("2027-02-11", "Mar 17, 2028", "$1,200.00", true),
+  )
+  tab = open_with_own_calendar()
+  tab.click("Record cancellation")
+  tab.type("Notice sent on", sent)
+  warning = "That misses the send-by date of Feb 10, 2027, so it still renews on Mar 18, 2027."
+  expect tab.is_visible(warning) == is_late
+  expect tab.texts(css(".outcome, .fallout .amount")) == ["Ends by notice on {last_day}", committed]
+
+  tab.click("Record it")
+  expect headline(tab) == "Ends by notice on {last_day}"
+  expect tab.texts(css(".bills .amount")) == [committed]
 }

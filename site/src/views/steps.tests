@@ -1,5 +1,22 @@
 // Steps that the page tests share. Each test begins on Monday, March 1, 2027, with the examples.
-import test_tabs { BrowserTab, css }
+import json
+import test_tabs { BrowserTab, css, open_tab }
+import ../rules/calendar { Calendar }
+import ../rules/contracts { Agreement, Master, Order }
+import ../rules/register { Register }
+
+// Opens the screen of an agreement that has been saved in place of the examples.
+pub fn open_agreement(
+  master: Master,
+  orders: List<Order> = [],
+  calendar: Calendar = Calendar {},
+) -> BrowserTab {
+  saved = Register { agreements: [Agreement { supplier: "Acme", master, orders }], calendar }
+  tab = open_tab("/?contract={master.id}")
+  tab.store(:unsent, "register", json.encode(saved))
+  tab.reload()
+  tab
+}
 
 pub fn column(tab: BrowserTab, number: Int) -> List<Text> {
   tab.texts(css("tbody tr > :nth-child({number})"))
@@ -26,3 +43,7 @@ pub fn begin_agreement(tab: BrowserTab) {
 }
 
 pub fn downloaded(tab: BrowserTab) -> Text { tab.downloads()[0].text() }
+
+pub fn reminded_days(tab: BrowserTab) -> List<Text> {
+  downloaded(tab).lines().filter_map(line => "{try line.strip_prefix("DTSTART;VALUE=DATE:")}")
+}
