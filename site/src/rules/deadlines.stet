@@ -104,7 +104,12 @@ pub fn last_period(papers: Papers, calendar: Calendar, sent: Date) -> Period {
     sent <= deadline_for(papers, calendar, result).send_by()
   }
 
-  var period = period_on(papers, sent)
+  last_period_from(papers, calendar, period_on(papers, sent), sent)
+}
+
+// This is `last_period` for a contract that's sure to run until `first`.
+pub fn last_period_from(papers: Papers, calendar: Calendar, first: Period, sent: Date) -> Period {
+  var period = copy first
   while deadline_for(papers, calendar, period).send_by() < sent {
     period = period_after(papers, period) else break
   }

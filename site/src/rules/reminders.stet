@@ -1,6 +1,5 @@
 // Send-by dates as an iCalendar file (RFC 5545), since a page that's closed can't remind anyone.
 import time { Date }
-import ./calendar { Calendar }
 import ./dates { add_months }
 import ./deadlines { Deadline }
 import ./standings { Standing }
@@ -11,9 +10,9 @@ const days_of_warning = [14, 2]
 pub data Reminder { uid: Text, day: Date, summary: Text, description: Text }
 
 // There's one for the next send-by date, however far off, and for two years of those after it.
-pub fn reminders_for(standing: Standing, calendar: Calendar) -> List<Reminder> {
+pub fn reminders_for(standing: Standing) -> List<Reminder> {
   next = standing.deadline else return []
-  standing.deadlines_before(add_months(next.send_by(), months_ahead), calendar)
+  standing.deadlines_before(add_months(next.send_by(), months_ahead))
     .filter(
       it => it.send_by() >= next.send_by()
         and not standing.is_kept(it)

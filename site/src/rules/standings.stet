@@ -4,7 +4,8 @@ import ./bills { Bill, bills_between, total }
 import ./calendar { Calendar }
 import ./clauses { Money }
 import ./contracts { Cancellation, Contract }
-import ./deadlines { Deadline, deadline_for, last_period }
+import ./dates { add_days }
+import ./deadlines { Deadline, deadline_for, last_period, last_period_from }
 import ./endings { Ending, ending_of }
 import ./papers { Papers }
 import ./periods { Period, period_after, period_on, renews_after }
@@ -12,14 +13,16 @@ import ./register { Register }
 
 pub const warning_days = 30
 
-// A contract that's `rolling` renews every month, so none of its deadlines is urgent.
+// A contract that's `rolling` loses only a month by missing its deadline, so that isn't urgent.
 pub type Status = due_soon | missed | open | keeping | rolling | ending | ended
 
 // `deadline` is the next one that can still be met, and `missed` is this period's, if that has gone
-// by. `committed_through` is the last day if notice is sent today, or has been already.
+// by. `committed_through` is the last day if notice is sent today, or has been already. It keeps
+// the calendar that it was counted by, so that no caller can go on counting by another.
 pub data Standing {
   key id: Int,
   papers: Papers,
+  calendar: Calendar,
   period: Period,
   ending: Ending?,
   deadline: Deadline?,
@@ -66,6 +69,7 @@ pub fn standing_of(papers: Papers, calendar: Calendar, today: Date) -> Standing 
   standing = Standing {
     id: papers.contract().id,
     papers,
+    calendar,
     period,
     ending,
     deadline,
@@ -94,23 +98,28 @@ fn Standing.status_on(self, today: Date) -> Status {
   if @is_kept(missed) { :keeping } else { :missed }
 }
 
-fn is_a_month(period: Period) -> Bool { time.days_between(period.first_day, period.renewal) <= 31 }
+fn is_a_month(from: Date, until: Date) -> Bool { time.days_between(from, until) <= 31 }
 
 pub fn Standing.is_rolling(self, deadline: Deadline) -> Bool {
-  is_a_month(deadline.period) and is_a_month(@renewed_period(deadline))
+  renewal = deadline.period.renewal
+  is_a_month(deadline.period.first_day, renewal)
+    and is_a_month(renewal, @last_if_missed(deadline).renewal)
 }
 
 pub fn Standing.is_kept(self, deadline: Deadline) -> Bool {
   @contract().kept_renewal == deadline.period.renewal
 }
 
-fn Standing.renewed_period(self, deadline: Deadline) -> Period {
-  period_after(@papers, deadline.period) else panic("only a renewal has a deadline")
+// Returns the period that a notice sent a day late would make the last. That isn't always the next
+// one, whose own deadline may have gone by then, as when an amendment lengthens the notice.
+fn Standing.last_if_missed(self, deadline: Deadline) -> Period {
+  next = period_after(@papers, deadline.period) else panic("only a renewal has a deadline")
+  last_period_from(@papers, @calendar, next, add_days(deadline.send_by(), 1))
 }
 
 // What it adds to the commitment to let this deadline go by.
 pub fn Standing.cost_of_missing(self, deadline: Deadline) -> Money {
-  renewed = @renewed_period(deadline)
+  renewed = @last_if_missed(deadline)
   last_day = if @ending is some(ending) and ending.last_day < renewed.last_day {
     ending.last_day
   } else {
@@ -125,11 +134,11 @@ pub fn Standing.cost_of_missing(self, deadline: Deadline) -> Money {
 
 // Returns a deadline for each renewal that's still to come, while its send-by date is before
 // `limit`.
-pub fn Standing.deadlines_before(self, limit: Date, calendar: Calendar) -> List<Deadline> {
+pub fn Standing.deadlines_before(self, limit: Date) -> List<Deadline> {
   var found = List<Deadline>(), period = @period
   while period_after(@papers, period) is some(next) {
     if @ending is some(ending) and ending.last_day <= period.last_day { break }
-    deadline = deadline_for(@papers, calendar, period)
+    deadline = deadline_for(@papers, @calendar, period)
     if deadline.send_by() >= limit { break }
     found.push(deadline)
     period = next

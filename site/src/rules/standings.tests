@@ -2,6 +2,7 @@ import ./clauses { Clauses, Months, Renewal }
 import ./contracts { Document }
 import ./dates { Anchor, add_days }
 import ./fixtures { agreement, canceled, contract, date, days, document, monthly, usual }
+import ./reminders { reminders_for }
 
 fn on(today: Str, master: Contract, order: Contract? = none) -> Standing {
   standing_of(Papers { supplier: "Acme", master, order }, Calendar {}, date(today))
@@ -45,6 +46,22 @@ test "a month's trial that turns into a year is urgent, but a monthly renewal is
   })).status == :rolling
 }
 
+test "a monthly contract is urgent if missing its date brings in a longer notice period" {
+  // A day late, notice also misses July's send-by date, which was in April.
+  (months, cost) = each((12, 1300), (1, 300))
+  stricter = document("New", "2027-07-01", Clauses { renewal: :renews(months), notice: days(90) })
+  easy = Clauses { ..usual, renewal: :renews(1), notice: days(14) }
+  master = contract("Rolling", "2025-01-01", easy, amendments: [stricter])
+  expect on("2027-05-01", master).status == :rolling
+
+  last_chance = on("2027-06-16", master)
+  expect last_chance.status == :due_soon
+  expect last_chance.deadline is some(next)
+    and last_chance.cost_of_missing(next).units == cost * 100
+  expect on("2027-06-17", master).committed().units == cost * 100
+  expect reminders_for(on("2027-05-01", master)).first()?.day == date("2027-06-16")
+}
+
 test "an order that renews before its agreement ends still has a deadline" {
   order = contract("Order", "2026-04-01", Clauses { fee: monthly(5) })
   before = on("2027-02-15", canceled(yearly(), "2027-02-01"), order: order)
@@ -80,6 +97,10 @@ fn last_day_if_sent(papers: Papers, sent: Date) -> Date? {
   ending_of(Papers { ..papers, master: canceled(papers.master, "{sent}") }, Calendar {})?.last_day
 }
 
+fn paid_in_all(papers: Papers, last_day: Date) -> Money {
+  total(bills_between(papers, papers.master.start(), last_day))
+}
+
 test "however it's amended, the send-by date is the last day that stops the renewal" (
   months: Short,
   revisions: [(Offset, Revision)],
@@ -93,6 +114,8 @@ test "however it's amended, the send-by date is the last day that stops the rene
     expect last_day_if_sent(papers, deadline.send_by()) == deadline.period.last_day
     expect last_day_if_sent(papers, add_days(deadline.send_by(), 1)) is some(day)
       and day > deadline.period.last_day
+      and standing.cost_of_missing(deadline)
+        == paid_in_all(papers, day) - paid_in_all(papers, deadline.period.last_day)
   } else {
     expect standing.ending?.last_day == standing.committed_through
   }

@@ -20,7 +20,7 @@ table Layout | label: Str {
 var layout = Layout.year
 
 fn download_reminders() {
-  events = store.standings.flat_map(it => reminders_for(it, store.register.calendar))
+  events = store.standings.flat_map(reminders_for)
   if events.is_empty() {
     return toasts.show("There are no send-by dates to be reminded of.")
   }

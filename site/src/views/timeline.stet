@@ -52,7 +52,7 @@ pub view Timeline() {
 }
 
 view Lane(standing: Standing) {
-  live deadlines = standing.deadlines_before(@right_edge, store.register.calendar)
+  live deadlines = standing.deadlines_before(@right_edge)
 
   <li class.order={standing.papers.order is not none}>
     <div class="name">
