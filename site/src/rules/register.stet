@@ -121,6 +121,7 @@ pub fn Register.apply(edit self, change: Change) {
     :correct_order(order) => {
       (at, some(order_at)) = @locate(order.id) else fail Missing {}
       @agreements[at].orders[order_at] = corrected(@agreements[at].orders[order_at], order)
+      @agreements[at].is_example = false
     }
     :update(id, update) => match @locate(id) {
       (at, none) => @agreements[at].master = updated(copy @agreements[at].master, update)

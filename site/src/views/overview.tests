@@ -69,6 +69,16 @@ test "removing the examples keeps a person's own agreements" {
   expect tab.is_visible("Nothing needs a decision in the next 30 days.")
 }
 
+test "an example that's corrected is kept, along with the rest of its agreement" {
+  tab = open_tab("/?contract={each(1, 2)}")
+  tab.click("Correct")
+  tab.type("What it's for", "Our own")
+  tab.click("Save")
+  tab.click("Renewal Register")
+  tab.click("Remove the examples")
+  expect tab.is_visible("Our own") and tab.is_visible("1 agreement and 3 orders")
+}
+
 test "an emptied register stays empty" {
   tab = open_tab("/")
   tab.click("Remove the examples")
