@@ -67,6 +67,26 @@ pub fn updated(take contract: Contract, update: Update) -> Contract {
   // An amendment never rewrites what was signed.
   claim identical(result.original, old contract.original)
 
+  // An update changes what it names, and nothing else.
+  claim identical(result, match update {
+    :amend(_) | :remove_amendment(_) => Contract { ..old contract, amendments: result.amendments }
+    :cancel(cancellation) => Contract { ..old contract, cancellation }
+    :keep(kept_renewal) => Contract { ..old contract, kept_renewal }
+  })
+
+  // The order of recording settles a tie, so a new amendment goes last and no other moves.
+  spec recorded = old contract.amendments
+  claim if update is :remove_amendment(id) {
+    result.amendments == recorded.filter(it => it.id != id)
+  }
+
+  claim if update is :amend(amendment) {
+    result.amendments == match recorded.find_where(it => it.id == amendment.id) {
+      some(at) => recorded[..at] + [amendment] + recorded[at + 1..]
+      none => recorded + [amendment]
+    }
+  }
+
   match update {
     :amend(amendment) => match contract.amendments.find_where(it => it.id == amendment.id) {
       some(at) => contract.amendments[at] = amendment
@@ -82,6 +102,16 @@ pub fn updated(take contract: Contract, update: Update) -> Contract {
 
 // A correction changes what was signed, and keeps all that has happened since.
 fn corrected(saved: Contract, entered: Contract) -> Contract {
+  // This lists what may change, so that a field that's added later has to be kept too.
+  claim identical(result, Contract {
+    ..saved,
+    id: entered.id,
+    name: entered.name,
+    original: entered.original,
+    first_term_months: entered.first_term_months,
+    keeps_month_end: entered.keeps_month_end,
+  })
+
   Contract {
     ..entered,
     amendments: copy saved.amendments,
@@ -102,13 +132,129 @@ fn Register.locate(self, id: Int) -> (Size, Size?) {
   fail Missing {}
 }
 
+// Whether the change is about this contract, and turns it into `now`.
+spec fn is_edited(was: Contract, now: Contract, change: Change) -> Bool {
+  match change {
+    :correct_agreement(_, master) => was.id == master.id and identical(now, corrected(was, master))
+    :correct_order(order) => was.id == order.id and identical(now, corrected(was, order))
+    :update(id, update) => was.id == id and identical(now, updated(was, update))
+    else => false
+  }
+}
+
+spec fn is_carried_out(before: [Agreement], after: [Agreement], change: Change) -> Bool {
+  any at in 0..min(before.size, after.size) {
+    (was, now) = (before[at], after[at])
+    is_edited(was.master, now.master, change)
+      or any order in 0..min(was.orders.size, now.orders.size) {
+        is_edited(was.orders[order], now.orders[order], change)
+      }
+  }
+}
+
+// Whether every contract is still in its place, and as it was unless the change is about it.
+spec fn spares_the_rest(before: [Agreement], after: [Agreement], change: Change) -> Bool {
+  after.size >= before.size and every at, was in before {
+    now = after[at]
+    (is_edited(was.master, now.master, change)
+        or (identical(now.master, was.master) and now.supplier == was.supplier))
+      and now.orders.size >= was.orders.size
+      and every order_at, order in was.orders {
+        identical(now.orders[order_at], order) or is_edited(order, now.orders[order_at], change)
+      }
+  }
+}
+
+// Whether all that has gone is the agreement with this id and its orders, or the order with it.
+spec fn is_removed(before: [Agreement], after: [Agreement], id: Int) -> Bool {
+  any at, was in before {
+    if was.master.id == id {
+      after == before[..at] + before[at + 1..]
+    } else {
+      after.size == before.size
+        and (every other, agreement in before { other == at or after[other] == agreement })
+        and after[at] == Agreement { ..was, orders: after[at].orders }
+        and any order_at, order in was.orders {
+          order.id == id and after[at].orders == was.orders[..order_at] + was.orders[order_at + 1..]
+        }
+    }
+  }
+}
+
+pub spec fn Register.has_agreement(self, id: Int) -> Bool {
+  any agreement in @agreements { agreement.master.id == id }
+}
+
+pub spec fn Register.has_order(self, id: Int) -> Bool {
+  any agreement in @agreements {
+    any order in agreement.orders { order.id == id }
+  }
+}
+
 pub fn Register.apply(edit self, change: Change) {
+  spec was = old self
   claim if fails { identical(self, old self) }
+
+  // A change is only refused if its contract has gone, or its id is that of the other kind.
+  claim if fails {
+    match change {
+      :correct_agreement(_, master) => not was.has_agreement(master.id) or was.has_order(master.id)
+      :correct_order(order) => not was.has_order(order.id) or was.has_agreement(order.id)
+      :add_order(id, _) | :update(id, _) | :remove(id) =>
+        not was.has_agreement(id) and not was.has_order(id)
+      else => false
+    }
+  }
+
+  claim if succeeds {
+    match change {
+      :add_agreement(supplier, master) =>
+        @agreements == was.agreements + [Agreement { supplier, master }]
+      :add_order(id, order) => was.has_order(id) or any agreement in @agreements {
+        agreement.master.id == id and agreement.orders.last() == order
+      }
+      :correct_agreement(_, _) | :correct_order(_) | :update(_, _) =>
+        is_carried_out(was.agreements, @agreements, change)
+      :remove(id) => is_removed(was.agreements, @agreements, id)
+      :remove_examples => @agreements == was.agreements.filter(it => not it.is_example)
+      :restore(backup) => identical(self, backup)
+      else => identical(@agreements, was.agreements)
+    }
+  }
+
+  // What has been corrected is the person's own, so removing the examples leaves it.
+  claim if succeeds and change is :correct_agreement(supplier, master) {
+    any it in @agreements {
+      it.master.id == master.id and it.supplier == supplier and not it.is_example
+    }
+  }
+
+  claim if succeeds and change is :correct_order(order) {
+    any it in @agreements {
+      it.orders.any(other => other.id == order.id) and not it.is_example
+    }
+  }
+
+  // Nothing is lost unless someone asks for that, even by a kind of change that's added later.
+  claim change is :remove(_) | :remove_examples | :restore(_)
+    or spares_the_rest(was.agreements, @agreements, change)
+
+  // Every date depends on the holidays, so they only change when someone changes them.
+  claim if change is not :restore(_) {
+    @calendar.region == (if change is :set_region(region) { region } else { was.calendar.region })
+      and @currency == (if change is :set_currency(currency) { currency } else { was.currency })
+      and match change {
+        :add_closure(closure) => @calendar.closures == was.calendar.closures + [closure]
+        :remove_closure(closure) =>
+          @calendar.closures == was.calendar.closures.filter(it => it != closure)
+        else => identical(@calendar.closures, was.calendar.closures)
+      }
+  }
 
   match change {
     :add_agreement(supplier, master) => @agreements.push(Agreement { supplier, master })
     :correct_agreement(supplier, master) => {
-      (at, _) = @locate(master.id)
+      (at, none) = @locate(master.id) else fail Missing {}
       edit agreement = @agreements[at]
       agreement.supplier = supplier
       agreement.master = corrected(agreement.master, master)
