@@ -36,7 +36,11 @@ pub fn is_month_end(day: Date) -> Bool { day.day == time.days_in_month(day.year,
 // April 30 could mean "the 30th" or "the last day", and `keeps_month_end` says which.
 pub data Anchor is Json { date: EnteredDate, keeps_month_end: Bool = true }
 
-pub fn Anchor.is_at_month_end(self) -> Bool { @keeps_month_end and is_month_end(@date) }
+pub fn Anchor.is_at_month_end(self) -> Bool {
+  claim result == (@keeps_month_end and @date.day == time.month_length(@date.year, @date.month))
+
+  @keeps_month_end and is_month_end(@date)
+}
 
 pub fn Anchor.after(self, months: Int) -> Date {
   spec length = time.month_length(result.year, result.month)

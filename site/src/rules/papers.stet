@@ -12,10 +12,16 @@ pub fn Papers.of(agreement: Agreement, order: Order? = none) -> Papers {
 }
 
 pub fn Papers.contract(self) -> read Contract {
+  claim identical(result, @order else @master)
+
   if @order is some(order) { order } else { @master }
 }
 
-pub fn Papers.of_agreement(self) -> Papers { Papers { supplier: @supplier, master: @master } }
+pub fn Papers.of_agreement(self) -> Papers {
+  claim identical(result, Papers { ..self, order: none })
+
+  Papers { supplier: @supplier, master: @master }
+}
 
 // Returns the papers as they'd be without one of the contract's own amendments.
 pub fn Papers.without(self, amendment: Document) -> Papers {
@@ -66,17 +72,21 @@ fn last_word(contract: Contract, topic: Topic, day: Date) -> read Document {
   contract.amendments[latest]
 }
 
-// Whether a document of this contract states the topic, and nothing later has replaced it.
+// Whether a document of this contract states the topic, and nothing later has replaced it. Of two
+// on the same day, the later is the one that was recorded later.
 spec fn is_current(contract: Contract, document: Document, topic: Topic, day: Date) -> Bool {
   if every amendment in contract.amendments { not has_replaced(amendment, topic, day) } {
     return identical(document, contract.original) and document.clauses.states(topic)
   }
 
-  contract.amendments.has(document)
-    and has_replaced(document, topic, day)
-    and every other in contract.amendments {
-      if has_replaced(other, topic, day) { other.effective <= document.effective }
+  has_replaced(document, topic, day) and any position, amendment in contract.amendments {
+    identical(amendment, document) and every at, other in contract.amendments {
+      if has_replaced(other, topic, day) {
+        other.effective < document.effective
+          or (other.effective == document.effective and at <= position)
+      }
     }
+  }
 }
 
 spec fn is_silent(contract: Contract, topic: Topic, day: Date) -> Bool {
@@ -113,6 +123,16 @@ pub fn Papers.fee(self, day: Date) -> Fee { @source(:fee, day).clauses.fee else 
 
 pub fn Papers.dependence(self, day: Date) -> Dependence {
   @source(:dependence, day).clauses.dependence else never
+}
+
+// What's counted with is what the named document says.
+pub proof fn terms_match_their_sources(papers: Papers, day: Date) {
+  claim papers.source(:renewal, day).clauses.renewal == papers.renewal(day)
+  claim papers.source(:notice, day).clauses.notice == papers.notice(day)
+  claim papers.source(:delivery, day).clauses.delivery == papers.delivery(day)
+  claim papers.source(:address, day).clauses.address == papers.address(day)
+  claim papers.source(:fee, day).clauses.fee == papers.fee(day)
+  claim papers.source(:dependence, day).clauses.dependence == papers.dependence(day)
 }
 
 pub fn Papers.clauses_on(self, day: Date) -> Clauses {

@@ -15,6 +15,7 @@ pub type Period {
   pub readonly months: Int,
   pub readonly source: Text,
 }
+  claim @first_day < @renewal
   claim @renewal.day_number() == @last_day.day_number() + 1
   claim @renewal.year * 12 + @renewal.month == @anchor.date.year * 12 + @anchor.date.month + @months
   // However many Februaries it has been through, a renewal keeps its place in the month.
@@ -25,11 +26,19 @@ pub type Period {
   }
 
 fn Period.new(first_day: Date, anchor: Anchor, months: Int, source: Str) -> Period {
+  proved require if months == 0 {
+    first_day < anchor.date
+  } else {
+    first_day.year * 12 + first_day.month < anchor.date.year * 12 + anchor.date.month + months
+  }
+
   renewal = anchor.after(months)
   Period { first_day, last_day: add_days(renewal, -1), renewal, anchor, months, source }
 }
 
 pub fn renews_after(papers: Papers, period: Period) -> Bool {
+  claim result == (papers.renewal(period.last_day) != :expires)
+
   papers.renewal(period.last_day) is :renews(_)
 }
 
@@ -39,16 +48,29 @@ spec fn is_never_moved(contract: Contract) -> Bool {
 
 // Whether someone wrote this anchor in a document, so that it didn't come from counting.
 spec fn is_written(contract: Contract, anchor: Anchor) -> Bool {
-  anchor == contract.anchor()
+  (anchor.date == contract.original.effective
+      and anchor.keeps_month_end == contract.keeps_month_end)
     or any amendment in contract.amendments { amendment.moved_renewal == anchor }
 }
 
+// Whether the period renews on a date that the amendment which it names has set.
+spec fn is_moved(contract: Contract, period: Period) -> Bool {
+  period.renewal == period.anchor.date and any amendment in contract.amendments {
+    amendment.moved_renewal == period.anchor and amendment.title == period.source
+  }
+}
+
 pub fn first_period(papers: Papers) -> Period {
-  claim result.first_day == papers.contract().start()
+  claim result.first_day == papers.contract().original.effective
     and is_written(papers.contract(), result.anchor)
   claim if is_never_moved(papers.contract()) {
     result.months == papers.contract().first_term_months
   }
+
+  claim is_moved(papers.contract(), result)
+    or (result.anchor.date == papers.contract().original.effective
+      and result.months == papers.contract().first_term_months
+      and result.source == papers.contract().original.title)
 
   contract = papers.contract()
   with_moves(
@@ -76,6 +98,13 @@ pub fn period_after(papers: Papers, period: Period) -> Period? {
       and next.months == period.months + months
   }
 
+  claim if result is some(next) and not is_moved(papers.contract(), next) {
+    next.anchor == period.anchor
+      and papers.renewal(period.last_day) is :renews(months)
+      and next.months == period.months + months
+      and next.source == papers.source(:renewal, period.last_day).title
+  }
+
   :renews(months) = papers.renewal(period.last_day) else return none
   source = papers.source(:renewal, period.last_day).title
   with_moves(papers, Period(period.renewal, period.anchor, period.months + months, source))
@@ -85,8 +114,7 @@ pub fn period_after(papers: Papers, period: Period) -> Period? {
 // or of the one that has only just ended. If the contract had expired, it runs on with no gap.
 fn with_moves(papers: Papers, take planned: Period) -> Period {
   claim result.first_day == planned.first_day
-  claim result == planned
-    or any amendment in papers.contract().amendments { amendment.moved_renewal == result.anchor }
+  claim result == planned or is_moved(papers.contract(), result)
 
   contract = papers.contract()
   is_first = planned.first_day == contract.start()
