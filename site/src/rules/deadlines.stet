@@ -104,15 +104,56 @@ pub fn last_period(papers: Papers, calendar: Calendar, sent: Date) -> Period {
     sent <= deadline_for(papers, calendar, result).send_by()
   }
 
+  claim is_reached_by_misses(papers, calendar, period_on(papers, sent), result, sent)
+
   last_period_from(papers, calendar, period_on(papers, sent), sent)
 }
 
 // This is `last_period` for a contract that's sure to run until `first`.
 pub fn last_period_from(papers: Papers, calendar: Calendar, first: Period, sent: Date) -> Period {
+  claim if periods.renews_after(papers, result) {
+    sent <= deadline_for(papers, calendar, result).send_by()
+  }
+
+  claim is_reached_by_misses(papers, calendar, first, result, sent)
+
   var period = copy first
+  spec var run = Run { periods: [first] }
   while deadline_for(papers, calendar, period).send_by() < sent {
+    invariant run.leads(first, period) and run.is_missed(papers, calendar, sent)
+
     period = period_after(papers, period) else break
+    spec run = Run { periods: run.periods + [period] }
   }
 
   period
+}
+
+// Nobody is told that it's too late to stop a renewal when it isn't: one period follows another
+// from `first` to `last`, and each of those renewals had its send-by date before this day.
+spec fn is_reached_by_misses(
+  papers: Papers,
+  calendar: Calendar,
+  first: Period,
+  last: Period,
+  day: Date,
+) -> Bool {
+  any run: Run {
+    run.leads(first, last) and run.is_missed(papers, calendar, day)
+  }
+}
+
+spec data Run { periods: [Period] }
+
+spec fn Run.leads(self, first: Period, last: Period) -> Bool {
+  @periods.size > 0
+    and identical(@periods[0], first)
+    and identical(@periods[@periods.size - 1], last)
+}
+
+spec fn Run.is_missed(self, papers: Papers, calendar: Calendar, day: Date) -> Bool {
+  every at in 0..@periods.size - 1 {
+    period_after(papers, @periods[at]) == @periods[at + 1]
+      and deadline_for(papers, calendar, @periods[at]).count.send_by < day
+  }
 }

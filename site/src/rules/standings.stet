@@ -37,6 +37,8 @@ pub fn Standing.contract(self) -> read Contract { @papers.contract() }
 pub fn Standing.committed(self) -> Money { total(@bills) }
 
 pub fn standing_of(papers: Papers, calendar: Calendar, today: Date) -> Standing {
+  claim identical(result.papers, papers) and identical(result.calendar, calendar)
+  claim result.period == period_on(papers, today)
   claim result.ending == ending_of(papers, calendar)
   claim result.bills == bills_between(papers, today, result.committed_through)
   claim if result.deadline is some(next) {
@@ -52,6 +54,30 @@ pub fn standing_of(papers: Papers, calendar: Calendar, today: Date) -> Standing 
   claim if result.ending is some(ending) {
     every bill in result.bills { bill.due <= ending.last_day }
   }
+
+  // A send-by date is offered whenever notice sent today would stop a renewal that's going to
+  // happen.
+  spec soonest = last_period(papers, calendar, today)
+  spec is_settled = result.ending is some(fixed)
+    and (papers.contract().cancellation is not none or fixed.last_day <= soonest.last_day)
+  claim (result.deadline is not none) == (renews_after(papers, soonest) and not is_settled)
+  claim if is_settled {
+    result.ending?.last_day == result.committed_through
+  } else {
+    soonest.last_day == result.committed_through
+  }
+
+  claim if result.missed is some(missed) {
+    missed == deadline_for(papers, calendar, result.period) and missed.count.send_by < today
+  }
+
+  // Nothing but the person's own choice, or having only a month to lose, silences the warning.
+  claim (result.status == :due_soon)
+    == (result.deadline is some(next)
+      and next.count.send_by.day_number() - today.day_number() <= 30
+      and papers.contract().kept_renewal != next.period.renewal
+      and not is_month_to_month(papers, calendar, next))
+  claim (result.status == :ended) == (result.ending is some(ending) and ending.last_day < today)
 
   period = period_on(papers, today)
   last = last_period(papers, calendar, today)
@@ -100,7 +126,18 @@ fn Standing.status_on(self, today: Date) -> Status {
 
 fn is_a_month(from: Date, until: Date) -> Bool { time.days_between(from, until) <= 31 }
 
+// Whether the period is a month at most, and a notice that's a day late adds no more than another.
+pub spec fn is_month_to_month(papers: Papers, calendar: Calendar, deadline: Deadline) -> Bool {
+  next = period_after(papers, deadline.period) else return false
+  if_late = last_period_from(papers, calendar, next, add_days(deadline.count.send_by, 1))
+  renewal = deadline.period.renewal.day_number()
+  renewal - deadline.period.first_day.day_number() <= 31
+    and if_late.renewal.day_number() - renewal <= 31
+}
+
 pub fn Standing.is_rolling(self, deadline: Deadline) -> Bool {
+  claim result == is_month_to_month(@papers, @calendar, deadline)
+
   renewal = deadline.period.renewal
   is_a_month(deadline.period.first_day, renewal)
     and is_a_month(renewal, @last_if_missed(deadline).renewal)
@@ -158,6 +195,11 @@ pub fn if_canceled(
   cancellation: Cancellation,
   today: Date,
 ) -> List<Standing> {
+  // A preview is worked out as a saved contract is, by the register's own holidays.
+  claim every standing in result {
+    standing == standing_of(standing.papers, old register.calendar, today)
+  }
+
   register.apply(:update(id, :cancel(cancellation))) catch _ { return [] }
   affected = register.all_papers().filter(it => it.contract().id == id or it.master.id == id)
   affected.map(papers => standing_of(papers, register.calendar, today))
