@@ -1,7 +1,7 @@
 // Send-by dates as an iCalendar file (RFC 5545), since a page that's closed can't remind anyone.
 import time { Date }
 import ./dates { add_months }
-import ./deadlines { Deadline }
+import ./deadlines { Deadline, deadline_for }
 import ./standings { Standing }
 
 const months_ahead = 24
@@ -11,6 +11,11 @@ pub data Reminder { uid: Text, day: Date, summary: Text, description: Text }
 
 // There's one for the next send-by date, however far off, and for two years of those after it.
 pub fn reminders_for(standing: Standing) -> List<Reminder> {
+  claim every it in result { standing.calendar.is_business_day(it.day) }
+  claim every it in result {
+    any deadline: Deadline { is_wanted(standing, deadline, it.day) }
+  }
+
   next = standing.deadline else return []
   standing.deadlines_before(add_months(next.send_by(), months_ahead))
     .filter(
@@ -19,6 +24,14 @@ pub fn reminders_for(standing: Standing) -> List<Reminder> {
         and not standing.is_rolling(it)
     )
     .map(it => reminder(standing, it))
+}
+
+// Whether this day is the send-by date of a renewal that's coming, and hasn't been chosen.
+spec fn is_wanted(standing: Standing, deadline: Deadline, day: Date) -> Bool {
+  deadline == deadline_for(standing.papers, standing.calendar, deadline.period)
+    and day == deadline.count.send_by
+    and standing.will_renew(deadline.period)
+    and standing.papers.contract().kept_renewal != deadline.period.renewal
 }
 
 fn reminder(standing: Standing, deadline: Deadline) -> Reminder {

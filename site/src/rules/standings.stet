@@ -169,11 +169,29 @@ pub fn Standing.cost_of_missing(self, deadline: Deadline) -> Money {
     - total(bills_between(@papers, start, deadline.period.last_day))
 }
 
+pub spec fn Standing.will_renew(self, period: Period) -> Bool {
+  renews_after(@papers, period) and if @ending is some(ending) { period.last_day < ending.last_day }
+}
+
 // Returns a deadline for each renewal that's still to come, while its send-by date is before
 // `limit`.
 pub fn Standing.deadlines_before(self, limit: Date) -> List<Deadline> {
+  claim every it in result {
+    it == deadline_for(@papers, @calendar, it.period) and @will_renew(it.period)
+  }
+
+  claim every it in result { @calendar.is_business_day(it.count.send_by) }
+  claim if result.first() is some(first) { first.period == @period }
+  claim every at in 1..result.size { result[at].period.first_day == result[at - 1].period.renewal }
+
   var found = List<Deadline>(), period = @period
   while period_after(@papers, period) is some(next) {
+    invariant if found.is_empty() {
+      period == @period
+    } else {
+      found[0].period == @period and period.first_day == found[found.size - 1].period.renewal
+    }
+
     if @ending is some(ending) and ending.last_day <= period.last_day { break }
     deadline = deadline_for(@papers, @calendar, period)
     if deadline.send_by() >= limit { break }
