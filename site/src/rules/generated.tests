@@ -1,0 +1,172 @@
+// Compares the rules with their model, on generated agreements, orders and calendars.
+import random
+import time { Date }
+import ./calendar { Calendar, Closure }
+import ./clauses { Billing, Clauses, Delivery, Dependence, Fee, Money, Notice, NoticeUnit }
+import ./contracts { Agreement, Cancellation, Contract, Document }
+import ./dates { Anchor, add_months }
+import ./fixtures { date }
+import ./holidays { Region }
+import ./model { Model, shifted }
+import ./register { Register }
+import ./reminders { reminders_for }
+import ./standings { Standing, if_canceled, standing_of }
+
+type Dice { numbers: random.Rng }
+
+fn Dice.below(edit self, limit: Int) -> Int { @numbers.below(limit) }
+
+fn Dice.one_in(edit self, odds: Int) -> Bool { @below(odds) == 0 }
+
+fn Dice.pick<T: Copy + Owned>(edit self, choices: [T]) -> T { choices[@below(choices.size)] }
+
+// There are few days to choose from, so that amendments often fall on a renewal or on each other.
+fn Dice.day_from(edit self, first: Date, months: Int) -> Date {
+  month = add_months(first, @below(months))
+  max(first, month.with_day(@pick([first.day, first.day, 1, 28, 30, 31])))
+}
+
+// Each term is stated one time in `odds`.
+fn Dice.clauses(edit self, odds: Int) -> Clauses {
+  var stated = Clauses { address: "Here" }
+  if @one_in(odds) {
+    stated.renewal = if @one_in(6) { :expires } else { :renews(@pick([1, 1, 2, 3, 12])) }
+  }
+
+  if @one_in(odds) {
+    unit = @pick(NoticeUnit.all)
+    stated.notice = Notice { length: @below(if unit == :months { 5 } else { 61 }), unit }
+  }
+
+  if @one_in(odds) {
+    stated.delivery = Delivery { method: :mail, business_days: @below(6) }
+  }
+
+  if @one_in(odds) { stated.fee = @fee() }
+  if @one_in(odds) { stated.dependence = @pick(Dependence.all) }
+  stated
+}
+
+fn Dice.fee(edit self) -> Fee {
+  Fee { amount: Money.units(@pick([0, 1, 6450, 123_457])), per: @pick(Billing.all) }
+}
+
+fn Dice.amendment(edit self, id: Int, start: Date) -> Document {
+  effective = @day_from(start, 18)
+  var amendment = Document { id, title: "Amendment", effective, clauses: @clauses(3) }
+  if @one_in(3) {
+    moved = @day_from(shifted(effective, 1), 9)
+    amendment.moved_renewal = Anchor { date: moved, keeps_month_end: @one_in(2) }
+  }
+
+  amendment
+}
+
+fn Dice.cancellation(edit self, start: Date) -> Cancellation {
+  var cancellation = Cancellation { sent: shifted(start, @below(600) - 30) }
+  if @one_in(3) { cancellation.confirmed_last_day = @day_from(start, 24) }
+  cancellation
+}
+
+fn Dice.contract(edit self, id: Int, odds: Int) -> Contract {
+  start = @day_from(date("2027-01-15"), 14)
+  clauses = Clauses { ..@clauses(odds), fee: @fee() }
+  var contract = Contract {
+    id,
+    name: "Contract",
+    original: Document { id, title: "Original", effective: start, clauses },
+    first_term_months: @pick([1, 3, 12]),
+    keeps_month_end: @one_in(2),
+  }
+
+  for number in 0..@below(5) {
+    contract.amendments.push(@amendment(id * 10 + number, start))
+  }
+
+  if @one_in(4) { contract.cancellation = @cancellation(start) }
+  contract
+}
+
+fn Dice.calendar(edit self) -> Calendar {
+  var closures = List<Closure>()
+  for _ in 0..@below(6) {
+    (first, is_yearly) = (shifted(date("2027-01-01"), @below(1000)), @one_in(2))
+    last = if is_yearly { first } else { shifted(first, @below(45)) }
+    closures.push(Closure { name: "Closed", first, last, is_yearly })
+  }
+
+  Calendar { region: @pick(Region.all), closures }
+}
+
+fn Dice.register(edit self) -> Register {
+  agreement = Agreement { supplier: "Acme", master: @contract(1, 1), orders: [@contract(2, 3)] }
+  Register { agreements: [agreement], calendar: @calendar() }
+}
+
+fn expect_as_modeled(standing: Standing, calendar: Calendar, today: Date) {
+  slow = Model { master: standing.papers.master, order: standing.papers.order, calendar }
+  term = slow.term_on(today)
+  through = slow.committed_through(today)
+  expect (standing.period.first_day, standing.period.renewal) == (term.first_day, term.renewal)
+  expect standing.ending?.last_day == slow.last_day()
+  expect standing.committed_through == through
+  expect standing.committed().units == slow.cents_billed(today, through)
+
+  is_missed = standing.contract().cancellation is none and term.renewal <= through
+  expect standing.missed?.send_by() == if is_missed { slow.send_by(term) } else { none }
+  expect standing.deadline?.send_by() == slow.stoppable(today).first().map(it => slow.send_by(it))
+
+  if standing.deadline is some(deadline) {
+    (start, if_late) =
+      (standing.contract().start(), slow.committed_through(shifted(deadline.send_by(), 1)))
+    expect standing.cost_of_missing(deadline).units
+      == slow.cents_billed(start, if_late) - slow.cents_billed(start, through)
+  } else {
+    expect standing.ending?.last_day == through
+  }
+}
+
+test "dates and amounts agree with the model, on any day and on each side of a deadline" (
+  seed: u32,
+) {
+  var dice = Dice { numbers: random.new(seed) }
+  (saved, today) = (dice.register(), shifted(date("2027-01-01"), dice.below(900)))
+  for papers in saved.all_papers() {
+    edge = standing_of(papers, saved.calendar, today).deadline?.send_by() else today
+    for day in [today, edge, shifted(edge, 1)] {
+      expect_as_modeled(standing_of(papers, saved.calendar, day), saved.calendar, day)
+    }
+  }
+}
+
+test "there's a reminder on every day after which notice would cost over a month more" (seed: u32) {
+  var dice = Dice { numbers: random.new(seed) }
+  (saved, today) = (dice.register(), shifted(date("2027-01-01"), dice.below(900)))
+  for papers in saved.all_papers() {
+    slow = Model { master: papers.master, order: papers.order, calendar: saved.calendar }
+    reminded = reminders_for(standing_of(papers, saved.calendar, today)).map(it => it.day)
+    stoppable = slow.stoppable(today)
+    expect reminded.all(day => day >= today and not stoppable.is_empty())
+
+    for term in stoppable.filter(it => it.renewal < shifted(today, 730)) {
+      day = slow.send_by(term)
+      if day < today or slow.last_term(day) != term { continue }
+      if slow.last_term(shifted(day, 1)).renewal > shifted(term.renewal, 31) {
+        expect reminded.has(day)
+      }
+    }
+  }
+}
+
+test "a cancellation's preview is what's shown once it's saved" (seed: u32) {
+  var dice = Dice { numbers: random.new(seed) }
+  var saved = dice.register()
+  saved.apply(:add_agreement("Bystander", dice.contract(3, 1)))
+  (id, cancellation) = (dice.pick([1, 2]), dice.cancellation(date("2028-03-01")))
+  today = shifted(cancellation.sent, dice.below(60))
+  preview = if_canceled(copy saved, id, cancellation, today)
+
+  saved.apply(:update(id, :cancel(cancellation)))
+  shown = saved.all_papers().map(papers => standing_of(papers, saved.calendar, today))
+  expect preview == if id == 1 { shown[..2] } else { shown[1..2] }
+}

@@ -1,0 +1,180 @@
+// A slow model of README.md's rules, which goes forward a day at a time. Of the real code it uses
+// only the types and the public holidays, so keep it from calling any more.
+import time { Date }
+import ./calendar { Calendar }
+import ./clauses { Clauses }
+import ./contracts { Contract }
+import ./dates { Anchor }
+
+// Generated contracts have to settle well before this.
+const horizon = Date { year: 2037, month: 1, day: 1 }
+
+pub data Model { master: Contract, order: Contract?, calendar: Calendar }
+pub data Term { first_day: Date, renewal: Date }
+
+pub fn shifted(day: Date, days: Int) -> Date { Date.from_day_number(day.day_number() + days) }
+
+pub fn Term.last_day(self) -> Date { shifted(@renewal, -1) }
+
+fn month_number(day: Date) -> Int { day.year * 12 + day.month }
+
+// The end of the month is written as the 31st.
+fn day_meant(anchor: Anchor) -> Int {
+  if anchor.keeps_month_end and shifted(anchor.date, 1).day == 1 { 31 } else { anchor.date.day }
+}
+
+fn months_later(from: Date, months: Int, day: Int) -> Date {
+  (from.plus_months(months) else panic("it's off the calendar")).with_day(day)
+}
+
+fn Model.own(self) -> read Contract {
+  if @order is some(order) { order } else { @master }
+}
+
+fn Model.start(self) -> Anchor {
+  Anchor { date: @own().original.effective, keeps_month_end: @own().keeps_month_end }
+}
+
+fn overwritten(under: Clauses, over: Clauses) -> Clauses {
+  Clauses {
+    renewal: over.renewal else under.renewal,
+    notice: over.notice else under.notice,
+    delivery: over.delivery else under.delivery,
+    fee: over.fee else under.fee,
+    dependence: over.dependence else under.dependence,
+  }
+}
+
+fn amended(under: Clauses, contract: Contract, day: Date) -> Clauses {
+  var wording = overwritten(under, contract.original.clauses)
+  for amendment in contract.amendments.sorted_by(it => it.effective) {
+    if amendment.effective <= day { wording = overwritten(wording, amendment.clauses) }
+  }
+
+  wording
+}
+
+fn Model.wording(self, day: Date) -> Clauses {
+  agreed = amended(Clauses {}, @master, day)
+  if @order is some(order) { amended(agreed, order, day) } else { agreed }
+}
+
+// Returns every term up to the horizon, as if nobody canceled. All but the last are renewed.
+pub fn Model.terms(self) -> List<Term> {
+  start: Date = @start().date
+  var found = List<Term>(), place = day_meant(@start())
+  var term = Term { first_day: start, renewal: months_later(start, @own().first_term_months, place) }
+  for day in start.through(horizon) {
+    for amendment in @own().amendments {
+      if amendment.effective == day and amendment.moved_renewal is some(anchor) {
+        (term.renewal, place) = (anchor.date, day_meant(anchor))
+      }
+    }
+
+    if day == term.renewal and @wording(term.last_day()).renewal is some(:renews(months)) {
+      found.push(term)
+      term = Term { first_day: day, renewal: months_later(day, months, place) }
+    }
+  }
+
+  found + [term]
+}
+
+fn Model.is_open(self, day: Date) -> Bool {
+  day.weekday() <= 5 and @calendar.region.holiday_on(day) is none and @calendar.closures.all(it => {
+    is_anniversary = (day.month, day.day) == (it.first.month, it.first.day)
+    not (it.first <= day <= it.last or (it.is_yearly and is_anniversary))
+  })
+}
+
+fn Model.open_days_after(self, from: Date, count: Int) -> Date {
+  var day = from
+  for _ in 0..count {
+    day = shifted(day, 1)
+    while not @is_open(day) { day = shifted(day, 1) }
+  }
+
+  day
+}
+
+fn Model.is_in_time(self, sent: Date, renewal: Date, wording: Clauses) -> Bool {
+  (some(notice), some(delivery)) = (wording.notice, wording.delivery) else panic("it's incomplete")
+  arrived = @open_days_after(sent, delivery.business_days)
+  begins = shifted(arrived, 1)
+  match notice.unit {
+    :days => shifted(arrived, notice.length) < renewal
+    :business_days => @open_days_after(arrived, notice.length) < renewal
+    :months =>
+      (month_number(begins) + notice.length, begins.day) <= (month_number(renewal), renewal.day)
+  }
+}
+
+// Returns the last business day that's in time by every wording from then to the renewal.
+pub fn Model.send_by(self, term: Term) -> Date {
+  var day = term.last_day(), wordings = List<Clauses>()
+  loop {
+    wording = @wording(day)
+    if not wordings.has(wording) { wordings.push(wording) }
+    if @is_open(day) and wordings.all(it => @is_in_time(day, term.renewal, it)) { return day }
+    day = shifted(day, -1)
+  }
+}
+
+pub fn Model.term_on(self, day: Date) -> Term {
+  terms = @terms()
+  terms.first_where(it => day < it.renewal) else terms[terms.size - 1]
+}
+
+pub fn Model.last_term(self, sent: Date) -> Term {
+  terms = @terms()
+  terms.first_where(it => sent < it.renewal and sent <= @send_by(it)) else terms[terms.size - 1]
+}
+
+fn Model.own_last_day(self) -> Date? {
+  if @own().cancellation is some(notice) {
+    return notice.confirmed_last_day else @last_term(notice.sent).last_day()
+  }
+
+  last = @term_on(horizon)
+  if last.renewal <= horizon { last.last_day() } else { none }
+}
+
+pub fn Model.last_day(self) -> Date? {
+  alone = @own_last_day()
+  if @order is none { return alone }
+  agreement_ends = Model { ..self, order: none }.own_last_day() else return alone
+  limit = match @wording(agreement_ends).dependence {
+    some(:ends_with_it) => agreement_ends
+    some(:finishes_term) => @term_on(agreement_ends).last_day()
+    else => return alone
+  }
+
+  min(alone else limit, limit)
+}
+
+pub fn Model.committed_through(self, today: Date) -> Date {
+  if_sent = @last_term(today).last_day()
+  last_day = @last_day() else return if_sent
+  if @own().cancellation is none { min(if_sent, last_day) } else { last_day }
+}
+
+// Returns the terms that will renew, from the first that can still be stopped.
+pub fn Model.stoppable(self, today: Date) -> List<Term> {
+  if @own().cancellation is not none { return [] }
+  (first, last_day) = (@last_term(today), @last_day() else horizon)
+  @terms().filter(it => first.renewal <= it.renewal <= last_day)
+}
+
+pub fn Model.cents_billed(self, from: Date, last_day: Date) -> Int {
+  var cents = 0, due: Date = @start().date
+  while due <= last_day {
+    fee = @wording(due).fee else panic("it's incomplete")
+    next = months_later(due, fee.per.months, day_meant(@start()))
+    cycle = due.through(shifted(next, -1))
+    tenths = 10 * fee.amount.units * cycle.count(day => day <= last_day) / cycle.size
+    if due >= from { cents += (tenths + 5) / 10 }
+    due = next
+  }
+
+  cents
+}
