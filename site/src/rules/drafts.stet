@@ -117,6 +117,12 @@ pub fn ContractDraft.of(saved: Contract) -> ContractDraft {
 
 // A document that's given no title is named for its contract, as in "Cleaning agreement".
 pub fn ContractDraft.read(self, id: Int, kind: Str) -> Contract {
+  claim if succeeds {
+    @start == result.original.effective
+      and @keeps_month_end == result.keeps_month_end
+      and @first_term_months == result.first_term_months
+  }
+
   name = entered_text(@name, "what it's for")
   title = if unicode.trim(@title).is_empty() { "{name} {kind}" } else { unicode.trim(@title) }
   effective = entered_date(@start, "the start date")
@@ -150,6 +156,17 @@ pub fn AmendmentDraft.of(saved: Document, suggested: Clauses) -> AmendmentDraft 
 }
 
 pub fn AmendmentDraft.read(self, id: Int, contract_start: Date) -> Document {
+  claim if succeeds {
+    @effective == result.effective and contract_start <= result.effective
+  }
+
+  claim if succeeds { @moves_renewal == (result.moved_renewal is not none) }
+  claim if succeeds and result.moved_renewal is some(moved) {
+    @renewal_date == moved.date
+      and @keeps_month_end == moved.keeps_month_end
+      and result.effective < moved.date
+  }
+
   title = entered_text(@title, "the document's title")
   effective = entered_date(@effective, "the day that it takes effect")
   if effective < contract_start { refuse("It can't take effect before the contract starts.") }
@@ -175,6 +192,9 @@ pub data CancellationDraft { sent: Date?, confirmed_last_day: Date? = none }
 pub fn CancellationDraft.read(self, contract_start: Date, today: Date) -> Cancellation {
   // Recording a cancellation takes its send-by date away, so a mere plan to cancel mustn't count.
   claim if succeeds { result.sent <= today }
+  claim if succeeds {
+    @sent == result.sent and @confirmed_last_day == result.confirmed_last_day
+  }
 
   sent = entered_date(@sent, "the day that notice was sent")
   if sent > today {

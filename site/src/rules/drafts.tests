@@ -1,3 +1,5 @@
+import ./fixtures { contract, date, document, usual }
+
 test "opening a form and saving it changes no term" (generated: Clauses) {
   saved = Clauses { ..generated, address: generated.address.map(it => "{unicode.trim(it)}") }
   expect ClausesDraft.of(saved).read() == saved
@@ -17,3 +19,36 @@ test "a term that's switched off isn't saved, whatever was typed for it" {
 }
 
 expect entered_date(Date.of(27, 3, 1), "the date") fails Invalid { .. }
+
+test "opening a contract's form and saving it changes nothing" (start: Anchor, months: Months) {
+  var saved = contract("Lease", "{start.date}", usual, months: months)
+  saved.original = Document { ..saved.original, id: saved.id, title: "Signed copy" }
+  saved.keeps_month_end = start.keeps_month_end
+  expect ContractDraft.of(saved).read(saved.id, "agreement") == saved
+}
+
+test "opening an amendment's form and saving it changes nothing" {
+  moved = Anchor { date: date("2027-04-30"), keeps_month_end: each(true, false) }
+  var saved = document("Side letter", "2027-04-29", Clauses { address: "New" })
+  if each(true, false) { saved.moved_renewal = moved }
+  expect AmendmentDraft.of(saved, usual).read(saved.id, saved.effective) == saved
+}
+
+test "a confirmed last day can be the contract's first, but no earlier" {
+  (start, today) = (date("2027-01-01"), date("2027-03-01"))
+  draft = CancellationDraft { sent: today, confirmed_last_day: start }
+  expect draft.read(start, today) == Cancellation { sent: today, confirmed_last_day: start }
+  expect draft.read(date("2027-01-02"), today) fails Invalid { .. }
+}
+
+test "a hundred days can repeat every year, and none can be added twice" {
+  var existing = Calendar {}
+  for day in 0..=100 {
+    first = dates.add_days(date("2027-01-01"), day)
+    draft = ClosureDraft { name: "Feast", first, is_yearly: true }
+    if day < 100 { existing.closures.push(draft.read(existing)) }
+    expect draft.read(existing) fails Invalid { .. }
+  }
+
+  expect existing.holiday_on(date("2030-04-10")) == "Feast"
+}
