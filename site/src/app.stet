@@ -9,6 +9,11 @@ import ./views/contract_screen { ContractScreen }
 import ./views/overview { Overview }
 import ./views/settings_screen { SettingsScreen }
 
+// No screen deletes a contract, or replaces the register with a backup, without asking.
+claim before store.apply(change, _) {
+  if change is :remove(_) | :restore(_) { dialog.confirm returned true }
+}
+
 type Screen = contracts | settings
 
 view Page(screen: Screen = :contracts, contract: Int? = none) at "/" {

@@ -37,3 +37,13 @@ test "a correction keeps the amendments and the cancellation" {
   expect order.amendments.map(it => it.title) == ["Renamed"]
   expect json.try_decode<Register>(json.encode(register)) == register
 }
+
+test "a backup is refused if two contracts, or two documents, share an id" {
+  (contract_id, document_id) = (each(1, 2), each(1, 2))
+  var first = named("IT", 1), second = named("Power", contract_id)
+  (first.original.id, second.original.id) = (1, 3)
+  second.amendments.push(Document { ..first.original, id: document_id })
+  saved = Register { agreements: [Agreement { supplier: "Acme", master: first, orders: [second] }] }
+  is_sound = contract_id == 2 and document_id == 2
+  expect read_backup(json.encode(saved)) == if is_sound { some(saved) } else { none }
+}

@@ -26,6 +26,23 @@ test "a backup carries the register to another browser" {
   expect figures(laptop) == ["$18,461.25", "$16,980.00", "10"]
 }
 
+test "a backup carries the settings too, but only once the person agrees" {
+  tab = open_tab("/?screen=settings")
+  steps.fill(tab, [("Name", "Moving"), ("Day", "2027-11-24")])
+  tab.click("Add days off")
+  steps.fill(tab, [("Public holidays", "england"), ("Currency", "gbp")])
+  tab.click("Download a backup")
+
+  (answer, sign, skipped) =
+    each(("Restore it", "£", "Moving, Nov 24"), ("Cancel", "$", "Thanksgiving, Nov 25"))
+  laptop = open_tab("/", browser: "laptop")
+  choose_backup(laptop, steps.downloaded(tab))
+  laptop.click(answer)
+  laptop.visit("/?contract=7")
+  expect steps.term(laptop, "Fee") == "{sign}189.00 a month, from Subscription terms"
+  expect laptop.is_visible("Holidays skipped: {skipped}, 2027.")
+}
+
 test "a file that's damaged, or isn't a backup, changes nothing" {
   good = backup_with_plants()
   tab = open_tab("/")

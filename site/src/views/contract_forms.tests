@@ -79,6 +79,17 @@ test "two tabs keep each other's agreements, and Undo takes back only its own" {
   expect figures(first)[2] == "10"
 }
 
+test "a correction keeps what another tab recorded while its form was open" {
+  (first, second) = (open_tab("/?contract=7"), open_tab("/?contract=7"))
+  first.click("Correct")
+  first.type("Supplier", "Ledgerly Inc")
+  second.click("Record cancellation")
+  second.click("Record it")
+  first.click("Save")
+  expect headline(second) == "Ends by notice on Dec 25, 2027"
+  expect second.has_text(css("hgroup"), "Agreement with Ledgerly Inc")
+}
+
 test "an order sets some terms, and can hand one back to its agreement" {
   tab = open_tab("/?contract=1")
   tab.click("Add order")
