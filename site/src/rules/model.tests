@@ -63,7 +63,11 @@ fn Model.wording(self, day: Date) -> Clauses {
 pub fn Model.terms(self) -> List<Term> {
   start: Date = @start().date
   var found = List<Term>(), place = day_meant(@start())
-  var term = Term { first_day: start, renewal: months_later(start, @own().first_term_months, place) }
+  var term = Term {
+    first_day: start,
+    renewal: months_later(start, @own().first_term_months, place),
+  }
+
   for day in start.through(horizon) {
     for amendment in @own().amendments {
       if amendment.effective == day and amendment.moved_renewal is some(anchor) {

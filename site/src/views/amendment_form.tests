@@ -91,3 +91,36 @@ test "an amendment can free the orders from ending with their agreement" {
   expect tab.texts(css(".outcome"))[1] == "Carries on. Send notice by Aug 27, 2027"
   expect tab.texts(css(".fallout cite"))[0] == "Amendment 3"
 }
+
+test "an order's amendment belongs to the order, and leaves its agreement alone" {
+  (tab, agreement) = (amending(2, "2024-10-31"), open_tab("/?contract=1"))
+  tab.click("Notice period")
+  tab.type("Length of notice", "10")
+  tab.click("Save")
+  expect tab.is_visible("It can't take effect before the contract starts.")
+  tab.type("Takes effect on", "2024-11-01")
+  tab.click("Save")
+  expect term(tab, "Notice period") == "10 days, from Order amendment 1"
+  expect term(agreement, "Notice period") == "60 days, from Amendment 1"
+
+  tab.click("Change Order amendment 1")
+  tab.click("Correct amendment")
+  tab.click("Notice period")
+  expect tab.texts(css(".unchanged > span")).has("30 days")  // Amendment 1 came later.
+  tab.click("Close")
+  tab.click("Discard")
+
+  tab.click("Change Order amendment 1")
+  tab.click("Remove amendment")
+  expect term(tab, "Notice period") == "60 days, from Amendment 1"
+}
+
+test "a coming amendment is struck out for an order that has its own term" {
+  tab = amending(1, "2027-06-01")
+  tab.click("Notice period")
+  tab.type("Length of notice", "10")
+  tab.click("Save")
+  expect tab.texts(css("ins")) == ["Notice period: 10 days"]
+  tab.click("Laptop lease")
+  expect tab.count(css("ins")) == 0 and tab.texts(css("del")).has("Notice period: 10 days")
+}

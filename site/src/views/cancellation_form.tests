@@ -88,6 +88,8 @@ test "the supplier's confirmation can be added later" {
   expect tab.texts(css(".bills td:nth-child(1)"))
     == ["Mar 9, 2027", "Apr 9, 2027 (part of a cycle)"]
   expect tab.texts(css(".bills .amount")) == ["$96.75"]
+  tab.click("Update cancellation")
+  expect tab.value("Last day, if the supplier confirmed one") == "2027-04-23"
 }
 
 test "next year's warning can't be switched off in mistake for a renewal that was missed" {
@@ -104,4 +106,26 @@ test "a contract that has ended is only in the list" {
   expect figures(tab) == ["$14,580.00", "$16,980.00", "8"] and not tab.is_visible("Copier lease")
   tab.click("List")
   expect tab.is_visible("Copier lease")
+}
+
+test "a notice from an earlier term is measured against that term's date" {
+  tab = open_tab("/?contract=9")
+  tab.click("Update cancellation")
+  tab.type("Notice sent on", "2026-07-01")
+  expect tab.is_visible(
+    "That misses the send-by date of Jun 5, 2026, so it still renews on Jul 9, 2026."
+  )
+}
+
+test "an order that ends first by its own notice isn't put down to its agreement" {
+  tab = canceling(2)
+  tab.type("Last day, if the supplier confirmed one", "2024-10-31")
+  tab.click("Record it")
+  expect tab.is_visible("The last day can't come before the contract starts.")
+  tab.type("Last day, if the supplier confirmed one", "2027-03-31")
+  tab.click("Record it")
+
+  agreement = canceling(1)
+  expect agreement.texts(css(".outcome"))[1] == "Ends by notice on Mar 31, 2027"
+  expect agreement.texts(css(".fallout cite")) == ["Order form 102", "Order form 103"]
 }

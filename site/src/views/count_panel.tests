@@ -1,4 +1,7 @@
 import test_tabs { BrowserTab, css, open_tab }
+import ../rules/clauses { Clauses, Delivery, Notice }
+import ../rules/fixtures { contract, document, usual }
+import ./steps { open_agreement }
 
 with test_tabs
 
@@ -31,4 +34,21 @@ test "a missed window is owned up to, beside the next one" {
   expect tab.is_visible(
     "It's too late to stop the renewal on Apr 30, 2027. Notice had to be sent by Jan 27, 2027."
   )
+}
+
+test "each step names its own document, even one that isn't in force yet" {
+  tab = open_agreement(contract("Lease", "2026-01-01", usual, amendments: [
+    document("Half-yearly", "2026-06-01", Clauses { renewal: :renews(6) }),
+    document("Ten days", "2026-07-01", Clauses {
+      notice: Notice { length: 10, unit: :business_days },
+    }),
+    document("By mail", "2027-06-01", Clauses {
+      delivery: Delivery { method: :mail, business_days: 2 },
+    }),
+  ]))
+  expect tab.texts(css(".steps strong"))
+    == ["Thu, Jul 1, 2027", "Tue, Jun 15, 2027", "Fri, Jun 11, 2027"]
+  expect tab.texts(css(".steps cite")) == ["Half-yearly", "Ten days", "By mail"]
+  expect tab.is_visible("Registered mail, 2 business days")
+  expect tab.is_visible("Holidays skipped: Juneteenth (observed), Jun 18, 2027.")
 }

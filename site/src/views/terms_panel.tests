@@ -46,6 +46,7 @@ test "a canceled contract has no terms after its last day" {
   tab = open_tab("/?contract=9")
   tab.type("See another day", "2030-01-01")
   expect tab.is_visible("Terms on Jul 8, 2027")
+  expect tab.texts(css(".terms dd"))[0] == "Jul 9, 2026 to Jul 8, 2027"
 }
 
 test "a link to a contract that isn't here says so" {

@@ -1,0 +1,40 @@
+import test_tabs { css, open_tab }
+import ../rules/clauses { Clauses }
+import ../rules/fixtures { canceled, contract, date, monthly, usual }
+import ./steps { column, headline, open_agreement, term }
+
+with test_tabs
+
+test "a decision to let it renew can be taken back" {
+  tab = open_tab("/?contract=1")
+  tab.click("Let it renew")
+  expect tab.is_visible("Keeping")
+  tab.click("Let it renew")
+  expect tab.is_visible("Decide now")
+}
+
+test "a renewal that was chosen isn't called missed" {
+  is_chosen = each(true, false)
+  var lease = contract("Lease", "2026-03-18", usual)
+  if is_chosen { lease.kept_renewal = date("2027-03-18") }
+  expect open_agreement(lease).has_text(css("main"), "It's too late") == not is_chosen
+}
+
+test "a contract that expires today hasn't ended yet, and needs no notice" {
+  tab = open_agreement(contract("Lease", "2026-03-02", Clauses { ..usual, renewal: :expires }))
+  expect headline(tab) == "Ends by itself on Mar 1, 2027"
+  expect tab.is_visible("There's no notice to send.")
+  expect term(tab, "Renewal") == "Doesn't renew, from Lease"
+}
+
+test "an order that would renew before its agreement ends shows both dates" {
+  order = contract("Toner", "2026-04-01", Clauses { fee: monthly(5) }, id: 2)
+  tab = open_agreement(canceled(contract("Lease", "2026-01-01", usual), "2027-02-01"), orders: [
+    order,
+  ])
+  expect tab.texts(css(".orders small")) == ["Send notice by Mar 1, 2027"]
+  tab.click("Contracts")
+  tab.click("List")
+  expect column(tab, 4) == ["Mar 1, 2027", ""]
+  expect column(tab, 6) == ["Dec 31, 2027", "Dec 31, 2027"]
+}
