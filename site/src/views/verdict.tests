@@ -1,6 +1,6 @@
 import test_tabs { css, open_tab }
 import ../rules/clauses { Clauses }
-import ../rules/fixtures { canceled, contract, date, monthly, usual }
+import ../rules/fixtures { canceled, contract, date, days, document, monthly, usual }
 import ./steps { column, headline, open_agreement, term }
 
 with test_tabs
@@ -37,4 +37,11 @@ test "an order that would renew before its agreement ends shows both dates" {
   tab.click("List")
   expect column(tab, 4) == ["Mar 1, 2027", ""]
   expect column(tab, 6) == ["Dec 31, 2027", "Dec 31, 2027"]
+}
+
+test "a recorded notice that an amendment has since made late says so" {
+  longer = document("Longer notice", "2027-03-01", Clauses { notice: days(90) })
+  lease = contract("Lease", "2026-04-01", usual, amendments: [longer])
+  expect open_agreement(canceled(lease, "2027-02-01")).texts(css(".alert.warning"))
+    == ["That misses the send-by date of Dec 31, 2026, so it still renews on Apr 1, 2027."]
 }
