@@ -129,3 +129,11 @@ test "an order that ends first by its own notice isn't put down to its agreement
   expect agreement.texts(css(".outcome"))[1] == "Ends by notice on Mar 31, 2027"
   expect agreement.texts(css(".fallout cite")) == ["Order form 102", "Order form 103"]
 }
+
+test "whatever a preview warns of is still said once it's saved" {
+  tab = canceling(each(1, 2, 6, 8))
+  tab.type("Notice sent on", each("2026-05-01", "2026-10-20", "2027-03-01"))
+  warnings = tab.texts(css("dialog .alert.warning"))
+  tab.click("Record it")
+  expect tab.texts(css(".alert.warning")) == warnings
+}
