@@ -1,13 +1,11 @@
 // The form that records a cancellation, and shows what it would do before it's saved.
 import ../rules/contracts { Cancellation }
-import ../rules/deadlines { deadline_for }
 import ../rules/drafts { CancellationDraft }
-import ../rules/periods { period_on }
 import ../rules/standings { Standing, if_canceled }
 import ../store
-import ../words
 import ./fallout { Fallout }
 import ./form_dialog { FormDialog }
+import ./notice_warnings { NoticeWarnings }
 
 fn first_draft(standing: Standing) -> CancellationDraft {
   saved = standing.contract().cancellation else return CancellationDraft { sent: store.today }
@@ -55,15 +53,8 @@ pub view CancellationForm(standing: Standing, on.close) {
 view Preview(standing: Standing, cancellation: Cancellation) {
   live affected = if_canceled(store.register, standing.id, cancellation, store.today)
 
-  period = period_on(standing.papers, cancellation.sent)
   canceled = @affected.first() else return
 
-  if canceled.committed_through > period.last_day and cancellation.confirmed_last_day is none {
-    missed = deadline_for(standing.papers, store.register.calendar, period)
-    <p class="alert warning">
-      "That misses the send-by date of {words.date(missed.send_by())}, "
-      "so it still renews on {words.date(period.renewal)}."
-    </p>
-  }
+  <NoticeWarnings standing={canceled}/>
   <Fallout affected={@affected}/>
 }

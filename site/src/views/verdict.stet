@@ -7,6 +7,7 @@ import ../words
 import ./badges { Leaf }
 import ./cancellation_form { CancellationForm }
 import ./fallout { Fallout }
+import ./notice_warnings { NoticeWarnings }
 
 pub view Verdict(standing: Standing) {
   <div class="panel">
@@ -20,6 +21,7 @@ pub view Verdict(standing: Standing) {
       }
       <Decisions standing={standing}/>
     </div>
+    <NoticeWarnings standing={standing}/>
     orders = store.orders_under(standing.id)
     if standing.deadline is none and not orders.is_empty() {
       <Fallout affected={[standing] + orders}/>
