@@ -124,6 +124,13 @@ pub fn Model.send_by(self, term: Term) -> Date {
   }
 }
 
+// Whether notice is in time by every wording from the day that it's sent. On a day off, it doesn't
+// leave until the next business day.
+pub fn Model.is_safe(self, sent: Date, term: Term) -> Bool {
+  leaves = @open_days_after(shifted(sent, -1), 1)
+  sent.through(term.last_day()).all(day => @is_in_time(leaves, term.renewal, @wording(day)))
+}
+
 pub fn Model.term_on(self, day: Date) -> Term {
   terms = @terms()
   terms.first_where(it => day < it.renewal) else terms[terms.size - 1]
