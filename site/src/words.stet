@@ -10,6 +10,10 @@ pub fn date(day: Date) -> Text { locale.date(day) }
 
 pub fn weekday_and_date(day: Date) -> Text { "{locale.date(day, :short_weekday)}, {date(day)}" }
 
+pub fn days(first: Date, last: Date) -> Text {
+  if first == last { "on {date(first)}" } else { "from {date(first)} to {date(last)}" }
+}
+
 pub fn countdown(today: Date, day: Date) -> Text {
   match time.days_between(today, day) {
     0 => "today"

@@ -97,6 +97,80 @@ pub fn deadline_for(papers: Papers, calendar: Calendar, period: Period) -> Deadl
   Deadline { period, terms_day, count }
 }
 
+pub data Span { first: Date, last: Date }
+
+fn send_by_under(papers: Papers, calendar: Calendar, period: Period, terms_day: Date) -> Date {
+  count_back(calendar, period.renewal, papers.notice(terms_day), papers.delivery(terms_day)).send_by
+}
+
+// Whether a notice is in time by every wording that's in force while it runs.
+spec fn is_safe(papers: Papers, calendar: Calendar, period: Period, sent: Date) -> Bool {
+  every day: Date {
+    if sent <= day <= period.last_day { sent <= send_by_under(papers, calendar, period, day) }
+  }
+}
+
+// A send-by date may count on an amendment that eases the terms, and a notice that's sent before
+// that takes effect can be held to the old ones. Returns the days from `from` on when that would
+// make it late.
+pub fn risky_days(papers: Papers, calendar: Calendar, deadline: Deadline, from: Date) -> Span? {
+  claim every sent: Date {
+    if from <= sent <= deadline.count.send_by
+        and not is_safe(papers, calendar, deadline.period, sent) {
+      result is some(risky) and risky.first <= sent <= risky.last
+    }
+  }
+
+  claim if result is some(risky) {
+    from <= risky.first <= risky.last <= deadline.count.send_by
+      and not is_safe(papers, calendar, deadline.period, risky.first)
+      and not is_safe(papers, calendar, deadline.period, risky.last)
+  }
+
+  period = deadline.period
+  var found: Span? = none, checked = period.renewal, strictest = period.renewal
+  while checked > from {
+    invariant checked <= period.renewal
+    invariant strictest == period.renewal or any day: Date {
+      checked <= day <= period.last_day
+        and strictest == send_by_under(papers, calendar, period, day)
+    }
+
+    invariant every day: Date {
+      if checked <= day <= period.last_day {
+        strictest <= send_by_under(papers, calendar, period, day)
+      }
+    }
+
+    invariant every sent: Date {
+      if checked <= sent <= deadline.count.send_by and not is_safe(papers, calendar, period, sent) {
+        found is some(risky) and risky.first <= sent <= risky.last
+      }
+    }
+
+    invariant if found is some(risky) {
+      max(from, checked) <= risky.first <= risky.last <= deadline.count.send_by
+        and not is_safe(papers, calendar, period, risky.first)
+        and not is_safe(papers, calendar, period, risky.last)
+    }
+
+    spec later = checked
+    checked = add_days(checked, -1)
+    proof dates.nothing_between(checked, later)
+    proof dates.nothing_between(period.last_day, period.renewal)
+    prove every day: Date {
+      if checked <= day < later { identical(day, checked) }
+    }
+
+    strictest = min(strictest, send_by_under(papers, calendar, period, checked))
+    if strictest < checked <= deadline.send_by() {
+      found = Span { first: checked, last: found?.last else checked }
+    }
+  }
+
+  found
+}
+
 // Returns the period that a notice sent on this day would make the last. That's the first one whose
 // deadline it meets, unless the contract expires sooner.
 pub fn last_period(papers: Papers, calendar: Calendar, sent: Date) -> Period {

@@ -7,6 +7,7 @@ import ../store
 import ../words
 import ./badges { Source }
 import ./form_dialog { FormDialog }
+import ./notice_warnings { RiskAhead }
 
 fn letter_for(papers: Papers, deadline: Deadline) -> Text {
   (contract, period) = (papers.contract(), deadline.period)
@@ -55,6 +56,7 @@ pub view LetterForm(papers: Papers, deadline: Deadline, on.close) {
       "Method: {words.method(papers.delivery(store.today).method)}. "
       <Source title={papers.source(:delivery, store.today).title}/>
     </p>
+    <RiskAhead papers={papers} deadline={deadline}/>
     <textarea aria-label="Letter" rows="14" style.max-height="none" value={edit @text}></textarea>
   </FormDialog>
 }

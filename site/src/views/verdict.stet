@@ -7,7 +7,7 @@ import ../words
 import ./badges { Leaf }
 import ./cancellation_form { CancellationForm }
 import ./fallout { Fallout }
-import ./notice_warnings { NoticeWarnings }
+import ./notice_warnings { NoticeWarnings, RiskAhead }
 
 pub view Verdict(standing: Standing) {
   <div class="panel">
@@ -21,6 +21,9 @@ pub view Verdict(standing: Standing) {
       }
       <Decisions standing={standing}/>
     </div>
+    if standing.deadline is some(deadline) {
+      <RiskAhead papers={standing.papers} deadline={deadline}/>
+    }
     <NoticeWarnings standing={standing}/>
     orders = store.orders_under(standing.id)
     if standing.deadline is none and not orders.is_empty() {
