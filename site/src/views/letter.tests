@@ -46,3 +46,12 @@ test "an order's letter names the order, and goes to its agreement's address unl
   expect tab.value("Letter").contains("non-renewal: Toner (Toner, effective July 1, 2026)")
   expect tab.value("Letter").contains("is to end on June 30, 2027,")
 }
+
+test "the draft warns that the address is about to change" {
+  tab = open_agreement(much_amended())
+  tab.click("Draft the notice")
+  expect tab.texts(css("dialog .alert.warning")) == [
+    "This changes on Mar 2, 2027, so follow it too unless your notice arrives before then. "
+      + "Notice goes to: 3 Later Lane. Takeover",
+  ]
+}
