@@ -55,3 +55,25 @@ test "the draft warns that the address is about to change" {
       + "Notice goes to: 3 Later Lane. Takeover",
   ]
 }
+
+// An order's notice has to arrive by May 28, and may be governed by its agreement's amendment.
+test "the draft names each change of address or delivery that could apply to it, and no other" {
+  change = each(
+    Clauses { address: "3 Later Lane" },
+    Clauses { delivery: Delivery { method: :portal, business_days: 0 } },
+  )
+  (effective, has_own_term, applies) = each(
+    ("2027-03-01", false, false),
+    ("2027-05-28", false, true),
+    ("2027-05-28", true, false),
+    ("2027-05-29", false, false),
+  )
+  own = if has_own_term { usual } else { Clauses { fee: monthly(5) } }
+  tab = open_agreement(
+    contract("Lease", "2026-01-01", usual, amendments: [document("Change", effective, change)]),
+    orders: [contract("Toner", "2026-07-01", own, id: 2)],
+  )
+  tab.click("Toner")
+  tab.click("Draft the notice")
+  expect tab.texts(css("dialog .warning cite")).join("") == if applies { "Change" } else { "" }
+}
