@@ -1,6 +1,7 @@
 // A notice of non-renewal that's ready to copy, drawn from the terms in force.
 import locale
 import widgets/toasts
+import ../rules/clauses { Topic }
 import ../rules/deadlines { Deadline }
 import ../rules/papers { Papers }
 import ../store
@@ -56,7 +57,23 @@ pub view LetterForm(papers: Papers, deadline: Deadline, on.close) {
       "Method: {words.method(papers.delivery(store.today).method)}. "
       <Source title={papers.source(:delivery, store.today).title}/>
     </p>
+    <ComingChanges papers={papers} deadline={deadline}/>
     <RiskAhead papers={papers} deadline={deadline}/>
     <textarea aria-label="Letter" rows="14" style.max-height="none" value={edit @text}></textarea>
   </FormDialog>
+}
+
+// The letter is drawn from today's terms, but may not arrive for months.
+view ComingChanges(papers: Papers, deadline: Deadline) {
+  for document in papers.documents() if document.effective <= deadline.count.arrive_by {
+    for topic in [Topic.address, Topic.delivery]
+        if papers.force_of(document, topic, store.today) == :not_yet {
+      <p class="alert warning">
+        "A new term applies from {words.date(document.effective)}, "
+        "so follow it too unless your notice arrives before then. "
+        "{words.topic(topic)}: {store.clause(document.clauses, topic)}. "
+        <Source title={document.title}/>
+      </p>
+    }
+  }
 }

@@ -31,7 +31,7 @@ test "the letter goes to the address in force today, and cites the notice that w
   tab = open_agreement(much_amended())
   tab.click("Draft the notice")
   expect tab.has_text(css("dialog"), "Send it by Thu, Oct 28, 2027. Method: Courier.")
-  expect tab.texts(css("dialog cite")) == ["Courier only"]
+  expect tab.texts(css("dialog cite")) == ["Courier only", "Takeover"]
   expect tab.value("Letter").starts_with("March 1, 2027\n\nAcme\n2 New Street\n\n")
   expect tab.value("Letter").contains("The notice period is 60 days, as set out in Takeover.")
 }
@@ -51,7 +51,7 @@ test "the draft warns that the address is about to change" {
   tab = open_agreement(much_amended())
   tab.click("Draft the notice")
   expect tab.texts(css("dialog .alert.warning")) == [
-    "This changes on Mar 2, 2027, so follow it too unless your notice arrives before then. "
+    "A new term applies from Mar 2, 2027, so follow it too unless your notice arrives before then. "
       + "Notice goes to: 3 Later Lane. Takeover",
   ]
 }
