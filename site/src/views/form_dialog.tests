@@ -29,3 +29,24 @@ test "a draft that's left open past its send-by date says that it's out of date"
   tab.click("Start again")
   expect tab.value("Letter").contains("is to end on March 31, 2028,")
 }
+
+test "every form notices that its record has changed, and can start again from it" {
+  (id, path, field, text) = each(
+    (7, "Correct", "Supplier", "Ledgerly Inc"),
+    (2, "Correct", "First term in months", "18"),
+    (1, "Change Amendment 1>Correct amendment", "Length of notice", "45"),
+    (9, "Update cancellation", "Notice sent on", "2027-02-01"),
+  )
+  (first, second) = (open_tab("/?contract={id}"), open_tab("/?contract={id}"))
+  for button in path.split('>') {
+    first.click(button)
+    second.click(button)
+  }
+
+  second.type(field, text)
+  expect not second.has_text(css("dialog"), changed)
+  second.click(css("dialog .primary"))
+  expect first.has_text(css("dialog"), changed)
+  first.click("Start again")
+  expect first.value(field) == text and not first.has_text(css("dialog"), changed)
+}
