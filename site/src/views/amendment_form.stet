@@ -38,7 +38,8 @@ pub view AmendmentForm(papers: Papers, saved: Document? = none, on.close) {
 
   <FormDialog
     title="Amend {papers.contract().name}"
-    is_dirty={@draft != first_draft(papers, saved)}
+    draft={edit @draft}
+    fresh={first_draft(papers, saved)}
     problem={@problem}
     on.save={save() catch e { @problem = e.message }}
     on.close={on.close()}

@@ -28,7 +28,8 @@ pub view CancellationForm(standing: Standing, on.close) {
   <FormDialog
     title="Cancel {standing.contract().name}"
     save_label="Record it"
-    is_dirty={@draft != first_draft(standing)}
+    draft={edit @draft}
+    fresh={first_draft(standing)}
     problem={if @valid is none { @problem } else { none }}
     on.save={save() catch e { @problem = e.message }}
     on.close={on.close()}

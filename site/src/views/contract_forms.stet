@@ -7,20 +7,24 @@ import ../store
 import ./clause_fields { Clause, MonthEndChoice, OptionalClause }
 import ./form_dialog { FormDialog }
 
-fn agreement_draft(saved: Papers?) -> ContractDraft {
-  papers = saved else return ContractDraft { clauses: ClausesDraft { stated: Topic.all } }
-  ContractDraft.of(papers.master)
+data AgreementDraft {
+  supplier: Text = "",
+  master: ContractDraft = ContractDraft { clauses: ClausesDraft { stated: Topic.all } },
+}
+
+fn agreement_draft(saved: Papers?) -> AgreementDraft {
+  papers = saved else return AgreementDraft {}
+  AgreementDraft { supplier: papers.supplier, master: ContractDraft.of(papers.master) }
 }
 
 pub view AgreementForm(saved: Papers? = none, on.close) {
-  var supplier: Text = saved?.supplier else ""
   var draft = agreement_draft(saved)
   var problem: Text? = none
 
   fn save() {
-    name = entered_text(@supplier, "the supplier")
+    name = entered_text(@draft.supplier, "the supplier")
     id = saved?.master.id else store.new_id()
-    master = @draft.read(id, "agreement")
+    master = @draft.master.read(id, "agreement")
     if saved is none {
       store.apply(:add_agreement(name, master), "Agreement added.")
       router.push("?contract={id}")
@@ -33,14 +37,17 @@ pub view AgreementForm(saved: Papers? = none, on.close) {
 
   <FormDialog
     title={if saved is none { "Add an agreement" } else { "Correct the agreement as signed" }}
-    is_dirty={@draft != agreement_draft(saved) or @supplier != (saved?.supplier else "")}
+    draft={edit @draft}
+    fresh={agreement_draft(saved)}
     problem={@problem}
     on.save={save() catch e { @problem = e.message }}
     on.close={on.close()}
   >
-    <label>"Supplier" <input value={edit @supplier}/></label>
-    <Basics draft={edit @draft}/>
-    for topic in Topic.all { <Clause topic={topic} draft={edit @draft.clauses}/> }
+    <label>"Supplier" <input value={edit @draft.supplier}/></label>
+    <Basics draft={edit @draft.master}/>
+    for topic in Topic.all {
+      <Clause topic={topic} draft={edit @draft.master.clauses}/>
+    }
   </FormDialog>
 }
 
@@ -70,7 +77,8 @@ pub view OrderForm(papers: Papers, on.close) {
 
   <FormDialog
     title={if papers.order is none { "Add an order" } else { "Correct the order as signed" }}
-    is_dirty={@draft != order_draft(papers)}
+    draft={edit @draft}
+    fresh={order_draft(papers)}
     problem={@problem}
     on.save={save() catch e { @problem = e.message }}
     on.close={on.close()}

@@ -47,7 +47,8 @@ pub view LetterForm(papers: Papers, deadline: Deadline, on.close) {
   <FormDialog
     title="Draft the notice"
     save_label="Copy"
-    is_dirty={@text != letter_for(papers, deadline)}
+    draft={edit @text}
+    fresh={letter_for(papers, deadline)}
     problem={@problem}
     on.save={copy_letter()}
     on.close={on.close()}
