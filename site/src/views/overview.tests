@@ -79,6 +79,18 @@ test "an example that's corrected is kept, along with the rest of its agreement"
   expect tab.is_visible("Our own") and tab.is_visible("1 agreement and 3 orders")
 }
 
+test "an order that was added to an example isn't removed with the examples" {
+  tab = open_tab("/?contract=5")
+  tab.click("Add order")
+  steps.fill(tab, [
+    ("What it's for", "Cameras"), ("Start date", "2026-10-01"), ("Amount in USD", "50"),
+  ])
+  tab.click("Save")
+  tab.click("Renewal Register")
+  tab.click("Remove the examples")
+  expect tab.is_visible("Cameras") and tab.is_visible("1 agreement and 1 order")
+}
+
 test "an emptied register stays empty" {
   tab = open_tab("/")
   tab.click("Remove the examples")
