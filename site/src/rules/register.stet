@@ -235,6 +235,14 @@ pub fn Register.apply(edit self, change: Change) {
     }
   }
 
+  // Nor does an example ever gain a document, even by a kind of change that's added later.
+  claim change is :restore(_)
+      | :remove(_)
+      | :update(_, :remove_amendment(_) | :cancel(_) | :keep(_))
+    or every it in @agreements {
+      if it.is_example { was.agreements.has(it) }
+    }
+
   // Nothing is lost unless someone asks for that, even by a kind of change that's added later.
   claim change is :remove(_) | :remove_examples | :restore(_)
     or spares_the_rest(was.agreements, @agreements, change)
