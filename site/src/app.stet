@@ -11,7 +11,7 @@ import ./views/settings_screen { SettingsScreen }
 
 // No screen deletes a contract, or replaces the register with a backup, without asking.
 claim before store.apply(change, _) {
-  if change is :remove(_) | :remove_examples | :restore(_) { last dialog.confirm returned true }
+  if change is :remove(_) | :remove_examples | :restore(_) { dialog.confirm returned true }
 }
 
 type Screen = contracts | settings

@@ -271,16 +271,22 @@ pub fn Register.apply(edit self, change: Change) {
     :add_order(agreement_id, order) => {
       (at, _) = @locate(agreement_id)
       @agreements[at].orders.push(order)
+      @agreements[at].is_example = false
     }
     :correct_order(order) => {
       (at, some(order_at)) = @locate(order.id) else fail Missing {}
       @agreements[at].orders[order_at] = corrected(@agreements[at].orders[order_at], order)
       @agreements[at].is_example = false
     }
-    :update(id, update) => match @locate(id) {
-      (at, none) => @agreements[at].master = updated(copy @agreements[at].master, update)
-      (at, some(order_at)) =>
-        @agreements[at].orders[order_at] = updated(copy @agreements[at].orders[order_at], update)
+    :update(id, update) => {
+      (at, order_at) = @locate(id)
+      edit agreement = @agreements[at]
+      match order_at {
+        some(order) => agreement.orders[order] = updated(copy agreement.orders[order], update)
+        none => agreement.master = updated(copy agreement.master, update)
+      }
+
+      if update is :amend(_) { agreement.is_example = false }
     }
     :add_closure(closure) => @calendar.closures.push(closure)
     :remove_closure(closure) => @calendar.closures.retain(other => other != closure)

@@ -2,6 +2,7 @@
 import browser
 import icons { Icon }
 import locale
+import widgets/dialog
 import widgets/tabs
 import widgets/toasts
 import ../rules/reminders { calendar_file, reminders_for }
@@ -62,11 +63,24 @@ pub view Overview() {
 }
 
 view ExamplesNote() {
+  action remove() {
+    skip if running
+
+    names = store.register.agreements.filter(it => it.is_example).map(it => it.master.name)
+    detail = "These will go, with all that's recorded under them: {names.join(", ")}."
+    if await dialog.confirm(
+      "Remove the examples?",
+      detail: detail,
+      accept: "Remove them",
+      is_destructive: true,
+    ) {
+      store.apply(:remove_examples, "Examples removed.")
+    }
+  }
+
   <p class="muted">
     "The register starts with examples to try. "
-    <button class="link" on.click={store.apply(:remove_examples, "Examples removed.")}>
-      "Remove the examples"
-    </button>
+    <button class="link" on.click={remove()}>"Remove the examples"</button>
   </p>
 }
 

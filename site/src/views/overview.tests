@@ -65,6 +65,7 @@ test "removing the examples keeps a person's own agreements" {
   tab.click("Save")
   tab.click("Renewal Register")
   tab.click("Remove the examples")
+  tab.click("Remove them")
   expect figures(tab) == ["$401.25", "$0.00", "1"]
   expect tab.is_visible("Nothing needs a decision in the next 30 days.")
 }
@@ -76,6 +77,7 @@ test "an example that's corrected is kept, along with the rest of its agreement"
   tab.click("Save")
   tab.click("Renewal Register")
   tab.click("Remove the examples")
+  tab.click("Remove them")
   expect tab.is_visible("Our own") and tab.is_visible("1 agreement and 3 orders")
 }
 
@@ -88,12 +90,14 @@ test "an order that was added to an example isn't removed with the examples" {
   tab.click("Save")
   tab.click("Renewal Register")
   tab.click("Remove the examples")
+  tab.click("Remove them")
   expect tab.is_visible("Cameras") and tab.is_visible("1 agreement and 1 order")
 }
 
 test "an emptied register stays empty" {
   tab = open_tab("/")
   tab.click("Remove the examples")
+  tab.click("Remove them")
   tab.reload()
   expect tab.is_visible("No contracts yet")
 }
