@@ -136,3 +136,23 @@ test "deleting an agreement warns of its orders, and can be undone" {
   tab.click("Undo")
   expect figures(tab) == ["$18,060.00", "$16,980.00", "9"]
 }
+
+test "an agreement that's undone by mistake can be brought back" {
+  tab = open_tab("/")
+  begin_agreement(tab)
+  tab.click("Save")
+  tab.click("Undo")
+  expect tab.is_visible("That contract isn't in this register")
+  tab.click("Redo")
+  tab.reload()
+  expect term(tab, "Fee") == "$80.25 a month, from Plants agreement"
+}
+
+test "Redo doesn't reach past another tab's change" {
+  (first, second) = (open_tab("/?contract=1"), open_tab("/?contract=7"))
+  first.click("Let it renew")
+  first.click("Undo")
+  expect not first.is_disabled("Redo")
+  second.click("Let it renew")
+  expect first.is_disabled("Redo")
+}
