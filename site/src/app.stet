@@ -32,6 +32,9 @@ view Page(screen: Screen = :contracts, contract: Int? = none) at "/" {
         <button class="ghost" disabled={not store.can_undo} on.click={store.undo_last()}>
           <Icon name={icons.undo_2}/>"Undo"
         </button>
+        <button class="ghost" disabled={not store.can_redo} on.click={store.redo_last()}>
+          <Icon name={icons.redo_2}/>"Redo"
+        </button>
       </div>
     </header>
     <main class="flow">

@@ -35,6 +35,7 @@ live saved =
 pub live has_save_failed = @saved.has_failed
 pub live is_unreadable = @saved.is_unreadable
 pub live can_undo = @history.can_undo()
+pub live can_redo = @history.can_redo()
 pub live register = @saved.value
 
 pub live standings =
@@ -73,6 +74,13 @@ pub fn undo_last() {
   if not @history.undo(edit earlier) { return }
   @saved.set(earlier)
   toasts.show("Undone.")
+}
+
+pub fn redo_last() {
+  var later = copy @register
+  if not @history.redo(edit later) { return }
+  @saved.set(later)
+  toasts.show("Redone.")
 }
 
 pub fn orders_under(agreement_id: Int) -> List<Standing> {
