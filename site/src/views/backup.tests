@@ -75,3 +75,29 @@ test "what the browser couldn't save can still be downloaded" {
   tab.click("Download them before you leave")
   expect steps.downloaded(tab).contains("Verdant")
 }
+
+test "a register that can't be read is still offered after a new one is begun" {
+  tab = open_tab("/")
+  tab.store(:unsent, "register", "\{ torn")
+  tab.reload()
+  begin_agreement(tab)
+  tab.click("Save")
+  if each(false, true) { tab.reload() }
+  tab.click("Download the earlier register")
+  expect steps.downloaded(tab) == "\{ torn"
+
+  tab.click("Discard it")
+  tab.click("Discard")
+  expect not tab.is_visible("Download the earlier register")
+  tab.reload()
+  expect not tab.is_visible("Download the earlier register")
+}
+
+test "the browser asks before unsaved changes are left behind" {
+  is_full = each(true, false)
+  tab = open_tab("/?contract=1")
+  tab.set_storage_full(is_full)
+  tab.click("Let it renew")
+  tab.reload()
+  expect tab.browser_messages().has("Leave site?") == is_full
+}
