@@ -101,3 +101,33 @@ test "the browser asks before unsaved changes are left behind" {
   tab.reload()
   expect tab.browser_messages().has("Leave site?") == is_full
 }
+
+type Event = own_change | other_change | undo_and_redo
+
+test "whatever follows a failed save, neither tab's work is lost" {
+  (tab, other) = (open_tab("/"), open_tab("/?contract=7"))
+  tab.set_storage_full(true)
+  begin_agreement(tab)
+  tab.click("Save")
+  tab.set_storage_full(false)
+
+  events = [each(Event.all), each(Event.all)]
+  for event in events {
+    match event {
+      :own_change => tab.click("Let it renew")
+      :undo_and_redo => for button in ["Undo", "Redo"] { tab.click(button) }
+      :other_change => {
+        other.click("Correct")
+        other.type("Supplier", "Renamed")
+        other.click("Save")
+      }
+    }
+  }
+
+  stored = tab.stored(:unsent, "register") else ""
+  expect stored.contains("Renamed") == events.has(:other_change)
+  if not stored.contains("Verdant") {
+    tab.click("Download them before you leave")
+    expect steps.downloaded(tab).contains("Verdant")
+  }
+}
