@@ -14,6 +14,8 @@ claim before store.apply(change, _) {
   if change is :remove(_) | :remove_examples | :restore(_) { dialog.confirm returned true }
 }
 
+claim before store.discard_set_aside() { dialog.confirm returned true }
+
 type Screen = contracts | settings
 
 view Page(screen: Screen = :contracts, contract: Int? = none) at "/" {

@@ -12,6 +12,9 @@ import ./words
 
 const storage_key = "register"
 
+// A slot copies text that it can't read to this key before it saves over it.
+const set_aside_key = "{storage_key}.unread"
+
 fn local_today() -> Date { locale.local_date(Clock.now()) else time.date(Clock.now()) }
 
 pub var today = local_today()
@@ -28,9 +31,15 @@ task follow_the_date {
 var examples = example_register(local_today())
 var history = undo.History<Register>.new(max_steps: 50)
 
+pub var set_aside = Storage.get(:unsent, set_aside_key)
+
+live saved = storage.slot(storage_key, @examples, area: :unsent, on.outside_change: follow_other_tab())
+
 // Undo brings back a whole register, so it mustn't reach past another tab's change.
-live saved =
-  storage.slot(storage_key, @examples, area: :unsent, on.outside_change: @history.clear())
+fn follow_other_tab() {
+  @history.clear()
+  @set_aside = Storage.get(:unsent, set_aside_key)
+}
 
 pub live has_save_failed = @saved.has_failed
 pub live is_unreadable = @saved.is_unreadable
@@ -55,6 +64,10 @@ pub fn standing(id: Int) -> Standing? { @standings.first_where(it => it.id == id
 
 pub fn saved_text() -> Text { Storage.get(:unsent, storage_key) else "" }
 
+pub fn discard_set_aside() {
+  if Storage.set(:unsent, set_aside_key, none) { @set_aside = none }
+}
+
 // Ids are random, so that two tabs, or a backup and the register, don't give out the same one.
 pub fn new_id() -> Int { Random.below(1 << 50) }
 
@@ -65,21 +78,25 @@ pub fn apply(change: Change, message: Str) {
     return
   }
 
+  @set_aside = Storage.get(:unsent, set_aside_key)
   if before != @register { @history.record(before) }
   if not @saved.has_failed { toasts.show(message, kind: :success) }
 }
 
+// After a failed save this tab doesn't hear the others, and `set` would erase what they've saved.
+fn bring_back(version: Register) { @saved.change(it => it = copy version) }
+
 pub fn undo_last() {
   var earlier = copy @register
   if not @history.undo(edit earlier) { return }
-  @saved.set(earlier)
+  bring_back(earlier)
   toasts.show("Undone.")
 }
 
 pub fn redo_last() {
   var later = copy @register
   if not @history.redo(edit later) { return }
-  @saved.set(later)
+  bring_back(later)
   toasts.show("Redone.")
 }
 

@@ -2,6 +2,7 @@
 import browser
 import icons { Icon }
 import json
+import router
 import uploads { FileButton }
 import widgets/dialog
 import ../rules/register { read_backup }
@@ -51,6 +52,14 @@ pub view BackupPanel() {
 }
 
 pub view StorageWarning() {
+  task guard_unsaved {
+    run while store.has_save_failed
+
+    await router.ask_before_leaving(
+      "Your changes aren't saved, and will go with this tab. Carry on?"
+    )
+  }
+
   if store.has_save_failed {
     <p class="alert danger" role="alert">
       "This browser couldn't save your changes. "
@@ -64,4 +73,29 @@ pub view StorageWarning() {
       </button>
     </p>
   }
+  if store.set_aside is some(text) { <SetAside text={text}/> }
+}
+
+view SetAside(text: Str) {
+  action discard() {
+    skip if running
+
+    if await dialog.confirm(
+      "Discard the earlier register?",
+      detail: "This can't be undone.",
+      accept: "Discard",
+      is_destructive: true,
+    ) {
+      store.discard_set_aside()
+    }
+  }
+
+  <p class="alert danger">
+    "An earlier register couldn't be read, and has been set aside. "
+    <button class="link" on.click={Files.download(File([text], "unreadable.json"))}>
+      "Download the earlier register"
+    </button>
+    " · "
+    <button class="link" on.click={discard()}>"Discard it"</button>
+  </p>
 }
