@@ -1,0 +1,21 @@
+import test_tabs { BrowserTab, css }
+import ../rules/clauses { Clauses }
+import ../rules/fixtures { contract, monthly, usual }
+import ./steps { open_agreement }
+
+with test_tabs
+
+fn canceling_with_order(terms: Clauses) -> BrowserTab {
+  order = contract("Toner", "2026-04-01", Clauses { ..terms, fee: monthly(1000) }, id: 2)
+  tab = open_agreement(contract("Lease", "2026-01-01", usual), orders: [order])
+  tab.click("Record cancellation")
+  tab
+}
+
+test "an order that ends with its agreement says what it costs until then" {
+  tab = canceling_with_order(Clauses { renewal: :renews(1) })
+  expect tab.texts(css(".fallout td:nth-child(3)"))[1] == "$1,000.00"
+  expect tab.texts(css(".outcome"))[1]
+    == "Ends with its agreement on Dec 31, 2027, with $10,000.00 to pay. "
+      + "To end it on Mar 31, 2027 instead, send notice by Mar 1, 2027"
+}
