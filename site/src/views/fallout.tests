@@ -1,5 +1,5 @@
 import test_tabs { BrowserTab, css }
-import ../rules/clauses { Clauses }
+import ../rules/clauses { Clauses, Dependence, Renewal }
 import ../rules/fixtures { contract, monthly, usual }
 import ./steps { open_agreement }
 
@@ -18,4 +18,14 @@ test "an order that ends with its agreement says what it costs until then" {
   expect tab.texts(css(".outcome"))[1]
     == "Ends with its agreement on Dec 31, 2027, with $10,000.00 to pay. "
       + "To end it on Mar 31, 2027 instead, send notice by Mar 1, 2027"
+}
+
+test "a row whose amount depends on a notice gives that notice's date" {
+  renewal = each(Renewal.expires, Renewal.renews(1), Renewal.renews(12))
+  tab = canceling_with_order(Clauses { renewal, dependence: each(Dependence.all) })
+  row = tab.texts(css(".outcome"))[1]
+  tab.click("Record it")
+  tab.visit("/?contract=2")
+  expect row.ends_with("notice by Mar 1, 2027")
+    == tab.has_text(css(".bills"), "if you send notice today")
 }
