@@ -1,6 +1,7 @@
 // What a cancellation does to a contract and to the orders under it.
 import fields
 import extra/data_table { column }
+import ../rules/bills { bills_between, total }
 import ../rules/clauses { Money }
 import ../rules/standings { Standing, total_committed }
 import ../store
@@ -10,12 +11,18 @@ import ./badges { Source }
 data Row { id: Int, name: Text, outcome: Text, source: Text?, committed: Money }
 Row is fields.Fields
 
-fn row_for(standing: Standing, canceled: Standing) -> Row {
-  outcome = match standing.ending {
-    some(ending) => words.ending(ending, store.today)
-    none => "Carries on. {words.outlook(standing, store.today)}"
-  }
+fn outcome_of(standing: Standing) -> Text {
+  ending = standing.ending else return "Carries on. {words.outlook(standing, store.today)}"
+  deadline = standing.deadline else return words.ending(ending, store.today)
 
+  // The order would renew first, and what's committed assumes a notice that stops that.
+  if_left = total(bills_between(standing.papers, store.today, ending.last_day))
+  "{words.ending(ending, store.today)}, with {store.money(if_left)} to pay. "
+    + "To end it on {words.date(standing.committed_through)} instead, "
+    + "send notice by {words.date(deadline.send_by())}"
+}
+
+fn row_for(standing: Standing, canceled: Standing) -> Row {
   // An order's fate is decided on its agreement's last day, unless it ends first by itself.
   is_dependent =
     standing.id != canceled.id and standing.ending?.cause is not some(:expiry | :cancellation)
@@ -23,7 +30,7 @@ fn row_for(standing: Standing, canceled: Standing) -> Row {
   Row {
     id: standing.id,
     name: standing.contract().name,
-    outcome,
+    outcome: outcome_of(standing),
     source: if is_dependent { source } else { none },
     committed: standing.committed(),
   }
