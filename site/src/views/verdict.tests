@@ -45,3 +45,15 @@ test "a recorded notice that an amendment has since made late says so" {
   expect open_agreement(canceled(lease, "2027-02-01")).texts(css(".alert.warning"))
     == ["That misses the send-by date of Dec 31, 2026, so it still renews on Apr 1, 2027."]
 }
+
+test "missing an agreement's date costs what its orders would go on to charge" {
+  order = contract("Toner", "2026-04-01", Clauses { fee: monthly(1000) }, months: 36, id: 2)
+  tab = open_agreement(
+    contract("Lease", "2026-04-01", Clauses { ..usual, fee: monthly(0) }),
+    orders: [order],
+  )
+  expect tab.has_text(css(".verdict"), "commits another $12,000.00.")
+  tab.click("Contracts")
+  expect tab.texts(css(".due p")) == ["Or Acme renews it on Apr 1, 2027, for $12,000.00."]
+  expect steps.figures(tab)[1] == "$12,000.00"
+}
