@@ -170,3 +170,23 @@ test "a cancellation's preview is what's shown once it's saved" (seed: u32) {
   shown = saved.all_papers().map(papers => standing_of(papers, saved.calendar, today))
   expect preview == if id == 1 { shown[..2] } else { shown[1..2] }
 }
+
+// Every bill counts, paid or not, since a cycle may straddle the renewal.
+fn cents_if_canceled(saved: Register, sent: Date, today: Date) -> Int {
+  var master = saved.agreements[0].master
+  master.cancellation = Cancellation { sent }
+  saved.all_papers().sum(papers => {
+    slow = Model { master, order: papers.order, calendar: saved.calendar }
+    slow.cents_billed(papers.contract().start(), slow.committed_through(today))
+  })
+}
+
+test "missing a date costs all that a day's delay adds to an agreement and its orders" (seed: u32) {
+  var dice = Dice { numbers: random.new(seed) }
+  (saved, today) = (dice.register(), shifted(date("2027-01-01"), dice.below(900)))
+  standing = standing_of(saved.all_papers()[0], saved.calendar, today)
+  deadline = standing.deadline else return
+  expect standing.cost_of_missing(deadline).units
+    == cents_if_canceled(saved, shifted(deadline.send_by(), 1), today)
+      - cents_if_canceled(saved, deadline.send_by(), today)
+}
