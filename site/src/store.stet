@@ -5,6 +5,7 @@ import time { Date }
 import extra/undo
 import widgets/toasts
 import ./rules/clauses { Clauses, Money, Topic }
+import ./rules/deadlines { Deadline }
 import ./rules/examples { example_register }
 import ./rules/register { Change, Register }
 import ./rules/standings { Standing, standing_of }
@@ -33,7 +34,8 @@ var history = undo.History<Register>.new(max_steps: 50)
 
 pub var set_aside = Storage.get(:unsent, set_aside_key)
 
-live saved = storage.slot(storage_key, @examples, area: :unsent, on.outside_change: follow_other_tab())
+live saved =
+  storage.slot(storage_key, @examples, area: :unsent, on.outside_change: follow_other_tab())
 
 // Undo brings back a whole register, so it mustn't reach past another tab's change.
 fn follow_other_tab() {
@@ -102,4 +104,8 @@ pub fn redo_last() {
 
 pub fn orders_under(agreement_id: Int) -> List<Standing> {
   @standings.filter(it => it.papers.master.id == agreement_id and it.papers.order is not none)
+}
+
+pub fn cost_of_missing(standing: Standing, deadline: Deadline) -> Money {
+  standing.cost_of_missing(deadline, orders_under(standing.id).map(it => copy it.papers), @today)
 }

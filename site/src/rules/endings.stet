@@ -1,6 +1,7 @@
 // When a contract ends, and which orders end along with an agreement.
 import time { Date }
 import ./calendar { Calendar }
+import ./contracts { Cancellation }
 import ./deadlines { last_period }
 import ./papers { Papers }
 import ./periods { period_on, renews_after }
@@ -22,8 +23,11 @@ fn own_ending(papers: Papers, calendar: Calendar) -> Ending? {
   }
 
   notice = papers.contract().cancellation else return expiry(papers)
-  last_day = notice.confirmed_last_day else last_period(papers, calendar, notice.sent).last_day
-  Ending { last_day, cause: :cancellation }
+  Ending { last_day: last_day_after(papers, calendar, notice), cause: :cancellation }
+}
+
+fn last_day_after(papers: Papers, calendar: Calendar, notice: Cancellation) -> Date {
+  notice.confirmed_last_day else last_period(papers, calendar, notice.sent).last_day
 }
 
 // No term changes after the last amendment, so a contract that still renews then does so for good.
@@ -34,11 +38,14 @@ fn expiry(papers: Papers) -> Ending? {
   Ending { last_day: period.last_day, cause: :expiry }
 }
 
-// How an order is ended by its agreement. The clause that counts is the one in force on the
-// agreement's last day.
 fn inherited_ending(papers: Papers, calendar: Calendar) -> Ending? {
   if papers.order is none { return none }
-  last_day = (try own_ending(papers.of_agreement(), calendar)).last_day
+  cutoff(papers, (try own_ending(papers.of_agreement(), calendar)).last_day)
+}
+
+// How an order is ended by its agreement. The clause that counts is the one in force on the
+// agreement's last day.
+fn cutoff(papers: Papers, last_day: Date) -> Ending? {
   match papers.dependence(last_day) {
     :ends_with_it => Ending { last_day, cause: :with_agreement }
     :finishes_term => Ending {
@@ -47,6 +54,16 @@ fn inherited_ending(papers: Papers, calendar: Calendar) -> Ending? {
     }
     :carries_on => none
   }
+}
+
+// Returns the soonest that an order could end, as of today, if its agreement ended on `last_day`.
+pub fn soonest_exit(order: Papers, calendar: Calendar, last_day: Date, today: Date) -> Date {
+  alone = match order.contract().cancellation {
+    some(notice) => last_day_after(order, calendar, notice)
+    none => last_period(order, calendar, today).last_day
+  }
+
+  min(alone, cutoff(order, last_day)?.last_day else alone)
 }
 
 // Returns none if the contract will go on renewing.

@@ -119,7 +119,7 @@ fn expect_as_modeled(standing: Standing, calendar: Calendar, today: Date) {
   if standing.deadline is some(deadline) {
     (start, if_late) =
       (standing.contract().start(), slow.committed_through(shifted(deadline.send_by(), 1)))
-    expect standing.cost_of_missing(deadline).units
+    expect standing.cost_of_missing(deadline, [], today).units
       == slow.cents_billed(start, if_late) - slow.cents_billed(start, through)
   } else {
     expect standing.ending?.last_day == through
@@ -186,7 +186,7 @@ test "missing a date costs all that a day's delay adds to an agreement and its o
   (saved, today) = (dice.register(), shifted(date("2027-01-01"), dice.below(900)))
   standing = standing_of(saved.all_papers()[0], saved.calendar, today)
   deadline = standing.deadline else return
-  expect standing.cost_of_missing(deadline).units
+  expect standing.cost_of_missing(deadline, saved.all_papers()[1..], today).units
     == cents_if_canceled(saved, shifted(deadline.send_by(), 1), today)
       - cents_if_canceled(saved, deadline.send_by(), today)
 }

@@ -6,7 +6,7 @@ import ./clauses { Money }
 import ./contracts { Cancellation, Contract }
 import ./dates { add_days }
 import ./deadlines { Deadline, deadline_for, last_period, last_period_from }
-import ./endings { Ending, ending_of }
+import ./endings { Ending, ending_of, soonest_exit }
 import ./papers { Papers }
 import ./periods { Period, period_after, period_on, renews_after }
 import ./register { Register }
@@ -154,8 +154,10 @@ fn Standing.last_if_missed(self, deadline: Deadline) -> Period {
   last_period_from(@papers, @calendar, next, add_days(deadline.send_by(), 1))
 }
 
-// What it adds to the commitment to let this deadline go by.
-pub fn Standing.cost_of_missing(self, deadline: Deadline) -> Money {
+// What it adds to the commitment to let this deadline go by. That includes the orders under it,
+// each up to its own earliest exit, so none of this is also in the cost of missing an order's
+// deadline.
+pub fn Standing.cost_of_missing(self, deadline: Deadline, orders: [Papers], today: Date) -> Money {
   renewed = @last_if_missed(deadline)
   last_day = if @ending is some(ending) and ending.last_day < renewed.last_day {
     ending.last_day
@@ -163,10 +165,20 @@ pub fn Standing.cost_of_missing(self, deadline: Deadline) -> Money {
     renewed.last_day
   }
 
-  // A billing cycle may straddle the renewal, so this isn't just the new period's bills.
-  start = @contract().start()
-  total(bills_between(@papers, start, last_day))
-    - total(bills_between(@papers, start, deadline.period.last_day))
+  if_in_time = deadline.period.last_day
+  added_cost(@papers, if_in_time, last_day) + orders.sum(
+    order => added_cost(
+      order,
+      soonest_exit(order, @calendar, if_in_time, today),
+      soonest_exit(order, @calendar, last_day, today),
+    )
+  )
+}
+
+// A billing cycle may straddle the sooner day, so this isn't just the bills that come after it.
+fn added_cost(papers: Papers, sooner: Date, later: Date) -> Money {
+  start = papers.contract().start()
+  total(bills_between(papers, start, later)) - total(bills_between(papers, start, sooner))
 }
 
 pub spec fn Standing.will_renew(self, period: Period) -> Bool {

@@ -23,7 +23,7 @@ test "a backup carries the register to another browser" {
   choose_backup(laptop, backup_with_plants())
   laptop.click("Restore it")
   laptop.click("Contracts")
-  expect figures(laptop) == ["$18,461.25", "$16,980.00", "10"]
+  expect figures(laptop) == ["$18,461.25", "$18,272.90", "10"]
 }
 
 test "a backup carries the settings too, but only once the person agrees" {

@@ -103,7 +103,7 @@ test "a contract that has ended is only in the list" {
   tab.click("Record it")
   expect headline(tab) == "Ended by notice on Feb 28, 2027"
   tab.click("Renewal Register")
-  expect figures(tab) == ["$14,580.00", "$16,980.00", "8"] and not tab.is_visible("Copier lease")
+  expect figures(tab) == ["$14,580.00", "$18,272.90", "8"] and not tab.is_visible("Copier lease")
   tab.click("List")
   expect tab.is_visible("Copier lease")
 }

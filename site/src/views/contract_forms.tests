@@ -13,7 +13,7 @@ test "a new agreement gets a send-by date before the holiday, and outlasts a rel
   expect headline(tab) == "To cancel, send notice by Fri, Jul 2, 2027"
   expect term(tab, "Fee") == "$80.25 a month, from Plants agreement"
   tab.visit("/")
-  expect figures(tab) == ["$18,461.25", "$16,980.00", "10"]
+  expect figures(tab) == ["$18,461.25", "$18,272.90", "10"]
 }
 
 test "a contract from the last day of a short month renews as the person says" {
@@ -134,7 +134,7 @@ test "deleting an agreement warns of its orders, and can be undone" {
   tab.click("Delete it")
   expect figures(tab) == ["$5,595.00", "$780.00", "5"]
   tab.click("Undo")
-  expect figures(tab) == ["$18,060.00", "$16,980.00", "9"]
+  expect figures(tab) == ["$18,060.00", "$18,272.90", "9"]
 }
 
 test "an agreement that's undone by mistake can be brought back" {

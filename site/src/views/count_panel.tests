@@ -11,7 +11,7 @@ test "the count goes back through notice, a weekend and delivery" {
   tab = open_tab("/?contract=1")
   expect tab.is_visible("To cancel, send notice by Tue, Mar 16, 2027")
   expect tab.is_visible(
-    "That's in 15 days. Otherwise it renews on May 20, 2027, and commits another $16,200.00."
+    "That's in 15 days. Otherwise it renews on May 20, 2027, and commits another $17,492.90."
   )
   expect tab.texts(css(".steps strong"))
     == ["Thu, May 20, 2027", "Sat, Mar 20, 2027", "Fri, Mar 19, 2027", "Tue, Mar 16, 2027"]

@@ -30,7 +30,7 @@ test "the table lists every contract by its send-by date" {
 
 test "the totals add up" {
   tab = open_tab("/")
-  expect figures(tab) == ["$18,060.00", "$16,980.00", "9"]
+  expect figures(tab) == ["$18,060.00", "$18,272.90", "9"]
   expect tab.is_visible("6 agreements and 3 orders")
 }
 

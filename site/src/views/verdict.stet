@@ -51,8 +51,11 @@ view Chance(standing: Standing, deadline: Deadline) {
     <p>
       "That's {words.countdown(store.today, deadline.send_by())}. "
       "Otherwise it renews on {words.date(deadline.period.renewal)}, "
-      "and commits another {store.money(standing.cost_of_missing(deadline))}."
+      "and commits another {store.money(store.cost_of_missing(standing, deadline))}."
     </p>
+    if not store.orders_under(standing.id).is_empty() {
+      <p>"That counts any orders that would then run longer."</p>
+    }
     if standing.ending is some(ending) {
       <p>"{words.ending(ending, store.today)} at the latest."</p>
     }
