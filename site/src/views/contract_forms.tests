@@ -156,3 +156,13 @@ test "Redo doesn't reach past another tab's change" {
   second.click("Let it renew")
   expect first.is_disabled("Redo")
 }
+
+test "a correction can't leave an amendment older than its contract" {
+  tab = open_tab("/?contract=1")
+  tab.click("Correct")
+  fill(tab, [("Start date", "2027-01-01"), ("Length of notice", "120")])
+  tab.click("Save")
+  expect tab.is_visible(
+    "Amendment 1 would take effect before the contract starts. Correct or remove it first."
+  )
+}
