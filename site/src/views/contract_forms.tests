@@ -1,4 +1,6 @@
 import test_tabs { css, open_tab }
+import ../rules/contracts { Cancellation }
+import ../rules/fixtures { contract, date, document, usual }
 import ./steps { begin_agreement, figures, fill, headline, term }
 
 with test_tabs
@@ -165,4 +167,26 @@ test "a correction can't leave an amendment older than its contract" {
   expect tab.is_visible(
     "Amendment 1 would take effect before the contract starts. Correct or remove it first."
   )
+}
+
+test "a correction accepts just the dates that the other forms would" {
+  (id, is_amended) = (each(1, 2), each(true, false))
+  var saved = [1, 2].map(it => contract("Lease", "2026-0{it}-01", usual, id: it))
+  if is_amended {
+    saved[id - 1].amendments.push(document("Change", "2026-06-15", usual))
+  } else {
+    saved[id - 1].cancellation = Cancellation {
+      sent: date("2026-03-01"),
+      confirmed_last_day: date("2026-06-15"),
+    }
+  }
+
+  tab = steps.open_agreement(saved[0], orders: [saved[1]])
+  tab.visit("/?contract={id}")
+  tab.click("Correct")
+  for (start, dialogs) in [("2026-06-16", 1), ("2026-06-15", 0)] {
+    tab.type("Start date", start)
+    tab.click("Save")
+    expect tab.count(css("dialog")) == dialogs
+  }
 }
