@@ -116,22 +116,44 @@ pub fn ContractDraft.of(saved: Contract) -> ContractDraft {
 }
 
 // A document that's given no title is named for its contract, as in "Cleaning agreement".
-pub fn ContractDraft.read(self, id: Int, kind: Str) -> Contract {
+// `saved` is the contract that's being corrected.
+pub fn ContractDraft.read(self, id: Int, kind: Str, saved: Contract?) -> Contract {
   claim if succeeds {
     @start == result.original.effective
       and @keeps_month_end == result.keeps_month_end
       and @first_term_months == result.first_term_months
   }
 
+  claim if succeeds and saved is some(was) {
+    (every it in was.amendments { result.original.effective <= it.effective })
+      and if was.cancellation?.confirmed_last_day is some(last) {
+        result.original.effective <= last
+      }
+  }
+
   name = entered_text(@name, "what it's for")
   title = if unicode.trim(@title).is_empty() { "{name} {kind}" } else { unicode.trim(@title) }
   effective = entered_date(@start, "the start date")
+  if saved is some(was) { check_new_start(was, effective) }
+
   Contract {
     id,
     name,
     first_term_months: @first_term_months else refuse("Enter the length of the first term."),
     original: Document { id, title, effective, clauses: @clauses.read() },
     keeps_month_end: @keeps_month_end,
+  }
+}
+
+fn check_new_start(saved: Contract, start: Date) {
+  if saved.amendments.first_where(it => it.effective < start) is some(older) {
+    refuse(
+      "{older.title} would take effect before the contract starts. Correct or remove it first."
+    )
+  }
+
+  if saved.cancellation?.confirmed_last_day is some(last_day) and last_day < start {
+    refuse("It can't start after its confirmed last day. Update the cancellation first.")
   }
 }
 

@@ -24,7 +24,7 @@ test "opening a contract's form and saving it changes nothing" (start: Anchor, m
   var saved = contract("Lease", "{start.date}", usual, months: months)
   saved.original = Document { ..saved.original, id: saved.id, title: "Signed copy" }
   saved.keeps_month_end = start.keeps_month_end
-  expect ContractDraft.of(saved).read(saved.id, "agreement") == saved
+  expect ContractDraft.of(saved).read(saved.id, "agreement", saved) == saved
 }
 
 test "opening an amendment's form and saving it changes nothing" {

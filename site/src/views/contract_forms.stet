@@ -24,7 +24,7 @@ pub view AgreementForm(saved: Papers? = none, on.close) {
   fn save() {
     name = entered_text(@draft.supplier, "the supplier")
     id = saved?.master.id else store.new_id()
-    master = @draft.master.read(id, "agreement")
+    master = @draft.master.read(id, "agreement", saved?.master)
     if saved is none {
       store.apply(:add_agreement(name, master), "Agreement added.")
       router.push("?contract={id}")
@@ -65,7 +65,7 @@ pub view OrderForm(papers: Papers, on.close) {
   var problem: Text? = none
 
   fn save() {
-    order = @draft.read(papers.order?.id else store.new_id(), "order")
+    order = @draft.read(papers.order?.id else store.new_id(), "order", papers.order)
     if papers.order is none {
       store.apply(:add_order(papers.master.id, order), "Order added.")
     } else {
