@@ -68,3 +68,17 @@ test "an order that hasn't started shows the terms that it will start with" {
   expect tab.is_visible("Terms on May 1, 2027")
     and tab.is_visible("That's the contract's first day.")
 }
+
+test "terms are only shown for a day on which the contract runs" {
+  tab = open_tab("/?contract=9")
+  for (asked, shown) in [
+    ("1950-01-01", "Jul 9, 2025"),
+    ("2025-07-08", "Jul 9, 2025"),
+    ("2025-07-10", "Jul 10, 2025"),
+    ("2027-07-07", "Jul 7, 2027"),
+    ("2027-07-09", "Jul 8, 2027"),
+  ] {
+    tab.type("See another day", asked)
+    expect tab.is_visible("Terms on {shown}")
+  }
+}
