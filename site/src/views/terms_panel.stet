@@ -18,7 +18,12 @@ pub view TermsPanel(papers: Papers, ending: Ending?) {
   }
 
   live is_over = ending is some(end) and end.last_day < @day
-  live shown_day = if @is_over and ending is some(end) { end.last_day } else { @day }
+  live shown_day = if @is_over and ending is some(end) {
+    end.last_day
+  } else {
+    max(@day, papers.contract().start())
+  }
+
   live period = period_on(papers, @shown_day)
 
   <div class="panel">
@@ -32,7 +37,11 @@ pub view TermsPanel(papers: Papers, ending: Ending?) {
       </h2>
       <label class="other-day">"See another day" <input type="date" value={edit @chosen}/></label>
     </header>
-    if @is_over { <p class="muted">"That's the contract's last day."</p> }
+    if @is_over {
+      <p class="muted">"That's the contract's last day."</p>
+    } else if @day < @shown_day {
+      <p class="muted">"That's the contract's first day."</p>
+    }
     <dl class="terms">
       <div>
         <dt>"Term"</dt>
