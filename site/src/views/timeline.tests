@@ -27,3 +27,12 @@ test "a lane has a mark for each renewal, and none once it has been canceled" {
   expect lanes.map(lane => tab.count(css("{lane} .send"))) == [1, 1, 1, 0]
   expect lanes.map(lane => tab.count(css("{lane} .late"))) == [1, 2, 1, 0]
 }
+
+test "a mark's date can be read with the keyboard" {
+  tab = open_tab("/")
+  tab.focus(css(".timeline li:nth-child(1) a"))
+  tab.press("tab")
+  expect tab.is_focused(css(".timeline li:nth-child(1) .send"))
+  test_tabs.wait(1s)
+  expect tab.texts(css("[role=tooltip]")) == ["Send by Mar 16, 2027"]
+}
