@@ -21,3 +21,8 @@ test "clicking and typing at random breaks nothing" {
   open_tab(each("/", "/?contract=1", "/?contract=3", "/?contract=9", "/?screen=settings"))
     .run_random_steps(80)
 }
+
+test "no screen has a tooltip that the keyboard can't reach" {
+  tab = open_tab(each("/", "/?contract=2", "/?contract=7", "/?screen=settings"))
+  expect tab.count(css(`[data-tip]:not(a, button, input, [tabindex="0"])`)) == 0
+}
