@@ -26,6 +26,7 @@ test "the holiday that moved a date is named" {
   expect tab.is_visible("Earlier, for Thanksgiving")
   expect tab.is_visible("Holidays skipped: Thanksgiving, Nov 25, 2027.")
   expect tab.texts(css(".month .holiday")) == ["11", "25", "24", "25", "31"]
+  expect tab.texts(css(".month .caption"))[..2] == ["Veterans Day: 11", "Thanksgiving: 25"]
 }
 
 test "a missed window is owned up to, beside the next one" {

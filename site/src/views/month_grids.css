@@ -12,6 +12,7 @@
 
 .month b { grid-column: 1 / -1; font-size: 0.8125rem; text-align: left }
 .month small { color: var(--muted-foreground); font-size: 0.6875rem }
+.month .caption { grid-column: 1 / -1; text-align: left; overflow-wrap: anywhere }
 .month span { padding-block: 0.25rem; border-radius: 4px }
 
 [data-part="send"] { background-color: var(--destructive-fill); color: var(--destructive-foreground); font-weight: 700 }

@@ -43,20 +43,24 @@ pub view MonthGrids(deadline: Deadline) {
 
 view Month(first: Date, deadline: Deadline) {
   calendar = store.register.calendar
+  days = first.through(first.with_day(31))
 
   <div class="month">
     <b>{locale.date(first, :month_and_year)}</b>
     for at, letter in ["M", "T", "W", "T", "F", "S", "S"] key at { <small>{letter}</small> }
     for blank in 1..first.weekday() key blank { <span></span> }
-    for day in first.through(first.with_day(31)) key day.day {
+    for day in days key day.day {
       <span
         data-part={part_of(day, deadline)}
         class.off={not calendar.is_business_day(day)}
         class.holiday={calendar.holiday_on(day) is not none}
-        data-tip={calendar.holiday_on(day)}
       >
         "{day.day}"
       </span>
+    }
+    for name in Set.of(days.filter_map(day => calendar.holiday_on(day))) {
+      numbers = days.filter(day => calendar.holiday_on(day) == name).map(day => "{day.day}")
+      <small class="caption">"{name}: {numbers.join(", ")}"</small>
     }
   </div>
 }

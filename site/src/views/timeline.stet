@@ -93,6 +93,13 @@ view Renewal(standing: Standing, deadline: Deadline) {
 view Mark(kind: Literal, label: Str, day: Date) {
   if is_shown(day) {
     tip = "{label} {words.date(day)}"
-    <i class={kind} role="img" aria-label={tip} data-tip={tip} style.left="{place(day)}%"></i>
+    <i
+      class={kind}
+      role="img"
+      tabindex="0"
+      aria-label={tip}
+      data-tip={tip}
+      style.left="{place(day)}%"
+    ></i>
   }
 }
