@@ -95,7 +95,6 @@ view SetAside(text: Str) {
     <button class="link" on.click={Files.download(File([text], "unreadable.json"))}>
       "Download the earlier register"
     </button>
-    " · "
     <button class="link" on.click={discard()}>"Discard it"</button>
   </p>
 }

@@ -70,10 +70,12 @@ view ComingChanges(papers: Papers, deadline: Deadline) {
     for topic in [Topic.address, Topic.delivery]
         if papers.force_of(document, topic, store.today) == :not_yet {
       <p class="alert warning">
-        "A new term applies from {words.date(document.effective)}, "
-        "so follow it too unless your notice arrives before then. "
-        "{words.topic(topic)}: {store.clause(document.clauses, topic)}. "
-        <Source title={document.title}/>
+        <span>
+          "A new term applies from {words.date(document.effective)}, "
+          "so follow it too unless your notice arrives before then. "
+          "{words.topic(topic)}: {store.clause(document.clauses, topic)}. "
+          <Source title={document.title}/>
+        </span>
       </p>
     }
   }
