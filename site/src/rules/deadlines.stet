@@ -99,7 +99,7 @@ pub fn deadline_for(papers: Papers, calendar: Calendar, period: Period) -> Deadl
 
 pub data Span { first: Date, last: Date }
 
-fn send_by_under(papers: Papers, calendar: Calendar, period: Period, terms_day: Date) -> Date {
+spec fn send_by_under(papers: Papers, calendar: Calendar, period: Period, terms_day: Date) -> Date {
   count_back(calendar, period.renewal, papers.notice(terms_day), papers.delivery(terms_day)).send_by
 }
 
@@ -154,7 +154,7 @@ pub fn risky_days(papers: Papers, calendar: Calendar, deadline: Deadline, from: 
         and not is_safe(papers, calendar, period, risky.last)
     }
 
-    spec later = checked
+    later = checked
     checked = add_days(checked, -1)
     proof dates.nothing_between(checked, later)
     proof dates.nothing_between(period.last_day, period.renewal)
@@ -162,7 +162,14 @@ pub fn risky_days(papers: Papers, calendar: Calendar, deadline: Deadline, from: 
       if checked <= day < later { identical(day, checked) }
     }
 
-    strictest = min(strictest, send_by_under(papers, calendar, period, checked))
+    // A term can last for decades, so the count is only made again where the wording changes.
+    (notice, delivery) = (papers.notice(checked), papers.delivery(checked))
+    if later == period.renewal
+        or notice != papers.notice(later)
+        or delivery != papers.delivery(later) {
+      strictest = min(strictest, count_back(calendar, period.renewal, notice, delivery).send_by)
+    }
+
     if strictest < checked <= deadline.send_by() {
       found = Span { first: checked, last: found?.last else checked }
     }

@@ -88,3 +88,10 @@ test "the send-by date is in time, and the next day isn't" (
   expect is_in_time(calendar, send_by, renewal, notice, transit)
   expect not is_in_time(calendar, add_days(send_by, 1), renewal, notice, transit)
 }
+
+test "the longest notice of the furthest renewal is checked in good time" {
+  notice = Notice { length: 730, unit: :business_days }
+  papers = agreement("2149-12-31", Clauses { ..usual, notice }, months: 240)
+  deadline = deadline_for(papers, Calendar {}, periods.first_period(papers))
+  expect risky_days(papers, Calendar {}, deadline, date("2027-01-08")) is none
+}
