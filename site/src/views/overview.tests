@@ -1,4 +1,6 @@
 import test_tabs { css, open_tab, wait }
+import ../rules/clauses { Clauses }
+import ../rules/fixtures { contract, days, monthly, usual }
 import ./steps { begin_agreement, column, figures }
 
 with test_tabs
@@ -112,4 +114,16 @@ test "the reminders leave out what's missed, canceled or month to month" {
   expect file.contains("DATE:20280315\r\nSUMMARY:Last day to cancel Managed IT services\r\n")
   expect file.contains("DATE:20280126\r\nSUMMARY:Last day to cancel Copier lease\r\n")
   expect not ["DATE:20270127", "Water coolers", "Office cleaning"].any(it => file.contains(it))
+}
+
+test "a monthly agreement is flagged if a day's delay would renew a yearly order" {
+  easy = Clauses { ..usual, renewal: :renews(1), notice: days(14) }
+  yearly = Clauses { ..usual, notice: days(90), fee: monthly(1000), dependence: :finishes_term }
+  tab = steps.open_agreement(contract("Lease", "2026-01-01", easy), orders: [
+    contract("Toner", "2026-04-15", yearly, id: 2),
+  ])
+  tab.click("Contracts")
+  expect tab.texts(css(".due p")) == ["Or Acme renews it on Apr 1, 2027, for $12,100.00."]
+  tab.click("Download reminders")
+  expect steps.reminded_days(tab).has("20270317")
 }
