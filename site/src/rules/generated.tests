@@ -190,3 +190,31 @@ test "missing a date costs all that a day's delay adds to an agreement and its o
     == cents_if_canceled(saved, shifted(deadline.send_by(), 1), today)
       - cents_if_canceled(saved, deadline.send_by(), today)
 }
+
+test "nothing is month to month if a day's delay adds over a month to an order" (seed: u32) {
+  var dice = Dice { numbers: random.new(seed) }
+  var saved = dice.register()
+  saved.agreements[0].master.original.clauses.renewal = :renews(1)
+
+  // It takes an order whose own date has gone by, which would otherwise be rare.
+  saved.agreements[0].orders[0].original.clauses.notice = Notice { length: 6, unit: :months }
+  saved.agreements[0].orders[0].original.clauses.renewal = :renews(dice.pick([1, 2, 3]))
+  saved.agreements[0].orders[0].original.clauses.dependence = :finishes_term
+
+  Agreement { master, orders, .. } = saved.agreements[0]
+  standing =
+    standing_of(saved.all_papers()[0], saved.calendar, shifted(date("2028-01-01"), dice.below(500)))
+  deadline = standing.deadline else return
+  exits = [0, 1].map(delay => {
+    cancellation = Cancellation { sent: shifted(deadline.send_by(), delay) }
+    slow = Model {
+      master: Contract { ..master, cancellation },
+      order: orders[0],
+      calendar: saved.calendar,
+    }
+
+    slow.committed_through(deadline.send_by())
+  })
+
+  expect standing.status != :rolling or exits[1] <= shifted(exits[0], 31)
+}
