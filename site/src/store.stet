@@ -5,10 +5,9 @@ import time { Date }
 import extra/undo
 import widgets/toasts
 import ./rules/clauses { Clauses, Money, Topic }
-import ./rules/deadlines { Deadline }
 import ./rules/examples { example_register }
 import ./rules/register { Change, Register }
-import ./rules/standings { Standing, standing_of }
+import ./rules/standings { Standing, standing_in }
 import ./words
 
 const storage_key = "register"
@@ -49,8 +48,7 @@ pub live can_undo = @history.can_undo()
 pub live can_redo = @history.can_redo()
 pub live register = @saved.value
 
-pub live standings =
-  @register.all_papers().map(papers => standing_of(papers, @register.calendar, @today))
+pub live standings = @register.all_papers().map(papers => standing_in(@register, papers, @today))
 
 pub live due_soon = @standings
   .filter(it => it.status == :due_soon)
@@ -104,8 +102,4 @@ pub fn redo_last() {
 
 pub fn orders_under(agreement_id: Int) -> List<Standing> {
   @standings.filter(it => it.papers.master.id == agreement_id and it.papers.order is not none)
-}
-
-pub fn cost_of_missing(standing: Standing, deadline: Deadline) -> Money {
-  standing.cost_of_missing(deadline, orders_under(standing.id).map(it => copy it.papers), @today)
 }

@@ -10,7 +10,7 @@ import ./holidays { Region }
 import ./model { Model, shifted }
 import ./register { Register }
 import ./reminders { reminders_for }
-import ./standings { Standing, if_canceled, standing_of }
+import ./standings { Standing, if_canceled, standing_in, standing_of }
 
 type Dice { numbers: random.Rng }
 
@@ -119,7 +119,7 @@ fn expect_as_modeled(standing: Standing, calendar: Calendar, today: Date) {
   if standing.deadline is some(deadline) {
     (start, if_late) =
       (standing.contract().start(), slow.committed_through(shifted(deadline.send_by(), 1)))
-    expect standing.cost_of_missing(deadline, [], today).units
+    expect standing.cost_of_missing(deadline, today).units
       == slow.cents_billed(start, if_late) - slow.cents_billed(start, through)
   } else {
     expect standing.ending?.last_day == through
@@ -167,7 +167,7 @@ test "a cancellation's preview is what's shown once it's saved" (seed: u32) {
   preview = if_canceled(copy saved, id, cancellation, today)
 
   saved.apply(:update(id, :cancel(cancellation)))
-  shown = saved.all_papers().map(papers => standing_of(papers, saved.calendar, today))
+  shown = saved.all_papers().map(papers => standing_in(saved, papers, today))
   expect preview == if id == 1 { shown[..2] } else { shown[1..2] }
 }
 
@@ -184,9 +184,9 @@ fn cents_if_canceled(saved: Register, sent: Date, today: Date) -> Int {
 test "missing a date costs all that a day's delay adds to an agreement and its orders" (seed: u32) {
   var dice = Dice { numbers: random.new(seed) }
   (saved, today) = (dice.register(), shifted(date("2027-01-01"), dice.below(900)))
-  standing = standing_of(saved.all_papers()[0], saved.calendar, today)
+  standing = standing_in(saved, saved.all_papers()[0], today)
   deadline = standing.deadline else return
-  expect standing.cost_of_missing(deadline, saved.all_papers()[1..], today).units
+  expect standing.cost_of_missing(deadline, today).units
     == cents_if_canceled(saved, shifted(deadline.send_by(), 1), today)
       - cents_if_canceled(saved, deadline.send_by(), today)
 }
@@ -202,8 +202,7 @@ test "nothing is month to month if a day's delay adds over a month to an order" 
   saved.agreements[0].orders[0].original.clauses.dependence = :finishes_term
 
   Agreement { master, orders, .. } = saved.agreements[0]
-  standing =
-    standing_of(saved.all_papers()[0], saved.calendar, shifted(date("2028-01-01"), dice.below(500)))
+  standing = standing_in(saved, saved.all_papers()[0], shifted(date("2028-01-01"), dice.below(500)))
   deadline = standing.deadline else return
   exits = [0, 1].map(delay => {
     cancellation = Cancellation { sent: shifted(deadline.send_by(), delay) }

@@ -32,6 +32,10 @@ pub fn family_of(agreement: Agreement) -> List<Papers> {
 
 pub fn Register.all_papers(self) -> List<Papers> { @agreements.flat_map(family_of) }
 
+pub fn Register.orders_under(self, id: Int) -> List<Papers> {
+  family_of(@agreements.first_where(it => it.master.id == id) else return [])[1..]
+}
+
 // Returns none unless the text is a register in which an id means just one thing.
 pub fn read_backup(text: Str) -> Register? {
   register = try json.try_decode<Register>(text)

@@ -22,6 +22,7 @@ pub type Status = due_soon | missed | open | keeping | rolling | ending | ended
 pub data Standing {
   key id: Int,
   papers: Papers,
+  orders: List<Papers>,
   calendar: Calendar,
   period: Period,
   ending: Ending?,
@@ -36,8 +37,18 @@ pub fn Standing.contract(self) -> read Contract { @papers.contract() }
 
 pub fn Standing.committed(self) -> Money { total(@bills) }
 
-pub fn standing_of(papers: Papers, calendar: Calendar, today: Date) -> Standing {
+pub fn standing_in(register: Register, papers: Papers, today: Date) -> Standing {
+  standing_of(papers, register.calendar, today, orders: register.orders_under(papers.contract().id))
+}
+
+pub fn standing_of(
+  papers: Papers,
+  calendar: Calendar,
+  today: Date,
+  orders: List<Papers> = [],
+) -> Standing {
   claim identical(result.papers, papers) and identical(result.calendar, calendar)
+  claim identical(result.orders, orders)
   claim result.period == period_on(papers, today)
   claim result.ending == ending_of(papers, calendar)
   claim result.bills == bills_between(papers, today, result.committed_through)
@@ -76,7 +87,7 @@ pub fn standing_of(papers: Papers, calendar: Calendar, today: Date) -> Standing 
     == (result.deadline is some(next)
       and next.count.send_by.day_number() - today.day_number() <= 30
       and papers.contract().kept_renewal != next.period.renewal
-      and not is_month_to_month(papers, calendar, next))
+      and not is_month_to_month(papers, orders, calendar, next))
   claim (result.status == :ended) == (result.ending is some(ending) and ending.last_day < today)
 
   period = period_on(papers, today)
@@ -95,6 +106,7 @@ pub fn standing_of(papers: Papers, calendar: Calendar, today: Date) -> Standing 
   standing = Standing {
     id: papers.contract().id,
     papers,
+    orders,
     calendar,
     period,
     ending,
@@ -126,21 +138,41 @@ fn Standing.status_on(self, today: Date) -> Status {
 
 fn is_a_month(from: Date, until: Date) -> Bool { time.days_between(from, until) <= 31 }
 
-// Whether the period is a month at most, and a notice that's a day late adds no more than another.
-pub spec fn is_month_to_month(papers: Papers, calendar: Calendar, deadline: Deadline) -> Bool {
+// Whether the period is a month at most, and a notice that's a day late adds no more than another,
+// to the contract or to any order under it.
+pub spec fn is_month_to_month(
+  papers: Papers,
+  orders: [Papers],
+  calendar: Calendar,
+  deadline: Deadline,
+) -> Bool {
   next = period_after(papers, deadline.period) else return false
   if_late = last_period_from(papers, calendar, next, add_days(deadline.count.send_by, 1))
   renewal = deadline.period.renewal.day_number()
   renewal - deadline.period.first_day.day_number() <= 31
     and if_late.renewal.day_number() - renewal <= 31
+    and every order in orders {
+      soonest_exit(order, calendar, if_late.last_day, deadline.count.send_by).day_number()
+          - soonest_exit(order, calendar, deadline.period.last_day, deadline.count.send_by)
+            .day_number()
+        <= 31
+    }
 }
 
 pub fn Standing.is_rolling(self, deadline: Deadline) -> Bool {
-  claim result == is_month_to_month(@papers, @calendar, deadline)
+  claim result == is_month_to_month(@papers, @orders, @calendar, deadline)
 
-  renewal = deadline.period.renewal
-  is_a_month(deadline.period.first_day, renewal)
-    and is_a_month(renewal, @last_if_missed(deadline).renewal)
+  period = deadline.period
+  if not is_a_month(period.first_day, period.renewal) { return false }
+
+  if_late = @last_if_missed(deadline)
+  is_a_month(period.renewal, if_late.renewal)
+    and @orders.all(
+      order => is_a_month(
+        soonest_exit(order, @calendar, period.last_day, deadline.send_by()),
+        soonest_exit(order, @calendar, if_late.last_day, deadline.send_by()),
+      )
+    )
 }
 
 pub fn Standing.is_kept(self, deadline: Deadline) -> Bool {
@@ -157,7 +189,7 @@ fn Standing.last_if_missed(self, deadline: Deadline) -> Period {
 // What it adds to the commitment to let this deadline go by. That includes the orders under it,
 // each up to its own earliest exit, so none of this is also in the cost of missing an order's
 // deadline.
-pub fn Standing.cost_of_missing(self, deadline: Deadline, orders: [Papers], today: Date) -> Money {
+pub fn Standing.cost_of_missing(self, deadline: Deadline, today: Date) -> Money {
   renewed = @last_if_missed(deadline)
   last_day = if @ending is some(ending) and ending.last_day < renewed.last_day {
     ending.last_day
@@ -166,7 +198,7 @@ pub fn Standing.cost_of_missing(self, deadline: Deadline, orders: [Papers], toda
   }
 
   if_in_time = deadline.period.last_day
-  added_cost(@papers, if_in_time, last_day) + orders.sum(
+  added_cost(@papers, if_in_time, last_day) + @orders.sum(
     order => added_cost(
       order,
       soonest_exit(order, @calendar, if_in_time, today),
@@ -227,10 +259,10 @@ pub fn if_canceled(
 ) -> List<Standing> {
   // A preview is worked out as a saved contract is, by the register's own holidays.
   claim every standing in result {
-    standing == standing_of(standing.papers, old register.calendar, today)
+    standing == standing_of(standing.papers, old register.calendar, today, orders: standing.orders)
   }
 
   register.apply(:update(id, :cancel(cancellation))) catch _ { return [] }
   affected = register.all_papers().filter(it => it.contract().id == id or it.master.id == id)
-  affected.map(papers => standing_of(papers, register.calendar, today))
+  affected.map(papers => standing_in(register, papers, today))
 }

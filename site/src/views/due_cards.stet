@@ -27,7 +27,7 @@ view Card(standing: Standing, deadline: Deadline) {
       </strong>
       <p class="muted">
         "Or {standing.papers.supplier} renews it on {words.date(deadline.period.renewal)}, "
-        "for {store.money(store.cost_of_missing(standing, deadline))}."
+        "for {store.money(standing.cost_of_missing(deadline, store.today))}."
       </p>
     </div>
   </article>

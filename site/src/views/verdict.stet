@@ -51,7 +51,7 @@ view Chance(standing: Standing, deadline: Deadline) {
     <p>
       "That's {words.countdown(store.today, deadline.send_by())}. "
       "Otherwise it renews on {words.date(deadline.period.renewal)}, "
-      "and commits another {store.money(store.cost_of_missing(standing, deadline))}."
+      "and commits another {store.money(standing.cost_of_missing(deadline, store.today))}."
     </p>
     if not store.orders_under(standing.id).is_empty() {
       <p>"That counts any orders that would then run longer."</p>
