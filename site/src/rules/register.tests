@@ -24,6 +24,11 @@ test "removing an agreement takes its orders, and removing an order takes nothin
   expect names_after(:remove(9)) fails Missing {}
 }
 
+test "only an agreement has orders under it, and only its own" {
+  expect two_suppliers().orders_under(1).map(it => it.contract().id) == [3, 4]
+  expect two_suppliers().orders_under(each(2, 3, 9)).is_empty()
+}
+
 test "a correction keeps the amendments and the cancellation" {
   var register = two_suppliers()
   amendment = document("Longer notice", "2026-01-01", Clauses { notice: days(60) })
