@@ -47,3 +47,14 @@ pub fn downloaded(tab: BrowserTab) -> Text { tab.downloads()[0].text() }
 pub fn reminded_days(tab: BrowserTab) -> List<Text> {
   downloaded(tab).lines().filter_map(line => "{try line.strip_prefix("DTSTART;VALUE=DATE:")}")
 }
+
+pub fn badge(tab: BrowserTab) -> Text { tab.texts(css("hgroup .badge")).join("") }
+
+// Adds an amendment that replaces one term, by filling in one of its fields.
+pub fn amend(tab: BrowserTab, effective: Str, topic: Str, field: Str, text: Str) {
+  tab.click("Add amendment")
+  tab.type("Takes effect on", effective)
+  tab.click(topic)
+  tab.type(field, text)
+  tab.click("Save")
+}
