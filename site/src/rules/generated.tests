@@ -8,7 +8,7 @@ import ./dates { Anchor, add_months }
 import ./fixtures { date }
 import ./holidays { Region }
 import ./model { Model, shifted }
-import ./register { Register }
+import ./register { Change, Register }
 import ./reminders { reminders_for }
 import ./standings { Standing, if_canceled, standing_in, standing_of }
 
@@ -101,6 +101,34 @@ fn Dice.calendar(edit self) -> Calendar {
 fn Dice.register(edit self) -> Register {
   agreement = Agreement { supplier: "Acme", master: @contract(1, 1), orders: [@contract(2, 3)] }
   Register { agreements: [agreement], calendar: @calendar() }
+}
+
+// Any change to that register that leaves both of its contracts in it, apart from a choice.
+fn Dice.change(edit self, saved: Register) -> Change {
+  var contract = copy saved.all_papers()[@below(2)].contract()
+  (id, start) = (contract.id, contract.start())
+  amendment_id = id * 10 + @below(6)
+  match @below(8) {
+    0 | 1 => :update(id, :amend(@amendment(amendment_id, start)))
+    2 => :update(id, :remove_amendment(amendment_id))
+    3 => :update(id, :cancel(if @one_in(2) { @cancellation(start) } else { none }))
+    4 => :update(id, :cancel(contract.cancellation))
+    5 => match @calendar().closures.first() {
+      some(closure) => :add_closure(closure)
+      none => :set_region(@pick(Region.all))
+    }
+    else => {
+      other = @contract(id, if id == 1 { 1 } else { 3 })
+      contract.original.clauses = other.original.clauses
+      if @one_in(4) { contract.first_term_months = other.first_term_months }
+      if id == 1 { :correct_agreement("Acme", contract) } else { :correct_order(contract) }
+    }
+  }
+}
+
+fn model_of(saved: Register, at: Int) -> Model {
+  papers = saved.all_papers()[at]
+  Model { master: papers.master, order: papers.order, calendar: saved.calendar }
 }
 
 fn expect_as_modeled(standing: Standing, calendar: Calendar, today: Date) {
@@ -216,4 +244,52 @@ test "nothing is month to month if a day's delay adds over a month to an order" 
   })
 
   expect standing.status != :rolling or exits[1] <= shifted(exits[0], 31)
+}
+
+// Returns the last day and the cost in cents of the term that begins on this day, first in full and
+// then as far as the contract will run.
+fn measures(slow: Model, renewal: Date) -> List<Int>? {
+  term = try slow.terms()[1..].first_where(it => it.first_day == renewal)
+  (start, eve) = (date("1950-01-01"), shifted(renewal, -1))
+  var uncanceled = copy slow
+  if edit uncanceled.order is some(order) {
+    order.cancellation = none
+  } else {
+    uncanceled.master.cancellation = none
+  }
+
+  cut = max(eve, min(term.last_day(), uncanceled.last_day() else term.last_day()))
+  [term.last_day(), cut].flat_map(last => [
+    last.day_number(),
+    slow.cents_billed(start, last) - slow.cents_billed(start, eve),
+  ])
+}
+
+test "a choice lasts just until the documents make its term longer or dearer" (seed: u32) {
+  set_time_limit(120s)
+  var dice = Dice { numbers: random.new(seed) }
+  var saved = dice.register()
+  at = dice.below(2)
+  renewal = model_of(saved, at).term_on(shifted(date("2027-01-01"), dice.below(600))).renewal
+  var chosen = measures(model_of(saved, at), renewal) else return
+
+  // An older register has only the date.
+  match (dice.one_in(2), at) {
+    (true, 0) => saved.agreements[0].master.kept_renewal = renewal
+    (true, _) => saved.agreements[0].orders[0].kept_renewal = renewal
+    (false, _) => saved.apply(:update(at + 1, :keep(renewal)))
+  }
+
+  var has_lapsed = false
+  for _ in 0..10 {
+    change = dice.change(saved)
+    saved.apply(change)
+    is_to_documents = change is not :update(_, :cancel(_)) | :add_closure(_) | :set_region(_)
+    for place, now in measures(model_of(saved, at), renewal) else [] {
+      if now > chosen[place] and is_to_documents { has_lapsed = true }
+      chosen[place] = max(chosen[place], now)
+    }
+
+    expect saved.all_papers()[at].contract().kept_renewal == if has_lapsed { none } else { renewal }
+  }
 }
