@@ -2,6 +2,7 @@
 import locale
 import time { Date }
 import ./rules/clauses { Clauses, Delivery, Dependence, Fee, Method, Notice, Renewal, Topic }
+import ./rules/contracts { Lapse }
 import ./rules/endings { Ending }
 import ./rules/register { Currency }
 import ./rules/standings { Standing, Status }
@@ -93,6 +94,21 @@ pub fn clause(stated: Clauses, subject: Topic, currency: Currency) -> Text? {
     :fee => fee(try stated.fee, currency)
     :dependence => dependence(try stated.dependence)
   }
+}
+
+pub fn lapse(why: Lapse, currency: Currency) -> Text {
+  var changes = List<Text>()
+  if why.became.last_day > why.chosen.last_day {
+    changes.push("run to {date(why.became.last_day)} instead of {date(why.chosen.last_day)}")
+  }
+
+  if why.became.cost > why.chosen.cost {
+    costs = [why.became.cost, why.chosen.cost].map(cost => locale.money(cost, currency.code))
+    changes.push("cost {costs[0]} instead of {costs[1]}")
+  }
+
+  "Your choice to let it renew lapsed when a change to the documents made that term "
+    + "{changes.join(", and ")}."
 }
 
 pub fn ending(end: Ending, today: Date) -> Text {

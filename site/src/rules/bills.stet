@@ -113,3 +113,9 @@ pub fn total(bills: [Bill]) -> Money {
 
   Money.units(bills.sum(bill => bill.amount.units))
 }
+
+// A billing cycle may straddle the sooner day, so this isn't just the bills that come after it.
+pub fn added_cost(papers: Papers, sooner: Date, later: Date) -> Money {
+  start = papers.contract().start()
+  total(bills_between(papers, start, later)) - total(bills_between(papers, start, sooner))
+}

@@ -1,7 +1,7 @@
 // What's recorded about agreements and orders. Everything else is derived from this.
 import json { Json }
 import time { Date }
-import ./clauses { Clauses, Months }
+import ./clauses { Clauses, Money, Months }
 import ./dates { Anchor, EnteredDate }
 
 // A contract as it was signed, or an amendment to one. An amendment can also move the renewal date.
@@ -16,6 +16,15 @@ pub data Document is Json {
 // The last day is derived from when the notice was sent, unless the supplier has confirmed one.
 pub data Cancellation is Json { sent: EnteredDate, confirmed_last_day: EnteredDate? = none }
 
+// How long a term lasts, and what the contract's own bills for it come to.
+pub data Extent is Json { last_day: Date, cost: Money }
+
+// An order may be ended by its agreement partway through a term, and `served` is the part before.
+pub data ChosenTerm is Json { whole: Extent, served: Extent }
+
+// Why the choice to let this renewal go ahead no longer stands.
+pub data Lapse is Json { renewal: Date, chosen: Extent, became: Extent }
+
 // An agreement or an order. Its amendments are in the order that they were recorded.
 pub data Contract is Json {
   key id: Int,
@@ -26,6 +35,8 @@ pub data Contract is Json {
   amendments: List<Document> = [],
   cancellation: Cancellation? = none,
   kept_renewal: Date? = none,  // Someone has decided to let the renewal on this day go ahead.
+  kept_term: ChosenTerm? = none,  // This is what they agreed to by that.
+  lapse: Lapse? = none,
 }
 
 pub fn Contract.start(self) -> Date { @original.effective }

@@ -38,7 +38,7 @@ fn expiry(papers: Papers) -> Ending? {
   Ending { last_day: period.last_day, cause: :expiry }
 }
 
-fn inherited_ending(papers: Papers, calendar: Calendar) -> Ending? {
+pub fn inherited_ending(papers: Papers, calendar: Calendar) -> Ending? {
   if papers.order is none { return none }
   cutoff(papers, (try own_ending(papers.of_agreement(), calendar)).last_day)
 }

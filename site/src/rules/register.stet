@@ -3,6 +3,7 @@ import json { Json }
 import time { Date }
 import ./calendar { Calendar, Closure }
 import ./contracts { Agreement, Cancellation, Contract, Document, Master, Order }
+import ./decisions { reviewed }
 import ./holidays { Region }
 import ./papers { Papers }
 
@@ -75,7 +76,7 @@ pub fn updated(take contract: Contract, update: Update) -> Contract {
   claim identical(result, match update {
     :amend(_) | :remove_amendment(_) => Contract { ..old contract, amendments: result.amendments }
     :cancel(cancellation) => Contract { ..old contract, cancellation }
-    :keep(kept_renewal) => Contract { ..old contract, kept_renewal }
+    :keep(kept_renewal) => Contract { ..old contract, kept_renewal, kept_term: none, lapse: none }
   })
 
   // The order of recording settles a tie, so a new amendment goes last and no other moves.
@@ -98,7 +99,8 @@ pub fn updated(take contract: Contract, update: Update) -> Contract {
     }
     :remove_amendment(id) => contract.amendments.retain(it => it.id != id)
     :cancel(cancellation) => contract.cancellation = cancellation
-    :keep(renewal) => contract.kept_renewal = renewal
+    :keep(renewal) =>
+      (contract.kept_renewal, contract.kept_term, contract.lapse) = (renewal, none, none)
   }
 
   contract
@@ -121,6 +123,8 @@ fn corrected(saved: Contract, entered: Contract) -> Contract {
     amendments: copy saved.amendments,
     cancellation: saved.cancellation,
     kept_renewal: saved.kept_renewal,
+    kept_term: saved.kept_term,
+    lapse: saved.lapse,
   }
 }
 
@@ -195,7 +199,66 @@ pub spec fn Register.has_order(self, id: Int) -> Bool {
   }
 }
 
+fn Change.is_to_documents(self) -> Bool {
+  self is :correct_agreement(_, _)
+    | :correct_order(_)
+    | :update(_, :amend(_) | :remove_amendment(_))
+}
+
+// Makes a change, and compares every decision with what it has become. An older register doesn't
+// say what its decisions were made on, so that's noted first.
 pub fn Register.apply(edit self, change: Change) {
+  claim if fails { identical(self, old self) }
+
+  // No change escapes the review, even one of a kind that's added later.
+  claim if succeeds {
+    any recorded: Register {
+      identical(self, recorded.reviewed(change.is_to_documents()))
+        and (change is :remove(_) | :remove_examples | :restore(_)
+          or spares_the_rest((old self).reviewed(false).agreements, recorded.agreements, change))
+    }
+  }
+
+  var changed = @reviewed(false)
+  changed.record(change)
+  self = changed.reviewed(change.is_to_documents())
+}
+
+fn Register.reviewed(self, has_new_wording: Bool) -> Register {
+  claim identical(result, Register { ..self, agreements: result.agreements })
+  claim result.agreements.size == @agreements.size
+  claim every at, was in @agreements {
+    identical(result.agreements[at], reviewed_family(was, @calendar, has_new_wording))
+  }
+
+  agreements = @agreements.map(it => reviewed_family(it, @calendar, has_new_wording))
+  Register { ..self, agreements }
+}
+
+fn reviewed_family(agreement: Agreement, calendar: Calendar, has_new_wording: Bool) -> Agreement {
+  claim identical(result, Agreement { ..agreement, master: result.master, orders: result.orders })
+  claim identical(result.master, reviewed(Papers.of(agreement), calendar, has_new_wording))
+  claim result.orders.size == agreement.orders.size
+  claim every at, order in agreement.orders {
+    identical(
+      result.orders[at],
+      reviewed(Papers.of(agreement, order: order), calendar, has_new_wording),
+    )
+  }
+
+  var orders = List<Order>()
+  for order in agreement.orders {
+    orders.push(reviewed(Papers.of(agreement, order: copy order), calendar, has_new_wording))
+  }
+
+  Agreement {
+    ..agreement,
+    master: reviewed(Papers.of(agreement), calendar, has_new_wording),
+    orders,
+  }
+}
+
+fn Register.record(edit self, change: Change) {
   spec was = old self
   claim if fails { identical(self, old self) }
 

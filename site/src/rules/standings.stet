@@ -1,9 +1,9 @@
 // Where a contract stands today. This is all that the page shows about its dates and its cost.
 import time { Date }
-import ./bills { Bill, bills_between, total }
+import ./bills { Bill, added_cost, bills_between, total }
 import ./calendar { Calendar }
 import ./clauses { Money }
-import ./contracts { Cancellation, Contract }
+import ./contracts { Cancellation, Contract, Lapse }
 import ./dates { add_days }
 import ./deadlines { Deadline, deadline_for, last_period, last_period_from }
 import ./endings { Ending, ending_of, soonest_exit }
@@ -179,6 +179,13 @@ pub fn Standing.is_kept(self, deadline: Deadline) -> Bool {
   @contract().kept_renewal == deadline.period.renewal
 }
 
+// Returns why a choice has lapsed, for as long as it would have made a difference.
+pub fn Standing.lapse(self) -> Lapse? {
+  lapse = try @contract().lapse
+  is_coming = @deadline?.period.renewal == lapse.renewal or @missed?.period.renewal == lapse.renewal
+  if is_coming { lapse } else { none }
+}
+
 // Returns the period that a notice sent a day late would make the last. That isn't always the next
 // one, whose own deadline may have gone by then, as when an amendment lengthens the notice.
 fn Standing.last_if_missed(self, deadline: Deadline) -> Period {
@@ -205,12 +212,6 @@ pub fn Standing.cost_of_missing(self, deadline: Deadline, today: Date) -> Money 
       soonest_exit(order, @calendar, last_day, today),
     )
   )
-}
-
-// A billing cycle may straddle the sooner day, so this isn't just the bills that come after it.
-fn added_cost(papers: Papers, sooner: Date, later: Date) -> Money {
-  start = papers.contract().start()
-  total(bills_between(papers, start, later)) - total(bills_between(papers, start, sooner))
 }
 
 pub spec fn Standing.will_renew(self, period: Period) -> Bool {

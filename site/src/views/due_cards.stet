@@ -4,6 +4,7 @@ import ../rules/standings { Standing, warning_days }
 import ../store
 import ../words
 import ./badges { Leaf }
+import ./lapse_note { LapseNote }
 
 pub view DueCards() {
   if store.due_soon.is_empty() {
@@ -29,6 +30,7 @@ view Card(standing: Standing, deadline: Deadline) {
         "Or {standing.papers.supplier} renews it on {words.date(deadline.period.renewal)}, "
         "for {store.money(standing.cost_of_missing(deadline, store.today))}."
       </p>
+      <LapseNote standing={standing}/>
     </div>
   </article>
 }

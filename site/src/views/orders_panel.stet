@@ -5,6 +5,7 @@ import ../store
 import ../words
 import ./badges { StatusBadge }
 import ./contract_forms { OrderForm }
+import ./lapse_note { LapseNote }
 
 pub view OrdersPanel(papers: Papers) {
   var is_adding = false
@@ -26,6 +27,7 @@ pub view OrdersPanel(papers: Papers) {
             <div>
               <a href="?contract={order.id}">{order.contract().name}</a>
               <small>{words.outlook(order, store.today)}</small>
+              <LapseNote standing={order}/>
             </div>
             <StatusBadge status={order.status}/>
           </li>

@@ -7,6 +7,7 @@ import ../words
 import ./badges { Leaf }
 import ./cancellation_form { CancellationForm }
 import ./fallout { Fallout }
+import ./lapse_note { LapseNote }
 import ./notice_warnings { NoticeWarnings, RiskAhead }
 
 pub view Verdict(standing: Standing) {
@@ -21,6 +22,7 @@ pub view Verdict(standing: Standing) {
       }
       <Decisions standing={standing}/>
     </div>
+    <LapseNote standing={standing}/>
     if standing.deadline is some(deadline) {
       <RiskAhead papers={standing.papers} deadline={deadline}/>
     }

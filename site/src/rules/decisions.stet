@@ -1,0 +1,105 @@
+// What someone saw when they made a decision, and whether later changes have overtaken it.
+import time { Date }
+import ./bills { added_cost }
+import ./calendar { Calendar }
+import ./contracts { ChosenTerm, Contract, Extent, Lapse }
+import ./dates { add_days }
+import ./endings { inherited_ending }
+import ./papers { Papers }
+import ./periods { period_after, period_on }
+
+// A backup can give any day as the chosen renewal, and counting to a later year than this could
+// run off the calendar.
+const last_countable_year = 9900
+
+// Returns the term that follows a renewal, or none if the documents have no renewal on that day.
+fn term_from(papers: Papers, calendar: Calendar, renewal: Date) -> ChosenTerm? {
+  if renewal <= papers.contract().start() or renewal.year > last_countable_year { return none }
+  before = period_on(papers, add_days(renewal, -1))
+  if before.renewal != renewal { return none }
+
+  last_day = (try period_after(papers, before)).last_day
+  cutoff = inherited_ending(papers, calendar)?.last_day else last_day
+  ChosenTerm {
+    whole: extent_after(papers, before.last_day, last_day),
+    served: extent_after(papers, before.last_day, max(before.last_day, min(cutoff, last_day))),
+  }
+}
+
+fn extent_after(papers: Papers, eve: Date, last_day: Date) -> Extent {
+  Extent { last_day, cost: added_cost(papers, eve, last_day) }
+}
+
+fn exceeds(now: Extent, chosen: Extent) -> Bool {
+  now.last_day > chosen.last_day or now.cost > chosen.cost
+}
+
+spec fn is_within(now: Extent, chosen: Extent) -> Bool {
+  now.last_day <= chosen.last_day and now.cost <= chosen.cost
+}
+
+// Whether the two differ in nothing but what a review may change.
+spec fn is_only_reviewed(was: Contract, now: Contract) -> Bool {
+  identical(now, Contract {
+    ..was,
+    kept_renewal: now.kept_renewal,
+    kept_term: now.kept_term,
+    lapse: now.lapse,
+  })
+}
+
+// Notes the term of a choice that has none yet, and lets a choice lapse if its term has grown.
+pub fn reviewed(papers: Papers, calendar: Calendar, has_new_wording: Bool) -> Contract {
+  spec was = papers.contract()
+  claim is_only_reviewed(was, result)
+
+  // No choice is left standing for a term that's longer or dearer than the one that was chosen.
+  claim if result.kept_renewal is some(day) {
+    was.kept_renewal == day
+      and result.kept_term is some(noted)
+      and (was.kept_term else term_from(papers, calendar, day))?.whole == noted.whole
+      and if term_from(papers, calendar, day) is some(term) { is_within(term.whole, noted.whole) }
+  }
+
+  // It lapses for that and for nothing else, and the reason is kept.
+  claim if was.kept_renewal is some(day) and was.kept_term is some(noted) {
+    has_grown = term_from(papers, calendar, day) is some(term)
+      and (not is_within(term.whole, noted.whole)
+        or (has_new_wording and not is_within(term.served, noted.served)))
+    if has_grown {
+      result.kept_renewal is none and result.lapse?.renewal == day
+    } else {
+      result.kept_renewal == day
+    }
+  }
+
+  contract = papers.contract()
+  renewal = contract.kept_renewal else return contract
+  current = term_from(papers, calendar, renewal)
+  chosen = contract.kept_term else {
+    // If an older register's renewal has been moved, there's no telling what term was chosen.
+    if current is none { return Contract { ..contract, kept_renewal: none } }
+    return Contract { ..contract, kept_term: current }
+  }
+
+  now = current else return contract
+  if exceeds(now.whole, chosen.whole) {
+    return lapsed(contract, Lapse { renewal, chosen: chosen.whole, became: now.whole })
+  }
+
+  if has_new_wording and exceeds(now.served, chosen.served) {
+    return lapsed(contract, Lapse { renewal, chosen: chosen.served, became: now.served })
+  }
+
+  // What a cancellation or a holiday adds mustn't be blamed on the next amendment.
+  served = Extent {
+    last_day: max(chosen.served.last_day, now.served.last_day),
+    cost: max(chosen.served.cost, now.served.cost),
+  }
+
+  Contract { ..contract, kept_term: ChosenTerm { ..chosen, served } }
+}
+
+fn lapsed(contract: Contract, lapse: Lapse) -> Contract {
+  Contract { ..contract, kept_renewal: none, kept_term: none, lapse }
+}

@@ -1,0 +1,140 @@
+import test_tabs { BrowserTab, css, open_tab, wait }
+import ../rules/clauses { Clauses }
+import ../rules/contracts { Contract }
+import ../rules/fixtures { canceled, contract, date, document, monthly, usual }
+import ./steps { amend, badge, open_agreement }
+
+with test_tabs
+
+fn lease() -> Contract { contract("Lease", "2026-04-15", usual) }
+
+fn toner() -> Contract {
+  contract("Toner", "2026-04-15", Clauses { fee: monthly(500) }, id: 2)
+}
+
+fn reasons(tab: BrowserTab) -> List<Text> {
+  opening = "Your choice to let it renew lapsed when a change to the documents made that term "
+  tab.texts(css(".alert.warning")).filter_map(text => "{try text.strip_prefix(opening)}")
+}
+
+fn remove_amendment(tab: BrowserTab, title: Str) {
+  tab.click("Change {title}")
+  tab.click("Remove amendment")
+}
+
+// Opens an agreement's screen, having chosen to let its order renew.
+fn keeping_toner(master: Contract) -> BrowserTab {
+  tab = open_agreement(master, orders: [toner()])
+  tab.click(css(".orders a"))
+  tab.click("Let it renew")
+  tab.click("Lease")
+  tab
+}
+
+test "a choice outlasts a new address or a lower fee, and Undo or choosing again restores it" {
+  tab = open_agreement(lease())
+  tab.click("Let it renew")
+  amend(tab, "2027-04-15", "Notice goes to", "Address for notices", "Elsewhere")
+  amend(tab, "2027-04-15", "Fee", "Amount in USD", "90")
+  expect badge(tab) == "Keeping" and reasons(tab).is_empty()
+
+  amend(tab, "2027-04-15", "Fee", "Amount in USD", "4500")
+  expect badge(tab) == "Decide now" and reasons(tab) == ["cost $54,000.00 instead of $1,200.00."]
+  expect reasons(open_tab("/")) == reasons(tab)
+  tab.click("Undo")
+  expect badge(tab) == "Keeping" and reasons(tab).is_empty()
+
+  tab.click("Redo")
+  tab.click("Let it renew")
+  if each(false, true) { tab.reload() }
+  expect badge(tab) == "Keeping" and reasons(tab).is_empty()
+}
+
+test "going back to the chosen fee leaves a choice standing, but doesn't revive a lapsed one" {
+  (fee, label) = each(("90", "Keeping"), ("100.01", "Decide now"))
+  tab = open_agreement(lease())
+  tab.click("Let it renew")
+  amend(tab, "2028-03-15", "Fee", "Amount in USD", fee)
+  remove_amendment(tab, "Amendment 1")
+  expect badge(tab) == label
+}
+
+test "a choice in an older register lapses by a correction, or by removing a discount" {
+  discount = document("Discount", "2027-10-15", Clauses { fee: monthly(90) })
+  tab = open_agreement(Contract {
+    ..lease(),
+    amendments: [discount],
+    kept_renewal: date("2027-04-15"),
+  })
+
+  expect badge(tab) == "Keeping"
+  if each(true, false) {
+    remove_amendment(tab, "Discount")
+  } else {
+    tab.click("Correct")
+    tab.type("Amount in USD", "110")
+    tab.click("Save")
+  }
+
+  expect badge(tab) == "Decide now" and reasons(tab) == ["cost $1,200.00 instead of $1,140.00."]
+}
+
+test "a later term's fee, or a new order, leaves a choice standing" {
+  tab = open_agreement(lease())
+  tab.click("Let it renew")
+  amend(tab, "2028-04-15", "Fee", "Amount in USD", "4500")
+  tab.click("Add order")
+  steps.fill(tab, [("What it's for", "Ink"), ("Start date", "2027-01-01"), ("Amount in USD", "50")])
+  tab.click("Save")
+  expect badge(tab) == "Keeping" and tab.is_visible("Ink")
+}
+
+test "an order's choice lapses when its agreement lengthens the renewal" {
+  tab = keeping_toner(contract("Lease", "2026-01-01", usual))
+  amend(tab, "2027-03-01", "Renewal", "Months each time", "24")
+  expect reasons(tab)
+    == ["run to Apr 14, 2029 instead of Apr 14, 2028, and cost $12,000.00 instead of $6,000.00."]
+  tab.click("Toner")
+  expect badge(tab) == "Decide now" and reasons(tab).size == 1
+  expect steps.headline(tab) == "To cancel, send notice by Mon, Mar 15, 2027"
+  expect tab.has_text(css(".verdict"), "commits another $12,000.00.")
+}
+
+test "an order's choice lapses when an amendment stops its agreement from cutting it short" {
+  tab = keeping_toner(contract("Lease", "2026-06-15", usual, amendments: [
+    document("Stop", "2027-05-01", Clauses { renewal: :expires }),
+  ]))
+  remove_amendment(tab, "Stop")
+  expect reasons(tab)
+    == ["run to Apr 14, 2028 instead of Jun 14, 2027, and cost $6,000.00 instead of $1,000.00."]
+}
+
+test "removing its agreement's cancellation leaves an order's choice standing" {
+  tab = keeping_toner(canceled(contract("Lease", "2026-06-15", usual), "2027-02-01"))
+  tab.click("Remove cancellation")
+  amend(tab, "2027-04-15", "Notice goes to", "Address for notices", "Elsewhere")
+  expect tab.texts(css(".orders .badge")) == ["Keeping"]
+}
+
+test "a choice that lapses after its send-by date is a missed window, until it renews" {
+  tab = open_agreement(Contract {
+    ..contract("Lease", "2026-03-03", usual),
+    kept_renewal: date("2027-03-03"),
+  })
+
+  amend(tab, "2027-03-01", "Fee", "Amount in USD", "200")
+  expect badge(tab) == "Window missed" and reasons(tab) == ["cost $2,400.00 instead of $1,200.00."]
+  wait(48h)
+  expect badge(tab) == "Not yet due" and reasons(tab).is_empty()
+}
+
+test "a choice that another tab makes while an amendment is being entered lapses too" {
+  tab = open_agreement(lease())
+  tab.click("Add amendment")
+  tab.click("Fee")
+  steps.fill(tab, [("Takes effect on", "2027-04-15"), ("Amount in USD", "4500")])
+  other = open_tab("/?contract=1")
+  other.click("Let it renew")
+  tab.click("Save")
+  expect [badge(tab), badge(other)] == ["Decide now", "Decide now"]
+}
