@@ -293,3 +293,27 @@ test "a choice lasts just until the documents make its term longer or dearer" (s
     expect saved.all_papers()[at].contract().kept_renewal == if has_lapsed { none } else { renewal }
   }
 }
+
+test "a canceled contract looks settled unless its last day is later than when it was saved" (
+  seed: u32,
+) {
+  set_time_limit(120s)
+  var dice = Dice { numbers: random.new(seed) }
+  var saved = dice.register()
+  var accepted = [0, 1].map(at => model_of(saved, at).last_day())
+  for _ in 0..10 {
+    change = dice.change(saved)
+    saved.apply(change)
+    today = shifted(date("2027-01-01"), dice.below(1500))
+    for at, papers in saved.all_papers() {
+      notice = papers.contract().cancellation else continue
+      slow = model_of(saved, at)
+      last_day = slow.last_day() else panic("a canceled contract ends")
+      if change is :update(id, :cancel(_)) and id == at + 1 { accepted[at] = last_day }
+
+      has_moved = accepted[at] is some(day) and day < last_day
+      looks_settled = standing_in(saved, papers, today).status is :ending | :ended
+      expect looks_settled == (notice.confirmed_last_day is not none or not has_moved)
+    }
+  }
+}
