@@ -3,6 +3,7 @@ import locale
 import time { Date }
 import ./rules/clauses { Clauses, Delivery, Dependence, Fee, Method, Notice, Renewal, Topic }
 import ./rules/contracts { Lapse }
+import ./rules/doubts { Doubt }
 import ./rules/endings { Ending }
 import ./rules/register { Currency }
 import ./rules/standings { Standing, Status }
@@ -24,6 +25,7 @@ pub fn countdown(today: Date, day: Date) -> Text {
 }
 
 pub table status(status: Status) -> Str {
+  :check_notice => "Check notice"
   :due_soon => "Decide now"
   :missed   => "Window missed"
   :open     => "Not yet due"
@@ -109,6 +111,13 @@ pub fn lapse(why: Lapse, currency: Currency) -> Text {
 
   "Your choice to let it renew lapsed when a change to the documents made that term "
     + "{changes.join(", and ")}."
+}
+
+pub fn doubt(why: Doubt) -> Text {
+  match why {
+    :moved(from, to) => "Its last day has moved from {date(from)} to {date(to)} since you saved the cancellation. "
+      + "Update that with a day that the supplier confirmed, or save it again to accept the new one."
+  }
 }
 
 pub fn ending(end: Ending, today: Date) -> Text {

@@ -4,7 +4,7 @@ import ./bills { added_cost }
 import ./calendar { Calendar }
 import ./contracts { ChosenTerm, Contract, Extent, Lapse }
 import ./dates { add_days }
-import ./endings { inherited_ending }
+import ./endings { ending_of, inherited_ending }
 import ./papers { Papers }
 import ./periods { period_after, period_on }
 
@@ -38,20 +38,23 @@ spec fn is_within(now: Extent, chosen: Extent) -> Bool {
   now.last_day <= chosen.last_day and now.cost <= chosen.cost
 }
 
-// Whether the two differ in nothing but what a review may change.
-spec fn is_only_reviewed(was: Contract, now: Contract) -> Bool {
-  identical(now, Contract {
-    ..was,
-    kept_renewal: now.kept_renewal,
-    kept_term: now.kept_term,
-    lapse: now.lapse,
-  })
-}
-
-// Notes the term of a choice that has none yet, and lets a choice lapse if its term has grown.
+// Notes what each decision was made on, unless that's known already, and lets a choice lapse if its
+// term has grown.
 pub fn reviewed(papers: Papers, calendar: Calendar, has_new_wording: Bool) -> Contract {
   spec was = papers.contract()
-  claim is_only_reviewed(was, result)
+  claim identical(result, Contract {
+    ..was,
+    accepted_last_day: result.accepted_last_day,
+    kept_renewal: result.kept_renewal,
+    kept_term: result.kept_term,
+    lapse: result.lapse,
+  })
+
+  // Every cancellation has a last day to compare with, and a review never accepts a new one.
+  claim if was.cancellation is not none {
+    result.accepted_last_day is some(day)
+      and day == (was.accepted_last_day else ending_of(papers, calendar)?.last_day)
+  }
 
   // No choice is left standing for a term that's longer or dearer than the one that was chosen.
   claim if result.kept_renewal is some(day) {
@@ -73,6 +76,15 @@ pub fn reviewed(papers: Papers, calendar: Calendar, has_new_wording: Bool) -> Co
     }
   }
 
+  var contract = with_choice_reviewed(papers, calendar, has_new_wording)
+  if contract.cancellation is not none and contract.accepted_last_day is none {
+    contract.accepted_last_day = ending_of(papers, calendar)?.last_day
+  }
+
+  contract
+}
+
+fn with_choice_reviewed(papers: Papers, calendar: Calendar, has_new_wording: Bool) -> Contract {
   contract = papers.contract()
   renewal = contract.kept_renewal else return contract
   current = term_from(papers, calendar, renewal)

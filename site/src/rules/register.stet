@@ -75,7 +75,7 @@ pub fn updated(take contract: Contract, update: Update) -> Contract {
   // An update changes what it names, and nothing else.
   claim identical(result, match update {
     :amend(_) | :remove_amendment(_) => Contract { ..old contract, amendments: result.amendments }
-    :cancel(cancellation) => Contract { ..old contract, cancellation }
+    :cancel(cancellation) => Contract { ..old contract, cancellation, accepted_last_day: none }
     :keep(kept_renewal) => Contract { ..old contract, kept_renewal, kept_term: none, lapse: none }
   })
 
@@ -98,7 +98,8 @@ pub fn updated(take contract: Contract, update: Update) -> Contract {
       none => contract.amendments.push(amendment)
     }
     :remove_amendment(id) => contract.amendments.retain(it => it.id != id)
-    :cancel(cancellation) => contract.cancellation = cancellation
+    :cancel(cancellation) =>
+      (contract.cancellation, contract.accepted_last_day) = (cancellation, none)
     :keep(renewal) =>
       (contract.kept_renewal, contract.kept_term, contract.lapse) = (renewal, none, none)
   }
@@ -122,6 +123,7 @@ fn corrected(saved: Contract, entered: Contract) -> Contract {
     ..entered,
     amendments: copy saved.amendments,
     cancellation: saved.cancellation,
+    accepted_last_day: saved.accepted_last_day,
     kept_renewal: saved.kept_renewal,
     kept_term: saved.kept_term,
     lapse: saved.lapse,

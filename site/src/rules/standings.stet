@@ -6,6 +6,7 @@ import ./clauses { Money }
 import ./contracts { Cancellation, Contract, Lapse }
 import ./dates { add_days }
 import ./deadlines { Deadline, deadline_for, last_period, last_period_from }
+import ./doubts { Doubt, doubts_about }
 import ./endings { Ending, ending_of, soonest_exit }
 import ./papers { Papers }
 import ./periods { Period, period_after, period_on, renews_after }
@@ -14,7 +15,7 @@ import ./register { Register }
 pub const warning_days = 30
 
 // A contract that's `rolling` loses only a month by missing its deadline, so that isn't urgent.
-pub type Status = due_soon | missed | open | keeping | rolling | ending | ended
+pub type Status = check_notice | due_soon | missed | open | keeping | rolling | ending | ended
 
 // `deadline` is the next one that can still be met, and `missed` is this period's, if that has gone
 // by. `committed_through` is the last day if notice is sent today, or has been already. It keeps
@@ -26,6 +27,8 @@ pub data Standing {
   calendar: Calendar,
   period: Period,
   ending: Ending?,
+  has_ended: Bool,
+  doubts: List<Doubt>,
   deadline: Deadline?,
   missed: Deadline?,
   committed_through: Date,
@@ -88,7 +91,15 @@ pub fn standing_of(
       and next.count.send_by.day_number() - today.day_number() <= 30
       and papers.contract().kept_renewal != next.period.renewal
       and not is_month_to_month(papers, orders, calendar, next))
-  claim (result.status == :ended) == (result.ending is some(ending) and ending.last_day < today)
+  claim result.has_ended == (result.ending is some(ending) and ending.last_day < today)
+  claim (result.status == :ended) == (result.has_ended and result.status != :check_notice)
+
+  // An unconfirmed notice is flagged while its last day is later than the one that was accepted.
+  claim (result.status == :check_notice)
+    == (papers.contract().cancellation is some(notice)
+      and notice.confirmed_last_day is none
+      and papers.contract().accepted_last_day is some(accepted)
+      and accepted < result.committed_through)
 
   period = period_on(papers, today)
   last = last_period(papers, calendar, today)
@@ -110,6 +121,8 @@ pub fn standing_of(
     calendar,
     period,
     ending,
+    has_ended: ending is some(end) and end.last_day < today,
+    doubts: doubts_about(papers, calendar),
     deadline,
     missed: if has_missed { deadline_for(papers, calendar, period) } else { none },
     committed_through,
@@ -120,7 +133,8 @@ pub fn standing_of(
 }
 
 fn Standing.status_on(self, today: Date) -> Status {
-  if @ending is some(ending) and ending.last_day < today { return :ended }
+  if not @doubts.is_empty() { return :check_notice }
+  if @has_ended { return :ended }
   deadline = @deadline else return :ending
   if @is_kept(deadline) { return :keeping }
 

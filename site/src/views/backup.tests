@@ -1,13 +1,7 @@
-import test_tabs { BrowserTab, open_tab }
-import ./steps { begin_agreement, figures, headline }
+import test_tabs { open_tab }
+import ./steps { begin_agreement, choose_backup, figures, headline }
 
 with test_tabs
-
-fn choose_backup(tab: BrowserTab, text: Str) {
-  tab.click("Holidays and settings")
-  tab.add_file("backup.json", "application/json", text.bytes)
-  tab.type(test_tabs.css("input[type=file]"), "backup.json")
-}
 
 fn backup_with_plants() -> Text {
   tab = open_tab("/")

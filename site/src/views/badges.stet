@@ -8,7 +8,7 @@ import ../words
 pub view StatusBadge(status: Status) {
   <span
     class="badge"
-    class.danger={status == :due_soon}
+    class.danger={status is :due_soon | :check_notice}
     class.warning={status == :missed}
     class.success={status == :keeping}
     class.hue-1={status == :ending}

@@ -4,6 +4,9 @@ article.panel { position: relative; grid-template-columns: auto minmax(0, 1fr); 
 article.panel:hover { border-color: var(--primary-text) }
 article > div { display: grid; gap: 0.2rem; overflow-wrap: anywhere }
 
+/* It takes the place of a calendar leaf. */
+.sign { display: grid; place-items: center; width: 4.25rem; font-size: 2.25rem }
+
 a { color: inherit; text-decoration: none }
 
 /* The link covers its whole card. */

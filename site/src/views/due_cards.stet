@@ -1,4 +1,5 @@
-// The renewals that need a decision, soonest first.
+// The notices to check, and then the renewals that need a decision, soonest first.
+import icons { Icon }
 import ../rules/deadlines { Deadline }
 import ../rules/standings { Standing, warning_days }
 import ../store
@@ -7,15 +8,29 @@ import ./badges { Leaf }
 import ./lapse_note { LapseNote }
 
 pub view DueCards() {
-  if store.due_soon.is_empty() {
+  live to_check = store.standings.filter(it => it.status == :check_notice)
+
+  if @to_check.is_empty() and store.due_soon.is_empty() {
     <p class="alert success">"Nothing needs a decision in the next {warning_days} days."</p>
   } else {
     <div class="due">
+      for standing in @to_check { <CheckCard standing={standing}/> }
       for standing in store.due_soon {
         if standing.deadline is some(deadline) { <Card standing={standing} deadline={deadline}/> }
       }
     </div>
   }
+}
+
+view CheckCard(standing: Standing) {
+  <article class="panel">
+    <span class="sign danger"><Icon name={icons.mail_warning}/></span>
+    <div>
+      <h2><a href="?contract={standing.id}">{standing.contract().name}</a></h2>
+      <strong class="danger">{words.status(standing.status)}</strong>
+      for at, doubt in standing.doubts key at { <p class="muted">{words.doubt(doubt)}</p> }
+    </div>
+  </article>
 }
 
 view Card(standing: Standing, deadline: Deadline) {

@@ -31,6 +31,7 @@ pub view NoticeWarnings(standing: Standing) {
       "so it still renews on {words.date(period.renewal)}."
     </p>
   }
+  for at, doubt in standing.doubts key at { <p class="alert warning">{words.doubt(doubt)}</p> }
   if renews_after(papers, met.period)
       and risky_days(papers, calendar, met, notice.sent) is some(risky)
       and risky.first == notice.sent {

@@ -58,3 +58,9 @@ pub fn amend(tab: BrowserTab, effective: Str, topic: Str, field: Str, text: Str)
   tab.type(field, text)
   tab.click("Save")
 }
+
+pub fn choose_backup(tab: BrowserTab, text: Str) {
+  tab.click("Holidays and settings")
+  tab.add_file("backup.json", "application/json", text.bytes)
+  tab.type(css("input[type=file]"), "backup.json")
+}
