@@ -1,7 +1,7 @@
 import test_tabs { BrowserTab, css, open_tab }
-import ../rules/clauses { Clauses }
+import ../rules/clauses { Clauses, Delivery }
 import ../rules/contracts { Order }
-import ../rules/fixtures { contract, monthly, usual }
+import ../rules/fixtures { contract, document, monthly, usual }
 import ./steps { amend, badge, column, figures, fill, headline, open_agreement }
 
 with test_tabs
@@ -91,4 +91,22 @@ test "a notice that was already late when it was saved isn't flagged" {
   tab.type("Notice sent on", "2026-12-02")
   tab.click("Record it")
   expect summary(tab) == "Ending; Ends by notice on Dec 31, 2027; $1,000.00"
+}
+
+// Notice is due on March 5, and what's mailed today arrives on the 15th.
+fn mailed_on_a_risky_day() -> BrowserTab {
+  by_mail = Clauses { ..usual, delivery: Delivery { method: :mail, business_days: 10 } }
+  by_email = document("Email", "2027-03-04", Clauses { delivery: usual.delivery })
+  tab = open_agreement(contract("Lease", "2026-04-05", by_mail, amendments: [by_email]))
+  tab.click("Record cancellation")
+  tab.click("Record it")
+  tab
+}
+
+test "a notice sent on a risky day counts as in time, but is flagged and keeps its reminder" {
+  tab = mailed_on_a_risky_day()
+  expect summary(tab) == "Check notice; Ends by notice on Apr 4, 2027; $100.00"
+  tab.click("Contracts")
+  tab.click("Download reminders")
+  expect steps.reminded_days(tab) == ["20270305"]
 }
