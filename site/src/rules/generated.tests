@@ -294,9 +294,18 @@ test "a choice lasts just until the documents make its term longer or dearer" (s
   }
 }
 
-test "a canceled contract looks settled unless its last day is later than when it was saved" (
-  seed: u32,
-) {
+fn expect_notice_as_modeled(standing: Standing, slow: Model, today: Date, has_moved: Bool) {
+  notice = standing.contract().cancellation else panic("it has been canceled")
+  (term, is_confirmed) = (slow.last_term(notice.sent), notice.confirmed_last_day is not none)
+  is_risky =
+    not is_confirmed and slow.terms().last() != term and not slow.is_safe(notice.sent, term)
+  expect (standing.status is :ending | :ended) == (is_confirmed or not (is_risky or has_moved))
+
+  resend_by: List<Date> = if is_risky { [slow.send_by(term)] } else { [] }
+  expect reminders_for(standing).map(it => it.day) == resend_by.filter(day => day >= today)
+}
+
+test "a notice looks settled unless it was risky, or its last day has moved later" (seed: u32) {
   set_time_limit(120s)
   var dice = Dice { numbers: random.new(seed) }
   var saved = dice.register()
@@ -306,14 +315,32 @@ test "a canceled contract looks settled unless its last day is later than when i
     saved.apply(change)
     today = shifted(date("2027-01-01"), dice.below(1500))
     for at, papers in saved.all_papers() {
-      notice = papers.contract().cancellation else continue
+      if papers.contract().cancellation is none { continue }
       slow = model_of(saved, at)
       last_day = slow.last_day() else panic("a canceled contract ends")
       if change is :update(id, :cancel(_)) and id == at + 1 { accepted[at] = last_day }
 
       has_moved = accepted[at] is some(day) and day < last_day
-      looks_settled = standing_in(saved, papers, today).status is :ending | :ended
-      expect looks_settled == (notice.confirmed_last_day is not none or not has_moved)
+      expect_notice_as_modeled(standing_in(saved, papers, today), slow, today, has_moved)
     }
+  }
+}
+
+test "a notice that's sent as the terms ease is flagged and reminded of if it's risky" (seed: u32) {
+  var dice = Dice { numbers: random.new(seed) }
+  var saved = dice.register()
+  at = dice.below(2)
+  term = model_of(saved, at).term_on(shifted(date("2028-06-01"), dice.below(300)))
+
+  // It takes an amendment that's close to the send-by date, which would otherwise be rare.
+  effective = shifted(term.renewal, -dice.below(30))
+  clauses = Clauses { notice: Notice { length: dice.below(5), unit: :days } }
+  saved.apply(:update(at + 1, :amend(Document { id: 99, title: "Easier", effective, clauses })))
+  sent = shifted(effective, 5 - dice.below(30))
+  saved.apply(:update(at + 1, :cancel(Cancellation { sent })))
+
+  slow = model_of(saved, at)
+  for today in [sent, slow.send_by(term), shifted(slow.send_by(term), 1), term.renewal] {
+    expect_notice_as_modeled(standing_in(saved, saved.all_papers()[at], today), slow, today, false)
   }
 }
