@@ -3,6 +3,8 @@ import locale
 import time { Date }
 import ./rules/clauses { Clauses, Delivery, Dependence, Fee, Method, Notice, Renewal, Topic }
 import ./rules/contracts { Lapse }
+import ./rules/dates { add_days }
+import ./rules/deadlines { Deadline, Span }
 import ./rules/doubts { Doubt }
 import ./rules/endings { Ending }
 import ./rules/register { Currency }
@@ -113,10 +115,17 @@ pub fn lapse(why: Lapse, currency: Currency) -> Text {
     + "{changes.join(", and ")}."
 }
 
+pub fn risk(deadline: Deadline, risky: Span) -> Text {
+  "Notice sent {days(risky.first, risky.last)} may be too late, "
+    + "since stricter terms are in force until then. "
+    + "It's in time if it's sent {days(add_days(risky.last, 1), deadline.send_by())}."
+}
+
 pub fn doubt(why: Doubt) -> Text {
   match why {
     :moved(from, to) => "Its last day has moved from {date(from)} to {date(to)} since you saved the cancellation. "
-      + "Update that with a day that the supplier confirmed, or save it again to accept the new one."
+      + "Saving that again accepts the new day."
+    :risky(deadline, risky) => risk(deadline, risky)
   }
 }
 

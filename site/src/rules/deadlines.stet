@@ -104,7 +104,7 @@ spec fn send_by_under(papers: Papers, calendar: Calendar, period: Period, terms_
 }
 
 // Whether a notice is in time by every wording that's in force while it runs.
-spec fn is_safe(papers: Papers, calendar: Calendar, period: Period, sent: Date) -> Bool {
+pub spec fn is_safe(papers: Papers, calendar: Calendar, period: Period, sent: Date) -> Bool {
   every day: Date {
     if sent <= day <= period.last_day { sent <= send_by_under(papers, calendar, period, day) }
   }

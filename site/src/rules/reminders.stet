@@ -1,7 +1,7 @@
 // Send-by dates as an iCalendar file (RFC 5545), since a page that's closed can't remind anyone.
 import time { Date }
-import ./dates { add_months }
-import ./deadlines { Deadline, deadline_for }
+import ./dates { add_days, add_months }
+import ./deadlines { Deadline, Span, deadline_for }
 import ./standings { Standing }
 
 const months_ahead = 24
@@ -9,8 +9,19 @@ const days_of_warning = [14, 2]
 
 pub data Reminder { uid: Text, day: Date, summary: Text, description: Text }
 
-// There's one for the next send-by date, however far off, and for two years of those after it.
 pub fn reminders_for(standing: Standing) -> List<Reminder> {
+  var found = renewal_reminders(standing)
+  for doubt in standing.doubts {
+    if doubt is :risky(deadline, days) and standing.today <= deadline.send_by() {
+      found.push(resend_reminder(standing, deadline, days))
+    }
+  }
+
+  found
+}
+
+// There's one for the next send-by date, however far off, and for two years of those after it.
+fn renewal_reminders(standing: Standing) -> List<Reminder> {
   claim every it in result { standing.calendar.is_business_day(it.day) }
   claim every it in result {
     any deadline: Deadline { is_wanted(standing, deadline, it.day) }
@@ -40,6 +51,17 @@ fn reminder(standing: Standing, deadline: Deadline) -> Reminder {
     day: deadline.send_by(),
     summary: "Last day to cancel {standing.contract().name}",
     description: "Send notice to {standing.papers.supplier} by this day, or it renews on {deadline.period.renewal}.",
+  }
+}
+
+// It has the uid of the renewal's own reminder, whose place it takes.
+fn resend_reminder(standing: Standing, deadline: Deadline, risky: Span) -> Reminder {
+  Reminder {
+    ..reminder(standing, deadline),
+    summary: "Last day to send the notice again for {standing.contract().name}",
+    description: "The notice sent on {risky.first} may be too late. "
+      + "Send the notice again to {standing.papers.supplier}, from {add_days(risky.last, 1)} to this day, "
+      + "or it may renew on {deadline.period.renewal}.",
   }
 }
 

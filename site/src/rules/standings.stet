@@ -6,7 +6,7 @@ import ./clauses { Money }
 import ./contracts { Cancellation, Contract, Lapse }
 import ./dates { add_days }
 import ./deadlines { Deadline, deadline_for, last_period, last_period_from }
-import ./doubts { Doubt, doubts_about }
+import ./doubts { Doubt, doubts_about, is_risky }
 import ./endings { Ending, ending_of, soonest_exit }
 import ./papers { Papers }
 import ./periods { Period, period_after, period_on, renews_after }
@@ -19,15 +19,15 @@ pub type Status = check_notice | due_soon | missed | open | keeping | rolling | 
 
 // `deadline` is the next one that can still be met, and `missed` is this period's, if that has gone
 // by. `committed_through` is the last day if notice is sent today, or has been already. It keeps
-// the calendar that it was counted by, so that no caller can go on counting by another.
+// the calendar and the day that it was counted by, so that no caller can go on counting by others.
 pub data Standing {
   key id: Int,
   papers: Papers,
   orders: List<Papers>,
   calendar: Calendar,
+  today: Date,
   period: Period,
   ending: Ending?,
-  has_ended: Bool,
   doubts: List<Doubt>,
   deadline: Deadline?,
   missed: Deadline?,
@@ -40,6 +40,8 @@ pub fn Standing.contract(self) -> read Contract { @papers.contract() }
 
 pub fn Standing.committed(self) -> Money { total(@bills) }
 
+pub fn Standing.has_ended(self) -> Bool { @ending is some(ending) and ending.last_day < @today }
+
 pub fn standing_in(register: Register, papers: Papers, today: Date) -> Standing {
   standing_of(papers, register.calendar, today, orders: register.orders_under(papers.contract().id))
 }
@@ -51,7 +53,7 @@ pub fn standing_of(
   orders: List<Papers> = [],
 ) -> Standing {
   claim identical(result.papers, papers) and identical(result.calendar, calendar)
-  claim identical(result.orders, orders)
+  claim identical(result.orders, orders) and result.today == today
   claim result.period == period_on(papers, today)
   claim result.ending == ending_of(papers, calendar)
   claim result.bills == bills_between(papers, today, result.committed_through)
@@ -91,15 +93,17 @@ pub fn standing_of(
       and next.count.send_by.day_number() - today.day_number() <= 30
       and papers.contract().kept_renewal != next.period.renewal
       and not is_month_to_month(papers, orders, calendar, next))
-  claim result.has_ended == (result.ending is some(ending) and ending.last_day < today)
-  claim (result.status == :ended) == (result.has_ended and result.status != :check_notice)
+  claim result.has_ended() == (result.ending is some(ending) and ending.last_day < today)
+  claim (result.status == :ended) == (result.has_ended() and result.status != :check_notice)
 
-  // An unconfirmed notice is flagged while its last day is later than the one that was accepted.
+  // An unconfirmed notice is flagged if it was sent on a risky day, or its last day has moved
+  // later.
   claim (result.status == :check_notice)
     == (papers.contract().cancellation is some(notice)
       and notice.confirmed_last_day is none
-      and papers.contract().accepted_last_day is some(accepted)
-      and accepted < result.committed_through)
+      and (is_risky(papers, calendar, notice.sent)
+        or (papers.contract().accepted_last_day is some(accepted)
+          and accepted < result.committed_through)))
 
   period = period_on(papers, today)
   last = last_period(papers, calendar, today)
@@ -119,9 +123,9 @@ pub fn standing_of(
     papers,
     orders,
     calendar,
+    today,
     period,
     ending,
-    has_ended: ending is some(end) and end.last_day < today,
     doubts: doubts_about(papers, calendar),
     deadline,
     missed: if has_missed { deadline_for(papers, calendar, period) } else { none },
@@ -129,17 +133,17 @@ pub fn standing_of(
     bills: bills_between(papers, today, committed_through),
   }
 
-  Standing { ..standing, status: standing.status_on(today) }
+  Standing { ..standing, status: standing.find_status() }
 }
 
-fn Standing.status_on(self, today: Date) -> Status {
+fn Standing.find_status(self) -> Status {
   if not @doubts.is_empty() { return :check_notice }
-  if @has_ended { return :ended }
+  if @has_ended() { return :ended }
   deadline = @deadline else return :ending
   if @is_kept(deadline) { return :keeping }
 
   is_rolling = @is_rolling(deadline)
-  if not is_rolling and time.days_between(today, deadline.send_by()) <= warning_days {
+  if not is_rolling and time.days_between(@today, deadline.send_by()) <= warning_days {
     return :due_soon
   }
 

@@ -24,7 +24,7 @@ pub view ContractScreen(id: Int) {
           <CountPanel papers={standing.papers} deadline={deadline}/>
         }
         <TermsPanel papers={standing.papers} ending={standing.ending}/>
-        if not standing.has_ended { <BillsPanel standing={standing}/> }
+        if not standing.has_ended() { <BillsPanel standing={standing}/> }
       </div>
       <div class="stack">
         if standing.papers.order is none { <OrdersPanel papers={standing.papers}/> }

@@ -1,4 +1,4 @@
-import test_tabs { BrowserTab, css, open_tab }
+import test_tabs { BrowserTab, css, open_tab, wait }
 import ../rules/clauses { Clauses, Delivery }
 import ../rules/contracts { Order }
 import ../rules/fixtures { contract, document, monthly, usual }
@@ -12,7 +12,7 @@ fn summary(tab: BrowserTab) -> Text {
 
 fn moved(from: Str, to: Str) -> Text {
   "Its last day has moved from {from} to {to} since you saved the cancellation. "
-    + "Update that with a day that the supplier confirmed, or save it again to accept the new one."
+    + "Saving that again accepts the new day."
 }
 
 fn moved_by_a_year(orders: List<Order> = []) -> BrowserTab {
@@ -43,8 +43,12 @@ test "a moved last day is flagged with both days, also after a reload and in a b
 test "the first screen gives the reason, and flags only the contract whose notice it is" {
   tab = moved_by_a_year(orders: [contract("Ink", "2026-04-01", Clauses { fee: monthly(5) }, id: 2)])
   tab.click("Contracts")
-  expect tab.texts(css(".due h2, .due strong, .due p"))
-    == ["Lease", "Check notice", moved("Mar 31, 2027", "Mar 31, 2028")]
+  expect tab.texts(css(".due h2, .due strong, .due p")) == [
+    "Lease",
+    "Check notice",
+    moved("Mar 31, 2027", "Mar 31, 2028"),
+    "A last day that Acme confirms would settle it.",
+  ]
   expect not tab.is_visible("Nothing needs a decision in the next 30 days.")
   expect figures(tab) == ["$1,365.00", "$0.00", "2"]
   tab.click("List")
@@ -107,6 +111,47 @@ test "a notice sent on a risky day counts as in time, but is flagged and keeps i
   tab = mailed_on_a_risky_day()
   expect summary(tab) == "Check notice; Ends by notice on Apr 4, 2027; $100.00"
   tab.click("Contracts")
+  expect tab.texts(css(".due p"))[0]
+    == "Notice sent from Mar 1, 2027 to Mar 3, 2027 may be too late, since stricter terms "
+      + "are in force until then. It's in time if it's sent from Mar 4, 2027 to Mar 5, 2027."
   tab.click("Download reminders")
   expect steps.reminded_days(tab) == ["20270305"]
+  expect steps.downloaded(tab)
+    .replace("\r\n ", "")
+    .contains(
+      `Send the notice again to Acme\, from 2027-03-04 to this day\, or it may renew on 2027-04-05.`
+    )
+}
+
+test "a risky notice is cleared by a safe sent date or a confirmation, and not by saving it" {
+  (sent, confirmed, label) = each(
+    ("2027-03-01", "", "Check notice"),
+    ("2027-03-03", "", "Check notice"),
+    ("2027-03-04", "", "Ending"),
+    ("2027-03-01", "2027-04-04", "Ending"),
+  )
+  tab = mailed_on_a_risky_day()
+  wait(24h * 3)
+  tab.click("Update cancellation")
+  fill(tab, [("Notice sent on", sent), ("Last day, if the supplier confirmed one", confirmed)])
+  tab.click("Record it")
+  expect badge(tab) == label
+  tab.click("Contracts")
+  tab.click("Download reminders")
+  expect tab.is_visible("There are no send-by dates to be reminded of.") == (label == "Ending")
+}
+
+test "a risky notice stays flagged after its last day, with no reminder and no change to a total" {
+  mailed_on_a_risky_day().close()
+  wait(24h * 40)
+  tab = open_tab("/")
+  expect tab.is_visible("Saturday, April 10, 2027")
+  expect tab.texts(css(".due strong")) == ["Check notice"]
+  expect figures(tab) == ["$0.00", "$0.00", "0"]
+  tab.click("Download reminders")
+  expect tab.is_visible("There are no send-by dates to be reminded of.")
+  tab.click("List")
+  expect column(tab, 3) == ["Check notice"] and column(tab, 6) == ["Apr 4, 2027"]
+  tab.visit("/?contract=1")
+  expect summary(tab) == "Check notice; Ended by notice on Apr 4, 2027"
 }

@@ -112,7 +112,7 @@ view Decisions(standing: Standing) {
       <button on.click={update(:cancel(none), "Cancellation removed.")}>
         "Remove cancellation"
       </button>
-    } else if not standing.has_ended {
+    } else if not standing.has_ended() {
       <button class.primary={standing.deadline is not none} on.click={@is_canceling = true}>
         "Record cancellation"
       </button>
