@@ -1,7 +1,7 @@
 import test_tabs { BrowserTab, css }
 import ../rules/clauses { Clauses }
-import ../rules/contracts { Contract }
-import ../rules/fixtures { contract, monthly, usual }
+import ../rules/contracts { Cancellation, Contract }
+import ../rules/fixtures { canceled, contract, date, monthly, usual }
 import ./steps { column, fill, headline, open_agreement }
 
 with test_tabs
@@ -48,4 +48,42 @@ test "an order that a notice leaves behind is said to start after its agreement 
   tab.type("What it's for", "Ink")
   tab.click("Save")
   expect tab.texts(css("h1")) == ["Ink"]
+}
+
+type Way = expiry | notice | both_canceled | own_confirmation | corrected_start
+
+test "however it comes about, no screen ends an order before it starts" {
+  (start, last_day, shown) =
+    each(("2026-04-01", "2027-03-31", "Mar 31, 2027"), ("2026-01-01", "2026-12-31", "Dec 31, 2026"))
+  var master = contract("Lease", start, usual), order = june_order()
+  (way, sent) = (each(Way.all), "2026-10-01")
+  match way {
+    :expiry => master.original.clauses.renewal = :expires
+    :notice => master = canceled(master, sent)
+    :both_canceled => (master, order) = (canceled(master, sent), canceled(order, sent))
+    :own_confirmation => order.cancellation = Cancellation {
+      sent: date(sent),
+      confirmed_last_day: date(last_day),
+    }
+    :corrected_start => order = Contract {
+      ..canceled(order, sent),
+      accepted_last_day: date(last_day),
+    }
+  }
+
+  tab = open_agreement(master, orders: [order])
+  var said = tab.texts(css(".orders li"))
+  if way is :own_confirmation | :corrected_start { tab.click("Record cancellation") }
+  said += tab.texts(css(".fallout tbody tr", text: "Toner"))
+  tab.visit("/")
+  said += tab.texts(css(".timeline .order"))
+  expect tab.count(css(".timeline .order .last")) == 0
+  tab.click("List")
+  said += tab.texts(css("tbody tr", text: "Toner"))
+  tab.click("Toner")
+  expect tab.texts(css(".leaf small")).all(year => year == "2028")
+  said.push(tab.screen().replace("its agreement's last day is {shown}", ""))
+
+  expect said.filter(text => text.contains(shown) or text.contains("Ended")) == []
+  expect said.size == 5 and not tab.is_visible("That's the contract's last day.")
 }
