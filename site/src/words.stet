@@ -6,7 +6,6 @@ import ./rules/contracts { Lapse }
 import ./rules/dates { add_days }
 import ./rules/deadlines { Deadline, Span }
 import ./rules/doubts { Doubt }
-import ./rules/endings { Ending }
 import ./rules/register { Currency }
 import ./rules/standings { Standing, Status }
 
@@ -28,13 +27,14 @@ pub fn countdown(today: Date, day: Date) -> Text {
 
 pub table status(status: Status) -> Str {
   :check_notice => "Check notice"
-  :due_soon => "Decide now"
-  :missed   => "Window missed"
-  :open     => "Not yet due"
-  :keeping  => "Keeping"
-  :rolling  => "Month to month"
-  :ending   => "Ending"
-  :ended    => "Ended"
+  :check_dates  => "Check dates"
+  :due_soon     => "Decide now"
+  :missed       => "Window missed"
+  :open         => "Not yet due"
+  :keeping      => "Keeping"
+  :rolling      => "Month to month"
+  :ending       => "Ending"
+  :ended        => "Ended"
 }
 
 pub table topic(topic: Topic) -> Str {
@@ -121,16 +121,30 @@ pub fn risk(deadline: Deadline, risky: Span) -> Text {
     + "It's in time if it's sent {days(add_days(risky.last, 1), deadline.send_by())}."
 }
 
-pub fn doubt(why: Doubt) -> Text {
+pub fn doubt(standing: Standing, why: Doubt) -> Text {
   match why {
-    :moved(from, to) => "Its last day has moved from {date(from)} to {date(to)} since you saved the cancellation. "
-      + "Saving that again accepts the new day."
+    :moved(from, to) => {
+      origin = if standing.papers.is_before_order(from) { "" } else { " from {date(from)}" }
+      destination = if standing.never_runs() { "later" } else { "to {date(to)}" }
+      "Its last day has moved{origin} {destination} since you saved the cancellation. "
+        + "Saving that again accepts the new day."
+    }
     :risky(deadline, risky) => risk(deadline, risky)
   }
 }
 
-pub fn ending(end: Ending, today: Date) -> Text {
-  verb = if end.last_day < today { "Ended" } else { "Ends" }
+// What's wrong with an order's start, if anything.
+pub fn late_start(standing: Standing) -> Text? {
+  if standing.stranded_on is not none { return "Starts after its agreement ends" }
+  if standing.never_runs() { "Starts after the day that was confirmed" } else { none }
+}
+
+// Returns none if the contract will go on renewing.
+pub fn ending(standing: Standing) -> Text? {
+  if standing.never_runs() { return late_start(standing) }
+
+  end = try standing.ending
+  verb = if standing.has_ended() { "Ended" } else { "Ends" }
   how = match end.cause {
     :expiry => "by itself"
     :cancellation => "by notice"
@@ -138,12 +152,13 @@ pub fn ending(end: Ending, today: Date) -> Text {
     :after_agreement => "after its own term"
   }
 
-  "{verb} {how} on {date(end.last_day)}"
+  sentence = "{verb} {how} on {date(end.last_day)}"
+  if late_start(standing) is some(remark) { "{remark}. {sentence}" } else { sentence }
 }
 
 // What comes next for a contract, in a few words.
-pub fn outlook(standing: Standing, today: Date) -> Text {
-  if standing.ending is some(end) and standing.status != :due_soon { return ending(end, today) }
+pub fn outlook(standing: Standing) -> Text {
+  if ending(standing) is some(text) and standing.status != :due_soon { return text }
   deadline = standing.deadline else panic("a contract has a deadline unless it's ending")
   "Send notice by {date(deadline.send_by())}"
 }

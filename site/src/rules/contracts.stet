@@ -35,8 +35,8 @@ pub data Contract is Json {
   amendments: List<Document> = [],
   cancellation: Cancellation? = none,
   accepted_last_day: Date? = none,  // This was the last day when the cancellation was last saved.
-  kept_renewal: Date? = none,  // Someone has decided to let the renewal on this day go ahead.
-  kept_term: ChosenTerm? = none,  // This is what they agreed to by that.
+  kept_renewal: Date? = none,       // Someone has decided to let the renewal on this day go ahead.
+  kept_term: ChosenTerm? = none,    // This is what they agreed to by that.
   lapse: Lapse? = none,
 }
 

@@ -31,7 +31,8 @@ pub fn doubts_about(papers: Papers, calendar: Calendar) -> List<Doubt> {
   period = last_period(papers, calendar, notice.sent)
   if renews_after(papers, period) {
     deadline = deadline_for(papers, calendar, period)
-    if risky_days(papers, calendar, deadline, notice.sent) is some(days) and days.first == notice.sent {
+    if risky_days(papers, calendar, deadline, notice.sent) is some(days)
+        and days.first == notice.sent {
       found.push(:risky(deadline, days))
     }
   }

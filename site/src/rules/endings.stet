@@ -1,7 +1,7 @@
 // When a contract ends, and which orders end along with an agreement.
 import time { Date }
 import ./calendar { Calendar }
-import ./contracts { Cancellation }
+import ./contracts { Cancellation, Order }
 import ./deadlines { last_period }
 import ./papers { Papers }
 import ./periods { period_on, renews_after }
@@ -54,6 +54,29 @@ fn cutoff(papers: Papers, last_day: Date) -> Ending? {
     }
     :carries_on => none
   }
+}
+
+// An order is stranded if it starts after its agreement's last day, and doesn't carry on. Returns
+// that day if it is.
+pub fn stranded_on(papers: Papers, calendar: Calendar) -> Date? {
+  claim every day: Date {
+    (result == day)
+      == (papers.order is some(order)
+        and ending_of(papers.of_agreement(), calendar)?.last_day == day
+        and day < order.original.effective
+        and papers.dependence(day) != :carries_on)
+  }
+
+  start = (try papers.order).start()
+  last_day = (try own_ending(papers.of_agreement(), calendar)).last_day
+  if last_day < start and cutoff(papers, last_day) is not none { last_day } else { none }
+}
+
+// Returns the agreement's last day if that rules out an order, which is new or corrects the one in
+// `saved`. One that's stranded already can still be corrected, so long as its start isn't moved.
+pub fn barring_day(saved: Papers, order: Order, calendar: Calendar) -> Date? {
+  if saved.order?.start() == order.start() { return none }
+  stranded_on(Papers { ..saved, order }, calendar)
 }
 
 // Returns the soonest that an order could end, as of today, if its agreement ended on `last_day`.

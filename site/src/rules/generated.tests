@@ -137,6 +137,8 @@ fn expect_as_modeled(standing: Standing, calendar: Calendar, today: Date) {
   through = slow.committed_through(today)
   expect (standing.period.first_day, standing.period.renewal) == (term.first_day, term.renewal)
   expect standing.ending?.last_day == slow.last_day()
+  expect standing.last_day() == slow.shown_last_day()
+  expect standing.stranded_on == slow.stranded_on()
   expect standing.committed_through == through
   expect standing.committed().units == slow.cents_billed(today, through)
 
@@ -296,10 +298,20 @@ test "a choice lasts just until the documents make its term longer or dearer" (s
 
 fn expect_notice_as_modeled(standing: Standing, slow: Model, today: Date, has_moved: Bool) {
   notice = standing.contract().cancellation else panic("it has been canceled")
+  last_day = slow.committed_through(today)
   (term, is_confirmed) = (slow.last_term(notice.sent), notice.confirmed_last_day is not none)
   is_risky =
     not is_confirmed and slow.terms().last() != term and not slow.is_safe(notice.sent, term)
-  expect (standing.status is :ending | :ended) == (is_confirmed or not (is_risky or has_moved))
+  expect standing.status
+    == if is_risky or (has_moved and not is_confirmed) {
+      :check_notice
+    } else if slow.shown_last_day() is none {
+      :check_dates
+    } else if last_day < today {
+      :ended
+    } else {
+      :ending
+    }
 
   resend_by: List<Date> = if is_risky { [slow.send_by(term)] } else { [] }
   expect reminders_for(standing).map(it => it.day) == resend_by.filter(day => day >= today)

@@ -163,6 +163,19 @@ pub fn Model.last_day(self) -> Date? {
   min(alone else limit, limit)
 }
 
+pub fn Model.shown_last_day(self) -> Date? {
+  day = try @last_day()
+  if @order is none or day >= @start().date { day } else { none }
+}
+
+// Returns the agreement's last day, if this is an order that starts later and doesn't carry on.
+pub fn Model.stranded_on(self) -> Date? {
+  day = try Model { ..self, order: none }.own_last_day()
+  is_stranded =
+    @order is not none and @start().date > day and @wording(day).dependence != :carries_on
+  if is_stranded { day } else { none }
+}
+
 pub fn Model.committed_through(self, today: Date) -> Date {
   if_sent = @last_term(today).last_day()
   last_day = @last_day() else return if_sent

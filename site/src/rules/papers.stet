@@ -23,6 +23,10 @@ pub fn Papers.of_agreement(self) -> Papers {
   Papers { supplier: @supplier, master: @master }
 }
 
+pub fn Papers.is_before_order(self, day: Date) -> Bool {
+  @order is some(order) and day < order.start()
+}
+
 // Returns the papers as they'd be without one of the contract's own amendments.
 pub fn Papers.without(self, amendment: Document) -> Papers {
   amendments = @contract().amendments.filter(it => it.id != amendment.id)

@@ -7,7 +7,7 @@ import ./contracts { Cancellation, Contract, Lapse }
 import ./dates { add_days }
 import ./deadlines { Deadline, deadline_for, last_period, last_period_from }
 import ./doubts { Doubt, doubts_about, is_risky }
-import ./endings { Ending, ending_of, soonest_exit }
+import ./endings { Ending, ending_of, soonest_exit, stranded_on }
 import ./papers { Papers }
 import ./periods { Period, period_after, period_on, renews_after }
 import ./register { Register }
@@ -15,7 +15,17 @@ import ./register { Register }
 pub const warning_days = 30
 
 // A contract that's `rolling` loses only a month by missing its deadline, so that isn't urgent.
-pub type Status = check_notice | due_soon | missed | open | keeping | rolling | ending | ended
+// `check_dates` is for an order that's cut off before it starts.
+pub type Status =
+  | check_notice
+  | check_dates
+  | due_soon
+  | missed
+  | open
+  | keeping
+  | rolling
+  | ending
+  | ended
 
 // `deadline` is the next one that can still be met, and `missed` is this period's, if that has gone
 // by. `committed_through` is the last day if notice is sent today, or has been already. It keeps
@@ -28,6 +38,7 @@ pub data Standing {
   today: Date,
   period: Period,
   ending: Ending?,
+  stranded_on: Date?,
   doubts: List<Doubt>,
   deadline: Deadline?,
   missed: Deadline?,
@@ -41,6 +52,20 @@ pub fn Standing.contract(self) -> read Contract { @papers.contract() }
 pub fn Standing.committed(self) -> Money { total(@bills) }
 
 pub fn Standing.has_ended(self) -> Bool { @ending is some(ending) and ending.last_day < @today }
+
+// Such an order's ending still settles its amounts, but isn't a day to show.
+pub fn Standing.never_runs(self) -> Bool {
+  @ending is some(ending) and @papers.is_before_order(ending.last_day)
+}
+
+pub fn Standing.last_day(self) -> Date? {
+  claim if result is some(day) and @papers.order is some(order) { order.original.effective <= day }
+  claim if @ending is some(ending) and @contract().original.effective <= ending.last_day {
+    result == ending.last_day
+  }
+
+  if @never_runs() { none } else { @ending?.last_day }
+}
 
 pub fn standing_in(register: Register, papers: Papers, today: Date) -> Standing {
   standing_of(papers, register.calendar, today, orders: register.orders_under(papers.contract().id))
@@ -94,7 +119,15 @@ pub fn standing_of(
       and papers.contract().kept_renewal != next.period.renewal
       and not is_month_to_month(papers, orders, calendar, next))
   claim result.has_ended() == (result.ending is some(ending) and ending.last_day < today)
-  claim (result.status == :ended) == (result.has_ended() and result.status != :check_notice)
+  claim (result.status == :ended)
+    == (result.has_ended() and result.status != :check_notice and not result.never_runs())
+
+  // No order is called ending or ended on the strength of a day that's before its start.
+  claim if result.status is :ending | :ended
+      and papers.order is some(order)
+      and result.ending is some(ending) {
+    order.original.effective <= ending.last_day
+  }
 
   // An unconfirmed notice is flagged if it was sent on a risky day, or its last day has moved
   // later.
@@ -126,6 +159,7 @@ pub fn standing_of(
     today,
     period,
     ending,
+    stranded_on: stranded_on(papers, calendar),
     doubts: doubts_about(papers, calendar),
     deadline,
     missed: if has_missed { deadline_for(papers, calendar, period) } else { none },
@@ -138,6 +172,7 @@ pub fn standing_of(
 
 fn Standing.find_status(self) -> Status {
   if not @doubts.is_empty() { return :check_notice }
+  if @never_runs() { return :check_dates }
   if @has_ended() { return :ended }
   deadline = @deadline else return :ending
   if @is_kept(deadline) { return :keeping }

@@ -14,15 +14,19 @@ pub view BillsPanel(standing: Standing) {
       <h2>"Still committed"</h2>
       <strong class="amount">{store.money(standing.committed())}</strong>
     </header>
-    <p class="muted">
-      if standing.bills.is_empty() { "No bills fall due" } else { "These bills fall due" }
-      " from today to {words.date(standing.committed_through)}, "
-      if standing.deadline is none {
-        "its last day."
-      } else {
-        "its last day if you send notice today."
-      }
-    </p>
+    if standing.never_runs() {
+      <p class="muted">"No bills fall due."</p>
+    } else {
+      <p class="muted">
+        if standing.bills.is_empty() { "No bills fall due" } else { "These bills fall due" }
+        " from today to {words.date(standing.committed_through)}, "
+        if standing.deadline is none {
+          "its last day."
+        } else {
+          "its last day if you send notice today."
+        }
+      </p>
+    }
     if not standing.bills.is_empty() {
       <data_table.Table table={@table} label="Bills">
         view cell(bill, field) {

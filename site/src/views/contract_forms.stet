@@ -1,9 +1,11 @@
 // The forms that add a contract, or correct one that was entered wrongly.
 import router
 import ../rules/clauses { Clauses, Topic }
-import ../rules/drafts { ClausesDraft, ContractDraft, entered_text }
+import ../rules/drafts { ClausesDraft, ContractDraft, entered_text, refuse }
+import ../rules/endings { barring_day }
 import ../rules/papers { Papers }
 import ../store
+import ../words
 import ./clause_fields { Clause, MonthEndChoice, OptionalClause }
 import ./form_dialog { FormDialog }
 
@@ -66,6 +68,12 @@ pub view OrderForm(papers: Papers, on.close) {
 
   fn save() {
     order = @draft.read(papers.order?.id else store.new_id(), "order", papers.order)
+    if barring_day(papers, order, store.register.calendar) is some(day) {
+      refuse(
+        "It can't start after its agreement's last day, {words.date(day)}, unless it carries on."
+      )
+    }
+
     if papers.order is none {
       store.apply(:add_order(papers.master.id, order), "Order added.")
     } else {

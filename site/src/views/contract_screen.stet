@@ -23,7 +23,7 @@ pub view ContractScreen(id: Int) {
         if standing.deadline is some(deadline) {
           <CountPanel papers={standing.papers} deadline={deadline}/>
         }
-        <TermsPanel papers={standing.papers} ending={standing.ending}/>
+        <TermsPanel standing={standing}/>
         if not standing.has_ended() { <BillsPanel standing={standing}/> }
       </div>
       <div class="stack">

@@ -28,7 +28,9 @@ view CheckCard(standing: Standing) {
     <div>
       <h2><a href="?contract={standing.id}">{standing.contract().name}</a></h2>
       <strong class="danger">{words.status(standing.status)}</strong>
-      for at, doubt in standing.doubts key at { <p class="muted">{words.doubt(doubt)}</p> }
+      for at, doubt in standing.doubts key at {
+        <p class="muted">{words.doubt(standing, doubt)}</p>
+      }
       <p class="muted">"A last day that {standing.papers.supplier} confirms would settle it."</p>
     </div>
   </article>

@@ -12,12 +12,14 @@ data Row { id: Int, name: Text, outcome: Text, source: Text?, committed: Money }
 Row is fields.Fields
 
 fn outcome_of(standing: Standing) -> Text {
-  ending = standing.ending else return "Carries on. {words.outlook(standing, store.today)}"
-  deadline = standing.deadline else return words.ending(ending, store.today)
+  (some(ending), some(outcome)) =
+    (standing.ending, words.ending(standing)) else return "Carries on. {words.outlook(standing)}"
+
+  deadline = standing.deadline else return outcome
 
   // The order would renew first, and what's committed assumes a notice that stops that.
   if_left = total(bills_between(standing.papers, store.today, ending.last_day))
-  "{words.ending(ending, store.today)}, with {store.money(if_left)} to pay. "
+  "{outcome}, with {store.money(if_left)} to pay. "
     + "To end it on {words.date(standing.committed_through)} instead, "
     + "send notice by {words.date(deadline.send_by())}"
 }

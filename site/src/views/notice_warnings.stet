@@ -29,5 +29,7 @@ pub view NoticeWarnings(standing: Standing) {
       "so it still renews on {words.date(period.renewal)}."
     </p>
   }
-  for at, doubt in standing.doubts key at { <p class="alert warning">{words.doubt(doubt)}</p> }
+  for at, doubt in standing.doubts key at {
+    <p class="alert warning">{words.doubt(standing, doubt)}</p>
+  }
 }

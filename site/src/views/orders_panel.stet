@@ -26,7 +26,7 @@ pub view OrdersPanel(papers: Papers) {
           <li>
             <div>
               <a href="?contract={order.id}">{order.contract().name}</a>
-              <small>{words.outlook(order, store.today)}</small>
+              <small>{words.outlook(order)}</small>
               <LapseNote standing={order}/>
             </div>
             <StatusBadge status={order.status}/>

@@ -1,5 +1,5 @@
 import test_tabs { BrowserTab, css }
-import ../rules/clauses { Clauses }
+import ../rules/clauses { Clauses, Dependence }
 import ../rules/contracts { Cancellation, Contract }
 import ../rules/fixtures { canceled, contract, date, monthly, usual }
 import ./steps { column, fill, headline, open_agreement }
@@ -17,6 +17,20 @@ fn ordering_after_expiry(start: Str) -> BrowserTab {
 
 fn june_order() -> Contract {
   contract("Toner", "2027-06-01", Clauses { fee: monthly(500) }, id: 2)
+}
+
+test "an order that starts after its agreement's last day is refused, unless it carries on" {
+  dependence = each(Dependence.all)
+  tab = ordering_after_expiry("2026-01-01")
+  if dependence != :ends_with_it {
+    tab.click("If the agreement ends")
+    tab.type("What becomes of an order", dependence.name)
+  }
+
+  tab.click("Save")
+  expect tab.is_visible(refusal) == (dependence != :carries_on)
+  expect tab.texts(css(".orders small")).join("")
+    == if dependence == :carries_on { "Ended by itself on Dec 31, 2026" } else { "" }
 }
 
 test "an order can start on its agreement's last day, but can't be moved past it" {
@@ -50,6 +64,17 @@ test "an order that a notice leaves behind is said to start after its agreement 
   expect tab.texts(css("h1")) == ["Ink"]
 }
 
+test "one that would finish its own term says so too, and keeps its last day and its bills" {
+  master = contract("Lease", "2026-04-01", Clauses { ..usual, dependence: :finishes_term })
+  tab = open_agreement(canceled(master, "2027-03-01"), orders: [june_order()])
+  expect tab.texts(css(".outcome"))[1]
+    == "Starts after its agreement ends. Ends after its own term on May 31, 2028"
+  tab.click("Contracts")
+  tab.click("List")
+  expect column(tab, 6)[1] == "May 31, 2028 Starts after its agreement ends"
+  expect column(tab, 7)[1] == "$6,000.00"
+}
+
 type Way = expiry | notice | both_canceled | own_confirmation | corrected_start
 
 test "however it comes about, no screen ends an order before it starts" {
@@ -74,13 +99,13 @@ test "however it comes about, no screen ends an order before it starts" {
   tab = open_agreement(master, orders: [order])
   var said = tab.texts(css(".orders li"))
   if way is :own_confirmation | :corrected_start { tab.click("Record cancellation") }
-  said += tab.texts(css(".fallout tbody tr", text: "Toner"))
+  said += tab.texts(css(".fallout tbody tr")).filter(row => row.starts_with("Toner"))
   tab.visit("/")
   said += tab.texts(css(".timeline .order"))
   expect tab.count(css(".timeline .order .last")) == 0
   tab.click("List")
-  said += tab.texts(css("tbody tr", text: "Toner"))
-  tab.click("Toner")
+  said += tab.texts(css("tbody tr")).filter(row => row.starts_with("Toner"))
+  tab.visit("/?contract=2")
   expect tab.texts(css(".leaf small")).all(year => year == "2028")
   said.push(tab.screen().replace("its agreement's last day is {shown}", ""))
 

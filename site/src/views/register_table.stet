@@ -17,6 +17,7 @@ data Row {
   send_by: Date?,
   renews: Date?,
   ends: Date?,
+  late_start: Text?,
   committed: Money,
 }
 
@@ -31,7 +32,8 @@ fn row_for(standing: Standing) -> Row {
     status: standing.status,
     send_by: standing.deadline?.send_by(),
     renews: standing.deadline?.period.renewal,
-    ends: standing.ending?.last_day,
+    ends: standing.last_day(),
+    late_start: words.late_start(standing),
     committed: standing.committed(),
   }
 }
@@ -50,7 +52,7 @@ pub view RegisterTable() {
     column("status", "Status", options: @statuses),
     column("send_by", "Send by"),
     column("renews", "To stop renewal on"),
-    column("ends", "Last day"),
+    column("ends", "Last day", also_shows: ["late_start"]),
     column("committed", "Committed"),
   ]
   live table = data_table.table(
@@ -70,7 +72,12 @@ pub view RegisterTable() {
         "status" => <StatusBadge status={row.status}/>
         "send_by" => <strong>{date_or_blank(row.send_by)}</strong>
         "renews" => "{date_or_blank(row.renews)}"
-        "ends" => "{date_or_blank(row.ends)}"
+        "ends" => {
+          "{date_or_blank(row.ends)}"
+          if row.late_start is some(remark) {
+            <small class="under" style.white-space="normal">" {remark}"</small>
+          }
+        }
         "committed" => "{store.money(row.committed)}"
         else => "{@table.cell_text(row, field)}"
       }

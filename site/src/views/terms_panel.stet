@@ -2,14 +2,13 @@
 import time { Date }
 import ../rules/clauses { Topic }
 import ../rules/dates { EnteredDate }
-import ../rules/endings { Ending }
-import ../rules/papers { Papers }
 import ../rules/periods { period_on }
+import ../rules/standings { Standing }
 import ../store
 import ../words
 import ./badges { Source }
 
-pub view TermsPanel(papers: Papers, ending: Ending?) {
+pub view TermsPanel(standing: Standing) {
   var chosen: Date? = none
   live day: Date = if @chosen is some(date) {
     EnteredDate.of(date) else store.today
@@ -17,14 +16,16 @@ pub view TermsPanel(papers: Papers, ending: Ending?) {
     store.today
   }
 
-  live is_over = ending is some(end) and end.last_day < @day
-  live shown_day = if @is_over and ending is some(end) {
-    end.last_day
+  live is_over = standing.last_day() is some(last_day) and last_day < @day
+  live shown_day = if @is_over and standing.last_day() is some(last_day) {
+    last_day
+  } else if standing.never_runs() {
+    standing.contract().start()
   } else {
-    max(@day, papers.contract().start())
+    max(@day, standing.contract().start())
   }
 
-  live period = period_on(papers, @shown_day)
+  live period = period_on(standing.papers, @shown_day)
 
   <div class="panel">
     <header>
@@ -39,7 +40,7 @@ pub view TermsPanel(papers: Papers, ending: Ending?) {
     </header>
     if @is_over {
       <p class="muted">"That's the contract's last day."</p>
-    } else if @day < @shown_day {
+    } else if @day != @shown_day {
       <p class="muted">"That's the contract's first day."</p>
     }
     <dl class="terms">
@@ -49,7 +50,7 @@ pub view TermsPanel(papers: Papers, ending: Ending?) {
         <dd><Source title={@period.source}/></dd>
       </div>
       for topic in Topic.all {
-        source = papers.source(topic, @shown_day)
+        source = standing.papers.source(topic, @shown_day)
         <div>
           <dt>{words.topic(topic)}</dt>
           <dd>{store.clause(source.clauses, topic)}</dd>

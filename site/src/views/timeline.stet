@@ -57,7 +57,7 @@ view Lane(standing: Standing) {
   <li class.order={standing.papers.order is not none}>
     <div class="name">
       <a href="?contract={standing.id}">{standing.contract().name}</a>
-      <small class="under">{words.outlook(standing, store.today)}</small>
+      <small class="under">{words.outlook(standing)}</small>
     </div>
     <StatusBadge status={standing.status}/>
     <div class="track">
@@ -70,7 +70,7 @@ view Lane(standing: Standing) {
       for deadline in @deadlines key deadline.period.renewal {
         <Renewal standing={standing} deadline={deadline}/>
       }
-      if standing.ending is some(ending) { <Mark kind="last" label="Ends" day={ending.last_day}/> }
+      if standing.last_day() is some(day) { <Mark kind="last" label="Ends" day={day}/> }
     </div>
   </li>
 }

@@ -17,7 +17,7 @@ pub view Verdict(standing: Standing) {
         <Leaf day={deadline.send_by()} is_urgent={standing.status == :due_soon}/>
         <Chance standing={standing} deadline={deadline}/>
       } else {
-        <Leaf day={standing.committed_through}/>
+        if standing.last_day() is some(day) { <Leaf day={day}/> }
         <Outcome standing={standing}/>
       }
       <Decisions standing={standing}/>
@@ -58,23 +58,28 @@ view Chance(standing: Standing, deadline: Deadline) {
     if not store.orders_under(standing.id).is_empty() {
       <p>"That counts any orders that would then run longer."</p>
     }
-    if standing.ending is some(ending) {
-      <p>"{words.ending(ending, store.today)} at the latest."</p>
-    }
+    if words.ending(standing) is some(ending) { <p>"{ending} at the latest."</p> }
   </div>
 }
 
 view Outcome(standing: Standing) {
   <div class="words">
-    if standing.ending is some(ending) { <h2>{words.ending(ending, store.today)}</h2> }
+    if words.ending(standing) is some(ending) { <h2>{ending}</h2> }
+    if standing.stranded_on is some(day) {
+      <p>
+        "Its start date is {words.date(standing.contract().start())}, "
+        "and its agreement's last day is {words.date(day)}."
+      </p>
+    }
     if standing.contract().cancellation is some(cancellation) {
       <p>
         "Notice was sent on {words.date(cancellation.sent)}."
-        if cancellation.confirmed_last_day is some(day) {
+        if cancellation.confirmed_last_day is some(day)
+            and not standing.papers.is_before_order(day) {
           " The supplier confirmed {words.date(day)} as the last day."
         }
       </p>
-    } else {
+    } else if standing.stranded_on is none {
       <p>"There's no notice to send."</p>
     }
   </div>
