@@ -119,3 +119,8 @@ pub fn added_cost(papers: Papers, sooner: Date, later: Date) -> Money {
   start = papers.contract().start()
   total(bills_between(papers, start, later)) - total(bills_between(papers, start, sooner))
 }
+
+// How much more these bills would be if every cycle were charged whole.
+pub fn extra_if_whole(papers: Papers, bills: [Bill]) -> Money {
+  Money.units(bills.sum(bill => papers.fee(bill.due).amount.units)) - total(bills)
+}

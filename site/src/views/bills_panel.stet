@@ -1,5 +1,6 @@
 // The bills that make up what's still committed.
 import extra/data_table { column }
+import ../rules/bills { extra_if_whole }
 import ../rules/standings { Standing }
 import ../store
 import ../words
@@ -8,6 +9,7 @@ import ./badges { Source }
 pub view BillsPanel(standing: Standing) {
   live columns = [column("due", "Due"), column("source", "Fee set by"), column("amount", "Amount")]
   live table = data_table.table(standing.bills, bill => "{bill.due}", @columns)
+  live extra = extra_if_whole(standing.papers, standing.bills)
 
   <div class="panel bills">
     <header>
@@ -25,6 +27,12 @@ pub view BillsPanel(standing: Standing) {
         } else {
           "its last day if you send notice today."
         }
+      </p>
+    }
+    if @extra > 0 {
+      <p class="alert">
+        "The last bill is for part of a cycle. "
+        "It would be {store.money(@extra)} more if the cycle were charged whole."
       </p>
     }
     if not standing.bills.is_empty() {

@@ -1,4 +1,6 @@
 import test_tabs { css, open_tab }
+import ../rules/clauses { Clauses, Fee }
+import ../rules/fixtures { canceled, contract, document, monthly, usual }
 import ./steps
 
 test "the bills change price when an amendment takes effect" with test_tabs {
@@ -14,4 +16,37 @@ test "after a missed window, the bills run to the end of the next term" with tes
   expect open_tab("/?contract=6").is_visible(
     "These bills fall due from today to Apr 29, 2028, its last day if you send notice today."
   )
+}
+
+fn remark(amount: Str) -> Text {
+  "The last bill is for part of a cycle. It would be {amount} more if the cycle were charged whole."
+}
+
+test "a bill that's cut short says what the whole cycle would add" with test_tabs {
+  (last_day, committed, expected) =
+    each(("2028-03-14", "$242.62", remark("$957.38")), ("2028-12-31", "$1,200.00", ""))
+  yearly = Clauses { ..usual, fee: Fee { amount: 1200, per: :year } }
+  tab = steps.open_agreement(contract("Lease", "2026-01-01", yearly))
+  tab.click("Record cancellation")
+  tab.type("Last day, if the supplier confirmed one", last_day)
+  tab.click("Record it")
+  expect tab.texts(css(".bills .amount")) == [committed]
+  expect tab.texts(css(".bills .alert")).join("") == expected
+}
+
+test "an order's whole cycle is priced at the fee on its last bill's day" with test_tabs {
+  order = contract(
+    "Toner",
+    "2026-06-01",
+    Clauses { fee: monthly(30) },
+    amendments: [
+      document("Dearer", "2027-03-20", Clauses { fee: monthly(60) }),
+      document("Dearer still", "2027-04-05", Clauses { fee: monthly(90) }),
+    ],
+    id: 2,
+  )
+  lease = canceled(contract("Lease", "2026-04-11", usual), "2027-03-01")
+  tab = steps.open_agreement(lease, orders: [order])
+  tab.click(css(".orders a"))
+  expect tab.texts(css(".bills .amount, .bills .alert")) == ["$50.00", remark("$40.00")]
 }
