@@ -65,22 +65,23 @@ fn resend_reminder(standing: Standing, deadline: Deadline, risky: Span) -> Remin
   }
 }
 
-pub fn calendar_file(reminders: [Reminder], now: Moment) -> Text {
+// `today` is the person's own day, which may not be that of `now` in UTC.
+pub fn calendar_file(reminders: [Reminder], now: Moment, today: Date) -> Text {
   stamp = time.Timestamp.of(now).format_fixed(0).replace("-", "").replace(":", "")
   var lines: List<Text> = ["BEGIN:VCALENDAR", "VERSION:2.0", "PRODID:-//Renewal Register//EN"]
-  for it in reminders { lines.append(event_lines(it, stamp)) }
+  for it in reminders { lines.append(event_lines(it, stamp, today)) }
   lines.push("END:VCALENDAR")
   lines.map(line => "{folded(line)}\r\n").join("")
 }
 
-fn event_lines(event: Reminder, stamp: Str) -> List<Text> {
+fn event_lines(event: Reminder, stamp: Str, today: Date) -> List<Text> {
   var lines: List<Text> = [
     "BEGIN:VEVENT",
     "UID:{event.uid}",
     "DTSTAMP:{stamp}",
     "DTSTART;VALUE=DATE:{event.day.text().replace("-", "")}",
     "SUMMARY:{escaped(event.summary)}",
-    "DESCRIPTION:{escaped(event.description)}",
+    "DESCRIPTION:{escaped(event.description)} Downloaded on {today}.",
   ]
 
   for days in days_of_warning {

@@ -20,7 +20,8 @@ test "a far-off date is reminded of, and each renewal has an event of its own" {
 
 test "an event is escaped, and has alarms two weeks and two days before it" {
   event = Reminder { uid: "1@a", day: date("2027-12-01"), summary: "A, B", description: "C;\nD" }
-  expect calendar_file([event], date("2027-03-01").start_of_day()).split_text("\r\n").list() == [
+  file = calendar_file([event], date("2027-03-01").start_of_day(), date("2027-02-28"))
+  expect file.split_text("\r\n").list() == [
     "BEGIN:VCALENDAR",
     "VERSION:2.0",
     "PRODID:-//Renewal Register//EN",
@@ -29,7 +30,7 @@ test "an event is escaped, and has alarms two weeks and two days before it" {
     "DTSTAMP:20270301T000000Z",
     "DTSTART;VALUE=DATE:20271201",
     `SUMMARY:A\, B`,
-    `DESCRIPTION:C\;\nD`,
+    `DESCRIPTION:C\;\nD Downloaded on 2027-02-28.`,
     "BEGIN:VALARM",
     "ACTION:DISPLAY",
     "TRIGGER:-P14D",

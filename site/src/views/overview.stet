@@ -26,8 +26,15 @@ fn download_reminders() {
     return toasts.show("There are no send-by dates to be reminded of.")
   }
 
-  Files.download(File([calendar_file(events, Clock.now())], "send-by-dates.ics"))
-  toasts.show("Open the file to add {events.size.with_noun("date", "dates")} to your calendar.")
+  Files.download(File([calendar_file(events, Clock.now(), store.today)], "send-by-dates.ics"))
+
+  // It stays longer than most, since the download may cover it for a while.
+  toasts.show(
+    "Open the file to add {events.size.with_noun("date", "dates")} to your calendar. "
+      + "An import may not replace old events, so keep them in a calendar of their own, "
+      + "and empty it before importing again.",
+    duration: 30s,
+  )
 }
 
 pub view Overview() {

@@ -127,3 +127,18 @@ test "a monthly agreement is flagged if a day's delay would renew a yearly order
   tab.click("Download reminders")
   expect steps.reminded_days(tab).has("20270317")
 }
+
+test "a download says how to replace old events, and each event gives the person's day" {
+  (zone, today) = each(("UTC", "2027-03-01"), ("Pacific/Honolulu", "2027-02-28"))
+  steps.open_agreement(contract("Lease", "2026-01-01", usual)).close()
+  tab = test_tabs.open_blank_tab()
+  tab.set_time_zone(zone)
+  tab.visit("/")
+  tab.click("Download reminders")
+  wait(20s)
+  expect tab.screen()
+    .contains("keep them in a calendar of their own, and empty it before importing again.")
+  lines = steps.downloaded(tab).replace("\r\n ", "").lines()
+  expect steps.reminded_days(tab) == ["20271201", "20281201", "20291130"]
+  expect lines.count(line => line.ends_with(" Downloaded on {today}.")) == 3
+}
