@@ -9,7 +9,7 @@ pub view StatusBadge(status: Status) {
   <span
     class="badge"
     class.danger={status is :due_soon | :check_notice}
-    class.warning={status == :missed}
+    class.warning={status is :missed | :check_dates}
     class.success={status == :keeping}
     class.hue-1={status == :ending}
   >
