@@ -20,10 +20,9 @@ fn term_from(papers: Papers, calendar: Calendar, renewal: Date) -> ChosenTerm? {
 
   last_day = (try period_after(papers, before)).last_day
   cutoff = inherited_ending(papers, calendar)?.last_day else last_day
-  ChosenTerm {
-    whole: extent_after(papers, before.last_day, last_day),
-    served: extent_after(papers, before.last_day, max(before.last_day, min(cutoff, last_day))),
-  }
+  whole = extent_after(papers, before.last_day, last_day)
+  if cutoff >= last_day { return ChosenTerm { whole, served: whole } }
+  ChosenTerm { whole, served: extent_after(papers, before.last_day, max(before.last_day, cutoff)) }
 }
 
 fn extent_after(papers: Papers, eve: Date, last_day: Date) -> Extent {
