@@ -186,6 +186,7 @@ pub fn last_period(papers: Papers, calendar: Calendar, sent: Date) -> Period {
   }
 
   claim is_reached_by_misses(papers, calendar, period_on(papers, sent), result, sent)
+  claim papers.contract().start() <= result.first_day
 
   last_period_from(papers, calendar, period_on(papers, sent), sent)
 }
@@ -197,6 +198,7 @@ pub fn last_period_from(papers: Papers, calendar: Calendar, first: Period, sent:
   }
 
   claim is_reached_by_misses(papers, calendar, first, result, sent)
+  claim first.first_day <= result.first_day
 
   var period = copy first
   spec var run = Run { periods: [first] }

@@ -139,6 +139,7 @@ fn with_moves(papers: Papers, take planned: Period) -> Period {
 pub fn period_on(papers: Papers, day: Date) -> Period {
   claim day <= result.last_day or not renews_after(papers, result)
   claim result.first_day <= day or result.first_day == papers.contract().start()
+  claim papers.contract().start() <= result.first_day
   claim is_written(papers.contract(), result.anchor)
 
   var period = first_period(papers)

@@ -2,6 +2,7 @@
 import time { Date }
 import ./dates { add_days, add_months }
 import ./deadlines { Deadline, Span, deadline_for }
+import ./doubts { Doubt }
 import ./standings { Standing }
 
 const months_ahead = 24
@@ -10,6 +11,19 @@ const days_of_warning = [14, 2]
 pub data Reminder { uid: Text, day: Date, summary: Text, description: Text }
 
 pub fn reminders_for(standing: Standing) -> List<Reminder> {
+  claim every it in result {
+    (any deadline: Deadline { is_wanted(standing, deadline, it.day) })
+      or any doubt in standing.doubts { is_resend_day(standing, doubt, it.day) }
+  }
+
+  claim every doubt in standing.doubts {
+    every day: Date {
+      if is_resend_day(standing, doubt, day) {
+        any it in result { it.day == day }
+      }
+    }
+  }
+
   var found = renewal_reminders(standing)
   for doubt in standing.doubts {
     if doubt is :risky(deadline, days) and standing.today <= deadline.send_by() {
@@ -18,6 +32,10 @@ pub fn reminders_for(standing: Standing) -> List<Reminder> {
   }
 
   found
+}
+
+spec fn is_resend_day(standing: Standing, doubt: Doubt, day: Date) -> Bool {
+  doubt is :risky(deadline, _) and day == deadline.count.send_by and standing.today <= day
 }
 
 // There's one for the next send-by date, however far off, and for two years of those after it.

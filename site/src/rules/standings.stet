@@ -81,6 +81,7 @@ pub fn standing_of(
   claim identical(result.orders, orders) and result.today == today
   claim result.period == period_on(papers, today)
   claim result.ending == ending_of(papers, calendar)
+  claim result.stranded_on == stranded_on(papers, calendar)
   claim result.bills == bills_between(papers, today, result.committed_through)
   claim if result.deadline is some(next) {
     next == deadline_for(papers, calendar, last_period(papers, calendar, today))
@@ -140,6 +141,7 @@ pub fn standing_of(
 
   period = period_on(papers, today)
   last = last_period(papers, calendar, today)
+  proof dates.nothing_between(last.last_day, last.renewal)
   ending = ending_of(papers, calendar)
   is_canceled = papers.contract().cancellation is not none
 
