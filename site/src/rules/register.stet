@@ -212,18 +212,21 @@ fn Change.is_to_documents(self) -> Bool {
 pub fn Register.apply(edit self, change: Change) {
   claim if fails { identical(self, old self) }
 
-  // No change escapes the review, even one of a kind that's added later.
-  claim if succeeds {
-    any recorded: Register {
-      identical(self, recorded.reviewed(change.is_to_documents()))
-        and (change is :remove(_) | :remove_examples | :restore(_)
-          or spares_the_rest((old self).reviewed(false).agreements, recorded.agreements, change))
-    }
+  // Every change is recorded and then reviewed, even one of a kind that's added later.
+  claim match as_recorded((old self).reviewed(false), change) {
+    some(recorded) => succeeds and identical(self, recorded.reviewed(change.is_to_documents()))
+    none => fails
   }
 
   var changed = @reviewed(false)
   changed.record(change)
   self = changed.reviewed(change.is_to_documents())
+}
+
+spec fn as_recorded(was: Register, change: Change) -> Register? {
+  var register = was
+  register.record(change) catch _ { return none }
+  register
 }
 
 fn Register.reviewed(self, has_new_wording: Bool) -> Register {

@@ -12,7 +12,8 @@ pub data Reminder { uid: Text, day: Date, summary: Text, description: Text }
 
 pub fn reminders_for(standing: Standing) -> List<Reminder> {
   claim every it in result {
-    (any deadline: Deadline { is_wanted(standing, deadline, it.day) })
+    (standing.calendar.is_business_day(it.day)
+        and any deadline: Deadline { is_wanted(standing, deadline, it.day) })
       or any doubt in standing.doubts { is_resend_day(standing, doubt, it.day) }
   }
 

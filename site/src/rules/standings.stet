@@ -139,6 +139,21 @@ pub fn standing_of(
         or (papers.contract().accepted_last_day is some(accepted)
           and accepted < result.committed_through)))
 
+  // A risky notice keeps its send-by date, to be reminded of.
+  claim if papers.contract().cancellation is some(notice)
+      and notice.confirmed_last_day is none
+      and is_risky(papers, calendar, notice.sent) {
+    any doubt in result.doubts { doubt is :risky(_, _) }
+  }
+
+  claim every doubt in result.doubts {
+    if doubt is :risky(met, _) {
+      papers.contract().cancellation is some(notice)
+        and met == deadline_for(papers, calendar, last_period(papers, calendar, notice.sent))
+        and calendar.is_business_day(met.count.send_by)
+    }
+  }
+
   period = period_on(papers, today)
   last = last_period(papers, calendar, today)
   proof dates.nothing_between(last.last_day, last.renewal)
@@ -319,6 +334,10 @@ pub fn if_canceled(
   }
 
   register.apply(:update(id, :cancel(cancellation))) catch _ { return [] }
-  affected = register.all_papers().filter(it => it.contract().id == id or it.master.id == id)
-  affected.map(papers => standing_in(register, papers, today))
+  var affected = List<Standing>()
+  for papers in register.all_papers().filter(it => it.contract().id == id or it.master.id == id) {
+    affected.push(standing_in(register, papers, today))
+  }
+
+  affected
 }
