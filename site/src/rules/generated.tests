@@ -169,12 +169,18 @@ test "dates and amounts agree with the model, on any day and on each side of a d
   }
 }
 
-test "there's a reminder on every day after which notice would cost over a month more" (seed: u32) {
+fn expect_reminders_as_modeled(seed: u32) {
   var dice = Dice { numbers: random.new(seed) }
   (saved, today) = (dice.register(), shifted(date("2027-01-01"), dice.below(900)))
   for papers in saved.all_papers() {
     slow = Model { master: papers.master, order: papers.order, calendar: saved.calendar }
-    reminded = reminders_for(standing_of(papers, saved.calendar, today)).map(it => it.day)
+    standing = standing_of(papers, saved.calendar, today)
+    if papers.contract().cancellation is not none {
+      expect_notice_as_modeled(standing, slow, today, false)
+      continue
+    }
+
+    reminded = reminders_for(standing).map(it => it.day)
     stoppable = slow.stoppable(today)
     expect reminded.all(day => day >= today and not stoppable.is_empty())
 
@@ -186,6 +192,14 @@ test "there's a reminder on every day after which notice would cost over a month
       }
     }
   }
+}
+
+test "there's a reminder on every day after which notice would cost over a month more" (seed: u32) {
+  expect_reminders_as_modeled(seed)
+}
+
+test "a generated notice that happens to be risky has its reminder" {
+  expect_reminders_as_modeled(3_622_825_313)
 }
 
 test "a cancellation's preview is what's shown once it's saved" (seed: u32) {
