@@ -111,7 +111,7 @@ pub fn lapse(why: Lapse, currency: Currency) -> Text {
     changes.push("cost {costs[0]} instead of {costs[1]}")
   }
 
-  "Your choice to let it renew lapsed when a change to the documents made that term "
+  "Your choice to let it renew lapsed when a change made that term "
     + "{changes.join(", and ")}."
 }
 

@@ -39,7 +39,7 @@ spec fn is_within(now: Extent, chosen: Extent) -> Bool {
 
 // Notes what each decision was made on, unless that's known already, and lets a choice lapse if its
 // term has grown.
-pub fn reviewed(papers: Papers, calendar: Calendar, has_new_wording: Bool) -> Contract {
+pub fn reviewed(papers: Papers, calendar: Calendar) -> Contract {
   spec was = papers.contract()
   claim identical(result, Contract {
     ..was,
@@ -55,19 +55,21 @@ pub fn reviewed(papers: Papers, calendar: Calendar, has_new_wording: Bool) -> Co
       and day == (was.accepted_last_day else ending_of(papers, calendar)?.last_day)
   }
 
-  // No choice is left standing for a term that's longer or dearer than the one that was chosen.
+  // No choice is left standing for a term that's longer or dearer than the one that was chosen,
+  // either in full or in the part that will be served.
   claim if result.kept_renewal is some(day) {
     was.kept_renewal == day
       and result.kept_term is some(noted)
-      and (was.kept_term else term_from(papers, calendar, day))?.whole == noted.whole
-      and if term_from(papers, calendar, day) is some(term) { is_within(term.whole, noted.whole) }
+      and (was.kept_term else term_from(papers, calendar, day)) == noted
+      and if term_from(papers, calendar, day) is some(term) {
+        is_within(term.whole, noted.whole) and is_within(term.served, noted.served)
+      }
   }
 
   // It lapses for that and for nothing else, and the reason is kept.
   claim if was.kept_renewal is some(day) and was.kept_term is some(noted) {
     has_grown = term_from(papers, calendar, day) is some(term)
-      and (not is_within(term.whole, noted.whole)
-        or (has_new_wording and not is_within(term.served, noted.served)))
+      and (not is_within(term.whole, noted.whole) or not is_within(term.served, noted.served))
     if has_grown {
       result.kept_renewal is none and result.lapse?.renewal == day
     } else {
@@ -75,7 +77,7 @@ pub fn reviewed(papers: Papers, calendar: Calendar, has_new_wording: Bool) -> Co
     }
   }
 
-  var contract = with_choice_reviewed(papers, calendar, has_new_wording)
+  var contract = with_choice_reviewed(papers, calendar)
   if contract.cancellation is not none and contract.accepted_last_day is none {
     contract.accepted_last_day = ending_of(papers, calendar)?.last_day
   }
@@ -83,7 +85,7 @@ pub fn reviewed(papers: Papers, calendar: Calendar, has_new_wording: Bool) -> Co
   contract
 }
 
-fn with_choice_reviewed(papers: Papers, calendar: Calendar, has_new_wording: Bool) -> Contract {
+fn with_choice_reviewed(papers: Papers, calendar: Calendar) -> Contract {
   contract = papers.contract()
   renewal = contract.kept_renewal else return contract
   current = term_from(papers, calendar, renewal)
@@ -98,17 +100,11 @@ fn with_choice_reviewed(papers: Papers, calendar: Calendar, has_new_wording: Boo
     return lapsed(contract, Lapse { renewal, chosen: chosen.whole, became: now.whole })
   }
 
-  if has_new_wording and exceeds(now.served, chosen.served) {
+  if exceeds(now.served, chosen.served) {
     return lapsed(contract, Lapse { renewal, chosen: chosen.served, became: now.served })
   }
 
-  // What a cancellation or a holiday adds mustn't be blamed on the next amendment.
-  served = Extent {
-    last_day: max(chosen.served.last_day, now.served.last_day),
-    cost: max(chosen.served.cost, now.served.cost),
-  }
-
-  Contract { ..contract, kept_term: ChosenTerm { ..chosen, served } }
+  contract
 }
 
 fn lapsed(contract: Contract, lapse: Lapse) -> Contract {

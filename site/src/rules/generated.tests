@@ -281,13 +281,13 @@ fn measures(slow: Model, renewal: Date) -> List<Int>? {
   ])
 }
 
-test "a choice lasts just until the documents make its term longer or dearer" (seed: u32) {
+test "a choice lasts just until any change makes its term longer or dearer" (seed: u32) {
   set_time_limit(120s)
   var dice = Dice { numbers: random.new(seed) }
   var saved = dice.register()
   at = dice.below(2)
   renewal = model_of(saved, at).term_on(shifted(date("2027-01-01"), dice.below(600))).renewal
-  var chosen = measures(model_of(saved, at), renewal) else return
+  chosen = measures(model_of(saved, at), renewal) else return
 
   // An older register has only the date.
   match (dice.one_in(2), at) {
@@ -298,12 +298,9 @@ test "a choice lasts just until the documents make its term longer or dearer" (s
 
   var has_lapsed = false
   for _ in 0..10 {
-    change = dice.change(saved)
-    saved.apply(change)
-    is_to_documents = change is not :update(_, :cancel(_)) | :add_closure(_) | :set_region(_)
+    saved.apply(dice.change(saved))
     for place, now in measures(model_of(saved, at), renewal) else [] {
-      if now > chosen[place] and is_to_documents { has_lapsed = true }
-      chosen[place] = max(chosen[place], now)
+      if now > chosen[place] { has_lapsed = true }
     }
 
     expect saved.all_papers()[at].contract().kept_renewal == if has_lapsed { none } else { renewal }

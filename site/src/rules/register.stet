@@ -201,26 +201,20 @@ pub spec fn Register.has_order(self, id: Int) -> Bool {
   }
 }
 
-fn Change.is_to_documents(self) -> Bool {
-  self is :correct_agreement(_, _)
-    | :correct_order(_)
-    | :update(_, :amend(_) | :remove_amendment(_))
-}
-
 // Makes a change, and compares every decision with what it has become. An older register doesn't
 // say what its decisions were made on, so that's noted first.
 pub fn Register.apply(edit self, change: Change) {
   claim if fails { identical(self, old self) }
 
   // Every change is recorded and then reviewed, even one of a kind that's added later.
-  claim match as_recorded((old self).reviewed(false), change) {
-    some(recorded) => succeeds and identical(self, recorded.reviewed(change.is_to_documents()))
+  claim match as_recorded((old self).reviewed(), change) {
+    some(recorded) => succeeds and identical(self, recorded.reviewed())
     none => fails
   }
 
-  var changed = @reviewed(false)
+  var changed = @reviewed()
   changed.record(change)
-  self = changed.reviewed(change.is_to_documents())
+  self = changed.reviewed()
 }
 
 spec fn as_recorded(was: Register, change: Change) -> Register? {
@@ -229,38 +223,31 @@ spec fn as_recorded(was: Register, change: Change) -> Register? {
   register
 }
 
-fn Register.reviewed(self, has_new_wording: Bool) -> Register {
+fn Register.reviewed(self) -> Register {
   claim identical(result, Register { ..self, agreements: result.agreements })
   claim result.agreements.size == @agreements.size
   claim every at, was in @agreements {
-    identical(result.agreements[at], reviewed_family(was, @calendar, has_new_wording))
+    identical(result.agreements[at], reviewed_family(was, @calendar))
   }
 
-  agreements = @agreements.map(it => reviewed_family(it, @calendar, has_new_wording))
+  agreements = @agreements.map(it => reviewed_family(it, @calendar))
   Register { ..self, agreements }
 }
 
-fn reviewed_family(agreement: Agreement, calendar: Calendar, has_new_wording: Bool) -> Agreement {
+fn reviewed_family(agreement: Agreement, calendar: Calendar) -> Agreement {
   claim identical(result, Agreement { ..agreement, master: result.master, orders: result.orders })
-  claim identical(result.master, reviewed(Papers.of(agreement), calendar, has_new_wording))
+  claim identical(result.master, reviewed(Papers.of(agreement), calendar))
   claim result.orders.size == agreement.orders.size
   claim every at, order in agreement.orders {
-    identical(
-      result.orders[at],
-      reviewed(Papers.of(agreement, order: order), calendar, has_new_wording),
-    )
+    identical(result.orders[at], reviewed(Papers.of(agreement, order: order), calendar))
   }
 
   var orders = List<Order>()
   for order in agreement.orders {
-    orders.push(reviewed(Papers.of(agreement, order: copy order), calendar, has_new_wording))
+    orders.push(reviewed(Papers.of(agreement, order: copy order), calendar))
   }
 
-  Agreement {
-    ..agreement,
-    master: reviewed(Papers.of(agreement), calendar, has_new_wording),
-    orders,
-  }
+  Agreement { ..agreement, master: reviewed(Papers.of(agreement), calendar), orders }
 }
 
 fn Register.record(edit self, change: Change) {

@@ -1,7 +1,7 @@
 import test_tabs { BrowserTab, css, open_tab, wait }
 import ../rules/clauses { Clauses }
 import ../rules/contracts { Contract }
-import ../rules/fixtures { canceled, contract, date, document, monthly, usual }
+import ../rules/fixtures { canceled, contract, date, days, document, monthly, usual }
 import ./steps { amend, badge, open_agreement }
 
 with test_tabs
@@ -13,7 +13,7 @@ fn toner() -> Contract {
 }
 
 fn reasons(tab: BrowserTab) -> List<Text> {
-  opening = "Your choice to let it renew lapsed when a change to the documents made that term "
+  opening = "Your choice to let it renew lapsed when a change made that term "
   tab.texts(css(".alert.warning")).filter_map(text => "{try text.strip_prefix(opening)}")
 }
 
@@ -105,14 +105,47 @@ test "an order's choice lapses when an amendment stops its agreement from cuttin
     document("Stop", "2027-05-01", Clauses { renewal: :expires }),
   ]))
   remove_amendment(tab, "Stop")
-  expect reasons(tab)
-    == ["run to Apr 14, 2028 instead of Jun 14, 2027, and cost $6,000.00 instead of $1,000.00."]
+  expect reasons(tab) == [runs_whole_term]
 }
 
-test "removing its agreement's cancellation leaves an order's choice standing" {
-  tab = keeping_toner(canceled(contract("Lease", "2026-06-15", usual), "2027-02-01"))
+const runs_whole_term =
+  "run to Apr 14, 2028 instead of Jun 14, 2027, and cost $6,000.00 instead of $1,000.00."
+
+// The agreement's notice is in time to end it on June 14, two months into the order's next term.
+fn keeping_two_months() -> BrowserTab {
+  master = contract("Lease", "2026-06-15", Clauses { ..usual, notice: days(90) })
+  order = contract("Toner", "2026-04-15", Clauses { fee: monthly(500), notice: days(30) }, id: 2)
+  tab = open_agreement(canceled(master, "2027-02-01"), orders: [order])
+  tab.click(css(".orders a"))
+  expect tab.has_text(css(".verdict"), "commits another $1,000.00.")
+  tab.click("Let it renew")
+  tab.click("Lease")
+  tab
+}
+
+test "an order's choice lapses when its agreement's cancellation is removed" {
+  tab = keeping_two_months()
   tab.click("Remove cancellation")
-  amend(tab, "2027-04-15", "Notice goes to", "Address for notices", "Elsewhere")
+  tab.click(css(".orders a"))
+  expect badge(tab) == "Decide now" and reasons(tab) == [runs_whole_term]
+  expect tab.has_text(css(".verdict"), "commits another $6,000.00.")
+  tab.click("Undo")
+  expect badge(tab) == "Keeping" and reasons(tab).is_empty()
+}
+
+test "an order's choice lapses when days off make its agreement's notice late" {
+  tab = keeping_two_months()
+  settings = open_tab("/?screen=settings")
+  steps.fill(settings, [
+    ("Name", "Shut"), ("Day", "2027-02-01"), ("Through (optional)", "2027-03-31"),
+  ])
+  settings.click("Add days off")
+  expect reasons(tab) == [runs_whole_term]
+}
+
+test "canceling an agreement and taking that back leaves an order's choice standing" {
+  tab = keeping_toner(contract("Lease", "2026-06-15", usual))
+  for button in ["Record cancellation", "Record it", "Remove cancellation"] { tab.click(button) }
   expect tab.texts(css(".orders .badge")) == ["Keeping"]
 }
 
