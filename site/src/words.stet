@@ -1,7 +1,7 @@
 // How the page words dates, terms and outcomes.
 import locale
 import time { Date }
-import ./rules/clauses { Clauses, Delivery, Dependence, Fee, Method, Notice, Renewal, Topic }
+import ./rules/clauses { Clauses, Delivery, Dependence, Fee, Method, Notice, NoticeUnit, Renewal, Topic }
 import ./rules/contracts { Lapse }
 import ./rules/dates { add_days }
 import ./rules/deadlines { Deadline, Span }
@@ -64,12 +64,17 @@ pub fn months(count: Int) -> Text { count.with_noun("month", "months") }
 
 pub fn business_days(count: Int) -> Text { count.with_noun("business day", "business days") }
 
-pub fn notice(period: Notice) -> Text {
-  match period.unit {
-    :days => period.length.with_noun("day", "days")
-    :business_days => business_days(period.length)
-    :months => months(period.length)
+pub fn length(count: Int, unit: NoticeUnit) -> Text {
+  match unit {
+    :days => count.with_noun("day", "days")
+    :business_days => business_days(count)
+    :months => months(count)
   }
+}
+
+pub fn notice(period: Notice) -> Text {
+  most = period.max_length else return length(period.length, period.unit)
+  "{period.length} to {length(most, period.unit)}"
 }
 
 pub fn delivery(how: Delivery) -> Text {

@@ -25,8 +25,10 @@ pub table Billing | months: Months {
 // What becomes of an order when its agreement ends.
 pub type Dependence = ends_with_it | finishes_term | carries_on
 
-pub data Notice is Json { length: NoticeLength, unit: NoticeUnit }
-  where unit != :months or length <= max_notice_months
+// With a `max_length`, notice can be too early as well as too late, and so has a window.
+pub data Notice is Json { length: NoticeLength, unit: NoticeUnit, max_length: NoticeLength? = none }
+  where (unit != :months or (max_length else length) <= max_notice_months)
+    and (max_length else length + 1) > length
 
 pub data Delivery is Json { method: Method, business_days: DeliveryDays }
 pub data Fee is Json { amount: Price, per: Billing }

@@ -32,6 +32,7 @@ pub data ClausesDraft {
   renews: Bool = true,
   renewal_months: Months? = 12,
   notice_length: NoticeLength? = none,
+  notice_max_length: NoticeLength? = none,
   notice_unit: NoticeUnit = :days,
   method: Method = :email,
   delivery_days: DeliveryDays? = 1,
@@ -52,7 +53,9 @@ pub fn ClausesDraft.of(saved: Clauses, suggested: Clauses = Clauses {}) -> Claus
 fn ClausesDraft.fill(edit self, saved: Clauses) {
   if saved.renewal is some(it) { @renews = it != :expires }
   if saved.renewal is some(:renews(months)) { @renewal_months = months }
-  if saved.notice is some(it) { (@notice_length, @notice_unit) = (it.length, it.unit) }
+  if saved.notice is some(it) {
+    (@notice_length, @notice_max_length, @notice_unit) = (it.length, it.max_length, it.unit)
+  }
 
   if saved.delivery is some(it) { (@method, @delivery_days) = (it.method, it.business_days) }
 
@@ -88,11 +91,15 @@ pub fn ClausesDraft.read(self) -> Clauses {
 
 fn ClausesDraft.read_notice(self) -> Notice {
   length = @notice_length else refuse("Enter the notice period.")
-  if @notice_unit == :months and length > clauses.max_notice_months {
+  if @notice_max_length is some(most) and most <= length {
+    refuse("\"No more than\" has to be greater than the length of notice.")
+  }
+
+  if @notice_unit == :months and (@notice_max_length else length) > clauses.max_notice_months {
     refuse("A notice period can be up to {clauses.max_notice_months} months. Did you mean days?")
   }
 
-  Notice { length, unit: @notice_unit }
+  Notice { length, unit: @notice_unit, max_length: @notice_max_length }
 }
 
 pub data ContractDraft {

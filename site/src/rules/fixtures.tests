@@ -1,12 +1,16 @@
 // Short ways to write the values that tests need.
 import time { Date }
-import ./clauses { Clauses, Delivery, Fee, Months, Notice, NoticeLength, Price }
+import ./clauses { Clauses, Delivery, Fee, Months, Notice, NoticeLength, NoticeUnit, Price }
 import ./contracts { Cancellation, Contract, Document }
 import ./papers { Papers }
 
 pub fn date(text: Str) -> Date { Date.parse(text) else panic("that isn't a date") }
 
 pub fn days(length: NoticeLength) -> Notice { Notice { length, unit: :days } }
+
+pub fn between(length: NoticeLength, most: NoticeLength, unit: NoticeUnit = :days) -> Notice {
+  Notice { length, unit, max_length: most }
+}
 
 pub fn monthly(amount: Price) -> Fee { Fee { amount, per: :month } }
 
@@ -54,4 +58,11 @@ pub fn agreement(
 
 pub fn canceled(contract: Contract, sent: Str) -> Contract {
   Contract { ..contract, cancellation: Cancellation { sent: date(sent) } }
+}
+
+pub const windowed = Clauses { ..usual, notice: between(90, 120) }
+
+// Its window for September 26, 2027 is from June 1 to June 25.
+pub fn copier(clauses: Clauses = windowed, amendments: List<Document> = []) -> Contract {
+  contract("Copier", "2026-09-26", clauses, amendments: amendments)
 }

@@ -1,4 +1,5 @@
 import test_tabs { BrowserTab, css, open_tab }
+import ../rules/fixtures { copier }
 import ./steps { headline, term }
 
 with test_tabs
@@ -123,4 +124,14 @@ test "a coming amendment is struck out for an order that has its own term" {
   expect tab.texts(css("ins")) == ["Notice period: 10 days"]
   tab.click("Laptop lease")
   expect tab.count(css("ins")) == 0 and tab.texts(css("del")).has("Notice period: 10 days")
+}
+
+test "an amendment's notice period replaces the maximum too" {
+  tab = steps.open_agreement(copier())
+  steps.amend(tab, "2027-03-01", "Notice period", "No more than", "")
+  expect term(tab, "Notice period") == "90 days, from Amendment 1"
+  expect tab.texts(css(".documents del")) == ["Notice period: 90 to 120 days"]
+  tab.click("Change Amendment 1")
+  tab.click("Correct amendment")
+  expect tab.value("No more than") == ""
 }

@@ -52,6 +52,20 @@ test "a file that's damaged, or isn't a backup, changes nothing" {
   expect tab.is_visible("That file isn't a backup of a register, so nothing was changed.")
 }
 
+test "a backup's maximum has to be over its minimum, and within the same limits" {
+  (notice, is_valid) = each(
+    (`"length":29,"unit":"days","max_length":30`, true),
+    (`"length":29,"unit":"months","max_length":36`, true),
+    (`"length":29,"unit":"days","max_length":29`, false),
+    (`"length":29,"unit":"days","max_length":731`, false),
+    (`"length":29,"unit":"months","max_length":37`, false),
+  )
+  backup = backup_with_plants().replace(`"length":29,"unit":"days"`, notice)
+  tab = open_tab("/")
+  choose_backup(tab, backup)
+  expect tab.is_visible("Restore it") == is_valid
+}
+
 test "a saved register that can't be read is offered back" {
   tab = open_tab("/")
   tab.store(:unsent, "register", "\{ torn")

@@ -68,6 +68,10 @@ view RenewalFields(edit draft: ClausesDraft) {
 view NoticeFields(edit draft: ClausesDraft) {
   <label>"Length of notice" <input inputmode="numeric" value={edit @draft.notice_length}/></label>
   <label>
+    "No more than"
+    <input inputmode="numeric" placeholder="Optional" value={edit @draft.notice_max_length}/>
+  </label>
+  <label>
     "Counted in"
     <select value={edit @draft.notice_unit}>
       <option value="days">"days"</option>

@@ -54,6 +54,37 @@ test "a mistake is explained, and the rest of the form is kept" {
   expect tab.is_visible(message) and tab.value("What it's for") == "Plants"
 }
 
+test "a maximum is saved with its notice period, and can be taken out again" {
+  tab = open_tab("/")
+  begin_agreement(tab)
+  tab.type("No more than", "30")
+  tab.click("Save")
+  tab.reload()
+  expect term(tab, "Notice period") == "29 to 30 days, from Plants agreement"
+  tab.click("Correct")
+  expect tab.value("No more than") == "30"
+  tab.type("No more than", "")
+  tab.click("Save")
+  expect term(tab, "Notice period") == "29 days, from Plants agreement"
+}
+
+test "a maximum has to be over the minimum, and within the same limits" {
+  too_small = "\"No more than\" has to be greater than the length of notice."
+  (length, most, unit, message) = each(
+    ("90", "90", "days", some(too_small)),
+    ("90", "89", "business_days", some(too_small)),
+    ("3", "37", "months", some("A notice period can be up to 36 months. Did you mean days?")),
+    ("90", "731", "days", none),
+    ("90", "12o", "days", none),
+  )
+  tab = open_tab("/")
+  begin_agreement(tab)
+  fill(tab, [("Length of notice", length), ("Counted in", unit), ("No more than", most)])
+  tab.click("Save")
+  expect tab.value("No more than") == most and tab.stored(:unsent, "register") is none
+  if message is some(text) { expect tab.is_visible(text) }
+}
+
 test "a half-filled form asks before it's thrown away" {
   tab = open_tab("/")
   begin_agreement(tab)

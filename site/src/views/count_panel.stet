@@ -30,7 +30,7 @@ pub view CountPanel(papers: Papers, deadline: Deadline) {
         "A new term begins"
       </Step>
       <Step label="Notice due" day={count.due} source={papers.source(:notice, terms_day).title}>
-        "Leaves {words.notice(notice)} clear"
+        "Leaves {words.length(notice.length, notice.unit)} clear"
       </Step>
       if count.arrive_by != count.due {
         <Step label="Must arrive" day={count.arrive_by}>
