@@ -1,4 +1,4 @@
-// Which days are business days, and counting back through them.
+// Which days are business days, and counting through them.
 import json { Json }
 import time { Date }
 import ./dates { EnteredDate, add_days }
@@ -58,6 +58,18 @@ pub fn Calendar.on_or_before(self, day: Date) -> Date {
   claim @business_days(result.day_number() + 1, day.day_number() + 1) == 0
 
   @count_back(add_days(day, 1), 1)
+}
+
+// A day off moves later, and no further than it has to.
+pub fn Calendar.on_or_after(self, day: Date) -> Date {
+  claim day <= result and @is_business_day(result)
+  claim every other: Date {
+    if day <= other < result { not @is_business_day(other) }
+  }
+
+  var reached = day
+  while not @is_business_day(reached) { reached = add_days(reached, 1) }
+  reached
 }
 
 // Returns the day that is `count` business days before `day`.

@@ -32,8 +32,7 @@ fn last_day_after(papers: Papers, calendar: Calendar, notice: Cancellation) -> D
 
 // No term changes after the last amendment, so a contract that still renews then does so for good.
 fn expiry(papers: Papers) -> Ending? {
-  changes = (papers.master.amendments + papers.contract().amendments).map(it => it.effective)
-  period = period_on(papers, changes.max() else papers.contract().start())
+  period = period_on(papers, papers.amendment_days().max() else papers.contract().start())
   if renews_after(papers, period) { return none }
   Ending { last_day: period.last_day, cause: :expiry }
 }

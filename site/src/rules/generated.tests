@@ -5,14 +5,17 @@ import ./calendar { Calendar, Closure }
 import ./clauses { Billing, Clauses, Delivery, Dependence, Fee, Money, Notice, NoticeUnit }
 import ./contracts { Agreement, Cancellation, Contract, Document }
 import ./dates { Anchor, add_months }
+import ./deadlines { deadline_for }
 import ./fixtures { date }
 import ./holidays { Region }
 import ./model { Model, shifted }
+import ./periods { period_on }
 import ./register { Change, Register }
 import ./reminders { reminders_for }
 import ./standings { Standing, if_canceled, standing_in, standing_of }
+import ./windows { window_for }
 
-type Dice { numbers: random.Rng }
+type Dice { numbers: random.Rng, has_windows: Bool = false }
 
 fn Dice.below(edit self, limit: Int) -> Int { @numbers.below(limit) }
 
@@ -33,10 +36,7 @@ fn Dice.clauses(edit self, odds: Int) -> Clauses {
     stated.renewal = if @one_in(6) { :expires } else { :renews(@pick([1, 1, 2, 3, 12])) }
   }
 
-  if @one_in(odds) {
-    unit = @pick(NoticeUnit.all)
-    stated.notice = Notice { length: @below(if unit == :months { 5 } else { 61 }), unit }
-  }
+  if @one_in(odds) { stated.notice = @notice() }
 
   if @one_in(odds) {
     stated.delivery = Delivery { method: :mail, business_days: @below(6) }
@@ -45,6 +45,16 @@ fn Dice.clauses(edit self, odds: Int) -> Clauses {
   if @one_in(odds) { stated.fee = @fee() }
   if @one_in(odds) { stated.dependence = @pick(Dependence.all) }
   stated
+}
+
+fn Dice.notice(edit self) -> Notice {
+  unit = @pick(NoticeUnit.all)
+  length = @below(if unit == :months { 5 } else { 61 })
+  if not @has_windows or @one_in(4) { return Notice { length, unit } }
+
+  // Some windows are too narrow, and some are wider than a term.
+  width = if unit == :months { 4 } else { @pick([5, 40, 200]) }
+  Notice { length, unit, max_length: length + 1 + @below(width) }
 }
 
 fn Dice.fee(edit self) -> Fee {
@@ -365,5 +375,17 @@ test "a notice that's sent as the terms ease is flagged and reminded of if it's 
   slow = model_of(saved, at)
   for today in [sent, slow.send_by(term), shifted(slow.send_by(term), 1), term.renewal] {
     expect_notice_as_modeled(standing_in(saved, saved.all_papers()[at], today), slow, today, false)
+  }
+}
+
+test "a window agrees with the model, from any day" (seed: u32) {
+  var dice = Dice { numbers: random.new(seed), has_windows: true }
+  (saved, day) = (dice.register(), shifted(date("2027-01-01"), dice.below(900)))
+  for at, papers in saved.all_papers() {
+    (slow, from) = (model_of(saved, at), shifted(day, -dice.below(400)))
+    deadline = deadline_for(papers, saved.calendar, period_on(papers, day))
+    window = window_for(papers, saved.calendar, deadline, from)
+    expect window?.opens == slow.opens(slow.term_on(day), from)
+    expect window?.send_from == slow.send_from(slow.term_on(day), from)
   }
 }

@@ -131,6 +131,42 @@ pub fn Model.is_safe(self, sent: Date, term: Term) -> Bool {
   sent.through(term.last_day()).all(day => @is_in_time(leaves, term.renewal, @wording(day)))
 }
 
+// Whether more than the wording's maximum would be left before the renewal.
+fn Model.is_early(self, sent: Date, renewal: Date, wording: Clauses) -> Bool {
+  notice = wording.notice else panic("it's incomplete")
+  most = notice.max_length else return false
+  match notice.unit {
+    :days => shifted(sent, most) < renewal
+    :business_days => @open_days_after(sent, most) < renewal
+    :months => (month_number(sent) + most, sent.day) < (month_number(renewal), renewal.day)
+  }
+}
+
+// Returns the first business day that no wording from then on calls too early. There's none if no
+// wording from `today` on has a maximum.
+pub fn Model.opens(self, term: Term, today: Date) -> Date? {
+  if today.through(term.last_day()).all(day => @wording(day).notice?.max_length is none) {
+    return none
+  }
+
+  var day = term.last_day(), wordings = List<Clauses>()
+  var first = @open_days_after(day, 1)
+  loop {
+    wording = @wording(day)
+    if not wordings.has(wording) { wordings.push(wording) }
+    if @is_open(day) {
+      if wordings.any(it => @is_early(day, term.renewal, it)) { return first }
+      first = day
+    }
+
+    day = shifted(day, -1)
+  }
+}
+
+pub fn Model.send_from(self, term: Term, today: Date) -> Date? {
+  min(try @opens(term, today), @send_by(term))
+}
+
 pub fn Model.term_on(self, day: Date) -> Term {
   terms = @terms()
   terms.first_where(it => day < it.renewal) else terms[terms.size - 1]

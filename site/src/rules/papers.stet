@@ -36,6 +36,11 @@ pub fn Papers.without(self, amendment: Document) -> Papers {
   }
 }
 
+// Returns every day on which a term could change, in no particular order.
+pub fn Papers.amendment_days(self) -> List<Date> {
+  (@master.amendments + @contract().amendments).map(it => it.effective)
+}
+
 spec fn has_replaced(amendment: Document, topic: Topic, day: Date) -> Bool {
   amendment.clauses.states(topic) and amendment.effective <= day
 }

@@ -1,0 +1,126 @@
+// Counting back from a renewal to the first day on which notice can be sent.
+import time { Date }
+import ./calendar { Calendar }
+import ./clauses { Notice }
+import ./dates { add_days, add_months }
+import ./deadlines { Deadline }
+import ./papers { Papers }
+import ./periods { Period }
+
+// Returns the first day that a maximum allows, which may be a day off. Delivery time plays no part,
+// since notice may arrive early.
+fn first_allowed(calendar: Calendar, renewal: Date, notice: Notice) -> Date? {
+  claim (result is none) == (notice.max_length is none)
+  claim if result is some(day) and notice.max_length is some(most) {
+    month = renewal.year * 12 + renewal.month - 1 - most
+    has_such_day = renewal.day <= time.month_length(month / 12, month % 12 + 1)
+    match notice.unit {
+      :days => renewal.day_number() - day.day_number() == most
+      :business_days => calendar.is_business_day(day)
+        and calendar.business_days(day.day_number(), renewal.day_number()) == most
+      :months if has_such_day => day.year * 12 + day.month - 1 == month and day.day == renewal.day
+      :months => day.year * 12 + day.month - 1 == month + 1 and day.day == 1
+    }
+  }
+
+  most = try notice.max_length
+  match notice.unit {
+    :days => add_days(renewal, -most)
+    :business_days => calendar.count_back(renewal, most)
+    :months => {
+      day = add_months(renewal, -most)
+      if day.day < renewal.day { add_days(day, 1) } else { day }
+    }
+  }
+}
+
+// Whether any wording that's in force from this day to the period's last calls it too early.
+pub spec fn is_called_early(
+  papers: Papers,
+  calendar: Calendar,
+  period: Period,
+  sent: Date,
+) -> Bool {
+  any day: Date {
+    sent <= day <= period.last_day
+      and first_allowed(calendar, period.renewal, papers.notice(day)) is some(first)
+      and sent < first
+  }
+}
+
+// The notice period that's in force on `terms_day` sets this day. Either it's counted from the
+// maximum, or it's the day on which that wording replaces a stricter one.
+pub data Limit { day: Date, terms_day: Date, is_counted: Bool }
+
+// A wording has no say over a notice that's sent after `until`, its last day in force.
+fn limit_under(papers: Papers, calendar: Calendar, period: Period, until: Date) -> Limit? {
+  counted = try first_allowed(calendar, period.renewal, papers.notice(until))
+  replaced = add_days(until, 1)
+  if counted <= replaced {
+    return Limit { day: counted, terms_day: until, is_counted: true }
+  }
+
+  Limit { day: replaced, terms_day: replaced, is_counted: false }
+}
+
+fn strictest_limit(papers: Papers, calendar: Calendar, period: Period) -> Limit? {
+  claim every sent: Date {
+    is_called_early(papers, calendar, period, sent) == (result is some(limit) and sent < limit.day)
+  }
+
+  changes = papers.amendment_days().filter(day => day <= period.last_day)
+  (changes.map(day => add_days(day, -1)) + [period.last_day])
+    .filter_map(until => limit_under(papers, calendar, period, until))
+    .max_by(limit => (limit.day, limit.terms_day))
+}
+
+// Returns the first day, from this one on, when the notice period has a maximum.
+pub fn first_day_with_maximum(papers: Papers, from: Date) -> Date? {
+  claim if result is some(first) {
+    from <= first and papers.notice(first).max_length is not none
+  }
+
+  claim every day: Date {
+    if from <= day and papers.notice(day).max_length is not none {
+      result is some(first) and first <= day
+    }
+  }
+
+  (papers.amendment_days().filter(day => day > from) + [from])
+    .filter(day => papers.notice(day).max_length is not none)
+    .min()
+}
+
+// `opens` is the first business day that the limit allows, and may be after the send-by date.
+pub data Window { limit: Limit, opens: Date, send_from: Date }
+
+pub fn Window.is_narrow(self) -> Bool { @send_from < @opens }
+
+// Returns a deadline's window as it's seen on the day `from`. There's none once no wording, from
+// then to the period's last day, has a maximum.
+pub fn window_for(papers: Papers, calendar: Calendar, deadline: Deadline, from: Date) -> Window? {
+  spec period = deadline.period
+  claim (result is not none) == any day: Date {
+    from <= day <= period.last_day and papers.notice(day).max_length is not none
+  }
+
+  // It opens on the first business day that no wording calls too early.
+  claim if result is some(window) {
+    calendar.is_business_day(window.opens) and every sent: Date {
+      if sent >= window.opens {
+        not is_called_early(papers, calendar, period, sent)
+      } else {
+        is_called_early(papers, calendar, period, sent) or not calendar.is_business_day(sent)
+      }
+    }
+  }
+
+  claim if result is some(window) {
+    window.send_from == min(window.opens, deadline.count.send_by)
+  }
+
+  if (try first_day_with_maximum(papers, from)) > deadline.period.last_day { return none }
+  limit = strictest_limit(papers, calendar, deadline.period) else panic("a maximum sets a limit")
+  opens = calendar.on_or_after(limit.day)
+  Window { limit, opens, send_from: min(opens, deadline.send_by()) }
+}
