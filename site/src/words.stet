@@ -8,6 +8,7 @@ import ./rules/deadlines { Deadline, Span }
 import ./rules/doubts { Doubt }
 import ./rules/register { Currency }
 import ./rules/standings { Standing, Status }
+import ./rules/windows { Window }
 
 pub fn date(day: Date) -> Text { locale.date(day) }
 
@@ -120,6 +121,11 @@ pub fn lapse(why: Lapse, currency: Currency) -> Text {
     + "{changes.join(", and ")}."
 }
 
+pub fn when_to_send(deadline: Deadline, window: Window?) -> Text {
+  first = window?.send_from else return "by {date(deadline.send_by())}"
+  days(first, deadline.send_by())
+}
+
 pub fn risk(deadline: Deadline, risky: Span) -> Text {
   "Notice sent {days(risky.first, risky.last)} may be too late, "
     + "since stricter terms are in force until then. "
@@ -135,7 +141,18 @@ pub fn doubt(standing: Standing, why: Doubt) -> Text {
         + "Saving that again accepts the new day."
     }
     :risky(deadline, risky) => risk(deadline, risky)
+    :narrow(sent, opens) => "The notice sent on {date(sent)} counts, but the window is too narrow. "
+      + "The supplier could call it too early, since it was sent before {date(opens)}."
+    :early(sent, renews) => "The notice sent on {date(sent)} is too early for the renewal on "
+      + "{date(renews)}, so it ends nothing. {second_chance(standing, renews)}"
   }
+}
+
+fn second_chance(standing: Standing, aimed_at: Date) -> Text {
+  deadline = standing.deadline else return "There's no renewal left that can be stopped."
+  renews = deadline.period.renewal
+  purpose = if renews == aimed_at { "" } else { ", to stop the renewal on {date(renews)}" }
+  "Send it again {when_to_send(deadline, standing.window)}{purpose}."
 }
 
 // What's wrong with an order's start, if anything.
@@ -163,7 +180,7 @@ pub fn ending(standing: Standing) -> Text? {
 
 // What comes next for a contract, in a few words.
 pub fn outlook(standing: Standing) -> Text {
-  if ending(standing) is some(text) and standing.status != :due_soon { return text }
+  if ending(standing) is some(text) and not standing.is_due() { return text }
   deadline = standing.deadline else panic("a contract has a deadline unless it's ending")
   "Send notice by {date(deadline.send_by())}"
 }

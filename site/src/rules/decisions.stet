@@ -4,7 +4,7 @@ import ./bills { added_cost }
 import ./calendar { Calendar }
 import ./contracts { ChosenTerm, Contract, Extent, Lapse }
 import ./dates { add_days }
-import ./endings { ending_of, inherited_ending }
+import ./endings { counted_notice, ending_of, inherited_ending }
 import ./papers { Papers }
 import ./periods { period_after, period_on }
 
@@ -49,10 +49,11 @@ pub fn reviewed(papers: Papers, calendar: Calendar) -> Contract {
     lapse: result.lapse,
   })
 
-  // Every cancellation has a last day to compare with, and a review never accepts a new one.
+  // Every cancellation that counts has a last day to compare with, and a review never accepts a new
+  // one.
+  claim if counted_notice(papers, calendar) is not none { result.accepted_last_day is not none }
   claim if was.cancellation is not none {
-    result.accepted_last_day is some(day)
-      and day == (was.accepted_last_day else ending_of(papers, calendar)?.last_day)
+    result.accepted_last_day == (was.accepted_last_day else ending_of(papers, calendar)?.last_day)
   }
 
   // No choice is left standing for a term that's longer or dearer than the one that was chosen,

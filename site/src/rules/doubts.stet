@@ -5,15 +5,34 @@ import ./deadlines { Deadline, Span, deadline_for, is_safe, last_period, risky_d
 import ./endings { ending_of }
 import ./papers { Papers }
 import ./periods { renews_after }
+import ./windows { is_too_early, window_on }
 
-// A risky notice counts as meeting its deadline, but was sent on the first of those days.
-pub type Doubt = moved(from: Date, to: Date) | risky(deadline: Deadline, days: Span)
+// A risky notice counts as meeting its deadline, but was sent on the first of those days. A narrow
+// one counts too, though its window was yet to open. An early one ends nothing.
+pub type Doubt =
+  | moved(from: Date, to: Date)
+  | risky(deadline: Deadline, days: Span)
+  | narrow(sent: Date, opens: Date)
+  | early(sent: Date, renewal: Date)
 
 // Whether some wording would make this notice too late for the renewal that it's counted as
 // stopping.
 pub spec fn is_risky(papers: Papers, calendar: Calendar, sent: Date) -> Bool {
   period = last_period(papers, calendar, sent)
-  renews_after(papers, period) and not is_safe(papers, calendar, period, sent)
+  renews_after(papers, period)
+    and not is_too_early(papers, calendar, sent)
+    and not is_safe(papers, calendar, period, sent)
+}
+
+// Whether this notice is too early for a renewal that's going to happen, or counts only because its
+// window is too narrow.
+pub spec fn is_premature(papers: Papers, calendar: Calendar, sent: Date) -> Bool {
+  if is_too_early(papers, calendar, sent) {
+    last_day = last_period(papers, calendar, sent).last_day
+    if ending_of(papers, calendar) is some(ending) { last_day < ending.last_day }
+  } else {
+    window_on(papers, calendar, sent) is some(window) and window.send_from < window.opens
+  }
 }
 
 // The supplier's confirmation settles them all.
@@ -29,6 +48,16 @@ pub fn doubts_about(papers: Papers, calendar: Calendar) -> List<Doubt> {
   }
 
   period = last_period(papers, calendar, notice.sent)
+  if window_on(papers, calendar, notice.sent) is some(window) {
+    if notice.sent < window.send_from {
+      ends_anyway = ending_of(papers, calendar) is some(end) and end.last_day <= period.last_day
+      if not ends_anyway { found.push(:early(notice.sent, period.renewal)) }
+      return found
+    }
+
+    if window.is_narrow() { found.push(:narrow(notice.sent, window.opens)) }
+  }
+
   if renews_after(papers, period) {
     deadline = deadline_for(papers, calendar, period)
     if risky_days(papers, calendar, deadline, notice.sent) is some(days)

@@ -5,14 +5,22 @@ import ./contracts { Cancellation, Order }
 import ./deadlines { last_period }
 import ./papers { Papers }
 import ./periods { period_on, renews_after }
+import ./windows { is_too_early }
 
 // An order ends `after_agreement` if it runs out its own period first.
 pub type Cause = expiry | cancellation | with_agreement | after_agreement
 pub data Ending { last_day: Date, cause: Cause }
 
+// Returns the contract's cancellation, unless it's unconfirmed and was sent too early.
+pub fn counted_notice(papers: Papers, calendar: Calendar) -> Cancellation? {
+  notice = try papers.contract().cancellation
+  is_void = notice.confirmed_last_day is none and is_too_early(papers, calendar, notice.sent)
+  if is_void { none } else { notice }
+}
+
 // How a contract ends by its own documents.
 fn own_ending(papers: Papers, calendar: Calendar) -> Ending? {
-  spec cancellation = papers.contract().cancellation
+  spec cancellation = counted_notice(papers, calendar)
   claim if cancellation is some(it) {
     result?.last_day == (it.confirmed_last_day else last_period(papers, calendar, it.sent).last_day)
   }
@@ -22,7 +30,7 @@ fn own_ending(papers: Papers, calendar: Calendar) -> Ending? {
     papers.renewal(ending.last_day) is :expires
   }
 
-  notice = papers.contract().cancellation else return expiry(papers)
+  notice = counted_notice(papers, calendar) else return expiry(papers)
   Ending { last_day: last_day_after(papers, calendar, notice), cause: :cancellation }
 }
 
@@ -80,7 +88,7 @@ pub fn barring_day(saved: Papers, order: Order, calendar: Calendar) -> Date? {
 
 // Returns the soonest that an order could end, as of today, if its agreement ended on `last_day`.
 pub fn soonest_exit(order: Papers, calendar: Calendar, last_day: Date, today: Date) -> Date {
-  alone = match order.contract().cancellation {
+  alone = match counted_notice(order, calendar) {
     some(notice) => last_day_after(order, calendar, notice)
     none => last_period(order, calendar, today).last_day
   }

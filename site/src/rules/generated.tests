@@ -152,9 +152,14 @@ fn expect_as_modeled(standing: Standing, calendar: Calendar, today: Date) {
   expect standing.committed_through == through
   expect standing.committed().units == slow.cents_billed(today, through)
 
-  is_missed = standing.contract().cancellation is none and term.renewal <= through
+  is_missed = slow.notice() is none and term.renewal <= through
   expect standing.missed?.send_by() == if is_missed { slow.send_by(term) } else { none }
   expect standing.deadline?.send_by() == slow.stoppable(today).first().map(it => slow.send_by(it))
+  expect standing.window?.send_from
+    == slow.stoppable(today)
+      .filter(it => it.renewal == shifted(through, 1))
+      .filter_map(it => slow.send_from(it, today))
+      .first()
 
   if standing.deadline is some(deadline) {
     (start, if_late) =
@@ -169,7 +174,8 @@ fn expect_as_modeled(standing: Standing, calendar: Calendar, today: Date) {
 test "dates and amounts agree with the model, on any day and on each side of a deadline" (
   seed: u32,
 ) {
-  var dice = Dice { numbers: random.new(seed) }
+  set_time_limit(120s)
+  var dice = Dice { numbers: random.new(seed), has_windows: each(false, true) }
   (saved, today) = (dice.register(), shifted(date("2027-01-01"), dice.below(900)))
   for papers in saved.all_papers() {
     edge = standing_of(papers, saved.calendar, today).deadline?.send_by() else today
@@ -213,7 +219,7 @@ test "a generated notice that happens to be risky has its reminder" {
 }
 
 test "a cancellation's preview is what's shown once it's saved" (seed: u32) {
-  var dice = Dice { numbers: random.new(seed) }
+  var dice = Dice { numbers: random.new(seed), has_windows: each(false, true) }
   var saved = dice.register()
   saved.apply(:add_agreement("Bystander", dice.contract(3, 1)))
   (id, cancellation) = (dice.pick([1, 2]), dice.cancellation(date("2028-03-01")))
@@ -226,8 +232,10 @@ test "a cancellation's preview is what's shown once it's saved" (seed: u32) {
 }
 
 // Every bill counts, paid or not, since a cycle may straddle the renewal.
-fn cents_if_canceled(saved: Register, sent: Date, today: Date) -> Int {
-  var master = saved.agreements[0].master
+fn cents_if_canceled(saved: Register, from: Date, today: Date) -> Int {
+  var master = saved.agreements[0].master, sent = from
+  alone = model_of(saved, 0)
+  if alone.is_too_early(from) { sent = alone.send_by(alone.last_term(from)) }
   master.cancellation = Cancellation { sent }
   saved.all_papers().sum(papers => {
     slow = Model { master, order: papers.order, calendar: saved.calendar }
@@ -236,7 +244,7 @@ fn cents_if_canceled(saved: Register, sent: Date, today: Date) -> Int {
 }
 
 test "missing a date costs all that a day's delay adds to an agreement and its orders" (seed: u32) {
-  var dice = Dice { numbers: random.new(seed) }
+  var dice = Dice { numbers: random.new(seed), has_windows: each(false, true) }
   (saved, today) = (dice.register(), shifted(date("2027-01-01"), dice.below(900)))
   standing = standing_in(saved, saved.all_papers()[0], today)
   deadline = standing.deadline else return
@@ -293,7 +301,7 @@ fn measures(slow: Model, renewal: Date) -> List<Int>? {
 
 test "a choice lasts just until any change makes its term longer or dearer" (seed: u32) {
   set_time_limit(120s)
-  var dice = Dice { numbers: random.new(seed) }
+  var dice = Dice { numbers: random.new(seed), has_windows: each(false, true) }
   var saved = dice.register()
   at = dice.below(2)
   renewal = model_of(saved, at).term_on(shifted(date("2027-01-01"), dice.below(600))).renewal
@@ -323,8 +331,11 @@ fn expect_notice_as_modeled(standing: Standing, slow: Model, today: Date, has_mo
   (term, is_confirmed) = (slow.last_term(notice.sent), notice.confirmed_last_day is not none)
   is_risky =
     not is_confirmed and slow.terms().last() != term and not slow.is_safe(notice.sent, term)
+  is_narrow = slow.terms().last() != term
+    and slow.opens(term, notice.sent) is some(opens)
+    and opens > slow.send_by(term)
   expect standing.status
-    == if is_risky or (has_moved and not is_confirmed) {
+    == if is_risky or ((has_moved or is_narrow) and not is_confirmed) {
       :check_notice
     } else if slow.shown_last_day() is none {
       :check_dates
@@ -387,5 +398,45 @@ test "a window agrees with the model, from any day" (seed: u32) {
     window = window_for(papers, saved.calendar, deadline, from)
     expect window?.opens == slow.opens(slow.term_on(day), from)
     expect window?.send_from == slow.send_from(slow.term_on(day), from)
+  }
+}
+
+fn with_notice(saved: Register, at: Int, notice: Cancellation?) -> Register {
+  var changed = saved
+  changed.apply(:update(at + 1, :cancel(notice)))
+  changed
+}
+
+// Returns all that's worked out for each contract, without what's recorded or the label.
+fn workings(saved: Register, today: Date) -> List<Text> {
+  saved.all_papers().map(papers => {
+    it = standing_in(saved, papers, today)
+    cost = it.deadline.map(deadline => it.cost_of_missing(deadline, today)) else 0
+    days = [it.ending?.last_day, it.deadline?.send_by(), it.window?.send_from, it.missed?.send_by()]
+    reminded = reminders_for(it).map(event => "{event.day} {event.description}")
+    "{days.map(day => day?.text() else "").join(",")} {it.committed()} {cost} {it.is_due()} {reminded.join(",")}"
+  })
+}
+
+test "a notice near its window is flagged as modeled, and changes nothing if it's early" (
+  seed: u32,
+) {
+  set_time_limit(120s)
+  var dice = Dice { numbers: random.new(seed), has_windows: true }
+  at = dice.below(2)
+  unsent = with_notice(dice.register(), at, none)
+  (before, day) = (model_of(unsent, at), shifted(date("2027-01-01"), dice.below(700)))
+  edge = before.send_from(before.last_term(day), day) else day
+  sent = shifted(edge, dice.pick([-60, -3, -1, 0, 0, 1]))
+  (saved, today) = (with_notice(unsent, at, Cancellation { sent }), shifted(sent, dice.below(200)))
+  (slow, standing) = (model_of(saved, at), standing_in(saved, saved.all_papers()[at], today))
+
+  if slow.is_too_early(sent) {
+    ends_anyway = slow.last_day() is some(last_day) and last_day < slow.last_term(sent).renewal
+    expect (standing.status == :check_notice) == not ends_anyway
+    expect workings(saved, today) == workings(unsent, today)
+  } else {
+    expect standing.ending?.last_day == slow.last_day()
+    expect_notice_as_modeled(standing, slow, today, false)
   }
 }

@@ -3,7 +3,7 @@
 import time { Date }
 import ./calendar { Calendar }
 import ./clauses { Clauses }
-import ./contracts { Contract }
+import ./contracts { Cancellation, Contract }
 import ./dates { Anchor }
 
 // Generated contracts have to settle well before this.
@@ -177,8 +177,18 @@ pub fn Model.last_term(self, sent: Date) -> Term {
   terms.first_where(it => sent < it.renewal and sent <= @send_by(it)) else terms[terms.size - 1]
 }
 
+pub fn Model.is_too_early(self, sent: Date) -> Bool {
+  term = @last_term(sent)
+  @terms().last() != term and @send_from(term, sent) is some(first) and sent < first
+}
+
+pub fn Model.notice(self) -> Cancellation? {
+  notice = try @own().cancellation
+  if notice.confirmed_last_day is none and @is_too_early(notice.sent) { none } else { notice }
+}
+
 fn Model.own_last_day(self) -> Date? {
-  if @own().cancellation is some(notice) {
+  if @notice() is some(notice) {
     return notice.confirmed_last_day else @last_term(notice.sent).last_day()
   }
 
@@ -215,12 +225,12 @@ pub fn Model.stranded_on(self) -> Date? {
 pub fn Model.committed_through(self, today: Date) -> Date {
   if_sent = @last_term(today).last_day()
   last_day = @last_day() else return if_sent
-  if @own().cancellation is none { min(if_sent, last_day) } else { last_day }
+  if @notice() is none { min(if_sent, last_day) } else { last_day }
 }
 
 // Returns the terms that will renew, from the first that can still be stopped.
 pub fn Model.stoppable(self, today: Date) -> List<Term> {
-  if @own().cancellation is not none { return [] }
+  if @notice() is not none { return [] }
   (first, last_day) = (@last_term(today), @last_day() else horizon)
   @terms().filter(it => first.renewal <= it.renewal <= last_day)
 }

@@ -6,11 +6,12 @@ import ./clauses { Money }
 import ./contracts { Cancellation, Contract, Lapse }
 import ./dates { add_days }
 import ./deadlines { Deadline, deadline_for, last_period, last_period_from }
-import ./doubts { Doubt, doubts_about, is_risky }
-import ./endings { Ending, ending_of, soonest_exit, stranded_on }
+import ./doubts { Doubt, doubts_about, is_premature, is_risky }
+import ./endings { Ending, counted_notice, ending_of, soonest_exit, stranded_on }
 import ./papers { Papers }
 import ./periods { Period, period_after, period_on, renews_after }
 import ./register { Register }
+import ./windows { Window, window_for }
 
 pub const warning_days = 30
 
@@ -27,9 +28,11 @@ pub type Status =
   | ending
   | ended
 
-// `deadline` is the next one that can still be met, and `missed` is this period's, if that has gone
-// by. `committed_through` is the last day if notice is sent today, or has been already. It keeps
-// the calendar and the day that it was counted by, so that no caller can go on counting by others.
+// `deadline` is the next one that can still be met, `window` is that one's, and `missed` is this
+// period's deadline, if that has gone by. `committed_through` is the last day if notice is sent as
+// soon as it can be, or has been already. A notice that's too early doesn't make it `is_canceled`.
+// It keeps the calendar and the day that it was counted by, so that no caller can go on counting by
+// others.
 pub data Standing {
   key id: Int,
   papers: Papers,
@@ -37,10 +40,12 @@ pub data Standing {
   calendar: Calendar,
   today: Date,
   period: Period,
+  is_canceled: Bool,
   ending: Ending?,
   stranded_on: Date?,
   doubts: List<Doubt>,
   deadline: Deadline?,
+  window: Window?,
   missed: Deadline?,
   committed_through: Date,
   bills: List<Bill>,
@@ -101,7 +106,7 @@ pub fn standing_of(
   // happen.
   spec soonest = last_period(papers, calendar, today)
   spec is_settled = result.ending is some(fixed)
-    and (papers.contract().cancellation is not none or fixed.last_day <= soonest.last_day)
+    and (counted_notice(papers, calendar) is not none or fixed.last_day <= soonest.last_day)
   claim (result.deadline is not none) == (renews_after(papers, soonest) and not is_settled)
   claim if is_settled {
     result.ending?.last_day == result.committed_through
@@ -114,7 +119,8 @@ pub fn standing_of(
   }
 
   // Nothing but the person's own choice, or having only a month to lose, silences the warning.
-  claim (result.status == :due_soon)
+  claim (result.status == :due_soon) == (result.is_due() and result.status != :check_notice)
+  claim result.is_due()
     == (result.deadline is some(next)
       and next.count.send_by.day_number() - today.day_number() <= 30
       and papers.contract().kept_renewal != next.period.renewal
@@ -130,14 +136,16 @@ pub fn standing_of(
     order.original.effective <= ending.last_day
   }
 
-  // An unconfirmed notice is flagged if it was sent on a risky day, or its last day has moved
-  // later.
+  // An unconfirmed notice is flagged if it was sent on a risky day or before its window opened, or
+  // its last day has moved later.
   claim (result.status == :check_notice)
     == (papers.contract().cancellation is some(notice)
       and notice.confirmed_last_day is none
       and (is_risky(papers, calendar, notice.sent)
+        or is_premature(papers, calendar, notice.sent)
         or (papers.contract().accepted_last_day is some(accepted)
-          and accepted < result.committed_through)))
+          and result.ending is some(ending)
+          and accepted < ending.last_day)))
 
   // A risky notice keeps its send-by date, to be reminded of.
   claim if papers.contract().cancellation is some(notice)
@@ -158,7 +166,7 @@ pub fn standing_of(
   last = last_period(papers, calendar, today)
   proof dates.nothing_between(last.last_day, last.renewal)
   ending = ending_of(papers, calendar)
-  is_canceled = papers.contract().cancellation is not none
+  is_canceled = counted_notice(papers, calendar) is not none
 
   var committed_through = last.last_day, deadline: Deadline? = none
   if ending is some(fixed) and (is_canceled or fixed.last_day <= last.last_day) {
@@ -175,10 +183,12 @@ pub fn standing_of(
     calendar,
     today,
     period,
+    is_canceled,
     ending,
     stranded_on: stranded_on(papers, calendar),
     doubts: doubts_about(papers, calendar),
     deadline,
+    window: if deadline is some(next) { window_for(papers, calendar, next, today) } else { none },
     missed: if has_missed { deadline_for(papers, calendar, period) } else { none },
     committed_through,
     bills: bills_between(papers, today, committed_through),
@@ -188,7 +198,15 @@ pub fn standing_of(
 }
 
 fn Standing.find_status(self) -> Status {
-  if not @doubts.is_empty() { return :check_notice }
+  if @doubts.is_empty() { @status_by_dates() } else { :check_notice }
+}
+
+// A decision can be due under another label, if a notice was too early.
+pub fn Standing.is_due(self) -> Bool {
+  @status == :due_soon or (@status == :check_notice and @status_by_dates() == :due_soon)
+}
+
+fn Standing.status_by_dates(self) -> Status {
   if @never_runs() { return :check_dates }
   if @has_ended() { return :ended }
   deadline = @deadline else return :ending

@@ -3,9 +3,9 @@ import time { Date }
 import ./calendar { Calendar }
 import ./clauses { Notice }
 import ./dates { add_days, add_months }
-import ./deadlines { Deadline }
+import ./deadlines { Deadline, deadline_for, last_period }
 import ./papers { Papers }
-import ./periods { Period }
+import ./periods { Period, renews_after }
 
 // Returns the first day that a maximum allows, which may be a day off. Delivery time plays no part,
 // since notice may arrive early.
@@ -123,4 +123,18 @@ pub fn window_for(papers: Papers, calendar: Calendar, deadline: Deadline, from: 
   limit = strictest_limit(papers, calendar, deadline.period) else panic("a maximum sets a limit")
   opens = calendar.on_or_after(limit.day)
   Window { limit, opens, send_from: min(opens, deadline.send_by()) }
+}
+
+// Returns the window of the renewal that a notice sent on this day is for.
+pub fn window_on(papers: Papers, calendar: Calendar, sent: Date) -> Window? {
+  // Most contracts have no window, and are spared the counting.
+  if first_day_with_maximum(papers, sent) is none { return none }
+
+  period = last_period(papers, calendar, sent)
+  if not renews_after(papers, period) { return none }
+  window_for(papers, calendar, deadline_for(papers, calendar, period), sent)
+}
+
+pub fn is_too_early(papers: Papers, calendar: Calendar, sent: Date) -> Bool {
+  window_on(papers, calendar, sent) is some(window) and sent < window.send_from
 }

@@ -15,7 +15,7 @@ pub view DueCards() {
   } else {
     <div class="due">
       for standing in @to_check { <CheckCard standing={standing}/> }
-      for standing in store.due_soon {
+      for standing in store.due_soon if standing.status == :due_soon {
         if standing.deadline is some(deadline) { <Card standing={standing} deadline={deadline}/> }
       }
     </div>
@@ -32,6 +32,9 @@ view CheckCard(standing: Standing) {
         <p class="muted">{words.doubt(standing, doubt)}</p>
       }
       <p class="muted">"A last day that {standing.papers.supplier} confirms would settle it."</p>
+      if standing.is_due() and standing.deadline is some(deadline) {
+        <Decision standing={standing} deadline={deadline}/>
+      }
     </div>
   </article>
 }
@@ -41,14 +44,18 @@ view Card(standing: Standing, deadline: Deadline) {
     <Leaf day={deadline.send_by()} is_urgent/>
     <div>
       <h2><a href="?contract={standing.id}">{standing.contract().name}</a></h2>
-      <strong class="danger">
-        "Send by {words.date(deadline.send_by())}, {words.countdown(store.today, deadline.send_by())}"
-      </strong>
-      <p class="muted">
-        "Or {standing.papers.supplier} renews it on {words.date(deadline.period.renewal)}, "
-        "for {store.money(standing.cost_of_missing(deadline, store.today))}."
-      </p>
-      <LapseNote standing={standing}/>
+      <Decision standing={standing} deadline={deadline}/>
     </div>
   </article>
+}
+
+view Decision(standing: Standing, deadline: Deadline) {
+  <strong class="danger">
+    "Send by {words.date(deadline.send_by())}, {words.countdown(store.today, deadline.send_by())}"
+  </strong>
+  <p class="muted">
+    "Or {standing.papers.supplier} renews it on {words.date(deadline.period.renewal)}, "
+    "for {store.money(standing.cost_of_missing(deadline, store.today))}."
+  </p>
+  <LapseNote standing={standing}/>
 }

@@ -28,7 +28,7 @@ fn row_for(standing: Standing, canceled: Standing) -> Row {
   // An order's fate is decided on its agreement's last day, unless it ends first by itself.
   is_dependent =
     standing.id != canceled.id and standing.ending?.cause is not some(:expiry | :cancellation)
-  source = standing.papers.source(:dependence, canceled.committed_through).title
+  source = canceled.ending.map(it => copy standing.papers.source(:dependence, it.last_day).title)
   Row {
     id: standing.id,
     name: standing.contract().name,
@@ -63,7 +63,9 @@ pub view Fallout(affected: List<Standing>) {
     </data_table.Table>
     if @table.records.size > (data_table.Query {}).page_size { <data_table.Footer table={@table}/> }
     <p class="total">
-      if affected.any(standing => standing.deadline is not none) {
+      if affected[0].deadline is not none {
+        "Still committed, if you give a good notice on each that would renew"
+      } else if affected.any(standing => standing.deadline is not none) {
         "Still committed, if you also give notice on the orders that would renew"
       } else {
         "Still committed in all"

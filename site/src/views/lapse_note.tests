@@ -123,9 +123,18 @@ fn keeping_two_months() -> BrowserTab {
   tab
 }
 
-test "an order's choice lapses when its agreement's cancellation is removed" {
+test "an order's choice lapses when its agreement's notice is removed, or becomes too early" {
   tab = keeping_two_months()
-  tab.click("Remove cancellation")
+  if each(true, false) {
+    tab.click("Remove cancellation")
+  } else {
+    tab.click("Correct")
+    tab.type("No more than", "120")
+    tab.click("Save")
+    expect badge(tab) == "Check notice"
+    expect tab.has_text(css("main"), "Send it again from Feb 16, 2027 to Mar 16, 2027.")
+  }
+
   tab.click(css(".orders a"))
   expect badge(tab) == "Decide now" and reasons(tab) == [runs_whole_term]
   expect tab.has_text(css(".verdict"), "commits another $6,000.00.")

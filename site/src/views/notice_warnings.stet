@@ -24,10 +24,15 @@ pub view NoticeWarnings(standing: Standing) {
 
   if standing.committed_through > period.last_day {
     missed = deadline_for(papers, calendar, period)
-    <p class="alert warning">
-      "That misses the send-by date of {words.date(missed.send_by())}, "
-      "so it still renews on {words.date(period.renewal)}."
-    </p>
+    if missed.send_by() < notice.sent {
+      <p class="alert warning">
+        "That misses the send-by date of {words.date(missed.send_by())}, "
+        "so it still renews on {words.date(period.renewal)}."
+      </p>
+    }
+  }
+  if not standing.is_canceled and standing.doubts.is_empty() {
+    <p class="alert">"That's too early, but the contract ends before that renewal anyway."</p>
   }
   for at, doubt in standing.doubts key at {
     <p class="alert warning">{words.doubt(standing, doubt)}</p>

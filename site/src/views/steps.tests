@@ -1,6 +1,6 @@
 // Steps that the page tests share. Each test begins on Monday, March 1, 2027, with the examples.
 import json
-import test_tabs { BrowserTab, css, open_tab }
+import test_tabs { BrowserTab, css, open_tab, wait }
 import ../rules/calendar { Calendar }
 import ../rules/contracts { Agreement, Master, Order }
 import ../rules/register { Register }
@@ -63,4 +63,11 @@ pub fn choose_backup(tab: BrowserTab, text: Str) {
   tab.click("Holidays and settings")
   tab.add_file("backup.json", "application/json", text.bytes)
   tab.type(css("input[type=file]"), "backup.json")
+}
+
+// Opens a screen on a later day. A tab that was left open would tick through every minute.
+pub fn days_later(tab: BrowserTab, days: Int, address: Str) -> BrowserTab {
+  tab.close()
+  wait(24h * days)
+  open_tab(address)
 }

@@ -77,9 +77,7 @@ view Lane(standing: Standing) {
 
 // A monthly contract shows only its next deadline, since twelve would crowd the lane.
 view Renewal(standing: Standing, deadline: Deadline) {
-  is_canceled = standing.contract().cancellation is not none
-
-  if not is_canceled and (not standing.is_rolling(deadline) or standing.deadline == deadline) {
+  if not standing.is_canceled and (not standing.is_rolling(deadline) or standing.deadline == deadline) {
     <i
       class="late"
       style.left="{place(deadline.send_by())}%"
