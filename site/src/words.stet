@@ -126,6 +126,16 @@ pub fn when_to_send(deadline: Deadline, window: Window?) -> Text {
   days(first, deadline.send_by())
 }
 
+pub fn dates_to_send(deadline: Deadline, window: Window?) -> Text {
+  last = weekday_and_date(deadline.send_by())
+  first = window?.send_from else return "by {last}"
+  if first == deadline.send_by() { "on {last}" } else { "from {weekday_and_date(first)} to {last}" }
+}
+
+pub fn not_yet(until: Date) -> Text { "Don't send notice before {date(until)}." }
+
+pub const amounts_wait = "Amounts assume that you wait for each notice window to open."
+
 pub fn risk(deadline: Deadline, risky: Span) -> Text {
   "Notice sent {days(risky.first, risky.last)} may be too late, "
     + "since stricter terms are in force until then. "
@@ -182,5 +192,5 @@ pub fn ending(standing: Standing) -> Text? {
 pub fn outlook(standing: Standing) -> Text {
   if ending(standing) is some(text) and not standing.is_due() { return text }
   deadline = standing.deadline else panic("a contract has a deadline unless it's ending")
-  "Send notice by {date(deadline.send_by())}"
+  "Send notice {when_to_send(deadline, standing.window)}"
 }

@@ -11,7 +11,7 @@ import ./endings { Ending, counted_notice, ending_of, soonest_exit, stranded_on 
 import ./papers { Papers }
 import ./periods { Period, period_after, period_on, renews_after }
 import ./register { Register }
-import ./windows { Window, window_for }
+import ./windows { Window, first_day_with_maximum, window_for }
 
 pub const warning_days = 30
 
@@ -57,6 +57,21 @@ pub fn Standing.contract(self) -> read Contract { @papers.contract() }
 pub fn Standing.committed(self) -> Money { total(@bills) }
 
 pub fn Standing.has_ended(self) -> Bool { @ending is some(ending) and ending.last_day < @today }
+
+// The day that a notice should wait for, if the next window has yet to open.
+pub fn Standing.wait_until(self) -> Date? {
+  first = try @window?.send_from
+  if @today < first { first } else { none }
+}
+
+pub fn Standing.first_day_to_send(self) -> Date { @wait_until() else @today }
+
+// Whether its amounts may depend on waiting for a window, which could be a later one or an order's.
+pub fn Standing.has_windows(self) -> Bool {
+  @deadline is not none
+    and (first_day_with_maximum(@papers, @today) is not none
+      or @orders.any(order => first_day_with_maximum(order, @today) is not none))
+}
 
 // Such an order's ending still settles its amounts, but isn't a day to show.
 pub fn Standing.never_runs(self) -> Bool {

@@ -24,6 +24,8 @@ pub view BillsPanel(standing: Standing) {
         " from today to {words.date(standing.committed_through)}, "
         if standing.deadline is none {
           "its last day."
+        } else if standing.wait_until() is some(first) {
+          "its last day if you wait for the window to open on {words.date(first)}, and then send notice."
         } else {
           "its last day if you send notice today."
         }

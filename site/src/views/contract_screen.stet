@@ -21,7 +21,7 @@ pub view ContractScreen(id: Int) {
     <div class="sides">
       <div class="stack">
         if standing.deadline is some(deadline) {
-          <CountPanel papers={standing.papers} deadline={deadline}/>
+          <CountPanel standing={standing} deadline={deadline}/>
         }
         <TermsPanel standing={standing}/>
         if not standing.has_ended() { <BillsPanel standing={standing}/> }

@@ -3,17 +3,17 @@ import icons { Icon }
 import time { Date }
 import ../rules/calendar { is_weekend }
 import ../rules/deadlines { Deadline }
-import ../rules/papers { Papers }
+import ../rules/standings { Standing }
 import ../store
 import ../words
 import ./badges { Source }
 import ./letter { LetterForm }
 import ./month_grids { MonthGrids }
 
-pub view CountPanel(papers: Papers, deadline: Deadline) {
+pub view CountPanel(standing: Standing, deadline: Deadline) {
   var is_drafting = false
 
-  (count, terms_day) = (deadline.count, deadline.terms_day)
+  (papers, count, terms_day) = (standing.papers, deadline.count, deadline.terms_day)
   notice = papers.notice(terms_day)
   last_counted = if notice.unit == :business_days { deadline.period.last_day } else { count.due }
   skipped = holidays_between(count.send_by, last_counted)
@@ -48,8 +48,8 @@ pub view CountPanel(papers: Papers, deadline: Deadline) {
   </div>
   if @is_drafting {
     <LetterForm
-      key={papers.contract().id}
-      papers={papers}
+      key={standing.id}
+      standing={standing}
       deadline={deadline}
       on.close={@is_drafting = false}
     />

@@ -34,6 +34,8 @@ view CheckCard(standing: Standing) {
       <p class="muted">"A last day that {standing.papers.supplier} confirms would settle it."</p>
       if standing.is_due() and standing.deadline is some(deadline) {
         <Decision standing={standing} deadline={deadline}/>
+      } else if standing.wait_until() is some(first) {
+        <strong>{words.not_yet(first)}</strong>
       }
     </div>
   </article>
@@ -53,6 +55,11 @@ view Decision(standing: Standing, deadline: Deadline) {
   <strong class="danger">
     "Send by {words.date(deadline.send_by())}, {words.countdown(store.today, deadline.send_by())}"
   </strong>
+  if standing.wait_until() is some(first) {
+    <strong>{words.not_yet(first)}</strong>
+  } else if standing.window is some(window) {
+    <p class="muted">"The window opened on {words.date(window.send_from)}."</p>
+  }
   <p class="muted">
     "Or {standing.papers.supplier} renews it on {words.date(deadline.period.renewal)}, "
     "for {store.money(standing.cost_of_missing(deadline, store.today))}."

@@ -36,7 +36,10 @@ test "a notice that's too early is previewed as that, and ends neither agreement
   tab = open_agreement(copier(), orders: [toner()])
   tab.click("Record cancellation")
   expect tab.texts(css("dialog .alert")) == [send_again]
-  expect tab.texts(css("dialog .outcome")).map(it => it.starts_with("Carries on.")) == [true, true]
+  expect tab.texts(css("dialog .outcome")) == [
+    "Carries on. Send notice from Jun 1, 2027 to Jun 25, 2027",
+    "Carries on. Send notice from Sep 5, 2028 to Oct 2, 2028",
+  ]
   expect tab.texts(css("dialog .amount")) == ["$11,600.00"] and tab.count(css("dialog cite")) == 0
   tab.click("Record it")
   expect summary(tab) == "Check notice; no last day; $600.00"
@@ -59,6 +62,7 @@ test "it stays flagged after saving it again, a reload and a backup" {
     expect summary(it) == "Check notice; no last day; $600.00"
     it.click("Contracts")
     expect it.texts(css(".due h2")) == ["Copier"] and it.is_visible(send_again)
+    expect it.is_visible("Don't send notice before Jun 1, 2027.")
     expect figures(it) == ["$11,600.00", "$0.00", "2"]
   }
 }
@@ -87,7 +91,8 @@ test "removing it, or an amendment that allows it, clears the flag" {
 
 test "when a decision is due, it has one card, and counts in what's about to renew" {
   tab = days_later(sent_too_early(), 86, "/")
-  expect tab.texts(css(".due strong")) == ["Check notice", "Send by Jun 25, 2027, in 30 days"]
+  expect tab.texts(css(".due strong"))
+    == ["Check notice", "Send by Jun 25, 2027, in 30 days", "Don't send notice before Jun 1, 2027."]
   expect figures(tab)[1] == "$7,200.00"
   tab.click("List")
   expect column(tab, 3) == ["Check notice", "Not yet due"] and column(tab, 6) == ["", ""]

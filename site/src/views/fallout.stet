@@ -21,7 +21,7 @@ fn outcome_of(standing: Standing) -> Text {
   if_left = total(bills_between(standing.papers, store.today, ending.last_day))
   "{outcome}, with {store.money(if_left)} to pay. "
     + "To end it on {words.date(standing.committed_through)} instead, "
-    + "send notice by {words.date(deadline.send_by())}"
+    + "send notice {words.when_to_send(deadline, standing.window)}"
 }
 
 fn row_for(standing: Standing, canceled: Standing) -> Row {
@@ -72,5 +72,8 @@ pub view Fallout(affected: List<Standing>) {
       }
       <strong class="amount">{store.money(total_committed(affected))}</strong>
     </p>
+    if affected.any(standing => standing.wait_until() is not none) {
+      <p class="muted">{words.amounts_wait}</p>
+    }
   </div>
 }

@@ -1,23 +1,26 @@
 // A notice of non-renewal that's ready to copy, drawn from the terms in force.
 import locale
+import time { Date }
 import widgets/toasts
 import ../rules/clauses { Topic }
 import ../rules/deadlines { Deadline }
 import ../rules/papers { Papers }
+import ../rules/standings { Standing }
 import ../store
 import ../words
 import ./badges { Source }
 import ./form_dialog { FormDialog }
-import ./notice_warnings { RiskAhead }
+import ./notice_warnings { RisksAhead }
 
-fn letter_for(papers: Papers, deadline: Deadline) -> Text {
+fn letter_for(standing: Standing, deadline: Deadline) -> Text {
+  (papers, day) = (standing.papers, standing.first_day_to_send())
   (contract, period) = (papers.contract(), deadline.period)
-  recipient = "{papers.supplier}\n{papers.address(store.today)}"
+  recipient = "{papers.supplier}\n{papers.address(day)}"
   notice = words.notice(papers.notice(deadline.terms_day))
   source = papers.source(:notice, deadline.terms_day).title
 
   paragraphs: List<Text> = [
-    locale.date(store.today, :long),
+    locale.date(day, :long),
     recipient.trim(),
     "Notice of non-renewal: {contract.name} ({contract.original.title}, effective {locale.date(contract.start(), :long)})",
     "We give notice that this contract is to end on {locale.date(period.last_day, :long)}, and is not to renew. "
@@ -29,8 +32,8 @@ fn letter_for(papers: Papers, deadline: Deadline) -> Text {
   paragraphs.join("\n\n")
 }
 
-pub view LetterForm(papers: Papers, deadline: Deadline, on.close) {
-  var text = letter_for(papers, deadline)
+pub view LetterForm(standing: Standing, deadline: Deadline, on.close) {
+  var text = letter_for(standing, deadline)
   var problem: Text? = none
 
   action copy_letter() {
@@ -44,31 +47,38 @@ pub view LetterForm(papers: Papers, deadline: Deadline, on.close) {
     }
   }
 
+  (papers, day) = (standing.papers, standing.first_day_to_send())
+
   <FormDialog
     title="Draft the notice"
     save_label="Copy"
     draft={edit @text}
-    fresh={letter_for(papers, deadline)}
+    fresh={letter_for(standing, deadline)}
     problem={@problem}
     on.save={copy_letter()}
     on.close={on.close()}
   >
+    if standing.wait_until() is some(first) {
+      <p class="alert warning">
+        "{words.not_yet(first)} The letter is dated that day, and would end nothing if it went sooner."
+      </p>
+    }
     <p>
-      "Send it by {words.weekday_and_date(deadline.send_by())}. "
-      "Method: {words.method(papers.delivery(store.today).method)}. "
-      <Source title={papers.source(:delivery, store.today).title}/>
+      "Send it {words.dates_to_send(deadline, standing.window)}. "
+      "Method: {words.method(papers.delivery(day).method)}. "
+      <Source title={papers.source(:delivery, day).title}/>
     </p>
-    <ComingChanges papers={papers} deadline={deadline}/>
-    <RiskAhead papers={papers} deadline={deadline}/>
+    <ComingChanges papers={papers} day={day} deadline={deadline}/>
+    <RisksAhead standing={standing}/>
     <textarea aria-label="Letter" rows="14" style.max-height="none" value={edit @text}></textarea>
   </FormDialog>
 }
 
-// The letter is drawn from today's terms, but may not arrive for months.
-view ComingChanges(papers: Papers, deadline: Deadline) {
+// The letter is drawn from the terms on its own day, but may not arrive for months.
+view ComingChanges(papers: Papers, day: Date, deadline: Deadline) {
   for document in papers.documents() if document.effective <= deadline.count.arrive_by {
     for topic in [Topic.address, Topic.delivery]
-        if papers.force_of(document, topic, store.today) == :not_yet {
+        if papers.force_of(document, topic, day) == :not_yet {
       <p class="alert warning">
         <span>
           "A new term applies from {words.date(document.effective)}, "

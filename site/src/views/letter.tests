@@ -1,7 +1,7 @@
 import test_tabs { css, open_tab }
 import ../rules/clauses { Clauses, Delivery }
 import ../rules/contracts { Contract }
-import ../rules/fixtures { contract, days, document, monthly, usual }
+import ../rules/fixtures { contract, copier, days, document, monthly, usual }
 import ./steps { headline, open_agreement }
 
 with test_tabs
@@ -76,4 +76,31 @@ test "the draft names each change of address or delivery that could apply to it,
   tab.click("Toner")
   tab.click("Draft the notice")
   expect tab.texts(css("dialog .warning cite")).join("") == if applies { "Change" } else { "" }
+}
+
+// The window opens on June 1, and notice by courier has to arrive by June 25.
+test "until a window opens, the draft is for its first day, and says not to send it sooner" {
+  by_courier = Delivery { method: :courier, business_days: 2 }
+  tab = open_agreement(copier(amendments: [
+    document("Move", "2027-06-01", Clauses { address: "2 New Street", delivery: by_courier }),
+    document("Takeover", "2027-06-02", Clauses { address: "3 Later Lane" }),
+  ]))
+  tab.click("Draft the notice")
+  expect tab.value("Letter").starts_with("June 1, 2027\n\nAcme\n2 New Street\n\n")
+  expect tab.value("Letter").contains("The notice period is 90 to 120 days, as set out in Copier.")
+  expect tab.has_text(
+    css("dialog"),
+    "Send it from Tue, Jun 1, 2027 to Wed, Jun 23, 2027. Method: Courier.",
+  )
+  expect tab.texts(css("dialog cite")) == ["Move", "Takeover"]
+  expect tab.texts(css("dialog .alert.warning"))[0]
+    == "Don't send notice before Jun 1, 2027. "
+      + "The letter is dated that day, and would end nothing if it went sooner."
+}
+
+test "once a window is open, the draft is dated today" {
+  (later, day) = each((92, "June 1"), (99, "June 8"))
+  tab = steps.days_later(open_agreement(copier()), later, "/?contract=1")
+  tab.click("Draft the notice")
+  expect tab.value("Letter").starts_with("{day}, 2027\n") and tab.count(css("dialog .alert")) == 0
 }

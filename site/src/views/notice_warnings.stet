@@ -1,14 +1,22 @@
 // What to say of a notice that won't, or may not, do what was meant.
-import ../rules/deadlines { Deadline, deadline_for, risky_days }
-import ../rules/papers { Papers }
+import ../rules/deadlines { deadline_for, risky_days }
 import ../rules/periods { period_on }
 import ../rules/standings { Standing }
-import ../store
 import ../words
 
 // This is for a notice that has yet to be sent.
-pub view RiskAhead(papers: Papers, deadline: Deadline) {
-  if risky_days(papers, store.register.calendar, deadline, store.today) is some(risky) {
+pub view RisksAhead(standing: Standing) {
+  deadline = standing.deadline else return
+  from = standing.first_day_to_send()
+
+  if standing.window is some(window) and window.is_narrow() {
+    <p class="alert warning">
+      "The window is too narrow: it wouldn't open until {words.date(window.opens)}, "
+      "after the send-by date. Send notice on {words.date(window.send_from)}, "
+      "and ask the supplier to confirm the last day."
+    </p>
+  }
+  if risky_days(standing.papers, standing.calendar, deadline, from) is some(risky) {
     <p class="alert warning">{words.risk(deadline, risky)}</p>
   }
 }

@@ -8,6 +8,7 @@ import widgets/toasts
 import ../rules/reminders { calendar_file, reminders_for }
 import ../rules/standings { total_committed }
 import ../store
+import ../words
 import ./contract_forms { AgreementForm }
 import ./due_cards { DueCards }
 import ./register_table { RegisterTable }
@@ -139,4 +140,5 @@ view Totals() {
       </dd>
     </div>
   </dl>
+  if store.standings.any(it => it.has_windows()) { <p class="muted">{words.amounts_wait}</p> }
 }

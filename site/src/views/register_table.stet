@@ -14,6 +14,7 @@ data Row {
   agreement: Text?,
   supplier: Text,
   status: Status,
+  send_from: Date?,
   send_by: Date?,
   renews: Date?,
   ends: Date?,
@@ -30,6 +31,7 @@ fn row_for(standing: Standing) -> Row {
     agreement: if standing.papers.order is none { none } else { standing.papers.master.name },
     supplier: standing.papers.supplier,
     status: standing.status,
+    send_from: standing.window?.send_from,
     send_by: standing.deadline?.send_by(),
     renews: standing.deadline?.period.renewal,
     ends: standing.last_day(),
@@ -50,7 +52,7 @@ pub view RegisterTable() {
     column("name", "Contract", cell_class: "wrap", also_shows: ["agreement"]),
     column("supplier", "Supplier", cell_class: "wrap"),
     column("status", "Status", options: @statuses),
-    column("send_by", "Send by"),
+    column("send_by", "Send by", also_shows: ["send_from"]),
     column("renews", "To stop renewal on"),
     column("ends", "Last day", also_shows: ["late_start"]),
     column("committed", "Committed"),
@@ -70,7 +72,10 @@ pub view RegisterTable() {
           if row.agreement is some(name) { <small class="under">" under {name}"</small> }
         }
         "status" => <StatusBadge status={row.status}/>
-        "send_by" => <strong>{date_or_blank(row.send_by)}</strong>
+        "send_by" => {
+          <strong>{date_or_blank(row.send_by)}</strong>
+          if row.send_from is some(day) { <small class="under">" not before {words.date(day)}"</small> }
+        }
         "renews" => "{date_or_blank(row.renews)}"
         "ends" => {
           "{date_or_blank(row.ends)}"

@@ -8,7 +8,7 @@ import ./badges { Leaf }
 import ./cancellation_form { CancellationForm }
 import ./fallout { Fallout }
 import ./lapse_note { LapseNote }
-import ./notice_warnings { NoticeWarnings, RiskAhead }
+import ./notice_warnings { NoticeWarnings, RisksAhead }
 
 pub view Verdict(standing: Standing) {
   <div class="panel">
@@ -23,9 +23,7 @@ pub view Verdict(standing: Standing) {
       <Decisions standing={standing}/>
     </div>
     <LapseNote standing={standing}/>
-    if standing.deadline is some(deadline) {
-      <RiskAhead papers={standing.papers} deadline={deadline}/>
-    }
+    <RisksAhead standing={standing}/>
     <NoticeWarnings standing={standing}/>
     orders = store.orders_under(standing.id)
     if standing.deadline is none and not orders.is_empty() {
@@ -43,21 +41,24 @@ pub view Verdict(standing: Standing) {
 view Chance(standing: Standing, deadline: Deadline) {
   <div class="words">
     <h2>
+      if standing.wait_until() is not none { "Don't send notice yet. " }
       if standing.is_kept(deadline) {
-        "You're keeping it, but can still cancel by "
+        "You're keeping it, but can still cancel "
       } else {
-        "To cancel, send notice by "
+        "To cancel, send notice "
       }
-      {words.weekday_and_date(deadline.send_by())}
+      {words.dates_to_send(deadline, standing.window)}
     </h2>
     <p>
-      "That's {words.countdown(store.today, deadline.send_by())}. "
+      if standing.window is none { "That's " } else { "The window closes " }
+      "{words.countdown(store.today, deadline.send_by())}. "
       "Otherwise it renews on {words.date(deadline.period.renewal)}, "
       "and commits another {store.money(standing.cost_of_missing(deadline, store.today))}."
     </p>
     if not store.orders_under(standing.id).is_empty() {
       <p>"That counts any orders that would then run longer."</p>
     }
+    if standing.has_windows() { <p>{words.amounts_wait}</p> }
     if words.ending(standing) is some(ending) { <p>"{ending} at the latest."</p> }
   </div>
 }
