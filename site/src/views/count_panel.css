@@ -12,6 +12,8 @@ li {
 
 li:first-child { border-color: var(--foreground) }
 li:last-child { border-color: var(--destructive-fill); border-radius: 0 0.4rem 0.4rem 0; background: var(--destructive-soft) }
+.window li { border-color: var(--success-mark) }
+.window li:last-child { background: var(--success-soft) }
 
 small { color: var(--muted-foreground) }
 

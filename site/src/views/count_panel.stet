@@ -1,9 +1,13 @@
-// The working behind a send-by date, as steps and on a calendar.
+// The working behind a send-by date and a send-from date, as steps and on a calendar.
 import icons { Icon }
 import time { Date }
 import ../rules/calendar { is_weekend }
+import ../rules/clauses { Notice }
+import ../rules/dates { add_days }
 import ../rules/deadlines { Deadline }
+import ../rules/papers { Papers }
 import ../rules/standings { Standing }
+import ../rules/windows { Limit, Window }
 import ../store
 import ../words
 import ./badges { Source }
@@ -16,7 +20,8 @@ pub view CountPanel(standing: Standing, deadline: Deadline) {
   (papers, count, terms_day) = (standing.papers, deadline.count, deadline.terms_day)
   notice = papers.notice(terms_day)
   last_counted = if notice.unit == :business_days { deadline.period.last_day } else { count.due }
-  skipped = holidays_between(count.send_by, last_counted)
+  counted = count.send_by.through(last_counted) + days_counted_for_window(standing, deadline)
+  skipped = holidays_among(counted)
 
   <div class="panel">
     <header>
@@ -41,7 +46,10 @@ pub view CountPanel(standing: Standing, deadline: Deadline) {
         {words.delivery(papers.delivery(terms_day))}
       </Step>
     </ol>
-    <MonthGrids deadline={deadline}/>
+    if standing.window is some(window) {
+      <WindowSteps papers={papers} deadline={deadline} window={window}/>
+    }
+    <MonthGrids deadline={deadline} window={standing.window}/>
     if not skipped.is_empty() {
       <p class="muted">"Holidays skipped: {skipped.join("; ")}."</p>
     }
@@ -56,6 +64,42 @@ pub view CountPanel(standing: Standing, deadline: Deadline) {
   }
 }
 
+view WindowSteps(papers: Papers, deadline: Deadline, window: Window) {
+  limit = window.limit
+
+  <ol class="steps window">
+    <Step label="Earliest" day={limit.day} source={papers.source(:notice, limit.terms_day).title}>
+      {how_limited(papers.notice(limit.terms_day), limit, deadline.period.renewal)}
+    </Step>
+    if window.is_narrow() and window.opens != limit.day {
+      <Step label="Would open" day={window.opens}>{how_moved(window)}</Step>
+    }
+    <Step label="Send from" day={window.send_from}>
+      if window.is_narrow() {
+        "The send-by date, as the window is too narrow"
+      } else if window.opens != limit.day {
+        {how_moved(window)}
+      } else {
+        "No delivery time, as it may arrive early"
+      }
+    </Step>
+  </ol>
+}
+
+fn how_limited(notice: Notice, limit: Limit, renewal: Date) -> Text {
+  if not limit.is_counted { return "An earlier maximum is replaced on this day" }
+  most = notice.max_length else panic("a limit is counted from a maximum")
+  is_short_month = notice.unit == :months and limit.day.day != renewal.day
+  remark = if is_short_month { ", and the month before has no day {renewal.day}" } else { "" }
+  "No more than {words.length(most, notice.unit)} before it renews{remark}"
+}
+
+fn how_moved(window: Window) -> Text {
+  days_off = window.limit.day.through(add_days(window.opens, -1))
+  names = days_off.map(day => store.register.calendar.holiday_on(day) else "the weekend")
+  "Later, for {Set.of(names).keys().join(" and ")}"
+}
+
 view Step(label: Str, day: Date, source: Str? = none, children: view()) {
   <li>
     <small>{label}</small>
@@ -65,7 +109,14 @@ view Step(label: Str, day: Date, source: Str? = none, children: view()) {
   </li>
 }
 
-fn holidays_between(first: Date, last: Date) -> List<Text> {
-  weekdays = first.through(last).filter(day => not is_weekend(day))
+// Only a maximum in business days skips the holidays on its way.
+fn days_counted_for_window(standing: Standing, deadline: Deadline) -> List<Date> {
+  limit = standing.window?.limit else return []
+  skips = limit.is_counted and standing.papers.notice(limit.terms_day).unit == :business_days
+  if skips { limit.day.through(deadline.period.last_day) } else { [] }
+}
+
+fn holidays_among(days: [Date]) -> List<Text> {
+  weekdays = Set.of(days).keys().sorted().filter(day => not is_weekend(day))
   weekdays.filter_map(day => "{try store.register.calendar.holiday_on(day)}, {words.date(day)}")
 }

@@ -1,6 +1,6 @@
 import test_tabs { BrowserTab, css, open_tab }
 import ../rules/clauses { Clauses, Delivery, Notice }
-import ../rules/fixtures { contract, document, usual }
+import ../rules/fixtures { between, contract, copier, days, document, usual, windowed }
 import ./steps { open_agreement }
 
 with test_tabs
@@ -52,4 +52,60 @@ test "each step names its own document, even one that isn't in force yet" {
   expect tab.texts(css(".steps cite")) == ["Half-yearly", "Ten days", "By mail"]
   expect tab.is_visible("Registered mail, 2 business days")
   expect tab.is_visible("Holidays skipped: Juneteenth (observed), Jun 18, 2027.")
+}
+
+fn window_steps(tab: BrowserTab) -> List<Text> { tab.texts(css(".steps.window li > *")) }
+
+test "the count to a send-from date names its document, and the calendars mark the window" {
+  tab = open_agreement(copier())
+  expect tab.is_visible("Leaves 90 days clear")
+  expect window_steps(tab) == [
+    "Earliest",
+    "Sat, May 29, 2027",
+    "No more than 120 days before it renews",
+    "Copier",
+    "Send from",
+    "Tue, Jun 1, 2027",
+    "Later, for the weekend and Memorial Day",
+  ]
+  expect marked(tab, "opens") == ["1"] and marked(tab, "send") == ["25"]
+  expect marked(tab, "window").size == 23 and marked(tab, "window")[0] == "2"
+  expect tab.texts(css(".legend span"))[..3] == ["Send from", "Window", "Send by"]
+  expect open_agreement(copier(clauses: usual)).texts(css(".legend span"))[0] == "Send by"
+}
+
+test "an amendment that sets the send-from date is named" {
+  (effective, notice, day, reason) = each(
+    ("2027-04-15", days(90), "Thu, Apr 15", "An earlier maximum is replaced on this day"),
+    ("2027-08-01", between(90, 100), "Fri, Jun 18", "No more than 100 days before it renews"),
+  )
+  tab = open_agreement(copier(amendments: [document("Change", effective, Clauses { notice })]))
+  expect window_steps(tab)[1..4] == ["{day}, 2027", reason, "Change"]
+}
+
+test "a maximum in months explains a short month, and one in business days its holidays" {
+  in_months = Clauses { ..usual, notice: between(2, 3, unit: :months) }
+  tab = open_agreement(contract("Lease", "2026-07-31", in_months))
+  expect window_steps(tab)[1..3] == [
+    "Sat, May 1, 2027",
+    "No more than 3 months before it renews, and the month before has no day 31",
+  ]
+
+  in_business_days = Clauses { ..usual, notice: between(20, 40, unit: :business_days) }
+  expect open_agreement(contract("Lease", "2026-07-31", in_business_days)).is_visible(
+    "Holidays skipped: Juneteenth (observed), Jun 18, 2027; Independence Day (observed), Jul 5, 2027."
+  )
+}
+
+test "a window that's too narrow shows when it would have opened" {
+  delivery = Delivery { method: :mail, business_days: 5 }
+  tab = open_agreement(copier(clauses: Clauses { ..windowed, notice: between(90, 99), delivery }))
+  expect tab.texts(css(".steps.window strong"))
+    == ["Sat, Jun 19, 2027", "Mon, Jun 21, 2027", "Thu, Jun 17, 2027"]
+  expect marked(tab, "send") == ["17"] and marked(tab, "opens").is_empty()
+}
+
+test "a long window is drawn with the months in which it opens and closes" {
+  tab = open_agreement(copier(clauses: Clauses { ..usual, notice: between(90, 200) }))
+  expect tab.texts(css(".month b")) == ["March 2027", "June 2027", "September 2027"]
 }

@@ -15,6 +15,8 @@
 .month .caption { grid-column: 1 / -1; text-align: left; overflow-wrap: anywhere }
 .month span { padding-block: 0.25rem; border-radius: 4px }
 
+[data-part="opens"] { background-color: var(--success); color: var(--card); font-weight: 700 }
+[data-part="window"] { background-color: color-mix(in srgb, var(--success-mark) 25%, var(--card)) }
 [data-part="send"] { background-color: var(--destructive-fill); color: var(--destructive-foreground); font-weight: 700 }
 [data-part="transit"] { background-color: color-mix(in srgb, var(--destructive-fill) 17%, var(--card)) }
 [data-part="notice"] { background-color: color-mix(in srgb, var(--warning-mark) 22%, var(--card)) }

@@ -1,47 +1,60 @@
-// Small calendars of the months from a send-by date to its renewal.
+// Small calendars of the months from a send-by date, or its window, to its renewal.
 import locale
 import time { Date }
 import ../rules/deadlines { Deadline }
+import ../rules/windows { Window }
 import ../store
 
 const max_months = 4
 
 table Part | label: Str {
+  opens    | "Send from"
+  window   | "Window"
   send     | "Send by"
   transit  | "Time to arrive"
   notice   | "Notice period"
   renewal  | "Renews"
 }
 
-fn part_of(day: Date, deadline: Deadline) -> Part? {
+fn part_of(day: Date, deadline: Deadline, window: Window?) -> Part? {
+  if window?.send_from is some(first) and first <= day < deadline.send_by() {
+    return if day == first { :opens } else { :window }
+  }
+
   if day < deadline.send_by() or day > deadline.period.renewal { return none }
   if day == deadline.send_by() { return :send }
   if day == deadline.period.renewal { return :renewal }
   if day <= deadline.count.due { :transit } else { :notice }
 }
 
-// A long notice period is drawn without the months in its middle.
-fn first_days(deadline: Deadline) -> List<Date> {
-  landmarks =
-    [deadline.send_by(), deadline.count.due, deadline.period.renewal].map(day => day.year_month())
-  months = landmarks[0].through(landmarks[2])
+// A long notice period or window is drawn without the months in its middle.
+fn first_days(deadline: Deadline, window: Window?) -> List<Date> {
+  first = window?.send_from else deadline.send_by()
+  landmarks = [first, deadline.send_by(), deadline.count.due, deadline.period.renewal].map(day => day.year_month())
+  months = landmarks[0].through(landmarks[3])
   months
     .filter(month => months.size <= max_months or landmarks.has(month))
     .map(month => month.first_day())
 }
 
 // The steps above it say the same in words, so screen readers are spared the grid.
-pub view MonthGrids(deadline: Deadline) {
+pub view MonthGrids(deadline: Deadline, window: Window?) {
+  is_window_drawn = window is some(it) and it.send_from < deadline.send_by()
+
   <div class="months" aria-hidden="true">
-    for first in first_days(deadline) key first { <Month first={first} deadline={deadline}/> }
+    for first in first_days(deadline, window) key first {
+      <Month first={first} deadline={deadline} window={window}/>
+    }
   </div>
   <div class="legend" aria-hidden="true">
-    for part in Part.all { <span><i data-part={part}></i>{part.label}</span> }
+    for part in Part.all if is_window_drawn or part is not :opens | :window {
+      <span><i data-part={part}></i>{part.label}</span>
+    }
     <span><i class="holiday"></i>"Holiday"</span>
   </div>
 }
 
-view Month(first: Date, deadline: Deadline) {
+view Month(first: Date, deadline: Deadline, window: Window?) {
   calendar = store.register.calendar
   days = first.through(first.with_day(31))
 
@@ -51,7 +64,7 @@ view Month(first: Date, deadline: Deadline) {
     for blank in 1..first.weekday() key blank { <span></span> }
     for day in days key day.day {
       <span
-        data-part={part_of(day, deadline)}
+        data-part={part_of(day, deadline, window)}
         class.off={not calendar.is_business_day(day)}
         class.holiday={calendar.holiday_on(day) is not none}
       >
