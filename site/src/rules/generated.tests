@@ -9,11 +9,12 @@ import ./deadlines { deadline_for }
 import ./fixtures { date }
 import ./holidays { Region }
 import ./model { Model, shifted }
+import ./papers { Papers }
 import ./periods { period_on }
 import ./register { Change, Register }
 import ./reminders { reminders_for }
 import ./standings { Standing, if_canceled, standing_in, standing_of }
-import ./windows { window_for }
+import ./windows { is_too_early, window_for }
 
 type Dice { numbers: random.Rng, has_windows: Bool = false }
 
@@ -185,13 +186,13 @@ test "dates and amounts agree with the model, on any day and on each side of a d
   }
 }
 
-fn expect_reminders_as_modeled(seed: u32) {
-  var dice = Dice { numbers: random.new(seed) }
+fn expect_reminders_as_modeled(seed: u32, has_windows: Bool = false) {
+  var dice = Dice { numbers: random.new(seed), has_windows }
   (saved, today) = (dice.register(), shifted(date("2027-01-01"), dice.below(900)))
   for papers in saved.all_papers() {
     slow = Model { master: papers.master, order: papers.order, calendar: saved.calendar }
     standing = standing_of(papers, saved.calendar, today)
-    if papers.contract().cancellation is not none {
+    if slow.notice() is not none {
       expect_notice_as_modeled(standing, slow, today, false)
       continue
     }
@@ -205,13 +206,17 @@ fn expect_reminders_as_modeled(seed: u32) {
       if day < today or slow.last_term(day) != term { continue }
       if slow.last_term(shifted(day, 1)).renewal > shifted(term.renewal, 31) {
         expect reminded.has(day)
+        if slow.send_from(term, max(today, day)) is some(first) {
+          expect first < today or reminded.has(first)
+        }
       }
     }
   }
 }
 
 test "there's a reminder on every day after which notice would cost over a month more" (seed: u32) {
-  expect_reminders_as_modeled(seed)
+  set_time_limit(120s)
+  expect_reminders_as_modeled(seed, has_windows: each(false, true))
 }
 
 test "a generated notice that happens to be risky has its reminder" {
@@ -439,4 +444,36 @@ test "a notice near its window is flagged as modeled, and changes nothing if it'
     expect standing.ending?.last_day == slow.last_day()
     expect_notice_as_modeled(standing, slow, today, false)
   }
+}
+
+test "no day of a window that's offered is too early, and a maximum moves no send-by date" (
+  seed: u32,
+) {
+  var dice = Dice { numbers: random.new(seed), has_windows: true }
+  (saved, today) = (dice.register(), shifted(date("2027-01-01"), dice.below(700)))
+  for papers in saved.all_papers() {
+    plain = Papers {
+      ..papers,
+      master: without_maximums(papers.master),
+      order: papers.order.map(it => without_maximums(it)),
+    }
+
+    for it in standing_in(saved, papers, today).upcoming_before(shifted(today, 400)) {
+      last = it.deadline.send_by()
+      expect last == deadline_for(plain, saved.calendar, it.deadline.period).send_by()
+      first = it.window?.send_from else continue
+      for sent in [first, dice.pick(first.through(last)), last] {
+        expect not is_too_early(papers, saved.calendar, sent)
+      }
+    }
+  }
+}
+
+fn without_maximums(take contract: Contract) -> Contract {
+  if edit contract.original.clauses.notice is some(notice) { notice.max_length = none }
+  for edit amendment in contract.amendments {
+    if edit amendment.clauses.notice is some(notice) { notice.max_length = none }
+  }
+
+  contract
 }

@@ -1,19 +1,26 @@
-// Send-by dates as an iCalendar file (RFC 5545), since a page that's closed can't remind anyone.
+// Dates to send notice as an iCalendar file (RFC 5545), since a closed page can't remind anyone.
 import time { Date }
 import ./dates { add_days, add_months }
 import ./deadlines { Deadline, Span, deadline_for }
 import ./doubts { Doubt }
-import ./standings { Standing }
+import ./standings { Standing, Upcoming }
 
 const months_ahead = 24
 const days_of_warning = [14, 2]
 
-pub data Reminder { uid: Text, day: Date, summary: Text, description: Text }
+// An alarm before a window opens would prompt a notice that's too early, so that event has none.
+pub data Reminder {
+  uid: Text,
+  day: Date,
+  summary: Text,
+  description: Text,
+  has_alarms: Bool = true,
+}
 
 pub fn reminders_for(standing: Standing) -> List<Reminder> {
   claim every it in result {
     (standing.calendar.is_business_day(it.day)
-        and any deadline: Deadline { is_wanted(standing, deadline, it.day) })
+        and any deadline: Deadline { is_wanted(standing, deadline, it) })
       or any doubt in standing.doubts { is_resend_day(standing, doubt, it.day) }
   }
 
@@ -43,25 +50,55 @@ spec fn is_resend_day(standing: Standing, doubt: Doubt, day: Date) -> Bool {
 fn renewal_reminders(standing: Standing) -> List<Reminder> {
   claim every it in result { standing.calendar.is_business_day(it.day) }
   claim every it in result {
-    any deadline: Deadline { is_wanted(standing, deadline, it.day) }
+    any deadline: Deadline { is_wanted(standing, deadline, it) }
   }
 
   next = standing.deadline else return []
-  standing.deadlines_before(add_months(next.send_by(), months_ahead))
+  standing.upcoming_before(add_months(next.send_by(), months_ahead))
     .filter(
-      it => it.send_by() >= next.send_by()
-        and not standing.is_kept(it)
-        and not standing.is_rolling(it)
+      it => it.deadline.send_by() >= next.send_by()
+        and not standing.is_kept(it.deadline)
+        and not standing.is_rolling(it.deadline)
     )
-    .map(it => reminder(standing, it))
+    .flat_map(it => events_for(standing, it))
 }
 
-// Whether this day is the send-by date of a renewal that's coming, and hasn't been chosen.
-spec fn is_wanted(standing: Standing, deadline: Deadline, day: Date) -> Bool {
+// Whether this is for a renewal that's coming, and hasn't been chosen. It's on the send-by date, or
+// else has no alarms, and is on an earlier day that isn't past.
+spec fn is_wanted(standing: Standing, deadline: Deadline, event: Reminder) -> Bool {
+  is_on_its_day = if event.has_alarms {
+    event.day == deadline.count.send_by
+  } else {
+    standing.today <= event.day < deadline.count.send_by
+  }
+
   deadline == deadline_for(standing.papers, standing.calendar, deadline.period)
-    and day == deadline.count.send_by
+    and is_on_its_day
     and standing.will_renew(deadline.period)
     and standing.papers.contract().kept_renewal != deadline.period.renewal
+}
+
+fn events_for(standing: Standing, upcoming: Upcoming) -> List<Reminder> {
+  (deadline, last) = (upcoming.deadline, upcoming.deadline.send_by())
+  plain = reminder(standing, deadline)
+  first = upcoming.window?.send_from else return [plain]
+  days = if first == last { "on {last}" } else { "from {first} to {last}" }
+  closing = Reminder {
+    ..plain,
+    description: "Send notice to {standing.papers.supplier} {days}, and no sooner, "
+      + "or it renews on {deadline.period.renewal}.",
+  }
+
+  if first < standing.today or first == last { return [closing] }
+  opening = Reminder {
+    ..closing,
+    uid: "opens-{closing.uid}",
+    day: first,
+    summary: "First day to cancel {standing.contract().name}",
+    has_alarms: false,
+  }
+
+  [opening, closing]
 }
 
 fn reminder(standing: Standing, deadline: Deadline) -> Reminder {
@@ -104,6 +141,7 @@ fn event_lines(event: Reminder, stamp: Str, today: Date) -> List<Text> {
   ]
 
   for days in days_of_warning {
+    if not event.has_alarms { break }
     lines.append([
       "BEGIN:VALARM",
       "ACTION:DISPLAY",

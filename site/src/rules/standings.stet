@@ -350,6 +350,29 @@ pub fn Standing.deadlines_before(self, limit: Date) -> List<Deadline> {
   found
 }
 
+pub data Upcoming { deadline: Deadline, window: Window? }
+
+// Returns those deadlines with their windows. A notice isn't for a later renewal until the earlier
+// ones can't be stopped, so each window is as it'll be seen then.
+pub fn Standing.upcoming_before(self, limit: Date) -> List<Upcoming> {
+  claim result.map(it => it.deadline) == @deadlines_before(limit)
+  claim every it in result {
+    if it.window is some(window) {
+      @calendar.is_business_day(window.send_from) and window.send_from <= it.deadline.count.send_by
+    }
+  }
+
+  var found = List<Upcoming>(), from = @today
+  for deadline in @deadlines_before(limit) {
+    can_be_met = from <= deadline.send_by()
+    window = if can_be_met { window_for(@papers, @calendar, deadline, from) } else { none }
+    found.push(Upcoming { deadline, window })
+    if can_be_met { from = add_days(deadline.send_by(), 1) }
+  }
+
+  found
+}
+
 pub fn total_committed(standings: [Standing]) -> Money {
   standings.sum(standing => standing.committed())
 }

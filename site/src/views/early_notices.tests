@@ -64,6 +64,8 @@ test "it stays flagged after saving it again, a reload and a backup" {
     expect it.texts(css(".due h2")) == ["Copier"] and it.is_visible(send_again)
     expect it.is_visible("Don't send notice before Jun 1, 2027.")
     expect figures(it) == ["$11,600.00", "$0.00", "2"]
+    it.click("Download reminders")
+    expect steps.reminded_days(it)[..2] == ["20270601", "20270625"]
   }
 }
 

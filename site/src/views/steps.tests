@@ -42,7 +42,9 @@ pub fn begin_agreement(tab: BrowserTab) {
   fill(tab, [("Length of notice", "29"), ("Amount in USD", "80.25")])
 }
 
-pub fn downloaded(tab: BrowserTab) -> Text { tab.downloads()[0].text() }
+pub fn downloaded(tab: BrowserTab) -> Text {
+  (tab.downloads().last() else panic("nothing was downloaded")).text()
+}
 
 pub fn reminded_days(tab: BrowserTab) -> List<Text> {
   downloaded(tab).lines().filter_map(line => "{try line.strip_prefix("DTSTART;VALUE=DATE:")}")
