@@ -36,10 +36,14 @@ li.order { border-top: 0 }
 
 .track { position: relative; height: 1.75rem }
 .track i { position: absolute; top: 50%; translate: -50% -50% }
-.track .runs, .track .late { height: 0.65rem; translate: 0 -50% }
+.track .runs, .track .late, .track .window { height: 0.65rem; translate: 0 -50% }
 
 .runs { background: color-mix(in srgb, var(--primary-text) 28%, var(--card)) }
 .late { background: repeating-linear-gradient(135deg, var(--warning-mark) 0 2px, var(--warning-soft) 2px 5px) }
+.window { z-index: 1; background: var(--success-mark) }
+
+/* It's taller than the send-by dot, so that it still shows where a narrow lane puts them together. */
+.track i.opens { z-index: 1; width: 4px; height: 1.4rem; border-radius: 2px; background: var(--success) }
 
 :is(.track, .legend) i.send {
   z-index: 2;

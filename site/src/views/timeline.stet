@@ -2,8 +2,8 @@
 import locale
 import time { Date }
 import ../rules/dates { add_days, add_months }
-import ../rules/deadlines { Deadline }
-import ../rules/standings { Standing }
+import ../rules/deadlines { deadline_for, last_period }
+import ../rules/standings { Standing, Upcoming }
 import ../store
 import ../words
 import ./badges { StatusBadge }
@@ -43,6 +43,9 @@ pub view Timeline() {
     <p class="muted">"Every contract has ended. They're all still in the list."</p>
   }
   <div class="legend" aria-hidden="true">
+    if @running.any(it => it.has_windows()) {
+      <span><i class="window"></i>"Notice window"</span>
+    }
     <span><i class="send"></i>"Send by"</span>
     <span><i class="late"></i>"Too late to cancel"</span>
     <span><i class="renewal"></i>"Renews"</span>
@@ -51,8 +54,16 @@ pub view Timeline() {
   </div>
 }
 
+// A window can open before the right edge, though its send-by date is beyond it.
+fn reach(standing: Standing) -> Date {
+  if not standing.has_windows() { return @right_edge }
+  (papers, calendar) = (standing.papers, standing.calendar)
+  beyond = deadline_for(papers, calendar, last_period(papers, calendar, @right_edge))
+  max(@right_edge, add_days(beyond.send_by(), 1))
+}
+
 view Lane(standing: Standing) {
-  live deadlines = standing.deadlines_before(@right_edge)
+  live renewals = standing.upcoming_before(reach(standing))
 
   <li class.order={standing.papers.order is not none}>
     <div class="name">
@@ -67,8 +78,8 @@ view Lane(standing: Standing) {
         style.left="{place(standing.contract().start())}%"
         style.right="{100.0 - place(stop)}%"
       ></i>
-      for deadline in @deadlines key deadline.period.renewal {
-        <Renewal standing={standing} deadline={deadline}/>
+      for upcoming in @renewals key upcoming.deadline.period.renewal {
+        <Renewal standing={standing} upcoming={upcoming}/>
       }
       if standing.last_day() is some(day) { <Mark kind="last" label="Ends" day={day}/> }
     </div>
@@ -76,8 +87,21 @@ view Lane(standing: Standing) {
 }
 
 // A monthly contract shows only its next deadline, since twelve would crowd the lane.
-view Renewal(standing: Standing, deadline: Deadline) {
-  if not standing.is_canceled and (not standing.is_rolling(deadline) or standing.deadline == deadline) {
+view Renewal(standing: Standing, upcoming: Upcoming) {
+  deadline = upcoming.deadline
+
+  if not standing.is_canceled
+      and (not standing.is_rolling(deadline) or standing.deadline == deadline) {
+    if upcoming.window?.send_from is some(first) and first < deadline.send_by() {
+      if first < @right_edge {
+        <i
+          class="window"
+          style.left="{place(first)}%"
+          style.right="{100.0 - place(deadline.send_by())}%"
+        ></i>
+      }
+      <Mark kind="opens" label="Send from" day={first}/>
+    }
     <i
       class="late"
       style.left="{place(deadline.send_by())}%"

@@ -1,4 +1,6 @@
 import test_tabs { BrowserTab, css, open_tab }
+import ../rules/fixtures { canceled, contract, copier, usual, windowed }
+import ./steps { open_agreement }
 
 with test_tabs
 
@@ -35,4 +37,32 @@ test "a mark's date can be read with the keyboard" {
   expect tab.is_focused(css(".timeline li:nth-child(1) .send"))
   test_tabs.wait(1s)
   expect tab.texts(css("[role=tooltip]")) == ["Send by Mar 16, 2027"]
+}
+
+fn marks(tab: BrowserTab) -> List<Text> {
+  ["opens", "send", "renewal"]
+    .filter(kind => tab.count(css(".track .{kind}")) > 0)
+    .filter_map(kind => tab.attribute(css(".track .{kind}"), "data-tip"))
+}
+
+test "a window is marked from its send-from date, even after a notice that was too early" {
+  tab = open_agreement(each(copier(), canceled(copier(), "2027-03-01")))
+  tab.click("Contracts")
+  expect marks(tab) == ["Send from Jun 1, 2027", "Send by Jun 25, 2027", "Renews Sep 26, 2027"]
+  expect inset(tab, 1, "window", "left") == 25 and inset(tab, 1, "window", "right") == 68
+  expect tab.is_visible("Notice window")
+}
+
+test "a window that closes beyond the year is marked as far as the edge" {
+  tab = open_agreement(contract("Lease", "2026-06-15", windowed, months: 24))
+  tab.click("Contracts")
+  expect marks(tab) == ["Send from Feb 16, 2028"] and inset(tab, 1, "window", "right") == 0
+}
+
+test "no window is marked for a contract that has none, or has been canceled" {
+  tab = open_agreement(
+    each(copier(clauses: usual), canceled(contract("Lease", "2026-05-01", windowed), "2027-01-29"))
+  )
+  tab.click("Contracts")
+  expect tab.count(css(".window, .opens")) == 0
 }
