@@ -3,7 +3,7 @@ import test_tabs { css, open_tab }
 with test_tabs
 
 test "every screen fits a phone" {
-  tab = open_tab(each("/", "/?contract=1", "/?contract=9", "/?screen=settings"))
+  tab = open_tab(each("/", "/?contract=1", "/?contract=6", "/?contract=9", "/?screen=settings"))
   tab.resize(360, 740)
   expect not tab.overflows_horizontally(css("html"))
 }

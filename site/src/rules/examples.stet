@@ -112,7 +112,7 @@ fn alarm(today: Date) -> Agreement {
 fn copier(today: Date) -> Agreement {
   master = signed(6, "Copier lease", "Equipment lease", started(today, 36, 60), 36, Clauses {
     ..usual,
-    notice: Notice { length: 3, unit: :months },
+    notice: Notice { length: 3, unit: :months, max_length: 4 },
     delivery: Delivery { method: :courier, business_days: 2 },
     address: "Lease Administration, 18 Foundry Road, Dayton OH 45402",
     fee: Fee { amount: 870, per: :quarter },

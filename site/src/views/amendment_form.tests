@@ -33,7 +33,8 @@ test "an extension reopens a window that was missed" {
 
   tab.type("Day after the term now ends", "2027-10-01")
   tab.click("Save")
-  expect headline(tab) == "To cancel, send notice by Mon, Jun 28, 2027"
+  expect headline(tab)
+    == "Don't send notice yet. To cancel, send notice from Tue, Jun 1, 2027 to Mon, Jun 28, 2027"
   expect term(tab, "Term") == "Apr 30, 2024 to Sep 30, 2027, from Amendment 1"
 }
 

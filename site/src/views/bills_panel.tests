@@ -14,7 +14,8 @@ test "the bills change price when an amendment takes effect" with test_tabs {
 
 test "after a missed window, the bills run to the end of the next term" with test_tabs {
   expect open_tab("/?contract=6").is_visible(
-    "These bills fall due from today to Apr 29, 2028, its last day if you send notice today."
+    "These bills fall due from today to Apr 29, 2028, "
+      + "its last day if you wait for the window to open on Dec 30, 2027, and then send notice."
   )
 }
 

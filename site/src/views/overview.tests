@@ -22,7 +22,7 @@ test "the table lists every contract by its send-by date" {
   expect column(tab, 3).join("|")
     == "Decide now|Month to month|Decide now|" + "Not yet due|".repeat(4) + "Window missed|Ending"
   expect column(tab, 4).join("|").replace(", 2027", "")
-    == "Mar 9|Mar 15|Mar 16|Jul 13|Aug 27|Oct 28|Nov 23|Jan 26, 2028|"
+    == "Mar 9|Mar 15|Mar 16|Jul 13|Aug 27|Oct 28|Nov 23|Jan 26, 2028 not before Dec 30|"
   expect column(tab, 5).join("|").replace(", 2027", "")
     == "Apr 15|Mar 31|May 20|Sep 15|Nov 1|Feb 1, 2028|Dec 26|Apr 30, 2028|"
   expect column(tab, 6).join("|") == "||||||||Jul 8, 2027"

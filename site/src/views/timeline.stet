@@ -93,23 +93,19 @@ view Renewal(standing: Standing, upcoming: Upcoming) {
   if not standing.is_canceled
       and (not standing.is_rolling(deadline) or standing.deadline == deadline) {
     if upcoming.window?.send_from is some(first) and first < deadline.send_by() {
-      if first < @right_edge {
-        <i
-          class="window"
-          style.left="{place(first)}%"
-          style.right="{100.0 - place(deadline.send_by())}%"
-        ></i>
-      }
+      <Bar kind="window" from={first} until={deadline.send_by()}/>
       <Mark kind="opens" label="Send from" day={first}/>
     }
-    <i
-      class="late"
-      style.left="{place(deadline.send_by())}%"
-      style.right="{100.0 - place(deadline.period.renewal)}%"
-    ></i>
+    <Bar kind="late" from={deadline.send_by()} until={deadline.period.renewal}/>
     <Mark kind="send" label="Send by" day={deadline.send_by()}/>
   }
   <Mark kind="renewal" label="Renews" day={deadline.period.renewal}/>
+}
+
+view Bar(kind: Literal, from: Date, until: Date) {
+  if from < @right_edge {
+    <i class={kind} style.left="{place(from)}%" style.right="{100.0 - place(until)}%"></i>
+  }
 }
 
 view Mark(kind: Literal, label: Str, day: Date) {
