@@ -1,7 +1,9 @@
 // How the page words dates, terms and outcomes.
 import locale
 import time { Date }
-import ./rules/clauses { Clauses, Delivery, Dependence, Fee, Method, Notice, NoticeUnit, Renewal, Topic }
+import ./rules/clauses {
+  Clauses, Delivery, Dependence, Fee, Method, Notice, NoticeUnit, Renewal, Topic,
+}
 import ./rules/contracts { Lapse }
 import ./rules/dates { add_days }
 import ./rules/deadlines { Deadline, Span }
@@ -117,8 +119,7 @@ pub fn lapse(why: Lapse, currency: Currency) -> Text {
     changes.push("cost {costs[0]} instead of {costs[1]}")
   }
 
-  "Your choice to let it renew lapsed when a change made that term "
-    + "{changes.join(", and ")}."
+  "Your choice to let it renew lapsed when a change made that term " + "{changes.join(", and ")}."
 }
 
 pub fn when_to_send(deadline: Deadline, window: Window?) -> Text {
@@ -190,7 +191,7 @@ pub fn ending(standing: Standing) -> Text? {
 
 // What comes next for a contract, in a few words.
 pub fn outlook(standing: Standing) -> Text {
-  if ending(standing) is some(text) and not standing.is_due() { return text }
+  if ending(standing) is some(text) and not standing.is_due { return text }
   deadline = standing.deadline else panic("a contract has a deadline unless it's ending")
   "Send notice {when_to_send(deadline, standing.window)}"
 }

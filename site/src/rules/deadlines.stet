@@ -45,6 +45,16 @@ pub fn count_back(calendar: Calendar, renewal: Date, notice: Notice, delivery: D
   Count { due, arrive_by, send_by: calendar.count_back(arrive_by, delivery.business_days) }
 }
 
+pub proof fn maximum_moves_no_send_by(
+  calendar: Calendar,
+  renewal: Date,
+  notice: Notice,
+  delivery: Delivery,
+) {
+  claim count_back(calendar, renewal, notice, delivery)
+    == count_back(calendar, renewal, Notice { ..notice, max_length: none }, delivery)
+}
+
 // The count was made under the terms that are in force on `terms_day`.
 pub data Deadline { period: Period, terms_day: Date, count: Count }
 

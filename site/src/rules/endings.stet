@@ -13,9 +13,14 @@ pub data Ending { last_day: Date, cause: Cause }
 
 // Returns the contract's cancellation, unless it's unconfirmed and was sent too early.
 pub fn counted_notice(papers: Papers, calendar: Calendar) -> Cancellation? {
+  claim identical(
+    result,
+    if is_void(papers, calendar) { none } else { papers.contract().cancellation },
+  )
+
   notice = try papers.contract().cancellation
-  is_void = notice.confirmed_last_day is none and is_too_early(papers, calendar, notice.sent)
-  if is_void { none } else { notice }
+  if notice.confirmed_last_day is not none { return notice }
+  if is_too_early(papers, calendar, notice.sent) { none } else { notice }
 }
 
 // How a contract ends by its own documents.
@@ -112,12 +117,30 @@ pub fn ending_of(papers: Papers, calendar: Calendar) -> Ending? {
     }
   }
 
+  // An unconfirmed notice that's too early ends nothing. Only an expiry or another notice can.
+  claim if is_void(papers, calendar) and result is some(ending) {
+    papers.renewal(ending.last_day) is :expires
+      or ending.cause is :with_agreement | :after_agreement
+  }
+
+  claim if is_void(papers.of_agreement(), calendar)
+      and result?.cause is some(:with_agreement | :after_agreement) {
+    own_ending(papers.of_agreement(), calendar) is some(parent)
+      and papers.of_agreement().renewal(parent.last_day) is :expires
+  }
+
   // Ending an agreement never makes one of its orders last longer.
   claim if by_itself is some(alone) { result is some(ending) and ending.last_day <= alone.last_day }
 
   own = own_ending(papers, calendar)
   inherited = inherited_ending(papers, calendar) else return own
   if own is some(ending) and ending.last_day <= inherited.last_day { own } else { inherited }
+}
+
+spec fn is_void(papers: Papers, calendar: Calendar) -> Bool {
+  papers.contract().cancellation is some(notice)
+    and notice.confirmed_last_day is none
+    and is_too_early(papers, calendar, notice.sent)
 }
 
 spec fn is_cut_off(ending: Ending?, by_itself: Ending?, limit: Date) -> Bool {

@@ -419,7 +419,7 @@ fn workings(saved: Register, today: Date) -> List<Text> {
     cost = it.deadline.map(deadline => it.cost_of_missing(deadline, today)) else 0
     days = [it.ending?.last_day, it.deadline?.send_by(), it.window?.send_from, it.missed?.send_by()]
     reminded = reminders_for(it).map(event => "{event.day} {event.description}")
-    "{days.map(day => day?.text() else "").join(",")} {it.committed()} {cost} {it.is_due()} {reminded.join(",")}"
+    "{days.map(day => day?.text() else "").join(",")} {it.committed()} {cost} {it.is_due} {reminded.join(",")}"
   })
 }
 

@@ -38,6 +38,9 @@ pub fn Papers.without(self, amendment: Document) -> Papers {
 
 // Returns every day on which a term could change, in no particular order.
 pub fn Papers.amendment_days(self) -> List<Date> {
+  claim every it in @master.amendments { result.has(it.effective) }
+  claim every it in @contract().amendments { result.has(it.effective) }
+
   (@master.amendments + @contract().amendments).map(it => it.effective)
 }
 
@@ -142,6 +145,24 @@ pub proof fn terms_match_their_sources(papers: Papers, day: Date) {
   claim papers.source(:address, day).clauses.address == papers.address(day)
   claim papers.source(:fee, day).clauses.fee == papers.fee(day)
   claim papers.source(:dependence, day).clauses.dependence == papers.dependence(day)
+}
+
+// The notice period only changes on a day when an amendment takes effect.
+pub proof fn notice_holds(papers: Papers, first: Date, last: Date) {
+  require first <= last
+  require every day in papers.amendment_days() { day <= first or last < day }
+  claim identical(papers.notice(first), papers.notice(last))
+
+  same_last_word(papers.master, first, last)
+  same_last_word(papers.contract(), first, last)
+}
+
+proof fn same_last_word(contract: Contract, first: Date, last: Date) {
+  require every it in contract.amendments { (it.effective <= first) == (it.effective <= last) }
+  claim identical(last_word(contract, :notice, first), last_word(contract, :notice, last))
+
+  prove latest_amendment(contract.amendments, :notice, first)
+    == latest_amendment(contract.amendments, :notice, last)
 }
 
 pub fn Papers.clauses_on(self, day: Date) -> Clauses {

@@ -50,6 +50,7 @@ pub data Standing {
   committed_through: Date,
   bills: List<Bill>,
   status: Status = :open,
+  is_due: Bool = false,  // A decision can be due under another label, if a notice was too early.
 }
 
 pub fn Standing.contract(self) -> read Contract { @papers.contract() }
@@ -112,6 +113,13 @@ pub fn standing_of(
     calendar.is_business_day(next.send_by()) and today <= next.send_by() < next.period.renewal
   }
 
+  // Its send-from date is a business day too, and never after it.
+  claim result.window
+    == if result.deadline is some(next) { window_for(papers, calendar, next, today) } else { none }
+  claim if result.window is some(window) and result.deadline is some(next) {
+    calendar.is_business_day(window.send_from) and window.send_from <= next.count.send_by
+  }
+
   // Nothing is committed after the contract's last day.
   claim if result.ending is some(ending) {
     every bill in result.bills { bill.due <= ending.last_day }
@@ -134,8 +142,8 @@ pub fn standing_of(
   }
 
   // Nothing but the person's own choice, or having only a month to lose, silences the warning.
-  claim (result.status == :due_soon) == (result.is_due() and result.status != :check_notice)
-  claim result.is_due()
+  claim (result.status == :due_soon) == (result.is_due and result.status != :check_notice)
+  claim result.is_due
     == (result.deadline is some(next)
       and next.count.send_by.day_number() - today.day_number() <= 30
       and papers.contract().kept_renewal != next.period.renewal
@@ -209,16 +217,12 @@ pub fn standing_of(
     bills: bills_between(papers, today, committed_through),
   }
 
-  Standing { ..standing, status: standing.find_status() }
-}
-
-fn Standing.find_status(self) -> Status {
-  if @doubts.is_empty() { @status_by_dates() } else { :check_notice }
-}
-
-// A decision can be due under another label, if a notice was too early.
-pub fn Standing.is_due(self) -> Bool {
-  @status == :due_soon or (@status == :check_notice and @status_by_dates() == :due_soon)
+  by_dates = standing.status_by_dates()
+  Standing {
+    ..standing,
+    status: if standing.doubts.is_empty() { by_dates } else { :check_notice },
+    is_due: by_dates == :due_soon,
+  }
 }
 
 fn Standing.status_by_dates(self) -> Status {

@@ -4,7 +4,7 @@ import ./calendar { Calendar }
 import ./clauses { Notice }
 import ./dates { add_days, add_months }
 import ./deadlines { Deadline, deadline_for, last_period }
-import ./papers { Papers }
+import ./papers { Papers, notice_holds }
 import ./periods { Period, renews_after }
 
 // Returns the first day that a maximum allows, which may be a day off. Delivery time plays no part,
@@ -54,8 +54,16 @@ pub data Limit { day: Date, terms_day: Date, is_counted: Bool }
 
 // A wording has no say over a notice that's sent after `until`, its last day in force.
 fn limit_under(papers: Papers, calendar: Calendar, period: Period, until: Date) -> Limit? {
+  claim every sent: Date {
+    (result is some(limit) and sent < limit.day)
+      == (sent <= until
+        and first_allowed(calendar, period.renewal, papers.notice(until)) is some(first)
+        and sent < first)
+  }
+
   counted = try first_allowed(calendar, period.renewal, papers.notice(until))
   replaced = add_days(until, 1)
+  proof dates.nothing_between(until, replaced)
   if counted <= replaced {
     return Limit { day: counted, terms_day: until, is_counted: true }
   }
@@ -63,13 +71,68 @@ fn limit_under(papers: Papers, calendar: Calendar, period: Period, until: Date) 
   Limit { day: replaced, terms_day: replaced, is_counted: false }
 }
 
+// Returns the last day that each wording is in force, up to `until`.
+fn last_days_in_force(papers: Papers, until: Date) -> List<Date> {
+  claim every last in result { last <= until }
+  claim every day: Date {
+    if day <= until { has_same_notice_later(papers, result, day) }
+  }
+
+  var found: List<Date> = [until]
+  changes = papers.amendment_days()
+  for at, change in changes {
+    invariant found.has(until) and every last in found { last <= until }
+    invariant every done in changes[..at] {
+      if done <= until {
+        any last in found { last.day_number() + 1 == done.day_number() }
+      }
+    }
+
+    if change <= until { found.push(add_days(change, -1)) }
+  }
+
+  prove every day: Date {
+    if day <= until { has_same_notice_later(papers, found, day) }
+  } by {
+    if day <= until { lasts_until_next(papers, found, until, day) }
+  }
+
+  found
+}
+
+spec fn has_same_notice_later(papers: Papers, days: [Date], day: Date) -> Bool {
+  any last in days {
+    day <= last and identical(papers.notice(day), papers.notice(last))
+  }
+}
+
+proof fn lasts_until_next(papers: Papers, last_days: [Date], until: Date, day: Date) {
+  require day <= until and last_days.has(until)
+  require every change in papers.amendment_days() {
+    if change <= until {
+      any last in last_days { last.day_number() + 1 == change.day_number() }
+    }
+  }
+
+  claim has_same_notice_later(papers, last_days, day)
+
+  later = last_days.filter(it => day <= it)
+  prove later.has(until)
+  next = later.min() else never
+  prove last_days.has(next) and day <= next <= until
+  prove every last in last_days {
+    last.day_number() < day.day_number() or next.day_number() <= last.day_number()
+  }
+
+  notice_holds(papers, day, next)
+}
+
 fn strictest_limit(papers: Papers, calendar: Calendar, period: Period) -> Limit? {
   claim every sent: Date {
     is_called_early(papers, calendar, period, sent) == (result is some(limit) and sent < limit.day)
   }
 
-  changes = papers.amendment_days().filter(day => day <= period.last_day)
-  (changes.map(day => add_days(day, -1)) + [period.last_day])
+  last_days_in_force(papers, period.last_day)
     .filter_map(until => limit_under(papers, calendar, period, until))
     .max_by(limit => (limit.day, limit.terms_day))
 }
@@ -86,9 +149,28 @@ pub fn first_day_with_maximum(papers: Papers, from: Date) -> Date? {
     }
   }
 
-  (papers.amendment_days().filter(day => day > from) + [from])
-    .filter(day => papers.notice(day).max_length is not none)
-    .min()
+  first_days = papers.amendment_days().filter(day => day > from) + [from]
+  candidates = first_days.filter(day => papers.notice(day).max_length is not none)
+  prove every day: Date {
+    if from <= day and papers.notice(day).max_length is not none {
+      any first in candidates { first <= day }
+    }
+  } by {
+    if from <= day {
+      earlier = first_days.filter(it => it <= day)
+      prove earlier.has(from)
+      began = earlier.max() else never
+      prove first_days.has(began) and from <= began <= day
+      prove every change in papers.amendment_days() {
+        if from < change <= day { earlier.has(change) }
+      }
+
+      notice_holds(papers, began, day)
+      prove if papers.notice(day).max_length is not none { candidates.has(began) }
+    }
+  }
+
+  candidates.min()
 }
 
 // `opens` is the first business day that the limit allows, and may be after the send-by date.
@@ -136,5 +218,30 @@ pub fn window_on(papers: Papers, calendar: Calendar, sent: Date) -> Window? {
 }
 
 pub fn is_too_early(papers: Papers, calendar: Calendar, sent: Date) -> Bool {
+  spec period = last_period(papers, calendar, sent)
+  spec has_later_day = sent < deadline_for(papers, calendar, period).count.send_by
+
+  // Only a send-by date is excused from what the wordings say.
+  claim if renews_after(papers, period)
+      and has_later_day
+      and is_called_early(papers, calendar, period, sent) {
+    result
+  }
+
+  claim if result {
+    renews_after(papers, period)
+      and has_later_day
+      and (is_called_early(papers, calendar, period, sent) or not calendar.is_business_day(sent))
+  }
+
   window_on(papers, calendar, sent) is some(window) and sent < window.send_from
+}
+
+// Whenever someone was shown a renewal's window, a notice for it that's sent then isn't too early.
+pub proof fn shown_window_is_good(papers: Papers, calendar: Calendar, shown_on: Date, sent: Date) {
+  spec deadline = deadline_for(papers, calendar, last_period(papers, calendar, sent))
+  claim if window_for(papers, calendar, deadline, shown_on) is some(window)
+      and window.send_from <= sent {
+    not is_too_early(papers, calendar, sent)
+  }
 }

@@ -32,7 +32,7 @@ view CheckCard(standing: Standing) {
         <p class="muted">{words.doubt(standing, doubt)}</p>
       }
       <p class="muted">"A last day that {standing.papers.supplier} confirms would settle it."</p>
-      if standing.is_due() and standing.deadline is some(deadline) {
+      if standing.is_due and standing.deadline is some(deadline) {
         <Decision standing={standing} deadline={deadline}/>
       } else if standing.wait_until() is some(first) {
         <strong>{words.not_yet(first)}</strong>

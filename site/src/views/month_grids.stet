@@ -30,7 +30,9 @@ fn part_of(day: Date, deadline: Deadline, window: Window?) -> Part? {
 // A long notice period or window is drawn without the months in its middle.
 fn first_days(deadline: Deadline, window: Window?) -> List<Date> {
   first = window?.send_from else deadline.send_by()
-  landmarks = [first, deadline.send_by(), deadline.count.due, deadline.period.renewal].map(day => day.year_month())
+  landmarks = [first, deadline.send_by(), deadline.count.due, deadline.period.renewal].map(
+    day => day.year_month()
+  )
   months = landmarks[0].through(landmarks[3])
   months
     .filter(month => months.size <= max_months or landmarks.has(month))

@@ -74,7 +74,9 @@ pub view RegisterTable() {
         "status" => <StatusBadge status={row.status}/>
         "send_by" => {
           <strong>{date_or_blank(row.send_by)}</strong>
-          if row.send_from is some(day) { <small class="under">" not before {words.date(day)}"</small> }
+          if row.send_from is some(day) {
+            <small class="under">" not before {words.date(day)}"</small>
+          }
         }
         "renews" => "{date_or_blank(row.renews)}"
         "ends" => {

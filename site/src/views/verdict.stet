@@ -14,7 +14,7 @@ pub view Verdict(standing: Standing) {
   <div class="panel">
     <div class="verdict">
       if standing.deadline is some(deadline) {
-        <Leaf day={deadline.send_by()} is_urgent={standing.is_due()}/>
+        <Leaf day={deadline.send_by()} is_urgent={standing.is_due}/>
         <Chance standing={standing} deadline={deadline}/>
       } else {
         if standing.last_day() is some(day) { <Leaf day={day}/> }
@@ -89,7 +89,7 @@ view Outcome(standing: Standing) {
 // While a missed renewal is on its way, "Let it renew" would seem to be about that one, but would
 // silence the warning for the one after.
 fn can_choose(standing: Standing, deadline: Deadline) -> Bool {
-  if standing.is_due() or standing.is_kept(deadline) { return true }
+  if standing.is_due or standing.is_kept(deadline) { return true }
   standing.missed is none and not standing.is_rolling(deadline)
 }
 
