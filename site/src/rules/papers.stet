@@ -160,9 +160,6 @@ pub proof fn notice_holds(papers: Papers, first: Date, last: Date) {
 proof fn same_last_word(contract: Contract, first: Date, last: Date) {
   require every it in contract.amendments { (it.effective <= first) == (it.effective <= last) }
   claim identical(last_word(contract, :notice, first), last_word(contract, :notice, last))
-
-  prove latest_amendment(contract.amendments, :notice, first)
-    == latest_amendment(contract.amendments, :notice, last)
 }
 
 pub fn Papers.clauses_on(self, day: Date) -> Clauses {

@@ -80,14 +80,7 @@ fn last_days_in_force(papers: Papers, until: Date) -> List<Date> {
 
   var found: List<Date> = [until]
   changes = papers.amendment_days()
-  for at, change in changes {
-    invariant found.has(until) and every last in found { last <= until }
-    invariant every done in changes[..at] {
-      if done <= until {
-        any last in found { last.day_number() + 1 == done.day_number() }
-      }
-    }
-
+  for change in changes {
     if change <= until { found.push(add_days(change, -1)) }
   }
 
@@ -117,9 +110,7 @@ proof fn lasts_until_next(papers: Papers, last_days: [Date], until: Date, day: D
   claim has_same_notice_later(papers, last_days, day)
 
   later = last_days.filter(it => day <= it)
-  prove later.has(until)
   next = later.min() else never
-  prove last_days.has(next) and day <= next <= until
   prove every last in last_days {
     last.day_number() < day.day_number() or next.day_number() <= last.day_number()
   }
