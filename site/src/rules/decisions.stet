@@ -51,9 +51,11 @@ pub fn reviewed(papers: Papers, calendar: Calendar) -> Contract {
 
   // Every cancellation that counts has a last day to compare with, and a review never accepts a new
   // one.
-  claim if counted_notice(papers, calendar) is not none { result.accepted_last_day is not none }
-  claim if was.cancellation is not none {
-    result.accepted_last_day == (was.accepted_last_day else ending_of(papers, calendar)?.last_day)
+  claim if counted_notice(papers, calendar) is none {
+    result.accepted_last_day == was.accepted_last_day
+  } else {
+    result.accepted_last_day is some(day)
+      and day == (was.accepted_last_day else ending_of(papers, calendar)?.last_day)
   }
 
   // No choice is left standing for a term that's longer or dearer than the one that was chosen,
@@ -79,7 +81,7 @@ pub fn reviewed(papers: Papers, calendar: Calendar) -> Contract {
   }
 
   var contract = with_choice_reviewed(papers, calendar)
-  if contract.cancellation is not none and contract.accepted_last_day is none {
+  if contract.accepted_last_day is none and counted_notice(papers, calendar) is not none {
     contract.accepted_last_day = ending_of(papers, calendar)?.last_day
   }
 

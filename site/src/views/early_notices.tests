@@ -167,3 +167,17 @@ test "in a window that's too narrow, notice counts on its one day, flagged until
   save_notice(tab, "2027-06-17", confirmed: "2027-09-25")
   expect badge(tab) == "Ending"
 }
+
+test "an order's last day is only watched once its own notice has counted" {
+  (has_counted, label) = each((false, "Ending"), (true, "Check notice"))
+  order = contract("Toner", "2025-09-26", if has_counted { usual } else { windowed }, id: 2)
+  lease = contract("Lease", "2026-06-01", usual)
+  tab = open_agreement(canceled(lease, "2027-03-01"), orders: [canceled(order, "2027-03-01")])
+  save_notice(tab, "2027-03-01", confirmed: "2027-08-31")
+  tab.click(css(".orders a"))
+  if has_counted {
+    amend(tab, "2027-01-01", "Notice period", "No more than", "60")
+  }
+
+  expect (badge(tab), headline(tab)) == (label, "Ends with its agreement on Aug 31, 2027")
+}
