@@ -41,7 +41,7 @@ pub fn Papers.amendment_days(self) -> List<Date> {
   claim every it in @master.amendments { result.has(it.effective) }
   claim every it in @contract().amendments { result.has(it.effective) }
 
-  (@master.amendments + @contract().amendments).map(it => it.effective)
+  (@master.amendments + (@order?.amendments else [])).map(it => it.effective)
 }
 
 spec fn has_replaced(amendment: Document, topic: Topic, day: Date) -> Bool {
