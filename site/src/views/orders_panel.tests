@@ -1,7 +1,7 @@
 import test_tabs { BrowserTab, css }
 import ../rules/clauses { Clauses, Dependence }
 import ../rules/contracts { Cancellation, Contract }
-import ../rules/fixtures { canceled, contract, date, monthly, usual }
+import ../rules/fixtures { canceled, contract, copier, date, monthly, usual }
 import ./steps { column, fill, headline, open_agreement }
 
 with test_tabs
@@ -111,4 +111,13 @@ test "however it comes about, no screen ends an order before it starts" {
 
   expect said.filter(text => text.contains(shown) or text.contains("Ended")) == []
   expect said.size == 5 and not tab.is_visible("That's the contract's last day.")
+}
+
+test "an order's window is shown whole, on a laptop and on a phone" {
+  toner = contract("Toner", "2027-01-01", Clauses { fee: monthly(500) }, months: 24, id: 2)
+  tab = open_agreement(copier(), orders: [toner])
+  tab.resize(each(1280, 360), 800)
+  expect tab.texts(css(".orders small")) == ["Send notice from Sep 5, 2028 to Oct 2, 2028"]
+  expect not tab.overflows_horizontally(css(".orders small"))
+  expect not tab.overflows_horizontally(css("html"))
 }
