@@ -286,6 +286,17 @@ pub fn Standing.is_kept(self, deadline: Deadline) -> Bool {
   @contract().kept_renewal == deadline.period.renewal
 }
 
+// Returns the deadline of the period that an unconfirmed notice was sent in, if it came too late to
+// stop that renewal.
+pub fn Standing.missed_by_notice(self) -> Deadline? {
+  notice = try @contract().cancellation
+  period = period_on(@papers, notice.sent)
+  if notice.confirmed_last_day is not none or @committed_through <= period.last_day { return none }
+
+  deadline = deadline_for(@papers, @calendar, period)
+  if deadline.send_by() < notice.sent { deadline } else { none }
+}
+
 // Returns why a choice has lapsed, for as long as it would have made a difference.
 pub fn Standing.lapse(self) -> Lapse? {
   lapse = try @contract().lapse

@@ -131,14 +131,15 @@ test "an order that ends first by its own notice isn't put down to its agreement
 }
 
 test "whatever a preview warns of is still said once it's saved" {
-  id = each(1, 2, 6, 8)
+  (id, sent) = (each(1, 2, 6, 8), each("2026-05-01", "2026-10-20", "2027-03-01"))
   tab = canceling(id)
-  tab.type("Notice sent on", each("2026-05-01", "2026-10-20", "2027-03-01"))
+  tab.type("Notice sent on", sent)
   var warnings = tab.texts(css("dialog .alert.warning"))
   tab.click("Record it")
 
   // Each of those is too early for the copier, whose screen goes on saying what it has missed.
-  if id == 6 {
+  // The last was sent after that date, so its preview has said so already.
+  if id == 6 and sent != "2027-03-01" {
     warnings.push(
       "It's too late to stop the renewal on Apr 30, 2027. Notice had to be sent by Jan 27, 2027."
     )

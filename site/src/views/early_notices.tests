@@ -125,6 +125,34 @@ test "a notice that's late for one window is early for the next, unless there's 
   expect summary(tab) == "Ending; Ends by notice on Apr 30, 2028; $1,400.00"
 }
 
+const late_for_may =
+  "That misses the send-by date of Jan 29, 2027, " + "so it still renews on May 1, 2027."
+
+const early_for_next_may = "The notice sent on Feb 1, 2027 is too early for the renewal on "
+  + "May 1, 2028, so it ends nothing. "
+
+fn sent_between_windows() -> BrowserTab {
+  open_agreement(canceled(contract("Lease", "2026-05-01", windowed), "2027-02-01"))
+}
+
+test "such a notice has one warning of the date that it missed, and one that it's too early" {
+  tab = sent_between_windows()
+  warnings = [late_for_may, early_for_next_may + "Send it again from Jan 3, 2028 to Jan 31, 2028."]
+  expect tab.texts(css(".alert")) == warnings
+  tab.click("Update cancellation")
+  expect tab.texts(css("dialog .alert")) == warnings
+}
+
+test "once the next window is missed too, that date has a warning of its own" {
+  tab = days_later(sent_between_windows(), 337, "/?contract=1")
+  expect tab.texts(css(".alert")) == [
+    late_for_may,
+    early_for_next_may
+      + "Send it again from Jan 2, 2029 to Jan 30, 2029, to stop the renewal on May 1, 2029.",
+    "It's too late to stop the renewal on May 1, 2028. Notice had to be sent by Jan 31, 2028.",
+  ]
+}
+
 test "a day off can make a good notice too early" {
   tab = open_agreement(canceled(contract("Lease", "2026-05-01", windowed), "2027-01-04"))
   expect badge(tab) == "Ending"

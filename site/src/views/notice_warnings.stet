@@ -1,6 +1,5 @@
 // What to say of a notice that won't, or may not, do what was meant.
-import ../rules/deadlines { deadline_for, risky_days }
-import ../rules/periods { period_on }
+import ../rules/deadlines { risky_days }
 import ../rules/standings { Standing }
 import ../words
 
@@ -27,17 +26,11 @@ pub view NoticeWarnings(standing: Standing) {
 
   if notice.confirmed_last_day is not none { return }
 
-  (papers, calendar) = (standing.papers, standing.calendar)
-  period = period_on(papers, notice.sent)
-
-  if standing.committed_through > period.last_day {
-    missed = deadline_for(papers, calendar, period)
-    if missed.send_by() < notice.sent {
-      <p class="alert warning">
-        "That misses the send-by date of {words.date(missed.send_by())}, "
-        "so it still renews on {words.date(period.renewal)}."
-      </p>
-    }
+  if standing.missed_by_notice() is some(missed) {
+    <p class="alert warning">
+      "That misses the send-by date of {words.date(missed.send_by())}, "
+      "so it still renews on {words.date(missed.period.renewal)}."
+    </p>
   }
   if not standing.is_canceled and standing.doubts.is_empty() {
     <p class="alert">"That's too early, but the contract ends before that renewal anyway."</p>

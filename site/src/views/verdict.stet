@@ -29,7 +29,10 @@ pub view Verdict(standing: Standing) {
     if standing.deadline is none and not orders.is_empty() {
       <Fallout affected={[standing] + orders}/>
     }
-    if standing.missed is some(missed) and not standing.is_kept(missed) {
+    // The notice's own warnings have given the date that it missed.
+    if standing.missed is some(missed)
+        and not standing.is_kept(missed)
+        and standing.missed_by_notice() != missed {
       <p class="alert warning">
         "It's too late to stop the renewal on {words.date(missed.period.renewal)}. "
         "Notice had to be sent by {words.date(missed.send_by())}."
