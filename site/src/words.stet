@@ -4,7 +4,7 @@ import time { Date }
 import ./rules/clauses {
   Clauses, Delivery, Dependence, Fee, Method, Notice, NoticeUnit, Renewal, Topic,
 }
-import ./rules/contracts { Lapse }
+import ./rules/contracts { Contract, Lapse }
 import ./rules/dates { add_days }
 import ./rules/deadlines { Deadline, Span }
 import ./rules/doubts { Doubt }
@@ -64,6 +64,11 @@ pub table dependence(dependence: Dependence) -> Str {
 }
 
 pub fn months(count: Int) -> Text { count.with_noun("month", "months") }
+
+pub fn first_term(contract: Contract) -> Text {
+  end = contract.first_term_end else return months(contract.first_term_months else never)
+  "through {date(end.last_day)}"
+}
 
 pub fn business_days(count: Int) -> Text { count.with_noun("business day", "business days") }
 

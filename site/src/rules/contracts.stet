@@ -1,8 +1,8 @@
 // What's recorded about agreements and orders. Everything else is derived from this.
 import json { Json }
 import time { Date }
-import ./clauses { Clauses, Money, Months }
-import ./dates { Anchor, EnteredDate }
+import ./clauses { Clauses, Money, Months, max_term_months }
+import ./dates { Anchor, EnteredAnchor, EnteredDate, add_days }
 
 // A contract as it was signed, or an amendment to one. An amendment can also move the renewal date.
 pub data Document is Json {
@@ -10,7 +10,7 @@ pub data Document is Json {
   title: Text,
   effective: EnteredDate,
   clauses: Clauses,
-  moved_renewal: Anchor? = none,
+  moved_renewal: EnteredAnchor? = none,
 }
 
 // The last day is derived from when the notice was sent, unless the supplier has confirmed one.
@@ -25,12 +25,23 @@ pub data ChosenTerm is Json { whole: Extent, served: Extent }
 // Why the choice to let this renewal go ahead no longer stands.
 pub data Lapse is Json { renewal: Date, chosen: Extent, became: Extent }
 
-// An agreement or an order. Its amendments are in the order that they were recorded.
+// A first term's last day. `keeps_month_end` is about the renewal on the day after it.
+pub data TermEnd is Json { last_day: Date, keeps_month_end: Bool = true }
+
+pub fn TermEnd.renewal(self) -> Anchor {
+  Anchor { date: add_days(@last_day, 1), keeps_month_end: @keeps_month_end }
+}
+
+pub fn latest_last_day(start: Anchor) -> Date { add_days(start.after(max_term_months), -1) }
+
+// An agreement or an order. Its first term is given either in months or by its end. Its amendments
+// are in the order that they were recorded.
 pub data Contract is Json {
   key id: Int,
   name: Text,
   original: Document,
-  first_term_months: Months,
+  first_term_months: Months? = none,
+  first_term_end: TermEnd? = none,
   keeps_month_end: Bool = true,
   amendments: List<Document> = [],
   cancellation: Cancellation? = none,
@@ -39,6 +50,13 @@ pub data Contract is Json {
   kept_term: ChosenTerm? = none,    // This is what they agreed to by that.
   lapse: Lapse? = none,
 }
+  where match first_term_end {
+    some(end) => first_term_months is none
+      and original.effective
+        <= end.last_day
+        <= latest_last_day(Anchor { date: original.effective, keeps_month_end })
+    none => first_term_months is not none
+  }
 
 pub fn Contract.start(self) -> Date { @original.effective }
 

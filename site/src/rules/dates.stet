@@ -34,7 +34,10 @@ pub fn is_month_end(day: Date) -> Bool { day.day == time.days_in_month(day.year,
 // one before it, so a short month can't pull the later ones forward.
 //
 // April 30 could mean "the 30th" or "the last day", and `keeps_month_end` says which.
-pub data Anchor is Json { date: EnteredDate, keeps_month_end: Bool = true }
+pub data Anchor is Json { date: Date, keeps_month_end: Bool = true }
+
+// Not every anchor is one of these, since a first term can end 240 months after the latest start.
+pub type EnteredAnchor = Anchor where first_year <= it.date.year <= last_year
 
 pub fn Anchor.is_at_month_end(self) -> Bool {
   claim result == (@keeps_month_end and @date.day == time.month_length(@date.year, @date.month))

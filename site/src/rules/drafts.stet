@@ -146,7 +146,7 @@ pub fn ContractDraft.read(self, id: Int, kind: Str, saved: Contract?) -> Contrac
   Contract {
     id,
     name,
-    first_term_months: @first_term_months else refuse("Enter the length of the first term."),
+    first_term_months: some(@first_term_months else refuse("Enter the length of the first term.")),
     original: Document { id, title, effective, clauses: @clauses.read() },
     keeps_month_end: @keeps_month_end,
   }

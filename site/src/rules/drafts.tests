@@ -20,7 +20,10 @@ test "a term that's switched off isn't saved, whatever was typed for it" {
 
 expect entered_date(Date.of(27, 3, 1), "the date") fails Invalid { .. }
 
-test "opening a contract's form and saving it changes nothing" (start: Anchor, months: Months) {
+test "opening a contract's form and saving it changes nothing" (
+  start: dates.EnteredAnchor,
+  months: Months,
+) {
   var saved = contract("Lease", "{start.date}", usual, months: months)
   saved.original = Document { ..saved.original, id: saved.id, title: "Signed copy" }
   saved.keeps_month_end = start.keeps_month_end

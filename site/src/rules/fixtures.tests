@@ -1,7 +1,7 @@
 // Short ways to write the values that tests need.
 import time { Date }
 import ./clauses { Clauses, Delivery, Fee, Months, Notice, NoticeLength, NoticeUnit, Price }
-import ./contracts { Cancellation, Contract, Document }
+import ./contracts { Cancellation, Contract, Document, TermEnd }
 import ./papers { Papers }
 
 pub fn date(text: Str) -> Date { Date.parse(text) else panic("that isn't a date") }
@@ -54,6 +54,12 @@ pub fn agreement(
     supplier: "Acme",
     master: contract("Master", start, clauses, months: months, amendments: amendments),
   }
+}
+
+// Gives the contract's first term by its last day.
+pub fn through(contract: Contract, last_day: Str, keeps_month_end: Bool = true) -> Contract {
+  first_term_end = TermEnd { last_day: date(last_day), keeps_month_end }
+  Contract { ..contract, first_term_months: none, first_term_end }
 }
 
 pub fn canceled(contract: Contract, sent: Str) -> Contract {

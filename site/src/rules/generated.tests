@@ -3,7 +3,7 @@ import random
 import time { Date }
 import ./calendar { Calendar, Closure }
 import ./clauses { Billing, Clauses, Delivery, Dependence, Fee, Money, Notice, NoticeUnit }
-import ./contracts { Agreement, Cancellation, Contract, Document }
+import ./contracts { Agreement, Cancellation, Contract, Document, TermEnd }
 import ./dates { Anchor, add_months }
 import ./deadlines { deadline_for }
 import ./fixtures { date }
@@ -16,7 +16,7 @@ import ./reminders { reminders_for }
 import ./standings { Standing, if_canceled, standing_in, standing_of }
 import ./windows { is_too_early, window_for }
 
-type Dice { numbers: random.Rng, has_windows: Bool = false }
+type Dice { numbers: random.Rng, has_windows: Bool = false, has_last_days: Bool = true }
 
 fn Dice.below(edit self, limit: Int) -> Int { @numbers.below(limit) }
 
@@ -79,6 +79,13 @@ fn Dice.cancellation(edit self, start: Date) -> Cancellation {
   cancellation
 }
 
+// It renews on one of the few days that amendments fall on, or else after its first day.
+fn Dice.with_last_day(edit self, contract: Contract) -> Contract {
+  last_day = max(contract.start(), shifted(@day_from(contract.start(), 14), -1))
+  first_term_end = TermEnd { last_day, keeps_month_end: @one_in(2) }
+  Contract { ..contract, first_term_months: none, first_term_end }
+}
+
 fn Dice.contract(edit self, id: Int, odds: Int) -> Contract {
   start = @day_from(date("2027-01-15"), 14)
   clauses = Clauses { ..@clauses(odds), fee: @fee() }
@@ -90,6 +97,7 @@ fn Dice.contract(edit self, id: Int, odds: Int) -> Contract {
     keeps_month_end: @one_in(2),
   }
 
+  if @has_last_days and @one_in(2) { contract = @with_last_day(contract) }
   for number in 0..@below(5) {
     contract.amendments.push(@amendment(id * 10 + number, start))
   }
@@ -131,7 +139,16 @@ fn Dice.change(edit self, saved: Register) -> Change {
     else => {
       other = @contract(id, if id == 1 { 1 } else { 3 })
       contract.original.clauses = other.original.clauses
-      if @one_in(4) { contract.first_term_months = other.first_term_months }
+      if @one_in(4) {
+        contract = Contract {
+          ..contract,
+          first_term_months: @pick([1, 3, 12]),
+          first_term_end: none,
+        }
+
+        if @one_in(2) { contract = @with_last_day(contract) }
+      }
+
       if id == 1 { :correct_agreement("Acme", contract) } else { :correct_order(contract) }
     }
   }
@@ -186,8 +203,7 @@ test "dates and amounts agree with the model, on any day and on each side of a d
   }
 }
 
-fn expect_reminders_as_modeled(seed: u32, has_windows: Bool = false) {
-  var dice = Dice { numbers: random.new(seed), has_windows }
+fn expect_reminders_as_modeled(take dice: Dice) {
   (saved, today) = (dice.register(), shifted(date("2027-01-01"), dice.below(900)))
   for papers in saved.all_papers() {
     slow = Model { master: papers.master, order: papers.order, calendar: saved.calendar }
@@ -216,11 +232,11 @@ fn expect_reminders_as_modeled(seed: u32, has_windows: Bool = false) {
 
 test "there's a reminder on every day after which notice would cost over a month more" (seed: u32) {
   set_time_limit(120s)
-  expect_reminders_as_modeled(seed, has_windows: each(false, true))
+  expect_reminders_as_modeled(Dice { numbers: random.new(seed), has_windows: each(false, true) })
 }
 
 test "a generated notice that happens to be risky has its reminder" {
-  expect_reminders_as_modeled(3_622_825_313)
+  expect_reminders_as_modeled(Dice { numbers: random.new(3_622_825_313), has_last_days: false })
 }
 
 test "a cancellation's preview is what's shown once it's saved" (seed: u32) {

@@ -63,9 +63,11 @@ fn Model.wording(self, day: Date) -> Clauses {
 pub fn Model.terms(self) -> List<Term> {
   start: Date = @start().date
   var found = List<Term>(), place = day_meant(@start())
-  var term = Term {
-    first_day: start,
-    renewal: months_later(start, @own().first_term_months, place),
+  var term = Term { first_day: start, renewal: start }
+  if @own().first_term_months is some(months) { term.renewal = months_later(start, months, place) }
+  if @own().first_term_end is some(end) {
+    term.renewal = shifted(end.last_day, 1)
+    place = day_meant(Anchor { date: term.renewal, keeps_month_end: end.keeps_month_end })
   }
 
   for day in start.through(horizon) {

@@ -73,15 +73,12 @@ pub fn first_period(papers: Papers) -> Period {
       and result.source == papers.contract().original.title)
 
   contract = papers.contract()
-  with_moves(
-    papers,
-    Period(
-      contract.start(),
-      contract.anchor(),
-      contract.first_term_months,
-      contract.original.title,
-    ),
-  )
+  (anchor, months) = match contract.first_term_end {
+    some(end) => (end.renewal(), 0)
+    none => (contract.anchor(), contract.first_term_months else never)
+  }
+
+  with_moves(papers, Period(contract.start(), anchor, months, contract.original.title))
 }
 
 // The renewal clause that counts is the one in force on the period's last day.

@@ -1,6 +1,6 @@
 import ./clauses { Clauses }
 import ./contracts { Document }
-import ./fixtures { agreement, date, document, usual }
+import ./fixtures { agreement, contract, date, document, through, usual }
 
 fn first_four_renewals(papers: Papers) -> Text {
   var renewals = List<Text>(), period = first_period(papers)
@@ -49,4 +49,41 @@ test "an extension that's signed late revives an expired contract" {
   extension = move(each("2025-12-31", "2026-01-01", "2026-01-20"), "2026-07-01")
   expect first_four_renewals(agreement("2025-01-01", fixed, amendments: [extension]))
     == "2026-07-01"
+}
+
+fn monthly_through(start: Str, last_day: Str, keeps_month_end: Bool = true) -> Papers {
+  signed = contract("Lease", start, Clauses { ..usual, renewal: :renews(1) })
+  Papers { supplier: "Acme", master: through(signed, last_day, keeps_month_end: keeps_month_end) }
+}
+
+test "renewals count from the day after a first term's last day, whatever its start" {
+  (last_day, keeps_month_end, renewals) = each(
+    ("2027-06-14", true, "2027-06-15 2027-07-15 2027-08-15 2027-09-15"),
+    ("2026-12-31", true, "2027-01-01 2027-02-01 2027-03-01 2027-04-01"),
+    ("2027-02-28", true, "2027-03-01 2027-04-01 2027-05-01 2027-06-01"),
+    ("2027-01-30", true, "2027-01-31 2027-02-28 2027-03-31 2027-04-30"),
+    ("2027-01-29", true, "2027-01-30 2027-02-28 2027-03-30 2027-04-30"),
+    ("2027-02-27", true, "2027-02-28 2027-03-31 2027-04-30 2027-05-31"),
+    ("2027-02-27", false, "2027-02-28 2027-03-28 2027-04-28 2027-05-28"),
+  )
+  start = each("2026-10-10", "2026-11-30")
+  expect first_four_renewals(monthly_through(start, last_day, keeps_month_end: keeps_month_end))
+    == renewals
+}
+
+test "a first term can last a day, or 240 months from the latest start" {
+  expect first_four_renewals(monthly_through("2026-10-10", "2026-10-10"))
+    == "2026-10-11 2026-11-11 2026-12-11 2027-01-11"
+  expect first_four_renewals(monthly_through("2149-12-31", "2169-12-30"))
+    == "2169-12-31 2170-01-31 2170-02-28 2170-03-31"
+}
+
+test "an amendment can shorten a first term that's given by its last day, or move a later one" {
+  var papers = monthly_through("2026-10-10", "2027-06-14")
+  (amendment, renewals) = each(
+    (move("2027-02-01", "2027-03-05"), "2027-03-05 2027-04-05 2027-05-05 2027-06-05"),
+    (move("2027-06-16", "2027-09-05"), "2027-06-15 2027-09-05 2027-10-05 2027-11-05"),
+  )
+  papers.master.amendments.push(amendment)
+  expect first_four_renewals(papers) == renewals
 }

@@ -116,6 +116,7 @@ fn corrected(saved: Contract, entered: Contract) -> Contract {
     name: entered.name,
     original: entered.original,
     first_term_months: entered.first_term_months,
+    first_term_end: entered.first_term_end,
     keeps_month_end: entered.keeps_month_end,
   })
 

@@ -47,7 +47,7 @@ view Entry(papers: Papers, document: Document) {
     </small>
     <ul>
       if is_original {
-        <li>"First term: {words.months(papers.contract().first_term_months)}"</li>
+        <li>"First term: {words.first_term(papers.contract())}"</li>
       }
       if is_amendment and document.moved_renewal is some(anchor) {
         <li>"Renewal date: {words.date(anchor.date)}"</li>
