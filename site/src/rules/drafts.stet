@@ -6,7 +6,7 @@ import ./clauses {
   Billing, Clauses, Delivery, DeliveryDays, Dependence, Fee, Method, Months, Notice, NoticeLength,
   NoticeUnit, Price, Topic,
 }
-import ./contracts { Cancellation, Contract, Document }
+import ./contracts { Cancellation, Contract, Document, TermEnd, latest_last_day }
 import ./dates { Anchor, EnteredDate }
 
 pub data Invalid { message: Text }
@@ -102,12 +102,20 @@ fn ClausesDraft.read_notice(self) -> Notice {
   Notice { length, unit: @notice_unit, max_length: @notice_max_length }
 }
 
+const usual_term_months = 12
+
+pub type TermForm = in_months | by_last_day
+
+// Only the first term's fields for `term_form` are saved.
 pub data ContractDraft {
   name: Text = "",
   title: Text = "",
   start: Date? = none,
   keeps_month_end: Bool = true,
-  first_term_months: Months? = 12,
+  term_form: TermForm = :in_months,
+  first_term_months: Months? = usual_term_months,
+  last_day: Date? = none,
+  renewal_keeps_month_end: Bool = true,
   clauses: ClausesDraft,
 }
 
@@ -117,7 +125,10 @@ pub fn ContractDraft.of(saved: Contract) -> ContractDraft {
     title: saved.original.title,
     start: saved.start(),
     keeps_month_end: saved.keeps_month_end,
-    first_term_months: saved.first_term_months,
+    term_form: if saved.first_term_end is none { :in_months } else { :by_last_day },
+    first_term_months: saved.first_term_months else usual_term_months,
+    last_day: saved.first_term_end?.last_day,
+    renewal_keeps_month_end: saved.first_term_end?.keeps_month_end else true,
     clauses: ClausesDraft.of(saved.original.clauses),
   }
 }
@@ -128,7 +139,13 @@ pub fn ContractDraft.read(self, id: Int, kind: Str, saved: Contract?) -> Contrac
   claim if succeeds {
     @start == result.original.effective
       and @keeps_month_end == result.keeps_month_end
-      and @first_term_months == result.first_term_months
+      and match @term_form {
+        :in_months =>
+          @first_term_months == result.first_term_months and result.first_term_end is none
+        :by_last_day => result.first_term_end is some(end)
+          and @last_day == end.last_day
+          and @renewal_keeps_month_end == end.keeps_month_end
+      }
   }
 
   claim if succeeds and saved is some(was) {
@@ -143,13 +160,34 @@ pub fn ContractDraft.read(self, id: Int, kind: Str, saved: Contract?) -> Contrac
   effective = entered_date(@start, "the start date")
   if saved is some(was) { check_new_start(was, effective) }
 
+  var first_term_months: Months? = none, first_term_end: TermEnd? = none
+  match @term_form {
+    :in_months => first_term_months =
+      some(@first_term_months else refuse("Enter the length of the first term."))
+    :by_last_day => first_term_end = @read_term_end(effective)
+  }
+
   Contract {
     id,
     name,
-    first_term_months: some(@first_term_months else refuse("Enter the length of the first term.")),
+    first_term_months,
+    first_term_end,
     original: Document { id, title, effective, clauses: @clauses.read() },
     keeps_month_end: @keeps_month_end,
   }
+}
+
+fn ContractDraft.read_term_end(self, start: EnteredDate) -> TermEnd {
+  last_day = @last_day else refuse("Enter the last day of the first term.")
+  if last_day < start {
+    refuse("The first term's last day can't come before the start date.")
+  }
+
+  if last_day > latest_last_day(Anchor { date: start, keeps_month_end: @keeps_month_end }) {
+    refuse("A first term can be up to {clauses.max_term_months} months long. Check its last day.")
+  }
+
+  TermEnd { last_day, keeps_month_end: @renewal_keeps_month_end }
 }
 
 fn check_new_start(saved: Contract, start: Date) {

@@ -1,4 +1,4 @@
-import ./fixtures { contract, date, document, usual }
+import ./fixtures { contract, date, document, through, usual }
 
 test "opening a form and saving it changes no term" (generated: Clauses) {
   saved = Clauses { ..generated, address: generated.address.map(it => "{unicode.trim(it)}") }
@@ -28,6 +28,28 @@ test "opening a contract's form and saving it changes nothing" (
   saved.original = Document { ..saved.original, id: saved.id, title: "Signed copy" }
   saved.keeps_month_end = start.keeps_month_end
   expect ContractDraft.of(saved).read(saved.id, "agreement", saved) == saved
+
+  last_day = dates.add_days(start.after(months), -1)
+  saved = through(saved, "{last_day}", keeps_month_end: each(true, false))
+  expect ContractDraft.of(saved).read(saved.id, "agreement", saved) == saved
+}
+
+test "a last day can be as late as 240 months would end, as the start was meant" {
+  (start, keeps_month_end, latest, too_late) = each(
+    ("2026-10-10", true, "2046-10-09", "2046-10-10"),
+    ("2080-02-29", true, "2100-02-27", "2100-02-28"),
+    ("2100-02-28", true, "2120-02-28", "2120-02-29"),
+    ("2100-02-28", false, "2120-02-27", "2120-02-28"),
+    ("2149-12-31", true, "2169-12-30", "2169-12-31"),
+  )
+  var draft = ContractDraft.of(through(contract("Lease", start, usual), start))
+  (draft.keeps_month_end, draft.first_term_months) = (keeps_month_end, none)
+  draft.last_day = date(latest)
+  expect draft.read(1, "agreement", none).first_term_end?.last_day == date(latest)
+  for refused in [too_late, "0000-01-01", "9999-12-31"] {
+    draft.last_day = date(refused)
+    expect draft.read(1, "agreement", none) fails Invalid { .. }
+  }
 }
 
 test "opening an amendment's form and saving it changes nothing" {

@@ -109,11 +109,11 @@ view FeeFields(edit draft: ClausesDraft) {
 }
 
 // This is only asked about the last day of a short month, where the answer makes a difference.
-pub view MonthEndChoice(day: Date?, edit keeps_month_end: Bool) {
+pub view MonthEndChoice(day: Date?, edit keeps_month_end: Bool, verb: Str = "Renews") {
   if day is some(date) and is_month_end(date) and date.day < 31 {
     <label>
       <input type="checkbox" checked={edit @keeps_month_end}/>
-      "Renews at the end of the month, not on day {date.day}"
+      "{verb} at the end of the month, not on day {date.day}"
     </label>
   }
 }

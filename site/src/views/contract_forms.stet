@@ -115,8 +115,33 @@ view Basics(edit draft: ContractDraft) {
   <div class="fields">
     <label>"Start date" <input type="date" value={edit @draft.start}/></label>
     <label>
-      "First term in months" <input inputmode="numeric" value={edit @draft.first_term_months}/>
+      "First term is given"
+      <select value={edit @draft.term_form}>
+        <option value="in_months">"in months"</option>
+        <option value="by_last_day">"by its last day"</option>
+      </select>
     </label>
+    match @draft.term_form {
+      :in_months => <label>
+        "First term in months" <input inputmode="numeric" value={edit @draft.first_term_months}/>
+      </label>
+      :by_last_day => <label>
+        "First term's last day" <input type="date" value={edit @draft.last_day}/>
+      </label>
+    }
   </div>
-  <MonthEndChoice day={@draft.start} keeps_month_end={edit @draft.keeps_month_end}/>
+  match @draft.term_form {
+    :in_months => <MonthEndChoice day={@draft.start} keeps_month_end={edit @draft.keeps_month_end}/>
+    :by_last_day => {
+      <MonthEndChoice
+        verb="Billed"
+        day={@draft.start}
+        keeps_month_end={edit @draft.keeps_month_end}
+      />
+      <MonthEndChoice
+        day={@draft.last_day?.plus_days(1)}
+        keeps_month_end={edit @draft.renewal_keeps_month_end}
+      />
+    }
+  }
 }

@@ -1,7 +1,7 @@
-import test_tabs { BrowserTab, css }
+import test_tabs { BrowserTab, css, open_tab }
 import ../rules/clauses { Clauses }
 import ../rules/contracts { Contract }
-import ../rules/fixtures { between, contract, monthly, through, usual }
+import ../rules/fixtures { between, contract, through, usual }
 import ./steps { badge, column, fill, headline, open_agreement, term }
 
 with test_tabs
@@ -33,8 +33,22 @@ fn expect_the_lease(tab: BrowserTab) {
   expect term(tab, "Term") == "Jun 15, 2028 to Jun 14, 2029, from Lease"
 }
 
-test "a first term ends on its last day, and is billed from its start" {
-  expect_the_lease(open_agreement(lease()))
+fn entering_lease(last_day: Str, start: Str = "2026-10-10") -> BrowserTab {
+  tab = open_tab("/")
+  tab.click("Add agreement")
+  fill(tab, [("Supplier", "Acme"), ("What it's for", "Office"), ("Document's title", "Lease")])
+  fill(tab, [("Start date", start), ("First term is given", "by_last_day")])
+  fill(tab, [("First term's last day", last_day), ("Length of notice", "30")])
+  fill(tab, [("Business days to arrive", "0"), ("Amount in USD", "100")])
+  tab
+}
+
+test "a first term ends on its last day, is billed from its start, and outlasts a reload" {
+  tab = entering_lease("2027-06-14")
+  tab.click("Save")
+  expect_the_lease(tab)
+  tab.reload()
+  expect_the_lease(tab)
 }
 
 test "one that doesn't renew ends on that day" {
@@ -53,9 +67,13 @@ test "one that ended with the year renews on the first of a month" {
 }
 
 test "an order that finishes its own term ends on its own last day" {
-  clauses = Clauses { fee: monthly(500), dependence: :finishes_term }
-  toner = through(contract("Toner", "2027-02-08", clauses, id: 2), "2027-08-19")
-  tab = open_agreement(lease(), orders: [toner])
+  tab = open_agreement(lease())
+  tab.click("Add order")
+  fill(tab, [("What it's for", "Toner"), ("Start date", "2027-02-08"), ("Amount in USD", "500")])
+  fill(tab, [("First term is given", "by_last_day"), ("First term's last day", "2027-08-19")])
+  tab.click("If the agreement ends")
+  tab.type("What becomes of an order", "finishes_term")
+  tab.click("Save")
   tab.click("Record cancellation")
   tab.click("Record it")
   expect summary(tab) == "Ending; Ends by notice on Jun 14, 2027; $316.67"
@@ -79,4 +97,84 @@ test "an amendment moves its renewal, and its document still gives the day that 
   expect term(tab, "Term") == "Oct 10, 2026 to Sep 14, 2027, from Amendment 1"
   expect summary(tab) == "Not yet due; To cancel, send notice by Fri, Aug 13, 2027; $616.67"
   expect first_term_entry(tab) == "First term: through Jun 14, 2027"
+}
+
+test "correcting the start leaves the last day alone, and a correction can switch to months" {
+  tab = open_agreement(lease())
+  tab.click("Correct")
+  expect tab.value("First term's last day") == "2027-06-14"
+  tab.type("Start date", "2026-10-20")
+  tab.click("Save")
+  by_last_day = "Not yet due; To cancel, send notice by Fri, May 14, 2027; $283.87"
+  expect summary(tab) == by_last_day and tab.has_text(css(".verdict"), "renews on Jun 15, 2027")
+
+  tab.click("Correct")
+  fill(tab, [("First term is given", "in_months"), ("First term in months", "12")])
+  tab.click("Save")
+  expect summary(tab) == "Not yet due; To cancel, send notice by Fri, Sep 17, 2027; $700.00"
+  expect tab.has_text(css(".verdict"), "renews on Oct 20, 2027")
+  expect first_term_entry(tab) == "First term: 12 months"
+  tab.click("Undo")
+  expect summary(tab) == by_last_day and tab.has_text(css(".verdict"), "renews on Jun 15, 2027")
+}
+
+test "an agreement or an order can be switched to a last day, whatever was typed for its months" {
+  (id, term_of_other) =
+    each((1, "Oct 11, 2026 to Oct 10, 2027"), (2, "Oct 10, 2026 to Oct 9, 2027"))
+  order = contract("Lease", "2026-10-11", usual, id: 2)
+  tab = open_agreement(contract("Lease", "2026-10-10", usual), orders: [order])
+  tab.visit("/?contract={id}")
+  tab.click("Correct")
+  fill(tab, [("First term in months", "8.2"), ("First term is given", "by_last_day")])
+  expect tab.value("First term's last day") == ""
+  tab.type("First term's last day", "2027-06-14")
+  tab.click("Save")
+  expect term(tab, "Term") == "Oct {9 + id}, 2026 to Jun 14, 2027, from Lease"
+  tab.visit("/?contract={3 - id}")
+  expect term(tab, "Term") == "{term_of_other}, from Lease"
+}
+
+test "a last day can be from the start date to the end of 240 months" {
+  (last_day, expected) = each(
+    ("2026-10-10", "Oct 11, 2026 to Oct 10, 2027"),
+    ("2046-10-09", "Oct 10, 2026 to Oct 9, 2046"),
+  )
+  tab = entering_lease(last_day)
+  tab.click("Save")
+  expect term(tab, "Term") == "{expected}, from Lease"
+}
+
+const before_the_start = "The first term's last day can't come before the start date."
+
+test "any other last day, or none, is refused" {
+  (last_day, reason) = each(
+    ("2026-10-09", before_the_start),
+    ("2046-10-10", "A first term can be up to 240 months long. Check its last day."),
+    ("", "Enter the last day of the first term."),
+  )
+  tab = entering_lease(last_day)
+  tab.click("Save")
+  expect tab.is_visible(reason) and tab.stored(:unsent, "register") is none
+}
+
+test "so is correcting the start to after the last day" {
+  tab = open_agreement(lease())
+  saved = tab.stored(:unsent, "register")
+  tab.click("Correct")
+  tab.type("Start date", "2027-06-15")
+  tab.click("Save")
+  expect tab.is_visible(before_the_start) and tab.stored(:unsent, "register") == saved
+}
+
+test "the form asks apart whether bills and renewals keep to the end of the month" {
+  (bills_do, renewals_do) = (each(true, false), each(true, false))
+  tab = entering_lease("2027-04-29", start: "2026-11-30")
+  tab.type("Months each time", "1")
+  if not bills_do { tab.click("Billed at the end of the month, not on day 30") }
+  if not renewals_do { tab.click("Renews at the end of the month, not on day 30") }
+  tab.click("Save")
+  expect column(tab, 1) == [if bills_do { "Mar 31, 2027" } else { "Mar 30, 2027" }]
+  tab.type("See another day", "2027-04-30")
+  expect term(tab, "Term")
+    == "Apr 30, 2027 to May {if renewals_do { 30 } else { 29 }}, 2027, from Lease"
 }
