@@ -56,7 +56,7 @@ pub data Contract is Json {
         <= end.last_day
         <= latest_last_day(Anchor { date: original.effective, keeps_month_end })
     none => first_term_months is not none
-  }
+  }, "has no valid first term"
 
 pub fn Contract.start(self) -> Date { @original.effective }
 

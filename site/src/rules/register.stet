@@ -4,6 +4,7 @@ import time { Date }
 import ./calendar { Calendar, Closure }
 import ./contracts { Agreement, Cancellation, Contract, Document, Master, Order }
 import ./decisions { reviewed }
+import ./drafts { refuse }
 import ./holidays { Region }
 import ./papers { Papers }
 
@@ -37,15 +38,26 @@ pub fn Register.orders_under(self, id: Int) -> List<Papers> {
   family_of(@agreements.first_where(it => it.master.id == id) else return [])[1..]
 }
 
-// Returns none unless the text is a register in which an id means just one thing.
-pub fn read_backup(text: Str) -> Register? {
-  register = try json.try_decode<Register>(text)
+const not_a_backup = "That file isn't a backup of a register, so nothing was changed."
+
+const bad_first_term = "That backup has a first term that isn't allowed, so nothing was changed. "
+  + "A first term needs either a number of months, "
+  + "or a last day from its start date to the day on which 240 months would end."
+
+// Fails with the reason, unless the text is a register in which an id means just one thing.
+pub fn read_backup(text: Str) -> Register {
+  register = json.decode<Register>(text) catch e {
+    // Either Contract's `where` has refused it, or the last day isn't a date.
+    is_about_term = "{e.reason}".contains("first term") or e.path.contains("first_term_end")
+    refuse(if is_about_term { bad_first_term } else { not_a_backup })
+  }
+
   contracts = register.all_papers().map(papers => copy papers.contract())
   documents = contracts.flat_map(contract => [contract.original] + contract.amendments)
   if are_distinct(contracts.map(it => it.id)) and are_distinct(documents.map(it => it.id)) {
     register
   } else {
-    none
+    refuse(not_a_backup)
   }
 }
 

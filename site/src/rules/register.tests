@@ -1,4 +1,5 @@
 import ./clauses { Clauses }
+import ./dates { Anchor }
 import ./fixtures { contract, date, days, document, usual }
 
 fn named(name: Str, id: Int) -> Contract { contract(name, "2025-01-01", usual, id: id) }
@@ -49,6 +50,50 @@ test "a backup is refused if two contracts, or two documents, share an id" {
   (first.original.id, second.original.id) = (1, 3)
   second.amendments.push(Document { ..first.original, id: document_id })
   saved = Register { agreements: [Agreement { supplier: "Acme", master: first, orders: [second] }] }
-  is_sound = contract_id == 2 and document_id == 2
-  expect read_backup(json.encode(saved)) == if is_sound { some(saved) } else { none }
+  if contract_id == 2 and document_id == 2 {
+    expect read_backup(json.encode(saved)) == saved
+  } else {
+    expect refusal(json.encode(saved)) == not_a_backup
+  }
+}
+
+fn refusal(backup: Str) -> Text? {
+  _ = read_backup(backup) catch e { return e.message }
+  none
+}
+
+test "a backup's first term has months, or a last day within its limits, and not both" {
+  (first_term, is_valid) = each(
+    (`"first_term_end":{"last_day":"2025-01-01"},`, true),
+    (`"first_term_end":{"last_day":"2044-12-31"},`, true),
+    (`"first_term_end":{"last_day":"2024-12-31"},`, false),
+    (`"first_term_end":{"last_day":"2045-01-01"},`, false),
+    (`"first_term_end":{"last_day":"9999-12-31"},`, false),
+    (`"first_term_end":{"last_day":"2027-02-30"},`, false),
+    (`"first_term_end":{"last_day":""},`, false),
+    (`"first_term_end":{"last_day":null},`, false),
+    (`"first_term_end":{},`, false),
+    (`"first_term_end":null,`, false),
+    ("", false),
+    (`"first_term_months":12,"first_term_end":{"last_day":"2025-12-31"},`, false),
+  )
+  master = contract("IT", "2025-01-01", usual, months: 1)
+  var order = contract("Phones", "2025-01-01", usual, months: 2, id: 2)
+  order.original.id = 2
+  saved = Register { agreements: [Agreement { supplier: "Acme", master, orders: [order] }] }
+  reason =
+    refusal(json.encode(saved).replace(`"first_term_months":` + each("1,", "2,"), first_term))
+  expect reason == if is_valid { none } else { bad_first_term }
+}
+
+test "a backup can't move a renewal to a year that a form would refuse" {
+  var master = named("IT", 1)
+  master.amendments.push(Document {
+    ..document("Move", "2026-01-01", Clauses {}),
+    moved_renewal: Anchor { date: date("2149-12-31") },
+  })
+
+  backup = json.encode(Register { agreements: [Agreement { supplier: "Acme", master }] })
+  expect refusal(backup) is none
+  expect refusal(backup.replace("2149-12-31", each("1949-12-31", "2150-01-01"))) == not_a_backup
 }

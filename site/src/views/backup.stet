@@ -20,8 +20,8 @@ pub view BackupPanel() {
 
     @problem = none
     text = await Files.read_text(file)
-    backup = read_backup(text else "") else {
-      @problem = "That file isn't a backup of a register, so nothing was changed."
+    backup = read_backup(text else "") catch e {
+      @problem = e.message
       return
     }
 

@@ -2,7 +2,7 @@ import test_tabs { BrowserTab, css, open_tab }
 import ../rules/clauses { Clauses }
 import ../rules/contracts { Contract }
 import ../rules/fixtures { between, contract, through, usual }
-import ./steps { badge, column, fill, headline, open_agreement, term }
+import ./steps { badge, choose_backup, column, downloaded, fill, headline, open_agreement, term }
 
 with test_tabs
 
@@ -177,4 +177,31 @@ test "the form asks apart whether bills and renewals keep to the end of the mont
   tab.type("See another day", "2027-04-30")
   expect term(tab, "Term")
     == "Apr 30, 2027 to May {if renewals_do { 30 } else { 29 }}, 2027, from Lease"
+}
+
+fn backup_of_lease() -> Text {
+  tab = open_agreement(lease())
+  tab.click("Holidays and settings")
+  tab.click("Download a backup")
+  downloaded(tab)
+}
+
+test "a backup carries a last day to another browser" {
+  laptop = open_tab("/", browser: "laptop")
+  choose_backup(laptop, backup_of_lease())
+  laptop.click("Restore it")
+  laptop.visit("/?contract=1")
+  expect_the_lease(laptop)
+}
+
+test "a backup with any other last day, or none, is refused with the reason" {
+  backup = backup_of_lease().replace("2027-06-14", each("2026-10-09", "2046-10-10", ""))
+  laptop = open_tab("/", browser: "laptop")
+  choose_backup(laptop, backup)
+  expect laptop.is_visible(
+    "That backup has a first term that isn't allowed, so nothing was changed. "
+      + "A first term needs either a number of months, "
+      + "or a last day from its start date to the day on which 240 months would end."
+  )
+  expect laptop.stored(:unsent, "register") is none
 }
