@@ -43,7 +43,8 @@ test "canceling an order leaves its agreement alone" {
 
 test "notice that was a day late costs another year, unless the supplier lets it go" {
   tab = canceling(6)
-  warning = "That misses the send-by date of Jan 27, 2027, so it still renews on Apr 30, 2027."
+  warning =
+    "Your notice misses the send-by date of Jan 27, 2027, so it still renews on Apr 30, 2027."
   tab.type("Notice sent on", "2027-01-27")
   expect amounts(tab) == ["$0.00", "$0.00"] and not tab.is_visible(warning)
   tab.type("Notice sent on", "2027-01-28")

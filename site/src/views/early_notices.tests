@@ -126,7 +126,7 @@ test "a notice that's late for one window is early for the next, unless there's 
 }
 
 const late_for_may =
-  "That misses the send-by date of Jan 29, 2027, " + "so it still renews on May 1, 2027."
+  "Your notice misses the send-by date of Jan 29, 2027, " + "so it still renews on May 1, 2027."
 
 const early_for_next_may = "The notice sent on Feb 1, 2027 is too early for the renewal on "
   + "May 1, 2028, so it ends nothing. "
