@@ -32,7 +32,11 @@ pub fn TermEnd.renewal(self) -> Anchor {
   Anchor { date: add_days(@last_day, 1), keeps_month_end: @keeps_month_end }
 }
 
-pub fn latest_last_day(start: Anchor) -> Date { add_days(start.after(max_term_months), -1) }
+pub fn latest_last_day(start: Anchor) -> Date {
+  claim result.day_number() + 1 == start.after(240).day_number()
+
+  add_days(start.after(max_term_months), -1)
+}
 
 // An agreement or an order. Its first term is given either in months or by its end. Its amendments
 // are in the order that they were recorded.

@@ -178,6 +178,9 @@ pub fn ContractDraft.read(self, id: Int, kind: Str, saved: Contract?) -> Contrac
 }
 
 fn ContractDraft.read_term_end(self, start: EnteredDate) -> TermEnd {
+  spec latest = latest_last_day(Anchor { date: start, keeps_month_end: @keeps_month_end })
+  claim succeeds == (@last_day is some(day) and start <= day <= latest)
+
   last_day = @last_day else refuse("Enter the last day of the first term.")
   if last_day < start {
     refuse("The first term's last day can't come before the start date.")

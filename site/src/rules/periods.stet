@@ -46,10 +46,29 @@ spec fn is_never_moved(contract: Contract) -> Bool {
   every amendment in contract.amendments { amendment.moved_renewal is none }
 }
 
+// Whether this is the day after the first term's last day, or the start if it's given in months.
+spec fn is_signed(contract: Contract, anchor: Anchor) -> Bool {
+  match contract.first_term_end {
+    some(end) => anchor.date.day_number() == end.last_day.day_number() + 1
+      and anchor.keeps_month_end == end.keeps_month_end
+    none => anchor.date == contract.original.effective
+      and anchor.keeps_month_end == contract.keeps_month_end
+  }
+}
+
+// Whether the period lasts as long as the contract's own document says, and names that document.
+spec fn is_as_signed(contract: Contract, period: Period) -> Bool {
+  is_signed(contract, period.anchor)
+    and period.source == contract.original.title
+    and match contract.first_term_end {
+      some(end) => period.last_day == end.last_day
+      none => period.months == contract.first_term_months
+    }
+}
+
 // Whether someone wrote this anchor in a document, so that it didn't come from counting.
 spec fn is_written(contract: Contract, anchor: Anchor) -> Bool {
-  (anchor.date == contract.original.effective
-      and anchor.keeps_month_end == contract.keeps_month_end)
+  is_signed(contract, anchor)
     or any amendment in contract.amendments { amendment.moved_renewal == anchor }
 }
 
@@ -63,14 +82,8 @@ spec fn is_moved(contract: Contract, period: Period) -> Bool {
 pub fn first_period(papers: Papers) -> Period {
   claim result.first_day == papers.contract().original.effective
     and is_written(papers.contract(), result.anchor)
-  claim if is_never_moved(papers.contract()) {
-    result.months == papers.contract().first_term_months
-  }
-
-  claim is_moved(papers.contract(), result)
-    or (result.anchor.date == papers.contract().original.effective
-      and result.months == papers.contract().first_term_months
-      and result.source == papers.contract().original.title)
+  claim if is_never_moved(papers.contract()) { is_as_signed(papers.contract(), result) }
+  claim is_moved(papers.contract(), result) or is_as_signed(papers.contract(), result)
 
   contract = papers.contract()
   (anchor, months) = match contract.first_term_end {
@@ -138,6 +151,16 @@ pub fn period_on(papers: Papers, day: Date) -> Period {
   claim result.first_day <= day or result.first_day == papers.contract().start()
   claim papers.contract().start() <= result.first_day
   claim is_written(papers.contract(), result.anchor)
+
+  // Nobody is told that a contract renews before the last day that they entered, or that a term
+  // runs on through it, unless they've moved the renewal.
+  claim if is_never_moved(papers.contract()) and papers.contract().first_term_end is some(end) {
+    if day <= end.last_day {
+      result.last_day == end.last_day
+    } else {
+      result.last_day == end.last_day or end.last_day < result.first_day
+    }
+  }
 
   var period = first_period(papers)
   while period.last_day < day {

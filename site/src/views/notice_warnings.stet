@@ -27,7 +27,8 @@ pub view NoticeWarnings(standing: Standing) {
   if notice.confirmed_last_day is not none { return }
 
   if standing.missed_by_notice() is some(missed) {
-    // If it ends nothing, the words above are about the next notice, and "That" would seem to be too.
+    // If it ends nothing, the words above are about the next notice, and "That" would seem to be
+    // too.
     subject = if standing.is_canceled { "That" } else { "Your notice" }
     <p class="alert warning">
       "{subject} misses the send-by date of {words.date(missed.send_by())}, "
