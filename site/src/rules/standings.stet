@@ -405,8 +405,13 @@ pub fn if_canceled(
   }
 
   register.apply(:update(id, :cancel(cancellation))) catch _ { return [] }
+  prove identical(register.calendar, old register.calendar)
   var affected = List<Standing>()
   for papers in register.all_papers().filter(it => it.contract().id == id or it.master.id == id) {
+    invariant every it in affected {
+      it == standing_of(it.papers, register.calendar, today, orders: it.orders)
+    }
+
     affected.push(standing_in(register, papers, today))
   }
 
