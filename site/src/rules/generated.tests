@@ -203,6 +203,37 @@ test "dates and amounts agree with the model, on any day and on each side of a d
   }
 }
 
+// Returns an agreement whose terms change, and which may have chosen one of the renewals near then.
+fn Dice.changing(edit self) -> Model {
+  var master = Contract { ..@contract(1, 1), cancellation: none }
+  master.original.clauses.renewal = :renews(@pick([1, 1, 2, 3]))
+  effective = @day_from(add_months(master.start(), 6), 12)
+  clauses = Clauses { renewal: :renews(@pick([1, 3, 12, 36])), notice: fixtures.days(@below(200)) }
+  master.amendments.push(Document { id: 99, title: "Change", effective, clauses })
+
+  var slow = Model { master, order: none, calendar: @calendar() }
+  if @one_in(2) {
+    slow.master.kept_renewal = slow.term_on(shifted(effective, -1)).renewal
+  }
+
+  slow
+}
+
+test "a contract is flagged for just the 30 days before each date that needs a decision" (
+  seed: u32,
+) {
+  set_time_limit(120s)
+  var dice = Dice { numbers: random.new(seed), has_windows: each(false, true) }
+  slow = dice.changing()
+  changed = slow.master.amendments[slow.master.amendments.size - 1].effective
+  send_by = slow.send_by(slow.term_on(shifted(changed, dice.below(120) - 40)))
+  for days_before in [31, 30, dice.below(30), 0, -1] {
+    today = shifted(send_by, -days_before)
+    standing = standing_of(Papers { supplier: "Acme", master: slow.master }, slow.calendar, today)
+    expect (standing.status == :due_soon) == not slow.to_decide(today).is_empty()
+  }
+}
+
 fn expect_reminders_as_modeled(take dice: Dice) {
   (saved, today) = (dice.register(), shifted(date("2027-01-01"), dice.below(900)))
   for papers in saved.all_papers() {

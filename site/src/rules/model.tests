@@ -237,6 +237,24 @@ pub fn Model.stoppable(self, today: Date) -> List<Term> {
   @terms().filter(it => first.renewal <= it.renewal <= last_day)
 }
 
+// Whether a term is a month at most, and a day's delay adds only another. This leaves out orders.
+fn Model.is_month_to_month(self, term: Term) -> Bool {
+  if term.renewal > shifted(term.first_day, 31) { return false }
+  (terms, late) = (@terms(), shifted(@send_by(term), 1))
+  if_late = terms.first_where(it => term.renewal < it.renewal and late <= @send_by(it))
+  (if_late else terms[terms.size - 1]).renewal <= shifted(term.renewal, 31)
+}
+
+// Returns the terms whose renewals need a decision. No generated notice takes 500 days.
+pub fn Model.to_decide(self, today: Date) -> List<Term> {
+  @stoppable(today).filter(
+    it => it.renewal < shifted(today, 500)
+      and today <= @send_by(it) <= shifted(today, 30)
+      and @own().kept_renewal != it.renewal
+      and not @is_month_to_month(it)
+  )
+}
+
 pub fn Model.cents_billed(self, from: Date, last_day: Date) -> Int {
   var cents = 0, due: Date = @start().date
   while due <= last_day {
