@@ -51,7 +51,7 @@ pub live register = @saved.value
 pub live standings = @register.all_papers().map(papers => standing_in(@register, papers, @today))
 
 pub live due_soon =
-  @standings.filter(it => it.is_due).sorted_by(it => it.deadline?.send_by() else @today)
+  @standings.filter(it => it.due is not none).sorted_by(it => it.due?.send_by() else @today)
 
 pub fn money(amount: Money) -> Text { locale.money(amount, @register.currency.code) }
 

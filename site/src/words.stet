@@ -140,6 +140,12 @@ pub fn dates_to_send(deadline: Deadline, window: Window?) -> Text {
 
 pub fn not_yet(until: Date) -> Text { "Don't send notice before {date(until)}." }
 
+pub fn too_narrow(window: Window) -> Text {
+  "The window is too narrow: it wouldn't open until {date(window.opens)}, "
+    + "after the send-by date. Send notice on {date(window.send_from)}, "
+    + "and ask the supplier to confirm the last day."
+}
+
 pub const amounts_wait = "Amounts assume that you wait for each notice window to open."
 
 pub fn risk(deadline: Deadline, risky: Span) -> Text {
@@ -196,7 +202,7 @@ pub fn ending(standing: Standing) -> Text? {
 
 // What comes next for a contract, in a few words.
 pub fn outlook(standing: Standing) -> Text {
-  if ending(standing) is some(text) and not standing.is_due { return text }
+  if ending(standing) is some(text) and standing.due is none { return text }
   deadline = standing.deadline else panic("a contract has a deadline unless it's ending")
   "Send notice {when_to_send(deadline, standing.window)}"
 }

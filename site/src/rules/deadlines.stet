@@ -107,6 +107,20 @@ pub fn deadline_for(papers: Papers, calendar: Calendar, period: Period) -> Deadl
   Deadline { period, terms_day, count }
 }
 
+// Whether any wording from today on would give this renewal a send-by date before `limit`. Until
+// none would, a later renewal may have an earlier date, as when an amendment lengthens the notice.
+pub fn could_fall_before(
+  papers: Papers,
+  calendar: Calendar,
+  renewal: Date,
+  today: Date,
+  limit: Date,
+) -> Bool {
+  papers.wordings_from(today).any(
+    day => count_back(calendar, renewal, papers.notice(day), papers.delivery(day)).send_by < limit
+  )
+}
+
 pub data Span { first: Date, last: Date }
 
 spec fn send_by_under(papers: Papers, calendar: Calendar, period: Period, terms_day: Date) -> Date {
@@ -233,6 +247,15 @@ spec fn is_reached_by_misses(
 ) -> Bool {
   any run: Run {
     run.leads(first, last) and run.is_missed(papers, calendar, day)
+  }
+}
+
+// Whether renewals lead from one period to another, or they're the same.
+pub spec fn follows(papers: Papers, first: Period, last: Period) -> Bool {
+  any run: Run {
+    run.leads(first, last) and every at in 0..run.periods.size - 1 {
+      period_after(papers, run.periods[at]) == run.periods[at + 1]
+    }
   }
 }
 

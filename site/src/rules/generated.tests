@@ -230,7 +230,9 @@ test "a contract is flagged for just the 30 days before each date that needs a d
   for days_before in [31, 30, dice.below(30), 0, -1] {
     today = shifted(send_by, -days_before)
     standing = standing_of(Papers { supplier: "Acme", master: slow.master }, slow.calendar, today)
-    expect (standing.status == :due_soon) == not slow.to_decide(today).is_empty()
+    earliest = slow.to_decide(today).min_by(it => slow.send_by(it))
+    expect (standing.status == :due_soon) == (earliest is not none)
+    expect standing.due?.period.renewal == earliest?.renewal
   }
 }
 
@@ -464,9 +466,15 @@ fn workings(saved: Register, today: Date) -> List<Text> {
   saved.all_papers().map(papers => {
     it = standing_in(saved, papers, today)
     cost = it.deadline.map(deadline => it.cost_of_missing(deadline, today)) else 0
-    days = [it.ending?.last_day, it.deadline?.send_by(), it.window?.send_from, it.missed?.send_by()]
+    days = [
+      it.ending?.last_day,
+      it.deadline?.send_by(),
+      it.due?.send_by(),
+      it.window?.send_from,
+      it.missed?.send_by(),
+    ]
     reminded = reminders_for(it).map(event => "{event.day} {event.description}")
-    "{days.map(day => day?.text() else "").join(",")} {it.committed()} {cost} {it.is_due} {reminded.join(",")}"
+    "{days.map(day => day?.text() else "").join(",")} {it.committed()} {cost} {reminded.join(",")}"
   })
 }
 

@@ -44,6 +44,11 @@ pub fn Papers.amendment_days(self) -> List<Date> {
   (@master.amendments + (@order?.amendments else [])).map(it => it.effective)
 }
 
+// Returns the first day of each wording that's in force from this day on.
+pub fn Papers.wordings_from(self, from: Date) -> List<Date> {
+  @amendment_days().filter(day => day > from) + [from]
+}
+
 spec fn has_replaced(amendment: Document, topic: Topic, day: Date) -> Bool {
   amendment.clauses.states(topic) and amendment.effective <= day
 }

@@ -5,7 +5,9 @@ import ./calendar { Calendar }
 import ./clauses { Money }
 import ./contracts { Cancellation, Contract, Lapse }
 import ./dates { add_days }
-import ./deadlines { Deadline, deadline_for, last_period, last_period_from }
+import ./deadlines {
+  Deadline, could_fall_before, deadline_for, follows, last_period, last_period_from,
+}
 import ./doubts { Doubt, doubts_about, is_premature, is_risky }
 import ./endings { Ending, counted_notice, ending_of, soonest_exit, stranded_on }
 import ./papers { Papers }
@@ -30,9 +32,10 @@ pub type Status =
 
 // `deadline` is the next one that can still be met, `window` is that one's, and `missed` is this
 // period's deadline, if that has gone by. `committed_through` is the last day if notice is sent as
-// soon as it can be, or has been already. A notice that's too early doesn't make it `is_canceled`.
-// It keeps the calendar and the day that it was counted by, so that no caller can go on counting by
-// others.
+// soon as it can be, or has been already. `due` is the earliest deadline that needs a decision,
+// which may be a later renewal's, and may go with another label if a notice was too early. A notice
+// that's too early doesn't make it `is_canceled`. It keeps the calendar and the day that it was
+// counted by, so that no caller can go on counting by others.
 pub data Standing {
   key id: Int,
   papers: Papers,
@@ -50,7 +53,7 @@ pub data Standing {
   committed_through: Date,
   bills: List<Bill>,
   status: Status = :open,
-  is_due: Bool = false,  // A decision can be due under another label, if a notice was too early.
+  due: Deadline? = none,
 }
 
 pub fn Standing.contract(self) -> read Contract { @papers.contract() }
@@ -142,12 +145,22 @@ pub fn standing_of(
   }
 
   // Nothing but the person's own choice, or having only a month to lose, silences the warning.
-  claim (result.status == :due_soon) == (result.is_due and result.status != :check_notice)
-  claim result.is_due
-    == (result.deadline is some(next)
-      and next.count.send_by.day_number() - today.day_number() <= 30
-      and papers.contract().kept_renewal != next.period.renewal
-      and not is_month_to_month(papers, orders, calendar, next))
+  claim (result.status == :due_soon) == (result.due is not none and result.status != :check_notice)
+  claim every later: Period {
+    if result.deadline is not none
+        and follows(papers, soonest, later)
+        and result.is_undecided(later) {
+      result.due is some(due) and due.send_by() <= deadline_for(papers, calendar, later).send_by()
+    }
+  }
+
+  claim if result.due is some(due) {
+    result.deadline is not none
+      and due == deadline_for(papers, calendar, due.period)
+      and follows(papers, soonest, due.period)
+      and result.is_undecided(due.period)
+  }
+
   claim result.has_ended() == (result.ending is some(ending) and ending.last_day < today)
   claim (result.status == :ended)
     == (result.has_ended() and result.status != :check_notice and not result.never_runs())
@@ -199,7 +212,7 @@ pub fn standing_of(
   }
 
   has_missed = not is_canceled and committed_through > period.last_day
-  standing = Standing {
+  var standing = Standing {
     id: papers.contract().id,
     papers,
     orders,
@@ -217,27 +230,47 @@ pub fn standing_of(
     bills: bills_between(papers, today, committed_through),
   }
 
-  by_dates = standing.status_by_dates()
-  Standing {
-    ..standing,
-    status: if standing.doubts.is_empty() { by_dates } else { :check_notice },
-    is_due: by_dates == :due_soon,
+  standing.due = standing.earliest_to_decide()
+  standing.status = if standing.doubts.is_empty() {
+    standing.status_by_dates()
+  } else {
+    :check_notice
   }
+
+  standing
+}
+
+// Whether this period's renewal is going to happen, can be stopped for no more than another 30
+// days, and is neither chosen nor month to month.
+spec fn Standing.is_undecided(self, period: Period) -> Bool {
+  deadline = deadline_for(@papers, @calendar, period)
+  @will_renew(period)
+    and 0 <= deadline.count.send_by.day_number() - @today.day_number() <= 30
+    and @papers.contract().kept_renewal != period.renewal
+    and not is_month_to_month(@papers, @orders, @calendar, deadline)
+}
+
+fn Standing.earliest_to_decide(self) -> Deadline? {
+  next = try @deadline
+  @deadlines_from(next.period, add_days(@today, warning_days + 1))
+    .filter(it => @needs_decision(it))
+    .min_by(it => it.send_by())
+}
+
+pub fn Standing.needs_decision(self, deadline: Deadline) -> Bool {
+  0 <= time.days_between(@today, deadline.send_by()) <= warning_days
+    and not @is_kept(deadline)
+    and not @is_rolling(deadline)
 }
 
 fn Standing.status_by_dates(self) -> Status {
   if @never_runs() { return :check_dates }
   if @has_ended() { return :ended }
   deadline = @deadline else return :ending
+  if @due is not none { return :due_soon }
   if @is_kept(deadline) { return :keeping }
-
-  is_rolling = @is_rolling(deadline)
-  if not is_rolling and time.days_between(@today, deadline.send_by()) <= warning_days {
-    return :due_soon
-  }
-
   if @ending is not none { return :ending }
-  if is_rolling { return :rolling }
+  if @is_rolling(deadline) { return :rolling }
 
   missed = @missed else return :open
   if @is_kept(missed) { :keeping } else { :missed }
@@ -300,7 +333,7 @@ pub fn Standing.missed_by_notice(self) -> Deadline? {
 // Returns why a choice has lapsed, for as long as it would have made a difference.
 pub fn Standing.lapse(self) -> Lapse? {
   lapse = try @contract().lapse
-  is_coming = @deadline?.period.renewal == lapse.renewal or @missed?.period.renewal == lapse.renewal
+  is_coming = [@deadline, @missed, @due].any(it => it?.period.renewal == lapse.renewal)
   if is_coming { lapse } else { none }
 }
 
@@ -336,28 +369,43 @@ pub spec fn Standing.will_renew(self, period: Period) -> Bool {
   renews_after(@papers, period) and if @ending is some(ending) { period.last_day < ending.last_day }
 }
 
-// Returns a deadline for each renewal that's still to come, while its send-by date is before
-// `limit`.
-pub fn Standing.deadlines_before(self, limit: Date) -> List<Deadline> {
+// Returns a deadline for each renewal that's still to come, from this period's on, until no more
+// send-by dates can be before `limit`. Some on the way may not be.
+fn Standing.deadlines_from(self, first: Period, limit: Date) -> List<Deadline> {
   claim every it in result {
     it == deadline_for(@papers, @calendar, it.period) and @will_renew(it.period)
   }
 
   claim every it in result { @calendar.is_business_day(it.count.send_by) }
-  claim if result.first() is some(first) { first.period == @period }
+  claim if result.first() is some(deadline) { deadline.period == first }
   claim every at in 1..result.size { result[at].period.first_day == result[at - 1].period.renewal }
 
-  var found = List<Deadline>(), period = @period
+  claim every it in result { follows(@papers, first, it.period) }
+
+  // No send-by date that can still be met before the limit is left out.
+  claim every later: Period {
+    if follows(@papers, first, later)
+        and @will_renew(later)
+        and @today <= deadline_for(@papers, @calendar, later).send_by() < limit {
+      any it in result { it.period == later }
+    }
+  }
+
+  var found = List<Deadline>(), period = copy first
   while period_after(@papers, period) is some(next) {
     invariant if found.is_empty() {
-      period == @period
+      period == first
     } else {
-      found[0].period == @period and period.first_day == found[found.size - 1].period.renewal
+      found[0].period == first and period.first_day == found[found.size - 1].period.renewal
     }
 
     if @ending is some(ending) and ending.last_day <= period.last_day { break }
     deadline = deadline_for(@papers, @calendar, period)
-    if deadline.send_by() >= limit { break }
+    if deadline.send_by() >= limit
+        and not could_fall_before(@papers, @calendar, period.renewal, @today, limit) {
+      break
+    }
+
     found.push(deadline)
     period = next
   }
@@ -367,10 +415,11 @@ pub fn Standing.deadlines_before(self, limit: Date) -> List<Deadline> {
 
 pub data Upcoming { deadline: Deadline, window: Window? }
 
-// Returns those deadlines with their windows. A notice isn't for a later renewal until the earlier
-// ones can't be stopped, so each window is as it'll be seen then.
+// Returns the deadlines before `limit` with their windows. A notice isn't for a later renewal until
+// the earlier ones can't be stopped, so each window is as it'll be seen then.
 pub fn Standing.upcoming_before(self, limit: Date) -> List<Upcoming> {
-  claim result.map(it => it.deadline) == @deadlines_before(limit)
+  claim result.map(it => it.deadline)
+    == @deadlines_from(@period, limit).filter(it => it.send_by() < limit)
   claim every it in result {
     if it.window is some(window) {
       @calendar.is_business_day(window.send_from) and window.send_from <= it.deadline.count.send_by
@@ -378,14 +427,21 @@ pub fn Standing.upcoming_before(self, limit: Date) -> List<Upcoming> {
   }
 
   var found = List<Upcoming>(), from = @today
-  for deadline in @deadlines_before(limit) {
+  for deadline in @deadlines_from(@period, limit) {
     can_be_met = from <= deadline.send_by()
     window = if can_be_met { window_for(@papers, @calendar, deadline, from) } else { none }
-    found.push(Upcoming { deadline, window })
+    if deadline.send_by() < limit { found.push(Upcoming { deadline, window }) }
     if can_be_met { from = add_days(deadline.send_by(), 1) }
   }
 
   found
+}
+
+// Returns a deadline's window, as the reminders and the timeline give it.
+pub fn Standing.window_of(self, deadline: Deadline) -> Window? {
+  if @deadline == deadline { return @window }
+  @upcoming_before(add_days(deadline.send_by(), 1))
+    .first_where(it => it.deadline == deadline)?.window
 }
 
 pub fn total_committed(standings: [Standing]) -> Money {

@@ -16,7 +16,7 @@ pub view DueCards() {
     <div class="due">
       for standing in @to_check { <CheckCard standing={standing}/> }
       for standing in store.due_soon if standing.status == :due_soon {
-        if standing.deadline is some(deadline) { <Card standing={standing} deadline={deadline}/> }
+        if standing.due is some(deadline) { <Card standing={standing} deadline={deadline}/> }
       }
     </div>
   }
@@ -32,7 +32,7 @@ view CheckCard(standing: Standing) {
         <p class="muted">{words.doubt(standing, doubt)}</p>
       }
       <p class="muted">"A last day that {standing.papers.supplier} confirms would settle it."</p>
-      if standing.is_due and standing.deadline is some(deadline) {
+      if standing.due is some(deadline) {
         <Decision standing={standing} deadline={deadline}/>
       } else if standing.wait_until() is some(first) {
         <strong>{words.not_yet(first)}</strong>
@@ -52,13 +52,18 @@ view Card(standing: Standing, deadline: Deadline) {
 }
 
 view Decision(standing: Standing, deadline: Deadline) {
+  window = standing.window_of(deadline)
+
+  // Even for a later renewal, a notice ends nothing until the next one's window has opened.
+  first = max(standing.first_day_to_send(), window?.send_from else store.today)
+
   <strong class="danger">
     "Send by {words.date(deadline.send_by())}, {words.countdown(store.today, deadline.send_by())}"
   </strong>
-  if standing.wait_until() is some(first) {
+  if store.today < first {
     <strong>{words.not_yet(first)}</strong>
-  } else if standing.window is some(window) {
-    <p class="muted">"The window opened on {words.date(window.send_from)}."</p>
+  } else if window?.send_from is some(opened) {
+    <p class="muted">"The window opened on {words.date(opened)}."</p>
   }
   <p class="muted">
     "Or {standing.papers.supplier} renews it on {words.date(deadline.period.renewal)}, "

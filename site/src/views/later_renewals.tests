@@ -2,7 +2,7 @@
 import test_tabs { BrowserTab, css }
 import ../rules/clauses { Clauses }
 import ../rules/contracts { Contract }
-import ../rules/fixtures { contract, days, document, usual }
+import ../rules/fixtures { between, contract, days, document, usual }
 import ./steps { badge, column, days_later, figures, headline, open_agreement }
 
 with test_tabs
@@ -67,4 +67,34 @@ test "letting one renewal go ahead leaves the next one flagged" {
   expect cards(tab)
     == ["Send by Mar 26, 2027, in 25 days", "Or Acme renews it on Jul 15, 2027, for $300.00."]
   expect figures(tab)[1] == "$300.00"
+}
+
+test "a longer notice period can give a later renewal the earlier date" {
+  tab = open_agreement(quarterly(130))
+  expect headline(tab) == "To cancel, send notice by Mon, Mar 15, 2027"
+  if each(true, false) { tab.click("Let it renew") }
+  tab.click("Contracts")
+  expect cards(tab)
+    == ["Send by Mar 5, 2027, in 4 days", "Or Acme renews it on Jul 15, 2027, for $300.00."]
+}
+
+test "cards are in the order of their flagged dates, and each has its own date's window" {
+  lease = turning_yearly(terms: Clauses { renewal: :renews(12), notice: between(60, 70) })
+  toner = contract("Toner", "2026-05-01", Clauses { ..usual, dependence: :carries_on }, id: 2)
+  tab = days_later(open_agreement(lease, orders: [toner]), 1, "/")
+  expect cards(tab) == [
+    "Send by Mar 31, 2027, in 29 days",
+    "Or Acme renews it on May 1, 2027, for $1,200.00.",
+    "Send by Apr 1, 2027, in 30 days",
+    "Don't send notice before Mar 23, 2027.",
+    "Or Acme renews it on Jun 1, 2027, for $1,200.00.",
+  ]
+  tab.visit("/?contract=1")
+  expect tab.has_text(css(".alert.warning"), "Send notice from Mar 23, 2027 to Apr 1, 2027, or it")
+}
+
+test "a later renewal isn't flagged if the contract ends before it" {
+  order = Contract { ..turning_yearly(), id: 2 }
+  master = contract("Master", "2026-06-01", Clauses { ..usual, renewal: :expires })
+  expect days_later(open_agreement(master, orders: [order]), 1, "/").is_visible(all_clear)
 }

@@ -9,11 +9,7 @@ pub view RisksAhead(standing: Standing) {
   from = standing.first_day_to_send()
 
   if standing.window is some(window) and window.is_narrow() {
-    <p class="alert warning">
-      "The window is too narrow: it wouldn't open until {words.date(window.opens)}, "
-      "after the send-by date. Send notice on {words.date(window.send_from)}, "
-      "and ask the supplier to confirm the last day."
-    </p>
+    <p class="alert warning">{words.too_narrow(window)}</p>
   }
   if risky_days(standing.papers, standing.calendar, deadline, from) is some(risky) {
     <p class="alert warning">{words.risk(deadline, risky)}</p>

@@ -14,7 +14,7 @@ pub view Verdict(standing: Standing) {
   <div class="panel">
     <div class="verdict">
       if standing.deadline is some(deadline) {
-        <Leaf day={deadline.send_by()} is_urgent={standing.is_due}/>
+        <Leaf day={deadline.send_by()} is_urgent={standing.needs_decision(deadline)}/>
         <Chance standing={standing} deadline={deadline}/>
       } else {
         if standing.last_day() is some(day) { <Leaf day={day}/> }
@@ -24,6 +24,7 @@ pub view Verdict(standing: Standing) {
     </div>
     <LapseNote standing={standing}/>
     <RisksAhead standing={standing}/>
+    <LaterDecision standing={standing}/>
     <NoticeWarnings standing={standing}/>
     orders = store.orders_under(standing.id)
     if standing.deadline is none and not orders.is_empty() {
@@ -66,6 +67,23 @@ view Chance(standing: Standing, deadline: Deadline) {
   </div>
 }
 
+view LaterDecision(standing: Standing) {
+  (some(next), some(due)) = (standing.deadline, standing.due) else return
+
+  if due == next { return }
+
+  window = standing.window_of(due)
+
+  <p class="alert warning">
+    "A later renewal needs a decision. Send notice {words.when_to_send(due, window)}, "
+    "or it renews on {words.date(due.period.renewal)}, "
+    "and commits another {store.money(standing.cost_of_missing(due, store.today))}. "
+    "A notice that's sent by {words.date(next.send_by())} "
+    "is for the renewal on {words.date(next.period.renewal)}."
+    if window is some(it) and it.is_narrow() { " {words.too_narrow(it)}" }
+  </p>
+}
+
 view Outcome(standing: Standing) {
   <div class="words">
     if words.ending(standing) is some(ending) { <h2>{ending}</h2> }
@@ -92,7 +110,7 @@ view Outcome(standing: Standing) {
 // While a missed renewal is on its way, "Let it renew" would seem to be about that one, but would
 // silence the warning for the one after.
 fn can_choose(standing: Standing, deadline: Deadline) -> Bool {
-  if standing.is_due or standing.is_kept(deadline) { return true }
+  if standing.needs_decision(deadline) or standing.is_kept(deadline) { return true }
   standing.missed is none and not standing.is_rolling(deadline)
 }
 
