@@ -1,7 +1,10 @@
 import test_tabs { BrowserTab, css, open_tab }
+import ../rules/calendar { Calendar, Closure }
 import ../rules/clauses { Clauses, Delivery }
 import ../rules/contracts { Contract }
-import ../rules/fixtures { between, contract, copier, days, document, monthly, usual, windowed }
+import ../rules/fixtures {
+  between, contract, copier, date, days, document, monthly, usual, windowed,
+}
 import ./steps { amend, badge, column, days_later, headline, open_agreement, term }
 
 with test_tabs
@@ -89,4 +92,45 @@ test "days before a window aren't called risky, or offered as safe" {
   tab = open_agreement(copier(amendments: [easier]))
   expect headline(tab).ends_with("from Wed, Jul 28, 2027 to Thu, Aug 26, 2027")
   expect tab.count(css(".alert.warning")) == 0
+}
+
+fn closed(name: Str, first: Str, last: Str) -> Closure {
+  Closure { name, first: date(first), last: date(last) }
+}
+
+// Opens it on May 24, 2027.
+fn in_business_days(closures: List<Closure>) -> BrowserTab {
+  notice = between(30, 60, unit: :business_days)
+  lease = contract("Lease", "2026-09-01", Clauses { ..usual, notice })
+  days_later(open_agreement(lease, calendar: Calendar { closures }), 84, "/?contract=1")
+}
+
+test "a window can be counted in business days" {
+  expect headline(in_business_days([])).ends_with("from Mon, Jun 7, 2027 to Tue, Jul 20, 2027")
+}
+
+test "an office shutdown moves a send-by date earlier, but opens no window sooner" {
+  tab = in_business_days([closed("Shutdown", "2027-07-26", "2027-08-06")])
+  expect headline(tab).ends_with("from Mon, Jun 7, 2027 to Tue, Jul 6, 2027")
+  tab.click("Record cancellation")
+  tab.click("Record it")
+  expect badge(tab) == "Check notice" and headline(tab).starts_with(not_yet)
+  expect tab.has_text(
+    css(".alert.warning"),
+    "too early for the renewal on Sep 1, 2027, so it ends nothing",
+  )
+}
+
+test "a send-from date moves past a day off, which isn't listed as skipped by the count" {
+  tab = in_business_days([
+    closed("Shutdown", "2027-07-26", "2027-08-06"),
+    closed("Outing", "2027-06-07", "2027-06-07"),
+    closed("Training", "2027-06-15", "2027-06-15"),
+  ])
+  expect headline(tab).ends_with("from Tue, Jun 8, 2027 to Tue, Jul 6, 2027")
+  expect tab.is_visible("Later, for Outing")
+  expect tab.has_text(
+    css("main"),
+    "Holidays skipped: Juneteenth (observed), Jun 18, 2027; Independence Day (observed), Jul 5, 2027; Shutdown, Jul 26, 2027;",
+  )
 }
