@@ -455,6 +455,28 @@ test "a window agrees with the model, from any day" (seed: u32) {
   }
 }
 
+test "days off that are added near a window never open it sooner, unless it's too narrow" (
+  seed: u32,
+) {
+  var dice = Dice { numbers: random.new(seed), has_windows: true }
+  var saved = dice.register()
+  (at, today) = (dice.below(2), shifted(date("2027-01-01"), dice.below(700)))
+  before = standing_in(saved, saved.all_papers()[at], today)
+  was = before.window else return
+
+  first = dice.pick(was.send_from.through(before.committed_through))
+  saved.apply(:add_closure(Closure {
+    name: "Shutdown",
+    first,
+    last: shifted(first, dice.below(20)),
+  }))
+
+  after = standing_in(saved, saved.all_papers()[at], today)
+  if after.deadline?.period == before.deadline?.period {
+    expect after.window is some(now) and (was.send_from <= now.send_from or now.is_narrow())
+  }
+}
+
 fn with_notice(saved: Register, at: Int, notice: Cancellation?) -> Register {
   var changed = saved
   changed.apply(:update(at + 1, :cancel(notice)))

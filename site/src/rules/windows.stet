@@ -236,3 +236,20 @@ pub proof fn shown_window_is_good(papers: Papers, calendar: Calendar, shown_on: 
     not is_too_early(papers, calendar, sent)
   }
 }
+
+// More days off of one's own never take a window away, or open it sooner unless it's too narrow.
+pub proof fn days_off_open_no_window_sooner(
+  papers: Papers,
+  before: Calendar,
+  after: Calendar,
+  period: Period,
+  from: Date,
+) {
+  require after.region == before.region
+  require every closure in before.closures { after.closures.has(closure) }
+  claim if window_for(papers, before, deadline_for(papers, before, period), from) is some(was) {
+    window_for(papers, after, deadline_for(papers, after, period), from) is some(now)
+      and was.opens <= now.opens
+      and (was.send_from <= now.send_from or now.is_narrow())
+  }
+}
