@@ -4,12 +4,14 @@ import ./calendar { Calendar }
 import ./clauses { Notice }
 import ./dates { add_days, add_months }
 import ./deadlines { Deadline, deadline_for, last_period }
+import ./holidays { Region }
 import ./papers { Papers, notice_holds }
 import ./periods { Period, renews_after }
 
 // Returns the first day that a maximum allows, which may be a day off. Delivery time plays no part,
-// since notice may arrive early.
-fn first_allowed(calendar: Calendar, renewal: Date, notice: Notice) -> Date? {
+// since notice may arrive early. Nor do the person's own days off, which a supplier needn't count.
+fn first_allowed(region: Region, renewal: Date, notice: Notice) -> Date? {
+  spec calendar = Calendar { region }
   claim (result is none) == (notice.max_length is none)
   claim if result is some(day) and notice.max_length is some(most) {
     month = renewal.year * 12 + renewal.month - 1 - most
@@ -26,7 +28,7 @@ fn first_allowed(calendar: Calendar, renewal: Date, notice: Notice) -> Date? {
   most = try notice.max_length
   match notice.unit {
     :days => add_days(renewal, -most)
-    :business_days => calendar.count_back(renewal, most)
+    :business_days => Calendar { region }.count_back(renewal, most)
     :months => {
       day = add_months(renewal, -most)
       if day.day < renewal.day { add_days(day, 1) } else { day }
@@ -35,15 +37,10 @@ fn first_allowed(calendar: Calendar, renewal: Date, notice: Notice) -> Date? {
 }
 
 // Whether any wording that's in force from this day to the period's last calls it too early.
-pub spec fn is_called_early(
-  papers: Papers,
-  calendar: Calendar,
-  period: Period,
-  sent: Date,
-) -> Bool {
+pub spec fn is_called_early(papers: Papers, region: Region, period: Period, sent: Date) -> Bool {
   any day: Date {
     sent <= day <= period.last_day
-      and first_allowed(calendar, period.renewal, papers.notice(day)) is some(first)
+      and first_allowed(region, period.renewal, papers.notice(day)) is some(first)
       and sent < first
   }
 }
@@ -53,15 +50,15 @@ pub spec fn is_called_early(
 pub data Limit { day: Date, terms_day: Date, is_counted: Bool }
 
 // A wording has no say over a notice that's sent after `until`, its last day in force.
-fn limit_under(papers: Papers, calendar: Calendar, period: Period, until: Date) -> Limit? {
+fn limit_under(papers: Papers, region: Region, period: Period, until: Date) -> Limit? {
   claim every sent: Date {
     (result is some(limit) and sent < limit.day)
       == (sent <= until
-        and first_allowed(calendar, period.renewal, papers.notice(until)) is some(first)
+        and first_allowed(region, period.renewal, papers.notice(until)) is some(first)
         and sent < first)
   }
 
-  counted = try first_allowed(calendar, period.renewal, papers.notice(until))
+  counted = try first_allowed(region, period.renewal, papers.notice(until))
   replaced = add_days(until, 1)
   proof dates.nothing_between(until, replaced)
   if counted <= replaced {
@@ -118,13 +115,13 @@ proof fn lasts_until_next(papers: Papers, last_days: [Date], until: Date, day: D
   notice_holds(papers, day, next)
 }
 
-fn strictest_limit(papers: Papers, calendar: Calendar, period: Period) -> Limit? {
+fn strictest_limit(papers: Papers, region: Region, period: Period) -> Limit? {
   claim every sent: Date {
-    is_called_early(papers, calendar, period, sent) == (result is some(limit) and sent < limit.day)
+    is_called_early(papers, region, period, sent) == (result is some(limit) and sent < limit.day)
   }
 
   last_days_in_force(papers, period.last_day)
-    .filter_map(until => limit_under(papers, calendar, period, until))
+    .filter_map(until => limit_under(papers, region, period, until))
     .max_by(limit => (limit.day, limit.terms_day))
 }
 
@@ -181,9 +178,9 @@ pub fn window_for(papers: Papers, calendar: Calendar, deadline: Deadline, from: 
   claim if result is some(window) {
     calendar.is_business_day(window.opens) and every sent: Date {
       if sent >= window.opens {
-        not is_called_early(papers, calendar, period, sent)
+        not is_called_early(papers, calendar.region, period, sent)
       } else {
-        is_called_early(papers, calendar, period, sent) or not calendar.is_business_day(sent)
+        is_called_early(papers, calendar.region, period, sent) or not calendar.is_business_day(sent)
       }
     }
   }
@@ -193,7 +190,8 @@ pub fn window_for(papers: Papers, calendar: Calendar, deadline: Deadline, from: 
   }
 
   if (try first_day_with_maximum(papers, from)) > deadline.period.last_day { return none }
-  limit = strictest_limit(papers, calendar, deadline.period) else panic("a maximum sets a limit")
+  limit =
+    strictest_limit(papers, calendar.region, deadline.period) else panic("a maximum sets a limit")
   opens = calendar.on_or_after(limit.day)
   Window { limit, opens, send_from: min(opens, deadline.send_by()) }
 }
@@ -215,14 +213,15 @@ pub fn is_too_early(papers: Papers, calendar: Calendar, sent: Date) -> Bool {
   // Only a send-by date is excused from what the wordings say.
   claim if renews_after(papers, period)
       and has_later_day
-      and is_called_early(papers, calendar, period, sent) {
+      and is_called_early(papers, calendar.region, period, sent) {
     result
   }
 
   claim if result {
     renews_after(papers, period)
       and has_later_day
-      and (is_called_early(papers, calendar, period, sent) or not calendar.is_business_day(sent))
+      and (is_called_early(papers, calendar.region, period, sent)
+        or not calendar.is_business_day(sent))
   }
 
   window_on(papers, calendar, sent) is some(window) and sent < window.send_from

@@ -20,7 +20,7 @@ pub view CountPanel(standing: Standing, deadline: Deadline) {
   (papers, count, terms_day) = (standing.papers, deadline.count, deadline.terms_day)
   notice = papers.notice(terms_day)
   last_counted = if notice.unit == :business_days { deadline.period.last_day } else { count.due }
-  counted = count.send_by.through(last_counted) + days_counted_for_window(standing, deadline)
+  counted = count.send_by.through(last_counted) + days_skipped_for_window(standing, deadline)
   skipped = holidays_among(counted)
 
   <div class="panel">
@@ -109,11 +109,13 @@ view Step(label: Str, day: Date, source: Str? = none, children: view()) {
   </li>
 }
 
-// Only a maximum in business days skips the holidays on its way.
-fn days_counted_for_window(standing: Standing, deadline: Deadline) -> List<Date> {
+// Only a maximum in business days skips the holidays on its way, and only the public ones.
+fn days_skipped_for_window(standing: Standing, deadline: Deadline) -> List<Date> {
   limit = standing.window?.limit else return []
   skips = limit.is_counted and standing.papers.notice(limit.terms_day).unit == :business_days
-  if skips { limit.day.through(deadline.period.last_day) } else { [] }
+  if not skips { return [] }
+  limit.day.through(deadline.period.last_day)
+    .filter(day => standing.calendar.region.holiday_on(day) is not none)
 }
 
 fn holidays_among(days: [Date]) -> List<Text> {
