@@ -388,8 +388,9 @@ fn expect_notice_as_modeled(standing: Standing, slow: Model, today: Date, has_mo
   is_narrow = slow.terms().last() != term
     and slow.opens(term, notice.sent) is some(opens)
     and opens > slow.send_by(term)
+  is_before_start = notice.sent < standing.contract().original.effective
   expect standing.status
-    == if is_risky or ((has_moved or is_narrow) and not is_confirmed) {
+    == if is_risky or ((has_moved or is_narrow or is_before_start) and not is_confirmed) {
       :check_notice
     } else if slow.shown_last_day() is none {
       :check_dates
@@ -403,7 +404,9 @@ fn expect_notice_as_modeled(standing: Standing, slow: Model, today: Date, has_mo
   expect reminders_for(standing).map(it => it.day) == resend_by.filter(day => day >= today)
 }
 
-test "a notice looks settled unless it was risky, or its last day has moved later" (seed: u32) {
+test "a notice looks settled unless it was risky or before the start, or its last day has moved later" (
+  seed: u32,
+) {
   set_time_limit(120s)
   var dice = Dice { numbers: random.new(seed) }
   var saved = dice.register()
@@ -515,7 +518,8 @@ test "a notice near its window is flagged as modeled, and changes nothing if it'
 
   if slow.is_too_early(sent) {
     ends_anyway = slow.last_day() is some(last_day) and last_day < slow.last_term(sent).renewal
-    expect (standing.status == :check_notice) == not ends_anyway
+    is_before_start = sent < standing.contract().original.effective
+    expect (standing.status == :check_notice) == (is_before_start or not ends_anyway)
     expect workings(saved, today) == workings(unsent, today)
   } else {
     expect standing.ending?.last_day == slow.last_day()

@@ -172,12 +172,13 @@ pub fn standing_of(
     order.original.effective <= ending.last_day
   }
 
-  // An unconfirmed notice is flagged if it was sent on a risky day or before its window opened, or
-  // its last day has moved later.
+  // An unconfirmed notice is flagged if it was sent before the contract's own start, on a risky day
+  // or before its window opened, or its last day has moved later.
   claim (result.status == :check_notice)
     == (papers.contract().cancellation is some(notice)
       and notice.confirmed_last_day is none
-      and (is_risky(papers, calendar, notice.sent)
+      and (notice.sent < papers.contract().original.effective
+        or is_risky(papers, calendar, notice.sent)
         or is_premature(papers, calendar, notice.sent)
         or (papers.contract().accepted_last_day is some(accepted)
           and result.ending is some(ending)
