@@ -156,6 +156,9 @@ pub fn risk(deadline: Deadline, risky: Span) -> Text {
 
 pub fn doubt(standing: Standing, why: Doubt) -> Text {
   match why {
+    :before_start(sent) =>
+      "The notice is dated before the contract starts: it was sent on {date(sent)}, "
+        + "and the start date is {date(standing.contract().start())}. Check both dates."
     :moved(from, to) => {
       origin = if standing.papers.is_before_order(from) { "" } else { " from {date(from)}" }
       destination = if standing.never_runs() { "later" } else { "to {date(to)}" }

@@ -8,8 +8,10 @@ import ./periods { renews_after }
 import ./windows { is_too_early, window_on }
 
 // A risky notice counts as meeting its deadline, but was sent on the first of those days. A narrow
-// one counts too, though its window was yet to open. An early one ends nothing.
+// one counts too, though its window was yet to open. An early one ends nothing. One from before
+// the start is treated as any other, but may have a mistyped year.
 pub type Doubt =
+  | before_start(sent: Date)
   | moved(from: Date, to: Date)
   | risky(deadline: Deadline, days: Span)
   | narrow(sent: Date, opens: Date)
@@ -41,6 +43,7 @@ pub fn doubts_about(papers: Papers, calendar: Calendar) -> List<Doubt> {
   if notice.confirmed_last_day is not none { return [] }
 
   var found = List<Doubt>()
+  if notice.sent < papers.contract().start() { found.push(:before_start(notice.sent)) }
   if papers.contract().accepted_last_day is some(accepted)
       and ending_of(papers, calendar) is some(ending)
       and accepted < ending.last_day {

@@ -133,7 +133,8 @@ pub fn Model.is_safe(self, sent: Date, term: Term) -> Bool {
   sent.through(term.last_day()).all(day => @is_in_time(leaves, term.renewal, @wording(day)))
 }
 
-// Whether more than the wording's maximum would be left before the renewal, by the supplier's count.
+// Whether more than the wording's maximum would be left before the renewal, by the supplier's
+// count.
 fn Model.is_early(self, sent: Date, renewal: Date, wording: Clauses) -> Bool {
   notice = wording.notice else panic("it's incomplete")
   most = notice.max_length else return false

@@ -31,7 +31,7 @@ pub view NoticeWarnings(standing: Standing) {
       "so it still renews on {words.date(missed.period.renewal)}."
     </p>
   }
-  if not standing.is_canceled and standing.doubts.is_empty() {
+  if not standing.is_canceled and standing.doubts.all(it => it is :before_start(_)) {
     <p class="alert">"That's too early, but the contract ends before that renewal anyway."</p>
   }
   for at, doubt in standing.doubts key at {
