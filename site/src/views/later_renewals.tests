@@ -98,3 +98,15 @@ test "a later renewal isn't flagged if the contract ends before it" {
   master = contract("Master", "2026-06-01", Clauses { ..usual, renewal: :expires })
   expect days_later(open_agreement(master, orders: [order]), 1, "/").is_visible(all_clear)
 }
+
+test "letting a long contract renew leaves reminders for two years from the date after" {
+  (months, expected) = each((36, "20300315"), (24, "20290315 20310314"), (12, "20280315 20290315"))
+  tab = open_agreement(
+    contract("Lease", "2024-04-15", Clauses { ..usual, renewal: :renews(months) }, months: 36)
+  )
+  tab.click("Let it renew")
+  tab.click("Contracts")
+  tab.click("Download reminders")
+  expect not tab.is_visible("There are no send-by dates to be reminded of.")
+  expect steps.reminded_days(tab).join(" ") == expected
+}
