@@ -268,6 +268,17 @@ test "there's a reminder on every day after which notice would cost over a month
   expect_reminders_as_modeled(Dice { numbers: random.new(seed), has_windows: each(false, true) })
 }
 
+test "reminders cover two years from the first send-by date that isn't chosen" (seed: u32) {
+  set_time_limit(120s)
+  var dice = Dice { numbers: random.new(seed), has_windows: each(false, true) }
+  slow = dice.changing()
+  today =
+    shifted(slow.master.amendments[slow.master.amendments.size - 1].effective, -dice.below(150))
+  standing = standing_of(Papers { supplier: "Acme", master: slow.master }, slow.calendar, today)
+  expect reminders_for(standing).filter(it => it.has_alarms).map(it => it.day)
+    == slow.to_remind(today)
+}
+
 test "a generated notice that happens to be risky has its reminder" {
   expect_reminders_as_modeled(Dice { numbers: random.new(3_622_825_313), has_last_days: false })
 }

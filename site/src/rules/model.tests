@@ -259,6 +259,17 @@ pub fn Model.to_decide(self, today: Date) -> List<Term> {
   )
 }
 
+// Returns the send-by dates to be reminded of, up to two years from the first that isn't chosen.
+pub fn Model.to_remind(self, today: Date) -> List<Date> {
+  stoppable = @stoppable(today)
+  unchosen = stoppable.filter(it => @own().kept_renewal != it.renewal)
+  first = @send_by(unchosen.first_where(it => today <= @send_by(it)) else return [])
+  (from, until) = (min(first, @send_by(stoppable[0])), months_later(first, 24, first.day))
+  unchosen
+    .filter(it => it.renewal < shifted(until, 500) and from <= @send_by(it) < until and not @is_month_to_month(it))
+    .map(it => @send_by(it))
+}
+
 pub fn Model.cents_billed(self, from: Date, last_day: Date) -> Int {
   var cents = 0, due: Date = @start().date
   while due <= last_day {
