@@ -1,8 +1,9 @@
 // Dates to send notice as an iCalendar file (RFC 5545), since a closed page can't remind anyone.
 import time { Date }
 import ./dates { add_days, add_months }
-import ./deadlines { Deadline, Span, deadline_for }
+import ./deadlines { Deadline, Span, deadline_for, last_period_from }
 import ./doubts { Doubt }
+import ./periods { period_after, renews_after }
 import ./standings { Standing, Upcoming }
 
 const months_ahead = 24
@@ -46,7 +47,7 @@ spec fn is_resend_day(standing: Standing, doubt: Doubt, day: Date) -> Bool {
   doubt is :risky(deadline, _) and day == deadline.count.send_by and standing.today <= day
 }
 
-// There's one for the next send-by date, however far off, and for two years of those after it.
+// They cover two years from the first send-by date that isn't chosen, however far off that is.
 fn renewal_reminders(standing: Standing) -> List<Reminder> {
   claim every it in result { standing.calendar.is_business_day(it.day) }
   claim every it in result {
@@ -54,13 +55,24 @@ fn renewal_reminders(standing: Standing) -> List<Reminder> {
   }
 
   next = standing.deadline else return []
-  standing.upcoming_before(add_months(next.send_by(), months_ahead))
+  first = first_unchosen(standing, next) else return []
+  standing.upcoming_before(add_months(first.send_by(), months_ahead))
     .filter(
-      it => it.deadline.send_by() >= next.send_by()
+      it => it.deadline.send_by() >= min(next.send_by(), first.send_by())
         and not standing.is_kept(it.deadline)
         and not standing.is_rolling(it.deadline)
     )
     .flat_map(it => events_for(standing, it))
+}
+
+// A choice is for one renewal, so there's at most one to pass over.
+fn first_unchosen(standing: Standing, next: Deadline) -> Deadline? {
+  if not standing.is_kept(next) { return next }
+
+  (papers, calendar) = (standing.papers, standing.calendar)
+  chosen = period_after(papers, next.period) else panic("only a renewal has a deadline")
+  period = last_period_from(papers, calendar, chosen, standing.today)
+  if renews_after(papers, period) { deadline_for(papers, calendar, period) } else { none }
 }
 
 // Whether this is for a renewal that's coming, and hasn't been chosen. It's on the send-by date, or
