@@ -155,3 +155,36 @@ test "a risky notice stays flagged after its last day, with no reminder and no c
   tab.visit("/?contract=1")
   expect summary(tab) == "Check notice; Ended by notice on Apr 4, 2027"
 }
+
+test "an order that would end sooner takes nothing off a renewal, or off another order" {
+  (has_second_order, cost, total) =
+    each((false, "$1,200.00", "$12,000.00"), (true, "$7,200.00", "$18,000.00"))
+  tied = document("Tied", "2027-04-15", Clauses { dependence: :ends_with_it })
+  lease = contract(
+    "Lease",
+    "2026-04-15",
+    Clauses { ..usual, dependence: :carries_on },
+    amendments: [tied],
+  )
+  var orders: List<Order> = [
+    contract("Toner", "2026-04-15", Clauses { fee: monthly(1000) }, months: 36, id: 2),
+  ]
+  if has_second_order {
+    own_terms = Clauses { fee: monthly(500), dependence: :ends_with_it }
+    orders.push(contract("Paper", "2026-04-15", own_terms, months: 36, id: 3))
+  }
+
+  tab = open_agreement(lease, orders: orders)
+  expect tab.has_text(css(".verdict"), "commits another {cost}.")
+  tab.click("Contracts")
+  steps.begin_agreement(tab)
+  fill(tab, [("Start date", "2026-04-15"), ("Length of notice", "30")])
+  fill(tab, [("Business days to arrive", "0"), ("Amount in USD", "900")])
+  tab.click("Save")
+  tab.click("Contracts")
+  expect tab.texts(css(".due p")) == [
+    "Or Acme renews it on Apr 15, 2027, for {cost}.",
+    "Or Verdant renews it on Apr 15, 2027, for $10,800.00.",
+  ]
+  expect figures(tab)[1] == total
+}
