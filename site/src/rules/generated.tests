@@ -296,13 +296,14 @@ test "a cancellation's preview is what's shown once it's saved" (seed: u32) {
   expect preview == if id == 1 { shown[..2] } else { shown[1..2] }
 }
 
-// Every bill counts, paid or not, since a cycle may straddle the renewal.
-fn cents_if_canceled(saved: Register, from: Date, today: Date) -> Int {
+// Returns each contract's bills. Every one counts, paid or not, since a cycle may straddle the
+// renewal.
+fn cents_if_canceled(saved: Register, from: Date, today: Date) -> List<Int> {
   var master = saved.agreements[0].master, sent = from
   alone = model_of(saved, 0)
   if alone.is_too_early(from) { sent = alone.send_by(alone.last_term(from)) }
   master.cancellation = Cancellation { sent }
-  saved.all_papers().sum(papers => {
+  saved.all_papers().map(papers => {
     slow = Model { master, order: papers.order, calendar: saved.calendar }
     slow.cents_billed(papers.contract().start(), slow.committed_through(today))
   })
@@ -310,12 +311,24 @@ fn cents_if_canceled(saved: Register, from: Date, today: Date) -> Int {
 
 test "missing a date costs all that a day's delay adds to an agreement and its orders" (seed: u32) {
   var dice = Dice { numbers: random.new(seed), has_windows: each(false, true) }
-  (saved, today) = (dice.register(), shifted(date("2027-01-01"), dice.below(900)))
+  var saved = dice.register()
+  today = shifted(date("2027-01-01"), dice.below(900))
+
+  // It takes a long order and a new clause for it to end sooner, which would otherwise be rare.
+  if dice.one_in(2) {
+    effective = model_of(saved, 0).last_term(today).renewal
+    clauses = Clauses { dependence: dice.pick(Dependence.all) }
+    saved.apply(:update(1, :amend(Document { id: 99, title: "Orders", effective, clauses })))
+    edit order = saved.agreements[0].orders[0]
+    order = Contract { ..order, first_term_months: 60, first_term_end: none }
+  }
+
   standing = standing_in(saved, saved.all_papers()[0], today)
   deadline = standing.deadline else return
-  expect standing.cost_of_missing(deadline, today).units
-    == cents_if_canceled(saved, shifted(deadline.send_by(), 1), today)
-      - cents_if_canceled(saved, deadline.send_by(), today)
+  in_time = cents_if_canceled(saved, deadline.send_by(), today)
+  late = cents_if_canceled(saved, shifted(deadline.send_by(), 1), today)
+  added_by_order = if late[1] > in_time[1] { late[1] - in_time[1] } else { 0 }
+  expect standing.cost_of_missing(deadline, today).units == late[0] - in_time[0] + added_by_order
 }
 
 test "nothing is month to month if a day's delay adds over a month to an order" (seed: u32) {

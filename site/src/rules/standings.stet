@@ -349,6 +349,10 @@ fn Standing.last_if_missed(self, deadline: Deadline) -> Period {
 // each up to its own earliest exit, so none of this is also in the cost of missing an order's
 // deadline.
 pub fn Standing.cost_of_missing(self, deadline: Deadline, today: Date) -> Money {
+  // Whatever becomes of its orders, it's never less than what the contract's own bills would add.
+  spec if_late = @last_if_missed(deadline).last_day
+  claim result >= added_cost(@papers, deadline.period.last_day, min(if_late, @ending?.last_day else if_late))
+
   renewed = @last_if_missed(deadline)
   last_day = if @ending is some(ending) and ending.last_day < renewed.last_day {
     ending.last_day
