@@ -351,7 +351,8 @@ fn Standing.last_if_missed(self, deadline: Deadline) -> Period {
 pub fn Standing.cost_of_missing(self, deadline: Deadline, today: Date) -> Money {
   // Whatever becomes of its orders, it's never less than what the contract's own bills would add.
   spec if_late = @last_if_missed(deadline).last_day
-  claim result >= added_cost(@papers, deadline.period.last_day, min(if_late, @ending?.last_day else if_late))
+  claim result
+    >= added_cost(@papers, deadline.period.last_day, min(if_late, @ending?.last_day else if_late))
 
   renewed = @last_if_missed(deadline)
   last_day = if @ending is some(ending) and ending.last_day < renewed.last_day {
@@ -361,13 +362,19 @@ pub fn Standing.cost_of_missing(self, deadline: Deadline, today: Date) -> Money 
   }
 
   if_in_time = deadline.period.last_day
-  added_cost(@papers, if_in_time, last_day) + @orders.sum(
-    order => added_cost(
+  var cost = added_cost(@papers, if_in_time, last_day)
+  for order in @orders {
+    added = added_cost(
       order,
       soonest_exit(order, @calendar, if_in_time, today),
       soonest_exit(order, @calendar, last_day, today),
     )
-  )
+
+    // Renewing can bring in a clause that ends an order sooner, but that doesn't lower its price.
+    if added > 0 { cost += added }
+  }
+
+  cost
 }
 
 pub spec fn Standing.will_renew(self, period: Period) -> Bool {
