@@ -179,6 +179,62 @@ test "the form asks apart whether bills and renewals keep to the end of the mont
     == "Apr 30, 2027 to May {if renewals_do { 30 } else { 29 }}, 2027, from Lease"
 }
 
+const month_end_question = "Renews at the end of the month, not on day 30"
+
+fn monthly_lease(start: Str, months: Int, keeps_month_end: Bool) -> Contract {
+  signed = contract("Lease", start, Clauses { ..usual, renewal: :renews(1) }, months: months)
+  Contract { ..signed, keeps_month_end }
+}
+
+// Gives the renewal after April 30, 2027, and its send-by date.
+fn renewal_in_may(tab: BrowserTab) -> Text {
+  tab.type("See another day", "2027-04-29")
+  expect term(tab, "Term").ends_with("to Apr 29, 2027, from Lease")
+  later = steps.days_later(tab, 45, "/?contract=1")
+  "{later.texts(css(".steps strong"))[0]}; {headline(later)}"
+}
+
+const on_day_30 = "Sun, May 30, 2027; To cancel, send notice by Thu, Apr 29, 2027"
+const at_month_end = "Mon, May 31, 2027; To cancel, send notice by Fri, Apr 30, 2027"
+
+test "switching to the same term's last day moves no renewal" {
+  (start, months, keeps_month_end, expected) = each(
+    ("2026-04-30", 12, false, on_day_30),
+    ("2027-01-30", 3, true, on_day_30),
+    ("2026-04-30", 12, true, at_month_end),
+    ("2027-01-31", 3, false, at_month_end),
+  )
+  tab = open_agreement(monthly_lease(start, months, keeps_month_end))
+  tab.click("Correct")
+  fill(tab, [("First term is given", "by_last_day"), ("First term's last day", "2027-04-29")])
+  expect tab.is_checked(month_end_question) == (expected == at_month_end)
+  tab.click("Save")
+  expect renewal_in_may(tab) == expected
+}
+
+test "nor does switching back to months, whatever was said of its bills" {
+  (bills_do, renewals_do) = (each(true, false), each(true, false))
+  signed = monthly_lease("2026-04-30", 12, bills_do)
+  tab = open_agreement(through(signed, "2027-04-29", keeps_month_end: renewals_do))
+  tab.click("Correct")
+  fill(tab, [("First term is given", "in_months"), ("First term in months", "12")])
+  expect tab.is_checked(month_end_question) == renewals_do
+  tab.click("Save")
+  expect renewal_in_may(tab) == if renewals_do { at_month_end } else { on_day_30 }
+}
+
+test "the question opens ticked for another last day, and can be answered either way" {
+  tab = open_agreement(monthly_lease("2026-04-30", 12, false))
+  tab.click("Correct")
+  fill(tab, [("First term is given", "by_last_day"), ("First term's last day", "2027-06-29")])
+  expect tab.is_checked(month_end_question)
+  tab.type("First term's last day", "2027-04-29")
+  expect not tab.is_checked(month_end_question)
+  tab.click(month_end_question)
+  tab.click("Save")
+  expect renewal_in_may(tab) == at_month_end
+}
+
 fn backup_of_lease() -> Text {
   tab = open_agreement(lease())
   tab.click("Holidays and settings")
