@@ -1,4 +1,5 @@
 import ./fixtures { contract, date, document, through, usual }
+import ./model { Model }
 
 test "opening a form and saving it changes no term" (generated: Clauses) {
   saved = Clauses { ..generated, address: generated.address.map(it => "{unicode.trim(it)}") }
@@ -76,4 +77,59 @@ test "a hundred days can repeat every year, and none can be added twice" {
   }
 
   expect existing.holiday_on(date("2030-04-10")) == "Feast"
+}
+
+// A first term that starts near the end of a month.
+data LateTerm { month: MonthCount, day: LateDay, months: MonthCount, keeps_month_end: Bool }
+type MonthCount = Int where 1 <= it <= 24
+type LateDay = Int where 28 <= it <= 31
+
+fn LateTerm.in_months(self) -> Contract {
+  start = dates.add_months(date("2026-12-01"), @month).with_day(@day)
+  signed = contract("Lease", "{start}", Clauses { ..usual, renewal: :renews(1) }, months: @months)
+  Contract { ..signed, keeps_month_end: @keeps_month_end }
+}
+
+fn renewals(master: Contract) -> List<Date> {
+  Model { master, order: none, calendar: Calendar {} }.terms()[..14].map(it => it.renewal)
+}
+
+test "a switch to the same last day keeps the renewals if it can, and makes none later" (
+  term: LateTerm,
+) {
+  saved = term.in_months()
+  before = renewals(saved)
+  last_day = dates.add_days(before[0], -1)
+  draft = ContractDraft { ..ContractDraft.of(saved), term_form: :by_last_day, last_day }
+  after = renewals(draft.read(saved.id, "agreement", saved))
+  for answer in [true, false] {
+    if renewals(through(saved, "{last_day}", keeps_month_end: answer)) == before {
+      expect after == before
+    }
+  }
+
+  for at, renewal in after { expect renewal <= before[at] }
+}
+
+test "a switch to the same months keeps the renewals if it can" (
+  term: LateTerm,
+  bills_do: Bool,
+  renewals_do: Bool,
+) {
+  signed = term.in_months()
+  last_day = dates.add_days(renewals(signed)[0], -1)
+  saved = through(
+    Contract { ..signed, keeps_month_end: bills_do },
+    "{last_day}",
+    keeps_month_end: renewals_do,
+  )
+  draft = ContractDraft {
+    ..ContractDraft.of(saved),
+    term_form: :in_months,
+    first_term_months: term.months,
+  }
+
+  if renewals(signed) == renewals(saved) {
+    expect renewals(draft.read(saved.id, "agreement", saved)) == renewals(saved)
+  }
 }
