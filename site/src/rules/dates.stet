@@ -30,6 +30,9 @@ pub fn add_months(day: Date, count: Int) -> Date {
 
 pub fn is_month_end(day: Date) -> Bool { day.day == time.days_in_month(day.year, day.month) }
 
+// Whether this day could mean either its own number or the end of the month.
+pub fn has_two_meanings(day: Date) -> Bool { is_month_end(day) and day.day < 31 }
+
 // The date from which renewals and bills are counted. Each is counted from here, and never from the
 // one before it, so a short month can't pull the later ones forward.
 //

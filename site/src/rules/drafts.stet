@@ -7,7 +7,7 @@ import ./clauses {
   NoticeUnit, Price, Topic,
 }
 import ./contracts { Cancellation, Contract, Document, TermEnd, latest_last_day }
-import ./dates { Anchor, EnteredDate }
+import ./dates { Anchor, EnteredDate, has_two_meanings }
 
 pub data Invalid { message: Text }
 
@@ -106,6 +106,18 @@ const usual_term_months = 12
 
 pub type TermForm = in_months | by_last_day
 
+// The first term of the contract that's being corrected.
+pub data SavedTerm { form: TermForm, renewal: Date, renews_at_month_end: Bool }
+
+fn SavedTerm.of(saved: Contract) -> SavedTerm {
+  anchor = saved.first_term_end?.renewal() else saved.anchor()
+  SavedTerm {
+    form: if saved.first_term_end is none { :in_months } else { :by_last_day },
+    renewal: anchor.after(saved.first_term_months else 0),
+    renews_at_month_end: anchor.is_at_month_end() or anchor.date.day == 31,
+  }
+}
+
 // Only the first term's fields for `term_form` are saved.
 pub data ContractDraft {
   name: Text = "",
@@ -116,20 +128,64 @@ pub data ContractDraft {
   first_term_months: Months? = usual_term_months,
   last_day: Date? = none,
   renewal_keeps_month_end: Bool = true,
+  saved_term: SavedTerm? = none,
+  answer_since_switch: Bool? = none,  // This is to the question about renewing at the month's end.
   clauses: ClausesDraft,
 }
 
 pub fn ContractDraft.of(saved: Contract) -> ContractDraft {
+  saved_term = SavedTerm.of(saved)
   ContractDraft {
     name: saved.name,
     title: saved.original.title,
     start: saved.start(),
     keeps_month_end: saved.keeps_month_end,
-    term_form: if saved.first_term_end is none { :in_months } else { :by_last_day },
+    term_form: saved_term.form,
     first_term_months: saved.first_term_months else usual_term_months,
     last_day: saved.first_term_end?.last_day,
     renewal_keeps_month_end: saved.first_term_end?.keeps_month_end else true,
+    saved_term,
     clauses: ClausesDraft.of(saved.original.clauses),
+  }
+}
+
+// Returns the day that renewals would count from.
+pub fn ContractDraft.renews_from(self) -> Date? {
+  match @term_form {
+    :in_months => @start
+    :by_last_day => @last_day?.plus_days(1)
+  }
+}
+
+fn ContractDraft.is_switched(self) -> Bool {
+  @saved_term is some(saved) and saved.form != @term_form
+}
+
+// Returns the answer that the form shows, and saves, about renewing at the month's end.
+pub fn ContractDraft.renews_at_month_end(self) -> Bool {
+  held = if @term_form == :in_months { @keeps_month_end } else { @renewal_keeps_month_end }
+  if @is_switched() { @answer_since_switch else @carried_answer() else held } else { held }
+}
+
+// A switch that leaves the first renewal where it was shouldn't move the later ones.
+fn ContractDraft.carried_answer(self) -> Bool? {
+  (saved, from) = (try @saved_term, try @renews_from())
+  if not has_two_meanings(from) { return none }
+
+  months: Int = if @term_form == :in_months { try @first_term_months } else { 0 }
+  renewal = try from.plus_months(months)
+  if [renewal, renewal.with_day(31)].has(saved.renewal) { saved.renews_at_month_end } else { none }
+}
+
+pub fn ContractDraft.set_renews_at_month_end(edit self, answer: Bool) {
+  claim @renews_at_month_end() == answer
+
+  if @is_switched() {
+    @answer_since_switch = answer
+  } else if @term_form == :in_months {
+    @keeps_month_end = answer
+  } else {
+    @renewal_keeps_month_end = answer
   }
 }
 
@@ -137,15 +193,15 @@ pub fn ContractDraft.of(saved: Contract) -> ContractDraft {
 // `saved` is the contract that's being corrected.
 pub fn ContractDraft.read(self, id: Int, kind: Str, saved: Contract?) -> Contract {
   claim if succeeds {
-    @start == result.original.effective
-      and @keeps_month_end == result.keeps_month_end
-      and match @term_form {
-        :in_months =>
-          @first_term_months == result.first_term_months and result.first_term_end is none
-        :by_last_day => result.first_term_end is some(end)
-          and @last_day == end.last_day
-          and @renewal_keeps_month_end == end.keeps_month_end
-      }
+    @start == result.original.effective and match @term_form {
+      :in_months => @first_term_months == result.first_term_months
+        and result.first_term_end is none
+        and @renews_at_month_end() == result.keeps_month_end
+      :by_last_day => result.first_term_end is some(end)
+        and @last_day == end.last_day
+        and @keeps_month_end == result.keeps_month_end
+        and @renews_at_month_end() == end.keeps_month_end
+    }
   }
 
   claim if succeeds and saved is some(was) {
@@ -173,7 +229,11 @@ pub fn ContractDraft.read(self, id: Int, kind: Str, saved: Contract?) -> Contrac
     first_term_months,
     first_term_end,
     original: Document { id, title, effective, clauses: @clauses.read() },
-    keeps_month_end: @keeps_month_end,
+    keeps_month_end: if @term_form == :in_months {
+      @renews_at_month_end()
+    } else {
+      @keeps_month_end
+    },
   }
 }
 
@@ -190,7 +250,7 @@ fn ContractDraft.read_term_end(self, start: EnteredDate) -> TermEnd {
     refuse("A first term can be up to {clauses.max_term_months} months long. Check its last day.")
   }
 
-  TermEnd { last_day, keeps_month_end: @renewal_keeps_month_end }
+  TermEnd { last_day, keeps_month_end: @renews_at_month_end() }
 }
 
 fn check_new_start(saved: Contract, start: Date) {

@@ -266,7 +266,11 @@ pub fn Model.to_remind(self, today: Date) -> List<Date> {
   first = @send_by(unchosen.first_where(it => today <= @send_by(it)) else return [])
   (from, until) = (min(first, @send_by(stoppable[0])), months_later(first, 24, first.day))
   unchosen
-    .filter(it => it.renewal < shifted(until, 500) and from <= @send_by(it) < until and not @is_month_to_month(it))
+    .filter(
+      it => it.renewal < shifted(until, 500)
+        and from <= @send_by(it) < until
+        and not @is_month_to_month(it)
+    )
     .map(it => @send_by(it))
 }
 

@@ -69,7 +69,11 @@ view RenewalDate(edit draft: AmendmentDraft) {
         <label>
           "Day after the term now ends" <input type="date" value={edit @draft.renewal_date}/>
         </label>
-        <MonthEndChoice day={@draft.renewal_date} keeps_month_end={edit @draft.keeps_month_end}/>
+        <MonthEndChoice
+          day={@draft.renewal_date}
+          keeps_month_end={@draft.keeps_month_end}
+          on.answer={@draft.keeps_month_end = value}
+        />
       </div>
     } else {
       <p class="unchanged">"The term isn't extended or shortened"</p>

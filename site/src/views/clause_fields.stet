@@ -1,7 +1,7 @@
 // The fields for the terms that a document states.
 import time { Date }
 import ../rules/clauses { Billing, Dependence, Method, Topic }
-import ../rules/dates { is_month_end }
+import ../rules/dates { has_two_meanings }
 import ../rules/drafts { ClausesDraft }
 import ../rules/papers { Papers }
 import ../store
@@ -109,10 +109,10 @@ view FeeFields(edit draft: ClausesDraft) {
 }
 
 // This is only asked about the last day of a short month, where the answer makes a difference.
-pub view MonthEndChoice(day: Date?, edit keeps_month_end: Bool, verb: Str = "Renews") {
-  if day is some(date) and is_month_end(date) and date.day < 31 {
+pub view MonthEndChoice(day: Date?, keeps_month_end: Bool, verb: Str = "Renews", on.answer: Bool) {
+  if day is some(date) and has_two_meanings(date) {
     <label>
-      <input type="checkbox" checked={edit @keeps_month_end}/>
+      <input type="checkbox" checked={keeps_month_end} on.change={on.answer(checked)}/>
       "{verb} at the end of the month, not on day {date.day}"
     </label>
   }

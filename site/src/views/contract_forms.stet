@@ -130,18 +130,17 @@ view Basics(edit draft: ContractDraft) {
       </label>
     }
   </div>
-  match @draft.term_form {
-    :in_months => <MonthEndChoice day={@draft.start} keeps_month_end={edit @draft.keeps_month_end}/>
-    :by_last_day => {
-      <MonthEndChoice
-        verb="Billed"
-        day={@draft.start}
-        keeps_month_end={edit @draft.keeps_month_end}
-      />
-      <MonthEndChoice
-        day={@draft.last_day?.plus_days(1)}
-        keeps_month_end={edit @draft.renewal_keeps_month_end}
-      />
-    }
+  if @draft.term_form == :by_last_day {
+    <MonthEndChoice
+      verb="Billed"
+      day={@draft.start}
+      keeps_month_end={@draft.keeps_month_end}
+      on.answer={@draft.keeps_month_end = value}
+    />
   }
+  <MonthEndChoice
+    day={@draft.renews_from()}
+    keeps_month_end={@draft.renews_at_month_end()}
+    on.answer={@draft.set_renews_at_month_end(value)}
+  />
 }
