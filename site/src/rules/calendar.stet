@@ -90,3 +90,26 @@ pub fn Calendar.count_back(self, day: Date, count: Size) -> Date {
 
   reached
 }
+
+// Counting back from a later day never reaches an earlier one.
+pub proof fn Calendar.keeps_order(self, day: Date, later: Date, count: Size) {
+  claim if day <= later
+      and @count_back(day, count) returns reached
+      and @count_back(later, count) returns from_later {
+    reached <= from_later
+  }
+
+  if day <= later
+      and @count_back(day, count) returns reached
+      and @count_back(later, count) returns from_later
+      and from_later < reached {
+    @days_add_up(from_later.day_number() + 1, reached.day_number(), later.day_number())
+    @days_add_up(reached.day_number(), day.day_number(), later.day_number())
+  }
+}
+
+proof fn Calendar.days_add_up(self, from: Int, middle: Int, until: Int) {
+  require from <= middle <= until
+  claim @business_days(from, until) == @business_days(from, middle) + @business_days(middle, until)
+  claim @business_days(from, middle) >= 0 and @business_days(middle, until) >= 0
+}

@@ -55,6 +55,31 @@ pub proof fn maximum_moves_no_send_by(
     == count_back(calendar, renewal, Notice { ..notice, max_length: none }, delivery)
 }
 
+// Under one wording, a later renewal never has an earlier send-by date.
+proof fn dates_keep_order(
+  calendar: Calendar,
+  renewal: Date,
+  later: Date,
+  notice: Notice,
+  delivery: Delivery,
+) {
+  claim if renewal <= later
+      and count_back(calendar, renewal, notice, delivery) returns first
+      and count_back(calendar, later, notice, delivery) returns second {
+    first.send_by <= second.send_by
+  }
+
+  if renewal <= later
+      and count_back(calendar, renewal, notice, delivery) returns first
+      and count_back(calendar, later, notice, delivery) returns second {
+    calendar.keeps_order(renewal, later, notice.length)
+    prove first.due <= second.due
+    calendar.keeps_order(add_days(first.due, 1), add_days(second.due, 1), 1)
+    prove first.arrive_by <= second.arrive_by
+    calendar.keeps_order(first.arrive_by, second.arrive_by, delivery.business_days)
+  }
+}
+
 // The count was made under the terms that are in force on `terms_day`.
 pub data Deadline { period: Period, terms_day: Date, count: Count }
 
@@ -72,6 +97,13 @@ pub fn deadline_for(papers: Papers, calendar: Calendar, period: Period) -> Deadl
     papers.delivery(result.terms_day),
   )
   claim calendar.is_business_day(result.send_by()) and result.send_by() < renewal
+  claim result.send_by() <= result.terms_day
+  claim count_back(
+    calendar,
+    renewal,
+    papers.notice(result.terms_day),
+    papers.delivery(result.terms_day),
+  ) returns _
   claim every day: Date {
     if result.send_by() <= day <= period.last_day {
       result.send_by()
@@ -82,6 +114,12 @@ pub fn deadline_for(papers: Papers, calendar: Calendar, period: Period) -> Deadl
   var checked = period.last_day, terms_day = period.last_day
   var count = count_back(calendar, period.renewal, papers.notice(checked), papers.delivery(checked))
   while checked > count.send_by {
+    invariant count_back(
+      calendar,
+      renewal,
+      papers.notice(terms_day),
+      papers.delivery(terms_day),
+    ) returns _
     invariant count
       == count_back(calendar, renewal, papers.notice(terms_day), papers.delivery(terms_day))
     invariant every day: Date {
@@ -116,9 +154,45 @@ pub fn could_fall_before(
   today: Date,
   limit: Date,
 ) -> Bool {
-  papers.wordings_from(today).any(
-    day => count_back(calendar, renewal, papers.notice(day), papers.delivery(day)).send_by < limit
-  )
+  claim result or every later: Period {
+    if deadline_for(papers, calendar, later) returns deadline {
+      later.renewal < renewal or deadline.send_by() < today or limit <= deadline.send_by()
+    }
+  }
+
+  wordings = papers.wordings_from(today)
+  for at, day in wordings {
+    invariant every seen in wordings[..at] {
+      is_clear(calendar, renewal, papers.notice(seen), papers.delivery(seen), limit)
+    }
+
+    (notice, delivery) = (papers.notice(day), papers.delivery(day))
+    if count_back(calendar, renewal, notice, delivery).send_by < limit { return true }
+    prove every later: Date {
+      if renewal <= later and count_back(calendar, later, notice, delivery) returns count {
+        limit <= count.send_by
+      }
+    } by {
+      dates_keep_order(calendar, renewal, later, notice, delivery)
+    }
+  }
+
+  false
+}
+
+// Whether this wording gives no renewal, from this one on, a send-by date before `limit`.
+spec fn is_clear(
+  calendar: Calendar,
+  renewal: Date,
+  notice: Notice,
+  delivery: Delivery,
+  limit: Date,
+) -> Bool {
+  every later: Date {
+    if renewal <= later and count_back(calendar, later, notice, delivery) returns count {
+      limit <= count.send_by
+    }
+  }
 }
 
 pub data Span { first: Date, last: Date }
@@ -252,11 +326,7 @@ spec fn is_reached_by_misses(
 
 // Whether renewals lead from one period to another, or they're the same.
 pub spec fn follows(papers: Papers, first: Period, last: Period) -> Bool {
-  any run: Run {
-    run.leads(first, last) and every at in 0..run.periods.size - 1 {
-      period_after(papers, run.periods[at]) == run.periods[at + 1]
-    }
-  }
+  any run: Run { run.is_path(papers, first, last) }
 }
 
 spec data Run { periods: [Period] }
@@ -267,9 +337,62 @@ spec fn Run.leads(self, first: Period, last: Period) -> Bool {
     and identical(@periods[@periods.size - 1], last)
 }
 
+spec fn Run.is_path(self, papers: Papers, first: Period, last: Period) -> Bool {
+  @leads(first, last)
+    and every at in 0..@periods.size - 1 { period_after(papers, @periods[at]) == @periods[at + 1] }
+}
+
 spec fn Run.is_missed(self, papers: Papers, calendar: Calendar, day: Date) -> Bool {
   every at in 0..@periods.size - 1 {
     period_after(papers, @periods[at]) == @periods[at + 1]
       and deadline_for(papers, calendar, @periods[at]).count.send_by < day
   }
+}
+
+pub proof fn follows_itself(papers: Papers, period: Period) {
+  claim follows(papers, period, period)
+
+  prove Run { periods: [period] }.is_path(papers, period, period)
+}
+
+pub proof fn follows_on(papers: Papers, first: Period, last: Period) {
+  claim if follows(papers, first, last) and period_after(papers, last) returns some(next) {
+    follows(papers, first, next)
+  }
+
+  if period_after(papers, last) returns some(next) {
+    prove every run: Run {
+      if run.is_path(papers, first, last) {
+        Run { periods: run.periods + [next] }.is_path(papers, first, next)
+      }
+    }
+  }
+}
+
+pub proof fn follows_by_next(papers: Papers, first: Period) {
+  claim every last: Period {
+    if follows(papers, first, last) {
+      first.renewal <= last.renewal
+        and first.last_day <= last.last_day
+        and (identical(last, first)
+          or (period_after(papers, first) is some(next) and follows(papers, next, last)))
+    }
+  } by {
+    prove every run: Run {
+      if run.is_path(papers, first, last) {
+        first.renewal <= last.renewal
+          and (run.periods.size == 1
+            or Run { periods: run.periods[1..] }.is_path(papers, run.periods[1], last))
+      }
+    } by {
+      runs_forward(papers, run, first, last, run.periods.size - 1)
+    }
+  }
+}
+
+proof fn runs_forward(papers: Papers, run: Run, first: Period, last: Period, at: Int) {
+  require run.is_path(papers, first, last) and 0 <= at < run.periods.size
+  claim first.renewal <= run.periods[at].renewal
+
+  if at > 0 { runs_forward(papers, run, first, last, at - 1) }
 }

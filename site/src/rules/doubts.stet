@@ -19,7 +19,7 @@ pub type Doubt =
 
 // Whether some wording would make this notice too late for the renewal that it's counted as
 // stopping.
-pub spec fn is_risky(papers: Papers, calendar: Calendar, sent: Date) -> Bool {
+spec fn is_risky(papers: Papers, calendar: Calendar, sent: Date) -> Bool {
   period = last_period(papers, calendar, sent)
   renews_after(papers, period)
     and not is_too_early(papers, calendar, sent)
@@ -28,7 +28,7 @@ pub spec fn is_risky(papers: Papers, calendar: Calendar, sent: Date) -> Bool {
 
 // Whether this notice is too early for a renewal that's going to happen, or counts only because its
 // window is too narrow.
-pub spec fn is_premature(papers: Papers, calendar: Calendar, sent: Date) -> Bool {
+spec fn is_premature(papers: Papers, calendar: Calendar, sent: Date) -> Bool {
   if is_too_early(papers, calendar, sent) {
     last_day = last_period(papers, calendar, sent).last_day
     if ending_of(papers, calendar) is some(ending) { last_day < ending.last_day }
@@ -39,6 +39,35 @@ pub spec fn is_premature(papers: Papers, calendar: Calendar, sent: Date) -> Bool
 
 // The supplier's confirmation settles them all.
 pub fn doubts_about(papers: Papers, calendar: Calendar) -> List<Doubt> {
+  spec contract = papers.contract()
+
+  // An unconfirmed notice is flagged if it was sent before the contract's own start, on a risky day
+  // or before its window opened, or its last day has moved later.
+  claim (result.size > 0)
+    == (contract.cancellation is some(notice)
+      and notice.confirmed_last_day is none
+      and (notice.sent < contract.original.effective
+        or is_risky(papers, calendar, notice.sent)
+        or is_premature(papers, calendar, notice.sent)
+        or (contract.accepted_last_day is some(accepted)
+          and ending_of(papers, calendar) is some(ending)
+          and accepted < ending.last_day)))
+
+  // A risky notice keeps its send-by date, to be reminded of.
+  claim if contract.cancellation is some(notice)
+      and notice.confirmed_last_day is none
+      and is_risky(papers, calendar, notice.sent) {
+    any doubt in result { doubt is :risky(_, _) }
+  }
+
+  claim every doubt in result {
+    if doubt is :risky(met, _) {
+      contract.cancellation is some(notice)
+        and met == deadline_for(papers, calendar, last_period(papers, calendar, notice.sent))
+        and calendar.is_business_day(met.count.send_by)
+    }
+  }
+
   notice = papers.contract().cancellation else return []
   if notice.confirmed_last_day is not none { return [] }
 

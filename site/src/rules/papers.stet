@@ -46,6 +46,29 @@ pub fn Papers.amendment_days(self) -> List<Date> {
 
 // Returns the first day of each wording that's in force from this day on.
 pub fn Papers.wordings_from(self, from: Date) -> List<Date> {
+  claim every first in result { from <= first }
+  claim every day: Date {
+    if from <= day {
+      any first in result {
+        first <= day
+          and identical(@notice(first), @notice(day))
+          and identical(@delivery(first), @delivery(day))
+      }
+    }
+  } by {
+    if from <= day {
+      earlier = result.filter(it => it <= day)
+      prove earlier.has(from)
+      began = earlier.max() else never
+      prove result.has(began) and from <= began <= day
+      prove every change in @amendment_days() {
+        if from < change <= day { earlier.has(change) }
+      }
+
+      notice_holds(self, began, day)
+    }
+  }
+
   @amendment_days().filter(day => day > from) + [from]
 }
 
@@ -152,11 +175,12 @@ pub proof fn terms_match_their_sources(papers: Papers, day: Date) {
   claim papers.source(:dependence, day).clauses.dependence == papers.dependence(day)
 }
 
-// The notice period only changes on a day when an amendment takes effect.
+// The notice period and its delivery only change on a day when an amendment takes effect.
 pub proof fn notice_holds(papers: Papers, first: Date, last: Date) {
   require first <= last
   require every day in papers.amendment_days() { day <= first or last < day }
   claim identical(papers.notice(first), papers.notice(last))
+  claim identical(papers.delivery(first), papers.delivery(last))
 
   same_last_word(papers.master, first, last)
   same_last_word(papers.contract(), first, last)
@@ -165,6 +189,7 @@ pub proof fn notice_holds(papers: Papers, first: Date, last: Date) {
 proof fn same_last_word(contract: Contract, first: Date, last: Date) {
   require every it in contract.amendments { (it.effective <= first) == (it.effective <= last) }
   claim identical(last_word(contract, :notice, first), last_word(contract, :notice, last))
+  claim identical(last_word(contract, :delivery, first), last_word(contract, :delivery, last))
 }
 
 pub fn Papers.clauses_on(self, day: Date) -> Clauses {

@@ -8,7 +8,7 @@ import ./dates { add_days }
 import ./deadlines {
   Deadline, could_fall_before, deadline_for, follows, last_period, last_period_from,
 }
-import ./doubts { Doubt, doubts_about, is_premature, is_risky }
+import ./doubts { Doubt, doubts_about }
 import ./endings { Ending, counted_notice, ending_of, soonest_exit, stranded_on }
 import ./papers { Papers }
 import ./periods { Period, period_after, period_on, renews_after }
@@ -147,10 +147,12 @@ pub fn standing_of(
   // Nothing but the person's own choice, or having only a month to lose, silences the warning.
   claim (result.status == :due_soon) == (result.due is not none and result.status != :check_notice)
   claim every later: Period {
-    if result.deadline is not none
-        and follows(papers, soonest, later)
-        and result.is_undecided(later) {
-      result.due is some(due) and due.send_by() <= deadline_for(papers, calendar, later).send_by()
+    if deadline_for(papers, calendar, later) returns other {
+      if result.deadline is not none
+          and follows(papers, soonest, later)
+          and result.is_undecided(other) {
+        result.due is some(due) and due.send_by() <= other.send_by()
+      }
     }
   }
 
@@ -158,7 +160,7 @@ pub fn standing_of(
     result.deadline is not none
       and due == deadline_for(papers, calendar, due.period)
       and follows(papers, soonest, due.period)
-      and result.is_undecided(due.period)
+      and result.is_undecided(due)
   }
 
   claim result.has_ended() == (result.ending is some(ending) and ending.last_day < today)
@@ -172,32 +174,8 @@ pub fn standing_of(
     order.original.effective <= ending.last_day
   }
 
-  // An unconfirmed notice is flagged if it was sent before the contract's own start, on a risky day
-  // or before its window opened, or its last day has moved later.
-  claim (result.status == :check_notice)
-    == (papers.contract().cancellation is some(notice)
-      and notice.confirmed_last_day is none
-      and (notice.sent < papers.contract().original.effective
-        or is_risky(papers, calendar, notice.sent)
-        or is_premature(papers, calendar, notice.sent)
-        or (papers.contract().accepted_last_day is some(accepted)
-          and result.ending is some(ending)
-          and accepted < ending.last_day)))
-
-  // A risky notice keeps its send-by date, to be reminded of.
-  claim if papers.contract().cancellation is some(notice)
-      and notice.confirmed_last_day is none
-      and is_risky(papers, calendar, notice.sent) {
-    any doubt in result.doubts { doubt is :risky(_, _) }
-  }
-
-  claim every doubt in result.doubts {
-    if doubt is :risky(met, _) {
-      papers.contract().cancellation is some(notice)
-        and met == deadline_for(papers, calendar, last_period(papers, calendar, notice.sent))
-        and calendar.is_business_day(met.count.send_by)
-    }
-  }
+  claim result.doubts == doubts_about(papers, calendar)
+  claim (result.status == :check_notice) == (result.doubts.size > 0)
 
   period = period_on(papers, today)
   last = last_period(papers, calendar, today)
@@ -231,7 +209,8 @@ pub fn standing_of(
     bills: bills_between(papers, today, committed_through),
   }
 
-  standing.due = standing.earliest_to_decide()
+  prove if deadline is not none { not standing.has_ended() and not standing.never_runs() }
+  if deadline is some(next) { standing.due = standing.earliest_to_decide(next) }
   standing.status = if standing.doubts.is_empty() {
     standing.status_by_dates()
   } else {
@@ -241,21 +220,43 @@ pub fn standing_of(
   standing
 }
 
-// Whether this period's renewal is going to happen, can be stopped for no more than another 30
-// days, and is neither chosen nor month to month.
-spec fn Standing.is_undecided(self, period: Period) -> Bool {
-  deadline = deadline_for(@papers, @calendar, period)
-  @will_renew(period)
+// Whether this renewal is going to happen, has a send-by date from today to 30 days on, and is
+// neither chosen nor month to month.
+spec fn Standing.is_undecided(self, deadline: Deadline) -> Bool {
+  @will_renew(deadline.period)
     and 0 <= deadline.count.send_by.day_number() - @today.day_number() <= 30
-    and @papers.contract().kept_renewal != period.renewal
+    and @papers.contract().kept_renewal != deadline.period.renewal
     and not is_month_to_month(@papers, @orders, @calendar, deadline)
 }
 
-fn Standing.earliest_to_decide(self) -> Deadline? {
-  next = try @deadline
-  @deadlines_from(next.period, add_days(@today, warning_days + 1))
-    .filter(it => @needs_decision(it))
-    .min_by(it => it.send_by())
+fn Standing.earliest_to_decide(self, next: Deadline) -> Deadline? {
+  claim every later: Period {
+    if deadline_for(@papers, @calendar, later) returns other {
+      if follows(@papers, next.period, later) and @is_undecided(other) {
+        result is some(due) and due.send_by() <= other.send_by()
+      }
+    }
+  }
+
+  claim if result is some(due) {
+    due == deadline_for(@papers, @calendar, due.period)
+      and follows(@papers, next.period, due.period)
+      and @is_undecided(due)
+  }
+
+  coming = @deadlines_from(next.period, add_days(@today, warning_days + 1))
+  var found: Deadline? = none
+  for at, deadline in coming {
+    invariant if found is some(due) { coming.has(due) and @is_undecided(due) }
+    invariant every other in coming[..at] {
+      if @is_undecided(other) { found is some(due) and due.send_by() <= other.send_by() }
+    }
+
+    if found is some(earlier) and earlier.send_by() <= deadline.send_by() { continue }
+    if @needs_decision(deadline) { found = deadline }
+  }
+
+  found
 }
 
 pub fn Standing.needs_decision(self, deadline: Deadline) -> Bool {
@@ -396,14 +397,17 @@ fn Standing.deadlines_from(self, first: Period, limit: Date) -> List<Deadline> {
 
   // No send-by date that can still be met before the limit is left out.
   claim every later: Period {
-    if follows(@papers, first, later)
-        and @will_renew(later)
-        and @today <= deadline_for(@papers, @calendar, later).send_by() < limit {
-      any it in result { it.period == later }
+    if deadline_for(@papers, @calendar, later) returns deadline {
+      if follows(@papers, first, later)
+          and @will_renew(later)
+          and @today <= deadline.send_by() < limit {
+        any it in result { it.period == later }
+      }
     }
   }
 
   var found = List<Deadline>(), period = copy first
+  proof deadlines.follows_itself(@papers, first)
   while period_after(@papers, period) is some(next) {
     invariant if found.is_empty() {
       period == first
@@ -411,6 +415,16 @@ fn Standing.deadlines_from(self, first: Period, limit: Date) -> List<Deadline> {
       found[0].period == first and period.first_day == found[found.size - 1].period.renewal
     }
 
+    invariant follows(@papers, first, period)
+      and every it in found { follows(@papers, first, it.period) }
+    invariant every later: Period {
+      if follows(@papers, first, later) {
+        follows(@papers, period, later) or any it in found { it.period == later }
+      }
+    }
+
+    proof deadlines.follows_by_next(@papers, period)
+    proof deadlines.follows_on(@papers, first, period)
     if @ending is some(ending) and ending.last_day <= period.last_day { break }
     deadline = deadline_for(@papers, @calendar, period)
     if deadline.send_by() >= limit
@@ -422,6 +436,7 @@ fn Standing.deadlines_from(self, first: Period, limit: Date) -> List<Deadline> {
     period = next
   }
 
+  proof deadlines.follows_by_next(@papers, period)
   found
 }
 
@@ -430,6 +445,12 @@ pub data Upcoming { deadline: Deadline, window: Window? }
 // Returns the deadlines before `limit` with their windows. A notice isn't for a later renewal until
 // the earlier ones can't be stopped, so each window is as it'll be seen then.
 pub fn Standing.upcoming_before(self, limit: Date) -> List<Upcoming> {
+  claim every it in result {
+    it.deadline == deadline_for(@papers, @calendar, it.deadline.period)
+      and @will_renew(it.deadline.period)
+      and @calendar.is_business_day(it.deadline.count.send_by)
+  }
+
   claim result.map(it => it.deadline)
     == @deadlines_from(@period, limit).filter(it => it.send_by() < limit)
   claim every it in result {

@@ -137,28 +137,7 @@ pub fn first_day_with_maximum(papers: Papers, from: Date) -> Date? {
     }
   }
 
-  first_days = papers.amendment_days().filter(day => day > from) + [from]
-  candidates = first_days.filter(day => papers.notice(day).max_length is not none)
-  prove every day: Date {
-    if from <= day and papers.notice(day).max_length is not none {
-      any first in candidates { first <= day }
-    }
-  } by {
-    if from <= day {
-      earlier = first_days.filter(it => it <= day)
-      prove earlier.has(from)
-      began = earlier.max() else never
-      prove first_days.has(began) and from <= began <= day
-      prove every change in papers.amendment_days() {
-        if from < change <= day { earlier.has(change) }
-      }
-
-      notice_holds(papers, began, day)
-      prove if papers.notice(day).max_length is not none { candidates.has(began) }
-    }
-  }
-
-  candidates.min()
+  papers.wordings_from(from).filter(day => papers.notice(day).max_length is not none).min()
 }
 
 // `opens` is the first business day that the limit allows, and may be after the send-by date.
@@ -246,9 +225,14 @@ pub proof fn days_off_open_no_window_sooner(
 ) {
   require after.region == before.region
   require every closure in before.closures { after.closures.has(closure) }
-  claim if window_for(papers, before, deadline_for(papers, before, period), from) is some(was) {
-    window_for(papers, after, deadline_for(papers, after, period), from) is some(now)
+  claim if window_for(papers, before, deadline_for(papers, before, period), from) returns some(was)
+      and window_for(papers, after, deadline_for(papers, after, period), from) returns window {
+    window is some(now)
       and was.opens <= now.opens
       and (was.send_from <= now.send_from or now.is_narrow())
+  }
+
+  prove every day: Date {
+    if after.is_business_day(day) { before.is_business_day(day) }
   }
 }
