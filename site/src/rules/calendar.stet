@@ -104,7 +104,6 @@ pub proof fn Calendar.keeps_order(self, day: Date, later: Date, count: Size) {
       and @count_back(later, count) returns from_later
       and from_later < reached {
     @days_add_up(from_later.day_number() + 1, reached.day_number(), later.day_number())
-    @days_add_up(reached.day_number(), day.day_number(), later.day_number())
   }
 }
 

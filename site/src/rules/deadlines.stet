@@ -114,12 +114,6 @@ pub fn deadline_for(papers: Papers, calendar: Calendar, period: Period) -> Deadl
   var checked = period.last_day, terms_day = period.last_day
   var count = count_back(calendar, period.renewal, papers.notice(checked), papers.delivery(checked))
   while checked > count.send_by {
-    invariant count_back(
-      calendar,
-      renewal,
-      papers.notice(terms_day),
-      papers.delivery(terms_day),
-    ) returns _
     invariant count
       == count_back(calendar, renewal, papers.notice(terms_day), papers.delivery(terms_day))
     invariant every day: Date {
