@@ -97,6 +97,8 @@ pub fn deadline_for(papers: Papers, calendar: Calendar, period: Period) -> Deadl
     papers.delivery(result.terms_day),
   )
   claim calendar.is_business_day(result.send_by()) and result.send_by() < renewal
+
+  // The wording that's used is in force on or after that date, and its count doesn't panic.
   claim result.send_by() <= result.terms_day
   claim count_back(
     calendar,
@@ -104,6 +106,7 @@ pub fn deadline_for(papers: Papers, calendar: Calendar, period: Period) -> Deadl
     papers.notice(result.terms_day),
     papers.delivery(result.terms_day),
   ) returns _
+
   claim every day: Date {
     if result.send_by() <= day <= period.last_day {
       result.send_by()
