@@ -1,5 +1,7 @@
 # Reviews
 
+These describe the code as it was. Since then, the first review's bugs 1 and 4 and the second's bug 1 have been fixed, and the second's questions 1 and 5 are settled by rules in README.md. The owner chose to leave the rest as they are, and README.md lists them as limits.
+
 ## January 8, 2027, at 0000f2b
 
 I read the rules and the screens, and drove the page in the simulated browser and in Chromium. I tried first terms at their limits and at the ends of months, amendments against notices, choices and orders, odd amounts and names, and other languages and time zones. I also tried two tabs, full and damaged storage, restoring twice with Undo and Redo, 500 agreements, and one agreement with 60 orders and 30 amendments. I found no wrong send-by date, no panic and nothing slow. I didn't try the reminders file in a calendar program.
