@@ -1,11 +1,11 @@
 import test_tabs { BrowserTab, css, open_tab }
-import ../rules/fixtures { copier }
+import ../rules/fixtures { contract, copier, usual }
 import ./steps { headline, term }
 
 with test_tabs
 
-fn amending(contract: Int, effective: Str) -> BrowserTab {
-  tab = open_tab("/?contract={contract}")
+fn amending(id: Int, effective: Str) -> BrowserTab {
+  tab = open_tab("/?contract={id}")
   tab.click("Add amendment")
   tab.type("Takes effect on", effective)
   tab
@@ -135,4 +135,16 @@ test "an amendment's notice period replaces the maximum too" {
   tab.click("Change Amendment 1")
   tab.click("Correct amendment")
   expect tab.value("No more than") == ""
+}
+
+test "a new renewal clause counts from a term's last day, and is a day late on the renewal day" {
+  (effective, last_day, send_by, committed) = each(
+    ("2027-03-01", "Feb 29, 2028, from Lease", "Fri, Jan 28, 2028", "$1,200.00"),
+    ("2027-02-28", "May 31, 2027, from Amendment 1", "Fri, Apr 30, 2027", "$300.00"),
+  )
+  tab = steps.open_agreement(contract("Lease", "2026-03-01", usual))
+  steps.amend(tab, effective, "Renewal", "Months each time", "3")
+  expect term(tab, "Term") == "Mar 1, 2027 to {last_day}"
+  expect headline(tab) == "To cancel, send notice by {send_by}"
+  expect tab.texts(css(".bills .amount")) == [committed]
 }

@@ -181,6 +181,13 @@ test "an agreement that's undone by mistake can be brought back" {
   expect term(tab, "Fee") == "$80.25 a month, from Plants agreement"
 }
 
+test "Undo goes back 50 changes, and no further" {
+  tab = steps.open_agreement(contract("Lease", "2026-04-15", usual))
+  for _ in 0..51 { tab.click("Let it renew") }
+  for _ in 0..50 { tab.click("Undo") }
+  expect tab.is_disabled("Undo") and steps.badge(tab) == "Keeping"
+}
+
 test "Redo doesn't reach past another tab's change" {
   (first, second) = (open_tab("/?contract=1"), open_tab("/?contract=7"))
   first.click("Let it renew")

@@ -1,7 +1,7 @@
 import test_tabs { BrowserTab, css }
 import ../rules/clauses { Clauses, Dependence, Renewal }
-import ../rules/fixtures { contract, monthly, usual }
-import ./steps { open_agreement }
+import ../rules/fixtures { canceled, contract, monthly, usual }
+import ./steps { badge, headline, open_agreement }
 
 with test_tabs
 
@@ -28,4 +28,21 @@ test "a row whose amount depends on a notice gives that notice's date" {
   tab.visit("/?contract=2")
   expect row.ends_with("notice by Mar 1, 2027")
     == tab.has_text(css(".bills"), "if you send notice today")
+}
+
+test "an order that would renew before its agreement ends is counted to its own earliest exit" {
+  order = contract("Toner", "2026-07-01", Clauses { fee: monthly(500) }, id: 2)
+  lease = canceled(contract("Lease", "2026-01-01", usual), "2027-02-01")
+  tab = open_agreement(lease, orders: [order])
+  expect tab.has_text(
+    css(".fallout .total"),
+    "Still committed, if you also give notice on the orders that would renew",
+  )
+  expect tab.texts(css(".fallout .amount")) == ["$3,000.00"]
+
+  tab.click(css(".orders a"))
+  expect badge(tab) == "Ending" and tab.texts(css(".bills .amount")) == ["$2,000.00"]
+  expect headline(tab) == "To cancel, send notice by Fri, May 28, 2027"
+  expect tab.has_text(css(".verdict"), "renews on Jul 1, 2027, and commits another $3,000.00.")
+  expect tab.is_visible("Ends with its agreement on Dec 31, 2027 at the latest.")
 }

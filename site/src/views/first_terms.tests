@@ -235,6 +235,48 @@ test "the question opens ticked for another last day, and can be answered either
   expect renewal_in_may(tab) == at_month_end
 }
 
+test "each way of giving a first term keeps its own answer about the month's end" {
+  tab = open_agreement(monthly_lease("2026-04-30", 12, false))
+  tab.click("Correct")
+  fill(tab, [("First term is given", "by_last_day"), ("First term's last day", "2027-04-29")])
+  expect not tab.is_checked("Billed at the end of the month, not on day 30")
+  expect not tab.is_checked(month_end_question)
+  tab.click(month_end_question)
+  for (form, is_ticked) in [("in_months", false), ("by_last_day", true), ("in_months", false)] {
+    tab.type("First term is given", form)
+    expect tab.is_checked(month_end_question) == is_ticked
+  }
+
+  tab.click("Save")
+  tab.type("See another day", "2027-04-30")
+  expect term(tab, "Term") == "Apr 30, 2027 to May 29, 2027, from Lease"
+}
+
+test "switching to months moves the bills to the day of the month that it renews on" {
+  signed = monthly_lease("2026-04-30", 12, true)
+  tab = open_agreement(through(signed, "2027-04-29", keeps_month_end: false))
+  expect column(tab, 1) == ["Mar 31, 2027"]
+  tab.click("Correct")
+  fill(tab, [("First term is given", "in_months"), ("First term in months", "12")])
+  tab.click("Save")
+  expect column(tab, 1) == ["Mar 30, 2027"]
+  tab.type("See another day", "2027-04-30")
+  expect term(tab, "Term") == "Apr 30, 2027 to May 29, 2027, from Lease"
+}
+
+test "a term from January 30 that's switched to its last day renews on day 28, or the month's end" {
+  tab = open_agreement(monthly_lease("2027-01-30", 1, true))
+  expect term(tab, "Term") == "Feb 28, 2027 to Mar 29, 2027, from Lease"
+  tab.click("Correct")
+  fill(tab, [("First term is given", "by_last_day"), ("First term's last day", "2027-02-27")])
+  tab.click("Save")
+  expect term(tab, "Term") == "Feb 28, 2027 to Mar 27, 2027, from Lease"
+  tab.click("Correct")
+  tab.click("Renews at the end of the month, not on day 28")
+  tab.click("Save")
+  expect term(tab, "Term") == "Feb 28, 2027 to Mar 30, 2027, from Lease"
+}
+
 fn backup_of_lease() -> Text {
   tab = open_agreement(lease())
   tab.click("Holidays and settings")

@@ -1,6 +1,6 @@
 // A renewal can need a decision before the one ahead of it has had its send-by date.
 import test_tabs { BrowserTab, css }
-import ../rules/clauses { Clauses }
+import ../rules/clauses { Clauses, Delivery }
 import ../rules/contracts { Contract }
 import ../rules/fixtures { between, contract, days, document, usual }
 import ./steps { badge, column, days_later, figures, headline, open_agreement }
@@ -91,6 +91,31 @@ test "cards are in the order of their flagged dates, and each has its own date's
   ]
   tab.visit("/?contract=1")
   expect tab.has_text(css(".alert.warning"), "Send notice from Mar 23, 2027 to Apr 1, 2027, or it")
+}
+
+test "a later renewal's window that's too narrow is one day, on its card and in its warning" {
+  lease = turning_yearly(terms: Clauses {
+    renewal: :renews(12),
+    notice: between(50, 52),
+    delivery: Delivery { method: :mail, business_days: 5 },
+  })
+
+  tab = days_later(open_agreement(lease), 2, "/")
+  expect cards(tab) == [
+    "Send by Apr 2, 2027, in 30 days",
+    "Don't send notice before Apr 2, 2027.",
+    "Or Acme renews it on Jun 1, 2027, for $1,200.00.",
+  ]
+  tab.click(css(".due a"))
+  expect headline(tab) == "To cancel, send notice by Wed, Mar 31, 2027"
+  expect tab.has_text(css(".verdict"), "renews on May 1, 2027, and commits another $100.00.")
+  expect tab.texts(css(".alert.warning")).has(
+    "A later renewal needs a decision. Send notice on Apr 2, 2027, "
+      + "or it renews on Jun 1, 2027, and commits another $1,200.00. "
+      + "A notice that's sent by Mar 31, 2027 is for the renewal on May 1, 2027. "
+      + "The window is too narrow: it wouldn't open until Apr 12, 2027, after the send-by date. "
+      + "Send notice on Apr 2, 2027, and ask the supplier to confirm the last day."
+  )
 }
 
 test "a later renewal isn't flagged if the contract ends before it" {

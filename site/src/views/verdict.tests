@@ -68,3 +68,18 @@ test "a renewal that was chosen at $1,200 is flagged again at $54,000" {
   tab.click("Download reminders")
   expect steps.reminded_days(tab)[0] == "20270315"
 }
+
+test "a contract's last renewal needs a decision, and once it's chosen there's no reminder" {
+  last = document("Last year", "2027-04-15", Clauses { renewal: :expires })
+  tab = open_agreement(contract("Lease", "2026-04-15", usual, amendments: [last]))
+  expect badge(tab) == "Decide now"
+  expect tab.is_visible("Ends by itself on Apr 14, 2028 at the latest.")
+  overview = open_tab("/")
+  overview.click("Download reminders")
+  expect steps.reminded_days(overview) == ["20270315"]
+
+  tab.click("Let it renew")
+  expect badge(tab) == "Keeping"
+  overview.click("Download reminders")
+  expect overview.is_visible("There are no send-by dates to be reminded of.")
+}
