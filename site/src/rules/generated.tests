@@ -182,7 +182,7 @@ fn expect_as_modeled(standing: Standing, calendar: Calendar, today: Date) {
   if standing.deadline is some(deadline) {
     (start, if_late) =
       (standing.contract().start(), slow.committed_through(shifted(deadline.send_by(), 1)))
-    expect standing.cost_of_missing(deadline, today).units
+    expect standing.cost_of_missing(deadline).units
       == slow.cents_billed(start, if_late) - slow.cents_billed(start, through)
   } else {
     expect standing.ending?.last_day == through
@@ -328,7 +328,7 @@ test "missing a date costs all that a day's delay adds to an agreement and its o
   in_time = cents_if_canceled(saved, deadline.send_by(), today)
   late = cents_if_canceled(saved, shifted(deadline.send_by(), 1), today)
   added_by_order = if late[1] > in_time[1] { late[1] - in_time[1] } else { 0 }
-  expect standing.cost_of_missing(deadline, today).units == late[0] - in_time[0] + added_by_order
+  expect standing.cost_of_missing(deadline).units == late[0] - in_time[0] + added_by_order
 }
 
 test "nothing is month to month if a day's delay adds over a month to an order" (seed: u32) {
@@ -514,7 +514,7 @@ fn with_notice(saved: Register, at: Int, notice: Cancellation?) -> Register {
 fn workings(saved: Register, today: Date) -> List<Text> {
   saved.all_papers().map(papers => {
     it = standing_in(saved, papers, today)
-    cost = it.deadline.map(deadline => it.cost_of_missing(deadline, today)) else 0
+    cost = it.deadline.map(deadline => it.cost_of_missing(deadline)) else 0
     days = [
       it.ending?.last_day,
       it.deadline?.send_by(),

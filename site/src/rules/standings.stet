@@ -349,7 +349,7 @@ fn Standing.last_if_missed(self, deadline: Deadline) -> Period {
 // What it adds to the commitment to let this deadline go by. That includes the orders under it,
 // each up to its own earliest exit, so none of this is also in the cost of missing an order's
 // deadline.
-pub fn Standing.cost_of_missing(self, deadline: Deadline, today: Date) -> Money {
+pub fn Standing.cost_of_missing(self, deadline: Deadline) -> Money {
   // Whatever becomes of its orders, it's never less than what the contract's own bills would add.
   spec if_late = @last_if_missed(deadline).last_day
   claim result
@@ -367,8 +367,8 @@ pub fn Standing.cost_of_missing(self, deadline: Deadline, today: Date) -> Money 
   for order in @orders {
     added = added_cost(
       order,
-      soonest_exit(order, @calendar, if_in_time, today),
-      soonest_exit(order, @calendar, last_day, today),
+      soonest_exit(order, @calendar, if_in_time, @today),
+      soonest_exit(order, @calendar, last_day, @today),
     )
 
     // Renewing can bring in a clause that ends an order sooner, but that doesn't lower its price.

@@ -1,14 +1,13 @@
 // The working behind a send-by date and a send-from date, as steps and on a calendar.
 import icons { Icon }
 import time { Date }
-import ../rules/calendar { is_weekend }
+import ../rules/calendar { Calendar, is_weekend }
 import ../rules/clauses { Notice }
 import ../rules/dates { add_days }
 import ../rules/deadlines { Deadline }
 import ../rules/papers { Papers }
 import ../rules/standings { Standing }
 import ../rules/windows { Limit, Window }
-import ../store
 import ../words
 import ./badges { Source }
 import ./letter { LetterForm }
@@ -17,11 +16,12 @@ import ./month_grids { MonthGrids }
 pub view CountPanel(standing: Standing, deadline: Deadline) {
   var is_drafting = false
 
-  (papers, count, terms_day) = (standing.papers, deadline.count, deadline.terms_day)
+  (papers, calendar) = (standing.papers, standing.calendar)
+  (count, terms_day) = (deadline.count, deadline.terms_day)
   notice = papers.notice(terms_day)
   last_counted = if notice.unit == :business_days { deadline.period.last_day } else { count.due }
   counted = count.send_by.through(last_counted) + days_skipped_for_window(standing, deadline)
-  skipped = holidays_among(counted)
+  skipped = holidays_among(counted, calendar)
 
   <div class="panel">
     <header>
@@ -39,7 +39,7 @@ pub view CountPanel(standing: Standing, deadline: Deadline) {
       </Step>
       if count.arrive_by != count.due {
         <Step label="Must arrive" day={count.arrive_by}>
-          "Earlier, for {store.register.calendar.holiday_on(count.due) else "the weekend"}"
+          "Earlier, for {calendar.holiday_on(count.due) else "the weekend"}"
         </Step>
       }
       <Step label="Send by" day={count.send_by} source={papers.source(:delivery, terms_day).title}>
@@ -47,9 +47,9 @@ pub view CountPanel(standing: Standing, deadline: Deadline) {
       </Step>
     </ol>
     if standing.window is some(window) {
-      <WindowSteps papers={papers} deadline={deadline} window={window}/>
+      <WindowSteps papers={papers} calendar={calendar} deadline={deadline} window={window}/>
     }
-    <MonthGrids deadline={deadline} window={standing.window}/>
+    <MonthGrids calendar={calendar} deadline={deadline} window={standing.window}/>
     if not skipped.is_empty() {
       <p class="muted">"Holidays skipped: {skipped.join("; ")}."</p>
     }
@@ -64,7 +64,7 @@ pub view CountPanel(standing: Standing, deadline: Deadline) {
   }
 }
 
-view WindowSteps(papers: Papers, deadline: Deadline, window: Window) {
+view WindowSteps(papers: Papers, calendar: Calendar, deadline: Deadline, window: Window) {
   limit = window.limit
 
   <ol class="steps window">
@@ -72,13 +72,13 @@ view WindowSteps(papers: Papers, deadline: Deadline, window: Window) {
       {how_limited(papers.notice(limit.terms_day), limit, deadline.period.renewal)}
     </Step>
     if window.is_narrow() and window.opens != limit.day {
-      <Step label="Would open" day={window.opens}>{how_moved(window)}</Step>
+      <Step label="Would open" day={window.opens}>{how_moved(window, calendar)}</Step>
     }
     <Step label="Send from" day={window.send_from}>
       if window.is_narrow() {
         "The send-by date, as the window is too narrow"
       } else if window.opens != limit.day {
-        {how_moved(window)}
+        {how_moved(window, calendar)}
       } else {
         "No delivery time, as it may arrive early"
       }
@@ -94,9 +94,9 @@ fn how_limited(notice: Notice, limit: Limit, renewal: Date) -> Text {
   "No more than {words.length(most, notice.unit)} before it renews{remark}"
 }
 
-fn how_moved(window: Window) -> Text {
+fn how_moved(window: Window, calendar: Calendar) -> Text {
   days_off = window.limit.day.through(add_days(window.opens, -1))
-  names = days_off.map(day => store.register.calendar.holiday_on(day) else "the weekend")
+  names = days_off.map(day => calendar.holiday_on(day) else "the weekend")
   "Later, for {Set.of(names).keys().join(" and ")}"
 }
 
@@ -118,7 +118,7 @@ fn days_skipped_for_window(standing: Standing, deadline: Deadline) -> List<Date>
     .filter(day => standing.calendar.region.holiday_on(day) is not none)
 }
 
-fn holidays_among(days: [Date]) -> List<Text> {
+fn holidays_among(days: [Date], calendar: Calendar) -> List<Text> {
   weekdays = Set.of(days).keys().sorted().filter(day => not is_weekend(day))
-  weekdays.filter_map(day => "{try store.register.calendar.holiday_on(day)}, {words.date(day)}")
+  weekdays.filter_map(day => "{try calendar.holiday_on(day)}, {words.date(day)}")
 }

@@ -55,19 +55,19 @@ view Decision(standing: Standing, deadline: Deadline) {
   window = standing.window_of(deadline)
 
   // Even for a later renewal, a notice ends nothing until the next one's window has opened.
-  first = max(standing.first_day_to_send(), window?.send_from else store.today)
+  first = max(standing.first_day_to_send(), window?.send_from else standing.today)
 
   <strong class="danger">
-    "Send by {words.date(deadline.send_by())}, {words.countdown(store.today, deadline.send_by())}"
+    "Send by {words.date(deadline.send_by())}, {words.countdown(standing.today, deadline.send_by())}"
   </strong>
-  if store.today < first {
+  if standing.today < first {
     <strong>{words.not_yet(first)}</strong>
   } else if window?.send_from is some(opened) {
     <p class="muted">"The window opened on {words.date(opened)}."</p>
   }
   <p class="muted">
     "Or {standing.papers.supplier} renews it on {words.date(deadline.period.renewal)}, "
-    "for {store.money(standing.cost_of_missing(deadline, store.today))}."
+    "for {store.money(standing.cost_of_missing(deadline))}."
   </p>
   <LapseNote standing={standing}/>
 }

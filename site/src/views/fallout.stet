@@ -18,7 +18,7 @@ fn outcome_of(standing: Standing) -> Text {
   deadline = standing.deadline else return outcome
 
   // The order would renew first, and what's committed assumes a notice that stops that.
-  if_left = total(bills_between(standing.papers, store.today, ending.last_day))
+  if_left = total(bills_between(standing.papers, standing.today, ending.last_day))
   "{outcome}, with {store.money(if_left)} to pay. "
     + "To end it on {words.date(standing.committed_through)} instead, "
     + "send notice {words.when_to_send(deadline, standing.window)}"

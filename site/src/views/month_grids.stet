@@ -1,9 +1,9 @@
 // Small calendars of the months from a send-by date, or its window, to its renewal.
 import locale
 import time { Date }
+import ../rules/calendar { Calendar }
 import ../rules/deadlines { Deadline }
 import ../rules/windows { Window }
-import ../store
 
 const max_months = 4
 
@@ -40,12 +40,12 @@ fn first_days(deadline: Deadline, window: Window?) -> List<Date> {
 }
 
 // The steps above it say the same in words, so screen readers are spared the grid.
-pub view MonthGrids(deadline: Deadline, window: Window?) {
+pub view MonthGrids(calendar: Calendar, deadline: Deadline, window: Window?) {
   is_window_drawn = window is some(it) and it.send_from < deadline.send_by()
 
   <div class="months" aria-hidden="true">
     for first in first_days(deadline, window) key first {
-      <Month first={first} deadline={deadline} window={window}/>
+      <Month first={first} calendar={calendar} deadline={deadline} window={window}/>
     }
   </div>
   <div class="legend" aria-hidden="true">
@@ -56,8 +56,7 @@ pub view MonthGrids(deadline: Deadline, window: Window?) {
   </div>
 }
 
-view Month(first: Date, deadline: Deadline, window: Window?) {
-  calendar = store.register.calendar
+view Month(first: Date, calendar: Calendar, deadline: Deadline, window: Window?) {
   days = first.through(first.with_day(31))
 
   <div class="month">

@@ -114,8 +114,7 @@ view Contracts() {
 
 view Totals() {
   live due = store.due_soon
-  live at_stake =
-    @due.sum(it => it.due.map(deadline => it.cost_of_missing(deadline, store.today)) else 0)
+  live at_stake = @due.sum(it => it.due.map(deadline => it.cost_of_missing(deadline)) else 0)
   live running = store.standings.filter(it => not it.has_ended())
   live orders = @running.count(it => it.papers.order is not none)
 

@@ -11,9 +11,9 @@ import ./badges { Source }
 pub view TermsPanel(standing: Standing) {
   var chosen: Date? = none
   live day: Date = if @chosen is some(date) {
-    EnteredDate.of(date) else store.today
+    EnteredDate.of(date) else standing.today
   } else {
-    store.today
+    standing.today
   }
 
   live is_over = standing.last_day() is some(last_day) and last_day < @day
@@ -30,7 +30,7 @@ pub view TermsPanel(standing: Standing) {
   <div class="panel">
     <header>
       <h2>
-        if @shown_day == store.today {
+        if @shown_day == standing.today {
           "Terms now in force"
         } else {
           "Terms on {words.date(@shown_day)}"

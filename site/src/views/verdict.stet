@@ -55,9 +55,9 @@ view Chance(standing: Standing, deadline: Deadline) {
     </h2>
     <p>
       if standing.window is none { "That's " } else { "The window closes " }
-      "{words.countdown(store.today, deadline.send_by())}. "
+      "{words.countdown(standing.today, deadline.send_by())}. "
       "Otherwise it renews on {words.date(deadline.period.renewal)}, "
-      "and commits another {store.money(standing.cost_of_missing(deadline, store.today))}."
+      "and commits another {store.money(standing.cost_of_missing(deadline))}."
     </p>
     if not store.orders_under(standing.id).is_empty() {
       <p>"That counts any orders that would then run longer."</p>
@@ -77,7 +77,7 @@ view LaterDecision(standing: Standing) {
   <p class="alert warning">
     "A later renewal needs a decision. Send notice {words.when_to_send(due, window)}, "
     "or it renews on {words.date(due.period.renewal)}, "
-    "and commits another {store.money(standing.cost_of_missing(due, store.today))}. "
+    "and commits another {store.money(standing.cost_of_missing(due))}. "
     "A notice that's sent by {words.date(next.send_by())} "
     "is for the renewal on {words.date(next.period.renewal)}."
     if window is some(it) and it.is_narrow() { " {words.too_narrow(it)}" }
