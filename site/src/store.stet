@@ -50,9 +50,6 @@ pub live register = @saved.value
 
 pub live standings = @register.all_papers().map(papers => standing_in(@register, papers, @today))
 
-pub live due_soon =
-  @standings.filter(it => it.due is not none).sorted_by(it => it.due?.send_by() else @today)
-
 pub fn money(amount: Money) -> Text { locale.money(amount, @register.currency.code) }
 
 pub fn clause(stated: Clauses, topic: Topic) -> Text {

@@ -10,7 +10,7 @@ import ./rules/deadlines { Deadline, Span }
 import ./rules/doubts { Doubt }
 import ./rules/register { Currency }
 import ./rules/standings { Standing, Status }
-import ./rules/windows { Window }
+import ./rules/windows { Chance, Window }
 
 pub fn date(day: Date) -> Text { locale.date(day) }
 
@@ -127,15 +127,15 @@ pub fn lapse(why: Lapse, currency: Currency) -> Text {
   "Your choice to let it renew lapsed when a change made that term " + "{changes.join(", and ")}."
 }
 
-pub fn when_to_send(deadline: Deadline, window: Window?) -> Text {
-  first = window?.send_from else return "by {date(deadline.send_by())}"
-  days(first, deadline.send_by())
+pub fn when_to_send(chance: Chance) -> Text {
+  first = chance.send_from() else return "by {date(chance.send_by())}"
+  days(first, chance.send_by())
 }
 
-pub fn dates_to_send(deadline: Deadline, window: Window?) -> Text {
-  last = weekday_and_date(deadline.send_by())
-  first = window?.send_from else return "by {last}"
-  if first == deadline.send_by() { "on {last}" } else { "from {weekday_and_date(first)} to {last}" }
+pub fn dates_to_send(chance: Chance) -> Text {
+  last = weekday_and_date(chance.send_by())
+  first = chance.send_from() else return "by {last}"
+  if first == chance.send_by() { "on {last}" } else { "from {weekday_and_date(first)} to {last}" }
 }
 
 pub fn not_yet(until: Date) -> Text { "Don't send notice before {date(until)}." }
@@ -174,10 +174,10 @@ pub fn doubt(standing: Standing, why: Doubt) -> Text {
 }
 
 fn second_chance(standing: Standing, aimed_at: Date) -> Text {
-  deadline = standing.deadline else return "There's no renewal left that can be stopped."
-  renews = deadline.period.renewal
+  next = standing.next else return "There's no renewal left that can be stopped."
+  renews = next.renewal()
   purpose = if renews == aimed_at { "" } else { ", to stop the renewal on {date(renews)}" }
-  "Send it again {when_to_send(deadline, standing.window)}{purpose}."
+  "Send it again {when_to_send(next)}{purpose}."
 }
 
 // What's wrong with an order's start, if anything.
@@ -205,7 +205,7 @@ pub fn ending(standing: Standing) -> Text? {
 
 // What comes next for a contract, in a few words.
 pub fn outlook(standing: Standing) -> Text {
-  if ending(standing) is some(text) and standing.due is none { return text }
-  deadline = standing.deadline else panic("a contract has a deadline unless it's ending")
-  "Send notice {when_to_send(deadline, standing.window)}"
+  if ending(standing) is some(text) and standing.to_decide is none { return text }
+  next = standing.next else panic("a contract has a deadline unless it's ending")
+  "Send notice {when_to_send(next)}"
 }

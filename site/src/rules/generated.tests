@@ -172,14 +172,14 @@ fn expect_as_modeled(standing: Standing, calendar: Calendar, today: Date) {
 
   is_missed = slow.notice() is none and term.renewal <= through
   expect standing.missed?.send_by() == if is_missed { slow.send_by(term) } else { none }
-  expect standing.deadline?.send_by() == slow.stoppable(today).first().map(it => slow.send_by(it))
-  expect standing.window?.send_from
+  expect standing.next?.send_by() == slow.stoppable(today).first().map(it => slow.send_by(it))
+  expect standing.next?.send_from()
     == slow.stoppable(today)
       .filter(it => it.renewal == shifted(through, 1))
       .filter_map(it => slow.send_from(it, today))
       .first()
 
-  if standing.deadline is some(deadline) {
+  if standing.next?.deadline is some(deadline) {
     (start, if_late) =
       (standing.contract().start(), slow.committed_through(shifted(deadline.send_by(), 1)))
     expect standing.cost_of_missing(deadline).units
@@ -196,7 +196,7 @@ test "dates and amounts agree with the model, on any day and on each side of a d
   var dice = Dice { numbers: random.new(seed), has_windows: each(false, true) }
   (saved, today) = (dice.register(), shifted(date("2027-01-01"), dice.below(900)))
   for papers in saved.all_papers() {
-    edge = standing_of(papers, saved.calendar, today).deadline?.send_by() else today
+    edge = standing_of(papers, saved.calendar, today).next?.send_by() else today
     for day in [today, edge, shifted(edge, 1)] {
       expect_as_modeled(standing_of(papers, saved.calendar, day), saved.calendar, day)
     }
@@ -232,7 +232,7 @@ test "a contract is flagged for just the 30 days before each date that needs a d
     standing = standing_of(Papers { supplier: "Acme", master: slow.master }, slow.calendar, today)
     earliest = slow.to_decide(today).min_by(it => slow.send_by(it))
     expect (standing.status == :due_soon) == (earliest is not none)
-    expect standing.due?.period.renewal == earliest?.renewal
+    expect standing.to_decide?.renewal() == earliest?.renewal
   }
 }
 
@@ -324,7 +324,7 @@ test "missing a date costs all that a day's delay adds to an agreement and its o
   }
 
   standing = standing_in(saved, saved.all_papers()[0], today)
-  deadline = standing.deadline else return
+  deadline = standing.next?.deadline else return
   in_time = cents_if_canceled(saved, deadline.send_by(), today)
   late = cents_if_canceled(saved, shifted(deadline.send_by(), 1), today)
   added_by_order = if late[1] > in_time[1] { late[1] - in_time[1] } else { 0 }
@@ -343,7 +343,7 @@ test "nothing is month to month if a day's delay adds over a month to an order" 
 
   Agreement { master, orders, .. } = saved.agreements[0]
   standing = standing_in(saved, saved.all_papers()[0], shifted(date("2028-01-01"), dice.below(500)))
-  deadline = standing.deadline else return
+  deadline = standing.next?.deadline else return
   exits = [0, 1].map(delay => {
     cancellation = Cancellation { sent: shifted(deadline.send_by(), delay) }
     slow = Model {
@@ -489,7 +489,7 @@ test "days off that are added near a window never open it sooner, unless it's to
   var saved = dice.register()
   (at, today) = (dice.below(2), shifted(date("2027-01-01"), dice.below(700)))
   before = standing_in(saved, saved.all_papers()[at], today)
-  was = before.window else return
+  was = before.next?.window else return
 
   first = dice.pick(was.send_from.through(before.committed_through))
   saved.apply(:add_closure(Closure {
@@ -499,8 +499,8 @@ test "days off that are added near a window never open it sooner, unless it's to
   }))
 
   after = standing_in(saved, saved.all_papers()[at], today)
-  if after.deadline?.period == before.deadline?.period {
-    expect after.window is some(now) and (was.send_from <= now.send_from or now.is_narrow())
+  if after.next?.deadline.period == before.next?.deadline.period {
+    expect after.next?.window is some(now) and (was.send_from <= now.send_from or now.is_narrow())
   }
 }
 
@@ -514,12 +514,12 @@ fn with_notice(saved: Register, at: Int, notice: Cancellation?) -> Register {
 fn workings(saved: Register, today: Date) -> List<Text> {
   saved.all_papers().map(papers => {
     it = standing_in(saved, papers, today)
-    cost = it.deadline.map(deadline => it.cost_of_missing(deadline)) else 0
+    cost = it.next.map(next => it.cost_of_missing(next.deadline)) else 0
     days = [
       it.ending?.last_day,
-      it.deadline?.send_by(),
-      it.due?.send_by(),
-      it.window?.send_from,
+      it.next?.send_by(),
+      it.to_decide?.send_by(),
+      it.next?.send_from(),
       it.missed?.send_by(),
     ]
     reminded = reminders_for(it).map(event => "{event.day} {event.description}")
@@ -563,7 +563,7 @@ test "no day of a window that's offered is too early, and a maximum moves no sen
       order: papers.order.map(it => without_maximums(it)),
     }
 
-    for it in standing_in(saved, papers, today).upcoming_before(shifted(today, 400)) {
+    for it in standing_in(saved, papers, today).chances_before(shifted(today, 400)) {
       last = it.deadline.send_by()
       expect last == deadline_for(plain, saved.calendar, it.deadline.period).send_by()
       first = it.window?.send_from else continue

@@ -4,7 +4,8 @@ import ./dates { add_days, add_months }
 import ./deadlines { Deadline, Span, deadline_for, last_period_from }
 import ./doubts { Doubt }
 import ./periods { period_after, renews_after }
-import ./standings { Standing, Upcoming }
+import ./standings { Standing }
+import ./windows { Chance }
 
 const months_ahead = 24
 const days_of_warning = [14, 2]
@@ -54,11 +55,11 @@ fn renewal_reminders(standing: Standing) -> List<Reminder> {
     any deadline: Deadline { is_wanted(standing, deadline, it) }
   }
 
-  next = standing.deadline else return []
+  next = standing.next?.deadline else return []
   first = first_unchosen(standing, next) else return []
-  standing.upcoming_before(add_months(first.send_by(), months_ahead))
+  standing.chances_before(add_months(first.send_by(), months_ahead))
     .filter(
-      it => it.deadline.send_by() >= min(next.send_by(), first.send_by())
+      it => it.send_by() >= min(next.send_by(), first.send_by())
         and not standing.is_kept(it.deadline)
         and not standing.is_rolling(it.deadline)
     )
@@ -90,10 +91,10 @@ spec fn is_wanted(standing: Standing, deadline: Deadline, event: Reminder) -> Bo
     and standing.papers.contract().kept_renewal != deadline.period.renewal
 }
 
-fn events_for(standing: Standing, upcoming: Upcoming) -> List<Reminder> {
-  (deadline, last) = (upcoming.deadline, upcoming.deadline.send_by())
+fn events_for(standing: Standing, chance: Chance) -> List<Reminder> {
+  (deadline, last) = (chance.deadline, chance.send_by())
   plain = reminder(standing, deadline)
-  first = upcoming.window?.send_from else return [plain]
+  first = chance.send_from() else return [plain]
   days = if first == last { "on {last}" } else { "from {first} to {last}" }
   closing = Reminder {
     ..plain,

@@ -13,7 +13,7 @@ import ./endings { Ending, counted_notice, ending_of, soonest_exit, stranded_on 
 import ./papers { Papers }
 import ./periods { Period, period_after, period_on, renews_after }
 import ./register { Register }
-import ./windows { Window, first_day_with_maximum, window_for }
+import ./windows { Chance, first_day_with_maximum, window_for }
 
 pub const warning_days = 30
 
@@ -30,12 +30,14 @@ pub type Status =
   | ending
   | ended
 
-// `deadline` is the next one that can still be met, `window` is that one's, and `missed` is this
-// period's deadline, if that has gone by. `committed_through` is the last day if notice is sent as
-// soon as it can be, or has been already. `due` is the earliest deadline that needs a decision,
-// which may be a later renewal's, and may go with another label if a notice was too early. A notice
-// that's too early doesn't make it `is_canceled`. It keeps the calendar and the day that it was
-// counted by, so that no caller can go on counting by others.
+// It keeps the calendar and the day that it was counted by, so that no caller can go on counting by
+// others.
+//
+// `next` is the first chance that hasn't gone by, and `missed` is this period's deadline if that
+// has. `to_decide` is the earliest chance that needs a decision, which may be a later renewal's,
+// and may go with another label if a notice was too early. `committed_through` is the last day if
+// notice is sent as soon as it can be, or has been already. A notice that's too early doesn't make
+// it `is_canceled`.
 pub data Standing {
   key id: Int,
   papers: Papers,
@@ -47,13 +49,12 @@ pub data Standing {
   ending: Ending?,
   stranded_on: Date?,
   doubts: List<Doubt>,
-  deadline: Deadline?,
-  window: Window?,
+  next: Chance?,
   missed: Deadline?,
   committed_through: Date,
   bills: List<Bill>,
   status: Status = :open,
-  due: Deadline? = none,
+  to_decide: Chance? = none,
 }
 
 pub fn Standing.contract(self) -> read Contract { @papers.contract() }
@@ -64,7 +65,7 @@ pub fn Standing.has_ended(self) -> Bool { @ending is some(ending) and ending.las
 
 // The day that a notice should wait for, if the next window has yet to open.
 pub fn Standing.wait_until(self) -> Date? {
-  first = try @window?.send_from
+  first = try @next?.send_from()
   if @today < first { first } else { none }
 }
 
@@ -72,7 +73,7 @@ pub fn Standing.first_day_to_send(self) -> Date { @wait_until() else @today }
 
 // Whether its amounts may depend on waiting for a window, which could be a later one or an order's.
 pub fn Standing.has_windows(self) -> Bool {
-  @deadline is not none
+  @next is not none
     and (first_day_with_maximum(@papers, @today) is not none
       or @orders.any(order => first_day_with_maximum(order, @today) is not none))
 }
@@ -107,20 +108,22 @@ pub fn standing_of(
   claim result.ending == ending_of(papers, calendar)
   claim result.stranded_on == stranded_on(papers, calendar)
   claim result.bills == bills_between(papers, today, result.committed_through)
-  claim if result.deadline is some(next) {
+  claim if result.next?.deadline is some(next) {
     next == deadline_for(papers, calendar, last_period(papers, calendar, today))
   }
 
   // A send-by date that's offered is never a day off, in the past, or on or after the renewal.
-  claim if result.deadline is some(next) {
+  claim if result.next?.deadline is some(next) {
     calendar.is_business_day(next.send_by()) and today <= next.send_by() < next.period.renewal
   }
 
   // Its send-from date is a business day too, and never after it.
-  claim result.window
-    == if result.deadline is some(next) { window_for(papers, calendar, next, today) } else { none }
-  claim if result.window is some(window) and result.deadline is some(next) {
-    calendar.is_business_day(window.send_from) and window.send_from <= next.count.send_by
+  claim if result.next is some(next) {
+    next.window == window_for(papers, calendar, next.deadline, today)
+  }
+
+  claim if result.next is some(next) and next.window is some(window) {
+    calendar.is_business_day(window.send_from) and window.send_from <= next.deadline.count.send_by
   }
 
   // Nothing is committed after the contract's last day.
@@ -133,7 +136,7 @@ pub fn standing_of(
   spec soonest = last_period(papers, calendar, today)
   spec is_settled = result.ending is some(fixed)
     and (counted_notice(papers, calendar) is not none or fixed.last_day <= soonest.last_day)
-  claim (result.deadline is not none) == (renews_after(papers, soonest) and not is_settled)
+  claim (result.next is not none) == (renews_after(papers, soonest) and not is_settled)
   claim if is_settled {
     result.ending?.last_day == result.committed_through
   } else {
@@ -145,22 +148,23 @@ pub fn standing_of(
   }
 
   // Nothing but the person's own choice, or having only a month to lose, silences the warning.
-  claim (result.status == :due_soon) == (result.due is not none and result.status != :check_notice)
+  claim (result.status == :due_soon)
+    == (result.to_decide is not none and result.status != :check_notice)
   claim every later: Period {
     if deadline_for(papers, calendar, later) returns other {
-      if result.deadline is not none
+      if result.next is not none
           and follows(papers, soonest, later)
           and result.is_undecided(other) {
-        result.due is some(due) and due.send_by() <= other.send_by()
+        result.to_decide?.deadline is some(flagged) and flagged.send_by() <= other.send_by()
       }
     }
   }
 
-  claim if result.due is some(due) {
-    result.deadline is not none
-      and due == deadline_for(papers, calendar, due.period)
-      and follows(papers, soonest, due.period)
-      and result.is_undecided(due)
+  claim if result.to_decide?.deadline is some(flagged) {
+    result.next is not none
+      and flagged == deadline_for(papers, calendar, flagged.period)
+      and follows(papers, soonest, flagged.period)
+      and result.is_undecided(flagged)
   }
 
   claim result.has_ended() == (result.ending is some(ending) and ending.last_day < today)
@@ -183,11 +187,12 @@ pub fn standing_of(
   ending = ending_of(papers, calendar)
   is_canceled = counted_notice(papers, calendar) is not none
 
-  var committed_through = last.last_day, deadline: Deadline? = none
+  var committed_through = last.last_day, next: Chance? = none
   if ending is some(fixed) and (is_canceled or fixed.last_day <= last.last_day) {
     committed_through = fixed.last_day
   } else if renews_after(papers, last) {
     deadline = deadline_for(papers, calendar, last)
+    next = Chance { deadline, window: window_for(papers, calendar, deadline, today) }
   }
 
   has_missed = not is_canceled and committed_through > period.last_day
@@ -202,15 +207,14 @@ pub fn standing_of(
     ending,
     stranded_on: stranded_on(papers, calendar),
     doubts: doubts_about(papers, calendar),
-    deadline,
-    window: if deadline is some(next) { window_for(papers, calendar, next, today) } else { none },
+    next,
     missed: if has_missed { deadline_for(papers, calendar, period) } else { none },
     committed_through,
     bills: bills_between(papers, today, committed_through),
   }
 
-  prove if deadline is not none { not standing.has_ended() and not standing.never_runs() }
-  if deadline is some(next) { standing.due = standing.earliest_to_decide(next) }
+  prove if next is not none { not standing.has_ended() and not standing.never_runs() }
+  if next is some(chance) { standing.to_decide = standing.earliest_to_decide(chance) }
   standing.status = if standing.doubts.is_empty() {
     standing.status_by_dates()
   } else {
@@ -229,31 +233,34 @@ spec fn Standing.is_undecided(self, deadline: Deadline) -> Bool {
     and not is_month_to_month(@papers, @orders, @calendar, deadline)
 }
 
-fn Standing.earliest_to_decide(self, next: Deadline) -> Deadline? {
+fn Standing.earliest_to_decide(self, next: Chance) -> Chance? {
   claim every later: Period {
     if deadline_for(@papers, @calendar, later) returns other {
-      if follows(@papers, next.period, later) and @is_undecided(other) {
-        result is some(due) and due.send_by() <= other.send_by()
+      if follows(@papers, next.deadline.period, later) and @is_undecided(other) {
+        result?.deadline is some(flagged) and flagged.send_by() <= other.send_by()
       }
     }
   }
 
-  claim if result is some(due) {
-    due == deadline_for(@papers, @calendar, due.period)
-      and follows(@papers, next.period, due.period)
-      and @is_undecided(due)
+  claim if result?.deadline is some(flagged) {
+    flagged == deadline_for(@papers, @calendar, flagged.period)
+      and follows(@papers, next.deadline.period, flagged.period)
+      and @is_undecided(flagged)
   }
 
-  coming = @deadlines_from(next.period, add_days(@today, warning_days + 1))
-  var found: Deadline? = none
+  coming = @deadlines_from(next.deadline.period, add_days(@today, warning_days + 1))
+  var found: Chance? = none
   for at, deadline in coming {
-    invariant if found is some(due) { coming.has(due) and @is_undecided(due) }
+    invariant if found?.deadline is some(flagged) { coming.has(flagged) and @is_undecided(flagged) }
     invariant every other in coming[..at] {
-      if @is_undecided(other) { found is some(due) and due.send_by() <= other.send_by() }
+      if @is_undecided(other) {
+        found is some(flagged) and flagged.send_by() <= other.send_by()
+      }
     }
 
     if found is some(earlier) and earlier.send_by() <= deadline.send_by() { continue }
-    if @needs_decision(deadline) { found = deadline }
+    if not @needs_decision(deadline) { continue }
+    found = if deadline == next.deadline { next } else { @chance_after(coming[..at], deadline) }
   }
 
   found
@@ -268,8 +275,8 @@ pub fn Standing.needs_decision(self, deadline: Deadline) -> Bool {
 fn Standing.status_by_dates(self) -> Status {
   if @never_runs() { return :check_dates }
   if @has_ended() { return :ended }
-  deadline = @deadline else return :ending
-  if @due is not none { return :due_soon }
+  deadline = @next?.deadline else return :ending
+  if @to_decide is not none { return :due_soon }
   if @is_kept(deadline) { return :keeping }
   if @ending is not none { return :ending }
   if @is_rolling(deadline) { return :rolling }
@@ -335,7 +342,8 @@ pub fn Standing.missed_by_notice(self) -> Deadline? {
 // Returns why a choice has lapsed, for as long as it would have made a difference.
 pub fn Standing.lapse(self) -> Lapse? {
   lapse = try @contract().lapse
-  is_coming = [@deadline, @missed, @due].any(it => it?.period.renewal == lapse.renewal)
+  is_coming =
+    [@next?.deadline, @missed, @to_decide?.deadline].any(it => it?.period.renewal == lapse.renewal)
   if is_coming { lapse } else { none }
 }
 
@@ -440,11 +448,20 @@ fn Standing.deadlines_from(self, first: Period, limit: Date) -> List<Deadline> {
   found
 }
 
-pub data Upcoming { deadline: Deadline, window: Window? }
+// A notice isn't for a later renewal until the earlier ones can't be stopped, so its window is as
+// it'll be seen then. It has none if its own deadline will have gone by.
+fn Standing.chance_after(self, earlier: [Deadline], deadline: Deadline) -> Chance {
+  from = match earlier.map(it => it.send_by()).max() {
+    some(latest) => max(@today, add_days(latest, 1))
+    none => @today
+  }
 
-// Returns the deadlines before `limit` with their windows. A notice isn't for a later renewal until
-// the earlier ones can't be stopped, so each window is as it'll be seen then.
-pub fn Standing.upcoming_before(self, limit: Date) -> List<Upcoming> {
+  if deadline.send_by() < from { return Chance { deadline, window: none } }
+  Chance { deadline, window: window_for(@papers, @calendar, deadline, from) }
+}
+
+// Returns each chance whose send-by date is before `limit`, from this period's on.
+pub fn Standing.chances_before(self, limit: Date) -> List<Chance> {
   claim every it in result {
     it.deadline == deadline_for(@papers, @calendar, it.deadline.period)
       and @will_renew(it.deadline.period)
@@ -459,22 +476,13 @@ pub fn Standing.upcoming_before(self, limit: Date) -> List<Upcoming> {
     }
   }
 
-  var found = List<Upcoming>(), from = @today
-  for deadline in @deadlines_from(@period, limit) {
-    can_be_met = from <= deadline.send_by()
-    window = if can_be_met { window_for(@papers, @calendar, deadline, from) } else { none }
-    if deadline.send_by() < limit { found.push(Upcoming { deadline, window }) }
-    if can_be_met { from = add_days(deadline.send_by(), 1) }
+  coming = @deadlines_from(@period, limit)
+  var found = List<Chance>()
+  for at, deadline in coming {
+    if deadline.send_by() < limit { found.push(@chance_after(coming[..at], deadline)) }
   }
 
   found
-}
-
-// Returns a deadline's window, as the reminders and the timeline give it.
-pub fn Standing.window_of(self, deadline: Deadline) -> Window? {
-  if @deadline == deadline { return @window }
-  @upcoming_before(add_days(deadline.send_by(), 1))
-    .first_where(it => it.deadline == deadline)?.window
 }
 
 pub fn total_committed(standings: [Standing]) -> Money {

@@ -19,7 +19,7 @@ test "a contract is due for thirty days, and then missed until it renews" {
 test "missing the send-by date commits another year" {
   in_time = on("2027-12-01", yearly())
   expect in_time.committed() == 100
-  expect in_time.deadline is some(deadline) and in_time.cost_of_missing(deadline) == 1200
+  expect in_time.next?.deadline is some(deadline) and in_time.cost_of_missing(deadline) == 1200
   expect on("2027-12-02", yearly()).committed() == 1200  // December's bill is now past.
 }
 
@@ -31,7 +31,7 @@ test "a decision to keep a contract covers one renewal" {
 
 test "a canceled contract is ending through its last day" {
   ending = on("2027-12-31", canceled(yearly(), "2027-06-01"))
-  expect ending.status == :ending and ending.deadline is none and ending.committed() == 0
+  expect ending.status == :ending and ending.next is none and ending.committed() == 0
   expect on("2028-01-01", canceled(yearly(), "2027-06-01")).status == :ended
 }
 
@@ -56,7 +56,7 @@ test "a monthly contract is urgent if missing its date brings in a longer notice
 
   last_chance = on("2027-06-16", master)
   expect last_chance.status == :due_soon
-  expect last_chance.deadline is some(next)
+  expect last_chance.next?.deadline is some(next)
     and last_chance.cost_of_missing(next).units == cost * 100
   expect on("2027-06-17", master).committed().units == cost * 100
   expect reminders_for(on("2027-05-01", master)).first()?.day == date("2027-06-16")
@@ -66,10 +66,10 @@ test "an order that renews before its agreement ends still has a deadline" {
   order = contract("Order", "2026-04-01", Clauses { fee: monthly(5) })
   before = on("2027-02-15", canceled(yearly(), "2027-02-01"), order: order)
   expect before.status == :due_soon and before.committed() == 5
-  expect before.deadline is some(deadline) and before.cost_of_missing(deadline) == 45
+  expect before.next?.deadline is some(deadline) and before.cost_of_missing(deadline) == 45
 
   after = on("2027-03-15", canceled(yearly(), "2027-02-01"), order: order)
-  expect after.status == :ending and after.deadline is none and after.committed() == 45
+  expect after.status == :ending and after.next is none and after.committed() == 45
 }
 
 type Offset = Int where 0 <= it <= 1200
@@ -110,7 +110,7 @@ test "however it's amended, the send-by date is the last day that stops the rene
   standing = standing_of(papers, Calendar {}, today)
   expect last_day_if_sent(papers, today) == standing.committed_through
 
-  if standing.deadline is some(deadline) {
+  if standing.next?.deadline is some(deadline) {
     expect last_day_if_sent(papers, deadline.send_by()) == deadline.period.last_day
     expect last_day_if_sent(papers, add_days(deadline.send_by(), 1)) is some(day)
       and day > deadline.period.last_day

@@ -175,6 +175,14 @@ pub fn window_for(papers: Papers, calendar: Calendar, deadline: Deadline, from: 
   Window { limit, opens, send_from: min(opens, deadline.send_by()) }
 }
 
+// A chance to stop one renewal. Notice has to be sent by its deadline, and in its window if it has
+// one.
+pub data Chance { deadline: Deadline, window: Window? }
+
+pub fn Chance.send_from(self) -> Date? { @window?.send_from }
+pub fn Chance.send_by(self) -> Date { @deadline.send_by() }
+pub fn Chance.renewal(self) -> Date { @deadline.period.renewal }
+
 // Returns the window of the renewal that a notice sent on this day is for.
 pub fn window_on(papers: Papers, calendar: Calendar, sent: Date) -> Window? {
   // Most contracts have no window, and are spared the counting.

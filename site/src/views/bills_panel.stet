@@ -22,7 +22,7 @@ pub view BillsPanel(standing: Standing) {
       <p class="muted">
         if standing.bills.is_empty() { "No bills fall due" } else { "These bills fall due" }
         " from today to {words.date(standing.committed_through)}, "
-        if standing.deadline is none {
+        if standing.next is none {
           "its last day."
         } else if standing.wait_until() is some(first) {
           "its last day if you wait for the window to open on {words.date(first)}, and then send notice."

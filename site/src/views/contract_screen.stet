@@ -20,8 +20,8 @@ pub view ContractScreen(id: Int) {
     <Verdict key={standing.id} standing={standing}/>
     <div class="sides">
       <div class="stack">
-        if standing.deadline is some(deadline) {
-          <CountPanel standing={standing} deadline={deadline}/>
+        if standing.next is some(next) {
+          <CountPanel standing={standing} chance={next}/>
         }
         <TermsPanel standing={standing}/>
         if not standing.has_ended() { <BillsPanel standing={standing}/> }

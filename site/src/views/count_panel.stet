@@ -7,20 +7,20 @@ import ../rules/dates { add_days }
 import ../rules/deadlines { Deadline }
 import ../rules/papers { Papers }
 import ../rules/standings { Standing }
-import ../rules/windows { Limit, Window }
+import ../rules/windows { Chance, Limit, Window }
 import ../words
 import ./badges { Source }
 import ./letter { LetterForm }
 import ./month_grids { MonthGrids }
 
-pub view CountPanel(standing: Standing, deadline: Deadline) {
+pub view CountPanel(standing: Standing, chance: Chance) {
   var is_drafting = false
 
-  (papers, calendar) = (standing.papers, standing.calendar)
+  (papers, calendar, deadline) = (standing.papers, standing.calendar, chance.deadline)
   (count, terms_day) = (deadline.count, deadline.terms_day)
   notice = papers.notice(terms_day)
   last_counted = if notice.unit == :business_days { deadline.period.last_day } else { count.due }
-  counted = count.send_by.through(last_counted) + days_skipped_for_window(standing, deadline)
+  counted = count.send_by.through(last_counted) + days_skipped_for_window(standing, chance)
   skipped = holidays_among(counted, calendar)
 
   <div class="panel">
@@ -46,10 +46,10 @@ pub view CountPanel(standing: Standing, deadline: Deadline) {
         {words.delivery(papers.delivery(terms_day))}
       </Step>
     </ol>
-    if standing.window is some(window) {
+    if chance.window is some(window) {
       <WindowSteps papers={papers} calendar={calendar} deadline={deadline} window={window}/>
     }
-    <MonthGrids calendar={calendar} deadline={deadline} window={standing.window}/>
+    <MonthGrids calendar={calendar} chance={chance}/>
     if not skipped.is_empty() {
       <p class="muted">"Holidays skipped: {skipped.join("; ")}."</p>
     }
@@ -58,7 +58,7 @@ pub view CountPanel(standing: Standing, deadline: Deadline) {
     <LetterForm
       key={standing.id}
       standing={standing}
-      deadline={deadline}
+      chance={chance}
       on.close={@is_drafting = false}
     />
   }
@@ -110,11 +110,11 @@ view Step(label: Str, day: Date, source: Str? = none, children: view()) {
 }
 
 // Only a maximum in business days skips the holidays on its way, and only the public ones.
-fn days_skipped_for_window(standing: Standing, deadline: Deadline) -> List<Date> {
-  limit = standing.window?.limit else return []
+fn days_skipped_for_window(standing: Standing, chance: Chance) -> List<Date> {
+  limit = chance.window?.limit else return []
   skips = limit.is_counted and standing.papers.notice(limit.terms_day).unit == :business_days
   if not skips { return [] }
-  limit.day.through(deadline.period.last_day)
+  limit.day.through(chance.deadline.period.last_day)
     .filter(day => standing.calendar.region.holiday_on(day) is not none)
 }
 

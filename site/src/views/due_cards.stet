@@ -1,7 +1,7 @@
 // The notices to check, and then the renewals that need a decision, soonest first.
 import icons { Icon }
-import ../rules/deadlines { Deadline }
 import ../rules/standings { Standing, warning_days }
+import ../rules/windows { Chance }
 import ../store
 import ../words
 import ./badges { Leaf }
@@ -9,14 +9,17 @@ import ./lapse_note { LapseNote }
 
 pub view DueCards() {
   live to_check = store.standings.filter(it => it.status == :check_notice)
+  live due_soon = store.standings
+    .filter(it => it.status == :due_soon)
+    .sorted_by(it => it.to_decide?.send_by() else it.today)
 
-  if @to_check.is_empty() and store.due_soon.is_empty() {
+  if @to_check.is_empty() and @due_soon.is_empty() {
     <p class="alert success">"Nothing needs a decision in the next {warning_days} days."</p>
   } else {
     <div class="due">
       for standing in @to_check { <CheckCard standing={standing}/> }
-      for standing in store.due_soon if standing.status == :due_soon {
-        if standing.due is some(deadline) { <Card standing={standing} deadline={deadline}/> }
+      for standing in @due_soon {
+        if standing.to_decide is some(chance) { <Card standing={standing} chance={chance}/> }
       }
     </div>
   }
@@ -32,8 +35,8 @@ view CheckCard(standing: Standing) {
         <p class="muted">{words.doubt(standing, doubt)}</p>
       }
       <p class="muted">"A last day that {standing.papers.supplier} confirms would settle it."</p>
-      if standing.due is some(deadline) {
-        <Decision standing={standing} deadline={deadline}/>
+      if standing.to_decide is some(chance) {
+        <Decision standing={standing} chance={chance}/>
       } else if standing.wait_until() is some(first) {
         <strong>{words.not_yet(first)}</strong>
       }
@@ -41,33 +44,31 @@ view CheckCard(standing: Standing) {
   </article>
 }
 
-view Card(standing: Standing, deadline: Deadline) {
+view Card(standing: Standing, chance: Chance) {
   <article class="panel">
-    <Leaf day={deadline.send_by()} is_urgent/>
+    <Leaf day={chance.send_by()} is_urgent/>
     <div>
       <h2><a href="?contract={standing.id}">{standing.contract().name}</a></h2>
-      <Decision standing={standing} deadline={deadline}/>
+      <Decision standing={standing} chance={chance}/>
     </div>
   </article>
 }
 
-view Decision(standing: Standing, deadline: Deadline) {
-  window = standing.window_of(deadline)
-
+view Decision(standing: Standing, chance: Chance) {
   // Even for a later renewal, a notice ends nothing until the next one's window has opened.
-  first = max(standing.first_day_to_send(), window?.send_from else standing.today)
+  first = max(standing.first_day_to_send(), chance.send_from() else standing.today)
 
   <strong class="danger">
-    "Send by {words.date(deadline.send_by())}, {words.countdown(standing.today, deadline.send_by())}"
+    "Send by {words.date(chance.send_by())}, {words.countdown(standing.today, chance.send_by())}"
   </strong>
   if standing.today < first {
     <strong>{words.not_yet(first)}</strong>
-  } else if window?.send_from is some(opened) {
+  } else if chance.send_from() is some(opened) {
     <p class="muted">"The window opened on {words.date(opened)}."</p>
   }
   <p class="muted">
-    "Or {standing.papers.supplier} renews it on {words.date(deadline.period.renewal)}, "
-    "for {store.money(standing.cost_of_missing(deadline))}."
+    "Or {standing.papers.supplier} renews it on {words.date(chance.renewal())}, "
+    "for {store.money(standing.cost_of_missing(chance.deadline))}."
   </p>
   <LapseNote standing={standing}/>
 }

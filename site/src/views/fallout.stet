@@ -15,13 +15,13 @@ fn outcome_of(standing: Standing) -> Text {
   (some(ending), some(outcome)) =
     (standing.ending, words.ending(standing)) else return "Carries on. {words.outlook(standing)}"
 
-  deadline = standing.deadline else return outcome
+  next = standing.next else return outcome
 
   // The order would renew first, and what's committed assumes a notice that stops that.
   if_left = total(bills_between(standing.papers, standing.today, ending.last_day))
   "{outcome}, with {store.money(if_left)} to pay. "
     + "To end it on {words.date(standing.committed_through)} instead, "
-    + "send notice {words.when_to_send(deadline, standing.window)}"
+    + "send notice {words.when_to_send(next)}"
 }
 
 fn row_for(standing: Standing, canceled: Standing) -> Row {
@@ -63,9 +63,9 @@ pub view Fallout(affected: List<Standing>) {
     </data_table.Table>
     if @table.records.size > (data_table.Query {}).page_size { <data_table.Footer table={@table}/> }
     <p class="total">
-      if affected[0].deadline is not none {
+      if affected[0].next is not none {
         "Still committed, if you give a good notice on each that would renew"
-      } else if affected.any(standing => standing.deadline is not none) {
+      } else if affected.any(standing => standing.next is not none) {
         "Still committed, if you also give notice on the orders that would renew"
       } else {
         "Still committed in all"

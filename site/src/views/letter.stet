@@ -6,6 +6,7 @@ import ../rules/clauses { Topic }
 import ../rules/deadlines { Deadline }
 import ../rules/papers { Papers }
 import ../rules/standings { Standing }
+import ../rules/windows { Chance }
 import ../store
 import ../words
 import ./badges { Source }
@@ -32,8 +33,8 @@ fn letter_for(standing: Standing, deadline: Deadline) -> Text {
   paragraphs.join("\n\n")
 }
 
-pub view LetterForm(standing: Standing, deadline: Deadline, on.close) {
-  var text = letter_for(standing, deadline)
+pub view LetterForm(standing: Standing, chance: Chance, on.close) {
+  var text = letter_for(standing, chance.deadline)
   var problem: Text? = none
 
   action copy_letter() {
@@ -53,7 +54,7 @@ pub view LetterForm(standing: Standing, deadline: Deadline, on.close) {
     title="Draft the notice"
     save_label="Copy"
     draft={edit @text}
-    fresh={letter_for(standing, deadline)}
+    fresh={letter_for(standing, chance.deadline)}
     problem={@problem}
     on.save={copy_letter()}
     on.close={on.close()}
@@ -64,11 +65,11 @@ pub view LetterForm(standing: Standing, deadline: Deadline, on.close) {
       </p>
     }
     <p>
-      "Send it {words.dates_to_send(deadline, standing.window)}. "
+      "Send it {words.dates_to_send(chance)}. "
       "Method: {words.method(papers.delivery(day).method)}. "
       <Source title={papers.source(:delivery, day).title}/>
     </p>
-    <ComingChanges papers={papers} day={day} deadline={deadline}/>
+    <ComingChanges papers={papers} day={day} deadline={chance.deadline}/>
     <RisksAhead standing={standing}/>
     <textarea aria-label="Letter" rows="14" style.max-height="none" value={edit @text}></textarea>
   </FormDialog>

@@ -2,8 +2,7 @@
 import locale
 import time { Date }
 import ../rules/calendar { Calendar }
-import ../rules/deadlines { Deadline }
-import ../rules/windows { Window }
+import ../rules/windows { Chance }
 
 const max_months = 4
 
@@ -16,21 +15,21 @@ table Part | label: Str {
   renewal  | "Renews"
 }
 
-fn part_of(day: Date, deadline: Deadline, window: Window?) -> Part? {
-  if window?.send_from is some(first) and first <= day < deadline.send_by() {
+fn part_of(day: Date, chance: Chance) -> Part? {
+  if chance.send_from() is some(first) and first <= day < chance.send_by() {
     return if day == first { :opens } else { :window }
   }
 
-  if day < deadline.send_by() or day > deadline.period.renewal { return none }
-  if day == deadline.send_by() { return :send }
-  if day == deadline.period.renewal { return :renewal }
-  if day <= deadline.count.due { :transit } else { :notice }
+  if day < chance.send_by() or day > chance.renewal() { return none }
+  if day == chance.send_by() { return :send }
+  if day == chance.renewal() { return :renewal }
+  if day <= chance.deadline.count.due { :transit } else { :notice }
 }
 
 // A long notice period or window is drawn without the months in its middle.
-fn first_days(deadline: Deadline, window: Window?) -> List<Date> {
-  first = window?.send_from else deadline.send_by()
-  landmarks = [first, deadline.send_by(), deadline.count.due, deadline.period.renewal].map(
+fn first_days(chance: Chance) -> List<Date> {
+  first = chance.send_from() else chance.send_by()
+  landmarks = [first, chance.send_by(), chance.deadline.count.due, chance.renewal()].map(
     day => day.year_month()
   )
   months = landmarks[0].through(landmarks[3])
@@ -40,12 +39,12 @@ fn first_days(deadline: Deadline, window: Window?) -> List<Date> {
 }
 
 // The steps above it say the same in words, so screen readers are spared the grid.
-pub view MonthGrids(calendar: Calendar, deadline: Deadline, window: Window?) {
-  is_window_drawn = window is some(it) and it.send_from < deadline.send_by()
+pub view MonthGrids(calendar: Calendar, chance: Chance) {
+  is_window_drawn = chance.send_from() is some(opens) and opens < chance.send_by()
 
   <div class="months" aria-hidden="true">
-    for first in first_days(deadline, window) key first {
-      <Month first={first} calendar={calendar} deadline={deadline} window={window}/>
+    for first in first_days(chance) key first {
+      <Month first={first} calendar={calendar} chance={chance}/>
     }
   </div>
   <div class="legend" aria-hidden="true">
@@ -56,7 +55,7 @@ pub view MonthGrids(calendar: Calendar, deadline: Deadline, window: Window?) {
   </div>
 }
 
-view Month(first: Date, calendar: Calendar, deadline: Deadline, window: Window?) {
+view Month(first: Date, calendar: Calendar, chance: Chance) {
   days = first.through(first.with_day(31))
 
   <div class="month">
@@ -65,7 +64,7 @@ view Month(first: Date, calendar: Calendar, deadline: Deadline, window: Window?)
     for blank in 1..first.weekday() key blank { <span></span> }
     for day in days key day.day {
       <span
-        data-part={part_of(day, deadline, window)}
+        data-part={part_of(day, chance)}
         class.off={not calendar.is_business_day(day)}
         class.holiday={calendar.holiday_on(day) is not none}
       >

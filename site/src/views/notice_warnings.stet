@@ -5,14 +5,14 @@ import ../words
 
 // This is for a notice that has yet to be sent.
 pub view RisksAhead(standing: Standing) {
-  deadline = standing.deadline else return
+  next = standing.next else return
   from = standing.first_day_to_send()
 
-  if standing.window is some(window) and window.is_narrow() {
+  if next.window is some(window) and window.is_narrow() {
     <p class="alert warning">{words.too_narrow(window)}</p>
   }
-  if risky_days(standing.papers, standing.calendar, deadline, from) is some(risky) {
-    <p class="alert warning">{words.risk(deadline, risky)}</p>
+  if risky_days(standing.papers, standing.calendar, next.deadline, from) is some(risky) {
+    <p class="alert warning">{words.risk(next.deadline, risky)}</p>
   }
 }
 

@@ -113,8 +113,9 @@ view Contracts() {
 }
 
 view Totals() {
-  live due = store.due_soon
-  live at_stake = @due.sum(it => it.due.map(deadline => it.cost_of_missing(deadline)) else 0)
+  live undecided = store.standings.filter(it => it.to_decide is not none)
+  live at_stake =
+    @undecided.sum(it => it.to_decide.map(chance => it.cost_of_missing(chance.deadline)) else 0)
   live running = store.standings.filter(it => not it.has_ended())
   live orders = @running.count(it => it.papers.order is not none)
 
@@ -128,7 +129,7 @@ view Totals() {
       <dt>"About to renew"</dt>
       <dd>{store.money(@at_stake)}</dd>
       <dd>
-        "{@due.size.with_noun("renewal", "renewals")} to decide within {standings.warning_days} days"
+        "{@undecided.size.with_noun("renewal", "renewals")} to decide within {standings.warning_days} days"
       </dd>
     </div>
     <div>

@@ -31,9 +31,9 @@ fn row_for(standing: Standing) -> Row {
     agreement: if standing.papers.order is none { none } else { standing.papers.master.name },
     supplier: standing.papers.supplier,
     status: standing.status,
-    send_from: standing.window?.send_from,
-    send_by: standing.deadline?.send_by(),
-    renews: standing.deadline?.period.renewal,
+    send_from: standing.next?.send_from(),
+    send_by: standing.next?.send_by(),
+    renews: standing.next?.renewal(),
     ends: standing.last_day(),
     late_start: words.late_start(standing),
     committed: standing.committed(),

@@ -3,7 +3,8 @@ import locale
 import time { Date }
 import ../rules/dates { add_days, add_months }
 import ../rules/deadlines { deadline_for, last_period }
-import ../rules/standings { Standing, Upcoming }
+import ../rules/standings { Standing }
+import ../rules/windows { Chance }
 import ../store
 import ../words
 import ./badges { StatusBadge }
@@ -63,7 +64,7 @@ fn reach(standing: Standing) -> Date {
 }
 
 view Lane(standing: Standing) {
-  live renewals = standing.upcoming_before(reach(standing))
+  live chances = standing.chances_before(reach(standing))
 
   <li class.order={standing.papers.order is not none}>
     <div class="name">
@@ -78,8 +79,8 @@ view Lane(standing: Standing) {
         style.left="{place(standing.contract().start())}%"
         style.right="{100.0 - place(stop)}%"
       ></i>
-      for upcoming in @renewals key upcoming.deadline.period.renewal {
-        <Renewal standing={standing} upcoming={upcoming}/>
+      for chance in @chances key chance.renewal() {
+        <Renewal standing={standing} chance={chance}/>
       }
       if standing.last_day() is some(day) { <Mark kind="last" label="Ends" day={day}/> }
     </div>
@@ -87,12 +88,12 @@ view Lane(standing: Standing) {
 }
 
 // A monthly contract shows only its next deadline, since twelve would crowd the lane.
-view Renewal(standing: Standing, upcoming: Upcoming) {
-  deadline = upcoming.deadline
+view Renewal(standing: Standing, chance: Chance) {
+  deadline = chance.deadline
 
   if not standing.is_canceled
-      and (not standing.is_rolling(deadline) or standing.deadline == deadline) {
-    if upcoming.window?.send_from is some(first) and first < deadline.send_by() {
+      and (not standing.is_rolling(deadline) or standing.next?.deadline == deadline) {
+    if chance.send_from() is some(first) and first < deadline.send_by() {
       <Bar kind="window" from={first} until={deadline.send_by()}/>
       <Mark kind="opens" label="Send from" day={first}/>
     }

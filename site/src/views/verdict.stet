@@ -2,6 +2,7 @@
 import ../rules/deadlines { Deadline }
 import ../rules/register { Update }
 import ../rules/standings { Standing }
+import ../rules/windows { Chance }
 import ../store
 import ../words
 import ./badges { Leaf }
@@ -13,9 +14,9 @@ import ./notice_warnings { NoticeWarnings, RisksAhead }
 pub view Verdict(standing: Standing) {
   <div class="panel">
     <div class="verdict">
-      if standing.deadline is some(deadline) {
-        <Leaf day={deadline.send_by()} is_urgent={standing.needs_decision(deadline)}/>
-        <Chance standing={standing} deadline={deadline}/>
+      if standing.next is some(next) {
+        <Leaf day={next.send_by()} is_urgent={standing.needs_decision(next.deadline)}/>
+        <NextChance standing={standing} next={next}/>
       } else {
         if standing.last_day() is some(day) { <Leaf day={day}/> }
         <Outcome standing={standing}/>
@@ -27,7 +28,7 @@ pub view Verdict(standing: Standing) {
     <LaterDecision standing={standing}/>
     <NoticeWarnings standing={standing}/>
     orders = store.orders_under(standing.id)
-    if standing.deadline is none and not orders.is_empty() {
+    if standing.next is none and not orders.is_empty() {
       <Fallout affected={[standing] + orders}/>
     }
     // The notice's own warnings have given the date that it missed.
@@ -42,7 +43,9 @@ pub view Verdict(standing: Standing) {
   </div>
 }
 
-view Chance(standing: Standing, deadline: Deadline) {
+view NextChance(standing: Standing, next: Chance) {
+  deadline = next.deadline
+
   <div class="words">
     <h2>
       if standing.wait_until() is not none { "Don't send notice yet. " }
@@ -51,10 +54,10 @@ view Chance(standing: Standing, deadline: Deadline) {
       } else {
         "To cancel, send notice "
       }
-      {words.dates_to_send(deadline, standing.window)}
+      {words.dates_to_send(next)}
     </h2>
     <p>
-      if standing.window is none { "That's " } else { "The window closes " }
+      if next.window is none { "That's " } else { "The window closes " }
       "{words.countdown(standing.today, deadline.send_by())}. "
       "Otherwise it renews on {words.date(deadline.period.renewal)}, "
       "and commits another {store.money(standing.cost_of_missing(deadline))}."
@@ -68,19 +71,17 @@ view Chance(standing: Standing, deadline: Deadline) {
 }
 
 view LaterDecision(standing: Standing) {
-  (some(next), some(due)) = (standing.deadline, standing.due) else return
+  (some(next), some(later)) = (standing.next, standing.to_decide) else return
 
-  if due == next { return }
-
-  window = standing.window_of(due)
+  if later.deadline == next.deadline { return }
 
   <p class="alert warning">
-    "A later renewal needs a decision. Send notice {words.when_to_send(due, window)}, "
-    "or it renews on {words.date(due.period.renewal)}, "
-    "and commits another {store.money(standing.cost_of_missing(due))}. "
+    "A later renewal needs a decision. Send notice {words.when_to_send(later)}, "
+    "or it renews on {words.date(later.renewal())}, "
+    "and commits another {store.money(standing.cost_of_missing(later.deadline))}. "
     "A notice that's sent by {words.date(next.send_by())} "
-    "is for the renewal on {words.date(next.period.renewal)}."
-    if window is some(it) and it.is_narrow() { " {words.too_narrow(it)}" }
+    "is for the renewal on {words.date(next.renewal())}."
+    if later.window is some(it) and it.is_narrow() { " {words.too_narrow(it)}" }
   </p>
 }
 
@@ -120,7 +121,7 @@ view Decisions(standing: Standing) {
   fn update(change: Update, message: Str) { store.apply(:update(standing.id, change), message) }
 
   <div class="row">
-    if standing.deadline is some(deadline) and can_choose(standing, deadline) {
+    if standing.next?.deadline is some(deadline) and can_choose(standing, deadline) {
       <label>
         <input
           type="checkbox"
@@ -140,7 +141,7 @@ view Decisions(standing: Standing) {
         "Remove cancellation"
       </button>
     } else if not standing.has_ended() {
-      <button class.primary={standing.deadline is not none} on.click={@is_canceling = true}>
+      <button class.primary={standing.next is not none} on.click={@is_canceling = true}>
         "Record cancellation"
       </button>
     }
