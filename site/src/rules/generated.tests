@@ -8,12 +8,15 @@ import ./dates { Anchor, add_months }
 import ./deadlines { deadline_for }
 import ./fixtures { date }
 import ./holidays { Region }
+import ./misses { cost_of_missing }
 import ./model { Model, shifted }
 import ./papers { Papers }
 import ./periods { period_on }
+import ./previews { if_canceled }
 import ./register { Change, Register }
 import ./reminders { reminders_for }
-import ./standings { Standing, if_canceled, standing_in, standing_of }
+import ./standings { Standing, standing_in, standing_of }
+import ./upcoming { chances_before }
 import ./windows { is_too_early, window_for }
 
 type Dice { numbers: random.Rng, has_windows: Bool = false, has_last_days: Bool = true }
@@ -182,7 +185,7 @@ fn expect_as_modeled(standing: Standing, calendar: Calendar, today: Date) {
   if standing.next?.deadline is some(deadline) {
     (start, if_late) =
       (standing.contract().start(), slow.committed_through(shifted(deadline.send_by(), 1)))
-    expect standing.cost_of_missing(deadline).units
+    expect cost_of_missing(standing, deadline).units
       == slow.cents_billed(start, if_late) - slow.cents_billed(start, through)
   } else {
     expect standing.ending?.last_day == through
@@ -328,7 +331,7 @@ test "missing a date costs all that a day's delay adds to an agreement and its o
   in_time = cents_if_canceled(saved, deadline.send_by(), today)
   late = cents_if_canceled(saved, shifted(deadline.send_by(), 1), today)
   added_by_order = if late[1] > in_time[1] { late[1] - in_time[1] } else { 0 }
-  expect standing.cost_of_missing(deadline).units == late[0] - in_time[0] + added_by_order
+  expect cost_of_missing(standing, deadline).units == late[0] - in_time[0] + added_by_order
 }
 
 test "nothing is month to month if a day's delay adds over a month to an order" (seed: u32) {
@@ -514,7 +517,7 @@ fn with_notice(saved: Register, at: Int, notice: Cancellation?) -> Register {
 fn workings(saved: Register, today: Date) -> List<Text> {
   saved.all_papers().map(papers => {
     it = standing_in(saved, papers, today)
-    cost = it.next.map(next => it.cost_of_missing(next.deadline)) else 0
+    cost = it.next.map(next => cost_of_missing(it, next.deadline)) else 0
     days = [
       it.ending?.last_day,
       it.next?.send_by(),
@@ -563,7 +566,7 @@ test "no day of a window that's offered is too early, and a maximum moves no sen
       order: papers.order.map(it => without_maximums(it)),
     }
 
-    for it in standing_in(saved, papers, today).chances_before(shifted(today, 400)) {
+    for it in chances_before(standing_in(saved, papers, today), shifted(today, 400)) {
       last = it.deadline.send_by()
       expect last == deadline_for(plain, saved.calendar, it.deadline.period).send_by()
       first = it.window?.send_from else continue

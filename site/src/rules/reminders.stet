@@ -3,8 +3,10 @@ import time { Date }
 import ./dates { add_days, add_months }
 import ./deadlines { Deadline, Span, deadline_for, last_period_from }
 import ./doubts { Doubt }
+import ./month_to_month { is_rolling }
 import ./periods { period_after, renews_after }
 import ./standings { Standing }
+import ./upcoming { chances_before, will_renew }
 import ./windows { Chance }
 
 const months_ahead = 24
@@ -57,11 +59,11 @@ fn renewal_reminders(standing: Standing) -> List<Reminder> {
 
   next = standing.next?.deadline else return []
   first = first_unchosen(standing, next) else return []
-  standing.chances_before(add_months(first.send_by(), months_ahead))
+  chances_before(standing, add_months(first.send_by(), months_ahead))
     .filter(
       it => it.send_by() >= min(next.send_by(), first.send_by())
         and not standing.is_kept(it.deadline)
-        and not standing.is_rolling(it.deadline)
+        and not is_rolling(standing, it.deadline)
     )
     .flat_map(it => events_for(standing, it))
 }
@@ -87,7 +89,7 @@ spec fn is_wanted(standing: Standing, deadline: Deadline, event: Reminder) -> Bo
 
   deadline == deadline_for(standing.papers, standing.calendar, deadline.period)
     and is_on_its_day
-    and standing.will_renew(deadline.period)
+    and will_renew(standing, deadline.period)
     and standing.papers.contract().kept_renewal != deadline.period.renewal
 }
 

@@ -2,6 +2,7 @@ import ./clauses { Clauses, Months, Renewal }
 import ./contracts { Document }
 import ./dates { Anchor, add_days }
 import ./fixtures { agreement, canceled, contract, date, days, document, monthly, usual }
+import ./misses { cost_of_missing }
 import ./reminders { reminders_for }
 
 fn on(today: Str, master: Contract, order: Contract? = none) -> Standing {
@@ -19,7 +20,7 @@ test "a contract is due for thirty days, and then missed until it renews" {
 test "missing the send-by date commits another year" {
   in_time = on("2027-12-01", yearly())
   expect in_time.committed() == 100
-  expect in_time.next?.deadline is some(deadline) and in_time.cost_of_missing(deadline) == 1200
+  expect in_time.next?.deadline is some(deadline) and cost_of_missing(in_time, deadline) == 1200
   expect on("2027-12-02", yearly()).committed() == 1200  // December's bill is now past.
 }
 
@@ -57,7 +58,7 @@ test "a monthly contract is urgent if missing its date brings in a longer notice
   last_chance = on("2027-06-16", master)
   expect last_chance.status == :due_soon
   expect last_chance.next?.deadline is some(next)
-    and last_chance.cost_of_missing(next).units == cost * 100
+    and cost_of_missing(last_chance, next).units == cost * 100
   expect on("2027-06-17", master).committed().units == cost * 100
   expect reminders_for(on("2027-05-01", master)).first()?.day == date("2027-06-16")
 }
@@ -66,7 +67,7 @@ test "an order that renews before its agreement ends still has a deadline" {
   order = contract("Order", "2026-04-01", Clauses { fee: monthly(5) })
   before = on("2027-02-15", canceled(yearly(), "2027-02-01"), order: order)
   expect before.status == :due_soon and before.committed() == 5
-  expect before.next?.deadline is some(deadline) and before.cost_of_missing(deadline) == 45
+  expect before.next?.deadline is some(deadline) and cost_of_missing(before, deadline) == 45
 
   after = on("2027-03-15", canceled(yearly(), "2027-02-01"), order: order)
   expect after.status == :ending and after.next is none and after.committed() == 45
@@ -114,7 +115,7 @@ test "however it's amended, the send-by date is the last day that stops the rene
     expect last_day_if_sent(papers, deadline.send_by()) == deadline.period.last_day
     expect last_day_if_sent(papers, add_days(deadline.send_by(), 1)) is some(day)
       and day > deadline.period.last_day
-      and standing.cost_of_missing(deadline)
+      and cost_of_missing(standing, deadline)
         == paid_in_all(papers, day) - paid_in_all(papers, deadline.period.last_day)
   } else {
     expect standing.ending?.last_day == standing.committed_through

@@ -1,7 +1,8 @@
 // The form that records a cancellation, and shows what it would do before it's saved.
 import ../rules/contracts { Cancellation }
 import ../rules/drafts { CancellationDraft }
-import ../rules/standings { Standing, if_canceled }
+import ../rules/previews { if_canceled }
+import ../rules/standings { Standing }
 import ../store
 import ./fallout { Fallout }
 import ./form_dialog { FormDialog }

@@ -1,6 +1,8 @@
 // The notices to check, and then the renewals that need a decision, soonest first.
 import icons { Icon }
-import ../rules/standings { Standing, warning_days }
+import ../rules/misses { cost_of_missing }
+import ../rules/standings { Standing }
+import ../rules/upcoming { warning_days }
 import ../rules/windows { Chance }
 import ../store
 import ../words
@@ -68,7 +70,7 @@ view Decision(standing: Standing, chance: Chance) {
   }
   <p class="muted">
     "Or {standing.papers.supplier} renews it on {words.date(chance.renewal())}, "
-    "for {store.money(standing.cost_of_missing(chance.deadline))}."
+    "for {store.money(cost_of_missing(standing, chance.deadline))}."
   </p>
   <LapseNote standing={standing}/>
 }

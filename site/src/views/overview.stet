@@ -5,8 +5,10 @@ import locale
 import widgets/dialog
 import widgets/tabs
 import widgets/toasts
+import ../rules/misses { cost_of_missing }
 import ../rules/reminders { calendar_file, reminders_for }
 import ../rules/standings { total_committed }
+import ../rules/upcoming { warning_days }
 import ../store
 import ../words
 import ./contract_forms { AgreementForm }
@@ -115,7 +117,7 @@ view Contracts() {
 view Totals() {
   live undecided = store.standings.filter(it => it.to_decide is not none)
   live at_stake =
-    @undecided.sum(it => it.to_decide.map(chance => it.cost_of_missing(chance.deadline)) else 0)
+    @undecided.sum(it => it.to_decide.map(chance => cost_of_missing(it, chance.deadline)) else 0)
   live running = store.standings.filter(it => not it.has_ended())
   live orders = @running.count(it => it.papers.order is not none)
 
@@ -129,7 +131,7 @@ view Totals() {
       <dt>"About to renew"</dt>
       <dd>{store.money(@at_stake)}</dd>
       <dd>
-        "{@undecided.size.with_noun("renewal", "renewals")} to decide within {standings.warning_days} days"
+        "{@undecided.size.with_noun("renewal", "renewals")} to decide within {warning_days} days"
       </dd>
     </div>
     <div>

@@ -3,7 +3,9 @@ import locale
 import time { Date }
 import ../rules/dates { add_days, add_months }
 import ../rules/deadlines { deadline_for, last_period }
+import ../rules/month_to_month { is_rolling }
 import ../rules/standings { Standing }
+import ../rules/upcoming { chances_before }
 import ../rules/windows { Chance }
 import ../store
 import ../words
@@ -64,7 +66,7 @@ fn reach(standing: Standing) -> Date {
 }
 
 view Lane(standing: Standing) {
-  live chances = standing.chances_before(reach(standing))
+  live chances = chances_before(standing, reach(standing))
 
   <li class.order={standing.papers.order is not none}>
     <div class="name">
@@ -92,7 +94,7 @@ view Renewal(standing: Standing, chance: Chance) {
   deadline = chance.deadline
 
   if not standing.is_canceled
-      and (not standing.is_rolling(deadline) or standing.next?.deadline == deadline) {
+      and (not is_rolling(standing, deadline) or standing.next?.deadline == deadline) {
     if chance.send_from() is some(first) and first < deadline.send_by() {
       <Bar kind="window" from={first} until={deadline.send_by()}/>
       <Mark kind="opens" label="Send from" day={first}/>

@@ -1,7 +1,10 @@
 // The one thing to know about a contract, at the top of its screen.
 import ../rules/deadlines { Deadline }
+import ../rules/misses { cost_of_missing }
+import ../rules/month_to_month { is_rolling }
 import ../rules/register { Update }
 import ../rules/standings { Standing }
+import ../rules/upcoming { needs_decision }
 import ../rules/windows { Chance }
 import ../store
 import ../words
@@ -15,7 +18,7 @@ pub view Verdict(standing: Standing) {
   <div class="panel">
     <div class="verdict">
       if standing.next is some(next) {
-        <Leaf day={next.send_by()} is_urgent={standing.needs_decision(next.deadline)}/>
+        <Leaf day={next.send_by()} is_urgent={needs_decision(standing, next.deadline)}/>
         <NextChance standing={standing} next={next}/>
       } else {
         if standing.last_day() is some(day) { <Leaf day={day}/> }
@@ -60,7 +63,7 @@ view NextChance(standing: Standing, next: Chance) {
       if next.window is none { "That's " } else { "The window closes " }
       "{words.countdown(standing.today, deadline.send_by())}. "
       "Otherwise it renews on {words.date(deadline.period.renewal)}, "
-      "and commits another {store.money(standing.cost_of_missing(deadline))}."
+      "and commits another {store.money(cost_of_missing(standing, deadline))}."
     </p>
     if not store.orders_under(standing.id).is_empty() {
       <p>"That counts any orders that would then run longer."</p>
@@ -78,7 +81,7 @@ view LaterDecision(standing: Standing) {
   <p class="alert warning">
     "A later renewal needs a decision. Send notice {words.when_to_send(later)}, "
     "or it renews on {words.date(later.renewal())}, "
-    "and commits another {store.money(standing.cost_of_missing(later.deadline))}. "
+    "and commits another {store.money(cost_of_missing(standing, later.deadline))}. "
     "A notice that's sent by {words.date(next.send_by())} "
     "is for the renewal on {words.date(next.renewal())}."
     if later.window is some(it) and it.is_narrow() { " {words.too_narrow(it)}" }
@@ -111,8 +114,8 @@ view Outcome(standing: Standing) {
 // While a missed renewal is on its way, "Let it renew" would seem to be about that one, but would
 // silence the warning for the one after.
 fn can_choose(standing: Standing, deadline: Deadline) -> Bool {
-  if standing.needs_decision(deadline) or standing.is_kept(deadline) { return true }
-  standing.missed is none and not standing.is_rolling(deadline)
+  if needs_decision(standing, deadline) or standing.is_kept(deadline) { return true }
+  standing.missed is none and not is_rolling(standing, deadline)
 }
 
 view Decisions(standing: Standing) {
