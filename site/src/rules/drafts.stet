@@ -7,7 +7,8 @@ import ./clauses {
   NoticeUnit, Price, Topic,
 }
 import ./contracts { Cancellation, Contract, Document, TermEnd, latest_last_day }
-import ./dates { Anchor, EnteredDate, has_two_meanings }
+import ./dates { Anchor, EnteredDate }
+import ./month_ends { Answer, SavedRenewals, StartAnswer }
 
 pub data Invalid { message: Text }
 
@@ -106,101 +107,91 @@ const usual_term_months = 12
 
 pub type TermForm = in_months | by_last_day
 
-// The first term of the contract that's being corrected.
-pub data SavedTerm { form: TermForm, renewal: Date, renews_at_month_end: Bool }
-
-fn SavedTerm.of(saved: Contract) -> SavedTerm {
-  anchor = saved.first_term_end?.renewal() else saved.anchor()
-  SavedTerm {
-    form: if saved.first_term_end is none { :in_months } else { :by_last_day },
-    renewal: anchor.after(saved.first_term_months else 0),
-    renews_at_month_end: anchor.is_at_month_end() or anchor.date.day == 31,
-  }
-}
-
-// Only the first term's fields for `term_form` are saved.
+// Only the first term's fields for `term_form` are saved. Each checkbox about the month's end has
+// one field: `start_answer` for the start date, and `renewal_answer` for the day after a last day.
 pub data ContractDraft {
   name: Text = "",
   title: Text = "",
   start: Date? = none,
-  keeps_month_end: Bool = true,
+  start_answer: StartAnswer = :shared(true),
   term_form: TermForm = :in_months,
   first_term_months: Months? = usual_term_months,
   last_day: Date? = none,
-  renewal_keeps_month_end: Bool = true,
-  saved_term: SavedTerm? = none,
-  answer_since_switch: Bool? = none,  // This is to the question about renewing at the month's end.
+  renewal_answer: Answer = :given(true),
   clauses: ClausesDraft,
 }
 
 pub fn ContractDraft.of(saved: Contract) -> ContractDraft {
-  saved_term = SavedTerm.of(saved)
-  ContractDraft {
+  if_switched = Answer.carried(SavedRenewals.of(saved))
+  basics = ContractDraft {
     name: saved.name,
     title: saved.original.title,
     start: saved.start(),
-    keeps_month_end: saved.keeps_month_end,
-    term_form: saved_term.form,
-    first_term_months: saved.first_term_months else usual_term_months,
-    last_day: saved.first_term_end?.last_day,
-    renewal_keeps_month_end: saved.first_term_end?.keeps_month_end else true,
-    saved_term,
     clauses: ClausesDraft.of(saved.original.clauses),
   }
-}
 
-// Returns the day that renewals would count from.
-pub fn ContractDraft.renews_from(self) -> Date? {
-  match @term_form {
-    :in_months => @start
-    :by_last_day => @last_day?.plus_days(1)
+  match saved.first_term_end {
+    none => ContractDraft {
+      ..basics,
+      first_term_months: saved.first_term_months,
+      start_answer: :shared(saved.keeps_month_end),
+      renewal_answer: if_switched,
+    }
+    some(end) => ContractDraft {
+      ..basics,
+      term_form: :by_last_day,
+      last_day: end.last_day,
+      start_answer: :apart(saved.keeps_month_end, if_switched),
+      renewal_answer: :given(end.keeps_month_end),
+    }
   }
 }
 
-fn ContractDraft.is_switched(self) -> Bool {
-  @saved_term is some(saved) and saved.form != @term_form
-}
-
-// Returns the answer that the form shows, and saves, about renewing at the month's end.
-pub fn ContractDraft.renews_at_month_end(self) -> Bool {
-  held = if @term_form == :in_months { @keeps_month_end } else { @renewal_keeps_month_end }
-  if @is_switched() { @answer_since_switch else @carried_answer() else held } else { held }
-}
-
-// A switch that leaves the first renewal where it was shouldn't move the later ones.
-fn ContractDraft.carried_answer(self) -> Bool? {
-  (saved, from) = (try @saved_term, try @renews_from())
-  if not has_two_meanings(from) { return none }
-
-  months: Int = if @term_form == :in_months { try @first_term_months } else { 0 }
-  renewal = try from.plus_months(months)
-  if [renewal, renewal.with_day(31)].has(saved.renewal) { saved.renews_at_month_end } else { none }
-}
-
-pub fn ContractDraft.set_renews_at_month_end(edit self, answer: Bool) {
-  claim @renews_at_month_end() == answer
-
-  if @is_switched() {
-    @answer_since_switch = answer
-  } else if @term_form == :in_months {
-    @keeps_month_end = answer
-  } else {
-    @renewal_keeps_month_end = answer
+// Whether the start date means the end of the month. The form shows this, and saves it.
+pub fn ContractDraft.start_keeps_month_end(self) -> Bool {
+  match @start_answer {
+    :shared(answer) => answer
+    :apart(bills, _) if @term_form == :by_last_day => bills
+    :apart(bills, in_months) => in_months.for_renewal(@start, @first_term_months) else bills
   }
+}
+
+pub fn ContractDraft.answer_for_start(edit self, answer: Bool) {
+  claim @start_keeps_month_end() == answer
+
+  @start_answer = match @start_answer {
+    :shared(_) => :shared(answer)
+    :apart(_, in_months) if @term_form == :by_last_day => :apart(answer, in_months)
+    :apart(bills, _) => :apart(bills, :given(answer))
+  }
+}
+
+pub fn ContractDraft.day_after_last(self) -> Date? { @last_day?.plus_days(1) }
+
+// Whether the day after the last day means the end of the month. The form shows this, and saves it.
+pub fn ContractDraft.renewal_keeps_month_end(self) -> Bool {
+  @renewal_answer.for_renewal(@day_after_last(), 0) else true
+}
+
+pub fn ContractDraft.answer_for_renewal(edit self, answer: Bool) {
+  claim @renewal_keeps_month_end() == answer
+
+  @renewal_answer = :given(answer)
 }
 
 // A document that's given no title is named for its contract, as in "Cleaning agreement".
 // `saved` is the contract that's being corrected.
 pub fn ContractDraft.read(self, id: Int, kind: Str, saved: Contract?) -> Contract {
   claim if succeeds {
-    @start == result.original.effective and match @term_form {
-      :in_months => @first_term_months == result.first_term_months
-        and result.first_term_end is none
-        and @renews_at_month_end() == result.keeps_month_end
+    @start == result.original.effective and @start_keeps_month_end() == result.keeps_month_end
+  }
+
+  claim if succeeds {
+    match @term_form {
+      :in_months => @first_term_months == result.first_term_months and result.first_term_end is none
       :by_last_day => result.first_term_end is some(end)
         and @last_day == end.last_day
-        and @keeps_month_end == result.keeps_month_end
-        and @renews_at_month_end() == end.keeps_month_end
+        and @renewal_keeps_month_end() == end.keeps_month_end
     }
   }
 
@@ -229,16 +220,12 @@ pub fn ContractDraft.read(self, id: Int, kind: Str, saved: Contract?) -> Contrac
     first_term_months,
     first_term_end,
     original: Document { id, title, effective, clauses: @clauses.read() },
-    keeps_month_end: if @term_form == :in_months {
-      @renews_at_month_end()
-    } else {
-      @keeps_month_end
-    },
+    keeps_month_end: @start_keeps_month_end(),
   }
 }
 
 fn ContractDraft.read_term_end(self, start: EnteredDate) -> TermEnd {
-  spec latest = latest_last_day(Anchor { date: start, keeps_month_end: @keeps_month_end })
+  spec latest = latest_last_day(Anchor { date: start, keeps_month_end: @start_keeps_month_end() })
   claim succeeds == (@last_day is some(day) and start <= day <= latest)
 
   last_day = @last_day else refuse("Enter the last day of the first term.")
@@ -246,11 +233,11 @@ fn ContractDraft.read_term_end(self, start: EnteredDate) -> TermEnd {
     refuse("The first term's last day can't come before the start date.")
   }
 
-  if last_day > latest_last_day(Anchor { date: start, keeps_month_end: @keeps_month_end }) {
+  if last_day > latest_last_day(Anchor { date: start, keeps_month_end: @start_keeps_month_end() }) {
     refuse("A first term can be up to {clauses.max_term_months} months long. Check its last day.")
   }
 
-  TermEnd { last_day, keeps_month_end: @renews_at_month_end() }
+  TermEnd { last_day, keeps_month_end: @renewal_keeps_month_end() }
 }
 
 fn check_new_start(saved: Contract, start: Date) {

@@ -44,7 +44,8 @@ test "a last day can be as late as 240 months would end, as the start was meant"
     ("2149-12-31", true, "2169-12-30", "2169-12-31"),
   )
   var draft = ContractDraft.of(through(contract("Lease", start, usual), start))
-  (draft.keeps_month_end, draft.first_term_months) = (keeps_month_end, none)
+  draft.answer_for_start(keeps_month_end)
+  draft.first_term_months = none
   draft.last_day = date(latest)
   expect draft.read(1, "agreement", none).first_term_end?.last_day == date(latest)
   for refused in [too_late, "0000-01-01", "9999-12-31"] {
@@ -132,4 +133,20 @@ test "a switch to the same months keeps the renewals if it can" (
   if renewals(signed) == renewals(saved) {
     expect renewals(draft.read(saved.id, "agreement", saved)) == renewals(saved)
   }
+}
+
+test "an answer about the start outlasts a switch, unless the contract was saved with a last day" {
+  signed = contract("Lease", "2026-04-30", usual)
+  (opened, is_shared) = each(
+    (ContractDraft { start: signed.start(), clauses: ClausesDraft {} }, true),
+    (ContractDraft.of(signed), true),
+    (ContractDraft.of(through(signed, "2027-04-29")), false),
+  )
+  (asked_in, other) = each((TermForm.in_months, TermForm.by_last_day), (:by_last_day, :in_months))
+  var draft = ContractDraft { ..opened, term_form: asked_in }
+  draft.answer_for_start(false)
+  draft.term_form = other
+  expect draft.start_keeps_month_end() == not is_shared
+  draft.term_form = asked_in
+  expect not draft.start_keeps_month_end()
 }

@@ -4,6 +4,7 @@ import ./bills { Bill, bills_between, total }
 import ./calendar { Calendar }
 import ./clauses { Money }
 import ./contracts { Contract, Lapse }
+import ./dates
 import ./deadlines { Deadline, deadline_for, follows, last_period }
 import ./doubts { Doubt, doubts_about }
 import ./endings { Ending, counted_notice, ending_of, stranded_on }
@@ -13,7 +14,6 @@ import ./periods { Period, period_on, renews_after }
 import ./register { Register }
 import ./upcoming { earliest_to_decide, is_undecided }
 import ./windows { Chance, first_day_with_maximum, window_for }
-import ./dates
 
 // A contract that's `rolling` loses only a month by missing its deadline, so that isn't urgent.
 // `check_dates` is for an order that's cut off before it starts.

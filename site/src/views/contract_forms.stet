@@ -130,17 +130,17 @@ view Basics(edit draft: ContractDraft) {
       </label>
     }
   </div>
+  <MonthEndChoice
+    verb={if @draft.term_form == :in_months { "Renews" } else { "Billed" }}
+    day={@draft.start}
+    keeps_month_end={@draft.start_keeps_month_end()}
+    on.answer={@draft.answer_for_start(value)}
+  />
   if @draft.term_form == :by_last_day {
     <MonthEndChoice
-      verb="Billed"
-      day={@draft.start}
-      keeps_month_end={@draft.keeps_month_end}
-      on.answer={@draft.keeps_month_end = value}
+      day={@draft.day_after_last()}
+      keeps_month_end={@draft.renewal_keeps_month_end()}
+      on.answer={@draft.answer_for_renewal(value)}
     />
   }
-  <MonthEndChoice
-    day={@draft.renews_from()}
-    keeps_month_end={@draft.renews_at_month_end()}
-    on.answer={@draft.set_renews_at_month_end(value)}
-  />
 }
