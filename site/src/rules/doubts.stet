@@ -1,11 +1,38 @@
-// Reasons to check a notice that has been recorded.
+// What became of a notice that has been recorded, and the reasons to check it.
 import time { Date }
 import ./calendar { Calendar }
 import ./deadlines { Deadline, Span, deadline_for, is_safe, last_period, risky_days }
-import ./endings { ending_of }
+import ./endings { counted_notice, ending_of }
 import ./papers { Papers }
 import ./periods { renews_after }
 import ./windows { is_too_early, window_on }
+
+// A notice `counts` toward a last day unless the supplier has `confirmed` one, or it's too early
+// and so ends nothing. That does no harm if the contract `ends_anyway`, before that renewal.
+pub type Fate = confirmed | counts | too_early(renewal: Date) | ends_anyway
+
+// Returns none if no notice has been recorded.
+pub fn fate_of_notice(papers: Papers, calendar: Calendar) -> Fate? {
+  claim (result is none) == (papers.contract().cancellation is none)
+  claim (result is some(:confirmed | :counts)) == (counted_notice(papers, calendar) is not none)
+  claim (result is some(:confirmed))
+    == (papers.contract().cancellation?.confirmed_last_day is not none)
+  claim if result is some(:too_early(_) | :ends_anyway)
+      and papers.contract().cancellation is some(notice) {
+    (result is some(:too_early(_))) == is_premature(papers, calendar, notice.sent)
+  }
+
+  notice = try papers.contract().cancellation
+  if notice.confirmed_last_day is not none { return :confirmed }
+  if not is_too_early(papers, calendar, notice.sent) { return :counts }
+
+  period = last_period(papers, calendar, notice.sent)
+  if ending_of(papers, calendar) is some(ending) and ending.last_day <= period.last_day {
+    :ends_anyway
+  } else {
+    :too_early(period.renewal)
+  }
+}
 
 // A risky notice counts as meeting its deadline, but was sent on the first of those days. A narrow
 // one counts too, though its window was yet to open. An early one ends nothing. One from before
@@ -38,7 +65,8 @@ spec fn is_premature(papers: Papers, calendar: Calendar, sent: Date) -> Bool {
 }
 
 // The supplier's confirmation settles them all.
-pub fn doubts_about(papers: Papers, calendar: Calendar) -> List<Doubt> {
+pub fn doubts_about(papers: Papers, calendar: Calendar, fate: Fate?) -> List<Doubt> {
+  proved require fate == fate_of_notice(papers, calendar)
   spec contract = papers.contract()
 
   // An unconfirmed notice is flagged if it was sent before the contract's own start, on a risky day
@@ -69,7 +97,7 @@ pub fn doubts_about(papers: Papers, calendar: Calendar) -> List<Doubt> {
   }
 
   notice = papers.contract().cancellation else return []
-  if notice.confirmed_last_day is not none { return [] }
+  if fate == :confirmed { return [] }
 
   var found = List<Doubt>()
   if notice.sent < papers.contract().start() { found.push(:before_start(notice.sent)) }
@@ -79,21 +107,22 @@ pub fn doubts_about(papers: Papers, calendar: Calendar) -> List<Doubt> {
     found.push(:moved(accepted, ending.last_day))
   }
 
-  period = last_period(papers, calendar, notice.sent)
-  if window_on(papers, calendar, notice.sent) is some(window) {
-    if notice.sent < window.send_from {
-      ends_anyway = ending_of(papers, calendar) is some(end) and end.last_day <= period.last_day
-      if not ends_anyway { found.push(:early(notice.sent, period.renewal)) }
-      return found
-    }
+  if fate is some(:too_early(renewal)) { found.push(:early(notice.sent, renewal)) }
+  if fate == :counts { found.append(doubts_if_counted(papers, calendar, notice.sent)) }
+  found
+}
 
-    if window.is_narrow() { found.push(:narrow(notice.sent, window.opens)) }
+// Only a notice that counts can be narrow or risky, since one that ends nothing has nothing to lose.
+fn doubts_if_counted(papers: Papers, calendar: Calendar, sent: Date) -> List<Doubt> {
+  var found = List<Doubt>()
+  if window_on(papers, calendar, sent) is some(window) and window.is_narrow() {
+    found.push(:narrow(sent, window.opens))
   }
 
+  period = last_period(papers, calendar, sent)
   if renews_after(papers, period) {
     deadline = deadline_for(papers, calendar, period)
-    if risky_days(papers, calendar, deadline, notice.sent) is some(days)
-        and days.first == notice.sent {
+    if risky_days(papers, calendar, deadline, sent) is some(days) and days.first == sent {
       found.push(:risky(deadline, days))
     }
   }

@@ -6,7 +6,7 @@ import ./clauses { Money }
 import ./contracts { Contract, Lapse }
 import ./dates
 import ./deadlines { Deadline, deadline_for, follows, last_period }
-import ./doubts { Doubt, doubts_about }
+import ./doubts { Doubt, Fate, doubts_about, fate_of_notice }
 import ./endings { Ending, counted_notice, ending_of, stranded_on }
 import ./month_to_month { is_rolling }
 import ./papers { Papers }
@@ -34,8 +34,7 @@ pub type Status =
 // `next` is the first chance that hasn't gone by, and `missed` is this period's deadline if that
 // has. `to_decide` is the earliest chance that needs a decision, which may be a later renewal's,
 // and may go with another label if a notice was too early. `committed_through` is the last day if
-// notice is sent as soon as it can be, or has been already. A notice that's too early doesn't make
-// it `is_canceled`.
+// notice is sent as soon as it can be, or has been already.
 pub data Standing {
   key id: Int,
   papers: Papers,
@@ -43,7 +42,7 @@ pub data Standing {
   calendar: Calendar,
   today: Date,
   period: Period,
-  is_canceled: Bool,
+  notice_fate: Fate?,
   ending: Ending?,
   stranded_on: Date?,
   doubts: List<Doubt>,
@@ -58,6 +57,8 @@ pub data Standing {
 pub fn Standing.contract(self) -> read Contract { @papers.contract() }
 
 pub fn Standing.committed(self) -> Money { total(@bills) }
+
+pub fn Standing.notice_counts(self) -> Bool { @notice_fate is some(:confirmed | :counts) }
 
 pub fn Standing.has_ended(self) -> Bool { @ending is some(ending) and ending.last_day < @today }
 
@@ -176,24 +177,26 @@ pub fn standing_of(
     order.original.effective <= ending.last_day
   }
 
-  claim result.doubts == doubts_about(papers, calendar)
+  claim result.notice_fate == fate_of_notice(papers, calendar)
+  claim result.doubts == doubts_about(papers, calendar, result.notice_fate)
   claim (result.status == :check_notice) == (result.doubts.size > 0)
 
   period = period_on(papers, today)
   last = last_period(papers, calendar, today)
   proof dates.nothing_between(last.last_day, last.renewal)
   ending = ending_of(papers, calendar)
-  is_canceled = counted_notice(papers, calendar) is not none
+  notice_fate = fate_of_notice(papers, calendar)
+  notice_counts = notice_fate is some(:confirmed | :counts)
 
   var committed_through = last.last_day, next: Chance? = none
-  if ending is some(fixed) and (is_canceled or fixed.last_day <= last.last_day) {
+  if ending is some(fixed) and (notice_counts or fixed.last_day <= last.last_day) {
     committed_through = fixed.last_day
   } else if renews_after(papers, last) {
     deadline = deadline_for(papers, calendar, last)
     next = Chance { deadline, window: window_for(papers, calendar, deadline, today) }
   }
 
-  has_missed = not is_canceled and committed_through > period.last_day
+  has_missed = not notice_counts and committed_through > period.last_day
   var standing = Standing {
     id: papers.contract().id,
     papers,
@@ -201,10 +204,10 @@ pub fn standing_of(
     calendar,
     today,
     period,
-    is_canceled,
+    notice_fate,
     ending,
     stranded_on: stranded_on(papers, calendar),
-    doubts: doubts_about(papers, calendar),
+    doubts: doubts_about(papers, calendar, notice_fate),
     next,
     missed: if has_missed { deadline_for(papers, calendar, period) } else { none },
     committed_through,

@@ -208,4 +208,6 @@ test "an order's last day is only watched once its own notice has counted" {
   }
 
   expect (badge(tab), headline(tab)) == (label, "Ends with its agreement on Aug 31, 2027")
+  expect tab.is_visible("That's too early, but the contract ends before that renewal anyway.")
+    == not has_counted
 }

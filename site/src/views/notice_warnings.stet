@@ -18,20 +18,22 @@ pub view RisksAhead(standing: Standing) {
 
 // This is for a cancellation that's previewed or saved. The supplier's confirmation settles it.
 pub view NoticeWarnings(standing: Standing) {
-  notice = standing.contract().cancellation else return
+  fate = standing.notice_fate else return
 
-  if notice.confirmed_last_day is not none { return }
+  if fate == :confirmed { return }
 
   if standing.missed_by_notice() is some(missed) {
     // If it ends nothing, the words above are about the next notice, and "That" would seem to be
     // too.
-    subject = if standing.is_canceled { "That" } else { "Your notice" }
+    subject = if fate == :counts { "That" } else { "Your notice" }
     <p class="alert warning">
       "{subject} misses the send-by date of {words.date(missed.send_by())}, "
       "so it still renews on {words.date(missed.period.renewal)}."
     </p>
   }
-  if not standing.is_canceled and standing.doubts.all(it => it is :before_start(_)) {
+
+  // That's no comfort if its last day has moved later since the notice was saved.
+  if fate == :ends_anyway and not standing.doubts.any(it => it is :moved(_, _)) {
     <p class="alert">"That's too early, but the contract ends before that renewal anyway."</p>
   }
   for at, doubt in standing.doubts key at {

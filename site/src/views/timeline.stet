@@ -93,7 +93,7 @@ view Lane(standing: Standing) {
 view Renewal(standing: Standing, chance: Chance) {
   deadline = chance.deadline
 
-  if not standing.is_canceled
+  if not standing.notice_counts()
       and (not is_rolling(standing, deadline) or standing.next?.deadline == deadline) {
     if chance.send_from() is some(first) and first < deadline.send_by() {
       <Bar kind="window" from={first} until={deadline.send_by()}/>
