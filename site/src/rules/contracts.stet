@@ -78,3 +78,11 @@ pub data Agreement is Json {
   orders: List<Order> = [],
   is_example: Bool = false,
 }
+
+// Whether a contract couldn't be read because its last day isn't a date, or it broke Contract's
+// `where`. That's the only rule about a whole contract that has a message of its own.
+pub fn is_about_first_term(error: json.Error) -> Bool {
+  fields = error.path.split('.').map(step => step.cut('[').0).list()
+  is_whole_contract = fields.last() is some("master" | "orders")
+  fields.has("first_term_end") or (is_whole_contract and error.has_own_message())
+}

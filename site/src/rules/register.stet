@@ -2,7 +2,9 @@
 import json { Json }
 import time { Date }
 import ./calendar { Calendar, Closure }
-import ./contracts { Agreement, Cancellation, Contract, Document, Master, Order }
+import ./contracts {
+  Agreement, Cancellation, Contract, Document, Master, Order, is_about_first_term,
+}
 import ./decisions { reviewed }
 import ./drafts { refuse }
 import ./holidays { Region }
@@ -47,9 +49,7 @@ const bad_first_term = "That backup has a first term that isn't allowed, so noth
 // Fails with the reason, unless the text is a register in which an id means just one thing.
 pub fn read_backup(text: Str) -> Register {
   register = json.decode<Register>(text) catch e {
-    // Either Contract's `where` has refused it, or the last day isn't a date.
-    is_about_term = "{e.reason}".contains("first term") or e.path.contains("first_term_end")
-    refuse(if is_about_term { bad_first_term } else { not_a_backup })
+    refuse(if is_about_first_term(e) { bad_first_term } else { not_a_backup })
   }
 
   contracts = register.all_papers().map(papers => copy papers.contract())

@@ -1,6 +1,6 @@
 import ./clauses { Clauses }
 import ./dates { Anchor }
-import ./fixtures { contract, date, days, document, usual }
+import ./fixtures { contract, date, days, document, monthly, usual }
 
 fn named(name: Str, id: Int) -> Contract { contract(name, "2025-01-01", usual, id: id) }
 
@@ -84,6 +84,20 @@ test "a backup's first term has months, or a last day within its limits, and not
   reason =
     refusal(json.encode(saved).replace(`"first_term_months":` + each("1,", "2,"), first_term))
   expect reason == if is_valid { none } else { bad_first_term }
+}
+
+test "a backup's other faults aren't put down to a first term" {
+  (good, bad) = each(
+    (`"address":"notices@acme.example",`, ""),
+    (`"fee":{"amount":5.00,"per":"month"}`, ""),
+    (`"orders":[`, `"orders":[1,`),
+    (`"first_term_months":12`, `"first_term_months":0`),
+    (`"length":30`, `"length":731`),
+  )
+  order = contract("Phones", "2025-02-01", Clauses { fee: monthly(5) }, id: 2)
+  agreement = Agreement { supplier: "Acme", master: named("IT", 1), orders: [order] }
+  backup = json.encode(Register { agreements: [agreement] })
+  expect refusal(backup) is none and refusal(backup.replace(good, bad)) == not_a_backup
 }
 
 test "a backup can't move a renewal to a year that a form would refuse" {
