@@ -5,6 +5,7 @@ import ./clauses { Delivery, Notice }
 import ./dates { add_days, add_months }
 import ./papers { Papers }
 import ./periods { Period, period_after, period_on }
+import ./wordings { first_days_in_force, last_days_in_force }
 
 // Notice is due by `due`, which may be a day off, so it has to arrive by `arrive_by`.
 pub data Count { due: Date, arrive_by: Date, send_by: Date }
@@ -114,29 +115,28 @@ pub fn deadline_for(papers: Papers, calendar: Calendar, period: Period) -> Deadl
     }
   }
 
-  var checked = period.last_day, terms_day = period.last_day
-  var count = count_back(calendar, period.renewal, papers.notice(checked), papers.delivery(checked))
-  while checked > count.send_by {
+  var terms_day = period.last_day
+  var count =
+    count_back(calendar, period.renewal, papers.notice(terms_day), papers.delivery(terms_day))
+
+  // The latest goes first, since each earlier date can bring in a wording from before it.
+  last_days = last_days_in_force(papers, period.last_day).sorted_by(it => -it.day_number())
+  for at, last in last_days {
     invariant count
       == count_back(calendar, renewal, papers.notice(terms_day), papers.delivery(terms_day))
-    invariant every day: Date {
-      if checked <= day <= period.last_day {
-        count.send_by
-          <= count_back(calendar, renewal, papers.notice(day), papers.delivery(day)).send_by
-      }
+    invariant every seen in last_days[..at] {
+      count.send_by <= send_by_under(papers, calendar, period, seen)
     }
 
-    spec later = checked
-    checked = add_days(checked, -1)
-    proof dates.nothing_between(checked, later)
-    prove every day: Date {
-      if checked <= day < later { identical(day, checked) }
-    }
-
-    (notice, delivery) = (papers.notice(checked), papers.delivery(checked))
+    if last < count.send_by { break }
+    (notice, delivery) = (papers.notice(last), papers.delivery(last))
     if notice == papers.notice(terms_day) and delivery == papers.delivery(terms_day) { continue }
     other = count_back(calendar, period.renewal, notice, delivery)
-    if other.send_by < count.send_by { (count, terms_day) = (other, checked) }
+    if other.send_by < count.send_by { (count, terms_day) = (other, last) }
+  }
+
+  prove every last in last_days {
+    last < count.send_by or count.send_by <= send_by_under(papers, calendar, period, last)
   }
 
   Deadline { period, terms_day, count }
@@ -157,7 +157,7 @@ pub fn could_fall_before(
     }
   }
 
-  wordings = papers.wordings_from(today)
+  wordings = first_days_in_force(papers, today)
   for at, day in wordings {
     invariant every seen in wordings[..at] {
       is_clear(calendar, renewal, papers.notice(seen), papers.delivery(seen), limit)
@@ -223,50 +223,52 @@ pub fn risky_days(papers: Papers, calendar: Calendar, deadline: Deadline, from: 
   }
 
   period = deadline.period
-  var found: Span? = none, checked = period.renewal, strictest = period.renewal
-  while checked > from {
-    invariant checked <= period.renewal
-    invariant strictest == period.renewal or any day: Date {
-      checked <= day <= period.last_day
-        and strictest == send_by_under(papers, calendar, period, day)
-    }
-
-    invariant every day: Date {
-      if checked <= day <= period.last_day {
-        strictest <= send_by_under(papers, calendar, period, day)
-      }
-    }
-
-    invariant every sent: Date {
-      if checked <= sent <= deadline.count.send_by and not is_safe(papers, calendar, period, sent) {
-        found is some(risky) and risky.first <= sent <= risky.last
+  var found: Span? = none, terms_day = period.last_day
+  var count =
+    count_back(calendar, period.renewal, papers.notice(terms_day), papers.delivery(terms_day))
+  last_days = last_days_in_force(papers, period.last_day)
+  for at, last in last_days {
+    invariant count.send_by == send_by_under(papers, calendar, period, terms_day)
+    invariant every seen in last_days[..at] {
+      every sent: Date {
+        if from <= sent <= min(seen, deadline.count.send_by)
+            and send_by_under(papers, calendar, period, seen) < sent {
+          found is some(risky) and risky.first <= sent <= risky.last
+        }
       }
     }
 
     invariant if found is some(risky) {
-      max(from, checked) <= risky.first <= risky.last <= deadline.count.send_by
+      from <= risky.first <= risky.last <= deadline.count.send_by
         and not is_safe(papers, calendar, period, risky.first)
         and not is_safe(papers, calendar, period, risky.last)
     }
 
-    later = checked
-    checked = add_days(checked, -1)
-    proof dates.nothing_between(checked, later)
-    proof dates.nothing_between(period.last_day, period.renewal)
-    prove every day: Date {
-      if checked <= day < later { identical(day, checked) }
+    if last < from { continue }
+
+    // Counting business days is slow, and many amendments leave the wording as it was.
+    (notice, delivery) = (papers.notice(last), papers.delivery(last))
+    if notice != papers.notice(terms_day) or delivery != papers.delivery(terms_day) {
+      (terms_day, count) = (last, count_back(calendar, period.renewal, notice, delivery))
     }
 
-    // A term can last for decades, so the count is only made again where the wording changes.
-    (notice, delivery) = (papers.notice(checked), papers.delivery(checked))
-    if later == period.renewal
-        or notice != papers.notice(later)
-        or delivery != papers.delivery(later) {
-      strictest = min(strictest, count_back(calendar, period.renewal, notice, delivery).send_by)
+    // This wording makes a notice late from the day after its own send-by date to its last day.
+    late = Span {
+      first: max(from, add_days(count.send_by, 1)),
+      last: min(last, deadline.send_by()),
     }
 
-    if strictest < checked <= deadline.send_by() {
-      found = Span { first: checked, last: found?.last else checked }
+    prove count.send_by == send_by_under(papers, calendar, period, last)
+    proof dates.nothing_between(count.send_by, add_days(count.send_by, 1))
+    if late.first > late.last { continue }
+    prove not is_safe(papers, calendar, period, late.first)
+      and not is_safe(papers, calendar, period, late.last)
+    found = match found {
+      some(others) => Span {
+        first: min(others.first, late.first),
+        last: max(others.last, late.last),
+      }
+      none => late
     }
   }
 

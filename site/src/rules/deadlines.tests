@@ -1,5 +1,6 @@
 import ./clauses { Clauses, DeliveryDays, NoticeUnit }
-import ./fixtures { agreement, date, days, document, usual }
+import ./contracts { Document }
+import ./fixtures { agreement, date, days, document, monthly, usual }
 import ./holidays { Region }
 
 fn mail(business_days: DeliveryDays) -> Delivery { Delivery { method: :mail, business_days } }
@@ -87,6 +88,23 @@ test "the send-by date is in time, and the next day isn't" (
   send_by = count_back(calendar, renewal, notice, mail(transit)).send_by
   expect is_in_time(calendar, send_by, renewal, notice, transit)
   expect not is_in_time(calendar, add_days(send_by, 1), renewal, notice, transit)
+}
+
+test "risky days run from the first that any wording makes late to the last" {
+  // Sixty days' notice is due by November 1, ninety by October 1, and thirty by December 1.
+  changes: List<Document> = [
+    document("Longer", "2027-10-10", Clauses { notice: days(90) }),
+    document("Shorter", "2027-10-20", Clauses { notice: days(60) }),
+    document("Dearer", "2027-11-05", Clauses { fee: monthly(200) }),
+    document("As signed", "2027-11-10", Clauses { notice: days(30) }),
+  ]
+  papers = agreement("2027-01-01", usual, amendments: each(changes, changes.reversed()))
+  deadline = deadline_for(papers, Calendar {}, periods.first_period(papers))
+  (from, first) =
+    each(("2027-03-01", "2027-10-02"), ("2027-10-19", "2027-10-19"), ("2027-10-20", "2027-11-02"))
+  expect risky_days(papers, Calendar {}, deadline, date(from))
+    == Span { first: date(first), last: date("2027-11-09") }
+  expect risky_days(papers, Calendar {}, deadline, date("2027-11-10")) is none
 }
 
 test "the longest notice of the furthest renewal is checked in good time" {

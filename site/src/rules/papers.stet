@@ -44,34 +44,6 @@ pub fn Papers.amendment_days(self) -> List<Date> {
   (@master.amendments + (@order?.amendments else [])).map(it => it.effective)
 }
 
-// Returns the first day of each wording that's in force from this day on.
-pub fn Papers.wordings_from(self, from: Date) -> List<Date> {
-  claim every first in result { from <= first }
-  claim every day: Date {
-    if from <= day {
-      any first in result {
-        first <= day
-          and identical(@notice(first), @notice(day))
-          and identical(@delivery(first), @delivery(day))
-      }
-    }
-  } by {
-    if from <= day {
-      earlier = result.filter(it => it <= day)
-      prove earlier.has(from)
-      began = earlier.max() else never
-      prove result.has(began) and from <= began <= day
-      prove every change in @amendment_days() {
-        if from < change <= day { earlier.has(change) }
-      }
-
-      notice_holds(self, began, day)
-    }
-  }
-
-  @amendment_days().filter(day => day > from) + [from]
-}
-
 spec fn has_replaced(amendment: Document, topic: Topic, day: Date) -> Bool {
   amendment.clauses.states(topic) and amendment.effective <= day
 }
@@ -175,8 +147,9 @@ pub proof fn terms_match_their_sources(papers: Papers, day: Date) {
   claim papers.source(:dependence, day).clauses.dependence == papers.dependence(day)
 }
 
-// The notice period and its delivery only change on a day when an amendment takes effect.
-pub proof fn notice_holds(papers: Papers, first: Date, last: Date) {
+// A wording, which is a notice period and its delivery, only changes on a day when an amendment
+// takes effect.
+pub proof fn wording_holds(papers: Papers, first: Date, last: Date) {
   require first <= last
   require every day in papers.amendment_days() { day <= first or last < day }
   claim identical(papers.notice(first), papers.notice(last))

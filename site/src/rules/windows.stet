@@ -5,8 +5,9 @@ import ./clauses { Notice }
 import ./dates { add_days, add_months }
 import ./deadlines { Deadline, deadline_for, last_period }
 import ./holidays { Region }
-import ./papers { Papers, notice_holds }
+import ./papers { Papers }
 import ./periods { Period, renews_after }
+import ./wordings { first_days_in_force, last_days_in_force }
 
 // Returns the first day that a maximum allows, which may be a day off. Delivery time plays no part,
 // since notice may arrive early. Nor do the person's own days off, which a supplier needn't count.
@@ -68,53 +69,6 @@ fn limit_under(papers: Papers, region: Region, period: Period, until: Date) -> L
   Limit { day: replaced, terms_day: replaced, is_counted: false }
 }
 
-// Returns the last day that each wording is in force, up to `until`.
-fn last_days_in_force(papers: Papers, until: Date) -> List<Date> {
-  claim every last in result { last <= until }
-  claim every day: Date {
-    if day <= until { has_same_notice_later(papers, result, day) }
-  }
-
-  var found: List<Date> = [until]
-  changes = papers.amendment_days()
-  for change in changes {
-    if change <= until { found.push(add_days(change, -1)) }
-  }
-
-  prove every day: Date {
-    if day <= until { has_same_notice_later(papers, found, day) }
-  } by {
-    if day <= until { lasts_until_next(papers, found, until, day) }
-  }
-
-  found
-}
-
-spec fn has_same_notice_later(papers: Papers, days: [Date], day: Date) -> Bool {
-  any last in days {
-    day <= last and identical(papers.notice(day), papers.notice(last))
-  }
-}
-
-proof fn lasts_until_next(papers: Papers, last_days: [Date], until: Date, day: Date) {
-  require day <= until and last_days.has(until)
-  require every change in papers.amendment_days() {
-    if change <= until {
-      any last in last_days { last.day_number() + 1 == change.day_number() }
-    }
-  }
-
-  claim has_same_notice_later(papers, last_days, day)
-
-  later = last_days.filter(it => day <= it)
-  next = later.min() else never
-  prove every last in last_days {
-    last.day_number() < day.day_number() or next.day_number() <= last.day_number()
-  }
-
-  notice_holds(papers, day, next)
-}
-
 fn strictest_limit(papers: Papers, region: Region, period: Period) -> Limit? {
   claim every sent: Date {
     is_called_early(papers, region, period, sent) == (result is some(limit) and sent < limit.day)
@@ -137,7 +91,7 @@ pub fn first_day_with_maximum(papers: Papers, from: Date) -> Date? {
     }
   }
 
-  papers.wordings_from(from).filter(day => papers.notice(day).max_length is not none).min()
+  first_days_in_force(papers, from).filter(day => papers.notice(day).max_length is not none).min()
 }
 
 // `opens` is the first business day that the limit allows, and may be after the send-by date.
