@@ -64,14 +64,16 @@ spec fn is_premature(papers: Papers, calendar: Calendar, sent: Date) -> Bool {
   }
 }
 
-// The supplier's confirmation settles them all.
-pub fn doubts_about(papers: Papers, calendar: Calendar, fate: Fate?) -> List<Doubt> {
-  proved require fate == fate_of_notice(papers, calendar)
+pub data Findings { fate: Fate?, doubts: List<Doubt> = [] }
+
+// Returns a notice's fate, and the doubts about it. The supplier's confirmation settles them all.
+pub fn findings_on(papers: Papers, calendar: Calendar) -> Findings {
   spec contract = papers.contract()
+  claim result.fate == fate_of_notice(papers, calendar)
 
   // An unconfirmed notice is flagged if it was sent before the contract's own start, on a risky day
   // or before its window opened, or its last day has moved later.
-  claim (result.size > 0)
+  claim (result.doubts.size > 0)
     == (contract.cancellation is some(notice)
       and notice.confirmed_last_day is none
       and (notice.sent < contract.original.effective
@@ -85,10 +87,10 @@ pub fn doubts_about(papers: Papers, calendar: Calendar, fate: Fate?) -> List<Dou
   claim if contract.cancellation is some(notice)
       and notice.confirmed_last_day is none
       and is_risky(papers, calendar, notice.sent) {
-    any doubt in result { doubt is :risky(_, _) }
+    any doubt in result.doubts { doubt is :risky(_, _) }
   }
 
-  claim every doubt in result {
+  claim every doubt in result.doubts {
     if doubt is :risky(met, _) {
       contract.cancellation is some(notice)
         and met == deadline_for(papers, calendar, last_period(papers, calendar, notice.sent))
@@ -96,8 +98,9 @@ pub fn doubts_about(papers: Papers, calendar: Calendar, fate: Fate?) -> List<Dou
     }
   }
 
-  notice = papers.contract().cancellation else return []
-  if fate == :confirmed { return [] }
+  fate = fate_of_notice(papers, calendar)
+  notice = papers.contract().cancellation else return Findings { fate }
+  if fate == :confirmed { return Findings { fate } }
 
   var found = List<Doubt>()
   if notice.sent < papers.contract().start() { found.push(:before_start(notice.sent)) }
@@ -108,12 +111,30 @@ pub fn doubts_about(papers: Papers, calendar: Calendar, fate: Fate?) -> List<Dou
   }
 
   if fate is some(:too_early(renewal)) { found.push(:early(notice.sent, renewal)) }
-  if fate == :counts { found.append(doubts_if_counted(papers, calendar, notice.sent)) }
-  found
+  if fate == :counts {
+    found.append(doubts_if_counted(papers, calendar, notice.sent))
+  }
+
+  Findings { fate, doubts: found }
 }
 
-// Only a notice that counts can be narrow or risky, since one that ends nothing has nothing to lose.
+// Only a notice that counts can be narrow or risky, since one that ends nothing has nothing to
+// lose.
 fn doubts_if_counted(papers: Papers, calendar: Calendar, sent: Date) -> List<Doubt> {
+  proved require not is_too_early(papers, calendar, sent)
+  claim (result.size > 0)
+    == (is_risky(papers, calendar, sent) or is_premature(papers, calendar, sent))
+  claim if is_risky(papers, calendar, sent) {
+    any doubt in result { doubt is :risky(_, _) }
+  }
+
+  claim every doubt in result {
+    if doubt is :risky(met, _) {
+      met == deadline_for(papers, calendar, last_period(papers, calendar, sent))
+        and calendar.is_business_day(met.count.send_by)
+    }
+  }
+
   var found = List<Doubt>()
   if window_on(papers, calendar, sent) is some(window) and window.is_narrow() {
     found.push(:narrow(sent, window.opens))

@@ -6,7 +6,7 @@ import ./clauses { Money }
 import ./contracts { Contract, Lapse }
 import ./dates
 import ./deadlines { Deadline, deadline_for, follows, last_period }
-import ./doubts { Doubt, Fate, doubts_about, fate_of_notice }
+import ./doubts { Doubt, Fate, fate_of_notice, findings_on }
 import ./endings { Ending, counted_notice, ending_of, stranded_on }
 import ./month_to_month { is_rolling }
 import ./papers { Papers }
@@ -178,15 +178,15 @@ pub fn standing_of(
   }
 
   claim result.notice_fate == fate_of_notice(papers, calendar)
-  claim result.doubts == doubts_about(papers, calendar, result.notice_fate)
+  claim result.doubts == findings_on(papers, calendar).doubts
   claim (result.status == :check_notice) == (result.doubts.size > 0)
 
   period = period_on(papers, today)
   last = last_period(papers, calendar, today)
   proof dates.nothing_between(last.last_day, last.renewal)
   ending = ending_of(papers, calendar)
-  notice_fate = fate_of_notice(papers, calendar)
-  notice_counts = notice_fate is some(:confirmed | :counts)
+  findings = findings_on(papers, calendar)
+  notice_counts = findings.fate is some(:confirmed | :counts)
 
   var committed_through = last.last_day, next: Chance? = none
   if ending is some(fixed) and (notice_counts or fixed.last_day <= last.last_day) {
@@ -204,10 +204,10 @@ pub fn standing_of(
     calendar,
     today,
     period,
-    notice_fate,
+    notice_fate: findings.fate,
     ending,
     stranded_on: stranded_on(papers, calendar),
-    doubts: doubts_about(papers, calendar, notice_fate),
+    doubts: findings.doubts,
     next,
     missed: if has_missed { deadline_for(papers, calendar, period) } else { none },
     committed_through,
