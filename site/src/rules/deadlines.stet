@@ -5,6 +5,7 @@ import ./clauses { Delivery, Notice }
 import ./dates { add_days, add_months }
 import ./papers { Papers }
 import ./periods { Period, period_after, period_on }
+import ./runs { Run }
 import ./wordings { first_days_in_force, last_days_in_force }
 
 // Notice is due by `due`, which may be a day off, so it has to arrive by `arrive_by`.
@@ -300,7 +301,7 @@ pub fn last_period_from(papers: Papers, calendar: Calendar, first: Period, sent:
   var period = copy first
   spec var run = Run { periods: [first] }
   while deadline_for(papers, calendar, period).send_by() < sent {
-    invariant run.leads(first, period) and run.is_missed(papers, calendar, sent)
+    invariant run.leads(first, period) and are_all_missed(run, papers, calendar, sent)
 
     period = period_after(papers, period) else break
     spec run = Run { periods: run.periods + [period] }
@@ -319,79 +320,15 @@ spec fn is_reached_by_misses(
   day: Date,
 ) -> Bool {
   any run: Run {
-    run.leads(first, last) and run.is_missed(papers, calendar, day)
+    run.leads(first, last) and are_all_missed(run, papers, calendar, day)
   }
 }
 
-// Whether renewals lead from one period to another, or they're the same.
-pub spec fn follows(papers: Papers, first: Period, last: Period) -> Bool {
-  any run: Run { run.is_path(papers, first, last) }
-}
-
-spec data Run { periods: [Period] }
-
-spec fn Run.leads(self, first: Period, last: Period) -> Bool {
-  @periods.size > 0
-    and identical(@periods[0], first)
-    and identical(@periods[@periods.size - 1], last)
-}
-
-spec fn Run.is_path(self, papers: Papers, first: Period, last: Period) -> Bool {
-  @leads(first, last)
-    and every at in 0..@periods.size - 1 { period_after(papers, @periods[at]) == @periods[at + 1] }
-}
-
-spec fn Run.is_missed(self, papers: Papers, calendar: Calendar, day: Date) -> Bool {
-  every at in 0..@periods.size - 1 {
-    period_after(papers, @periods[at]) == @periods[at + 1]
-      and deadline_for(papers, calendar, @periods[at]).count.send_by < day
+// Whether the run goes from one period to the next, and each of those renewals had its send-by date
+// before this day.
+spec fn are_all_missed(run: Run, papers: Papers, calendar: Calendar, day: Date) -> Bool {
+  every at in 0..run.periods.size - 1 {
+    period_after(papers, run.periods[at]) == run.periods[at + 1]
+      and deadline_for(papers, calendar, run.periods[at]).count.send_by < day
   }
-}
-
-pub proof fn follows_itself(papers: Papers, period: Period) {
-  claim follows(papers, period, period)
-
-  prove Run { periods: [period] }.is_path(papers, period, period)
-}
-
-pub proof fn follows_on(papers: Papers, first: Period, last: Period) {
-  claim if follows(papers, first, last) and period_after(papers, last) returns some(next) {
-    follows(papers, first, next)
-  }
-
-  if period_after(papers, last) returns some(next) {
-    prove every run: Run {
-      if run.is_path(papers, first, last) {
-        Run { periods: run.periods + [next] }.is_path(papers, first, next)
-      }
-    }
-  }
-}
-
-pub proof fn follows_by_next(papers: Papers, first: Period) {
-  claim every last: Period {
-    if follows(papers, first, last) {
-      first.renewal <= last.renewal
-        and first.last_day <= last.last_day
-        and (identical(last, first)
-          or (period_after(papers, first) is some(next) and follows(papers, next, last)))
-    }
-  } by {
-    prove every run: Run {
-      if run.is_path(papers, first, last) {
-        first.renewal <= last.renewal
-          and (run.periods.size == 1
-            or Run { periods: run.periods[1..] }.is_path(papers, run.periods[1], last))
-      }
-    } by {
-      runs_forward(papers, run, first, last, run.periods.size - 1)
-    }
-  }
-}
-
-proof fn runs_forward(papers: Papers, run: Run, first: Period, last: Period, at: Int) {
-  require run.is_path(papers, first, last) and 0 <= at < run.periods.size
-  claim first.renewal <= run.periods[at].renewal
-
-  if at > 0 { runs_forward(papers, run, first, last, at - 1) }
 }

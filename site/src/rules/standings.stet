@@ -5,13 +5,14 @@ import ./calendar { Calendar }
 import ./clauses { Money }
 import ./contracts { Contract, Lapse }
 import ./dates
-import ./deadlines { Deadline, deadline_for, follows, last_period }
+import ./deadlines { Deadline, deadline_for, last_period }
 import ./doubts { Doubt, Fate, fate_of_notice, findings_on }
 import ./endings { Ending, counted_notice, ending_of, stranded_on }
 import ./month_to_month { is_rolling }
 import ./papers { Papers }
 import ./periods { Period, period_on, renews_after }
 import ./register { Register }
+import ./runs { follows }
 import ./upcoming { earliest_to_decide, is_undecided }
 import ./windows { Chance, first_day_with_maximum, window_for }
 

@@ -1,9 +1,10 @@
 // The walk through a contract's coming renewals, and which of them needs a decision first.
 import time { Date }
 import ./dates { add_days }
-import ./deadlines { Deadline, could_fall_before, deadline_for, follows }
+import ./deadlines { Deadline, could_fall_before, deadline_for }
 import ./month_to_month { is_month_to_month, is_rolling }
 import ./periods { Period, period_after, renews_after }
+import ./runs { follows }
 import ./standings { Standing }
 import ./windows { Chance, window_for }
 
@@ -41,7 +42,7 @@ fn deadlines_from(standing: Standing, first: Period, limit: Date) -> List<Deadli
 
   Standing { papers, calendar, today, .. } = standing
   var found = List<Deadline>(), period = copy first
-  proof deadlines.follows_itself(papers, first)
+  proof runs.follows_itself(papers, first)
   while period_after(papers, period) is some(next) {
     invariant if found.is_empty() {
       period == first
@@ -57,8 +58,8 @@ fn deadlines_from(standing: Standing, first: Period, limit: Date) -> List<Deadli
       }
     }
 
-    proof deadlines.follows_by_next(papers, period)
-    proof deadlines.follows_on(papers, first, period)
+    proof runs.follows_by_next(papers, period)
+    proof runs.follows_on(papers, first, period)
     if standing.ending is some(ending) and ending.last_day <= period.last_day { break }
     deadline = deadline_for(papers, calendar, period)
     if deadline.send_by() >= limit
@@ -70,7 +71,7 @@ fn deadlines_from(standing: Standing, first: Period, limit: Date) -> List<Deadli
     period = next
   }
 
-  proof deadlines.follows_by_next(papers, period)
+  proof runs.follows_by_next(papers, period)
   found
 }
 
