@@ -72,3 +72,8 @@ pub const windowed = Clauses { ..usual, notice: between(90, 120) }
 pub fn copier(clauses: Clauses = windowed, amendments: List<Document> = []) -> Contract {
   contract("Copier", "2026-09-26", clauses, amendments: amendments)
 }
+
+// An order for the copier, which doesn't renew until January 1, 2029.
+pub fn two_year_toner() -> Contract {
+  contract("Toner", "2027-01-01", Clauses { fee: monthly(500) }, months: 24, id: 2)
+}

@@ -1,6 +1,6 @@
 import test_tabs { BrowserTab, css, open_tab }
 import ../rules/fixtures { contract, copier, usual }
-import ./steps { headline, term }
+import ./steps { amend, headline, open_agreement, term }
 
 with test_tabs
 
@@ -128,8 +128,8 @@ test "a coming amendment is struck out for an order that has its own term" {
 }
 
 test "an amendment's notice period replaces the maximum too" {
-  tab = steps.open_agreement(copier())
-  steps.amend(tab, "2027-03-01", "Notice period", "No more than", "")
+  tab = open_agreement(copier())
+  amend(tab, "2027-03-01", "Notice period", "No more than", "")
   expect term(tab, "Notice period") == "90 days, from Amendment 1"
   expect tab.texts(css(".documents del")) == ["Notice period: 90 to 120 days"]
   tab.click("Change Amendment 1")
@@ -142,8 +142,8 @@ test "a new renewal clause counts from a term's last day, and is a day late on t
     ("2027-03-01", "Feb 29, 2028, from Lease", "Fri, Jan 28, 2028", "$1,200.00"),
     ("2027-02-28", "May 31, 2027, from Amendment 1", "Fri, Apr 30, 2027", "$300.00"),
   )
-  tab = steps.open_agreement(contract("Lease", "2026-03-01", usual))
-  steps.amend(tab, effective, "Renewal", "Months each time", "3")
+  tab = open_agreement(contract("Lease", "2026-03-01", usual))
+  amend(tab, effective, "Renewal", "Months each time", "3")
   expect term(tab, "Term") == "Mar 1, 2027 to {last_day}"
   expect headline(tab) == "To cancel, send notice by {send_by}"
   expect tab.texts(css(".bills .amount")) == [committed]

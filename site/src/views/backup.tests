@@ -1,5 +1,8 @@
 import test_tabs { open_tab }
-import ./steps { begin_agreement, choose_backup, figures, headline }
+import ./steps {
+  backup_of, begin_agreement, choose_backup, chosen_elsewhere, downloaded, figures, fill, headline,
+  restored_elsewhere, term,
+}
 
 with test_tabs
 
@@ -7,33 +10,28 @@ fn backup_with_plants() -> Text {
   tab = open_tab("/")
   begin_agreement(tab)
   tab.click("Save")
-  tab.click("Holidays and settings")
-  tab.click("Download a backup")
-  steps.downloaded(tab)
+  backup_of(tab)
 }
 
 test "a backup carries the register to another browser" {
-  laptop = open_tab("/", browser: "laptop")
-  choose_backup(laptop, backup_with_plants())
-  laptop.click("Restore it")
+  laptop = restored_elsewhere(backup_with_plants())
   laptop.click("Contracts")
   expect figures(laptop) == ["$18,461.25", "$18,272.90", "10"]
 }
 
 test "a backup carries the settings too, but only once the person agrees" {
   tab = open_tab("/?screen=settings")
-  steps.fill(tab, [("Name", "Moving"), ("Day", "2027-11-24")])
+  fill(tab, [("Name", "Moving"), ("Day", "2027-11-24")])
   tab.click("Add days off")
-  steps.fill(tab, [("Public holidays", "england"), ("Currency", "gbp")])
+  fill(tab, [("Public holidays", "england"), ("Currency", "gbp")])
   tab.click("Download a backup")
 
   (answer, sign, skipped) =
     each(("Restore it", "£", "Moving, Nov 24"), ("Cancel", "$", "Thanksgiving, Nov 25"))
-  laptop = open_tab("/", browser: "laptop")
-  choose_backup(laptop, steps.downloaded(tab))
+  laptop = chosen_elsewhere(downloaded(tab))
   laptop.click(answer)
   laptop.visit("/?contract=7")
-  expect steps.term(laptop, "Fee") == "{sign}189.00 a month, from Subscription terms"
+  expect term(laptop, "Fee") == "{sign}189.00 a month, from Subscription terms"
   expect laptop.is_visible("Holidays skipped: {skipped}, 2027.")
 }
 
@@ -71,7 +69,7 @@ test "a saved register that can't be read is offered back" {
   tab.store(:unsent, "register", "\{ torn")
   tab.reload()
   tab.click("Download what was saved")
-  expect steps.downloaded(tab) == "\{ torn"
+  expect downloaded(tab) == "\{ torn"
 }
 
 test "what the browser couldn't save can still be downloaded" {
@@ -81,7 +79,7 @@ test "what the browser couldn't save can still be downloaded" {
   tab.click("Save")
   expect headline(tab) == "To cancel, send notice by Fri, Jul 2, 2027"
   tab.click("Download them before you leave")
-  expect steps.downloaded(tab).contains("Verdant")
+  expect downloaded(tab).contains("Verdant")
 }
 
 test "a register that can't be read is still offered after a new one is begun" {
@@ -92,7 +90,7 @@ test "a register that can't be read is still offered after a new one is begun" {
   tab.click("Save")
   if each(false, true) { tab.reload() }
   tab.click("Download the earlier register")
-  expect steps.downloaded(tab) == "\{ torn"
+  expect downloaded(tab) == "\{ torn"
 
   tab.click("Discard it")
   tab.click("Discard")
@@ -136,6 +134,6 @@ test "whatever follows a failed save, neither tab's work is lost" {
   expect stored.contains("Renamed") == events.has(:other_change)
   if not stored.contains("Verdant") {
     tab.click("Download them before you leave")
-    expect steps.downloaded(tab).contains("Verdant")
+    expect downloaded(tab).contains("Verdant")
   }
 }

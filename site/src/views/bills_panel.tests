@@ -1,7 +1,7 @@
 import test_tabs { css, open_tab }
 import ../rules/clauses { Clauses, Fee }
 import ../rules/fixtures { canceled, contract, document, monthly, usual }
-import ./steps
+import ./steps { open_agreement, save_notice }
 
 test "the bills change price when an amendment takes effect" with test_tabs {
   tab = open_tab("/?contract=7")
@@ -27,10 +27,8 @@ test "a bill that's cut short says what the whole cycle would add" with test_tab
   (last_day, committed, expected) =
     each(("2028-03-14", "$242.62", remark("$957.38")), ("2028-12-31", "$1,200.00", ""))
   yearly = Clauses { ..usual, fee: Fee { amount: 1200, per: :year } }
-  tab = steps.open_agreement(contract("Lease", "2026-01-01", yearly))
-  tab.click("Record cancellation")
-  tab.type("Last day, if the supplier confirmed one", last_day)
-  tab.click("Record it")
+  tab = open_agreement(contract("Lease", "2026-01-01", yearly))
+  save_notice(tab, confirmed: last_day)
   expect tab.texts(css(".bills .amount")) == [committed]
   expect tab.texts(css(".bills .alert")).join("") == expected
 }
@@ -47,7 +45,7 @@ test "an order's whole cycle is priced at the fee on its last bill's day" with t
     id: 2,
   )
   lease = canceled(contract("Lease", "2026-04-11", usual), "2027-03-01")
-  tab = steps.open_agreement(lease, orders: [order])
+  tab = open_agreement(lease, orders: [order])
   tab.click(css(".orders a"))
   expect tab.texts(css(".bills .amount, .bills .alert")) == ["$50.00", remark("$40.00")]
 }

@@ -1,5 +1,5 @@
 import test_tabs { BrowserTab, css, open_tab }
-import ./steps { figures, headline }
+import ./steps { downloaded, figures, headline }
 
 with test_tabs
 
@@ -76,7 +76,7 @@ test "a contract that's being kept no longer needs a decision" {
   expect figures(tab) == ["$18,060.00", "$780.00", "9"]
 
   tab.click("Download reminders")
-  reminders = steps.downloaded(tab)
+  reminders = downloaded(tab)
   expect not reminders.contains("DATE:20270316") and reminders.contains("DATE:20280315")
 }
 

@@ -1,7 +1,9 @@
 import test_tabs { css, open_tab }
 import ../rules/contracts { Cancellation }
 import ../rules/fixtures { contract, date, document, usual }
-import ./steps { begin_agreement, figures, fill, headline, term }
+import ./steps {
+  badge, begin_agreement, column, figures, fill, headline, open_agreement, save_notice, term,
+}
 
 with test_tabs
 
@@ -34,7 +36,7 @@ test "a contract from the last day of a short month renews as the person says" {
   tab.click("Correct")
   tab.type("Length of notice", "40")
   tab.click("Save")
-  expect steps.column(tab, 1) == ["Mar {if at_month_end { 31 } else { 30 }}, 2027"]
+  expect column(tab, 1) == ["Mar {if at_month_end { 31 } else { 30 }}, 2027"]
 }
 
 test "a mistake is explained, and the rest of the form is kept" {
@@ -116,8 +118,7 @@ test "a correction keeps what another tab recorded while its form was open" {
   (first, second) = (open_tab("/?contract=7"), open_tab("/?contract=7"))
   first.click("Correct")
   first.type("Supplier", "Ledgerly Inc")
-  second.click("Record cancellation")
-  second.click("Record it")
+  save_notice(second)
   first.click("Save")
   expect headline(second) == "Ends by notice on Dec 25, 2027"
   expect second.has_text(css("hgroup"), "Agreement with Ledgerly Inc")
@@ -182,10 +183,10 @@ test "an agreement that's undone by mistake can be brought back" {
 }
 
 test "Undo goes back 50 changes, and no further" {
-  tab = steps.open_agreement(contract("Lease", "2026-04-15", usual))
+  tab = open_agreement(contract("Lease", "2026-04-15", usual))
   for _ in 0..51 { tab.click("Let it renew") }
   for _ in 0..50 { tab.click("Undo") }
-  expect tab.is_disabled("Undo") and steps.badge(tab) == "Keeping"
+  expect tab.is_disabled("Undo") and badge(tab) == "Keeping"
 }
 
 test "Redo doesn't reach past another tab's change" {
@@ -219,7 +220,7 @@ test "a correction accepts just the dates that the other forms would" {
     }
   }
 
-  tab = steps.open_agreement(saved[0], orders: [saved[1]])
+  tab = open_agreement(saved[0], orders: [saved[1]])
   tab.visit("/?contract={id}")
   tab.click("Correct")
   for (start, dialogs) in [("2026-06-16", 1), ("2026-06-15", 0)] {

@@ -1,7 +1,7 @@
 import test_tabs { BrowserTab, css, open_tab }
 import ../rules/clauses { Clauses, Delivery, Notice }
 import ../rules/fixtures { between, contract, copier, days, document, usual, windowed }
-import ./steps { open_agreement }
+import ./steps { headline, open_agreement }
 
 with test_tabs
 
@@ -31,7 +31,7 @@ test "the holiday that moved a date is named" {
 
 test "a missed window is owned up to, beside the next one" {
   tab = open_tab("/?contract=6")
-  expect steps.headline(tab)
+  expect headline(tab)
     == "Don't send notice yet. To cancel, send notice from Thu, Dec 30, 2027 to Wed, Jan 26, 2028"
   expect tab.is_visible(
     "It's too late to stop the renewal on Apr 30, 2027. Notice had to be sent by Jan 27, 2027."

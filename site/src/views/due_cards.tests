@@ -2,13 +2,12 @@ import test_tabs { BrowserTab, css, open_tab, wait }
 import ../rules/clauses { Clauses, Delivery }
 import ../rules/contracts { Order }
 import ../rules/fixtures { contract, document, monthly, usual }
-import ./steps { amend, badge, column, figures, fill, headline, open_agreement }
+import ./steps {
+  amend, backup_of, badge, begin_agreement, column, downloaded, figures, fill, open_agreement,
+  reminded_days, restored_elsewhere, save_notice, summary,
+}
 
 with test_tabs
-
-fn summary(tab: BrowserTab) -> Text {
-  ([badge(tab), headline(tab)] + tab.texts(css(".bills .amount"))).join("; ")
-}
 
 fn moved(from: Str, to: Str) -> Text {
   "Its last day has moved from {from} to {to} since you saved the cancellation. "
@@ -17,9 +16,7 @@ fn moved(from: Str, to: Str) -> Text {
 
 fn moved_by_a_year(orders: List<Order> = []) -> BrowserTab {
   tab = open_agreement(contract("Lease", "2026-04-01", usual), orders: orders)
-  tab.click("Record cancellation")
-  tab.type("Notice sent on", "2027-02-10")
-  tab.click("Record it")
+  save_notice(tab, sent: "2027-02-10")
   expect summary(tab) == "Ending; Ends by notice on Mar 31, 2027; $100.00"
   amend(tab, "2027-03-01", "Notice period", "Length of notice", "90")
   tab
@@ -27,11 +24,7 @@ fn moved_by_a_year(orders: List<Order> = []) -> BrowserTab {
 
 test "a moved last day is flagged with both days, also after a reload and in a backup" {
   tab = moved_by_a_year()
-  tab.click("Holidays and settings")
-  tab.click("Download a backup")
-  laptop = open_tab("/", browser: "laptop")
-  steps.choose_backup(laptop, steps.downloaded(tab))
-  laptop.click("Restore it")
+  laptop = restored_elsewhere(backup_of(tab))
 
   for it in [tab, laptop] {
     it.visit("/?contract=1")
@@ -58,9 +51,7 @@ test "the first screen gives the reason, and flags only the contract whose notic
 test "a confirmed last day clears the flag, and so does saving the cancellation again" {
   (confirmed, outcome) = each(("2027-03-31", "2027; $100.00"), ("", "2028; $1,300.00"))
   tab = moved_by_a_year()
-  tab.click("Update cancellation")
-  tab.type("Last day, if the supplier confirmed one", confirmed)
-  tab.click("Record it")
+  save_notice(tab, confirmed: confirmed)
   expect summary(tab) == "Ending; Ends by notice on Mar 31, {outcome}"
 }
 
@@ -91,9 +82,7 @@ test "an older register's last days are accepted as they stand, until a day off 
 
 test "a notice that was already late when it was saved isn't flagged" {
   tab = open_agreement(contract("Lease", "2026-01-01", usual))
-  tab.click("Record cancellation")
-  tab.type("Notice sent on", "2026-12-02")
-  tab.click("Record it")
+  save_notice(tab, sent: "2026-12-02")
   expect summary(tab) == "Ending; Ends by notice on Dec 31, 2027; $1,000.00"
 }
 
@@ -102,8 +91,7 @@ fn mailed_on_a_risky_day() -> BrowserTab {
   by_mail = Clauses { ..usual, delivery: Delivery { method: :mail, business_days: 10 } }
   by_email = document("Email", "2027-03-04", Clauses { delivery: usual.delivery })
   tab = open_agreement(contract("Lease", "2026-04-05", by_mail, amendments: [by_email]))
-  tab.click("Record cancellation")
-  tab.click("Record it")
+  save_notice(tab)
   tab
 }
 
@@ -115,8 +103,8 @@ test "a notice sent on a risky day counts as in time, but is flagged and keeps i
     == "Notice sent from Mar 1, 2027 to Mar 3, 2027 may be too late, since stricter terms "
       + "are in force until then. It's in time if it's sent from Mar 4, 2027 to Mar 5, 2027."
   tab.click("Download reminders")
-  expect steps.reminded_days(tab) == ["20270305"]
-  expect steps.downloaded(tab)
+  expect reminded_days(tab) == ["20270305"]
+  expect downloaded(tab)
     .replace("\r\n ", "")
     .contains(
       `Send the notice again to Acme\, from 2027-03-04 to this day\, or it may renew on 2027-04-05.`
@@ -132,9 +120,7 @@ test "a risky notice is cleared by a safe sent date or a confirmation, and not b
   )
   tab = mailed_on_a_risky_day()
   wait(24h * 3)
-  tab.click("Update cancellation")
-  fill(tab, [("Notice sent on", sent), ("Last day, if the supplier confirmed one", confirmed)])
-  tab.click("Record it")
+  save_notice(tab, sent: sent, confirmed: confirmed)
   expect badge(tab) == label
   tab.click("Contracts")
   tab.click("Download reminders")
@@ -177,7 +163,7 @@ test "an order that would end sooner takes nothing off a renewal, or off another
   tab = open_agreement(lease, orders: orders)
   expect tab.has_text(css(".verdict"), "commits another {cost}.")
   tab.click("Contracts")
-  steps.begin_agreement(tab)
+  begin_agreement(tab)
   fill(tab, [("Start date", "2026-04-15"), ("Length of notice", "30")])
   fill(tab, [("Business days to arrive", "0"), ("Amount in USD", "900")])
   tab.click("Save")

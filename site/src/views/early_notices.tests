@@ -1,39 +1,33 @@
 import test_tabs { BrowserTab, css, open_tab }
 import ../rules/clauses { Clauses, Delivery }
 import ../rules/contracts { Contract }
-import ../rules/fixtures { between, canceled, contract, copier, document, monthly, usual, windowed }
-import ./steps { amend, badge, column, days_later, figures, fill, headline, open_agreement }
+import ../rules/fixtures {
+  between, canceled, contract, copier, document, two_year_toner, usual, windowed,
+}
+import ./steps {
+  amend, backup_of, badge, column, days_later, figures, fill, headline, open_agreement,
+  reminded_days, restored_elsewhere, save_notice, summary,
+}
 
 with test_tabs
-
-fn toner() -> Contract {
-  contract("Toner", "2027-01-01", Clauses { fee: monthly(500) }, months: 24, id: 2)
-}
-
-// Gives the label, the last day if there is one, and what's committed.
-fn summary(tab: BrowserTab) -> Text {
-  ending = if headline(tab).starts_with("End") { headline(tab) } else { "no last day" }
-  "{badge(tab)}; {ending}; {tab.texts(css(".bills .amount")).join("")}"
-}
-
-fn save_notice(tab: BrowserTab, sent: Str, confirmed: Str = "") {
-  is_recorded = tab.is_visible("Update cancellation")
-  tab.click(if is_recorded { "Update cancellation" } else { "Record cancellation" })
-  fill(tab, [("Notice sent on", sent), ("Last day, if the supplier confirmed one", confirmed)])
-  tab.click("Record it")
-}
 
 const too_early = "The notice sent on Mar 1, 2027 is too early for the renewal on Sep 26, 2027, "
   + "so it ends nothing. "
 
 const send_again = too_early + "Send it again from Jun 1, 2027 to Jun 25, 2027."
 
+const wait_for_june =
+  "Don't send notice yet. To cancel, send notice from Tue, Jun 1, 2027 to Fri, Jun 25, 2027"
+
+const wait_for_january =
+  "Don't send notice yet. To cancel, send notice from Mon, Jan 3, 2028 to Mon, Jan 31, 2028"
+
 fn sent_too_early() -> BrowserTab {
-  open_agreement(canceled(copier(), "2027-03-01"), orders: [toner()])
+  open_agreement(canceled(copier(), "2027-03-01"), orders: [two_year_toner()])
 }
 
 test "a notice that's too early is previewed as that, and ends neither agreement nor order" {
-  tab = open_agreement(copier(), orders: [toner()])
+  tab = open_agreement(copier(), orders: [two_year_toner()])
   tab.click("Record cancellation")
   expect tab.texts(css("dialog .alert")) == [send_again]
   expect tab.texts(css("dialog .outcome")) == [
@@ -42,39 +36,38 @@ test "a notice that's too early is previewed as that, and ends neither agreement
   ]
   expect tab.texts(css("dialog .amount")) == ["$11,600.00"] and tab.count(css("dialog cite")) == 0
   tab.click("Record it")
-  expect summary(tab) == "Check notice; no last day; $600.00"
+  expect summary(tab) == "Check notice; {wait_for_june}; $600.00"
   expect tab.texts(css(".alert.warning")) == [send_again] and tab.is_visible("Draft the notice")
   tab.click("Toner")
-  expect summary(tab) == "Not yet due; no last day; $11,000.00"
+  expect summary(tab)
+    == "Not yet due; Don't send notice yet. "
+      + "To cancel, send notice from Tue, Sep 5, 2028 to Mon, Oct 2, 2028; $11,000.00"
 }
 
 test "it stays flagged after saving it again, a reload and a backup" {
   tab = sent_too_early()
-  save_notice(tab, "2027-03-01")
-  tab.click("Holidays and settings")
-  tab.click("Download a backup")
-  laptop = open_tab("/", browser: "laptop")
-  steps.choose_backup(laptop, steps.downloaded(tab))
-  laptop.click("Restore it")
+  save_notice(tab, sent: "2027-03-01")
+  laptop = restored_elsewhere(backup_of(tab))
 
   for it in [tab, laptop] {
     it.visit("/?contract=1")
-    expect summary(it) == "Check notice; no last day; $600.00"
+    expect summary(it) == "Check notice; {wait_for_june}; $600.00"
     it.click("Contracts")
     expect it.texts(css(".due h2")) == ["Copier"] and it.is_visible(send_again)
     expect it.is_visible("Don't send notice before Jun 1, 2027.")
     expect figures(it) == ["$11,600.00", "$0.00", "2"]
     it.click("Download reminders")
-    expect steps.reminded_days(it)[..2] == ["20270601", "20270625"]
+    expect reminded_days(it)[..2] == ["20270601", "20270625"]
   }
 }
 
 test "a good sent date or a confirmed last day ends both, and a holiday before it doesn't" {
   (sent, confirmed) = each(("2027-06-01", ""), ("2027-03-01", "2027-09-25"))
   tab = days_later(sent_too_early(), 92, "/?contract=1")
-  save_notice(tab, "2027-05-31")
-  expect summary(tab) == "Check notice; no last day; $300.00"
-  save_notice(tab, sent, confirmed: confirmed)
+  save_notice(tab, sent: "2027-05-31")
+  expect summary(tab)
+    == "Check notice; To cancel, send notice from Tue, Jun 1, 2027 to Fri, Jun 25, 2027; $300.00"
+  save_notice(tab, sent: sent, confirmed: confirmed)
   expect summary(tab) == "Ending; Ends by notice on Sep 25, 2027; $300.00"
   tab.click(css(".orders a"))
   expect summary(tab) == "Ending; Ends with its agreement on Sep 25, 2027; $1,916.67"
@@ -83,7 +76,7 @@ test "a good sent date or a confirmed last day ends both, and a holiday before i
 test "removing it, or an amendment that allows it, clears the flag" {
   tab = sent_too_early()
   tab.click("Remove cancellation")
-  expect summary(tab) == "Not yet due; no last day; $600.00"
+  expect summary(tab) == "Not yet due; {wait_for_june}; $600.00"
   tab.click("Undo")
   amend(tab, "2027-03-02", "Notice period", "No more than", "")
   expect tab.is_visible(too_early + "Send it again from Mar 2, 2027 to Jun 25, 2027.")
@@ -104,7 +97,9 @@ test "left alone past its window, it gives the next one" {
   tab = days_later(sent_too_early(), 122, "/?contract=1")
   reason = too_early
     + "Send it again from May 30, 2028 to Jun 27, 2028, to stop the renewal on Sep 26, 2028."
-  expect summary(tab) == "Check notice; no last day; $1,400.00"
+  expect summary(tab)
+    == "Check notice; Don't send notice yet. "
+      + "To cancel, send notice from Tue, May 30, 2028 to Tue, Jun 27, 2028; $1,400.00"
   expect tab.texts(css(".alert.warning")) == [
     reason,
     "It's too late to stop the renewal on Sep 26, 2027. Notice had to be sent by Jun 25, 2027.",
@@ -114,10 +109,10 @@ test "left alone past its window, it gives the next one" {
 
 test "a notice that's late for one window is early for the next, unless there's no maximum" {
   tab = open_agreement(contract("Lease", "2026-05-01", windowed))
-  save_notice(tab, "2027-01-29")
+  save_notice(tab, sent: "2027-01-29")
   expect summary(tab) == "Ending; Ends by notice on Apr 30, 2027; $200.00"
-  save_notice(tab, "2027-02-01")
-  expect summary(tab) == "Check notice; no last day; $1,400.00"
+  save_notice(tab, sent: "2027-02-01")
+  expect summary(tab) == "Check notice; {wait_for_january}; $1,400.00"
   expect tab.has_text(css("main"), "Send it again from Jan 3, 2028 to Jan 31, 2028.")
   tab.click("Correct")
   tab.type("No more than", "")
@@ -159,7 +154,7 @@ test "a day off can make a good notice too early" {
   settings = open_tab("/?screen=settings")
   fill(settings, [("Name", "Feast"), ("Day", "2027-01-04")])
   settings.click("Add days off")
-  expect summary(tab) == "Check notice; no last day; $1,400.00"
+  expect summary(tab) == "Check notice; {wait_for_january}; $1,400.00"
 }
 
 test "an order's early notice isn't flagged if its agreement ends before that renewal" {
@@ -183,16 +178,16 @@ test "in a window that's too narrow, notice counts on its one day, flagged until
   by_mail = Delivery { method: :mail, business_days: 5 }
   narrow = copier(clauses: Clauses { ..windowed, notice: between(90, 95), delivery: by_mail })
   tab = days_later(open_agreement(narrow), 108, "/?contract=1")
-  save_notice(tab, "2027-06-16")
-  expect summary(tab) == "Check notice; no last day; $300.00"
+  save_notice(tab, sent: "2027-06-16")
+  expect summary(tab) == "Check notice; To cancel, send notice on Thu, Jun 17, 2027; $300.00"
   expect tab.has_text(css("main"), "so it ends nothing. Send it again on Jun 17, 2027.")
-  save_notice(tab, "2027-06-17")
+  save_notice(tab, sent: "2027-06-17")
   expect summary(tab) == "Check notice; Ends by notice on Sep 25, 2027; $300.00"
   expect tab.texts(css(".alert.warning")) == [
     "The notice sent on Jun 17, 2027 counts, but the window is too narrow. "
       + "The supplier could call it too early, since it was sent before Jun 23, 2027.",
   ]
-  save_notice(tab, "2027-06-17", confirmed: "2027-09-25")
+  save_notice(tab, sent: "2027-06-17", confirmed: "2027-09-25")
   expect badge(tab) == "Ending"
 }
 
@@ -201,7 +196,7 @@ test "an order's last day is only watched once its own notice has counted" {
   order = contract("Toner", "2025-09-26", if has_counted { usual } else { windowed }, id: 2)
   lease = contract("Lease", "2026-06-01", usual)
   tab = open_agreement(canceled(lease, "2027-03-01"), orders: [canceled(order, "2027-03-01")])
-  save_notice(tab, "2027-03-01", confirmed: "2027-08-31")
+  save_notice(tab, sent: "2027-03-01", confirmed: "2027-08-31")
   tab.click(css(".orders a"))
   if has_counted {
     amend(tab, "2027-01-01", "Notice period", "No more than", "60")

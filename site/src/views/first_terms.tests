@@ -2,17 +2,15 @@ import test_tabs { BrowserTab, css, open_tab }
 import ../rules/clauses { Clauses }
 import ../rules/contracts { Contract }
 import ../rules/fixtures { between, contract, through, usual }
-import ./steps { badge, choose_backup, column, downloaded, fill, headline, open_agreement, term }
+import ./steps {
+  backup_of, chosen_elsewhere, column, days_later, fill, headline, open_agreement,
+  restored_elsewhere, save_notice, summary, term,
+}
 
 with test_tabs
 
-fn lease(clauses: Clauses = usual) -> Contract {
+fn lease_through_june(clauses: Clauses = usual) -> Contract {
   through(contract("Lease", "2026-10-10", clauses), "2027-06-14")
-}
-
-// Gives the label, the headline and what's committed.
-fn summary(tab: BrowserTab) -> Text {
-  "{badge(tab)}; {headline(tab)}; {tab.texts(css(".bills .amount")).join("")}"
 }
 
 fn first_term_entry(tab: BrowserTab) -> Text {
@@ -52,7 +50,7 @@ test "a first term ends on its last day, is billed from its start, and outlasts 
 }
 
 test "one that doesn't renew ends on that day" {
-  tab = open_agreement(lease(clauses: Clauses { ..usual, renewal: :expires }))
+  tab = open_agreement(lease_through_june(clauses: Clauses { ..usual, renewal: :expires }))
   expect summary(tab) == "Ending; Ends by itself on Jun 14, 2027; $316.67"
 }
 
@@ -67,15 +65,14 @@ test "one that ended with the year renews on the first of a month" {
 }
 
 test "an order that finishes its own term ends on its own last day" {
-  tab = open_agreement(lease())
+  tab = open_agreement(lease_through_june())
   tab.click("Add order")
   fill(tab, [("What it's for", "Toner"), ("Start date", "2027-02-08"), ("Amount in USD", "500")])
   fill(tab, [("First term is given", "by_last_day"), ("First term's last day", "2027-08-19")])
   tab.click("If the agreement ends")
   tab.type("What becomes of an order", "finishes_term")
   tab.click("Save")
-  tab.click("Record cancellation")
-  tab.click("Record it")
+  save_notice(tab)
   expect summary(tab) == "Ending; Ends by notice on Jun 14, 2027; $316.67"
   tab.click(css(".orders a"))
   expect summary(tab) == "Ending; Ends after its own term on Aug 19, 2027; $2,693.55"
@@ -83,13 +80,13 @@ test "an order that finishes its own term ends on its own last day" {
 }
 
 test "its window is counted from the day after" {
-  tab = open_agreement(lease(clauses: Clauses { ..usual, notice: between(60, 90) }))
+  tab = open_agreement(lease_through_june(clauses: Clauses { ..usual, notice: between(60, 90) }))
   expect headline(tab)
     == "Don't send notice yet. To cancel, send notice from Wed, Mar 17, 2027 to Thu, Apr 15, 2027"
 }
 
 test "an amendment moves its renewal, and its document still gives the day that was entered" {
-  tab = open_agreement(lease())
+  tab = open_agreement(lease_through_june())
   tab.click("Add amendment")
   tab.click("Renewal date")
   fill(tab, [("Takes effect on", "2027-02-01"), ("Day after the term now ends", "2027-09-15")])
@@ -100,7 +97,7 @@ test "an amendment moves its renewal, and its document still gives the day that 
 }
 
 test "correcting the start leaves the last day alone, and a correction can switch to months" {
-  tab = open_agreement(lease())
+  tab = open_agreement(lease_through_june())
   tab.click("Correct")
   expect tab.value("First term's last day") == "2027-06-14"
   tab.type("Start date", "2026-10-20")
@@ -158,7 +155,7 @@ test "any other last day, or none, is refused" {
 }
 
 test "so is correcting the start to after the last day" {
-  tab = open_agreement(lease())
+  tab = open_agreement(lease_through_june())
   saved = tab.stored(:unsent, "register")
   tab.click("Correct")
   tab.type("Start date", "2027-06-15")
@@ -190,7 +187,7 @@ fn monthly_lease(start: Str, months: Int, keeps_month_end: Bool) -> Contract {
 fn renewal_in_may(tab: BrowserTab) -> Text {
   tab.type("See another day", "2027-04-29")
   expect term(tab, "Term").ends_with("to Apr 29, 2027, from Lease")
-  later = steps.days_later(tab, 45, "/?contract=1")
+  later = days_later(tab, 45, "/?contract=1")
   "{later.texts(css(".steps strong"))[0]}; {headline(later)}"
 }
 
@@ -277,25 +274,15 @@ test "a term from January 30 that's switched to its last day renews on day 28, o
   expect term(tab, "Term") == "Feb 28, 2027 to Mar 30, 2027, from Lease"
 }
 
-fn backup_of_lease() -> Text {
-  tab = open_agreement(lease())
-  tab.click("Holidays and settings")
-  tab.click("Download a backup")
-  downloaded(tab)
-}
-
 test "a backup carries a last day to another browser" {
-  laptop = open_tab("/", browser: "laptop")
-  choose_backup(laptop, backup_of_lease())
-  laptop.click("Restore it")
+  laptop = restored_elsewhere(backup_of(open_agreement(lease_through_june())))
   laptop.visit("/?contract=1")
   expect_the_lease(laptop)
 }
 
 test "a backup with any other last day, or none, is refused with the reason" {
-  backup = backup_of_lease().replace("2027-06-14", each("2026-10-09", "2046-10-10", ""))
-  laptop = open_tab("/", browser: "laptop")
-  choose_backup(laptop, backup)
+  backup = backup_of(open_agreement(lease_through_june()))
+  laptop = chosen_elsewhere(backup.replace("2027-06-14", each("2026-10-09", "2046-10-10", "")))
   expect laptop.is_visible(
     "That backup has a first term that isn't allowed, so nothing was changed. "
       + "A first term needs either a number of months, "

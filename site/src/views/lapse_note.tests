@@ -2,13 +2,13 @@ import test_tabs { BrowserTab, css, open_tab, wait }
 import ../rules/clauses { Clauses }
 import ../rules/contracts { Contract }
 import ../rules/fixtures { canceled, contract, date, days, document, monthly, usual }
-import ./steps { amend, badge, open_agreement }
+import ./steps { amend, badge, fill, headline, open_agreement, save_notice }
 
 with test_tabs
 
-fn lease() -> Contract { contract("Lease", "2026-04-15", usual) }
+fn april_lease() -> Contract { contract("Lease", "2026-04-15", usual) }
 
-fn toner() -> Contract {
+fn april_toner() -> Contract {
   contract("Toner", "2026-04-15", Clauses { fee: monthly(500) }, id: 2)
 }
 
@@ -24,7 +24,7 @@ fn remove_amendment(tab: BrowserTab, title: Str) {
 
 // Opens an agreement's screen, having chosen to let its order renew.
 fn keeping_toner(master: Contract) -> BrowserTab {
-  tab = open_agreement(master, orders: [toner()])
+  tab = open_agreement(master, orders: [april_toner()])
   tab.click(css(".orders a"))
   tab.click("Let it renew")
   tab.click("Lease")
@@ -32,7 +32,7 @@ fn keeping_toner(master: Contract) -> BrowserTab {
 }
 
 test "a choice outlasts a new address or a lower fee, and Undo or choosing again restores it" {
-  tab = open_agreement(lease())
+  tab = open_agreement(april_lease())
   tab.click("Let it renew")
   amend(tab, "2027-04-15", "Notice goes to", "Address for notices", "Elsewhere")
   amend(tab, "2027-04-15", "Fee", "Amount in USD", "90")
@@ -52,7 +52,7 @@ test "a choice outlasts a new address or a lower fee, and Undo or choosing again
 
 test "going back to the chosen fee leaves a choice standing, but doesn't revive a lapsed one" {
   (fee, label) = each(("90", "Keeping"), ("100.01", "Decide now"))
-  tab = open_agreement(lease())
+  tab = open_agreement(april_lease())
   tab.click("Let it renew")
   amend(tab, "2028-03-15", "Fee", "Amount in USD", fee)
   remove_amendment(tab, "Amendment 1")
@@ -62,7 +62,7 @@ test "going back to the chosen fee leaves a choice standing, but doesn't revive 
 test "a choice in an older register lapses by a correction, or by removing a discount" {
   discount = document("Discount", "2027-10-15", Clauses { fee: monthly(90) })
   tab = open_agreement(Contract {
-    ..lease(),
+    ..april_lease(),
     amendments: [discount],
     kept_renewal: date("2027-04-15"),
   })
@@ -80,11 +80,11 @@ test "a choice in an older register lapses by a correction, or by removing a dis
 }
 
 test "a later term's fee, or a new order, leaves a choice standing" {
-  tab = open_agreement(lease())
+  tab = open_agreement(april_lease())
   tab.click("Let it renew")
   amend(tab, "2028-04-15", "Fee", "Amount in USD", "4500")
   tab.click("Add order")
-  steps.fill(tab, [("What it's for", "Ink"), ("Start date", "2027-01-01"), ("Amount in USD", "50")])
+  fill(tab, [("What it's for", "Ink"), ("Start date", "2027-01-01"), ("Amount in USD", "50")])
   tab.click("Save")
   expect badge(tab) == "Keeping" and tab.is_visible("Ink")
 }
@@ -96,7 +96,7 @@ test "an order's choice lapses when its agreement lengthens the renewal" {
     == ["run to Apr 14, 2029 instead of Apr 14, 2028, and cost $12,000.00 instead of $6,000.00."]
   tab.click("Toner")
   expect badge(tab) == "Decide now" and reasons(tab).size == 1
-  expect steps.headline(tab) == "To cancel, send notice by Mon, Mar 15, 2027"
+  expect headline(tab) == "To cancel, send notice by Mon, Mar 15, 2027"
   expect tab.has_text(css(".verdict"), "commits another $12,000.00.")
 }
 
@@ -145,16 +145,15 @@ test "an order's choice lapses when its agreement's notice is removed, or become
 test "an order's choice lapses when days off make its agreement's notice late" {
   tab = keeping_two_months()
   settings = open_tab("/?screen=settings")
-  steps.fill(settings, [
-    ("Name", "Shut"), ("Day", "2027-02-01"), ("Through (optional)", "2027-03-31"),
-  ])
+  fill(settings, [("Name", "Shut"), ("Day", "2027-02-01"), ("Through (optional)", "2027-03-31")])
   settings.click("Add days off")
   expect reasons(tab) == [runs_whole_term]
 }
 
 test "canceling an agreement and taking that back leaves an order's choice standing" {
   tab = keeping_toner(contract("Lease", "2026-06-15", usual))
-  for button in ["Record cancellation", "Record it", "Remove cancellation"] { tab.click(button) }
+  save_notice(tab)
+  tab.click("Remove cancellation")
   expect tab.texts(css(".orders .badge")) == ["Keeping"]
 }
 
@@ -171,10 +170,10 @@ test "a choice that lapses after its send-by date is a missed window, until it r
 }
 
 test "a choice that another tab makes while an amendment is being entered lapses too" {
-  tab = open_agreement(lease())
+  tab = open_agreement(april_lease())
   tab.click("Add amendment")
   tab.click("Fee")
-  steps.fill(tab, [("Takes effect on", "2027-04-15"), ("Amount in USD", "4500")])
+  fill(tab, [("Takes effect on", "2027-04-15"), ("Amount in USD", "4500")])
   other = open_tab("/?contract=1")
   other.click("Let it renew")
   tab.click("Save")

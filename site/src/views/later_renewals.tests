@@ -3,7 +3,7 @@ import test_tabs { BrowserTab, css }
 import ../rules/clauses { Clauses, Delivery }
 import ../rules/contracts { Contract }
 import ../rules/fixtures { between, contract, days, document, usual }
-import ./steps { badge, column, days_later, figures, headline, open_agreement }
+import ./steps { badge, column, days_later, figures, headline, open_agreement, reminded_days }
 
 with test_tabs
 
@@ -133,5 +133,5 @@ test "letting a long contract renew leaves reminders for two years from the date
   tab.click("Contracts")
   tab.click("Download reminders")
   expect not tab.is_visible("There are no send-by dates to be reminded of.")
-  expect steps.reminded_days(tab).join(" ") == expected
+  expect reminded_days(tab).join(" ") == expected
 }

@@ -2,7 +2,7 @@ import test_tabs { css, open_tab }
 import ../rules/clauses { Clauses, Delivery }
 import ../rules/contracts { Contract }
 import ../rules/fixtures { contract, copier, days, document, monthly, usual }
-import ./steps { headline, open_agreement }
+import ./steps { days_later, headline, open_agreement }
 
 with test_tabs
 
@@ -100,7 +100,7 @@ test "until a window opens, the draft is for its first day, and says not to send
 
 test "once a window is open, the draft is dated today" {
   (later, day) = each((92, "June 1"), (99, "June 8"))
-  tab = steps.days_later(open_agreement(copier()), later, "/?contract=1")
+  tab = days_later(open_agreement(copier()), later, "/?contract=1")
   tab.click("Draft the notice")
   expect tab.value("Letter").starts_with("{day}, 2027\n") and tab.count(css("dialog .alert")) == 0
 }

@@ -5,7 +5,7 @@ import ../rules/contracts { Contract }
 import ../rules/fixtures {
   between, contract, copier, date, days, document, monthly, usual, windowed,
 }
-import ./steps { amend, badge, column, days_later, headline, open_agreement, term }
+import ./steps { amend, badge, column, days_later, headline, open_agreement, save_notice, term }
 
 with test_tabs
 
@@ -112,8 +112,7 @@ test "a window can be counted in business days" {
 test "an office shutdown moves a send-by date earlier, but opens no window sooner" {
   tab = in_business_days([closed("Shutdown", "2027-07-26", "2027-08-06")])
   expect headline(tab).ends_with("from Mon, Jun 7, 2027 to Tue, Jul 6, 2027")
-  tab.click("Record cancellation")
-  tab.click("Record it")
+  save_notice(tab)
   expect badge(tab) == "Check notice" and headline(tab).starts_with(not_yet)
   expect tab.has_text(
     css(".alert.warning"),

@@ -3,13 +3,9 @@ import test_tabs { BrowserTab, css }
 import ../rules/clauses { Clauses }
 import ../rules/contracts { Contract }
 import ../rules/fixtures { canceled, contract, copier, monthly, usual }
-import ./steps { badge, days_later, headline, open_agreement }
+import ./steps { badge, days_later, open_agreement, save_notice, summary }
 
 with test_tabs
-
-fn summary(tab: BrowserTab) -> Text {
-  ([badge(tab), headline(tab)] + tab.texts(css(".bills .amount"))).join("; ")
-}
 
 fn reason(sent: Str, start: Str) -> Text {
   "The notice is dated before the contract starts: it was sent on {sent}, "
@@ -21,11 +17,11 @@ fn open_in_may(master: Contract) -> BrowserTab {
   days_later(open_agreement(master), 70, "/?contract=1")
 }
 
-fn lease() -> Contract { contract("Lease", "2026-06-01", usual) }
+fn june_lease() -> Contract { contract("Lease", "2026-06-01", usual) }
 
 test "a mistyped year is warned of and flagged, until it's corrected" {
   why = reason("May 10, 2026", "Jun 1, 2026")
-  tab = open_in_may(lease())
+  tab = open_in_may(june_lease())
   tab.click("Record cancellation")
   tab.type("Notice sent on", "2026-05-10")
   expect tab.texts(css("dialog .alert.warning")) == [why]
@@ -35,18 +31,15 @@ test "a mistyped year is warned of and flagged, until it's corrected" {
   expect tab.texts(css(".due strong, .due p"))[..2] == ["Check notice", why]
 
   tab.click(css(".due a"))
-  tab.click("Update cancellation")
-  tab.click("Record it")
+  save_notice(tab)
   expect badge(tab) == "Check notice" and tab.is_visible(why)
 
-  tab.click("Update cancellation")
-  tab.type("Notice sent on", "2027-05-10")
-  tab.click("Record it")
+  save_notice(tab, sent: "2027-05-10")
   expect summary(tab) == "Ending; Ends by notice on May 31, 2028; $1,200.00"
 }
 
 test "a notice sent on the start date is flagged only while the start is corrected to later" {
-  tab = open_in_may(canceled(lease(), "2026-06-01"))
+  tab = open_in_may(canceled(june_lease(), "2026-06-01"))
   expect badge(tab) == "Ending"
   for (start, label) in [("2026-06-02", "Check notice"), ("2026-06-01", "Ending")] {
     tab.click("Correct")
@@ -59,14 +52,11 @@ test "a notice sent on the start date is flagged only while the start is correct
 
 test "a real one counts, and confirming its last day or removing it clears the flag" {
   tab = open_agreement(contract("Lease", "2027-06-01", usual))
-  tab.click("Record cancellation")
-  tab.click("Record it")
+  save_notice(tab)
   expect summary(tab) == "Check notice; Ends by notice on May 31, 2028; $1,200.00"
 
   if each(true, false) {
-    tab.click("Update cancellation")
-    tab.type("Last day, if the supplier confirmed one", "2028-05-31")
-    tab.click("Record it")
+    save_notice(tab, confirmed: "2028-05-31")
     expect summary(tab) == "Ending; Ends by notice on May 31, 2028; $1,200.00"
   } else {
     tab.click("Remove cancellation")
@@ -76,7 +66,7 @@ test "a real one counts, and confirming its last day or removing it clears the f
 
 test "an order goes by its own start, and isn't flagged for its agreement's notice" {
   toner = contract("Toner", "2027-02-01", Clauses { fee: monthly(5) }, id: 2)
-  tab = open_agreement(canceled(lease(), "2027-01-15"), orders: [
+  tab = open_agreement(canceled(june_lease(), "2027-01-15"), orders: [
     canceled(toner, "2027-01-31"),
     contract("Paper", "2027-02-01", Clauses { fee: monthly(5) }, id: 3),
   ])
@@ -95,7 +85,7 @@ test "one that's also before its window ends nothing, and says both" {
 
   // Its agreement ends an order before the renewal that its own notice is too early for.
   order = Contract { ..canceled(copier(), "2026-06-10"), id: 2 }
-  ending = open_agreement(canceled(lease(), "2027-01-15"), orders: [order])
+  ending = open_agreement(canceled(june_lease(), "2027-01-15"), orders: [order])
   ending.visit("/?contract=2")
   expect ending.is_visible(reason("Jun 10, 2026", "Sep 26, 2026"))
   expect ending.is_visible("That's too early, but the contract ends before that renewal anyway.")

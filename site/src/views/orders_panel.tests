@@ -1,7 +1,7 @@
 import test_tabs { BrowserTab, css }
 import ../rules/clauses { Clauses, Dependence }
 import ../rules/contracts { Cancellation, Contract }
-import ../rules/fixtures { canceled, contract, copier, date, monthly, usual }
+import ../rules/fixtures { canceled, contract, copier, date, monthly, two_year_toner, usual }
 import ./steps { column, fill, headline, open_agreement }
 
 with test_tabs
@@ -114,8 +114,7 @@ test "however it comes about, no screen ends an order before it starts" {
 }
 
 test "an order's window is shown whole, on a laptop and on a phone" {
-  toner = contract("Toner", "2027-01-01", Clauses { fee: monthly(500) }, months: 24, id: 2)
-  tab = open_agreement(copier(), orders: [toner])
+  tab = open_agreement(copier(), orders: [two_year_toner()])
   tab.resize(each(1280, 360), 800)
   expect tab.texts(css(".orders small")) == ["Send notice from Sep 5, 2028 to Oct 2, 2028"]
   expect not tab.overflows_horizontally(css(".orders small"))

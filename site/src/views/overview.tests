@@ -1,7 +1,7 @@
 import test_tabs { css, open_tab, wait }
 import ../rules/clauses { Clauses }
 import ../rules/fixtures { contract, days, monthly, usual }
-import ./steps { begin_agreement, column, figures }
+import ./steps { begin_agreement, column, downloaded, figures, fill, open_agreement, reminded_days }
 
 with test_tabs
 
@@ -86,9 +86,7 @@ test "an example that's corrected is kept, along with the rest of its agreement"
 test "an order that was added to an example isn't removed with the examples" {
   tab = open_tab("/?contract=5")
   tab.click("Add order")
-  steps.fill(tab, [
-    ("What it's for", "Cameras"), ("Start date", "2026-10-01"), ("Amount in USD", "50"),
-  ])
+  fill(tab, [("What it's for", "Cameras"), ("Start date", "2026-10-01"), ("Amount in USD", "50")])
   tab.click("Save")
   tab.click("Renewal Register")
   tab.click("Remove the examples")
@@ -107,7 +105,7 @@ test "an emptied register stays empty" {
 test "the reminders leave out what's missed, canceled or month to month" {
   tab = open_tab("/")
   tab.click("Download reminders")
-  file = steps.downloaded(tab)
+  file = downloaded(tab)
   expect file.starts_with("BEGIN:VCALENDAR\r\n") and file.ends_with("END:VCALENDAR\r\n")
   expect file.contains("DTSTAMP:20270301T0900")
   expect file.contains("DATE:20270316\r\nSUMMARY:Last day to cancel Managed IT services\r\n")
@@ -119,18 +117,18 @@ test "the reminders leave out what's missed, canceled or month to month" {
 test "a monthly agreement is flagged if a day's delay would renew a yearly order" {
   easy = Clauses { ..usual, renewal: :renews(1), notice: days(14) }
   yearly = Clauses { ..usual, notice: days(90), fee: monthly(1000), dependence: :finishes_term }
-  tab = steps.open_agreement(contract("Lease", "2026-01-01", easy), orders: [
+  tab = open_agreement(contract("Lease", "2026-01-01", easy), orders: [
     contract("Toner", "2026-04-15", yearly, id: 2),
   ])
   tab.click("Contracts")
   expect tab.texts(css(".due p")) == ["Or Acme renews it on Apr 1, 2027, for $12,100.00."]
   tab.click("Download reminders")
-  expect steps.reminded_days(tab).has("20270317")
+  expect reminded_days(tab).has("20270317")
 }
 
 test "a download says how to replace old events, and each event gives the person's day" {
   (zone, today) = each(("UTC", "2027-03-01"), ("Pacific/Honolulu", "2027-02-28"))
-  steps.open_agreement(contract("Lease", "2026-01-01", usual)).close()
+  open_agreement(contract("Lease", "2026-01-01", usual)).close()
   tab = test_tabs.open_blank_tab()
   tab.set_time_zone(zone)
   tab.visit("/")
@@ -138,7 +136,7 @@ test "a download says how to replace old events, and each event gives the person
   wait(20s)
   expect tab.screen()
     .contains("keep them in a calendar of their own, and empty it before importing again.")
-  lines = steps.downloaded(tab).replace("\r\n ", "").lines()
-  expect steps.reminded_days(tab) == ["20271201", "20281201", "20291130"]
+  lines = downloaded(tab).replace("\r\n ", "").lines()
+  expect reminded_days(tab) == ["20271201", "20281201", "20291130"]
   expect lines.count(line => line.ends_with(" Downloaded on {today}.")) == 3
 }

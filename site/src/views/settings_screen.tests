@@ -2,7 +2,7 @@ import test_tabs { BrowserTab, css, open_tab }
 import ../rules/calendar { Calendar }
 import ../rules/clauses { Clauses, Delivery }
 import ../rules/fixtures { date, usual }
-import ./steps { figures, fill, headline, open_agreement }
+import ./steps { downloaded, figures, fill, headline, open_agreement, reminded_days }
 
 with test_tabs
 
@@ -74,7 +74,7 @@ test "the timeline and the reminders count around the person's own holidays" {
   tab.click("Contracts")
   expect tab.attribute(css(".track .send"), "data-tip") == "Send by Feb 14, 2028"
   tab.click("Download reminders")
-  expect steps.reminded_days(tab) == ["20280214", "20290214"]
+  expect reminded_days(tab) == ["20280214", "20290214"]
 }
 
 test "the reminders follow a change of public holidays" {
@@ -82,7 +82,7 @@ test "the reminders follow a change of public holidays" {
   tab.type("Public holidays", "england")
   tab.click("Contracts")
   tab.click("Download reminders")
-  expect steps.downloaded(tab).contains("20271124\r\nSUMMARY:Last day to cancel Payroll software")
+  expect downloaded(tab).contains("20271124\r\nSUMMARY:Last day to cancel Payroll software")
 }
 
 test "a cancellation counts around the person's own holidays, before and after it's saved" {

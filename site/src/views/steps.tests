@@ -52,6 +52,21 @@ pub fn reminded_days(tab: BrowserTab) -> List<Text> {
 
 pub fn badge(tab: BrowserTab) -> Text { tab.texts(css("hgroup .badge")).join("") }
 
+// Gives the label, the headline, and what's committed unless the contract has ended.
+pub fn summary(tab: BrowserTab) -> Text {
+  ([badge(tab), headline(tab)] + tab.texts(css(".bills .amount"))).join("; ")
+}
+
+// Records a notice, or updates the one that's there. A day that isn't given is left as the form
+// opens, so a new notice is sent today.
+pub fn save_notice(tab: BrowserTab, sent: Str? = none, confirmed: Str? = none) {
+  is_recorded = tab.is_visible("Update cancellation")
+  tab.click(if is_recorded { "Update cancellation" } else { "Record cancellation" })
+  if sent is some(day) { tab.type("Notice sent on", day) }
+  if confirmed is some(day) { tab.type("Last day, if the supplier confirmed one", day) }
+  tab.click("Record it")
+}
+
 // Adds an amendment that replaces one term, by filling in one of its fields.
 pub fn amend(tab: BrowserTab, effective: Str, topic: Str, field: Str, text: Str) {
   tab.click("Add amendment")
@@ -61,10 +76,29 @@ pub fn amend(tab: BrowserTab, effective: Str, topic: Str, field: Str, text: Str)
   tab.click("Save")
 }
 
+pub fn backup_of(tab: BrowserTab) -> Text {
+  tab.click("Holidays and settings")
+  tab.click("Download a backup")
+  downloaded(tab)
+}
+
 pub fn choose_backup(tab: BrowserTab, text: Str) {
   tab.click("Holidays and settings")
   tab.add_file("backup.json", "application/json", text.bytes)
   tab.type(css("input[type=file]"), "backup.json")
+}
+
+// Chooses a backup in another browser, and leaves its question or its refusal on the screen.
+pub fn chosen_elsewhere(backup: Str) -> BrowserTab {
+  laptop = open_tab("/", browser: "laptop")
+  choose_backup(laptop, backup)
+  laptop
+}
+
+pub fn restored_elsewhere(backup: Str) -> BrowserTab {
+  laptop = chosen_elsewhere(backup)
+  laptop.click("Restore it")
+  laptop
 }
 
 // Opens a screen on a later day. A tab that was left open would tick through every minute.

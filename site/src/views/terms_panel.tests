@@ -1,7 +1,7 @@
 import test_tabs { css, open_tab }
 import ../rules/clauses { Clauses }
 import ../rules/fixtures { contract, days, document, monthly, usual }
-import ./steps
+import ./steps { open_agreement, term }
 
 with test_tabs
 
@@ -60,11 +60,11 @@ test "a link to a contract that isn't here says so" {
 
 test "an order that hasn't started shows the terms that it will start with" {
   longer = document("Longer notice", "2027-04-01", Clauses { notice: days(90) })
-  tab = steps.open_agreement(contract("Lease", "2026-01-01", usual, amendments: [longer]), orders: [
+  tab = open_agreement(contract("Lease", "2026-01-01", usual, amendments: [longer]), orders: [
     contract("Toner", "2027-05-01", Clauses { fee: monthly(5) }, id: 2),
   ])
   tab.click("Toner")
-  expect steps.term(tab, "Notice period") == "90 days, from Longer notice"
+  expect term(tab, "Notice period") == "90 days, from Longer notice"
   expect tab.is_visible("Terms on May 1, 2027")
     and tab.is_visible("That's the contract's first day.")
 }

@@ -1,7 +1,7 @@
 import test_tabs { css, open_tab }
 import ../rules/clauses { Clauses }
 import ../rules/fixtures { canceled, contract, date, days, document, monthly, usual }
-import ./steps { amend, badge, column, headline, open_agreement, term }
+import ./steps { amend, badge, column, figures, headline, open_agreement, reminded_days, term }
 
 with test_tabs
 
@@ -55,7 +55,7 @@ test "missing an agreement's date costs what its orders would go on to charge" {
   expect tab.has_text(css(".verdict"), "commits another $12,000.00.")
   tab.click("Contracts")
   expect tab.texts(css(".due p")) == ["Or Acme renews it on Apr 1, 2027, for $12,000.00."]
-  expect steps.figures(tab)[1] == "$12,000.00"
+  expect figures(tab)[1] == "$12,000.00"
 }
 
 test "a renewal that was chosen at $1,200 is flagged again at $54,000" {
@@ -66,7 +66,7 @@ test "a renewal that was chosen at $1,200 is flagged again at $54,000" {
   expect tab.has_text(css(".verdict"), "commits another $54,000.00.")
   tab.click("Contracts")
   tab.click("Download reminders")
-  expect steps.reminded_days(tab)[0] == "20270315"
+  expect reminded_days(tab)[0] == "20270315"
 }
 
 test "a contract's last renewal needs a decision, and once it's chosen there's no reminder" {
@@ -76,7 +76,7 @@ test "a contract's last renewal needs a decision, and once it's chosen there's n
   expect tab.is_visible("Ends by itself on Apr 14, 2028 at the latest.")
   overview = open_tab("/")
   overview.click("Download reminders")
-  expect steps.reminded_days(overview) == ["20270315"]
+  expect reminded_days(overview) == ["20270315"]
 
   tab.click("Let it renew")
   expect badge(tab) == "Keeping"
