@@ -35,7 +35,7 @@ test "opening a contract's form and saving it changes nothing" (
   expect ContractDraft.of(saved).read(saved.id, "agreement", saved) == saved
 }
 
-test "a last day can be as late as 240 months would end, as the start was meant" {
+test "a first term can end as late as 240 months would, as the start was meant" {
   (start, keeps_month_end, latest, too_late) = each(
     ("2026-10-10", true, "2046-10-09", "2046-10-10"),
     ("2080-02-29", true, "2100-02-27", "2100-02-28"),

@@ -71,7 +71,7 @@ test "a window has a second event with no alarms, even after a notice that was t
   expect files.map(file => file.contains("VALARM")) == [false, true, false, true]
 }
 
-test "there's no second event once it's past, or if it's on the send-by date" {
+test "a send-from date has no event once it's past, or if it's the send-by date" {
   expect days_of(events_on("2027-06-01", copier())).starts_with("2027-06-01 2027-06-25")
   expect days_of(events_on("2027-06-02", copier())).starts_with("2027-06-25")
   expect events_on("2027-06-02", copier())[0].description.contains("from 2027-06-01 to 2027-06-25")

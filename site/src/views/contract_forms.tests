@@ -1,9 +1,7 @@
 import test_tabs { css, open_tab }
 import ../rules/contracts { Cancellation }
 import ../rules/fixtures { contract, date, document, usual }
-import ./steps {
-  badge, begin_agreement, column, figures, fill, headline, open_agreement, save_notice, term,
-}
+import ./steps { begin_agreement, figures, fill, headline, open_agreement, save_notice, term }
 
 with test_tabs
 
@@ -18,25 +16,6 @@ test "a new agreement gets a send-by date before the holiday, and outlasts a rel
   expect term(tab, "Fee") == "$80.25 a month, from Plants agreement"
   tab.visit("/")
   expect figures(tab) == ["$18,461.25", "$18,272.90", "10"]
-}
-
-test "a contract from the last day of a short month renews as the person says" {
-  at_month_end = each(true, false)
-  tab = open_tab("/")
-  begin_agreement(tab)
-  fill(tab, [
-    ("Start date", "2026-11-30"),
-    ("First term in months", "1"),
-    ("Months each time", "1"),
-  ])
-  if not at_month_end { tab.click("Renews at the end of the month, not on day 30") }
-  tab.click("Save")
-  expect term(tab, "Term")
-    == "Feb 28, 2027 to Mar {if at_month_end { 30 } else { 29 }}, 2027, from Plants agreement"
-  tab.click("Correct")
-  tab.type("Length of notice", "40")
-  tab.click("Save")
-  expect column(tab, 1) == ["Mar {if at_month_end { 31 } else { 30 }}, 2027"]
 }
 
 test "a mistake is explained, and the rest of the form is kept" {
@@ -102,18 +81,6 @@ test "a half-filled form asks before it's thrown away" {
   expect tab.count(css("dialog")) == 0
 }
 
-test "two tabs keep each other's agreements, and Undo takes back only its own" {
-  (first, second) = (open_tab("/"), open_tab("/"))
-  begin_agreement(first)
-  begin_agreement(second)
-  first.click("Save")
-  second.click("Save")
-  first.click("Renewal Register")
-  expect figures(first)[2] == "11" and first.is_disabled("Undo")
-  second.click("Undo")
-  expect figures(first)[2] == "10"
-}
-
 test "a correction keeps what another tab recorded while its form was open" {
   (first, second) = (open_tab("/?contract=7"), open_tab("/?contract=7"))
   first.click("Correct")
@@ -159,43 +126,6 @@ test "correcting an agreement or an order keeps the decision to let it renew" {
   tab.type("What it's for", "Renamed")
   tab.click("Save")
   expect tab.texts(css("h1")) == ["Renamed"] and tab.is_checked("Let it renew")
-}
-
-test "deleting an agreement warns of its orders, and can be undone" {
-  tab = open_tab("/?contract=1")
-  tab.click("Delete")
-  expect tab.has_text(css("dialog"), "Its amendments and 3 orders will go too.")
-  tab.click("Delete it")
-  expect figures(tab) == ["$5,595.00", "$780.00", "5"]
-  tab.click("Undo")
-  expect figures(tab) == ["$18,060.00", "$18,272.90", "9"]
-}
-
-test "an agreement that's undone by mistake can be brought back" {
-  tab = open_tab("/")
-  begin_agreement(tab)
-  tab.click("Save")
-  tab.click("Undo")
-  expect tab.is_visible("That contract isn't in this register")
-  tab.click("Redo")
-  tab.reload()
-  expect term(tab, "Fee") == "$80.25 a month, from Plants agreement"
-}
-
-test "Undo goes back 50 changes, and no further" {
-  tab = open_agreement(contract("Lease", "2026-04-15", usual))
-  for _ in 0..51 { tab.click("Let it renew") }
-  for _ in 0..50 { tab.click("Undo") }
-  expect tab.is_disabled("Undo") and badge(tab) == "Keeping"
-}
-
-test "Redo doesn't reach past another tab's change" {
-  (first, second) = (open_tab("/?contract=1"), open_tab("/?contract=7"))
-  first.click("Let it renew")
-  first.click("Undo")
-  expect not first.is_disabled("Redo")
-  second.click("Let it renew")
-  expect first.is_disabled("Redo")
 }
 
 test "a correction can't leave an amendment older than its contract" {

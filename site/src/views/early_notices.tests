@@ -1,6 +1,6 @@
+// A notice that's sent before its window opens ends nothing.
 import test_tabs { BrowserTab, css, open_tab }
 import ../rules/clauses { Clauses, Delivery }
-import ../rules/contracts { Contract }
 import ../rules/fixtures {
   between, canceled, contract, copier, document, two_year_toner, usual, windowed,
 }
@@ -44,7 +44,7 @@ test "a notice that's too early is previewed as that, and ends neither agreement
       + "To cancel, send notice from Tue, Sep 5, 2028 to Mon, Oct 2, 2028; $11,000.00"
 }
 
-test "it stays flagged after saving it again, a reload and a backup" {
+test "an early notice stays flagged after saving it again, a reload and a backup" {
   tab = sent_too_early()
   save_notice(tab, sent: "2027-03-01")
   laptop = restored_elsewhere(backup_of(tab))
@@ -61,7 +61,7 @@ test "it stays flagged after saving it again, a reload and a backup" {
   }
 }
 
-test "a good sent date or a confirmed last day ends both, and a holiday before it doesn't" {
+test "an early notice ends an agreement and its order once it's sent in its window, or confirmed" {
   (sent, confirmed) = each(("2027-06-01", ""), ("2027-03-01", "2027-09-25"))
   tab = days_later(sent_too_early(), 92, "/?contract=1")
   save_notice(tab, sent: "2027-05-31")
@@ -73,7 +73,7 @@ test "a good sent date or a confirmed last day ends both, and a holiday before i
   expect summary(tab) == "Ending; Ends with its agreement on Sep 25, 2027; $1,916.67"
 }
 
-test "removing it, or an amendment that allows it, clears the flag" {
+test "removing an early notice, or an amendment that allows it, clears the flag" {
   tab = sent_too_early()
   tab.click("Remove cancellation")
   expect summary(tab) == "Not yet due; {wait_for_june}; $600.00"
@@ -84,7 +84,7 @@ test "removing it, or an amendment that allows it, clears the flag" {
   expect summary(tab) == "Ending; Ends by notice on Sep 25, 2027; $600.00"
 }
 
-test "when a decision is due, it has one card, and counts in what's about to renew" {
+test "an early notice and a due decision share one card, and count in what's about to renew" {
   tab = days_later(sent_too_early(), 86, "/")
   expect tab.texts(css(".due strong"))
     == ["Check notice", "Send by Jun 25, 2027, in 30 days", "Don't send notice before Jun 1, 2027."]
@@ -93,7 +93,7 @@ test "when a decision is due, it has one card, and counts in what's about to ren
   expect column(tab, 3) == ["Check notice", "Not yet due"] and column(tab, 6) == ["", ""]
 }
 
-test "left alone past its window, it gives the next one" {
+test "an early notice that's left alone past its window gives the next window" {
   tab = days_later(sent_too_early(), 122, "/?contract=1")
   reason = too_early
     + "Send it again from May 30, 2028 to Jun 27, 2028, to stop the renewal on Sep 26, 2028."
@@ -130,7 +130,7 @@ fn sent_between_windows() -> BrowserTab {
   open_agreement(canceled(contract("Lease", "2026-05-01", windowed), "2027-02-01"))
 }
 
-test "such a notice has one warning of the date that it missed, and one that it's too early" {
+test "a notice between two windows is warned of once as late, and once as too early" {
   tab = sent_between_windows()
   warnings = [late_for_may, early_for_next_may + "Send it again from Jan 3, 2028 to Jan 31, 2028."]
   expect tab.texts(css(".alert")) == warnings
@@ -138,7 +138,7 @@ test "such a notice has one warning of the date that it missed, and one that it'
   expect tab.texts(css("dialog .alert")) == warnings
 }
 
-test "once the next window is missed too, that date has a warning of its own" {
+test "after a notice between two windows, missing the second has a warning of its own" {
   tab = days_later(sent_between_windows(), 337, "/?contract=1")
   expect tab.texts(css(".alert")) == [
     late_for_may,
@@ -168,7 +168,7 @@ test "an order's early notice isn't flagged if its agreement ends before that re
     == (label == "Ending")
 }
 
-test "it stays flagged once there's no renewal left to stop" {
+test "an early notice stays flagged once there's no renewal left to stop" {
   last = document("Last year", "2027-10-01", Clauses { renewal: :expires })
   tab = days_later(open_agreement(canceled(copier(amendments: [last]), "2027-03-01")), 122, "/")
   expect tab.is_visible(too_early + "There's no renewal left that can be stopped.")

@@ -2,7 +2,7 @@ import test_tabs { BrowserTab, css, open_tab, wait }
 import ../rules/clauses { Clauses }
 import ../rules/contracts { Contract }
 import ../rules/fixtures { canceled, contract, date, days, document, monthly, usual }
-import ./steps { amend, badge, fill, headline, open_agreement, save_notice }
+import ./steps { amend, badge, fill, headline, open_agreement, reminded_days, save_notice }
 
 with test_tabs
 
@@ -29,6 +29,17 @@ fn keeping_toner(master: Contract) -> BrowserTab {
   tab.click("Let it renew")
   tab.click("Lease")
   tab
+}
+
+test "a renewal that was chosen at $1,200 is flagged again at $54,000" {
+  tab = open_agreement(contract("Lease", "2026-04-15", usual))
+  tab.click("Let it renew")
+  amend(tab, "2027-04-15", "Fee", "Amount in USD", "4500")
+  expect badge(tab) == "Decide now" and not tab.is_checked("Let it renew")
+  expect tab.has_text(css(".verdict"), "commits another $54,000.00.")
+  tab.click("Contracts")
+  tab.click("Download reminders")
+  expect reminded_days(tab)[0] == "20270315"
 }
 
 test "a choice outlasts a new address or a lower fee, and Undo or choosing again restores it" {

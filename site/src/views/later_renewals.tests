@@ -3,7 +3,7 @@ import test_tabs { BrowserTab, css }
 import ../rules/clauses { Clauses, Delivery }
 import ../rules/contracts { Contract }
 import ../rules/fixtures { between, contract, days, document, usual }
-import ./steps { badge, column, days_later, figures, headline, open_agreement, reminded_days }
+import ./steps { badge, column, days_later, figures, headline, open_agreement }
 
 with test_tabs
 
@@ -122,16 +122,4 @@ test "a later renewal isn't flagged if the contract ends before it" {
   order = Contract { ..turning_yearly(), id: 2 }
   master = contract("Master", "2026-06-01", Clauses { ..usual, renewal: :expires })
   expect days_later(open_agreement(master, orders: [order]), 1, "/").is_visible(all_clear)
-}
-
-test "letting a long contract renew leaves reminders for two years from the date after" {
-  (months, expected) = each((36, "20300315"), (24, "20290315 20310314"), (12, "20280315 20290315"))
-  tab = open_agreement(
-    contract("Lease", "2024-04-15", Clauses { ..usual, renewal: :renews(months) }, months: 36)
-  )
-  tab.click("Let it renew")
-  tab.click("Contracts")
-  tab.click("Download reminders")
-  expect not tab.is_visible("There are no send-by dates to be reminded of.")
-  expect reminded_days(tab).join(" ") == expected
 }

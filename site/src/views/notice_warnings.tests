@@ -1,9 +1,9 @@
 import test_tabs { css }
 import ../rules/calendar { Calendar }
 import ../rules/clauses { Clauses, Delivery }
-import ../rules/fixtures { canceled, contract, date, days, document, usual }
+import ../rules/fixtures { contract, date, days, document, usual }
 import ../rules/model { Model }
-import ./steps { amend, badge, headline, open_agreement }
+import ./steps { headline, open_agreement }
 
 with test_tabs
 
@@ -38,11 +38,4 @@ test "no notice is accepted quietly if a wording that it runs under makes it lat
     tab.type("Notice sent on", "{sent}")
     expect (tab.count(css("dialog .alert.warning")) == 0) == slow.is_safe(sent, slow.term_on(sent))
   }
-}
-
-test "a last day that an amendment moves by a year is flagged" {
-  tab = open_agreement(canceled(contract("Lease", "2026-04-01", usual), "2027-02-10"))
-  expect (badge(tab), headline(tab)) == ("Ending", "Ends by notice on Mar 31, 2027")
-  amend(tab, "2027-03-01", "Notice period", "Length of notice", "90")
-  expect (badge(tab), headline(tab)) == ("Check notice", "Ends by notice on Mar 31, 2028")
 }

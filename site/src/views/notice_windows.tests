@@ -1,4 +1,5 @@
-import test_tabs { BrowserTab, css, open_tab }
+// A notice period with a maximum has a first day to send, as well as a last.
+import test_tabs { BrowserTab, css }
 import ../rules/calendar { Calendar, Closure }
 import ../rules/clauses { Clauses, Delivery }
 import ../rules/contracts { Contract }
@@ -18,7 +19,7 @@ fn by_mail(most: Int) -> Contract {
   copier(clauses: Clauses { ..windowed, notice: between(90, most), delivery })
 }
 
-test "the headline and the list give both dates, and the amounts say that they wait" {
+test "the headline and the list give both ends of a window, and the amounts say that they wait" {
   tab = open_agreement(copier())
   expect (badge(tab), headline(tab)) == ("Not yet due", not_yet + in_june)
   expect tab.texts(css(".verdict p")) == [

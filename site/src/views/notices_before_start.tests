@@ -19,7 +19,7 @@ fn open_in_may(master: Contract) -> BrowserTab {
 
 fn june_lease() -> Contract { contract("Lease", "2026-06-01", usual) }
 
-test "a mistyped year is warned of and flagged, until it's corrected" {
+test "a notice with a mistyped year is warned of and flagged, until it's corrected" {
   why = reason("May 10, 2026", "Jun 1, 2026")
   tab = open_in_may(june_lease())
   tab.click("Record cancellation")
@@ -50,7 +50,7 @@ test "a notice sent on the start date is flagged only while the start is correct
   }
 }
 
-test "a real one counts, and confirming its last day or removing it clears the flag" {
+test "a notice from before the start counts, and confirming or removing it clears the flag" {
   tab = open_agreement(contract("Lease", "2027-06-01", usual))
   save_notice(tab)
   expect summary(tab) == "Check notice; Ends by notice on May 31, 2028; $1,200.00"
@@ -64,7 +64,7 @@ test "a real one counts, and confirming its last day or removing it clears the f
   }
 }
 
-test "an order goes by its own start, and isn't flagged for its agreement's notice" {
+test "an order is flagged for a notice before its own start, and not for its agreement's notice" {
   toner = contract("Toner", "2027-02-01", Clauses { fee: monthly(5) }, id: 2)
   tab = open_agreement(canceled(june_lease(), "2027-01-15"), orders: [
     canceled(toner, "2027-01-31"),
@@ -75,7 +75,7 @@ test "an order goes by its own start, and isn't flagged for its agreement's noti
   expect tab.is_visible(reason("Jan 31, 2027", "Feb 1, 2027"))
 }
 
-test "one that's also before its window ends nothing, and says both" {
+test "a notice from before both the start and its window ends nothing, and says both" {
   tab = open_agreement(canceled(copier(), "2026-06-10"))
   expect tab.is_visible(reason("Jun 10, 2026", "Sep 26, 2026"))
   expect tab.has_text(

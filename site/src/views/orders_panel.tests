@@ -64,7 +64,7 @@ test "an order that a notice leaves behind is said to start after its agreement 
   expect tab.texts(css("h1")) == ["Ink"]
 }
 
-test "one that would finish its own term says so too, and keeps its last day and its bills" {
+test "an order that starts late but finishes its term says so, and keeps its last day and bills" {
   master = contract("Lease", "2026-04-01", Clauses { ..usual, dependence: :finishes_term })
   tab = open_agreement(canceled(master, "2027-03-01"), orders: [june_order()])
   expect tab.texts(css(".outcome"))[1]
@@ -77,7 +77,7 @@ test "one that would finish its own term says so too, and keeps its last day and
 
 type Way = expiry | notice | both_canceled | own_confirmation | corrected_start
 
-test "however it comes about, no screen ends an order before it starts" {
+test "no screen ends an order before it starts, however that comes about" {
   (start, last_day, shown) =
     each(("2026-04-01", "2027-03-31", "Mar 31, 2027"), ("2026-01-01", "2026-12-31", "Dec 31, 2026"))
   var master = contract("Lease", start, usual), order = june_order()

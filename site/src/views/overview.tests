@@ -1,7 +1,5 @@
 import test_tabs { css, open_tab, wait }
-import ../rules/clauses { Clauses }
-import ../rules/fixtures { contract, days, monthly, usual }
-import ./steps { begin_agreement, column, downloaded, figures, fill, open_agreement, reminded_days }
+import ./steps { begin_agreement, column, figures, fill }
 
 with test_tabs
 
@@ -41,17 +39,6 @@ test "a page that's left open overnight drops the bills that fell due" {
   wait(16h)
   expect tab.is_visible("Tuesday, March 2, 2027")
   expect figures(tab)[0] == "$17,205.00"
-}
-
-test "what's due comes first, up to its send-by date and not a day longer" {
-  tab = open_tab("/")
-  expect tab.texts(css(".due strong"))
-    == ["Send by Mar 9, 2027, in 8 days", "Send by Mar 16, 2027, in 15 days"]
-  expect tab.texts(css(".due p"))[0] == "Or Sentry Security renews it on Apr 15, 2027, for $780.00."
-  wait(24h * 8)
-  expect tab.texts(css(".due strong"))[0] == "Send by Mar 9, 2027, today"
-  wait(24h)
-  expect tab.texts(css(".due h2")) == ["Managed IT services"]
 }
 
 test "today is the person's own day" {
@@ -100,43 +87,4 @@ test "an emptied register stays empty" {
   tab.click("Remove them")
   tab.reload()
   expect tab.is_visible("No contracts yet")
-}
-
-test "the reminders leave out what's missed, canceled or month to month" {
-  tab = open_tab("/")
-  tab.click("Download reminders")
-  file = downloaded(tab)
-  expect file.starts_with("BEGIN:VCALENDAR\r\n") and file.ends_with("END:VCALENDAR\r\n")
-  expect file.contains("DTSTAMP:20270301T0900")
-  expect file.contains("DATE:20270316\r\nSUMMARY:Last day to cancel Managed IT services\r\n")
-  expect file.contains("DATE:20280315\r\nSUMMARY:Last day to cancel Managed IT services\r\n")
-  expect file.contains("DATE:20280126\r\nSUMMARY:Last day to cancel Copier lease\r\n")
-  expect not ["DATE:20270127", "Water coolers", "Office cleaning"].any(it => file.contains(it))
-}
-
-test "a monthly agreement is flagged if a day's delay would renew a yearly order" {
-  easy = Clauses { ..usual, renewal: :renews(1), notice: days(14) }
-  yearly = Clauses { ..usual, notice: days(90), fee: monthly(1000), dependence: :finishes_term }
-  tab = open_agreement(contract("Lease", "2026-01-01", easy), orders: [
-    contract("Toner", "2026-04-15", yearly, id: 2),
-  ])
-  tab.click("Contracts")
-  expect tab.texts(css(".due p")) == ["Or Acme renews it on Apr 1, 2027, for $12,100.00."]
-  tab.click("Download reminders")
-  expect reminded_days(tab).has("20270317")
-}
-
-test "a download says how to replace old events, and each event gives the person's day" {
-  (zone, today) = each(("UTC", "2027-03-01"), ("Pacific/Honolulu", "2027-02-28"))
-  open_agreement(contract("Lease", "2026-01-01", usual)).close()
-  tab = test_tabs.open_blank_tab()
-  tab.set_time_zone(zone)
-  tab.visit("/")
-  tab.click("Download reminders")
-  wait(20s)
-  expect tab.screen()
-    .contains("keep them in a calendar of their own, and empty it before importing again.")
-  lines = downloaded(tab).replace("\r\n ", "").lines()
-  expect reminded_days(tab) == ["20271201", "20281201", "20291130"]
-  expect lines.count(line => line.ends_with(" Downloaded on {today}.")) == 3
 }

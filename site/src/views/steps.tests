@@ -42,6 +42,17 @@ pub fn begin_agreement(tab: BrowserTab) {
   fill(tab, [("Length of notice", "29"), ("Amount in USD", "80.25")])
 }
 
+// Fills in an agreement whose first term is given by its last day, and leaves the form open.
+pub fn entering_lease(last_day: Str, start: Str = "2026-10-10") -> BrowserTab {
+  tab = open_tab("/")
+  tab.click("Add agreement")
+  fill(tab, [("Supplier", "Acme"), ("What it's for", "Office"), ("Document's title", "Lease")])
+  fill(tab, [("Start date", start), ("First term is given", "by_last_day")])
+  fill(tab, [("First term's last day", last_day), ("Length of notice", "30")])
+  fill(tab, [("Business days to arrive", "0"), ("Amount in USD", "100")])
+  tab
+}
+
 pub fn downloaded(tab: BrowserTab) -> Text {
   (tab.downloads().last() else panic("nothing was downloaded")).text()
 }

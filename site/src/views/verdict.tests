@@ -1,7 +1,7 @@
 import test_tabs { css, open_tab }
 import ../rules/clauses { Clauses }
 import ../rules/fixtures { canceled, contract, date, days, document, monthly, usual }
-import ./steps { amend, badge, column, figures, headline, open_agreement, reminded_days, term }
+import ./steps { badge, column, figures, headline, open_agreement, reminded_days, term }
 
 with test_tabs
 
@@ -56,17 +56,6 @@ test "missing an agreement's date costs what its orders would go on to charge" {
   tab.click("Contracts")
   expect tab.texts(css(".due p")) == ["Or Acme renews it on Apr 1, 2027, for $12,000.00."]
   expect figures(tab)[1] == "$12,000.00"
-}
-
-test "a renewal that was chosen at $1,200 is flagged again at $54,000" {
-  tab = open_agreement(contract("Lease", "2026-04-15", usual))
-  tab.click("Let it renew")
-  amend(tab, "2027-04-15", "Fee", "Amount in USD", "4500")
-  expect badge(tab) == "Decide now" and not tab.is_checked("Let it renew")
-  expect tab.has_text(css(".verdict"), "commits another $54,000.00.")
-  tab.click("Contracts")
-  tab.click("Download reminders")
-  expect reminded_days(tab)[0] == "20270315"
 }
 
 test "a contract's last renewal needs a decision, and once it's chosen there's no reminder" {
