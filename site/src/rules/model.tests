@@ -5,12 +5,17 @@ import ./calendar { Calendar }
 import ./clauses { Clauses }
 import ./contracts { Cancellation, Contract }
 import ./dates { Anchor }
+import ./papers { Papers }
 
 // Generated contracts have to settle well before this.
 const horizon = Date { year: 2037, month: 1, day: 1 }
 
 pub data Model { master: Contract, order: Contract?, calendar: Calendar }
 pub data Term { first_day: Date, renewal: Date }
+
+pub fn Model.of(papers: Papers, calendar: Calendar) -> Model {
+  Model { master: papers.master, order: papers.order, calendar }
+}
 
 pub fn shifted(day: Date, days: Int) -> Date { Date.from_day_number(day.day_number() + days) }
 

@@ -1,8 +1,8 @@
 import test_tabs { css, open_tab, wait }
 import ../rules/clauses { Clauses }
 import ../rules/contracts { Order }
-import ./steps { begin_agreement, figures, fill, open_agreement, reminded_days }
 import ../rules/fixtures { contract, days, document, monthly, usual }
+import ./steps { begin_agreement, figures, fill, open_agreement, reminded_days }
 
 with test_tabs
 

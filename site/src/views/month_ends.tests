@@ -2,10 +2,10 @@
 import test_tabs { BrowserTab, css, open_tab }
 import ../rules/clauses { Clauses }
 import ../rules/contracts { Contract }
+import ../rules/fixtures { contract, through, usual }
 import ./steps {
   begin_agreement, column, days_later, entering_lease, fill, headline, open_agreement, term,
 }
-import ../rules/fixtures { contract, through, usual }
 
 with test_tabs
 

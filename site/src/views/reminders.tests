@@ -1,8 +1,8 @@
 // The file of reminders, as it's downloaded from the first screen.
 import test_tabs { open_tab, wait }
 import ../rules/clauses { Clauses }
-import ./steps { downloaded, open_agreement, reminded_days }
 import ../rules/fixtures { contract, usual }
+import ./steps { downloaded, open_agreement, reminded_days }
 
 with test_tabs
 

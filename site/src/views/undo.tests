@@ -1,7 +1,7 @@
 // Undo and Redo, in one tab and beside another.
 import test_tabs { css, open_tab }
-import ./steps { badge, begin_agreement, figures, open_agreement, term }
 import ../rules/fixtures { contract, usual }
+import ./steps { badge, begin_agreement, figures, open_agreement, term }
 
 with test_tabs
 
