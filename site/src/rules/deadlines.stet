@@ -6,7 +6,7 @@ import ./dates { add_days, add_months }
 import ./papers { Papers }
 import ./periods { Period, period_after, period_on }
 import ./runs { Run }
-import ./wordings { first_days_in_force, last_days_in_force }
+import ./wordings { first_days_in_force, has_one_wording, last_days_in_force }
 
 // Notice is due by `due`, which may be a day off, so it has to arrive by `arrive_by`.
 pub data Count { due: Date, arrive_by: Date, send_by: Date }
@@ -119,6 +119,11 @@ pub fn deadline_for(papers: Papers, calendar: Calendar, period: Period) -> Deadl
   var terms_day = period.last_day
   var count =
     count_back(calendar, period.renewal, papers.notice(terms_day), papers.delivery(terms_day))
+
+  // Most notices run under one wording, and are spared the sorting.
+  if has_one_wording(papers, count.send_by, period.last_day) {
+    return Deadline { period, terms_day, count }
+  }
 
   // The latest goes first, since each earlier date can bring in a wording from before it.
   last_days = last_days_in_force(papers, period.last_day).sorted_by(it => -it.day_number())

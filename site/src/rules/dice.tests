@@ -1,5 +1,5 @@
-// Generates agreements, orders, calendars and changes for generated.tests. What a seed draws changes
-// whenever this file does, so write out any case that's worth keeping.
+// Generates agreements, orders, calendars and changes for generated.tests. What a seed draws
+// changes whenever this file does, so write out any case that's worth keeping.
 import random
 import time { Date }
 import ./calendar { Calendar, Closure }

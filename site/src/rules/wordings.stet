@@ -54,6 +54,18 @@ pub fn last_days_in_force(papers: Papers, until: Date) -> List<Date> {
   found
 }
 
+// Whether no amendment takes effect after `first` and by `last`, so that one wording runs
+// throughout.
+pub fn has_one_wording(papers: Papers, first: Date, last: Date) -> Bool {
+  claim every day: Date {
+    if result and first <= day <= last { is_worded_alike(papers, day, last) }
+  } by {
+    if result and first <= day <= last { wording_holds(papers, day, last) }
+  }
+
+  papers.amendment_days().all(day => day <= first or last < day)
+}
+
 spec fn is_worded_alike(papers: Papers, day: Date, other: Date) -> Bool {
   identical(papers.notice(day), papers.notice(other))
     and identical(papers.delivery(day), papers.delivery(other))
