@@ -134,7 +134,10 @@ pub fn deadline_for(papers: Papers, calendar: Calendar, period: Period) -> Deadl
       count.send_by <= send_by_under(papers, calendar, period, seen)
     }
 
+    // The rest end sooner still, so none of them is in force once the notice is sent.
+    prove every later in at..last_days.size { last_days[later].day_number() <= last.day_number() }
     if last < count.send_by { break }
+
     (notice, delivery) = (papers.notice(last), papers.delivery(last))
     if notice == papers.notice(terms_day) and delivery == papers.delivery(terms_day) { continue }
     other = count_back(calendar, period.renewal, notice, delivery)
@@ -267,8 +270,6 @@ pub fn risky_days(papers: Papers, calendar: Calendar, deadline: Deadline, from: 
     prove count.send_by == send_by_under(papers, calendar, period, last)
     proof dates.nothing_between(count.send_by, add_days(count.send_by, 1))
     if late.first > late.last { continue }
-    prove not is_safe(papers, calendar, period, late.first)
-      and not is_safe(papers, calendar, period, late.last)
     found = match found {
       some(others) => Span {
         first: min(others.first, late.first),
